@@ -1,0 +1,109 @@
+// What's known about a key before the program runs: pieces of text, with gaps between them that
+// may be filled by any text, even an empty one.
+
+// A gap comes before each of the tails, so `"a." + x + ".b"` has the head "a." and the tail ".b".
+pub data Pattern { head: Text, tails: List<Text> = [] }
+
+// The keys that one lookup tries. It succeeds if any of them is there.
+pub type Query = List<Pattern>
+
+pub fn literal(text: Str) -> Pattern { Pattern { head: text } }
+
+pub fn anything() -> Pattern { Pattern { head: "", tails: [""] } }
+
+// Reads a pattern in which each `*` is a gap.
+pub fn parse(text: Str) -> Pattern {
+  (head, some(rest)) = text.cut('*') else return literal(text)
+  Pattern { head, tails: rest.split('*').map(tail => "{tail}") }
+}
+
+pub fn Pattern.text(self) -> Text { @head + @tails.map(tail => "*{tail}").join("") }
+
+pub fn Pattern.is_literal(self) -> Bool { @tails.is_empty() }
+
+pub fn Pattern.append(edit self, next: Pattern) {
+  if @tails.pop() is some(last) {
+    // Two gaps with nothing between them are one gap.
+    ending = last + next.head
+    if not ending.is_empty() or next.is_literal() { @tails.push(ending) }
+  } else {
+    @head += next.head
+  }
+
+  @tails.extend(next.tails)
+}
+
+pub fn Pattern.then(take self, next: Pattern) -> Pattern {
+  @append(next)
+  self
+}
+
+// Whether `key[from..]` is a gap and a tail, for each of the tails from `index` on.
+spec fn Pattern.fits(self, index: Int, key: [u8], from: Int) -> Bool {
+  decreases @tails.size - index
+
+  if not 0 <= index < @tails.size { return from == key.size }
+  any at in from..key.size + 1 {
+    appears_at(key, @tails[index].bytes, at) and @fits(index + 1, key, at + @tails[index].size)
+  }
+}
+
+pub spec fn Pattern.can_produce(self, key: [u8]) -> Bool {
+  key.starts_with(@head.bytes) and @fits(0, key, @head.size)
+}
+
+pub fn Pattern.matches(self, key: [u8]) -> Bool {
+  claim result == @can_produce(key)
+
+  if not key.starts_with(@head) { return false }
+  last = @tails.last() else return key.size == @head.size
+
+  // Taking each tail as early as possible leaves the most room for the others.
+  var from = @head.size
+  for index in 0..@tails.size - 1 {
+    invariant 0 <= from <= key.size
+    invariant @fits(0, key, @head.size) == @fits(index, key, from)
+
+    gap = key[from..].find_bytes(@tails[index]) else return false
+    from += gap + @tails[index].size
+  }
+
+  prove if key[from..].ends_with(last) { appears_at(key, last.bytes, key.size - last.size) }
+  prove @fits(@tails.size, key, key.size)
+  key[from..].ends_with(last)
+}
+
+// What the program builds from the tails from `index` on, if it puts `fills[i]` in gap i.
+spec fn Pattern.filled_from(self, index: Int, fills: [List<u8>]) -> [u8] {
+  decreases @tails.size - index
+
+  if not 0 <= index < @tails.size or index >= fills.size { return [] }
+  fills[index] + @tails[index].bytes + @filled_from(index + 1, fills)
+}
+
+// However the gaps are filled at run time, the key that comes out is one that `matches` accepts.
+pub proof fn produces_every_filling(pattern: Pattern, fills: [List<u8>]) {
+  require fills.size == pattern.tails.size
+  claim pattern.can_produce(pattern.head.bytes + pattern.filled_from(0, fills))
+
+  filling_fits(
+    pattern,
+    fills,
+    0,
+    pattern.head.bytes + pattern.filled_from(0, fills),
+    pattern.head.size,
+  )
+}
+
+proof fn filling_fits(pattern: Pattern, fills: [List<u8>], index: Int, key: [u8], from: Int) {
+  require fills.size == pattern.tails.size, 0 <= index <= fills.size, 0 <= from <= key.size
+  require key[from..] == pattern.filled_from(index, fills)
+  claim pattern.fits(index, key, from)
+  decreases fills.size - index
+
+  if index < fills.size {
+    at = from + fills[index].size
+    prove appears_at(key, pattern.tails[index].bytes, at)
+    filling_fits(pattern, fills, index + 1, key, at + pattern.tails[index].size)
+  }
+}
