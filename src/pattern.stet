@@ -38,6 +38,11 @@ pub fn Pattern.then(take self, next: Pattern) -> Pattern {
   self
 }
 
+// With a context, i18next tries keys such as friend_female before it tries friend.
+pub fn Pattern.with_context(self) -> Pattern { @then(parse("_*")) }
+
+pub fn query_text(query: [Pattern]) -> Text { query.map(key => key.text()).join(" | ") }
+
 // Whether `key[from..]` is a gap and a tail, for each of the tails from `index` on.
 spec fn Pattern.fits(self, index: Int, key: [u8], from: Int) -> Bool {
   decreases @tails.size - index
