@@ -1,0 +1,96 @@
+// Finds the keys that a lookup reaches.
+import ./keys { CatalogKey }
+import ./pattern { Pattern }
+
+pub type Index { pub readonly keys: Map<Text, CatalogKey>, by_name: Map<Text, List<Text>> }
+  claim every name: Text, id: Text { is_listed(@by_name, name, id) == goes_by(@keys, id, name) }
+
+spec fn is_listed(by_name: Map<Text, List<Text>>, name: Text, id: Text) -> Bool {
+  by_name.get(name) is some(ids) and ids.has(id)
+}
+
+spec fn goes_by(all: Map<Text, CatalogKey>, id: Text, name: Text) -> Bool {
+  all.get(id) is some(key) and key.names.has(name)
+}
+
+pub fn Index.new(take all: Map<Text, CatalogKey>) -> Index {
+  claim result.keys == old all
+
+  var by_name = Map<Text, List<Text>>()
+  for id, key in all {
+    invariant every name: Text, other: Text {
+      is_listed(by_name, name, other) == (goes_by(all, other, name) and not _rest.has(other))
+    }
+
+    list_under(edit by_name, key.names, id)
+  }
+
+  Index { keys: all, by_name }
+}
+
+fn list_under(edit by_name: Map<Text, List<Text>>, names: [Text], id: Text) {
+  claim every name: Text, other: Text {
+    is_listed(by_name, name, other)
+      == (is_listed(old by_name, name, other) or (other == id and names.has(name)))
+  }
+
+  for at, next in names {
+    invariant every name: Text, other: Text {
+      is_listed(by_name, name, other)
+        == (is_listed(old by_name, name, other) or (other == id and names[..at].has(name)))
+    }
+
+    by_name.get_or_insert(next, []).push(id)
+  }
+}
+
+// Whether the pattern can produce one of the names that the key goes by.
+pub spec fn Index.can_reach(self, wanted: Pattern, id: Text) -> Bool {
+  @keys.get(id) is some(key) and any name in key.names { wanted.can_produce(name.bytes) }
+}
+
+fn Index.matching(self, wanted: Pattern) -> List<Text> {
+  claim every id: Text { result.has(id) == @can_reach(wanted, id) }
+
+  if wanted.is_literal() { return @by_name.get(wanted.head) else [] }
+
+  var found = List<Text>()
+  for name, ids in @by_name {
+    invariant every id in found { @can_reach(wanted, id) }
+    invariant every done: Text, id: Text {
+      if is_listed(@by_name, done, id) and not _rest.has(done) and wanted.can_produce(done.bytes) {
+        found.has(id)
+      }
+    }
+
+    prove every id in ids { is_listed(@by_name, name, id) and goes_by(@keys, id, name) }
+    if wanted.matches(name) { found.extend(ids) }
+  }
+
+  found
+}
+
+// Returns the keys that the lookup may reach. A key that it reaches in several ways is repeated.
+pub fn Index.possible_keys(self, query: [Pattern]) -> List<Text> {
+  claim every id: Text {
+    result.has(id) == any wanted in query { @can_reach(wanted, id) }
+  }
+
+  query.flat_map(wanted => @matching(wanted))
+}
+
+// Returns the keys that the lookup spells out. If it spells out several messages, as when two
+// namespaces have the same key, none of them is certain.
+pub fn Index.certain_keys(self, query: [Pattern]) -> List<Text> {
+  claim every id in result {
+    any wanted in query { wanted.is_literal() and @can_reach(wanted, id) }
+  }
+
+  named = query.flat_map(wanted => @named_exactly(wanted))
+  if named.all(id => @keys.get(id)?.message == @keys.get(named[0])?.message) { named } else { [] }
+}
+
+fn Index.named_exactly(self, wanted: Pattern) -> List<Text> {
+  if not wanted.is_literal() { return [] }
+  @matching(wanted).filter(id => @keys.get(id) is some(key) and key.exact_names.has(wanted.head))
+}
