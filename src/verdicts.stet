@@ -1,0 +1,189 @@
+// Sorts keys into used, possibly used and unused, by searching outward from the lookups.
+import graph
+import ./index { Index }
+import ./keys { CatalogKey }
+import ./pattern { Query }
+
+pub data Verdicts {
+  used: List<Text>,
+  possibly_used: List<Text>,
+  unused: List<Text>,
+  // For each key that isn't unused, the position of the first lookup that leads to it.
+  kept_by: Map<Text, Int>,
+}
+
+// A lookup is a node too, so that one which is written many times is only matched once.
+type Node = lookup(Query) | key(Text)
+
+// Each node that was found, with the position of the lookup that the search set out from.
+type Reached = Map<Node, Int>
+
+// Whether none of the lookups can reach any of the deleted keys.
+spec fn all_miss(index: Index, lookups: [Query], deleted: [Text]) -> Bool {
+  every query in lookups {
+    every wanted in query {
+      every id in deleted { not index.can_reach(wanted, id) }
+    }
+  }
+}
+
+// Whether the key still has all its plural variants, and all that it includes in any language.
+spec fn stays_whole(index: Index, key: CatalogKey, deleted: [Text]) -> Bool {
+  (every variant in key.variants { not deleted.has(variant) })
+    and every translation in key.translations { all_miss(index, translation.includes, deleted) }
+}
+
+pub spec fn is_safe_to_delete(index: Index, lookups: [Query], deleted: [Text]) -> Bool {
+  all_miss(index, lookups, deleted)
+    and every id, key in index.keys { deleted.has(id) or stays_whole(index, key, deleted) }
+}
+
+pub fn judge(index: Index, lookups: [Query]) -> Verdicts {
+  // Each key is in exactly one list, and nothing else is in any.
+  claim every id: Text {
+    [result.used, result.possibly_used, result.unused].count(list => list.has(id))
+      == if index.keys.has(id) { 1 } else { 0 }
+  }
+
+  claim is_safe_to_delete(index, lookups, result.unused)
+
+  // Nothing is kept without need, so unused messages can't keep each other alive, even in a cycle.
+  claim every deleted: List<Text> {
+    if is_safe_to_delete(index, lookups, deleted) {
+      every id in deleted { not result.used.has(id) and not result.possibly_used.has(id) }
+    }
+  }
+
+  alive = search(index, lookups)
+  certain =
+    graph.reachable(lookups.map(query => Node.lookup(query)), node => certain_steps(index, node))
+  verdicts = sort_keys(index.keys.keys(), alive, certain)
+  proof unreached_is_safe(index, lookups, alive, verdicts.unused)
+  verdicts
+}
+
+fn sort_keys(ids: [Text], alive: Reached, certain: Set<Node>) -> Verdicts {
+  claim every id: Text {
+    result.used.has(id) == (ids.has(id) and alive.has(:key(id)) and certain.has(:key(id)))
+      and result.possibly_used.has(id)
+        == (ids.has(id) and alive.has(:key(id)) and not certain.has(:key(id)))
+      and result.unused.has(id) == (ids.has(id) and not alive.has(:key(id)))
+  }
+
+  Verdicts {
+    used: ids.filter(id => alive.has(:key(id)) and certain.has(:key(id))),
+    possibly_used: ids.filter(id => alive.has(:key(id)) and not certain.has(:key(id))),
+    unused: ids.filter(id => not alive.has(:key(id))),
+    kept_by: Map.of_pairs(ids.filter_map(id => (id, try alive.get(:key(id))))),
+  }
+}
+
+fn search(index: Index, lookups: [Query]) -> Reached {
+  claim every query in lookups { result.has(:lookup(query)) }
+  claim is_closed(index, result, [])
+  claim every node, _ in result { is_needed(index, lookups, node) }
+
+  var reached = Map<Node, Int>()
+  for position, query in lookups {
+    invariant every done in lookups[..position] { reached.has(:lookup(done)) }
+    invariant is_closed(index, reached, [])
+    invariant every node, _ in reached { is_needed(index, lookups, node) }
+
+    var pending: List<Node> = [:lookup(query)]
+    while pending.pop() is some(next) {
+      invariant every done in lookups[..position] { reached.has(:lookup(done)) }
+      invariant reached.has(:lookup(query)) or pending.has(:lookup(query))
+      invariant is_closed(index, reached, pending)
+      invariant every node, _ in reached { is_needed(index, lookups, node) }
+      invariant every node in pending { is_needed(index, lookups, node) }
+
+      if reached.has(next) { continue }
+      proof need_spreads(index, lookups, next)
+      pending.append(possible_steps(index, next))
+      reached[next] = position
+    }
+  }
+
+  reached
+}
+
+spec fn leads_to(index: Index, from: Node, to: Node) -> Bool {
+  match from {
+    :lookup(query) => to is :key(id) and any wanted in query { index.can_reach(wanted, id) }
+    :key(id) => index.keys.get(id) is some(key) and match to {
+      :key(variant) => key.variants.has(variant)
+      :lookup(query) => any translation in key.translations { translation.includes.has(query) }
+    }
+  }
+}
+
+fn possible_steps(index: Index, from: Node) -> List<Node> {
+  claim every to: Node { result.has(to) == leads_to(index, from, to) }
+
+  match from {
+    :lookup(query) => index.possible_keys(query).map(id => Node.key(id))
+    :key(id) => {
+      key = index.keys.get(id) else return []
+      key.variants.map(variant => Node.key(variant))
+        + key.translations
+          .flat_map(translation => translation.includes)
+          .map(query => Node.lookup(query))
+    }
+  }
+}
+
+fn certain_steps(index: Index, from: Node) -> List<Node> {
+  :lookup(query) = from else return possible_steps(index, from)
+  index.certain_keys(query).map(id => Node.key(id))
+}
+
+spec fn is_closed(index: Index, reached: Reached, pending: [Node]) -> Bool {
+  every from: Node, to: Node {
+    if reached.has(from) and leads_to(index, from, to) { reached.has(to) or pending.has(to) }
+  }
+}
+
+spec fn is_spared(index: Index, node: Node, deleted: [Text]) -> Bool {
+  match node {
+    :lookup(query) => every wanted in query {
+      every id in deleted { not index.can_reach(wanted, id) }
+    }
+    :key(id) => not deleted.has(id)
+  }
+}
+
+spec fn is_needed(index: Index, lookups: [Query], node: Node) -> Bool {
+  every deleted: List<Text> {
+    if is_safe_to_delete(index, lookups, deleted) { is_spared(index, node, deleted) }
+  }
+}
+
+proof fn need_spreads(index: Index, lookups: [Query], from: Node) {
+  require is_needed(index, lookups, from)
+  claim every to: Node {
+    if leads_to(index, from, to) { is_needed(index, lookups, to) }
+  }
+}
+
+proof fn unreached_is_safe(index: Index, lookups: [Query], alive: Reached, deleted: [Text]) {
+  require every query in lookups { alive.has(:lookup(query)) }
+  require is_closed(index, alive, []), every id in deleted { not alive.has(:key(id)) }
+  require every id, _ in index.keys { deleted.has(id) or alive.has(:key(id)) }
+  claim is_safe_to_delete(index, lookups, deleted)
+  prove every query: Query, id: Text {
+    if alive.has(:lookup(query)) and deleted.has(id) {
+      not leads_to(index, :lookup(query), :key(id))
+    }
+  }
+
+  prove every query: Query {
+    if alive.has(:lookup(query)) { is_spared(index, :lookup(query), deleted) }
+  }
+
+  prove every id, key in index.keys { deleted.has(id) or stays_whole(index, key, deleted) } by {
+    prove every variant in key.variants { leads_to(index, :key(id), :key(variant)) }
+    prove every translation in key.translations {
+      every query in translation.includes { leads_to(index, :key(id), :lookup(query)) }
+    }
+  }
+}
