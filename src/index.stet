@@ -44,6 +44,10 @@ fn list_under(edit by_name: Map<Text, List<Text>>, names: [Text], id: Text) {
   }
 }
 
+pub fn Index.key(self, id: Str) -> read CatalogKey {
+  @keys.get(id) else panic("an id comes from the index")
+}
+
 // Whether the pattern can produce one of the names that the key goes by.
 pub spec fn Index.can_reach(self, wanted: Pattern, id: Text) -> Bool {
   @keys.get(id) is some(key) and any name in key.names { wanted.can_produce(name.bytes) }
