@@ -1,0 +1,145 @@
+// Reads JavaScript and TypeScript into tokens. It fails if quotes or brackets don't balance, since
+// a reader that has lost its place could take a lookup for text.
+import scan
+import ./tokens { Bracket, Kind, Piece, SyntaxError, Token }
+
+type Lexer { input: scan.Scanner }
+
+const long_symbols: List<Text> = [
+  "...", "===", "!==", "??=", "||=", "&&=", "??", "||", "&&", "==", "!=", "<=", ">=", "<<", "=>",
+  "+=", "++", "--",
+]
+
+// Only the keywords that matter for where an expression starts or ends.
+const keywords: Set<Text> = Set.of(
+  "as await case default delete do else for function if in instanceof new of return satisfies throw typeof void while yield".words()
+    .map(word => "{word}")
+)
+
+const line_ends = ascii_set("\r\n")
+
+pub fn read(source: Str) -> List<Token> {
+  var lexer = Lexer { input: scan.new(source) }
+  if lexer.input.eat("#!") { _ = lexer.input.eat_until_one_of(line_ends) }
+  lexer.code(none)
+}
+
+fn Lexer.offset(self) -> Int { @input.offset() }
+
+// Reads up to and including the bracket's closer, or to the end if there's no bracket.
+fn Lexer.code(edit self, inside: Bracket?) -> List<Token> {
+  max_depth 1000
+
+  start = @offset()
+  var found = List<Token>()
+  loop {
+    if ends_with_value(found) { @skip_postfix() }
+    @skip_blanks()
+    offset = @offset()
+    if inside is some(bracket) {
+      if @input.eat(bracket.closer) { return found }
+      if @input.is_at_end() {
+        fail SyntaxError { offset: start, message: "this {bracket.opener} is never closed" }
+      }
+    }
+
+    next = @input.peek() else return found
+    if next is ')' | ']' | '}' {
+      fail SyntaxError { offset, message: "this {next} closes nothing" }
+    }
+
+    kind = @token(next, found)
+    found.push(Token { kind, offset })
+  }
+}
+
+fn Lexer.token(edit self, next: Char, before: [Token]) -> Kind {
+  if tokens.eat_number(edit @input) { return :other }
+  if tokens.is_name_char(next) {
+    word = @input.eat_chars_while(tokens.is_name_char)
+    is_member = before.last() is some(last) and last.is_dot()
+    return if keywords.has(word) and not is_member { :symbol(word) } else { :name(word) }
+  }
+
+  if tokens.eat_opener(edit @input) is some(bracket) { return :group(bracket, @code(bracket)) }
+  if next is '"' | '\'' | '`' { return :string(@string(next)) }
+  if next == '/' and not ends_with_value(before) and @eat_regex() { return :other }
+
+  // In `a?.5:1`, the dot belongs to the number.
+  if not (@input.rest.get(2) is some('0'..='9')) and @input.eat("?.") { return :symbol("?.") }
+  tokens.eat_symbol(edit @input, long_symbols)
+}
+
+// After a value, `/` divides. Anywhere else, it starts a regular expression.
+fn ends_with_value(before: [Token]) -> Bool {
+  last = before.last() else return false
+  match last.kind {
+    :symbol(_) | :group(:curly, _) => false
+    :group(:round, _) =>
+      before.get(before.size - 2)?.kind is not some(:symbol("if" | "while" | "for"))
+    else => true
+  }
+}
+
+// Dropping the operator in `n++` or TypeScript's `key!` leaves a value as the last token.
+fn Lexer.skip_postfix(edit self) {
+  if @input.rest.starts_with("!=") { return }
+  _ = @input.eat("!") or @input.eat("++") or @input.eat("--")
+}
+
+fn Lexer.skip_blanks(edit self) {
+  loop {
+    _ = @input.eat_chars_while(tokens.is_space)
+    offset = @offset()
+    if @input.eat("//") {
+      _ = @input.eat_until_one_of(line_ends)
+    } else if @input.eat("/*") {
+      _ = @input.eat_until_text("*/")
+      if not @input.eat("*/") {
+        fail SyntaxError { offset, message: "this comment is never closed" }
+      }
+    } else {
+      return
+    }
+  }
+}
+
+fn Lexer.string(edit self, quote: Char) -> List<Piece> {
+  offset = @offset()
+  _ = @input.next()
+  var pieces = List<Piece>()
+  loop {
+    pieces.push(:text(@input.eat_until_one_of(ascii_set("'\"`\\$\r\n"))))
+    match @input.next() {
+      some(c) if c == quote => return pieces
+      some('\\') => pieces.push(tokens.eat_escape(edit @input))
+      some('$') if quote == '`' and @input.rest.starts_with("\{") => {
+        _ = @input.next()
+        pieces.push(:hole(@code(:curly)))
+      }
+      some('\r') => {}  // A template reads CR LF as LF.
+      some(c) if c != '\n' or quote == '`' => pieces.push(:text("{c}"))
+      else => fail SyntaxError { offset, message: "this string is never closed" }
+    }
+  }
+}
+
+// Consumes nothing unless the expression ends on its line.
+fn Lexer.eat_regex(edit self) -> Bool {
+  var ahead = @input, is_in_class = false
+  _ = ahead.next()
+  while ahead.next() is some(c) and c != '\n' {
+    match c {
+      '\\' => _ = ahead.next()
+      '[' => is_in_class = true
+      ']' => is_in_class = false
+      '/' if not is_in_class => {
+        @input = ahead
+        return true
+      }
+      else => {}
+    }
+  }
+
+  false
+}

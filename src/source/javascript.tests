@@ -1,0 +1,22 @@
+import ./sketch { sketch }
+
+fn seen(source: Str) -> Text { sketch(read(source)) }
+
+expect seen("#!/bin/it's\nf(a, [b]) // t('x')\n/* t('y') */ g") == "f (a , [b]) g"
+expect seen(`"http://a" + '/* b */'`) == "«http://a» + «/* b */»"
+expect seen(`'it\'s \u00e9\x41\u{42} \101'`) == "«it's éAB ‹›»"
+expect seen("`a.$\{f(`$\{b}`) /* } */}$.c`") == "«a.‹f («‹b›»)›$.c»"
+expect seen("a?.b ?? c?.5:1") == "a ?. b ?? c ? . … : …"
+
+test "a regular expression is told from a division" {
+  expect seen(`s.split(/['"/]\//g)`) == "s . split (… g)"
+  expect seen(`return /'/`) == "return …"
+  expect seen(`if (a) /'/.test(b)`) == "if (a) … . test (b)"
+  value = each("a", "a++", "a!", "f(a)", "a[0]", "a.in", "1.")
+  expect seen("{value} / t('k') / 2").ends_with("/ t («k») / …")
+}
+
+test "code that doesn't balance is refused" {
+  expect seen(each("f(a", "a)", "(]", "'a\n'", "`a", "/* a")) fails SyntaxError { .. }
+  expect seen("(".repeat(5000)) fails TooDeep {}
+}

@@ -1,0 +1,105 @@
+// What the readers of all source languages produce: tokens without comments, nested by bracket.
+import scan
+
+pub data Token { kind: Kind, offset: Int }
+
+pub type Kind =
+  | name(Text)
+  | symbol(Text)  // Punctuation, an operator or a keyword.
+  | string(List<Piece>)
+  | group(Bracket, List<Token>)
+  | other  // A value that can't hold a lookup, such as a number or a regular expression.
+
+// A hole is code whose value goes into the string. With no code, it's just text that isn't known.
+pub type Piece = text(Text) | hole(List<Token>)
+
+pub table Bracket | opener: Str | closer: Str {
+  round           | "("         | ")"
+  square          | "["         | "]"
+  curly           | "\{"        | "}"
+}
+
+pub data SyntaxError { offset: Int, message: Text }
+
+pub fn Token.is_symbol(self, text: Str) -> Bool { @kind is :symbol(symbol) and symbol == text }
+
+pub fn Token.is_name(self, text: Str) -> Bool { @kind is :name(name) and name == text }
+
+pub fn Token.is_dot(self) -> Bool { @kind is :symbol("." | "?.") }
+
+pub fn is_space(c: Char) -> Bool {
+  c.is_space() or Int(c) is 0xa0 | 0x2000..=0x200a | 0x2028 | 0x2029 | 0x202f | 0x3000 | 0xfeff
+}
+
+pub fn is_name_char(c: Char) -> Bool {
+  c is 'a'..='z' | 'A'..='Z' | '0'..='9' | '_' | '$' or (Int(c) > 127 and not is_space(c))
+}
+
+pub fn eat_number(edit input: scan.Scanner) -> Bool {
+  if input.peek() is not some('0'..='9') { return false }
+  _ = input.eat_chars_while(c => c == '.' or is_name_char(c))
+  true
+}
+
+pub fn eat_opener(edit input: scan.Scanner) -> Bracket? {
+  for bracket in Bracket.all {
+    if input.eat(bracket.opener) { return bracket }
+  }
+
+  none
+}
+
+// Takes the first of the `long_symbols` that comes next, or else one character.
+pub fn eat_symbol(edit input: scan.Scanner, long_symbols: [Text]) -> Kind {
+  for symbol in long_symbols {
+    if input.eat(symbol) { return :symbol(symbol) }
+  }
+
+  :symbol("{input.next() else panic("the caller has seen a character")}")
+}
+
+// Reads what follows a backslash. An escape that isn't the same in every language, such as an octal
+// one, becomes a hole, which covers whatever it means.
+pub fn eat_escape(edit input: scan.Scanner) -> Piece {
+  if input.eat("\r\n") or input.eat("\n") { return :text("") }
+  if input.eat("u\{") or input.eat("N\{") {
+    digits = input.eat_chars_while(c => is_name_char(c) or c is ' ' | '-')
+    _ = input.eat("}")
+    return character(digits)
+  }
+
+  escaped = input.next() else return :text("")
+  match escaped {
+    '\\' | '\'' | '"' | '`' => :text("{escaped}")
+    'n' => :text("\n")
+    't' => :text("\t")
+    'x' => character(eat_hex(edit input, 2))
+    'u' => character(eat_hex(edit input, 4))
+    'U' => character(eat_hex(edit input, 8))
+    else => {
+      if escaped.is_digit() { input.skip_while(ascii_set("01234567")) }
+      :hole([])
+    }
+  }
+}
+
+fn eat_hex(edit input: scan.Scanner, count: Int) -> Text {
+  var digits = ""
+  while digits.size < count and input.peek() is some(c) and c.to_digit(16) is not none {
+    digits.push_char(c)
+    _ = input.next()
+  }
+
+  digits
+}
+
+// Half of a surrogate pair isn't a character, so it's a hole.
+fn character(hex: Str) -> Piece {
+  if hex.parse_digits(16) is some(number)
+      and u32.of(number) is some(code)
+      and Char.of(code) is some(c) {
+    return :text("{c}")
+  }
+
+  :hole([])
+}
