@@ -103,3 +103,17 @@ fn character(hex: Str) -> Piece {
 
   :hole([])
 }
+
+// Calls `visit` with the code, and then with each run of tokens that's nested in it.
+pub fn each_level(code: [Token], visit: fn([Token])) {
+  visit(code)
+  for token in code {
+    match token.kind {
+      :group(_, inner) => each_level(inner, visit)
+      :string(pieces) => for piece in pieces {
+        if piece is :hole(inner) { each_level(inner, visit) }
+      }
+      :name(_) | :symbol(_) | :other => {}
+    }
+  }
+}

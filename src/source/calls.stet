@@ -1,0 +1,113 @@
+// Finds the calls of the lookup functions, and what each one asks for.
+import /src/pattern { Query }
+import ./expression
+import ./tokens { Token }
+
+pub data Call { query: Query, offset: Int }
+
+pub fn find(code: [Token], functions: [Text]) -> List<Call> {
+  var found = List<Call>()
+  tokens.each_level(code, level => {
+    for at, token in level {
+      for query in queries_at(level, at, functions) {
+        found.push(Call { query, offset: token.offset })
+      }
+    }
+  })
+
+  found.sorted_by(call => call.offset)
+}
+
+fn queries_at(level: [Token], at: Int, functions: [Text]) -> List<Query> {
+  (before, after) = (level[..at + 1], level[at + 1..])
+  if ends_with_function(before, functions) {
+    return if arguments_in(after) is some(arguments) { queries_of(arguments) } else { [] }
+  }
+
+  // As in `keys.map(t)`.
+  is_mapped = level[at].is_name("map")
+    and after.first()?.kind is some(:group(:round, arguments))
+    and expression.items(arguments)
+      .any(argument => is_path(argument) and ends_with_function(argument, functions))
+  if is_mapped { [[pattern.anything()]] } else { [] }
+}
+
+fn is_path(code: [Token]) -> Bool { code.all(token => token.is_dot() or token.kind is :name(_)) }
+
+fn ends_with_function(code: [Token], functions: [Text]) -> Bool {
+  last = code.last() else return false
+
+  // Compilers write a call of an import as `(0, i18n.t)(key)`.
+  if last.kind is :group(:round, inner) and inner is [zero, comma, ..] {
+    return zero.kind is :other and comma.is_symbol(",") and ends_with_function(inner, functions)
+  }
+
+  last.kind is :name(_) and functions.any(function => ends_with_path(code, function))
+}
+
+// The path `i18n.t` is at the end of `this.i18n?.t`.
+fn ends_with_path(code: [Token], path: Str) -> Bool {
+  last = code.last() else return false
+  (owner, some(member)) = path.cut_last('.') else return last.is_name(path)
+  last.is_name(member)
+    and code.size > 2
+    and code[code.size - 2].is_dot()
+    and ends_with_path(code[..code.size - 2], owner)
+}
+
+// Takes what follows a function's name, and returns none unless that calls it.
+fn arguments_in(after: [Token]) -> List<[Token]>? {
+  match after {
+    [tagged, ..] if tagged.kind is :string(_) => [after[..1]]
+    [call, ..] if call.kind is :group(:round, inner) => if is_declaration(inner, after[1..]) {
+      none
+    } else {
+      expression.items(inner)
+    }
+    [dot, method, ..] if dot.is_dot() and method.is_name("call") => {
+      arguments = try arguments_in(after[2..])
+      if arguments.is_empty() { none } else { copy arguments[1..] }
+    }
+    // An unknown key.
+    [dot, method, ..] if dot.is_dot() and method.is_name("apply") => [after[..0]]
+    [optional, ..] if optional.is_symbol("?.") => arguments_in(after[1..])
+    [angle, ..] if angle.is_symbol("<") => arguments_in(try after_type_arguments(after))
+    else => none
+  }
+}
+
+// As in `function t(key) { … }` and `t(key: string): string`.
+fn is_declaration(parameters: [Token], after: [Token]) -> Bool {
+  has_type = parameters is [name, colon, ..] and name.kind is :name(_) and colon.is_symbol(":")
+  has_body = after.first()?.kind is some(:group(:curly, _))
+  has_type
+    or (has_body and expression.split(parameters, ",")[0] is [first] and first.kind is :name(_))
+}
+
+fn after_type_arguments(code: [Token]) -> [Token]? {
+  var depth = 0
+  for at, token in code {
+    :symbol(symbol) = token.kind else continue
+    match symbol {
+      "<" => depth += 1
+      ">" => depth -= 1
+      "," | "." | "|" | "&" | "typeof" => {}
+      else => return none
+    }
+
+    if depth == 0 { return code[at + 1..] }
+  }
+
+  none
+}
+
+// Each branch of a choice is a lookup of its own, but an array is one lookup with keys to fall
+// back on.
+fn queries_of(arguments: [[Token]]) -> List<Query> {
+  key = arguments.first() else return []
+  if key is [only] and only.kind is :group(:square, list) and not list.is_empty() {
+    return [expression.items(list).flat_map(expression.values)]
+  }
+
+  Set.of(expression.values(key)).map(value => List.filled(1, value))
+}

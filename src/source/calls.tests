@@ -1,0 +1,18 @@
+import ./javascript
+
+fn js(source: Str, functions: [Text] = ["t"]) -> Text {
+  find(javascript.read(source), functions).map(call => pattern.query_text(call.query)).join(", ")
+}
+
+expect js(`t('a'); this.props.t("b", {n: t('c.' + x)}); split('d'); t()`) == "a, b, c.*"
+expect js(`i18n.t('a'); app.i18n?.t('b'); t('c'); x.t('d'); $t('e')`, ["i18n.t", "$t"]) == "a, b, e"
+expect js("t?.('a'); t!('b'); t<Key<'x'>, string>('c'); t`d`; (0, lib.t)('e')") == "a, b, c, d, e"
+expect js(`t.call(this, 'a'); t.apply(this, args); keys.map(i18n.t)`) == "a, *, *"
+expect js(`t(on ? 'a' : 'b'); t(['c.' + code, 'c.other'])`) == "a, b, c.* | c.other"
+expect js("`$\{t('a')}`") == "a"
+
+test "a mention isn't a call" {
+  expect js("// t('a')\n/* t('b') */ log(\"t('c')\", /t('d')/); t(/* 'e' */ 'f')") == "f"
+  expect js(`const {t} = use(); effect(f, [t]); xs.map(t => t); if (t < a && b > (c)) {}`) == ""
+  expect js(`function t(key, options) {}; interface I { t(key: string): string }`) == ""
+}
