@@ -10,3 +10,5 @@ pub fn Site.text(self) -> Text {
     :message(key) => "message {key}"
   }
 }
+
+pub fn Lookup.is_opaque(self) -> Bool { @query.any(key => key.is_opaque()) }

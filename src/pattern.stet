@@ -21,6 +21,13 @@ pub fn Pattern.text(self) -> Text { @head + @tails.map(tail => "*{tail}").join("
 
 pub fn Pattern.is_literal(self) -> Bool { @tails.is_empty() }
 
+// Whether nothing is known but punctuation, as in `*` or `*.*`, so that almost any key would match.
+pub fn Pattern.is_opaque(self) -> Bool { not @is_literal() and not @has_words() }
+
+pub fn Pattern.has_words(self) -> Bool {
+  @text().bytes.any(c => c.is_letter() or c.is_digit() or c > 127)
+}
+
 pub fn Pattern.append(edit self, next: Pattern) {
   if @tails.pop() is some(last) {
     // Two gaps with nothing between them are one gap.
