@@ -1,0 +1,92 @@
+// Finds and reads the files that the command line names.
+import io
+import scan
+import ./catalog { Entry }
+import ./lookup { Lookup }
+import ./sources { Unreadable }
+
+const skipped_folders: List<Text> = [".git", "node_modules"]
+
+pub data Catalogs { languages: List<Text> = [], entries: List<Entry> = [] }
+
+pub data Sources {
+  lookups: List<Lookup> = [],
+  // How many files were passed over, for each extension that isn't understood.
+  skipped: Map<Text, Int> = Map(),
+}
+
+// `name` is the path below the folder that was named, or the last part of a file that was named.
+type FoundFile { path: Path, name: Text }
+
+fn last_part(path: Str) -> Str { path.cut_last('/').1 else path }
+
+fn files_in(root: Path) -> List<FoundFile> {
+  stat = io.stat(root) else fail io.error(root, :missing)
+  if stat.kind is not :folder {
+    return [FoundFile { path: root, name: last_part(root.display()) }]
+  }
+
+  var found = List<FoundFile>()
+  for entry in io.walk(root, below => not skipped_folders.has(last_part(below))) {
+    if skipped_folders.has(last_part(entry.name)) { continue }
+
+    // A link that leads out of the folder is denied. A linked folder inside it is walked anyway.
+    kind = if entry.stat.kind is :link { io.stat(entry.path)?.kind } else { entry.stat.kind }
+    if kind is some(:file) { found.push(FoundFile { path: entry.path, name: entry.name }) }
+  }
+
+  found
+}
+
+pub fn read_catalogs(roots: [Path]) -> Catalogs {
+  var all = Catalogs {}
+  for root in roots {
+    files = files_in(root).filter(file => file.name.ends_with(".json"))
+    if files.is_empty() {
+      fail Unreadable { message: "{root.display()}: no .json catalog is there" }
+    }
+
+    for file in files {
+      origin = catalog.origin_of(file.name) else fail Unreadable {
+        message: "{file.path.display()}: a catalog has to be named like en.json or en/common.json",
+      }
+
+      all.languages.push_unique(origin.language)
+      all.entries.append(read_catalog(file.path, origin))
+    }
+  }
+
+  all.languages.sort()
+  all
+}
+
+fn read_catalog(path: Path, origin: catalog.Origin) -> List<Entry> {
+  text = io.read_text(path)
+  catalog.parse(origin, text) catch e {
+    line = e.offset.map(offset => ":{scan.position(text, offset).line}") else ""
+    fail Unreadable { message: "{path.display()}{line}: {e}" }
+  }
+}
+
+pub fn read_sources(roots: [Path], functions: [Text]) -> Sources {
+  var all = Sources {}, has_source = false
+  for file in roots.flat_map(files_in) {
+    syntax = sources.syntax_of(file.name) else {
+      all.skipped.increment(
+        sources.extension(file.name).map(ending => ".{ending}") else "without an extension"
+      )
+      continue
+    }
+
+    has_source = true
+    all.lookups.append(
+      sources.lookups_in(file.path.display(), syntax, io.read_text(file.path), functions)
+    )
+  }
+
+  if not has_source {
+    fail Unreadable { message: "none of the sources is of a kind that can be read" }
+  }
+
+  all
+}

@@ -1,0 +1,43 @@
+// Turns a source file's text into lookups.
+import scan
+import ./lookup { Lookup }
+import ./source/calls
+import ./source/javascript
+import ./source/tokens { SyntaxError, Token }
+
+pub type Syntax = javascript
+
+pub data Unreadable { message: Text }
+
+pub fn extension(file: Str) -> Str? {
+  ending = try file.cut_last('.').1
+  if ending.has('/') { none } else { ending }
+}
+
+pub fn syntax_of(file: Str) -> Syntax? {
+  match (try extension(file)).lower_ascii() {
+    "js" | "mjs" | "cjs" | "ts" | "mts" | "cts" => :javascript
+    else => none
+  }
+}
+
+fn Syntax.read(self, text: Str) -> List<Token> {
+  match self {
+    :javascript => javascript.read(text)
+  }
+}
+
+pub fn lookups_in(file: Str, syntax: Syntax, text: Str, functions: [Text]) -> List<Lookup> {
+  lines = scan.LineIndex(text)
+  code = syntax.read(text) catch failure {
+    fail Unreadable {
+      message: match failure {
+        SyntaxError(e) => "{file}:{lines.line_at(e.offset)}: {e.message}"
+        TooDeep(_) => "{file}: the code is nested too deeply"
+      },
+    }
+  }
+
+  calls.find(code, functions)
+    .map(call => Lookup { query: call.query, site: :source(file, lines.line_at(call.offset)) })
+}
