@@ -3,6 +3,7 @@ import io
 import scan
 import ./catalog { Entry }
 import ./lookup { Lookup }
+import ./source/calls
 import ./sources { Unreadable }
 
 const skipped_folders: List<Text> = [".git", "node_modules"]
@@ -68,7 +69,7 @@ fn read_catalog(path: Path, origin: catalog.Origin) -> List<Entry> {
   }
 }
 
-pub fn read_sources(roots: [Path], functions: [Text]) -> Sources {
+pub fn read_sources(roots: [Path], options: calls.Options) -> Sources {
   var all = Sources {}, has_source = false
   for file in roots.flat_map(files_in) {
     syntax = sources.syntax_of(file.name) else {
@@ -80,7 +81,7 @@ pub fn read_sources(roots: [Path], functions: [Text]) -> Sources {
 
     has_source = true
     all.lookups.append(
-      sources.lookups_in(file.path.display(), syntax, io.read_text(file.path), functions)
+      sources.lookups_in(file.path.display(), syntax, io.read_text(file.path), options)
     )
   }
 

@@ -6,6 +6,7 @@ import ./inputs
 import ./language { Fallback }
 import ./render
 import ./report { Project }
+import ./source/calls
 import ./sources { Unreadable }
 
 // Sorts translation keys into used, possibly used and unused, and finds lookups that would find
@@ -14,9 +15,10 @@ data Options {
   sources: List<cli.File>,  // source files, or folders of them
   // a folder with en.json or en/common.json and so on, or one such en.json
   catalogs: List<cli.File>,
-  functions: List<Text>,  // a lookup function, such as t or i18n.t
-  fallbacks: List<Text>,  // en for every language's last resort, or gl=es for one language's
-  used: Bool,             // list the used keys too
+  functions: List<Text>,   // a lookup function, such as t or i18n.t
+  attributes: List<Text>,  // an attribute that holds a key, besides i18nKey, keypath and v-t
+  fallbacks: List<Text>,   // en for every language's last resort, or gl=es for one language's
+  used: Bool,              // list the used keys too
 }
   where sources.size > 0, "name at least one source file or folder",
     catalogs.size > 0, "name the catalogs with --catalog",
@@ -26,6 +28,7 @@ Options is cli.Cli {
   sources as "SOURCE"
   catalogs as "-c --catalog PATH"
   functions as "-f --function NAME"
+  attributes as "--attribute NAME"
   fallbacks as "--fallback RULE"
 }
 
@@ -45,11 +48,11 @@ fn warn(message: Str) { io.print_error("keysweep: warning: {message}") }
 fn load(options: Options) -> Project {
   catalogs = inputs.read_catalogs(options.catalogs.map(file => file.path()))
   fallbacks = options.fallbacks.map(rule => read_fallback(rule, catalogs.languages))
-  code = inputs.read_sources(options.sources.map(file => file.path()), options.functions)
+  search = calls.Options { functions: options.functions, attributes: options.attributes }
+  code = inputs.read_sources(options.sources.map(file => file.path()), search)
   if not code.skipped.is_empty() {
-    warn(
-      "files that weren't searched: {code.skipped.map((kind, count) => "{count} {kind}").join(", ")}"
-    )
+    counts = code.skipped.map((kind, count) => "{count} {kind}")
+    warn("files that weren't searched: {counts.join(", ")}")
   }
 
   if code.lookups.is_empty() { warn("nothing calls {options.functions.join(" or ")}") }

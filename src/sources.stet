@@ -5,7 +5,7 @@ import ./source/calls
 import ./source/javascript
 import ./source/tokens { SyntaxError, Token }
 
-pub type Syntax = javascript
+pub type Syntax = javascript | typescript
 
 pub data Unreadable { message: Text }
 
@@ -16,7 +16,8 @@ pub fn extension(file: Str) -> Str? {
 
 pub fn syntax_of(file: Str) -> Syntax? {
   match (try extension(file)).lower_ascii() {
-    "js" | "mjs" | "cjs" | "ts" | "mts" | "cts" => :javascript
+    "js" | "mjs" | "cjs" | "jsx" | "tsx" => :javascript
+    "ts" | "mts" | "cts" => :typescript
     else => none
   }
 }
@@ -24,10 +25,11 @@ pub fn syntax_of(file: Str) -> Syntax? {
 fn Syntax.read(self, text: Str) -> List<Token> {
   match self {
     :javascript => javascript.read(text)
+    :typescript => javascript.read(text, has_jsx: false)
   }
 }
 
-pub fn lookups_in(file: Str, syntax: Syntax, text: Str, functions: [Text]) -> List<Lookup> {
+pub fn lookups_in(file: Str, syntax: Syntax, text: Str, options: calls.Options) -> List<Lookup> {
   lines = scan.LineIndex(text)
   code = syntax.read(text) catch failure {
     fail Unreadable {
@@ -38,6 +40,6 @@ pub fn lookups_in(file: Str, syntax: Syntax, text: Str, functions: [Text]) -> Li
     }
   }
 
-  calls.find(code, functions)
+  calls.find(code, options)
     .map(call => Lookup { query: call.query, site: :source(file, lines.line_at(call.offset)) })
 }

@@ -5,11 +5,18 @@ import ./tokens { Token }
 
 pub data Call { query: Query, offset: Int }
 
-pub fn find(code: [Token], functions: [Text]) -> List<Call> {
+pub data Options {
+  functions: List<Text>,
+  attributes: List<Text> = [],  // Those that hold a key, besides the usual ones.
+}
+
+const usual_attributes: List<Text> = ["i18nKey", "keypath", "v-t"]
+
+pub fn find(code: [Token], options: Options) -> List<Call> {
   var found = List<Call>()
   tokens.each_level(code, level => {
     for at, token in level {
-      for query in queries_at(level, at, functions) {
+      for query in queries_at(level, at, options) {
         found.push(Call { query, offset: token.offset })
       }
     }
@@ -18,9 +25,14 @@ pub fn find(code: [Token], functions: [Text]) -> List<Call> {
   found.sorted_by(call => call.offset)
 }
 
-fn queries_at(level: [Token], at: Int, functions: [Text]) -> List<Query> {
+fn queries_at(level: [Token], at: Int, options: Options) -> List<Query> {
+  if level[at].kind is :attribute(name, value) {
+    holds_key = usual_attributes.has(name) or options.attributes.has(name)
+    return if holds_key { queries_of([value[..]]) } else { [] }
+  }
+
   (before, after) = (level[..at + 1], level[at + 1..])
-  if ends_with_function(before, functions) {
+  if ends_with_function(before, options.functions) {
     return if arguments_in(after) is some(arguments) { queries_of(arguments) } else { [] }
   }
 
@@ -28,7 +40,7 @@ fn queries_at(level: [Token], at: Int, functions: [Text]) -> List<Query> {
   is_mapped = level[at].is_name("map")
     and after.first()?.kind is some(:group(:round, arguments))
     and expression.items(arguments)
-      .any(argument => is_path(argument) and ends_with_function(argument, functions))
+      .any(argument => is_path(argument) and ends_with_function(argument, options.functions))
   if is_mapped { [[pattern.anything()]] } else { [] }
 }
 

@@ -1,7 +1,9 @@
 import ./javascript
 
 fn js(source: Str, functions: [Text] = ["t"]) -> Text {
-  find(javascript.read(source), functions).map(call => pattern.query_text(call.query)).join(", ")
+  find(javascript.read(source), Options { functions, attributes: ["labelKey"] })
+    .map(call => pattern.query_text(call.query))
+    .join(", ")
 }
 
 expect js(`t('a'); this.props.t("b", {n: t('c.' + x)}); split('d'); t()`) == "a, b, c.*"
@@ -16,3 +18,6 @@ test "a mention isn't a call" {
   expect js(`const {t} = use(); effect(f, [t]); xs.map(t => t); if (t < a && b > (c)) {}`) == ""
   expect js(`function t(key, options) {}; interface I { t(key: string): string }`) == ""
 }
+
+expect js(`<Trans i18nKey="a" id="b" t={t} labelKey={'c.' + x}>t('d') {t('e')}</Trans>`)
+  == "a, c.*, e"

@@ -1,9 +1,11 @@
 // Reads JavaScript and TypeScript into tokens. It fails if quotes or brackets don't balance, since
 // a reader that has lost its place could take a lookup for text.
+part jsx
+
 import scan
 import ./tokens { Bracket, Kind, Piece, SyntaxError, Token }
 
-type Lexer { input: scan.Scanner }
+type Lexer { input: scan.Scanner, has_jsx: Bool }
 
 const long_symbols: List<Text> = [
   "...", "===", "!==", "??=", "||=", "&&=", "??", "||", "&&", "==", "!=", "<=", ">=", "<<", "=>",
@@ -11,15 +13,16 @@ const long_symbols: List<Text> = [
 ]
 
 // Only the keywords that matter for where an expression starts or ends.
-const keywords: Set<Text> = Set.of(
-  "as await case default delete do else for function if in instanceof new of return satisfies throw typeof void while yield".words()
-    .map(word => "{word}")
-)
+const keywords: List<Text> = [
+  "as", "await", "case", "default", "delete", "do", "else", "for", "function", "if", "in",
+  "instanceof", "new", "of", "return", "satisfies", "throw", "typeof", "void", "while", "yield",
+]
 
 const line_ends = ascii_set("\r\n")
 
-pub fn read(source: Str) -> List<Token> {
-  var lexer = Lexer { input: scan.new(source) }
+// A .ts file has no JSX, and there `<T>x` is a cast.
+pub fn read(source: Str, has_jsx: Bool = true) -> List<Token> {
+  var lexer = Lexer { input: scan.new(source), has_jsx }
   if lexer.input.eat("#!") { _ = lexer.input.eat_until_one_of(line_ends) }
   lexer.code(none)
 }
@@ -64,6 +67,9 @@ fn Lexer.token(edit self, next: Char, before: [Token]) -> Kind {
   if tokens.eat_opener(edit @input) is some(bracket) { return :group(bracket, @code(bracket)) }
   if next is '"' | '\'' | '`' { return :string(@string(next)) }
   if next == '/' and not ends_with_value(before) and @eat_regex() { return :other }
+  if next == '<' and @has_jsx and not ends_with_value(before) and @is_at_element() {
+    return @element()
+  }
 
   // In `a?.5:1`, the dot belongs to the number.
   if not (@input.rest.get(2) is some('0'..='9')) and @input.eat("?.") { return :symbol("?.") }

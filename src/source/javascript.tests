@@ -20,3 +20,20 @@ test "code that doesn't balance is refused" {
   expect seen(each("f(a", "a)", "(]", "'a\n'", "`a", "/* a")) fails SyntaxError { .. }
   expect seen("(".repeat(5000)) fails TooDeep {}
 }
+
+test "text between tags hides no code" {
+  expect seen(`<p>Don't see http://a.b {t('x')} /* <b>{y}</b>{/* t('z') */}</p>`)
+    == `[{t («x»)} [{y}] {}]`
+  expect seen(`<>(a) <A.B c="\" d {...e} /* f */ g={<i/>} /></>`) == `[[c=«\» {... e} g=[]]]`
+  expect seen(`<b>({x})</b>`) == `[{x}]`
+  expect seen(`<Select<(a: A) => B> c='Q &amp; A' />`) == "[c=«Q ‹›»]"
+}
+
+test "type parameters, casts and comparisons aren't tags" {
+  expect seen("f = <{each("T,", "T extends U", "T = U", "const T", "T")}>(x) => 'k'")
+    .ends_with("> (x) => «k»")
+  expect seen("a <b && c<<d") == "a < b && c << d"
+  expect sketch(read("<Key>'k'", has_jsx: false)) == "< Key > «k»"
+}
+
+expect seen("<p>never closed") fails SyntaxError { offset: 0, .. }

@@ -8,6 +8,7 @@ pub type Kind =
   | symbol(Text)  // Punctuation, an operator or a keyword.
   | string(List<Piece>)
   | group(Bracket, List<Token>)
+  | attribute(Text, List<Token>)  // A tag's attribute, and the code for its value.
   | other  // A value that can't hold a lookup, such as a number or a regular expression.
 
 // A hole is code whose value goes into the string. With no code, it's just text that isn't known.
@@ -104,12 +105,28 @@ fn character(hex: Str) -> Piece {
   :hole([])
 }
 
+// Reads an attribute's value in quotes, where a backslash is an ordinary character.
+pub fn eat_quoted(edit input: scan.Scanner) -> Text? {
+  quote = if input.eat("'") { "'" } else if input.eat(`"`) { `"` } else { return none }
+  text = input.eat_until_text(quote)
+  if input.eat(quote) { text } else { none }
+}
+
+// Entities such as `&amp;` aren't decoded, so the text is only known up to the first one.
+pub fn markup_string(text: Str) -> Kind {
+  if text.cut('&') is (start, some(rest)) and rest.has(';') {
+    :string([:text(start), :hole([])])
+  } else {
+    :string([:text(text)])
+  }
+}
+
 // Calls `visit` with the code, and then with each run of tokens that's nested in it.
 pub fn each_level(code: [Token], visit: fn([Token])) {
   visit(code)
   for token in code {
     match token.kind {
-      :group(_, inner) => each_level(inner, visit)
+      :group(_, inner) | :attribute(_, inner) => each_level(inner, visit)
       :string(pieces) => for piece in pieces {
         if piece is :hole(inner) { each_level(inner, visit) }
       }

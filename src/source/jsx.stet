@@ -1,0 +1,93 @@
+// Reads JSX. Between tags, quotes and `//` are only text, and code is only found in braces.
+part of javascript
+
+fn is_tag_char(c: Char) -> Bool { tokens.is_name_char(c) or c is '.' | ':' | '-' }
+
+// Tells an element from type parameters, as in `<T,>(x: T) => x` or `type F = <T>(x: T) => T`.
+fn Lexer.is_at_element(self) -> Bool {
+  var ahead = @input
+  if not ahead.eat("<") { return false }
+  name = ahead.eat_chars_while(is_tag_char)
+  if name.is_empty() { return ahead.eat(">") }
+  if name == "const"
+      or name.ends_with(":")
+      or ahead.skip_to_token() is some(',' | '=')
+      or ahead.eat("extends ") {
+    return false
+  }
+
+  not (ahead.eat(">") and ahead.eat_token("(")) or ahead.rest.contains("</{name}>")
+}
+
+// Returns a group of the element's attributes, its code in braces and its inner elements.
+fn Lexer.element(edit self) -> Kind {
+  max_depth 1000
+
+  offset = @offset()
+  _ = @input.eat("<")
+  _ = @input.eat_chars_while(is_tag_char)
+  @skip_type_arguments()
+  var found = @attributes()
+  if @input.eat("/") and @input.eat_token(">") { return :group(:square, found) }
+  if not @input.eat(">") {
+    fail SyntaxError { offset, message: "this tag is never closed" }
+  }
+
+  loop {
+    _ = @input.eat_until_one_of(ascii_set("<\{"))
+    start = @offset()
+    if @input.is_at_end() {
+      fail SyntaxError { offset, message: "this element is never closed" }
+    }
+
+    if @input.eat("</") {
+      _ = @input.eat_until('>')
+      _ = @input.eat(">")
+      return :group(:square, found)
+    }
+
+    kind: Kind = if @input.eat("\{") { :group(:curly, @code(:curly)) } else { @element() }
+    found.push(Token { kind, offset: start })
+  }
+}
+
+// As in `<Select<Option> … />`.
+fn Lexer.skip_type_arguments(edit self) {
+  var depth = if @input.eat("<") { 1 } else { 0 }
+  while depth > 0 {
+    _ = @input.eat("=>")
+    match @input.next() else return {
+      '<' => depth += 1
+      '>' => depth -= 1
+      else => {}
+    }
+  }
+}
+
+fn Lexer.attributes(edit self) -> List<Token> {
+  var found = List<Token>()
+  loop {
+    @skip_blanks()
+    offset = @offset()
+    if @input.eat("\{") {
+      found.push(Token { kind: :group(:curly, @code(:curly)), offset })
+      continue
+    }
+
+    name: Text = @input.eat_chars_while(is_tag_char)
+    if name.is_empty() { return found }
+    if @input.eat_token("=") {
+      found.push(Token { kind: :attribute(name, @attribute_value()), offset })
+    }
+  }
+}
+
+fn Lexer.attribute_value(edit self) -> List<Token> {
+  @skip_blanks()
+  offset = @offset()
+  if @input.eat("\{") { return @code(:curly) }
+  if @input.rest.starts_with("<") { return [Token { kind: @element(), offset }] }
+  text = tokens.eat_quoted(edit @input)
+    else fail SyntaxError { offset, message: "this attribute has no value" }
+  [Token { kind: tokens.markup_string(text), offset }]
+}
