@@ -3,9 +3,10 @@ import scan
 import ./lookup { Lookup }
 import ./source/calls
 import ./source/javascript
+import ./source/python
 import ./source/tokens { SyntaxError, Token }
 
-pub type Syntax = javascript | typescript
+pub type Syntax = javascript | typescript | python
 
 pub data Unreadable { message: Text }
 
@@ -18,6 +19,7 @@ pub fn syntax_of(file: Str) -> Syntax? {
   match (try extension(file)).lower_ascii() {
     "js" | "mjs" | "cjs" | "jsx" | "tsx" => :javascript
     "ts" | "mts" | "cts" => :typescript
+    "py" => :python
     else => none
   }
 }
@@ -26,6 +28,7 @@ fn Syntax.read(self, text: Str) -> List<Token> {
   match self {
     :javascript => javascript.read(text)
     :typescript => javascript.read(text, has_jsx: false)
+    :python => python.read(text)
   }
 }
 

@@ -32,7 +32,8 @@ fn queries_at(level: [Token], at: Int, options: Options) -> List<Query> {
   }
 
   (before, after) = (level[..at + 1], level[at + 1..])
-  if ends_with_function(before, options.functions) {
+  is_defined_here = at > 0 and level[at - 1].kind is :symbol("def" | "class" | "function")
+  if ends_with_function(before, options.functions) and not is_defined_here {
     return if arguments_in(after) is some(arguments) { queries_of(arguments) } else { [] }
   }
 
@@ -88,7 +89,7 @@ fn arguments_in(after: [Token]) -> List<[Token]>? {
   }
 }
 
-// As in `function t(key) { … }` and `t(key: string): string`.
+// As in the methods `t(key) { … }` and `t(key: string): string`.
 fn is_declaration(parameters: [Token], after: [Token]) -> Bool {
   has_type = parameters is [name, colon, ..] and name.kind is :name(_) and colon.is_symbol(":")
   has_body = after.first()?.kind is some(:group(:curly, _))
@@ -116,7 +117,9 @@ fn after_type_arguments(code: [Token]) -> [Token]? {
 // Each branch of a choice is a lookup of its own, but an array is one lookup with keys to fall
 // back on.
 fn queries_of(arguments: [[Token]]) -> List<Query> {
-  key = arguments.first() else return []
+  first = arguments.first() else return []
+  is_labeled = first is [label, equals, ..] and label.is_name("key") and equals.is_symbol("=")
+  key = if is_labeled { first[2..] } else { first }
   if key is [only] and only.kind is :group(:square, list) and not list.is_empty() {
     return [expression.items(list).flat_map(expression.values)]
   }

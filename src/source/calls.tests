@@ -1,4 +1,5 @@
 import ./javascript
+import ./python
 
 fn js(source: Str, functions: [Text] = ["t"]) -> Text {
   find(javascript.read(source), Options { functions, attributes: ["labelKey"] })
@@ -21,3 +22,12 @@ test "a mention isn't a call" {
 
 expect js(`<Trans i18nKey="a" id="b" t={t} labelKey={'c.' + x}>t('d') {t('e')}</Trans>`)
   == "a, c.*, e"
+
+fn py(source: Str) -> Text {
+  find(python.read(source), Options { functions: ["_"] })
+    .map(call => pattern.query_text(call.query))
+    .join(", ")
+}
+
+expect py("def _(key):\n  'Call it as _(\"a\").'\n  # _('b')\nfor _ in (1, 2): pass") == ""
+expect py(`print(f"{_('a')}", _(key="b"), _(count=1, key="c"), map(_, keys))`) == "a, b, *, *"

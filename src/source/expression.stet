@@ -1,6 +1,7 @@
 // Works out which strings an expression can produce. Whatever isn't understood becomes a gap, so
 // the answer may be too wide, but never too narrow.
 import /src/pattern { Pattern }
+import ./placeholders
 import ./tokens { Piece, Token }
 
 // Joining choices multiplies them. Past this many, a choice is widened to a gap.
@@ -12,11 +13,15 @@ pub fn values(code: [Token]) -> List<Pattern> {
   if code.any(is_looser_than_choice) { return unknown() }
 
   // However `a ? b : c` nests, each branch ends at a colon or the end, and has no `?` in it.
-  split(code, ":").flat_map(part => branch_values(after_last(part, "?")))
+  // In Python's `b if a else c`, each starts after an `else` or at the start, and runs to an `if`.
+  split(code, ":").flat_map(part => {
+    split(after_last(part, "?"), "else").flat_map(branch => branch_values(split(branch, "if")[0]))
+  })
 }
 
 fn is_looser_than_choice(token: Token) -> Bool {
-  token.kind is :symbol("," | ";" | "=" | "+=" | "||=" | "&&=" | "??=" | "=>" | "yield" | "...")
+  token.kind is :symbol("," | ";" | "=" | "+=" | "||=" | "&&=" | "??=" | "=>" | "...")
+    or token.kind is :symbol(":=" | "yield" | "lambda" | "for")
 }
 
 // Empty parts are kept.
@@ -50,7 +55,7 @@ fn after_last(code: [Token], symbol: Str) -> [Token] {
 }
 
 fn branch_values(code: [Token]) -> List<Pattern> {
-  split(code, "||").flat_map(part => split(part, "??").flat_map(sum_values))
+  code.split_where(token => token.kind is :symbol("||" | "??" | "or")).list().flat_map(sum_values)
 }
 
 fn sum_values(code: [Token]) -> List<Pattern> {
@@ -71,8 +76,10 @@ fn term_values(term: [Token]) -> List<Pattern> {
   match term {
     [only] if only.kind is :string(pieces) => joined(pieces.map(piece_values))
     [only] if only.kind is :group(:round, inner) => values(inner)
-    [receiver, dot, method, call] if dot.is_dot() and call.kind is :group(:round, arguments) =>
-      method_values(receiver, method, items(arguments))
+    [_, percent, ..] if percent.is_symbol("%") and is_one_operand(term[2..]) =>
+      formatted(term[..1], placeholders.percent)
+    [_, dot, method, call] if dot.is_dot() and call.kind is :group(:round, arguments) =>
+      method_values(term[..1], method, items(arguments))
     else => unknown()
   }
 }
@@ -84,19 +91,32 @@ fn piece_values(piece: Piece) -> List<Pattern> {
   }
 }
 
-fn method_values(receiver: Token, method: Token, arguments: [[Token]]) -> List<Pattern> {
-  match receiver.kind {
-    :string(pieces) if method.is_name("concat") =>
-      joined(pieces.map(piece_values) + arguments.map(values))
-    :group(:square, list) if method.is_name("join") and arguments is [separator] =>
+fn is_one_operand(code: [Token]) -> Bool {
+  code.all(token => token.is_dot() or token.kind is not :symbol(_))
+}
+
+fn formatted(template: [Token], read: fn(Str) -> Pattern) -> List<Pattern> {
+  term_values(template)
+    .map(value => if value.is_literal() { read(value.head) } else { pattern.anything() })
+}
+
+fn method_values(receiver: [Token], method: Token, arguments: [[Token]]) -> List<Pattern> {
+  match (receiver[0].kind, method.kind) {
+    (:string(pieces), :name("concat")) => joined(pieces.map(piece_values) + arguments.map(values))
+    (:string(_), :name("format")) => formatted(receiver, placeholders.braces)
+    (:group(:square, list), :name("join")) if arguments is [separator] =>
       list_values(list, values(separator))
+    (:string(_), :name("join"))
+      if arguments is [[only]]
+        and only.kind is :group(:square | :round, list)
+        and items(list).size > 1 => list_values(list, values(receiver))
     else => unknown()
   }
 }
 
-// A spread may add no item at all, and then not even its separator is known to be there.
+// A spread or a comprehension may add no item at all, and then not even a separator is there.
 fn list_values(list: [Token], separator: [Pattern]) -> List<Pattern> {
-  if list.any(token => token.is_symbol("...")) { return unknown() }
+  if list.any(token => token.kind is :symbol("..." | "*" | "for")) { return unknown() }
 
   var parts = List<List<Pattern>>()
   for position, item in items(list) {

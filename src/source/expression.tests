@@ -1,4 +1,5 @@
 import ./javascript
+import ./python
 
 fn js(source: Str) -> Text { pattern.query_text(values(javascript.read(source))) }
 
@@ -28,6 +29,26 @@ test "what might change the text is unknown" {
 test "a long run of choices is widened, and still covers them all" {
   found = values(javascript.read("(c ? 'a' : 'b') + ".repeat(40) + "'!'"))
   expect found.size == max_choices and found.any(key => key.matches("ab".repeat(20) + "!"))
+}
+
+fn py(source: Str) -> Text { pattern.query_text(values(python.read(source))) }
+
+expect py(`f"a.{x}.{'on' if on else 'off'}"`) == "a.*.on | a.*.off"
+expect py(`"p" if a or b == "x" else "q" if c else d or "r"`) == "p | q | * | r"
+expect py(`"a.%s" % x.y + ".b"`) == "a.*.b"
+expect py(`"a.{}".format(x) + ".b"`) == "a.*.b"
+expect py(`".".join(["a", x]) + "_".join(("b", "c"))`) == "a.*b_c"
+
+test "what might change the text in Python is unknown" {
+  source = each(
+    `f"{'a'!r}"`,
+    `"a%s" % x * 2`,
+    `".".join(["a", *xs])`,
+    `".".join([a for a, b in xs])`,
+    `".".join(("ab"))`,
+    `lambda: "a"`,
+  )
+  expect py(source) == "*"
 }
 
 type Word = a | b | ab
