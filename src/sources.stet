@@ -5,8 +5,9 @@ import ./source/calls
 import ./source/javascript
 import ./source/python
 import ./source/tokens { SyntaxError, Token }
+import ./source/vue
 
-pub type Syntax = javascript | typescript | python
+pub type Syntax = javascript | typescript | vue | python
 
 pub data Unreadable { message: Text }
 
@@ -19,6 +20,7 @@ pub fn syntax_of(file: Str) -> Syntax? {
   match (try extension(file)).lower_ascii() {
     "js" | "mjs" | "cjs" | "jsx" | "tsx" => :javascript
     "ts" | "mts" | "cts" => :typescript
+    "vue" => :vue
     "py" => :python
     else => none
   }
@@ -28,6 +30,7 @@ fn Syntax.read(self, text: Str) -> List<Token> {
   match self {
     :javascript => javascript.read(text)
     :typescript => javascript.read(text, has_jsx: false)
+    :vue => vue.read(text)
     :python => python.read(text)
   }
 }

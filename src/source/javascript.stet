@@ -5,7 +5,7 @@ part jsx
 import scan
 import ./tokens { Bracket, Kind, Piece, SyntaxError, Token }
 
-type Lexer { input: scan.Scanner, has_jsx: Bool }
+type Lexer { input: scan.Scanner, has_jsx: Bool, start: Int }
 
 const long_symbols: List<Text> = [
   "...", "===", "!==", "??=", "||=", "&&=", "??", "||", "&&", "==", "!=", "<=", ">=", "<<", "=>",
@@ -20,14 +20,14 @@ const keywords: List<Text> = [
 
 const line_ends = ascii_set("\r\n")
 
-// A .ts file has no JSX, and there `<T>x` is a cast.
-pub fn read(source: Str, has_jsx: Bool = true) -> List<Token> {
-  var lexer = Lexer { input: scan.new(source), has_jsx }
+// A .ts file has no JSX, and there `<T>x` is a cast. `start` is where the source is in its file.
+pub fn read(source: Str, has_jsx: Bool = true, start: Int = 0) -> List<Token> {
+  var lexer = Lexer { input: scan.new(source), has_jsx, start }
   if lexer.input.eat("#!") { _ = lexer.input.eat_until_one_of(line_ends) }
   lexer.code(none)
 }
 
-fn Lexer.offset(self) -> Int { @input.offset() }
+fn Lexer.offset(self) -> Int { @start + @input.offset() }
 
 // Reads up to and including the bracket's closer, or to the end if there's no bracket.
 fn Lexer.code(edit self, inside: Bracket?) -> List<Token> {
