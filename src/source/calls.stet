@@ -1,6 +1,7 @@
 // Finds the calls of the lookup functions, and what each one asks for.
 import /src/pattern { Query }
 import ./expression
+import ./prefixes
 import ./tokens { Token }
 
 pub data Call { query: Query, offset: Int }
@@ -13,11 +14,12 @@ pub data Options {
 const usual_attributes: List<Text> = ["i18nKey", "keypath", "v-t"]
 
 pub fn find(code: [Token], options: Options) -> List<Call> {
+  key_prefixes = prefixes.find(code)
   var found = List<Call>()
   tokens.each_level(code, level => {
     for at, token in level {
       for query in queries_at(level, at, options) {
-        found.push(Call { query, offset: token.offset })
+        found.push(Call { query: prefixes.apply(key_prefixes, query), offset: token.offset })
       }
     }
   })
@@ -28,7 +30,11 @@ pub fn find(code: [Token], options: Options) -> List<Call> {
 fn queries_at(level: [Token], at: Int, options: Options) -> List<Query> {
   if level[at].kind is :attribute(name, value) {
     holds_key = usual_attributes.has(name) or options.attributes.has(name)
-    return if holds_key { queries_of([value[..]]) } else { [] }
+    if not holds_key { return [] }
+    return key_queries(
+      value,
+      level.any(other => other.kind is :attribute("context" | "tOptions", _)),
+    )
   }
 
   (before, after) = (level[..at + 1], level[at + 1..])
@@ -114,12 +120,38 @@ fn after_type_arguments(code: [Token]) -> [Token]? {
   none
 }
 
-// Each branch of a choice is a lookup of its own, but an array is one lookup with keys to fall
-// back on.
 fn queries_of(arguments: [[Token]]) -> List<Query> {
   first = arguments.first() else return []
   is_labeled = first is [label, equals, ..] and label.is_name("key") and equals.is_symbol("=")
-  key = if is_labeled { first[2..] } else { first }
+  key_queries(if is_labeled { first[2..] } else { first }, arguments[1..].any(may_set_context))
+}
+
+// Options that aren't written out in the call may hold anything.
+fn may_set_context(argument: [Token]) -> Bool {
+  match argument {
+    [only] if only.kind is :group(:curly, fields) => expression.items(fields).any(is_context_field)
+    [label, equals, ..] if equals.is_symbol("=") => label.is_name("context")
+    else => argument.first()?.kind is not some(:string(_) | :other)
+  }
+}
+
+fn is_context_field(field: [Token]) -> Bool {
+  field.first()?.kind
+    is some(:name("context") | :string([:text("context")]) | :symbol("...") | :group(:square, _))
+}
+
+fn key_queries(key: [Token], has_context: Bool) -> List<Query> {
+  queries = written_queries(key)
+  if has_context {
+    queries.map(query => query + query.map(plain => plain.with_context()))
+  } else {
+    queries
+  }
+}
+
+// Each branch of a choice is a lookup of its own, but an array is one lookup with keys to fall
+// back on.
+fn written_queries(key: [Token]) -> List<Query> {
   if key is [only] and only.kind is :group(:square, list) and not list.is_empty() {
     return [expression.items(list).flat_map(expression.values)]
   }

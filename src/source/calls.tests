@@ -31,3 +31,22 @@ fn py(source: Str) -> Text {
 
 expect py("def _(key):\n  'Call it as _(\"a\").'\n  # _('b')\nfor _ in (1, 2): pass") == ""
 expect py(`print(f"{_('a')}", _(key="b"), _(count=1, key="c"), map(_, keys))`) == "a, b, *, *"
+
+test "a context may add a suffix to the key" {
+  expect js("t('a', {each(`{context}`, `{n, 'context': g}`, `{...rest}`, "'Default', options")})")
+    == "a | a_*"
+  expect js(`<Trans i18nKey="a" context={gender} />`) == "a | a_*"
+  expect js(`t('a', 'Default', {name: context.name}); t('b', 2)`) == "a, b"
+  expect py("_('a', context=g), _('b', **options), _('c', name=n)") == "a | a_*, b | b_*, c"
+}
+
+test "a file's key prefix may come before the key" {
+  setup = each(
+    `useTranslation('app', {keyPrefix: 'form', lng})`,
+    "i18n.getFixedT(null, 'app', 'form')",
+    "useTranslations('form')",
+    `<Translation keyPrefix="form" />`,
+  )
+  expect js("{setup}; t('save')") == "save | form.save"
+  expect js(`useTranslation('app', {keyPrefix}); t('save')`) == "save | *.save"
+}
