@@ -3,7 +3,6 @@ import io
 import scan
 import ./catalog { Entry }
 import ./lookup { Lookup }
-import ./source/calls
 import ./sources { Unreadable }
 
 const skipped_folders: List<Text> = [".git", "node_modules"]
@@ -12,6 +11,7 @@ pub data Catalogs { languages: List<Text> = [], entries: List<Entry> = [] }
 
 pub data Sources {
   lookups: List<Lookup> = [],
+  strings: List<Lookup> = [],
   // How many files were passed over, for each extension that isn't understood.
   skipped: Map<Text, Int> = Map(),
 }
@@ -69,7 +69,7 @@ fn read_catalog(path: Path, origin: catalog.Origin) -> List<Entry> {
   }
 }
 
-pub fn read_sources(roots: [Path], options: calls.Options) -> Sources {
+pub fn read_sources(roots: [Path], wanted: sources.Wanted) -> Sources {
   var all = Sources {}, has_source = false
   for file in roots.flat_map(files_in) {
     syntax = sources.syntax_of(file.name) else {
@@ -80,9 +80,9 @@ pub fn read_sources(roots: [Path], options: calls.Options) -> Sources {
     }
 
     has_source = true
-    all.lookups.append(
-      sources.lookups_in(file.path.display(), syntax, io.read_text(file.path), options)
-    )
+    found = sources.search(file.path.display(), syntax, io.read_text(file.path), wanted)
+    all.lookups.append(found.lookups)
+    all.strings.append(found.strings)
   }
 
   if not has_source {

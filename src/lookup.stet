@@ -1,13 +1,14 @@
 // A lookup, and where it's written.
 import ./pattern { Query }
 
-pub type Site = source(file: Text, line: Int) | message(key: Text)
+pub type Site = source(file: Text, line: Int) | message(key: Text) | option
 pub data Lookup { query: Query, site: Site }
 
 pub fn Site.text(self) -> Text {
   match self {
     :source(file, line) => "{file}:{line}"
     :message(key) => "message {key}"
+    :option => "--keep"
   }
 }
 

@@ -4,6 +4,8 @@ import io
 import system
 import ./inputs
 import ./language { Fallback }
+import ./lookup { Lookup }
+import ./pattern
 import ./render
 import ./report { Project }
 import ./source/calls
@@ -18,6 +20,8 @@ data Options {
   functions: List<Text>,   // a lookup function, such as t or i18n.t
   attributes: List<Text>,  // an attribute that holds a key, besides i18nKey, keypath and v-t
   fallbacks: List<Text>,   // en for every language's last resort, or gl=es for one language's
+  keep: List<Text>,        // keys that are looked up elsewhere, such as 'server.*'
+  trust_strings: Bool,     // assume that t(key) only asks for a string that's in the sources
   used: Bool,              // list the used keys too
 }
   where sources.size > 0, "name at least one source file or folder",
@@ -30,6 +34,7 @@ Options is cli.Cli {
   functions as "-f --function NAME"
   attributes as "--attribute NAME"
   fallbacks as "--fallback RULE"
+  keep as "--keep PATTERN"
 }
 
 // A mistyped language would make lookups seem to be missing, so it's refused.
@@ -48,8 +53,12 @@ fn warn(message: Str) { io.print_error("keysweep: warning: {message}") }
 fn load(options: Options) -> Project {
   catalogs = inputs.read_catalogs(options.catalogs.map(file => file.path()))
   fallbacks = options.fallbacks.map(rule => read_fallback(rule, catalogs.languages))
-  search = calls.Options { functions: options.functions, attributes: options.attributes }
-  code = inputs.read_sources(options.sources.map(file => file.path()), search)
+  wanted = sources.Wanted {
+    calls: calls.Options { functions: options.functions, attributes: options.attributes },
+    has_strings: options.trust_strings,
+  }
+
+  code = inputs.read_sources(options.sources.map(file => file.path()), wanted)
   if not code.skipped.is_empty() {
     counts = code.skipped.map((kind, count) => "{count} {kind}")
     warn("files that weren't searched: {counts.join(", ")}")
@@ -61,6 +70,8 @@ fn load(options: Options) -> Project {
     fallbacks,
     entries: catalogs.entries,
     lookups: code.lookups,
+    kept: options.keep.map(text => Lookup { query: [pattern.parse(text)], site: :option }),
+    trusted_strings: if options.trust_strings { code.strings } else { none },
   }
 }
 

@@ -63,8 +63,29 @@ test "a lookup of a variable leaves nothing unused, and is pointed out" with sce
   with_shop(() => {
     write_file("src/any.js", "t(key)")
     stdout = run_command("-c locales -f t src").stdout
-    expect stdout.contains("almost any key:\n  *  src/any.js:1\n") and stdout.contains(" 0 unused")
+    expect stdout.contains("almost any key (see --trust-strings):\n  *  src/any.js:1\n")
+      and stdout.contains(" 0 unused")
     expect stdout.contains("through errors.* (src/app.js:2)")
+  })
+}
+
+test "with --trust-strings, a variable only holds strings from the sources" with scenarios {
+  with_shop(() => {
+    write_file("src/tabs.js", "export const tabs = ['coupon', 'not a key']  // 'old'")
+    expect run_command("-c locales -f t src --trust-strings") == run_command("-c locales -f t src")
+
+    write_file("src/any.js", "t([tabs[0], 'older'])")
+    stdout = run_command("-c locales -f t src --trust-strings").stdout
+    expect stdout.contains("through coupon (src/tabs.js:1)")
+    expect stdout.ends_with("2 used, 4 possibly used, 1 unused. 2 lookups missing.\n")
+  })
+}
+
+test "--keep spares keys and what they include, and is never missing" with scenarios {
+  with_shop(() => {
+    stdout = run_command("-c locales -f t src --keep old --keep c*n --keep nothing").stdout
+    expect stdout.contains("through old (--keep)")
+    expect stdout.ends_with("2 used, 5 possibly used, 0 unused. 2 lookups missing.\n")
   })
 }
 

@@ -29,11 +29,19 @@ pub fn text(found: Report, lists_used: Bool) -> Text {
 
   sections.push(
     section(
-      "Lookups that could ask for almost any key:",
+      opaque_title(found),
       found.opaque.map(call => (pattern.query_text(call.query), call.site.text())),
     )
   )
   sections.join("") + summary(found)
+}
+
+fn opaque_title(found: Report) -> Str {
+  if found.trusts_strings {
+    "Lookups that were trusted to ask only for strings in the sources:"
+  } else {
+    "Lookups that could ask for almost any key (see --trust-strings):"
+  }
 }
 
 fn section(title: Str, rows: [(Text, Text)]) -> Text {

@@ -12,6 +12,10 @@ pub data Project {
   fallbacks: List<Fallback> = [],
   entries: List<Entry>,
   lookups: List<Lookup>,
+  // Keys that the user says are looked up somewhere else.
+  kept: List<Lookup> = [],
+  // The strings in the sources, if the user says that an opaque lookup only asks for one of those.
+  trusted_strings: List<Lookup>? = none,
 }
 
 // One key, or all the variants of a plural.
@@ -26,14 +30,17 @@ pub data Report {
   unused: List<Message>,
   missing: List<Missing>,
   opaque: List<Lookup>,
+  trusts_strings: Bool,
 }
 
 pub fn check(project: Project) -> Report {
   all = Index(keys.merge(project.entries))
 
   // An opaque lookup comes last, so that it's only blamed for keys that nothing else explains.
-  lookups = project.lookups.sorted_by(call => call.is_opaque())
-  judged = verdicts.judge(all, lookups.map(call => call.query))
+  clear = project.lookups.filter(call => not call.is_opaque())
+  opaque = project.lookups.filter(call => call.is_opaque())
+  lookups = clear + project.kept + narrowed(opaque, project.trusted_strings)
+  judged = verdicts.judge(all, lookups.map(call => call.query), clear.map(call => call.query))
   Report {
     languages: project.languages,
     used: messages(all, judged.used),
@@ -49,8 +56,17 @@ pub fn check(project: Project) -> Report {
       project.lookups,
       judged.used + judged.possibly_used,
     ),
-    opaque: lookups.filter(call => call.is_opaque()),
+    opaque,
+    trusts_strings: project.trusted_strings is not none,
   }
+}
+
+// What is known of an opaque lookup still counts, such as the second key in `t([key, "error"])`.
+fn narrowed(opaque: [Lookup], trusted_strings: List<Lookup>?) -> List<Lookup> {
+  strings = trusted_strings else return opaque
+  if opaque.is_empty() { return [] }
+  opaque.map(call => Lookup { ..call, query: call.query.filter(key => not key.is_opaque()) })
+    + strings
 }
 
 fn messages(all: Index, ids: [Text]) -> List<Message> {

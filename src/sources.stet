@@ -4,11 +4,14 @@ import ./lookup { Lookup }
 import ./source/calls
 import ./source/javascript
 import ./source/python
+import ./source/strings
 import ./source/tokens { SyntaxError, Token }
 import ./source/vue
 
 pub type Syntax = javascript | typescript | vue | python
 
+pub data Wanted { calls: calls.Options, has_strings: Bool }
+pub data Found { lookups: List<Lookup>, strings: List<Lookup> }
 pub data Unreadable { message: Text }
 
 pub fn extension(file: Str) -> Str? {
@@ -35,7 +38,7 @@ fn Syntax.read(self, text: Str) -> List<Token> {
   }
 }
 
-pub fn lookups_in(file: Str, syntax: Syntax, text: Str, options: calls.Options) -> List<Lookup> {
+pub fn search(file: Str, syntax: Syntax, text: Str, wanted: Wanted) -> Found {
   lines = scan.LineIndex(text)
   code = syntax.read(text) catch failure {
     fail Unreadable {
@@ -46,6 +49,12 @@ pub fn lookups_in(file: Str, syntax: Syntax, text: Str, options: calls.Options) 
     }
   }
 
-  calls.find(code, options)
-    .map(call => Lookup { query: call.query, site: :source(file, lines.line_at(call.offset)) })
+  Found {
+    lookups: located(calls.find(code, wanted.calls), file, lines),
+    strings: if wanted.has_strings { located(strings.find(code), file, lines) } else { [] },
+  }
+}
+
+fn located(found: [calls.Call], file: Str, lines: scan.LineIndex) -> List<Lookup> {
+  found.map(call => Lookup { query: call.query, site: :source(file, lines.line_at(call.offset)) })
 }

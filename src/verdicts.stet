@@ -38,7 +38,8 @@ pub spec fn is_safe_to_delete(index: Index, lookups: [Query], deleted: [Text]) -
     and every id, key in index.keys { deleted.has(id) or stays_whole(index, key, deleted) }
 }
 
-pub fn judge(index: Index, lookups: [Query]) -> Verdicts {
+// Any of the `lookups` keeps keys alive, but only the `sure_lookups` among them make one used.
+pub fn judge(index: Index, lookups: [Query], sure_lookups: [Query]) -> Verdicts {
   // Each key is in exactly one list, and nothing else is in any.
   claim every id: Text {
     [result.used, result.possibly_used, result.unused].count(list => list.has(id))
@@ -55,8 +56,10 @@ pub fn judge(index: Index, lookups: [Query]) -> Verdicts {
   }
 
   alive = search(index, lookups)
-  certain =
-    graph.reachable(lookups.map(query => Node.lookup(query)), node => certain_steps(index, node))
+  certain = graph.reachable(
+    sure_lookups.map(query => Node.lookup(query)),
+    node => certain_steps(index, node),
+  )
   verdicts = sort_keys(index.keys.keys(), alive, certain)
   proof unreached_is_safe(index, lookups, alive, verdicts.unused)
   verdicts

@@ -3,7 +3,8 @@ import ./fixtures { entries_of }
 // Returns the used, the possibly used and the unused keys.
 fn sorted(patterns: Str, english: Str, german: Str = `{}`) -> (Text, Text, Text) {
   all = Index(keys.merge(entries_of([("en.json", english), ("de.json", german)])))
-  verdicts = judge(all, patterns.words().map(word => List.filled(1, pattern.parse(word))))
+  lookups = patterns.words().map(word => List.filled(1, pattern.parse(word)))
+  verdicts = judge(all, lookups, lookups)
   (verdicts.used.join(" "), verdicts.possibly_used.join(" "), verdicts.unused.join(" "))
 }
 

@@ -1,0 +1,40 @@
+// Finds all the strings in a file, since any of them may reach a lookup through a variable.
+import /src/pattern { Pattern }
+import ./calls { Call }
+import ./expression
+import ./tokens { Token }
+
+pub fn find(code: [Token]) -> List<Call> {
+  var found = List<Call>()
+  tokens.each_level(code, level => {
+    var start = 0
+    for end in 0..=level.size {
+      is_operator = end == level.size or not expression.can_be_in_sum(level[end])
+      if not is_operator and not starts_statement(level, end) { continue }
+
+      for value in expression.values(level[start..end]) {
+        if value.has_words() {
+          found.push(Call { query: [opened(value)], offset: level[start].offset })
+        }
+      }
+
+      start = if is_operator { end + 1 } else { end }
+    }
+  })
+
+  found
+}
+
+// Where semicolons are left out, a statement starts with a value that directly follows another.
+fn starts_statement(level: [Token], at: Int) -> Bool {
+  at > 0 and level[at - 1].kind is not :symbol(_) and level[at].kind is :name(_) | :string(_)
+}
+
+// A string such as "errors." is probably the start of a key.
+fn opened(value: Pattern) -> Pattern {
+  if value.text().bytes.last() is some('.' | '_' | '-' | ':') {
+    value.then(pattern.anything())
+  } else {
+    value
+  }
+}
