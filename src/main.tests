@@ -81,6 +81,14 @@ test "with --trust-strings, a variable only holds strings from the sources" with
   })
 }
 
+test "a trusted string still gets the lookup's context" with scenarios {
+  with_shop(() => {
+    write_file("en.json", `{"friend": "", "friend_female": ""}`)
+    write_file("one.js", `const key = 'friend'; t(key, {context})`)
+    expect run_command("-c en.json -f t one.js --trust-strings").exit_code == 0
+  })
+}
+
 test "--keep spares keys and what they include, and is never missing" with scenarios {
   with_shop(() => {
     stdout = run_command("-c locales -f t src --keep old --keep c*n --keep nothing").stdout

@@ -45,6 +45,12 @@ pub fn Pattern.then(take self, next: Pattern) -> Pattern {
   self
 }
 
+pub fn Pattern.with_first_gap(self, filling: Pattern) -> Pattern {
+  require not @is_literal()
+
+  literal(@head).then(filling).then(Pattern { head: @tails[0], tails: @tails[1..] })
+}
+
 // With a context, i18next tries keys such as friend_female before it tries friend.
 pub fn Pattern.with_context(self) -> Pattern { @then(parse("_*")) }
 

@@ -65,8 +65,15 @@ pub fn check(project: Project) -> Report {
 fn narrowed(opaque: [Lookup], trusted_strings: List<Lookup>?) -> List<Lookup> {
   strings = trusted_strings else return opaque
   if opaque.is_empty() { return [] }
-  opaque.map(call => Lookup { ..call, query: call.query.filter(key => not key.is_opaque()) })
-    + strings
+
+  // A shape such as `*_*` builds on the string, as a context does.
+  shapes = Set.of(opaque.flat_map(call => call.query.filter(key => key.is_opaque())))
+  known =
+    opaque.map(call => Lookup { ..call, query: call.query.filter(key => not key.is_opaque()) })
+  known + strings.map(string => Lookup {
+    ..string,
+    query: string.query.flat_map(start => shapes.map(shape => shape.with_first_gap(start))),
+  })
 }
 
 fn messages(all: Index, ids: [Text]) -> List<Message> {
