@@ -1,11 +1,13 @@
 // Finds and reads the files that the command line names.
+import glob
 import io
 import scan
+import system
 import ./catalog { Entry }
 import ./lookup { Lookup }
 import ./sources { Unreadable }
 
-const skipped_folders: List<Text> = [".git", "node_modules"]
+const always_excluded: List<Text> = [".git", "node_modules", "__pycache__", ".venv"]
 
 pub data Catalogs { languages: List<Text> = [], entries: List<Entry> = [] }
 
@@ -21,22 +23,34 @@ type FoundFile { path: Path, name: Text }
 
 fn last_part(path: Str) -> Str { path.cut_last('/').1 else path }
 
-fn files_in(root: Path) -> List<FoundFile> {
+fn files_in(root: Path, excluded: [Text] = []) -> List<FoundFile> {
   stat = io.stat(root) else fail io.error(root, :missing)
   if stat.kind is not :folder {
     return [FoundFile { path: root, name: last_part(root.display()) }]
   }
 
+  rules = glob.parse_gitignore((always_excluded + excluded).join("\n"))
   var found = List<FoundFile>()
-  for entry in io.walk(root, below => not skipped_folders.has(last_part(below))) {
-    if skipped_folders.has(last_part(entry.name)) { continue }
+  for entry in io.walk(root, below => not rules.ignores(below, is_folder: true)) {
+    if rules.ignores(entry.name, is_folder: entry.stat.kind is not :file) { continue }
 
-    // A link that leads out of the folder is denied. A linked folder inside it is walked anyway.
-    kind = if entry.stat.kind is :link { io.stat(entry.path)?.kind } else { entry.stat.kind }
+    kind = if entry.stat.kind is :link { linked_kind(entry.path) } else { entry.stat.kind }
     if kind is some(:file) { found.push(FoundFile { path: entry.path, name: entry.name }) }
   }
 
   found
+}
+
+// A link that leads out of the folder is denied. A linked folder inside it is walked by its own
+// name.
+fn linked_kind(link: Path) -> system.FileKind? {
+  stat = io.stat(link) catch io.Error { reason: :denied, .. } {
+    fail Unreadable {
+      message: "{link.display()}: can't follow this link. Name its target, and --exclude the link",
+    }
+  }
+
+  stat?.kind
 }
 
 pub fn read_catalogs(roots: [Path]) -> Catalogs {
@@ -69,9 +83,9 @@ fn read_catalog(path: Path, origin: catalog.Origin) -> List<Entry> {
   }
 }
 
-pub fn read_sources(roots: [Path], wanted: sources.Wanted) -> Sources {
+pub fn read_sources(roots: [Path], excluded: [Text], wanted: sources.Wanted) -> Sources {
   var all = Sources {}, has_source = false
-  for file in roots.flat_map(files_in) {
+  for file in roots.flat_map(root => files_in(root, excluded)) {
     syntax = sources.syntax_of(file.name) else {
       all.skipped.increment(
         sources.extension(file.name).map(ending => ".{ending}") else "without an extension"

@@ -22,6 +22,7 @@ data Options {
   fallbacks: List<Text>,   // en for every language's last resort, or gl=es for one language's
   keep: List<Text>,        // keys that are looked up elsewhere, such as 'server.*'
   trust_strings: Bool,     // assume that t(key) only asks for a string that's in the sources
+  exclude: List<Text>,     // sources to leave out, written as in .gitignore
   used: Bool,              // list the used keys too
 }
   where sources.size > 0, "name at least one source file or folder",
@@ -35,6 +36,7 @@ Options is cli.Cli {
   attributes as "--attribute NAME"
   fallbacks as "--fallback RULE"
   keep as "--keep PATTERN"
+  exclude as "--exclude GLOB"
 }
 
 // A mistyped language would make lookups seem to be missing, so it's refused.
@@ -58,7 +60,7 @@ fn load(options: Options) -> Project {
     has_strings: options.trust_strings,
   }
 
-  code = inputs.read_sources(options.sources.map(file => file.path()), wanted)
+  code = inputs.read_sources(options.sources.map(file => file.path()), options.exclude, wanted)
   if not code.skipped.is_empty() {
     counts = code.skipped.map((kind, count) => "{count} {kind}")
     warn("files that weren't searched: {counts.join(", ")}")

@@ -97,6 +97,17 @@ test "--keep spares keys and what they include, and is never missing" with scena
   })
 }
 
+test "excluded sources keep no key alive" with scenarios {
+  with_shop(() => {
+    before = run_command("-c locales -f t src")
+    for name in ["node_modules/a/b.js", "dist/app.js", "app.test.js"] {
+      write_file("src/{name}", "t('old')")
+    }
+
+    expect run_command("-c locales -f t src --exclude dist/ --exclude *.test.js") == before
+  })
+}
+
 test "it warns when it may not have seen the lookups" with scenarios {
   with_shop(() => {
     write_file("src/page.erb", "<%= tr('old') %>")

@@ -28,7 +28,8 @@ expect_text out '1 used, 0 possibly used, 1 unused'
 echo "t('old')" > elsewhere/more.js
 ln -s ../elsewhere src/shared
 expect_exit 2 "$PROGRAM" -c locales -f t src
-expect_text err src/shared
+expect_text err "src/shared: can't follow this link"
+expect_exit 0 "$PROGRAM" -c locales -f t src elsewhere --exclude shared
 
 expect_exit 0 "$PROGRAM" --help
 expect_text out usage
