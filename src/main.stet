@@ -7,6 +7,7 @@ import ./language { Fallback }
 import ./lookup { Lookup }
 import ./pattern
 import ./render
+import ./render_json
 import ./report { Project }
 import ./source/calls
 import ./sources { Unreadable }
@@ -24,6 +25,7 @@ data Options {
   trust_strings: Bool,     // assume that t(key) only asks for a string that's in the sources
   exclude: List<Text>,     // sources to leave out, written as in .gitignore
   used: Bool,              // list the used keys too
+  json: Bool,              // write the whole report as JSON
 }
   where sources.size > 0, "name at least one source file or folder",
     catalogs.size > 0, "name the catalogs with --catalog",
@@ -89,7 +91,8 @@ fn main() -> u8 {
   }
 
   found = report.check(project)
-  io.with_stdout(add => add(render.text(found, options.used))) catch e {
+  output = if options.json { render_json.text(found) } else { render.text(found, options.used) }
+  io.with_stdout(add => add(output)) catch e {
     return io.report(3, "keysweep: the report is incomplete: {e}")
   }
 

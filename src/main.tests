@@ -51,6 +51,21 @@ test "the report lists what's doubtful, unused and missing" with scenarios {
   })
 }
 
+test "--json lists every key" with scenarios {
+  with_shop(() => {
+    write_file("en.json", `{"title": "", "errors.404": "", "cat_other": ""}`)
+    expect run_command("-c en.json -f t src --json").stdout
+      == [
+        `{"languages":["en"],"used":[{"key":"title"}],`,
+        `"possibly_used":[{"key":"errors.404","kept_by":{"keys":["errors.*"],"at":"src/app.js:2"}}],`,
+        `"unused":[{"key":"cat_other","plural_of":"cat"}],`,
+        `"missing":[{"lookup":{"keys":["titel"],"at":"src/app.js:3"},"languages":["en"]}],`,
+        `"opaque_lookups":[]}`,
+        "\n",
+      ].join("")
+  })
+}
+
 test "a tidy project exits with 0" with scenarios {
   with_shop(() => {
     write_file("all.ts", "t('title'), t('old')")

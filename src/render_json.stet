@@ -1,0 +1,45 @@
+// Writes a report as JSON, with one item for each key.
+import json { Json }
+import ./lookup { Lookup }
+import ./report { Message, Report }
+
+data Document is Json {
+  languages: List<Text>,
+  used: List<KeyItem>,
+  possibly_used: List<KeyItem>,
+  unused: List<KeyItem>,
+  missing: List<MissingItem>,
+  opaque_lookups: List<LookupItem>,
+}
+
+data KeyItem { key: Text, plural_of: Text?, kept_by: LookupItem? }
+data MissingItem { lookup: LookupItem, languages: List<Text> }
+data LookupItem { keys: List<Text>, at: Text }
+
+pub fn text(found: Report) -> Text {
+  json.encode(Document {
+    languages: found.languages,
+    used: found.used.flat_map(message => key_items(message, none)),
+    possibly_used: found.possibly_used.flat_map(
+      item => key_items(item.message, lookup_item(item.kept_by))
+    ),
+    unused: found.unused.flat_map(message => key_items(message, none)),
+    missing: found.missing.map(miss => MissingItem {
+      lookup: lookup_item(miss.lookup),
+      languages: miss.languages,
+    }),
+    opaque_lookups: found.opaque.map(lookup_item),
+  }) + "\n"
+}
+
+fn key_items(message: Message, kept_by: LookupItem?) -> List<KeyItem> {
+  message.keys.map(key => KeyItem {
+    key,
+    plural_of: if key == message.name { none } else { message.name },
+    kept_by,
+  })
+}
+
+fn lookup_item(call: Lookup) -> LookupItem {
+  LookupItem { keys: call.query.map(key => key.text()), at: call.site.text() }
+}
