@@ -1,0 +1,47 @@
+#!/bin/sh
+# Runs the built program on 100,000 keys in 10 languages and 2,000 source files, with 2,000 assembled
+# lookups and a chain of includes that's 10,000 long.
+set -eu
+
+mkdir locales src
+for language in en de fr es it ja ko pl pt pt-BR; do
+  awk 'BEGIN {
+    print "{"
+    for (page = 0; page < 2000; page++) {
+      printf "\"page%d\": {", page
+      for (i = 0; i < 30; i++) printf "\"label%d\": \"Some text to show\",\n", i
+      for (i = 0; i < 10; i++) printf "\"state%d\": \"Some text to show\",\n", i
+      for (i = 0; i < 4; i++) printf "\"old%d\": \"$t(page%d.old%d)\",\n", i, page, i + 1
+      printf "\"old4\": \"$t(page%d.old0)\"},\n", page
+    }
+    for (i = 1; i < 10000; i++) printf "\"link%d\": \"$t(link%d)\",\n", i, i + 1
+    print "\"link10000\": \"$t(nothing)\"}"
+  }' > "locales/$language.json"
+done
+
+awk 'BEGIN {
+  for (page = 0; page < 2000; page++) {
+    file = "src/page" page ".jsx"
+    for (i = 0; i < 30; i++) printf "show(<p>{t(\"page%d.label%d\")}</p>)\n", page, i > file
+    printf "show(t(`page%d.state${n}`), t(\"link1\"))  // t(\"page%d.old0\")\n", page, page > file
+    close(file)
+  }
+}'
+
+# Checks the last line of the report, and passes any further arguments on.
+expect_summary() {
+  expected="100,000 keys in 10 languages: $1. 1 lookup missing."
+  shift
+  code=0
+  "$PROGRAM" -c locales -f t src "$@" > out || code=$?
+  if [ "$code" != 1 ] || [ "$(tail -n 1 out)" != "$expected" ]; then
+    echo "expected '$expected', but got exit code $code and: $(tail -n 1 out)"
+    exit 1
+  fi
+}
+
+expect_summary '70,000 used, 20,000 possibly used, 10,000 unused'
+
+echo 't(key)' > src/opaque.js
+expect_summary '70,000 used, 30,000 possibly used, 0 unused'
+expect_summary '70,000 used, 20,000 possibly used, 10,000 unused' --trust-strings
