@@ -1,0 +1,89 @@
+expect syntax_of("a/b.test.TSX") == :javascript and syntax_of("a.js/README") is none
+
+const everything = Wanted { calls: calls.Options { functions: ["t"] }, has_strings: true }
+
+// The pieces that move a reader from one state to another.
+const fragments: List<Text> = [
+  "t",
+  "t(",
+  "(",
+  ")",
+  "[",
+  "]",
+  "\{",
+  "}",
+  "'",
+  `"`,
+  "`",
+  "$\{",
+  "'a'",
+  "f'",
+  "r'",
+  "'''",
+  "\\",
+  "\\u",
+  "\n",
+  " ",
+  "é",
+  "/",
+  "/*",
+  "*/",
+  "#",
+  "<",
+  ">",
+  "<a ",
+  "</a>",
+  "/>",
+  "=",
+  ":",
+  "?",
+  "+",
+  "%",
+  ",",
+  ".",
+  "!",
+  ".join",
+  ".format",
+  ".call",
+  "keyPrefix",
+  "<template>",
+  "</template>",
+  "<script>",
+  "</script>",
+  "\{\{",
+  "}}",
+]
+
+test "any source is either searched or refused" (syntax: Syntax, picks: List<u8>) {
+  text = picks.map(pick => fragments[Int(pick) % fragments.size]).join("")
+  found = search("file", syntax, text, everything) catch e {
+    expect e.message.starts_with("file:")
+    return
+  }
+
+  expect found.lookups.all(call => not call.query.is_empty())
+}
+
+test "a comment changes nothing, whatever is in it" (picks: List<u8>) {
+  words = picks
+    .map(pick => fragments[Int(pick) % fragments.size])
+    .filter(word => word != "\n" and not word.has('*'))
+    .join("")
+  (syntax, text) = each(
+    (Syntax.javascript, "t('a') // {words} t('b')"),
+    (Syntax.typescript, "/* {words} t('b') */ t('a')"),
+    (Syntax.python, "t('a') # {words} t('b')"),
+    (Syntax.vue, "<template><!-- {words} \{\{ t('b') }} -->\{\{ t('a') }}</template>"),
+  )
+  expect search("file", syntax, text, everything)
+    == search("file", :javascript, "t('a')", everything)
+}
+
+test "the deepest code that's allowed fits on the stack" {
+  deep = "t" + "(".repeat(999) + "'a'" + ")".repeat(999)
+  syntax = each(Syntax.javascript, Syntax.python)
+  expect search("file", syntax, deep, everything).lookups.size == 1
+  expect search("file", syntax, "({deep})", everything) fails Unreadable {
+    message: "file: the code is nested too deeply",
+  }
+}
