@@ -1,6 +1,7 @@
 // Writes a report for people to read.
 import printf
 import ./lookup { Lookup }
+import ./missing { Missing }
 import ./pattern
 import ./report { Message, Report }
 
@@ -8,32 +9,13 @@ import ./report { Message, Report }
 const max_column_width = 48
 
 pub fn text(found: Report, lists_used: Bool) -> Text {
-  var sections = List<Text>()
-  if lists_used { sections.push(section("Used:", found.used.map(message_row))) }
-  sections.push(
-    section(
-      "Possibly used:",
-      found.possibly_used.map(item => (label(item.message), "through {describe(item.kept_by)}")),
-    )
-  )
-  sections.push(section("Unused, so they look safe to delete:", found.unused.map(message_row)))
-  sections.push(section("Missing, so these lookups would find nothing:", found.missing.map(miss => {
-    languages = if miss.languages == found.languages {
-      "every language"
-    } else {
-      miss.languages.join(", ")
-    }
-
-    (pattern.query_text(miss.lookup.query), "in {languages} ({miss.lookup.site.text()})")
-  })))
-
-  sections.push(
-    section(
-      opaque_title(found),
-      found.opaque.map(call => (pattern.query_text(call.query), call.site.text())),
-    )
-  )
-  sections.join("") + summary(found)
+  misses = found.missing.map(miss => missing_row(miss, found.languages))
+  (if lists_used { section("Used:", found.used.map(message_row)) } else { "" })
+    + section("Possibly used:", found.possibly_used.map(possibly_used_row))
+    + section("Unused, so they look safe to delete:", found.unused.map(message_row))
+    + section("Missing, so these lookups would find nothing:", misses)
+    + section(opaque_title(found), found.opaque.map(call => (asked_for(call), call.site.text())))
+    + summary(found)
 }
 
 fn opaque_title(found: Report) -> Str {
@@ -63,7 +45,26 @@ fn label(message: Message) -> Text {
   "{message.name}\{{message.keys.map(key => key.trim_prefix(message.name)).join(",")}}"
 }
 
-fn describe(call: Lookup) -> Text { "{pattern.query_text(call.query)} ({call.site.text()})" }
+fn possibly_used_row(item: report.PossiblyUsed) -> (Text, Text) {
+  (label(item.message), "through {asked_for(item.kept_by)} ({item.kept_by.site.text()})")
+}
+
+fn missing_row(miss: Missing, all_languages: [Text]) -> (Text, Text) {
+  languages = if miss.languages == all_languages {
+    "every language"
+  } else {
+    miss.languages.join(", ")
+  }
+
+  (asked_for(miss.lookup), "in {languages} ({miss.lookup.site.text()})")
+}
+
+fn asked_for(call: Lookup) -> Text {
+  keys = pattern.query_text(call.query)
+  if keys.is_empty() { `""` } else { keys }
+}
+
+expect asked_for(Lookup { query: [pattern.literal("")], site: :option }) == `""`
 
 fn summary(found: Report) -> Text {
   used = found.used.sum(message => message.keys.size)
@@ -71,7 +72,7 @@ fn summary(found: Report) -> Text {
   unused = found.unused.sum(message => message.keys.size)
   keys = (used + possibly_used + unused).with_noun("key", "keys")
   languages = found.languages.size.with_noun("language", "languages")
-  missing = found.missing.size.with_noun("lookup", "lookups")
+  misses = found.missing.size.with_noun("lookup", "lookups")
   "{keys} in {languages}: {used.with_commas()} used, {possibly_used.with_commas()} possibly used, "
-    + "{unused.with_commas()} unused. {missing} missing.\n"
+    + "{unused.with_commas()} unused. {misses} missing.\n"
 }
