@@ -4,9 +4,11 @@
 - **Which formats?** The spec names none. Catalogs are JSON, as i18next and vue-i18n write them, and
   sources are JavaScript, TypeScript, JSX, Vue and Python.
 - **What can `t(key)` produce?** Any key, so one such lookup leaves nothing unused. The report says
-  where it is.
+  where it is. Only `--trust-strings` narrows it, and rule 2 then rests on the user's word.
 - **Is a key judged in each language?** No. It has one verdict, so a key that only the German text
   includes is kept in every language. Missing lookups are judged for each language.
+- **Is a plural missing if a language lacks one form?** No. Any variant counts, so a Polish catalog
+  with no `_few` isn't reported.
 
 ## Rules that must always hold
 1. Every key in my catalogs is in exactly one of used, possibly used and unused.
@@ -17,3 +19,28 @@
 5. A lookup is called missing in a language exactly when neither that language nor any of its
    fallbacks has anything for it.
 6. I'm never told that a key is unused without being told of a source file that couldn't be read.
+
+## Other rules
+- A namespace is a file, as in en/common.json, and its key is reported as `common:save`. A lookup may
+  write that, `common.save` or `save`. The namespace that code selects isn't followed, so if two have
+  `save`, both are possibly used, and it's only missing if neither does.
+- A catalog that's named directly takes its language from the file's name. `pt_br` and `pt-BR` are one.
+- Nested keys are joined by dots, and an array's items are numbered from 0. Looking up an object or an
+  array makes all that's in it possibly used.
+- A null is a key with no translation. An empty text is a translation. If a key is repeated, the
+  includes of both texts count.
+- Variants are grouped only if some language has the `other` or `plural` form. So `step_one` and
+  `step_two` are judged apart, though a lookup of `step` makes both possibly used.
+- Both branches of `t(on ? "a" : "b")` are used, and either can be missing. `t(["a", "b"])` is only
+  missing if both are. Constants aren't followed, so `t(PREFIX + "a")` is `*a`.
+- A lookup with a `context`, or with options that aren't written out, also tries `key_*`.
+- A file's `keyPrefix`, `getFixedT`, `useTranslations` or `getTranslations` prefix is tried before
+  each key in that file.
+- `--trust-strings` narrows lookups in sources, and not an include such as `$t({{key}})`.
+- A language tries its own `--fallback` rules, then its parent tag, each with its own chain, and then
+  the last resorts. Only languages with a catalog are checked, and a fallback to one that has none,
+  nor a parent with one, is refused.
+- A missing include is reported only if its message isn't unused, and for languages that show that text.
+- There's no report if a source isn't UTF-8, doesn't balance, nests over 1,000 deep or has a Vue template
+  that isn't HTML, or if a link leads out of the named folder.
+- .git, node_modules, `__pycache__` and .venv are left out of folders. So are Vue's `<i18n>` blocks.

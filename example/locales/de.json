@@ -1,0 +1,5 @@
+{
+  "title": "Willkommen bei $t(brand)",
+  "imprint": "Impressum",
+  "sale": { "banner": "Frühlingsangebote!" }
+}
