@@ -67,7 +67,6 @@ fn Index.matching(self, wanted: Pattern) -> List<Text> {
       }
     }
 
-    prove every id in ids { is_listed(@by_name, name, id) and goes_by(@keys, id, name) }
     if wanted.matches(name) { found.extend(ids) }
   }
 

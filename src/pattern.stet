@@ -79,7 +79,6 @@ pub fn Pattern.matches(self, key: [u8]) -> Bool {
   // Taking each tail as early as possible leaves the most room for the others.
   var from = @head.size
   for index in 0..@tails.size - 1 {
-    invariant 0 <= from <= key.size
     invariant @fits(0, key, @head.size) == @fits(index, key, from)
 
     gap = key[from..].find_bytes(@tails[index]) else return false
@@ -87,7 +86,6 @@ pub fn Pattern.matches(self, key: [u8]) -> Bool {
   }
 
   prove if key[from..].ends_with(last) { appears_at(key, last.bytes, key.size - last.size) }
-  prove @fits(@tails.size, key, key.size)
   key[from..].ends_with(last)
 }
 
@@ -121,7 +119,6 @@ proof fn filling_fits(pattern: Pattern, fills: [List<u8>], index: Int, key: [u8]
 
   if index < fills.size {
     at = from + fills[index].size
-    prove appears_at(key, pattern.tails[index].bytes, at)
     filling_fits(pattern, fills, index + 1, key, at + pattern.tails[index].size)
   }
 }

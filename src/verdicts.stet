@@ -173,15 +173,6 @@ proof fn unreached_is_safe(index: Index, lookups: [Query], alive: Reached, delet
   require is_closed(index, alive, []), every id in deleted { not alive.has(:key(id)) }
   require every id, _ in index.keys { deleted.has(id) or alive.has(:key(id)) }
   claim is_safe_to_delete(index, lookups, deleted)
-  prove every query: Query, id: Text {
-    if alive.has(:lookup(query)) and deleted.has(id) {
-      not leads_to(index, :lookup(query), :key(id))
-    }
-  }
-
-  prove every query: Query {
-    if alive.has(:lookup(query)) { is_spared(index, :lookup(query), deleted) }
-  }
 
   prove every id, key in index.keys { deleted.has(id) or stays_whole(index, key, deleted) } by {
     prove every variant in key.variants { leads_to(index, :key(id), :key(variant)) }
