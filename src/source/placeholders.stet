@@ -8,9 +8,18 @@ pub fn percent(template: Str) -> Pattern {
   loop {
     whole.append(pattern.literal(input.eat_until('%')))
     if not input.eat("%") { return whole }
-    if input.eat("(") { _ = input.eat_until(')') }
-    input.skip_while(ascii_set(")#0123456789-+ .*hlL"))
+    skip_name(edit input)
+    input.skip_while(ascii_set("#0123456789-+ .*hlL"))
     whole.append(if input.next() == '%' { pattern.literal("%") } else { pattern.anything() })
+  }
+}
+
+// As in `%(name)s`. The name may have parentheses of its own.
+fn skip_name(edit input: scan.Scanner) {
+  var depth = if input.eat("(") { 1 } else { 0 }
+  while depth > 0 and input.next() is some(c) {
+    if c == '(' { depth += 1 }
+    if c == ')' { depth -= 1 }
   }
 }
 

@@ -63,10 +63,10 @@ pub fn eat_symbol(edit input: scan.Scanner, long_symbols: [Text]) -> Kind {
 // one, becomes a hole, which covers whatever it means.
 pub fn eat_escape(edit input: scan.Scanner) -> Piece {
   if input.eat("\r\n") or input.eat("\n") { return :text("") }
-  if input.eat("u\{") or input.eat("N\{") {
-    digits = input.eat_chars_while(c => is_name_char(c) or c is ' ' | '-')
-    _ = input.eat("}")
-    return character(digits)
+  if input.eat("u\{") { return character(eat_braced(edit input)) }
+  if input.eat("N\{") {
+    _ = eat_braced(edit input)  // A character's name, which may look like a number, as FF does.
+    return :hole([])
   }
 
   escaped = input.next() else return :text("")
@@ -82,6 +82,12 @@ pub fn eat_escape(edit input: scan.Scanner) -> Piece {
       :hole([])
     }
   }
+}
+
+fn eat_braced(edit input: scan.Scanner) -> Text {
+  inside = input.eat_chars_while(c => is_name_char(c) or c is ' ' | '-')
+  _ = input.eat("}")
+  inside
 }
 
 fn eat_hex(edit input: scan.Scanner, count: Int) -> Text {
