@@ -3,7 +3,8 @@ import scan
 import ./pattern { Query }
 
 const link_bytes = ascii_set_where(c => c.is_letter() or c.is_digit() or c is '_' | '-' | '.' | '/')
-const letters = ascii_set_where(c => c.is_letter())
+const modifier_bytes = ascii_set_where(c => c.is_letter() or c.is_digit() or c == '_')
+const link_ends = ascii_set(" \r\n\{%@|()")
 
 pub fn find(message: Str) -> List<Query> {
   var queries = List<Query>(), input = scan.new(message)
@@ -21,47 +22,63 @@ pub fn find(message: Str) -> List<Query> {
 
 // Reads what follows i18next's `$t(`, as in `errors.{{code}}, {"count": 2})`.
 fn nested(text: Str) -> Query {
-  var input = scan.new(text), key = pattern.literal("")
+  // Quotes may be around the key or a part of it, so both are tried.
+  var input = scan.new(text), written = pattern.literal(""), unquoted = pattern.literal("")
   loop {
-    piece = input.eat_until_one_of(ascii_set(",)\{$"))
-    key.append(pattern.literal(piece.trim_chars(ascii_set(" '\""))))
-    if input.eat("\{\{") {
-      key.append(pattern.anything())
-      _ = input.eat_until_text("}}")
-      _ = input.eat("}}")
-    } else {
-      if input.peek_byte() is some('{' | '$') { key.append(pattern.anything()) }
-      return if input.eat_until(')').contains("context") {
-        [key, key.with_context()]
-      } else {
-        [key]
-      }
+    piece = input.eat_until_one_of(ascii_set(",()\{$")).trim()
+    written.append(pattern.literal(piece))
+    unquoted.append(pattern.literal(piece.trim_chars(ascii_set(" '\""))))
+    if input.peek_byte() is some('(' | '{' | '$') {
+      written.append(pattern.anything())
+      unquoted.append(pattern.anything())
+    }
+
+    if not input.eat("\{\{") { break }
+    _ = input.eat_until_text("}}")
+    _ = input.eat("}}")
+  }
+
+  var query: Query = [unquoted]
+  query.push_unique(written)
+  if may_set_context(input.rest) { query + query.map(key => key.with_context()) } else { query }
+}
+
+// Reads what follows the key. Its options may hold parentheses, or come from a variable.
+fn may_set_context(text: Str) -> Bool {
+  var input = scan.new(text), depth = 0
+  if input.eat(",") and input.eat_token("\{\{") { return true }
+  while not input.eat("context") {
+    match input.next() else return false {
+      '{' => depth += 1
+      '}' => depth -= 1
+      ')' if depth <= 0 => return false
+      else => {}
     }
   }
+
+  true
 }
 
 // Reads what follows vue-i18n's `@`, as in `:key`, `.lower:key`, `:(key)` or `:{'key'}`.
 fn linked(text: Str) -> Query? {
   var input = scan.new(text)
-  if input.eat(".") { input.skip_while(letters) }
+  if input.eat(".") { input.skip_while(modifier_bytes) }
   if not input.eat(":") { return none }
   if input.eat("(") { return [pattern.literal(input.eat_until(')'))] }
   if input.eat("\{") {
-    return [
-      if input.eat_token("'") {
-        pattern.literal(input.eat_until('\''))
-      } else {
-        pattern.anything()
-      },
-    ]
+    if not input.eat_token("'") { return [pattern.anything()] }
+    key = pattern.literal(input.eat_until_one_of(ascii_set("'\\")))
+    return [if input.eat("\\") { key.then(pattern.anything()) } else { key }]
   }
 
-  // A character that isn't ASCII may be part of the key or of the sentence, so both are tried.
-  ascii = input.eat_while(link_bytes)
-  rest = input.eat_chars_while(c => Int(c) > 127 or link_bytes.has(u8(Int(c))))
+  // Punctuation, or a character that isn't ASCII, may be part of the key or of the sentence.
+  // Versions of the library differ on that, so each place where the key may end is tried.
+  whole = input.eat_until_one_of(link_ends)
+  var word = scan.new(whole)
+  ascii = word.eat_while(link_bytes)
+  letters = ascii + word.eat_chars_while(c => Int(c) > 127 or link_bytes.has(u8(Int(c))))
   var query: Query = []
-  for spelling in ["{ascii}", ascii + rest] {
-    key = spelling.trim_chars(".")
+  for key in [ascii.trim_chars("."), letters.trim_chars("."), ascii, whole] {
     if not key.is_empty() { query.push_unique(pattern.literal(key)) }
   }
 
