@@ -54,24 +54,40 @@ fn queries_at(level: [Token], at: Int, options: Options) -> List<Query> {
 fn is_path(code: [Token]) -> Bool { code.all(token => token.is_dot() or token.kind is :name(_)) }
 
 fn ends_with_function(code: [Token], functions: [Text]) -> Bool {
-  last = code.last() else return false
-
-  // Compilers write a call of an import as `(0, i18n.t)(key)`.
-  if last.kind is :group(:round, inner) and inner is [zero, comma, ..] {
-    return zero.kind is :other and comma.is_symbol(",") and ends_with_function(inner, functions)
-  }
-
-  last.kind is :name(_) and functions.any(function => ends_with_path(code, function))
+  code.last()?.kind is some(:name(_) | :group(:round | :square, _))
+    and functions.any(function => ends_with_path(code, function))
 }
 
-// The path `i18n.t` is at the end of `this.i18n?.t`.
+// The path `i18n.t` is at the end of `this.i18n?.t`, `i18n["t"]` and `(i18n.t as Translate)`.
 fn ends_with_path(code: [Token], path: Str) -> Bool {
   last = code.last() else return false
-  (owner, some(member)) = path.cut_last('.') else return last.is_name(path)
+  before = code[..code.size - 1]
+  if last.kind is :group(:round, inner) {
+    return is_operand(before, inner)
+      and inner.split_where(is_between_operands).any(part => ends_with_path(part, path))
+  }
+
+  (owner, some(member)) = path.cut_last('.') else return last.is_name(path) or is_index(last, path)
+  if is_index(last, member) { return ends_with_path(before, owner) }
   last.is_name(member)
-    and code.size > 2
-    and code[code.size - 2].is_dot()
-    and ends_with_path(code[..code.size - 2], owner)
+    and before.last() is some(dot)
+    and dot.is_dot()
+    and ends_with_path(before[..before.size - 1], owner)
+}
+
+// Tells parentheses around a value from a call's arguments or a condition. Compilers write a call
+// of an import as `(0, i18n.t)(key)`.
+fn is_operand(before: [Token], inner: [Token]) -> Bool {
+  (inner is [zero, comma, ..] and zero.kind is :other and comma.is_symbol(","))
+    or before.last()?.kind is not some(:name(_) | :symbol("if" | "while"))
+}
+
+fn is_between_operands(token: Token) -> Bool {
+  token.kind is :symbol("," | "||" | "??" | "?" | ":" | "as" | "satisfies" | "or" | "if" | "else")
+}
+
+fn is_index(token: Token, member: Str) -> Bool {
+  token.kind is :group(:square, [only]) and only.kind is :string([:text(text)]) and text == member
 }
 
 // Takes what follows a function's name, and returns none unless that calls it.
@@ -83,7 +99,7 @@ fn arguments_in(after: [Token]) -> List<[Token]>? {
     } else {
       expression.items(inner)
     }
-    [dot, method, ..] if dot.is_dot() and method.is_name("call") => {
+    [dot, method, ..] if dot.is_dot() and method.kind is :name("call" | "bind") => {
       arguments = try arguments_in(after[2..])
       if arguments.is_empty() { none } else { copy arguments[1..] }
     }
@@ -110,7 +126,7 @@ fn after_type_arguments(code: [Token]) -> [Token]? {
     match symbol {
       "<" => depth += 1
       ">" => depth -= 1
-      "," | "." | "|" | "&" | "typeof" => {}
+      "," | "." | "|" | "&" | "=>" | "typeof" | "void" => {}
       else => return none
     }
 

@@ -9,6 +9,10 @@ fn js(source: Str, functions: [Text] = ["t"]) -> Text {
 
 expect js(`t('a'); this.props.t("b", {n: t('c.' + x)}); split('d'); t()`) == "a, b, c.*"
 expect js(`i18n.t('a'); app.i18n?.t('b'); t('c'); x.t('d'); $t('e')`, ["i18n.t", "$t"]) == "a, b, e"
+
+expect js(`(i18n as any).t('a'); i18n['t']('b'); (x ? i18n.t : f)('c'); x['t']('d')`, ["i18n.t"])
+  == "a, b, c"
+
 expect js("t?.('a'); t!('b'); t<Key<'x'>, string>('c'); t`d`; (0, lib.t)('e')") == "a, b, c, d, e"
 expect js(`t.call(this, 'a'); t.apply(this, args); keys.map(i18n.t)`) == "a, *, *"
 expect js(`t(on ? 'a' : 'b'); t(['c.' + code, 'c.other'])`) == "a, b, c.* | c.other"

@@ -18,12 +18,12 @@ const keywords: List<Text> = [
   "instanceof", "new", "of", "return", "satisfies", "throw", "typeof", "void", "while", "yield",
 ]
 
-const line_ends = ascii_set("\r\n")
+fn is_in_line(c: Char) -> Bool { c is not '\r' | '\n' | '\u{2028}' | '\u{2029}' }
 
 // A .ts file has no JSX, and there `<T>x` is a cast. `start` is where the source is in its file.
 pub fn read(source: Str, has_jsx: Bool = true, start: Int = 0) -> List<Token> {
   var lexer = Lexer { input: scan.new(source), has_jsx, start }
-  if lexer.input.eat("#!") { _ = lexer.input.eat_until_one_of(line_ends) }
+  if lexer.input.eat("#!") { _ = lexer.input.eat_chars_while(is_in_line) }
   lexer.code(none)
 }
 
@@ -60,14 +60,17 @@ fn Lexer.token(edit self, next: Char, before: [Token]) -> Kind {
   if tokens.eat_number(edit @input) { return :other }
   if tokens.is_name_char(next) {
     word = @input.eat_chars_while(tokens.is_name_char)
-    is_member = before.last() is some(last) and last.is_dot()
-    return if keywords.has(word) and not is_member { :symbol(word) } else { :name(word) }
+    return if is_keyword(word, before) { :symbol(word) } else { :name(word) }
   }
 
   if tokens.eat_opener(edit @input) is some(bracket) { return :group(bracket, @code(bracket)) }
   if next is '"' | '\'' | '`' { return :string(@string(next)) }
   if next == '/' and not ends_with_value(before) and @eat_regex() { return :other }
-  if next == '<' and @has_jsx and not ends_with_value(before) and @is_at_element() {
+  if next == '<'
+      and @has_jsx
+      and not ends_with_value(before)
+      and not follows_dot(before)
+      and @is_at_element() {
     return @element()
   }
 
@@ -75,6 +78,14 @@ fn Lexer.token(edit self, next: Char, before: [Token]) -> Kind {
   if not (@input.rest.get(2) is some('0'..='9')) and @input.eat("?.") { return :symbol("?.") }
   tokens.eat_symbol(edit @input, long_symbols)
 }
+
+// After a dot, any word is a name. Some are also names unless they follow an operand.
+fn is_keyword(word: Str, before: [Token]) -> Bool {
+  if not keywords.has(word) or follows_dot(before) { return false }
+  word is not "as" | "of" | "satisfies" or before.last()?.kind is not none | some(:symbol(_))
+}
+
+fn follows_dot(before: [Token]) -> Bool { before.last() is some(last) and last.is_dot() }
 
 // After a value, `/` divides. Anywhere else, it starts a regular expression.
 fn ends_with_value(before: [Token]) -> Bool {
@@ -89,8 +100,11 @@ fn ends_with_value(before: [Token]) -> Bool {
 
 // Dropping the operator in `n++` or TypeScript's `key!` leaves a value as the last token.
 fn Lexer.skip_postfix(edit self) {
-  if @input.rest.starts_with("!=") { return }
-  _ = @input.eat("!") or @input.eat("++") or @input.eat("--")
+  loop {
+    @input.skip_while(ascii_set(" \t"))
+    if @input.rest.starts_with("!=") { return }
+    if not (@input.eat("!") or @input.eat("++") or @input.eat("--")) { return }
+  }
 }
 
 fn Lexer.skip_blanks(edit self) {
@@ -98,7 +112,7 @@ fn Lexer.skip_blanks(edit self) {
     _ = @input.eat_chars_while(tokens.is_space)
     offset = @offset()
     if @input.eat("//") {
-      _ = @input.eat_until_one_of(line_ends)
+      _ = @input.eat_chars_while(is_in_line)
     } else if @input.eat("/*") {
       _ = @input.eat_until_text("*/")
       if not @input.eat("*/") {
@@ -118,6 +132,7 @@ fn Lexer.string(edit self, quote: Char) -> List<Piece> {
     pieces.push(:text(@input.eat_until_one_of(ascii_set("'\"`\\$\r\n"))))
     match @input.next() {
       some(c) if c == quote => return pieces
+      some('\\') if @input.peek() == 'U' => {}  // Only Python has this escape.
       some('\\') => pieces.push(tokens.eat_escape(edit @input))
       some('$') if quote == '`' and @input.rest.starts_with("\{") => {
         _ = @input.next()

@@ -6,6 +6,7 @@ expect seen("#!/bin/it's\nf(a, [b]) // t('x')\n/* t('y') */ g") == "f (a , [b]) 
 expect seen(`"http://a" + '/* b */'`) == "«http://a» + «/* b */»"
 expect seen(`'it\'s \u00e9\x41\u{42} \101'`) == "«it's éAB ‹›»"
 expect seen("`a.$\{f(`$\{b}`) /* } */}$.c`") == "«a.‹f («‹b›»)›$.c»"
+expect seen(`'\U0001F600'`) == "«U0001F600»"
 expect seen("a?.b ?? c?.5:1") == "a ?. b ?? c ? . … : …"
 
 test "a regular expression is told from a division" {

@@ -7,16 +7,26 @@ fn is_tag_char(c: Char) -> Bool { tokens.is_name_char(c) or c is '.' | ':' | '-'
 fn Lexer.is_at_element(self) -> Bool {
   var ahead = @input
   if not ahead.eat("<") { return false }
+  _ = ahead.skip_to_token()
   name = ahead.eat_chars_while(is_tag_char)
   if name.is_empty() { return ahead.eat(">") }
   if name == "const"
       or name.ends_with(":")
       or ahead.skip_to_token() is some(',' | '=')
-      or ahead.eat("extends ") {
+      or is_at_bound(ahead) {
     return false
   }
 
-  not (ahead.eat(">") and ahead.eat_token("(")) or ahead.rest.contains("</{name}>")
+  not (ahead.eat(">") and ahead.eat_token("(")) or has_closing_tag(ahead.rest, name)
+}
+
+fn is_at_bound(input: scan.Scanner) -> Bool {
+  var ahead = input
+  ahead.eat_chars_while(is_tag_char) == "extends" and not ahead.eat_token("=")
+}
+
+fn has_closing_tag(source: Str, name: Str) -> Bool {
+  source.split_text("</{name}").any(rest => rest.trim_start().starts_with(">"))
 }
 
 // Returns a group of the element's attributes, its code in braces and its inner elements.
@@ -25,6 +35,7 @@ fn Lexer.element(edit self) -> Kind {
 
   offset = @offset()
   _ = @input.eat("<")
+  @skip_blanks()
   _ = @input.eat_chars_while(is_tag_char)
   @skip_type_arguments()
   var found = @attributes()

@@ -1,0 +1,182 @@
+// Puts a real lookup among varied code, and checks that it's found on its line, and that nothing
+// else is. A reader that takes code for a string, a comment or a regular expression would lose it.
+import ./lookup { Lookup }
+import ./pattern
+import ./source/calls
+import ./sources { Syntax }
+
+// In each list, □ is where the inner code goes, and ▸ marks the line that the lookup is reported
+// on. The real key is k, and `t('x')` is only ever a mention.
+data Dialect { syntax: Syntax, lookups: List<Text>, wrappers: List<Text>, statements: List<Text> }
+
+const plain_lookups: List<Text> = [
+  `▸t('k')`,
+  "i18n\n  ?.▸t?.(\"k\", \{n: 1})",
+  "this.▸t /* t('x') */ (\n  // t('x')\n  `k`,\n)",
+  "▸t`k`",
+  `▸t.call(null, '\x6b')`,
+  `▸t.bind(null, 'k')()`,
+  `▸(0, i18n.t)('k')`,
+  `▸(t)('k')`,
+  `▸(props.t ?? echo)('k')`,
+  `i18n▸['t']('k')`,
+]
+
+const plain_wrappers: List<Text> = [
+  `f(a / 2, □, b / 2)`,
+  `[a++ / 2, □, b-- / 2]`,
+  `[a ++ / 2, □, b / 2]`,
+  `[a ++ < b, □, c > d]`,
+  `[of / 2, □, as / 2]`,
+  `[a.return / 2, □, a?.in / 2]`,
+  `[f(a) / 2, □, a[0] / 2]`,
+  `[1. / 2, □, 1e-3 / .5]`,
+  `[/'/, □, /'/]`,
+  `[/[/"]\//g, □, /t('x')\/*/]`,
+  `[!/"/.test(a), □, typeof /"/]`,
+  `['//', □, "/*"]`,
+  `['\\', □, '\'t("x")']`,
+  `[a <b, □, c> d]`,
+  `(a ?.5 : □)`,
+  `({a: □, t: 1, 'b': {}})`,
+  `({t(key) { return □ }})`,
+  `(async (a = □) => {})`,
+  `(function* () { yield □ })`,
+  `(class { static #a = □ })`,
+  "`it's // $\{□} \\` \\$\{t('x')} $`",
+  "`$\{`$\{\{a: □}.a}`}`",
+  "(/* it's */ □ // t('x') )\n)",
+  "(// t('x')\r□)",
+  "(// t('x')\u{2028}□)",
+]
+
+const plain_statements: List<Text> = [
+  `if (a) /'/.test(b);`,
+  `while (a) /"/.exec(b);`,
+  `for (const a of /'/.exec(b)) {}`,
+  `{ function t(key, options) {} } /'/.test(a);`,
+  `switch (a) { case /'/.source: default: /"/ }`,
+  "a = b\n++c\n",
+  "a = 'line \\\r\n t(\"x\")';",
+  "/** @example t('x') // */",
+  "// it's t('x') /*\n",
+  `if (a || t) (b)();`,
+  `curry(a, t)(b);`,
+  `a = t < 0 ? 0 : t > (b) ? b : t;`,
+]
+
+const typed_lookups: List<Text> = [
+  `▸t!('k' as Key)`,
+  `▸t<Key<'x'>, string[]>('k' satisfies Key)`,
+  `▸t<() => void>('k')`,
+  `▸t?.<Key[]>('k')`,
+  `▸(i18n.t as Translate<'x'>)('k')`,
+  `i18n!.▸t('k'!)`,
+]
+
+const typed_wrappers: List<Text> = [
+  `[a! / 2, □, b! / 2]`,
+  `[a!! < b, □, c > d]`,
+  `[a!= b, □, a !== /'/]`,
+  `f<Map<string, Set<'a'>>>(□)`,
+  `of<string[]>(□)`,
+  `(□ as unknown as Array<{a: 1}>)`,
+  `(<T,>(a: T): T => □)`,
+  `(<T extends object>(a: T) => □)`,
+  "(<\n  T extends\n    A | B\n>(a: T) => □)",
+  `(<T extends{a: 1}>(a: T) => □)`,
+  `(function <T>(this: T, a?: T) { return □ })`,
+  `(class<T> extends A<T> { private a?: T = □ })`,
+]
+
+const typed_statements: List<Text> = [
+  `interface I { t(key: string): string; <T>(a: T): T; new <T>(a: T): I }`,
+  `type F = <T>(a: T) => T extends 't' ? 1 : 2;`,
+  "type K = `a.$\{string}`;",
+  `enum E { a = 1 << 2, b = 4 / 2 }`,
+  `let n!: number;`,
+]
+
+// These would be tags in a file that may have JSX.
+const casts: List<Text> = [`(<string>□)`, `[<any>a / 2, □, <any>b / 2]`, `(<T>(a: T) => □)`]
+
+const jsx_lookups: List<Text> = [
+  `<Trans ▸i18nKey="k" />`,
+  `<Trans title='a > b' {...a} hidden ▸i18nKey = {'k'}>it's t('x')</Trans>`,
+  `< Trans ▸i18nKey="k" / >`,
+  `<A b=<Trans ▸i18nKey='k' /> />`,
+]
+
+const jsx_wrappers: List<Text> = [
+  `<p>Don't {□} won't</p>`,
+  `<p>http://a.b {□} t('x')</p>`,
+  `<>/* {□} */ ) ]</>`,
+  "<p>` \{/* t('x') */} \{□} `</p>",
+  `<b>(a) // {□}</b>`,
+  "<i>(a) // \{□}</i\n>",
+  `<A.B c="\" d={□} e="t('x')" />`,
+  "<svg:a // t('x') >\n  data-b=\{□} /* it's */></svg:a>",
+  `<A {...{b: □}}><br/><br /></A>`,
+  `<ul>{a.map(b => <li key={b / 2}>"{□}</li>)}</ul>`,
+  `(a < b ? <i>'</i> : c && <b>{□}'</b>)`,
+  `<Select<(a: A) => B> c={□} />`,
+]
+
+const typescript = Dialect {
+  syntax: :typescript,
+  lookups: plain_lookups + typed_lookups,
+  wrappers: plain_wrappers + typed_wrappers + casts,
+  statements: plain_statements + typed_statements,
+}
+
+const tsx = Dialect {
+  syntax: :javascript,
+  lookups: plain_lookups + typed_lookups + jsx_lookups,
+  wrappers: plain_wrappers + typed_wrappers + jsx_wrappers,
+  statements: plain_statements + typed_statements,
+}
+
+fn pick(choices: [Text], number: Int) -> Text { choices[number % choices.size] }
+
+// Each field picks from one of a dialect's lists.
+type Picks = List<u16> where it.size <= 5
+data Plan { before: Picks, wrappers: Picks, lookup: u16, after: Picks }
+
+fn Dialect.expression(self, plan: Plan) -> Text {
+  var code = pick(@lookups, plan.lookup)
+  for number in plan.wrappers { code = pick(@wrappers, number).replace("□", code) }
+  code
+}
+
+// The statements share a line, so that a quote or a slash in one can pair with another's.
+fn Dialect.program(self, plan: Plan) -> Text {
+  before = plan.before.map(number => pick(@statements, number))
+  after = plan.after.map(number => pick(@statements, number))
+  (before + ["a = {@expression(plan)};"] + after).join(" ")
+}
+
+fn expect_found(syntax: Syntax, marked: Str) {
+  line = marked.cut_text("▸").0.count("\n") + 1
+  wanted = sources.Wanted { calls: calls.Options { functions: ["t"] }, has_strings: false }
+  found = sources.search("file", syntax, marked.replace("▸", ""), wanted)
+  expect found.lookups == [Lookup { query: [pattern.literal("k")], site: :source("file", line) }]
+}
+
+test "a lookup is found among any TypeScript" (plan: Plan) {
+  expect_found(:typescript, typescript.program(plan))
+}
+
+test "a lookup is found among any JSX" (plan: Plan) { expect_found(:javascript, tsx.program(plan)) }
+
+test "each kind of lookup is found in each wrapper, and between each two statements" {
+  dialect = each(typescript, tsx)
+  for lookup in dialect.lookups {
+    for wrapper in dialect.wrappers {
+      expect_found(dialect.syntax, "a = {wrapper.replace("□", lookup)}")
+    }
+  }
+
+  for before in dialect.statements {
+    for after in dialect.statements { expect_found(dialect.syntax, "{before} ▸t('k'); {after}") }
+  }
+}
