@@ -46,6 +46,8 @@ const fragments: List<Text> = [
   ".format",
   ".call",
   "keyPrefix",
+  "&#39;",
+  "&nGt;",
   "<template>",
   "</template>",
   "<script>",

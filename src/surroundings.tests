@@ -157,7 +157,11 @@ fn Dialect.program(self, plan: Plan) -> Text {
 
 fn expect_found(syntax: Syntax, marked: Str) {
   line = marked.cut_text("▸").0.count("\n") + 1
-  wanted = sources.Wanted { calls: calls.Options { functions: ["t"] }, has_strings: false }
+  wanted = sources.Wanted {
+    calls: calls.Options { functions: ["t"], attributes: ["labelKey"] },
+    has_strings: false,
+  }
+
   found = sources.search("file", syntax, marked.replace("▸", ""), wanted)
   expect found.lookups == [Lookup { query: [pattern.literal("k")], site: :source("file", line) }]
 }
@@ -178,5 +182,106 @@ test "each kind of lookup is found in each wrapper, and between each two stateme
 
   for before in dialect.statements {
     for after in dialect.statements { expect_found(dialect.syntax, "{before} ▸t('k'); {after}") }
+  }
+}
+
+// Where a template may hold code, and how that code has to be written there.
+table Slot              | text: Str                                   | escapes: Str {
+  interpolation         | "\{\{ □ }}"                                 | ""
+  escaped_interpolation | "\{\{□}}"                                   | "&<>'"
+  bound                 | `<a :title="□" />`                          | `&"`
+  single_quoted         | `<a v-bind:title.camel='□'></a>`            | "&'"
+  handler               | "<a\n  hidden\n  @click = \"□\"\n></a\n>"   | `&"<>`
+  looped                | `<template v-for="(a, b) in □"></template>` | `&"`
+  defaulted             | `<template #item="{ a = □ }" />`            | `&"`
+}
+
+const entities: List<(Text, Text)> = [
+  ("&", "&amp;"),
+  ("<", "&lt;"),
+  (">", "&gt;"),
+  (`"`, "&quot;"),
+  ("'", "&#39;"),
+]
+
+fn Slot.holding(self, code: Str) -> Text {
+  var escaped = code.replace("}", "} ")  // Vue ends an interpolation at the first `}}`.
+  for (plain, entity) in entities {
+    if @escapes.contains(plain) { escaped = escaped.replace(plain, entity) }
+  }
+
+  @text.replace("□", escaped)
+}
+
+const markup_lookups: List<Text> = [
+  `<i18n-t ▸keypath="k" />`,
+  `<i18n-t tag=p ▸keypath=k></i18n-t>`,
+  `<i18n-t ▸:keypath="'k'" />`,
+  `<i18n-t ▸.keypath="'k'" />`,
+  `<p ▸v-t.preserve="'k'"></p>`,
+  `<Field ▸label-key="k" />`,
+  `<Field ▸v-bind:label-key="'k'" />`,
+]
+
+const markup_wrappers: List<Text> = [
+  `<p>Don't □ won't t('x')</p>`,
+  `<p>http://a.b /* □ */</p>`,
+  `<p>1 < 2 { □ } > 0</p>`,
+  `<div title="a > b </template> {{ t('x') }}" alt=it's>□</div>`,
+  `<template v-if="a > b"><br></template >□<template v-else />`,
+  `<img src=a/b.png><input disabled/>□`,
+  `<!-- it's </template> {{ t('x') }} -->□<!---->`,
+  `{{ '<!--' }}□{{ '-->' }}`,
+  `<i18n>□</i18n>`,
+]
+
+const blocks: List<Text> = [
+  "<style scoped>a > b \{ content: \"\{\{ t('x') }}\" }</style>\n",
+  `<docs><template>{{ t('x') }}</template></docs>`,
+  `<i18n>{"en": {"a": "it's"}}</i18n>`,
+  `<!-- <script>t('x')</script> -->`,
+  `<style src="./a.css" />`,
+]
+
+fn component(around: [u16], middle: Str) -> Text {
+  others = around.map(number => pick(blocks, number)).join("")
+  "{others}{middle}{others}"
+}
+
+fn template(wrappers: [u16], inner: Str) -> Text {
+  var markup: Text = inner
+  for number in wrappers { markup = pick(markup_wrappers, number).replace("□", markup) }
+  "<template>\n{markup}\n</template>"
+}
+
+test "a lookup is found in any Vue template" (
+  plan: Plan,
+  slot: Slot,
+  markup: Picks,
+  around: Picks,
+) {
+  code = slot.holding(typescript.expression(plan))
+  expect_found(:vue, component(around, template(markup, code)))
+}
+
+test "a key attribute is found in any Vue template" (markup: Picks, around: Picks) {
+  for lookup in markup_lookups {
+    expect_found(:vue, component(around, template(markup, lookup)))
+  }
+}
+
+test "a lookup is found in any Vue script" (plan: Plan, markup: Picks, around: Picks) {
+  (tag, dialect) = each(
+    (`<script setup lang="ts" generic="T extends A<B>">`, typescript),
+    (`<script lang='tsx'>`, tsx),
+  )
+  script = "{tag}{dialect.program(plan)}</script>"
+  expect_found(:vue, component(around, template(markup, "") + script))
+}
+
+test "each wrapper is read in each of a template's slots" {
+  slot = each(Slot.all)
+  for wrapper in typescript.wrappers {
+    expect_found(:vue, template([], slot.holding(wrapper.replace("□", "\n▸t('k')"))))
   }
 }

@@ -29,7 +29,7 @@ pub fn find(code: [Token], options: Options) -> List<Call> {
 
 fn queries_at(level: [Token], at: Int, options: Options) -> List<Query> {
   if level[at].kind is :attribute(name, value) {
-    holds_key = usual_attributes.has(name) or options.attributes.has(name)
+    holds_key = is_among(name, usual_attributes) or is_among(name, options.attributes)
     if not holds_key { return [] }
     return key_queries(
       value,
@@ -49,6 +49,13 @@ fn queries_at(level: [Token], at: Int, options: Options) -> List<Query> {
     and expression.items(arguments)
       .any(argument => is_path(argument) and ends_with_function(argument, options.functions))
   if is_mapped { [[pattern.anything()]] } else { [] }
+}
+
+// In a Vue template, `label-key` sets the property `labelKey`.
+fn is_among(attribute: Str, names: [Text]) -> Bool {
+  names.has(attribute)
+    or (attribute.has('-')
+      and names.any(name => name.equals_no_case_ascii(attribute.replace("-", ""))))
 }
 
 fn is_path(code: [Token]) -> Bool { code.all(token => token.is_dot() or token.kind is :name(_)) }

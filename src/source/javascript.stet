@@ -5,7 +5,10 @@ part jsx
 import scan
 import ./tokens { Bracket, Kind, Piece, SyntaxError, Token }
 
-type Lexer { input: scan.Scanner, has_jsx: Bool, start: Int }
+// From the offset `from` in the source on, an offset in its file is larger by `by`.
+pub data Shift { from: Int, by: Int }
+
+type Lexer { input: scan.Scanner, has_jsx: Bool, shifts: [Shift] }
 
 const long_symbols: List<Text> = [
   "...", "===", "!==", "??=", "||=", "&&=", "??", "||", "&&", "==", "!=", "<=", ">=", "<<", "=>",
@@ -20,14 +23,19 @@ const keywords: List<Text> = [
 
 fn is_in_line(c: Char) -> Bool { c is not '\r' | '\n' | '\u{2028}' | '\u{2029}' }
 
-// A .ts file has no JSX, and there `<T>x` is a cast. `start` is where the source is in its file.
-pub fn read(source: Str, has_jsx: Bool = true, start: Int = 0) -> List<Token> {
-  var lexer = Lexer { input: scan.new(source), has_jsx, start }
+// A .ts file has no JSX, and there `<T>x` is a cast. The `shifts` are in order, and say where
+// the source is in its file.
+pub fn read(source: Str, has_jsx: Bool = true, shifts: [Shift] = []) -> List<Token> {
+  var lexer = Lexer { input: scan.new(source), has_jsx, shifts }
   if lexer.input.eat("#!") { _ = lexer.input.eat_chars_while(is_in_line) }
   lexer.code(none)
 }
 
-fn Lexer.offset(self) -> Int { @start + @input.offset() }
+fn Lexer.offset(self) -> Int {
+  offset = @input.offset()
+  passed = @shifts[..@shifts.partition_point(shift => shift.from <= offset)]
+  offset + (passed.last()?.by else 0)
+}
 
 // Reads up to and including the bracket's closer, or to the end if there's no bracket.
 fn Lexer.code(edit self, inside: Bracket?) -> List<Token> {

@@ -1,10 +1,13 @@
 // Reads a Vue component into tokens: its scripts, and its template's directives and `{{ … }}`.
+import html
 import scan
-import ./javascript
+import ./javascript { Shift }
 import ./tokens { SyntaxError, Token }
 
 type Attribute { name: Text, value: Text, offset: Int }
 type Tag { name: Text, attributes: List<Attribute> = [], has_body: Bool = true }
+
+const entity_bytes = ascii_set_where(c => c.is_letter() or c.is_digit() or c == '#')
 
 pub fn read(source: Str) -> List<Token> {
   var input = scan.new(source), found = List<Token>(), open_templates = 0
@@ -14,7 +17,11 @@ pub fn read(source: Str) -> List<Token> {
     if input.eat("<!--") {
       _ = eat_through(edit input, "-->")
     } else if input.eat("\{\{") {
-      found.push(code_through(edit input, "}}", has_jsx: false))
+      start = input.offset()
+      found.push(Token {
+        kind: :group(:curly, markup_code(eat_through(edit input, "}}"), start)),
+        offset,
+      })
     } else if input.rest.starts_with("</") {
       if eat_through(edit input, ">").trim_end() == "</template" { open_templates -= 1 }
     } else if input.next() == '<' and input.peek_byte() is some(c) and c.is_letter() {
@@ -30,7 +37,7 @@ pub fn read(source: Str) -> List<Token> {
 
         open_templates += 1
       } else if tag.name == "script" {
-        found.push(code_through(edit input, "</script", has_jsx: lang != "ts"))
+        found.push(script(edit input, has_jsx: lang != "ts"))
       } else if open_templates == 0 {
         _ = eat_through(edit input, "</{tag.name}")  // A block such as <style> or <docs>.
       }
@@ -50,11 +57,27 @@ fn eat_through(edit input: scan.Scanner, end: Str) -> Text {
   text
 }
 
-fn code_through(edit input: scan.Scanner, end: Str, has_jsx: Bool) -> Token {
+fn script(edit input: scan.Scanner, has_jsx: Bool) -> Token {
   offset = input.offset()
   Token {
-    kind: :group(:curly, javascript.read(eat_through(edit input, end), has_jsx, offset)),
+    kind: :group(:curly, javascript.read(eat_through(edit input, "</script"), has_jsx, [
+      Shift { from: 0, by: offset },
+    ])),
     offset,
+  }
+}
+
+// Code in a template may be written with entities, such as `&quot;`.
+fn markup_code(text: Str, start: Int) -> List<Token> {
+  var input = scan.new(text), code = "", shifts = List<Shift>()
+  loop {
+    shifts.push(Shift { from: code.size, by: start + input.offset() - code.size })
+    code.add(input.eat_until('&'))
+    if not input.eat("&") { return javascript.read(code, has_jsx: false, shifts) }
+
+    name = input.eat_while(entity_bytes)
+    is_entity = (name.starts_with("#") or html.entity(name) is not none) and input.eat(";")
+    code.add(if is_entity { html.unescape("&{name};") } else { "&{name}" })
   }
 }
 
@@ -68,7 +91,14 @@ fn read_tag(edit input: scan.Scanner) -> Tag {
       fail SyntaxError { offset: start, message: "this tag is never closed" }
     }
 
-    if not input.eat_token("=") { continue }
+    if not input.eat_token("=") {
+      // `:keypath` is short for `:keypath="keypath"`, and code that's empty has an unknown value.
+      if is_code(name) {
+        tag.attributes.push(Attribute { name, value: "", offset: input.offset() })
+      }
+
+      continue
+    }
 
     _ = input.skip_to_token()
     offset = input.offset()
@@ -79,16 +109,19 @@ fn read_tag(edit input: scan.Scanner) -> Tag {
   tag
 }
 
+fn is_code(attribute: Str) -> Bool {
+  [":", "@", "#", ".", "v-"].any(prefix => attribute.starts_with(prefix))
+}
+
 fn attribute_token(attribute: Attribute) -> Token {
   Attribute { name, value, offset } = attribute
-  if not [":", "@", "#", ".", "v-"].any(prefix => name.starts_with(prefix)) {
+  if not is_code(name) {
     return Token {
       kind: :attribute(name, [Token { kind: tokens.markup_string(value), offset }]),
       offset,
     }
   }
 
-  code = value.replace("&quot;", `"`).replace("&apos;", "'").replace("&amp;", "&")
-  bound = name.trim_prefix("v-bind").trim_prefix(":").cut('.').0
-  Token { kind: :attribute(bound, javascript.read(code, has_jsx: false, start: offset)), offset }
+  bound = name.trim_prefix("v-bind").trim_prefix(":").trim_prefix(".").cut('.').0
+  Token { kind: :attribute(bound, markup_code(value, offset)), offset }
 }

@@ -31,3 +31,11 @@ test "a component that can't be followed is refused" {
   )
   expect read(source) fails SyntaxError { .. }
 }
+
+fn asked(markup: Str) -> List<Text> {
+  calls.find(read("<template>{markup}</template>"), calls.Options { functions: ["$t"] })
+    .map(call => pattern.query_text(call.query))
+}
+
+expect asked(`<i18n-t :keypath tag="p" />`) == ["*"]
+expect asked(`{{ $t('Q&amp;A') }} <a :b="c&&$t('d&notes; &lt')" />`) == ["Q&A", "d&notes; &lt"]
