@@ -1,5 +1,5 @@
 // Merges the entries of all languages into keys, and works out what a lookup may call each one.
-import ./catalog { Entry }
+import ./catalog { Entry, Origin }
 import ./includes
 import ./pattern { Query }
 import ./plural
@@ -18,37 +18,100 @@ pub data CatalogKey {
   translations: List<Translation> = [],
 }
 
-pub fn merge(entries: [Entry]) -> Map<Text, CatalogKey> {
-  plurals = plural_messages(entries)
-  var keys = Map<Text, CatalogKey>()
-  for entry in entries {
-    id = entry.key()
-    edit key = keys.get_or_insert_by(id, () => new_key(entry, plurals))
+// A lookup may give the namespace in either of two ways, or have it from its surroundings.
+spec fn spells(origin: Origin, path: Str, name: Text) -> Bool {
+  name == path
+    or (origin.namespace is some(namespace)
+      and (name == "{namespace}:{path}" or name == "{namespace.replace("/", ".")}.{path}"))
+}
 
-    // A key may be nested in one language's file and flat in another's.
-    for size in entry.parent_sizes { key.add_name(entry.origin, entry.path[..size]) }
-    if entry.text is some(text) {
-      key.translations.push(Translation {
-        language: entry.origin.language,
-        includes: includes.find(text),
-      })
+spec fn spells_stem(entry: Entry, name: Text) -> Bool {
+  plural.variant_of(entry.path) is some(variant)
+    and (spells(entry.origin, variant.stem, name) or spells(entry.origin, variant.message(), name))
+}
+
+// Whether a lookup of the name may show the entry: as itself, by a count, or as part of an object.
+pub spec fn is_name_of(entry: Entry, name: Text) -> Bool {
+  spells(entry.origin, entry.path, name)
+    or spells_stem(entry, name)
+    or any size in entry.parent_sizes {
+      entry.path.slice(0, size) is some(parent) and spells(entry.origin, parent, name)
+    }
+}
+
+pub spec fn is_text_of(entry: Entry, translation: Translation) -> Bool {
+  entry.text is some(text)
+    and translation.language == entry.origin.language
+    and translation.includes == includes.find(text)
+}
+
+// Whether some language has the message's `other` or `plural` form.
+spec fn is_plural(entries: [Entry], message: Text) -> Bool {
+  any entry in entries {
+    plural.variant_of(entry.key()) is some(variant)
+      and variant.is_catch_all()
+      and variant.message() == message
+  }
+}
+
+pub spec fn message_of(entries: [Entry], id: Text) -> Text {
+  if plural.variant_of(id) is some(variant) and is_plural(entries, variant.message()) {
+    variant.message()
+  } else {
+    id
+  }
+}
+
+// Whether there's a key for each entry and no other, with just the names and texts of its entries.
+pub spec fn is_made_of(keys: Map<Text, CatalogKey>, entries: [Entry]) -> Bool {
+  (every id: Text {
+    keys.has(id) == any entry in entries { entry.key() == id }
+  })
+    and (every id: Text, name: Text {
+      (keys.get(id) is some(key) and key.names.has(name))
+        == any entry in entries { entry.key() == id and is_name_of(entry, name) }
+    })
+    and every id: Text, translation: Translation {
+      (keys.get(id) is some(key) and key.translations.has(translation))
+        == any entry in entries { entry.key() == id and is_text_of(entry, translation) }
+    }
+}
+
+pub fn merge(entries: [Entry]) -> Map<Text, CatalogKey> {
+  claim is_made_of(result, entries)
+  claim every entry in entries {
+    result.get(entry.key()) is some(key) and key.names.has(entry.key())
+  }
+
+  // A key's variants are its whole plural group.
+  claim every id, key in result {
+    every other: Text {
+      key.variants.has(other)
+        == (result.has(other) and message_of(entries, other) == message_of(entries, id))
     }
   }
 
-  var variants = Map<Text, List<Text>>()
-  for id, key in keys { variants.get_or_insert(key.message, []).push(id) }
-  for _, edit key in keys {
-    key.variants = variants.get(key.message) else panic("each key's message was just added")
+  plurals = plural_messages(entries)
+  var keys = Map<Text, CatalogKey>()
+  for at, entry in entries {
+    invariant is_made_of(keys, entries[..at])
+    invariant every id, key in keys { key.message == message_of(entries, id) }
+
+    keys.get_or_insert_by(entry.key(), () => new_key(entry, plurals)).add(entry)
   }
 
+  link_variants(edit keys)
   keys
 }
 
 fn plural_messages(entries: [Entry]) -> Set<Text> {
+  claim every message: Text { result.has(message) == is_plural(entries, message) }
+
   var messages = Set<Text>()
   for entry in entries {
-    if plural.variant_of(entry.path) is some(variant) and variant.is_catch_all() {
-      messages.add(entry.origin.qualify(variant.message()))
+    id = entry.key()
+    if plural.variant_of(id) is some(variant) and variant.is_catch_all() {
+      messages.add(variant.message())
     }
   }
 
@@ -56,27 +119,85 @@ fn plural_messages(entries: [Entry]) -> Set<Text> {
 }
 
 fn new_key(entry: Entry, plurals: Set<Text>) -> CatalogKey {
-  var key = CatalogKey { message: entry.key() }
-  key.add_name(entry.origin, entry.path)
-  key.exact_names = key.names
-
-  variant = plural.variant_of(entry.path) else return key
-  key.add_name(entry.origin, variant.stem)
-  key.add_name(entry.origin, variant.message())
-  message = entry.origin.qualify(variant.message())
-  if plurals.has(message) {
-    key.message = message
-    key.exact_names = key.names
+  id = entry.key()
+  var key = CatalogKey { message: id }
+  add_name(edit key.exact_names, entry.origin, entry.path)
+  if plural.variant_of(id) is some(variant) and plurals.has(variant.message()) {
+    key.message = variant.message()
+    add_stems(edit key.exact_names, entry)
   }
 
   key
 }
 
-// A lookup may give the namespace in either of two ways, or have it from its surroundings.
-fn CatalogKey.add_name(edit self, origin: catalog.Origin, path: Str) {
-  @names.push_unique(path)
+// Each entry adds its names, since a key may be nested or have a namespace in just one language.
+fn CatalogKey.add(edit self, entry: Entry) {
+  claim @message == old @message
+  claim every name: Text {
+    @names.has(name) == ((old @names).has(name) or is_name_of(entry, name))
+  }
+
+  claim every translation: Translation {
+    @translations.has(translation)
+      == ((old @translations).has(translation) or is_text_of(entry, translation))
+  }
+
+  add_name(edit @names, entry.origin, entry.path)
+  add_stems(edit @names, entry)
+  for size in entry.parent_sizes { add_name(edit @names, entry.origin, entry.path[..size]) }
+  if entry.text is some(text) {
+    @translations.push(Translation {
+      language: entry.origin.language,
+      includes: includes.find(text),
+    })
+  }
+}
+
+fn add_stems(edit names: List<Text>, entry: Entry) {
+  claim every name: Text {
+    names.has(name) == ((old names).has(name) or spells_stem(entry, name))
+  }
+
+  variant = plural.variant_of(entry.path) else return
+  add_name(edit names, entry.origin, variant.stem)
+  add_name(edit names, entry.origin, variant.message())
+}
+
+fn add_name(edit names: List<Text>, origin: Origin, path: Str) {
+  claim every name: Text {
+    names.has(name) == ((old names).has(name) or spells(origin, path, name))
+  }
+
+  names.push_unique(path)
   if origin.namespace is some(namespace) {
-    @names.push_unique("{namespace}:{path}")
-    @names.push_unique("{namespace.replace("/", ".")}.{path}")
+    names.push_unique("{namespace}:{path}")
+    names.push_unique("{namespace.replace("/", ".")}.{path}")
+  }
+}
+
+fn link_variants(edit keys: Map<Text, CatalogKey>) {
+  claim every id: Text { keys.has(id) == (old keys).has(id) }
+  claim every id, key in keys {
+    (old keys).get(id) is some(was) and key == CatalogKey { ..was, variants: key.variants }
+  }
+
+  claim every _, key in keys {
+    every other: Text {
+      key.variants.has(other) == ((old keys).get(other)?.message == key.message)
+    }
+  }
+
+  var variants = Map<Text, List<Text>>()
+  for id, key in keys {
+    invariant every message: Text, other: Text {
+      (variants.get(message) is some(ids) and ids.has(other))
+        == (keys.get(other)?.message == message and not _rest.has(other))
+    }
+
+    variants.get_or_insert(key.message, []).push(id)
+  }
+
+  for _, edit key in keys {
+    key.variants = variants.get(key.message) else panic("each key's message was just added")
   }
 }

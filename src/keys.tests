@@ -37,3 +37,8 @@ test "a null isn't a translation" {
   key = key_in([("en.json", `{"a": "$t(b)"}`), ("de.json", `{"a": null}`)], "a")
   expect key.translations == [Translation { language: "en", includes: [[pattern.literal("b")]] }]
 }
+
+test "a key that one file spells with its namespace still goes by the other file's names" {
+  key = key_in([("de.json", `{"app:save": ""}`), ("en/app.json", `{"save": ""}`)], "app:save")
+  expect key.names == ["app:save", "save", "app.save"]
+}

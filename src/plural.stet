@@ -4,6 +4,15 @@
 pub data Variant { stem: Str, form: Str }
 
 pub fn variant_of(key: Str) -> Variant? {
+  claim if result is some(variant) {
+    key == "{variant.stem}_{variant.form}" or key == "{variant.stem}.{variant.form}"
+  }
+
+  // None of Unicode's plural categories is overlooked.
+  claim every category in ["zero", "one", "two", "few", "many", "other"] {
+    if key.ends_with("_{category}") or key.ends_with(".{category}") { result?.form == category }
+  }
+
   at = try key.bytes.find_last_where(c => c is '_' | '.')
   form = key[at + 1..]
   is_plural = match form {
