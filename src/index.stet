@@ -14,7 +14,7 @@ spec fn goes_by(all: Map<Text, CatalogKey>, id: Text, name: Text) -> Bool {
 }
 
 pub fn Index.new(take all: Map<Text, CatalogKey>) -> Index {
-  claim result.keys == old all
+  claim identical(result.keys, old all)
 
   var by_name = Map<Text, List<Text>>()
   for id, key in all {

@@ -5,6 +5,7 @@ import ./keys
 import ./language { Fallback }
 import ./lookup { Lookup }
 import ./missing { Missing }
+import ./pattern { Pattern, Query }
 import ./verdicts
 
 pub data Project {
@@ -33,14 +34,126 @@ pub data Report {
   trusts_strings: Bool,
 }
 
-pub fn check(project: Project) -> Report {
-  all = Index(keys.merge(project.entries))
+pub spec fn keys_in(listed: [Message]) -> [Text] { listed.flat_map(message => message.keys) }
 
-  // An opaque lookup comes last, so that it's only blamed for keys that nothing else explains.
+pub spec fn Report.unused_keys(self) -> [Text] { keys_in(@unused) }
+
+pub spec fn Report.live_keys(self) -> [Text] {
+  keys_in(@used) + keys_in(@possibly_used.map(item => item.message))
+}
+
+// Whether the project may ask for the pattern. A trusted string takes the place of an opaque one.
+spec fn Project.may_ask_for(self, wanted: Pattern) -> Bool {
+  if has_pattern(@kept, wanted) { return true }
+  strings = @trusted_strings else return has_pattern(@lookups, wanted)
+  is_trusted(@lookups, strings, wanted)
+}
+
+spec fn has_pattern(lookups: [Lookup], wanted: Pattern) -> Bool {
+  any call in lookups { call.query.has(wanted) }
+}
+
+spec fn is_trusted(lookups: [Lookup], strings: [Lookup], wanted: Pattern) -> Bool {
+  (has_pattern(lookups, wanted) and not wanted.is_opaque()) or any shape: Pattern, start: Pattern {
+    has_pattern(lookups, shape)
+      and shape.is_opaque()
+      and has_pattern(strings, start)
+      and wanted == shape.with_first_gap(start)
+  }
+}
+
+pub fn check(project: Project) -> Report {
+  spec indexed = Index(keys.merge(project.entries))
+  spec queries = project.all_lookups().map(call => call.query)
+
+  // Each key of the catalogs is listed just once, and nothing else is.
+  claim every id: Text {
+    (result.live_keys() + result.unused_keys()).count_of(id)
+      == if project.entries.any(entry => entry.key() == id) { 1 } else { 0 }
+  }
+
+  // The unused keys are safe to delete, and no other key is.
+  claim verdicts.is_safe_to_delete(indexed, queries, result.unused_keys())
+  claim every deleted: List<Text> {
+    if verdicts.is_safe_to_delete(indexed, queries, deleted) {
+      every id in deleted { not result.live_keys().has(id) }
+    }
+  }
+
+  // The harm that must never happen: an entry is offered for deletion though the code may show it,
+  // or a text that stays includes it, or another form of its plural stays.
+  claim every entry in project.entries {
+    every wanted: Pattern, name: Text {
+      if project.may_ask_for(wanted)
+          and wanted.can_produce(name.bytes)
+          and keys.is_name_of(entry, name) {
+        not result.unused_keys().has(entry.key())
+      }
+    }
+  } by {
+    prove indexed.can_reach(wanted, entry.key())
+    prove any query in queries { query.has(wanted) }
+  }
+
+  claim every outer: Entry, translation: keys.Translation, wanted: Pattern, name: Text, inner: Entry {
+    if project.entries.has(outer)
+        and project.entries.has(inner)
+        and result.unused_keys().has(inner.key())
+        and keys.is_text_of(outer, translation)
+        and translation.includes.any(query => query.has(wanted))
+        and wanted.can_produce(name.bytes)
+        and keys.is_name_of(inner, name) {
+      result.unused_keys().has(outer.key())
+    }
+  } by {
+    prove indexed.can_reach(wanted, inner.key())
+    prove indexed.keys.get(outer.key()) is some(key) and key.translations.has(translation)
+    verdicts.spares_includes(
+      indexed,
+      queries,
+      result.unused_keys(),
+      outer.key(),
+      translation,
+      wanted,
+      inner.key(),
+    )
+  }
+
+  claim every first: Entry, second: Entry {
+    if project.entries.has(first)
+        and project.entries.has(second)
+        and keys.message_of(project.entries, first.key())
+          == keys.message_of(project.entries, second.key())
+        and result.unused_keys().has(second.key()) {
+      result.unused_keys().has(first.key())
+    }
+  } by {
+    prove indexed.keys.get(first.key()) is some(key) and key.variants.has(second.key())
+  }
+
+  all = Index(keys.merge(project.entries))
+  lookups = project.all_lookups()
   clear = project.lookups.filter(call => not call.is_opaque())
-  opaque = project.lookups.filter(call => call.is_opaque())
-  lookups = clear + project.kept + narrowed(opaque, project.trusted_strings)
   judged = verdicts.judge(all, lookups.map(call => call.query), clear.map(call => call.query))
+  found = gather(project, all, lookups, judged)
+  proof verdicts.order_is_ignored(all, queries, judged.unused, found.unused_keys())
+  found
+}
+
+fn gather(project: Project, all: Index, lookups: [Lookup], judged: verdicts.Verdicts) -> Report {
+  claim every id: Text {
+    result.unused_keys().count_of(id) == judged.unused.count_of(id)
+  }
+
+  claim every id: Text {
+    result.live_keys().count_of(id) == (judged.used + judged.possibly_used).count_of(id)
+  }
+
+  claim every id: Text { result.unused_keys().has(id) == judged.unused.has(id) }
+  claim every id: Text {
+    result.live_keys().has(id) == (judged.used + judged.possibly_used).has(id)
+  }
+
   Report {
     languages: project.languages,
     used: messages(all, judged.used),
@@ -56,29 +169,81 @@ pub fn check(project: Project) -> Report {
       project.lookups,
       judged.used + judged.possibly_used,
     ),
-    opaque,
+    opaque: project.lookups.filter(call => call.is_opaque()),
     trusts_strings: project.trusted_strings is not none,
   }
 }
 
+// An opaque lookup comes last, so that it's only blamed for keys that nothing else explains.
+fn Project.all_lookups(self) -> List<Lookup> {
+  claim every wanted: Pattern { has_pattern(result, wanted) == @may_ask_for(wanted) }
+
+  clear = @lookups.filter(call => not call.is_opaque())
+  opaque = @lookups.filter(call => call.is_opaque())
+  clear + @kept + if @trusted_strings is some(strings) { narrowed(opaque, strings) } else { opaque }
+}
+
 // What is known of an opaque lookup still counts, such as the second key in `t([key, "error"])`.
-fn narrowed(opaque: [Lookup], trusted_strings: List<Lookup>?) -> List<Lookup> {
-  strings = trusted_strings else return opaque
+fn narrowed(opaque: [Lookup], strings: [Lookup]) -> List<Lookup> {
+  claim every wanted: Pattern {
+    has_pattern(result, wanted) == is_trusted(opaque, strings, wanted)
+  }
+
   if opaque.is_empty() { return [] }
 
-  // A shape such as `*_*` builds on the string, as a context does.
-  shapes = Set.of(opaque.flat_map(call => call.query.filter(key => key.is_opaque())))
-  known =
-    opaque.map(call => Lookup { ..call, query: call.query.filter(key => not key.is_opaque()) })
-  known + strings.map(string => Lookup {
+  shapes = opaque_patterns(opaque)
+  known = known_parts(opaque)
+  completed = completions(strings, shapes)
+  prove every wanted: Pattern {
+    has_pattern(known + completed, wanted)
+      == (has_pattern(known, wanted) or has_pattern(completed, wanted))
+  }
+
+  known + completed
+}
+
+fn opaque_patterns(lookups: [Lookup]) -> List<Pattern> {
+  claim every shape: Pattern {
+    result.has(shape) == (has_pattern(lookups, shape) and shape.is_opaque())
+  }
+
+  Set.of(lookups.flat_map(call => call.query.filter(key => key.is_opaque()))).keys()
+}
+
+fn known_parts(lookups: [Lookup]) -> List<Lookup> {
+  claim every wanted: Pattern {
+    has_pattern(result, wanted) == (has_pattern(lookups, wanted) and not wanted.is_opaque())
+  }
+
+  lookups.map(call => Lookup { ..call, query: call.query.filter(key => not key.is_opaque()) })
+}
+
+// A shape such as `*_*` builds on the string, as a context does.
+fn completions(strings: [Lookup], shapes: [Pattern]) -> List<Lookup> {
+  require every shape in shapes { not shape.is_literal() }
+  claim every wanted: Pattern {
+    has_pattern(result, wanted) == any shape in shapes {
+      any start: Pattern {
+        has_pattern(strings, start) and wanted == shape.with_first_gap(start)
+      }
+    }
+  }
+
+  strings.map(string => Lookup {
     ..string,
     query: string.query.flat_map(start => shapes.map(shape => shape.with_first_gap(start))),
   })
 }
 
 fn messages(all: Index, ids: [Text]) -> List<Message> {
+  claim every id: Text { keys_in(result).count_of(id) == ids.count_of(id) }
+
   var by_name = Map<Text, Message>()
-  for id in ids {
+  for at, id in ids {
+    invariant every other: Text {
+      by_name.values().sum(message => message.keys.count_of(other)) == ids[..at].count_of(other)
+    }
+
     key = all.key(id)
     edit message = by_name.get_or_insert(key.message, Message { name: key.message })
     message.keys.push(id)
@@ -86,5 +251,16 @@ fn messages(all: Index, ids: [Text]) -> List<Message> {
     message.languages.sort()
   }
 
-  by_name.values().sorted_by(message => message.name[..])
+  sorted = by_name.values().sorted_by(message => message.name[..])
+  prove every id: Text { keys_in(sorted).count_of(id) == ids.count_of(id) } by {
+    counts_add_up(sorted, id)
+    prove sorted.sum(message => message.keys.count_of(id))
+      == by_name.values().sum(message => message.keys.count_of(id))
+  }
+
+  sorted
+}
+
+proof fn counts_add_up(listed: [Message], id: Text) {
+  claim keys_in(listed).count_of(id) == listed.sum(message => message.keys.count_of(id))
 }

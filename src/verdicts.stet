@@ -40,9 +40,9 @@ pub spec fn is_safe_to_delete(index: Index, lookups: [Query], deleted: [Text]) -
 
 // Any of the `lookups` keeps keys alive, but only the `sure_lookups` among them make one used.
 pub fn judge(index: Index, lookups: [Query], sure_lookups: [Query]) -> Verdicts {
-  // Each key is in exactly one list, and nothing else is in any.
+  // Each key is in exactly one list, just once, and nothing else is in any.
   claim every id: Text {
-    [result.used, result.possibly_used, result.unused].count(list => list.has(id))
+    result.used.count_of(id) + result.possibly_used.count_of(id) + result.unused.count_of(id)
       == if index.keys.has(id) { 1 } else { 0 }
   }
 
@@ -66,6 +66,11 @@ pub fn judge(index: Index, lookups: [Query], sure_lookups: [Query]) -> Verdicts 
 }
 
 fn sort_keys(ids: [Text], alive: Reached, certain: Set<Node>) -> Verdicts {
+  claim every id: Text {
+    result.used.count_of(id) + result.possibly_used.count_of(id) + result.unused.count_of(id)
+      == ids.count_of(id)
+  }
+
   claim every id: Text {
     result.used.has(id) == (ids.has(id) and alive.has(:key(id)) and certain.has(:key(id)))
       and result.possibly_used.has(id)
@@ -180,4 +185,24 @@ proof fn unreached_is_safe(index: Index, lookups: [Query], alive: Reached, delet
       every query in translation.includes { leads_to(index, :key(id), :lookup(query)) }
     }
   }
+}
+
+pub proof fn order_is_ignored(index: Index, lookups: [Query], deleted: [Text], reordered: [Text]) {
+  require every id: Text { deleted.has(id) == reordered.has(id) }
+  claim is_safe_to_delete(index, lookups, deleted) == is_safe_to_delete(index, lookups, reordered)
+}
+
+pub proof fn spares_includes(
+  index: Index,
+  lookups: [Query],
+  deleted: [Text],
+  outer: Text,
+  translation: keys.Translation,
+  wanted: pattern.Pattern,
+  inner: Text,
+) {
+  require is_safe_to_delete(index, lookups, deleted), deleted.has(inner)
+  require index.keys.get(outer) is some(key) and key.translations.has(translation)
+  require translation.includes.any(query => query.has(wanted)), index.can_reach(wanted, inner)
+  claim deleted.has(outer)
 }
