@@ -80,6 +80,25 @@ pub fn check(project: Project) -> Report {
     }
   }
 
+  // A lookup is missing in just the languages where it runs, and finds nothing in any fallback.
+  claim every miss in result.missing {
+    not miss.languages.is_empty() and every tag in miss.languages { project.languages.has(tag) }
+  }
+
+  claim every tag in project.languages {
+    every call: Lookup {
+      missing.reports(result.missing, call, tag)
+        == (missing.finds_nothing(indexed, call.query, language.chain(tag, project.fallbacks))
+          and (project.lookups.has(call)
+            or missing.is_included(
+              indexed,
+              result.live_keys(),
+              call,
+              language.chain(tag, project.fallbacks),
+            )))
+    }
+  }
+
   // The harm that must never happen: an entry is offered for deletion though the code may show it,
   // or a text that stays includes it, or another form of its plural stays.
   claim every entry in project.entries {
@@ -152,6 +171,24 @@ fn gather(project: Project, all: Index, lookups: [Lookup], judged: verdicts.Verd
   claim every id: Text { result.unused_keys().has(id) == judged.unused.has(id) }
   claim every id: Text {
     result.live_keys().has(id) == (judged.used + judged.possibly_used).has(id)
+  }
+
+  claim every miss in result.missing {
+    not miss.languages.is_empty() and every tag in miss.languages { project.languages.has(tag) }
+  }
+
+  claim every tag in project.languages {
+    every call: Lookup {
+      missing.reports(result.missing, call, tag)
+        == (missing.finds_nothing(all, call.query, language.chain(tag, project.fallbacks))
+          and (project.lookups.has(call)
+            or missing.is_included(
+              all,
+              result.live_keys(),
+              call,
+              language.chain(tag, project.fallbacks),
+            )))
+    }
   }
 
   Report {
