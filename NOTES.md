@@ -9,6 +9,8 @@
   includes is kept in every language. Missing lookups are judged for each language.
 - **Is a plural missing if a language lacks one form?** No. Any variant counts, so a Polish catalog
   with no `_few` isn't reported.
+- **Is `t("menu")` missing in a language that writes `"menu.open"` flat, if another nests it?** No. It's
+  one key, which goes by the names that it has in any language. A library may find no object there.
 
 ## Rules that must always hold
 1. Every key in my catalogs is in exactly one of used, possibly used and unused.

@@ -1,5 +1,7 @@
 // These tests run the real main on a simulated machine.
+import json { Json }
 import server/scenarios { CommandResult, run_command, write_file }
+import ./model { Findings }
 
 const english = `
   {
@@ -156,5 +158,85 @@ test "there's no report if an input can't be read" with scenarios {
       .starts_with("locales/index.json: a catalog has to be named")
     write_file("locales/fr.json", "\{\n,}")
     expect refusal("-c locales -f t src").starts_with("locales/fr.json:2: ")
+  })
+}
+
+data ShownLookup is Json { keys: List<Text>, at: Text }
+data ShownKey is Json { key: Text, kept_by: ShownLookup? }
+data ShownMiss is Json { lookup: ShownLookup, languages: List<Text> }
+
+data ShownReport is Json {
+  used: List<ShownKey>,
+  possibly_used: List<ShownKey>,
+  unused: List<ShownKey>,
+  missing: List<ShownMiss>,
+}
+
+fn ShownReport.findings(self) -> Findings {
+  Findings {
+    used: @used.map(item => item.key).sorted(),
+    possibly_used: @possibly_used.map(item => item.key).sorted(),
+    unused: @unused.map(item => item.key).sorted(),
+    missing: @missing
+      .flat_map(
+        miss => miss.languages.map(
+          tag => "{miss.lookup.keys.join(" ")} in {tag} ({miss.lookup.at})"
+        )
+      )
+      .sorted(),
+  }
+}
+
+// The two columns of each row below the title.
+fn rows(stdout: Str, title: Str) -> List<(Text, Text)> {
+  section = stdout.split_text("\n\n").first_where(part => part.starts_with(title)) else return []
+  section.lines()[1..].map(line => {
+    (name, details) = line.trim().cut_text("  ")
+    ("{name}", "{(details else "").trim()}")
+  })
+}
+
+fn keys_under(stdout: Str, title: Str) -> List<Text> {
+  rows(stdout, title)
+    .flat_map(((label, _)) => {
+      (stem, endings) = label.trim_suffix("}").cut('{')
+      (endings else "").split(',').map(ending => "{stem}{ending}")
+    })
+    .sorted()
+}
+
+fn findings_in(stdout: Str) -> Findings {
+  Findings {
+    used: keys_under(stdout, "Used"),
+    possibly_used: keys_under(stdout, "Possibly used"),
+    unused: keys_under(stdout, "Unused"),
+    missing: rows(stdout, "Missing")
+      .flat_map(((keys, details)) => {
+        (tags, site) = details.trim_prefix("in ").cut('(')
+        tags.replace("every language", "en, es, gl, pt, pt-BR")
+          .split(',')
+          .map(tag => "{keys.replace(" | ", " ")} in {tag.trim()} ({site else ""}")
+      })
+      .sorted(),
+  }
+}
+
+test "both reports and the exit code match a model" (project: model.Project) with scenarios {
+  expected = project.findings()
+  files = project.files()
+  scenarios.run(main, autostart: false, files: files.map(x => (x.0, x.1.bytes)), () => {
+    shown = json.decode<ShownReport>(run_command("{project.arguments()} --json").stdout)
+    expect shown.findings() == expected
+    expect shown.possibly_used.all(
+      item => item.kept_by is some(call) and project.explains(call.keys.join(" "), item.key)
+    )
+
+    outcome = run_command("{project.arguments()} --used")
+    expect findings_in(outcome.stdout) == expected
+    expect outcome.stdout.contains(
+      "{expected.used.size} used, {expected.possibly_used.size} possibly used, {expected.unused.size} unused."
+    )
+    expect outcome.exit_code
+      == if expected.unused.is_empty() and expected.missing.is_empty() { 0 } else { 1 }
   })
 }

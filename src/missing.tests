@@ -30,3 +30,10 @@ test "an include is only missing for readers who are shown it" {
   expect missed("", "", ["bye"]) == "gone: en"
   expect missed("", "en", ["bye"]) == "gone: en pt"
 }
+
+test "a key that's nested in one language is found by its object's name in all" {
+  files = [("en.json", `{"menu": {"open": ""}}`), ("gl.json", `{"menu.open": ""}`)]
+  menu = Lookup { query: [pattern.literal("menu")], site: :source("a.js", 1) }
+  expect find(Index(keys.merge(entries_of(files))), ["en", "es", "gl"], [], [menu], [])
+    == [Missing { lookup: menu, languages: ["es"] }]
+}

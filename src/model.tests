@@ -1,0 +1,277 @@
+// A slow model of the whole command, written from README.md and NOTES.md. It uses none of the
+// program's code: it writes a project's files, and works out what the report has to say.
+
+pub table Tongue | tag: Str {
+  english        | "en"
+  spanish        | "es"
+  galician       | "gl"
+  portuguese     | "pt"
+  brazilian      | "pt-BR"
+}
+
+// These form cycles, and lead through es-MX, which has no catalog of its own.
+pub table Rule | text: Str {
+  last_english | "en"
+  last_mexican | "es-MX"
+  gl_es        | "gl=es"
+  gl_pt        | "gl=pt"
+  es_gl        | "es=gl"
+  to_child     | "pt=pt-BR"
+  to_mexican   | "pt-BR=es-MX"
+  from_mexican | "es-MX=en"
+  en_pt        | "en=pt"
+}
+
+table Namespace | text: Str {
+  top           | ""
+  app           | "app"
+  admin         | "admin"
+}
+
+// □ is where the text goes. A count may choose the key by its `stem`.
+table Name   | path: Str    | member: Str           | parent: Str | stem: Str {
+  save       | "save"       | `"save": □`           | ""          | ""
+  nested     | "menu.open"  | `"menu": {"open": □}` | "menu"      | ""
+  flat       | "menu.open"  | `"menu.open": □`      | ""          | ""
+  item       | "menu.0"     | `"menu": [□]`         | "menu"      | ""
+  cat        | "cat"        | `"cat": □`            | ""          | ""
+  cat_one    | "cat_one"    | `"cat_one": □`        | ""          | "cat"
+  cat_other  | "cat_other"  | `"cat_other": □`      | ""          | "cat"
+  nested_one | "cat.one"    | `"cat": {"one": □}`   | "cat"       | "cat"
+  context    | "save_draft" | `"save_draft": □`     | ""          | ""
+}
+
+// `tries` has the keys that it asks for, and `strings` those that --trust-strings finds in it.
+table Call         | code: Str               | tries: Str    | strings: Str {
+  save             | "t('save')"             | "save"        | "save"
+  colon            | "t('app:save')"         | "app:save"    | "app:save"
+  dot              | "t('app.cat')"          | "app.cat"     | "app.cat"
+  object           | "t('menu')"             | "menu"        | "menu"
+  open             | "t('menu.open')"        | "menu.open"   | "menu.open"
+  starts           | "t('menu.' + x)"        | "menu.*"      | "menu.*"
+  ends             | "t(x + '.open')"        | "*.open"      | "*.open"
+  counted          | "t('cat', \{count})"    | "cat"         | "cat"
+  variant          | "t('cat_one')"          | "cat_one"     | "cat_one"
+  context          | "t('save', \{context})" | "save save_*" | "save"
+  listed           | "t(['gone', 'cat'])"    | "gone cat"    | "gone cat"
+  variable         | "t(key)"                | "*"           | ""
+  variable_context | "t(key, options)"       | "* *_*"       | ""
+  variable_first   | "t([key, 'menu.0'])"    | "* menu.0"    | "menu.0"
+  only_string      | "let key = 'save'"      | ""            | "save"
+  only_start       | "let key = 'admin:'"    | ""            | "admin:*"
+  comment          | "// t('cat')"           | ""            | ""
+}
+
+table Include | text: Str                        | tries: Str {
+  save        | "$t(save)"                       | "save"
+  colon       | "$t(admin:cat)"                  | "admin:cat"
+  link        | "@:menu.open"                    | "menu.open"
+  cat         | "@:cat"                          | "cat"
+  starts      | `$t(menu.{{n}})`                 | "menu.*"
+  context     | `$t(save, {'context': 'draft'})` | "save save_*"
+  variable    | `$t({{key}})`                    | "*"
+  typo        | "$t(gone)"                       | "gone"
+}
+
+table Keep  | text: Str {
+  variant   | "cat_one"
+  namespace | "admin:*"
+  absent    | "gone"
+}
+
+type Includes = List<Include> where it.size <= 2
+type Calls = List<Call> where it.size <= 4
+pub type Rules = List<Rule> where it.size <= 4
+
+// One member of a catalog. With no includes at all, it's a null.
+data Line { tongue: Tongue, namespace: Namespace, name: Name, includes: Includes? }
+
+pub type Project {
+  lines: List<Line>,
+  calls: Calls,
+  rules: Rules,
+  keep: Keep?,
+  trusts_strings: Bool,
+}
+
+pub fn Project.files(self) -> List<(Text, Text)> {
+  var files: List<(Text, Text)> = [("app.js", @calls.map(call => "{call.code};\n").join(""))]
+  for tongue in Tongue.all {
+    for namespace in Namespace.all {
+      members = @lines
+        .filter(line => line.tongue == tongue and line.namespace == namespace)
+        .map(line => line.member())
+      if members.is_empty() and namespace != :top { continue }
+      name = if namespace == :top { "" } else { "/{namespace.text}" }
+      files.push(("locales/{tongue.tag}{name}.json", "\{{members.join(",")}}"))
+    }
+  }
+
+  files
+}
+
+fn Line.member(self) -> Text {
+  includes = @includes else return @name.member.replace("□", "null")
+  @name.member.replace("□", "\"{includes.map(include => include.text).join(" ")}\"")
+}
+
+pub fn Project.arguments(self) -> Text {
+  var words = "-c locales -f t app.js"
+  for rule in @rules { words.add(" --fallback {rule.text}") }
+  if @keep is some(keep) { words.add(" --keep {keep.text}") }
+  if @trusts_strings { words.add(" --trust-strings") }
+  words
+}
+
+fn fits(glob: Str, name: Str) -> Bool {
+  (head, some(rest)) = glob.cut('*') else return glob == name
+  if not name.starts_with(head) { return false }
+  for at in head.size..=name.size {
+    if fits(rest, name[at..]) { return true }
+  }
+
+  false
+}
+
+// The last of these is the one that's reported.
+fn Line.spellings(self, path: Str) -> List<Text> {
+  if path.is_empty() { return [] }
+  if @namespace == :top { return [path] }
+  [path, "{@namespace.text}.{path}", "{@namespace.text}:{path}"]
+}
+
+fn Line.id(self) -> Text {
+  @spellings(@name.path).last() else panic("a path isn't empty")
+}
+
+fn Line.is_found_by(self, tries: Str) -> Bool {
+  names = [@name.path, @name.parent, @name.stem].flat_map(path => @spellings(path))
+  tries.words().any(glob => names.any(name => fits(glob, name)))
+}
+
+fn Project.is_variant(self, line: Line) -> Bool {
+  line.name.stem == "cat"
+    and @lines.any(other => other.namespace == line.namespace and other.name == :cat_other)
+}
+
+fn Project.message(self, line: Line) -> (Namespace, Text) {
+  (line.namespace, if @is_variant(line) { line.name.stem } else { line.name.path })
+}
+
+// A lookup that spells out several messages makes none of them used.
+fn Project.spelled_out(self, tries: Str) -> List<Line> {
+  named = @lines.filter(line => {
+    names = line.spellings(line.name.path) + line.spellings(@message(line).1)
+    tries.words().any(word => names.has(word))
+  })
+
+  if Set.of(named.map(line => @message(line))).size == 1 { named } else { [] }
+}
+
+fn Project.reached(self, lookups: [Text], is_sure: Bool) -> Set<Text> {
+  var live = Set<Text>(), running = Set.of(lookups)
+  loop {
+    size = live.size
+    found = running.keys().flat_map(tries => if is_sure {
+      @spelled_out(tries)
+    } else {
+      @lines.filter(line => line.is_found_by(tries))
+    })
+
+    for line in @lines {
+      if not found.any(other => @message(other) == @message(line)) { continue }
+      live.add(line.id())
+      for include in line.includes else [] { running.add(include.tries) }
+    }
+
+    if live.size == size { return live }
+  }
+}
+
+fn Project.lookups(self) -> List<Text> {
+  var globs = @calls.flat_map(call => call.tries.words().map(word => "{word}"))
+  if @keep is some(keep) { globs.push(keep.text) }
+  if not @trusts_strings { return globs }
+
+  strings = @calls.flat_map(call => call.strings.words().map(word => "{word}"))
+  globs.flat_map(glob => if glob is "*" | "*_*" {
+    strings.map(start => start + glob[1..])
+  } else {
+    [glob]
+  })
+}
+
+fn visit(tag: Str, rules: [Rule], edit tried: List<Text>) {
+  if tried.has(tag) { return }
+  tried.push(tag)
+  for rule in rules {
+    if rule.text.strip_prefix("{tag}=") is some(to) { visit(to, rules, edit tried) }
+  }
+
+  if tag.size > 2 { visit(tag[..2], rules, edit tried) }
+}
+
+pub fn languages_tried(reader: Tongue, rules: [Rule]) -> List<Text> {
+  var tried = List<Text>()
+  visit(reader.tag, rules, edit tried)
+  for rule in rules {
+    if not rule.text.has('=') { visit(rule.text, rules, edit tried) }
+  }
+
+  tried
+}
+
+// A key that's nested in one language's file and flat in another's is one key, with the names of
+// both.
+fn Project.finds_key(self, tries: Str, id: Str) -> Bool {
+  @lines.any(line => line.id() == id and line.is_found_by(tries))
+}
+
+fn Project.misses(self, reader: Tongue, live: Set<Text>) -> List<Text> {
+  chain = languages_tried(reader, @rules)
+  texts = @lines.filter(line => line.includes is not none and chain.has(line.tongue.tag))
+  var running = List<(Text, Text)>()
+  for at, call in @calls {
+    if call.tries != "" { running.push(("app.js:{at + 1}", call.tries)) }
+  }
+
+  for id in live {
+    own = texts.filter(line => line.id() == id)
+    shown = chain.first_where(tag => own.any(line => line.tongue.tag == tag)) else continue
+    for line in own.filter(text => text.tongue.tag == shown) {
+      for include in line.includes else [] { running.push(("message {id}", include.tries)) }
+    }
+  }
+
+  Set.of(running)
+    .keys()
+    .filter(((_, tries)) => not texts.any(line => @finds_key(tries, line.id())))
+    .map(((site, tries)) => "{tries} in {reader.tag} ({site})")
+}
+
+// Each list is sorted. A miss reads like "save save_* in gl (app.js:1)".
+pub data Findings {
+  used: List<Text>,
+  possibly_used: List<Text>,
+  unused: List<Text>,
+  missing: List<Text>,
+}
+
+pub fn Project.findings(self) -> Findings {
+  used = @reached(
+    @calls.filter(call => not call.tries.words().has("*")).map(call => "{call.tries}"),
+    is_sure: true,
+  )
+  live = @reached(@lookups(), is_sure: false)
+  Findings {
+    used: used.keys().sorted(),
+    possibly_used: live.difference(used).keys().sorted(),
+    unused: Set.of(@lines.map(line => line.id())).difference(live).keys().sorted(),
+    missing: Tongue.all.flat_map(reader => @misses(reader, live)).sorted(),
+  }
+}
+
+// Whether that lookup alone keeps the key alive.
+pub fn Project.explains(self, tries: Text, key: Text) -> Bool {
+  @reached([tries], is_sure: false).has(key)
+}
