@@ -8,7 +8,7 @@ import ./lookup { Lookup }
 import ./pattern
 import ./render
 import ./render_json
-import ./report { Project }
+import ./report { Project, Report }
 import ./source/calls
 import ./sources { Unreadable }
 
@@ -79,7 +79,35 @@ fn load(options: Options) -> Project {
   }
 }
 
+fn written(found: Report, options: Options) -> Text {
+  if options.json { render_json.text(found) } else { render.text(found, options.used) }
+}
+
+// Returns the exit code.
+fn print_report(project: Project, options: Options) -> u8 {
+  spec checked = report.check(project)
+  claim result == 3 or io.printed() == written(checked, options).bytes
+  claim result == 3
+    or result == if checked.unused.is_empty() and checked.missing.is_empty() { 0 } else { 1 }
+
+  found = report.check(project)
+  output = written(found, options)
+  io.with_stdout(add => add(output)) catch e {
+    return io.report(3, "keysweep: the report is incomplete: {e}")
+  }
+
+  if found.unused.is_empty() and found.missing.is_empty() { 0 } else { 1 }
+}
+
 fn main() -> u8 {
+  // The only report is that of the whole project that was read.
+  claim before print_report(reported, _) {
+    last load returned loaded and identical(loaded, reported)
+  }
+
+  claim print_report.calls.size <= 1
+  claim never uses Stdout except [print_report, cli.read, cli.report]
+
   options = cli.read<Options>("keysweep") catch e { return cli.report(e) }
   project = load(options) catch failure {
     message = match failure {
@@ -90,11 +118,5 @@ fn main() -> u8 {
     return io.report(2, "keysweep: {system.unquoted_line(message)}")
   }
 
-  found = report.check(project)
-  output = if options.json { render_json.text(found) } else { render.text(found, options.used) }
-  io.with_stdout(add => add(output)) catch e {
-    return io.report(3, "keysweep: the report is incomplete: {e}")
-  }
-
-  if found.unused.is_empty() and found.missing.is_empty() { 0 } else { 1 }
+  print_report(project, options)
 }

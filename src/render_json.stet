@@ -17,7 +17,20 @@ data MissingItem { lookup: LookupItem, languages: List<Text> }
 data LookupItem { keys: List<Text>, at: Text }
 
 pub fn text(found: Report) -> Text {
-  json.encode(Document {
+  claim result.ends_with("\n") and json.spells(result.bytes[..result.size - 1], document(found))
+
+  json.encode(document(found)) + "\n"
+}
+
+fn document(found: Report) -> Document {
+  claim result.used.map(item => item.key) == report.keys_in(found.used)
+  claim result.possibly_used.map(item => item.key)
+    == report.keys_in(found.possibly_used.map(item => item.message))
+  claim result.unused.map(item => item.key) == report.keys_in(found.unused)
+  claim result.missing.map(item => (item.lookup, item.languages))
+    == found.missing.map(miss => (lookup_item(miss.lookup), miss.languages))
+
+  Document {
     languages: found.languages,
     used: found.used.flat_map(message => key_items(message, none)),
     possibly_used: found.possibly_used.flat_map(
@@ -29,10 +42,12 @@ pub fn text(found: Report) -> Text {
       languages: miss.languages,
     }),
     opaque_lookups: found.opaque.map(lookup_item),
-  }) + "\n"
+  }
 }
 
 fn key_items(message: Message, kept_by: LookupItem?) -> List<KeyItem> {
+  claim result.map(item => item.key) == message.keys
+
   message.keys.map(key => KeyItem {
     key,
     plural_of: if key == message.name { none } else { message.name },
