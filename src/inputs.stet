@@ -35,7 +35,10 @@ fn files_in(root: Path, excluded: [Text] = []) -> List<FoundFile> {
     if rules.ignores(entry.name, is_folder: entry.stat.kind is not :file) { continue }
 
     kind = if entry.stat.kind is :link { linked_kind(entry.path) } else { entry.stat.kind }
-    if kind is some(:file) { found.push(FoundFile { path: entry.path, name: entry.name }) }
+
+    // A broken link counts as a file, so that it's refused or warned of like any that can't be
+    // read.
+    if kind is none | some(:file) { found.push(FoundFile { path: entry.path, name: entry.name }) }
   }
 
   found
@@ -83,9 +86,33 @@ fn read_catalog(path: Path, origin: catalog.Origin) -> List<Entry> {
   }
 }
 
+fn source_files(roots: [Path], excluded: [Text]) -> List<FoundFile> {
+  roots.flat_map(root => files_in(root, excluded))
+}
+
 pub fn read_sources(roots: [Path], excluded: [Text], wanted: sources.Wanted) -> Sources {
+  // No failure to list, read or search a source is swallowed.
+  claim if succeeds {
+    io.walk never failed and io.read_text never failed and sources.search never failed
+  }
+
+  // No lookup that was found is dropped.
+  claim if succeeds {
+    every sources.search(_, _, _, _) returned found {
+      every call in found.lookups { result.lookups.has(call) }
+    }
+  }
+
+  // Each file that was listed is read and searched, or else counted as skipped.
+  claim if succeeds {
+    last source_files returned files
+      and sources.search.calls.size + result.skipped.values().sum() == files.size
+  }
+
   var all = Sources {}, has_source = false
-  for file in roots.flat_map(root => files_in(root, excluded)) {
+  for at, file in source_files(roots, excluded) {
+    invariant sources.search.calls.size + all.skipped.values().sum() == at
+
     syntax = sources.syntax_of(file.name) else {
       all.skipped.increment(
         sources.extension(file.name).map(ending => ".{ending}") else "without an extension"

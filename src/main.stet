@@ -54,7 +54,28 @@ fn read_fallback(rule: Str, languages: [Text]) -> Fallback {
 
 fn warn(message: Str) { io.print_error("keysweep: warning: {message}") }
 
+fn warn_of_skipped(skipped: Map<Text, Int>) {
+  counts = skipped.map((kind, count) => "{count} {kind}")
+  warn("files that weren't searched: {counts.join(", ")}")
+}
+
 fn load(options: Options) -> Project {
+  claim if succeeds {
+    last inputs.read_catalogs returned given
+      and result.entries == given.entries
+      and result.languages == given.languages
+  }
+
+  claim if succeeds {
+    last inputs.read_sources returned code
+      and result.lookups == code.lookups
+      and (code.skipped.is_empty() or warn_of_skipped(code.skipped) called)
+  }
+
+  claim if succeeds {
+    (result.trusted_strings is not none) == options.trust_strings
+  }
+
   catalogs = inputs.read_catalogs(options.catalogs.map(file => file.path()))
   fallbacks = options.fallbacks.map(rule => read_fallback(rule, catalogs.languages))
   wanted = sources.Wanted {
@@ -63,11 +84,7 @@ fn load(options: Options) -> Project {
   }
 
   code = inputs.read_sources(options.sources.map(file => file.path()), options.exclude, wanted)
-  if not code.skipped.is_empty() {
-    counts = code.skipped.map((kind, count) => "{count} {kind}")
-    warn("files that weren't searched: {counts.join(", ")}")
-  }
-
+  if not code.skipped.is_empty() { warn_of_skipped(code.skipped) }
   if code.lookups.is_empty() { warn("nothing calls {options.functions.join(" or ")}") }
   Project {
     languages: catalogs.languages,

@@ -1,6 +1,6 @@
 // These tests run the real main on a simulated machine.
 import json { Json }
-import server/scenarios { CommandResult, run_command, write_file }
+import server/scenarios { CommandResult, main_host, run_command, write_file }
 import ./model { Findings }
 
 const english = `
@@ -238,5 +238,25 @@ test "both reports and the exit code match a model" (project: model.Project) wit
     )
     expect outcome.exit_code
       == if expected.unused.is_empty() and expected.missing.is_empty() { 0 } else { 1 }
+  })
+}
+
+test "a source that can't be read is never passed over" with scenarios {
+  with_shop(() => {
+    write_file("src/deep/more.vue", "<script>t('old')</script>")
+    expect not keys_under(run_command("-c locales -f t src").stdout, "Unused").has("old")
+
+    // A file that can't even be looked at stops the listing of its folder.
+    (path, folder) =
+      each(("src/deep/more.vue", "src/deep"), ("src/deep", "src"), ("locales/de.json", "locales"))
+    main_host().edit_disk(disk => disk.denied.push(path))
+    expect refusal("-c locales -f t src") == "{folder}: access is denied"
+  })
+}
+
+test "a source that isn't UTF-8 is refused" with scenarios {
+  with_shop(() => {
+    write_file("src/wide.js", concat([[0xff, 0xfe], "t('old')"]))
+    expect refusal("-c locales -f t src").starts_with("src/wide.js: ")
   })
 }

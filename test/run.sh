@@ -31,5 +31,14 @@ expect_exit 2 "$PROGRAM" -c locales -f t src
 expect_text err "src/shared: can't follow this link"
 expect_exit 0 "$PROGRAM" -c locales -f t src elsewhere --exclude shared
 
+# Nor one behind a link that's broken.
+rm src/shared
+ln -s generated.js src/built.js
+expect_exit 2 "$PROGRAM" -c locales -f t src
+expect_text err 'src/built.js: no such file'
+mv src/built.js src/built
+expect_exit 1 "$PROGRAM" -c locales -f t src
+expect_text err "files that weren't searched: 1 without an extension"
+
 expect_exit 0 "$PROGRAM" --help
 expect_text out usage
