@@ -1,5 +1,5 @@
 // A lookup, and where it's written.
-import ./pattern { Query }
+import ./pattern { Pattern, Query }
 
 pub type Site = source(file: Text, line: Int) | message(key: Text) | option
 pub data Lookup { query: Query, site: Site }
@@ -13,3 +13,7 @@ pub fn Site.text(self) -> Text {
 }
 
 pub fn Lookup.is_opaque(self) -> Bool { @query.any(key => key.is_opaque()) }
+
+pub spec fn has_pattern(lookups: [Lookup], wanted: Pattern) -> Bool {
+  any call in lookups { call.query.has(wanted) }
+}

@@ -17,8 +17,20 @@ pub spec fn reports(missing: [Missing], call: Lookup, tag: Text) -> Bool {
   any miss in missing { miss.lookup == call and miss.languages.has(tag) }
 }
 
+// Whether the lookup runs for a reader with this chain, and finds nothing.
+pub spec fn is_missing(
+  index: Index,
+  lookups: [Lookup],
+  live_keys: [Text],
+  call: Lookup,
+  chain: [Text],
+) -> Bool {
+  (lookups.has(call) or is_included(index, live_keys, call, chain))
+    and finds_nothing(index, call.query, chain)
+}
+
 // Whether no language of the chain has a text for any key that the query can reach.
-pub spec fn finds_nothing(index: Index, query: Query, chain: [Text]) -> Bool {
+spec fn finds_nothing(index: Index, query: Query, chain: [Text]) -> Bool {
   every id, key in index.keys {
     if any wanted in query { index.can_reach(wanted, id) } {
       every translation in key.translations { not chain.has(translation.language) }
@@ -27,7 +39,7 @@ pub spec fn finds_nothing(index: Index, query: Query, chain: [Text]) -> Bool {
 }
 
 // Whether the lookup is an include of a live message, in the text that the chain leads to.
-pub spec fn is_included(index: Index, live_keys: [Text], call: Lookup, chain: [Text]) -> Bool {
+spec fn is_included(index: Index, live_keys: [Text], call: Lookup, chain: [Text]) -> Bool {
   call.site is :message(id)
     and live_keys.has(id)
     and index.keys.get(id) is some(key)
@@ -55,9 +67,7 @@ pub fn find(
   claim every tag in languages {
     every call: Lookup {
       reports(result, call, tag)
-        == (finds_nothing(index, call.query, language.chain(tag, fallbacks))
-          and (lookups.has(call)
-            or is_included(index, live_keys, call, language.chain(tag, fallbacks))))
+        == is_missing(index, lookups, live_keys, call, language.chain(tag, fallbacks))
     }
   }
 

@@ -3,9 +3,10 @@ import ./catalog { Entry }
 import ./index { Index }
 import ./keys
 import ./language { Fallback }
-import ./lookup { Lookup }
+import ./lookup { Lookup, has_pattern }
 import ./missing { Missing }
-import ./pattern { Pattern, Query }
+import ./pattern { Pattern }
+import ./trust
 import ./verdicts
 
 pub data Project {
@@ -46,20 +47,7 @@ pub spec fn Report.live_keys(self) -> [Text] {
 spec fn Project.may_ask_for(self, wanted: Pattern) -> Bool {
   if has_pattern(@kept, wanted) { return true }
   strings = @trusted_strings else return has_pattern(@lookups, wanted)
-  is_trusted(@lookups, strings, wanted)
-}
-
-spec fn has_pattern(lookups: [Lookup], wanted: Pattern) -> Bool {
-  any call in lookups { call.query.has(wanted) }
-}
-
-spec fn is_trusted(lookups: [Lookup], strings: [Lookup], wanted: Pattern) -> Bool {
-  (has_pattern(lookups, wanted) and not wanted.is_opaque()) or any shape: Pattern, start: Pattern {
-    has_pattern(lookups, shape)
-      and shape.is_opaque()
-      and has_pattern(strings, start)
-      and wanted == shape.with_first_gap(start)
-  }
+  trust.may_ask_for(@lookups, strings, wanted)
 }
 
 pub fn check(project: Project) -> Report {
@@ -87,15 +75,13 @@ pub fn check(project: Project) -> Report {
 
   claim every tag in project.languages {
     every call: Lookup {
-      missing.reports(result.missing, call, tag)
-        == (missing.finds_nothing(indexed, call.query, language.chain(tag, project.fallbacks))
-          and (project.lookups.has(call)
-            or missing.is_included(
-              indexed,
-              result.live_keys(),
-              call,
-              language.chain(tag, project.fallbacks),
-            )))
+      missing.reports(result.missing, call, tag) == missing.is_missing(
+        indexed,
+        project.lookups,
+        result.live_keys(),
+        call,
+        language.chain(tag, project.fallbacks),
+      )
     }
   }
 
@@ -110,36 +96,40 @@ pub fn check(project: Project) -> Report {
       }
     }
   } by {
-    prove indexed.can_reach(wanted, entry.key())
+    indexed_by_name(indexed, project.entries, entry, name, wanted)
     prove any query in queries { query.has(wanted) }
   }
 
-  claim every outer: Entry, translation: keys.Translation, wanted: Pattern, name: Text, inner: Entry {
-    if project.entries.has(outer)
+  claim every outer: Entry, text: keys.Translation, wanted: Pattern, name: Text, inner: Entry {
+    if outer.key() returns _
+        and inner.key() returns _
+        and project.entries.has(outer)
         and project.entries.has(inner)
         and result.unused_keys().has(inner.key())
-        and keys.is_text_of(outer, translation)
-        and translation.includes.any(query => query.has(wanted))
+        and keys.is_text_of(outer, text)
+        and text.includes.any(query => query.has(wanted))
         and wanted.can_produce(name.bytes)
         and keys.is_name_of(inner, name) {
       result.unused_keys().has(outer.key())
     }
   } by {
-    prove indexed.can_reach(wanted, inner.key())
-    prove indexed.keys.get(outer.key()) is some(key) and key.translations.has(translation)
+    indexed_by_name(indexed, project.entries, inner, name, wanted)
+    indexed_with_text(indexed, project.entries, outer, text)
     verdicts.spares_includes(
       indexed,
       queries,
       result.unused_keys(),
       outer.key(),
-      translation,
+      text,
       wanted,
       inner.key(),
     )
   }
 
   claim every first: Entry, second: Entry {
-    if project.entries.has(first)
+    if first.key() returns _
+        and second.key() returns _
+        and project.entries.has(first)
         and project.entries.has(second)
         and keys.message_of(project.entries, first.key())
           == keys.message_of(project.entries, second.key())
@@ -147,7 +137,9 @@ pub fn check(project: Project) -> Report {
       result.unused_keys().has(first.key())
     }
   } by {
+    prove indexed.keys.has(first.key()) and indexed.keys.has(second.key())
     prove indexed.keys.get(first.key()) is some(key) and key.variants.has(second.key())
+    verdicts.spares_variants(indexed, queries, result.unused_keys(), first.key(), second.key())
   }
 
   all = Index(keys.merge(project.entries))
@@ -179,15 +171,13 @@ fn gather(project: Project, all: Index, lookups: [Lookup], judged: verdicts.Verd
 
   claim every tag in project.languages {
     every call: Lookup {
-      missing.reports(result.missing, call, tag)
-        == (missing.finds_nothing(all, call.query, language.chain(tag, project.fallbacks))
-          and (project.lookups.has(call)
-            or missing.is_included(
-              all,
-              result.live_keys(),
-              call,
-              language.chain(tag, project.fallbacks),
-            )))
+      missing.reports(result.missing, call, tag) == missing.is_missing(
+        all,
+        project.lookups,
+        result.live_keys(),
+        call,
+        language.chain(tag, project.fallbacks),
+      )
     }
   }
 
@@ -217,59 +207,9 @@ fn Project.all_lookups(self) -> List<Lookup> {
 
   clear = @lookups.filter(call => not call.is_opaque())
   opaque = @lookups.filter(call => call.is_opaque())
-  clear + @kept + if @trusted_strings is some(strings) { narrowed(opaque, strings) } else { opaque }
-}
-
-// What is known of an opaque lookup still counts, such as the second key in `t([key, "error"])`.
-fn narrowed(opaque: [Lookup], strings: [Lookup]) -> List<Lookup> {
-  claim every wanted: Pattern {
-    has_pattern(result, wanted) == is_trusted(opaque, strings, wanted)
-  }
-
-  if opaque.is_empty() { return [] }
-
-  shapes = opaque_patterns(opaque)
-  known = known_parts(opaque)
-  completed = completions(strings, shapes)
-  prove every wanted: Pattern {
-    has_pattern(known + completed, wanted)
-      == (has_pattern(known, wanted) or has_pattern(completed, wanted))
-  }
-
-  known + completed
-}
-
-fn opaque_patterns(lookups: [Lookup]) -> List<Pattern> {
-  claim every shape: Pattern {
-    result.has(shape) == (has_pattern(lookups, shape) and shape.is_opaque())
-  }
-
-  Set.of(lookups.flat_map(call => call.query.filter(key => key.is_opaque()))).keys()
-}
-
-fn known_parts(lookups: [Lookup]) -> List<Lookup> {
-  claim every wanted: Pattern {
-    has_pattern(result, wanted) == (has_pattern(lookups, wanted) and not wanted.is_opaque())
-  }
-
-  lookups.map(call => Lookup { ..call, query: call.query.filter(key => not key.is_opaque()) })
-}
-
-// A shape such as `*_*` builds on the string, as a context does.
-fn completions(strings: [Lookup], shapes: [Pattern]) -> List<Lookup> {
-  require every shape in shapes { not shape.is_literal() }
-  claim every wanted: Pattern {
-    has_pattern(result, wanted) == any shape in shapes {
-      any start: Pattern {
-        has_pattern(strings, start) and wanted == shape.with_first_gap(start)
-      }
-    }
-  }
-
-  strings.map(string => Lookup {
-    ..string,
-    query: string.query.flat_map(start => shapes.map(shape => shape.with_first_gap(start))),
-  })
+  clear
+    + @kept
+    + if @trusted_strings is some(strings) { trust.narrowed(opaque, strings) } else { opaque }
 }
 
 fn messages(all: Index, ids: [Text]) -> List<Message> {
@@ -300,4 +240,15 @@ fn messages(all: Index, ids: [Text]) -> List<Message> {
 
 proof fn counts_add_up(listed: [Message], id: Text) {
   claim keys_in(listed).count_of(id) == listed.sum(message => message.keys.count_of(id))
+}
+
+proof fn indexed_by_name(all: Index, entries: [Entry], entry: Entry, name: Text, wanted: Pattern) {
+  require keys.is_made_of(all.keys, entries), entries.has(entry)
+  require keys.is_name_of(entry, name), wanted.can_produce(name.bytes)
+  claim all.can_reach(wanted, entry.key())
+}
+
+proof fn indexed_with_text(all: Index, entries: [Entry], entry: Entry, text: keys.Translation) {
+  require keys.is_made_of(all.keys, entries), entries.has(entry), keys.is_text_of(entry, text)
+  claim all.keys.get(entry.key()) is some(key) and key.translations.has(text)
 }

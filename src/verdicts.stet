@@ -206,3 +206,15 @@ pub proof fn spares_includes(
   require translation.includes.any(query => query.has(wanted)), index.can_reach(wanted, inner)
   claim deleted.has(outer)
 }
+
+pub proof fn spares_variants(
+  index: Index,
+  lookups: [Query],
+  deleted: [Text],
+  id: Text,
+  variant: Text,
+) {
+  require is_safe_to_delete(index, lookups, deleted), deleted.has(variant)
+  require index.keys.get(id) is some(key) and key.variants.has(variant)
+  claim deleted.has(id)
+}
