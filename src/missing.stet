@@ -113,14 +113,7 @@ fn missing_lookups(
   }
 
   var missing = List<Missing>()
-  for at, next in lookups {
-    invariant is_fresh(cache, index, chains)
-    invariant every miss in missing { is_sound(miss, chains) }
-    invariant every call: Lookup, tag: Text {
-      reports(missing, call, tag)
-        == (lookups[..at].has(call) and is_unserved(index, chains, call.query, tag))
-    }
-
+  for next in lookups {
     note(edit missing, next, unserved_languages(index, chains, next.query, edit cache))
   }
 
@@ -143,16 +136,7 @@ fn missing_includes(
   }
 
   var missing = List<Missing>()
-  for at, next in live_keys {
-    invariant is_fresh(cache, index, chains)
-    invariant every miss in missing { is_sound(miss, chains) }
-    invariant every call: Lookup, tag: Text {
-      reports(missing, call, tag)
-        == (call.site is :message(id)
-          and live_keys[..at].has(id)
-          and is_broken(index, chains, id, call.query, tag))
-    }
-
+  for next in live_keys {
     missing.append(broken_includes(index, chains, next, edit cache))
   }
 

@@ -101,29 +101,19 @@ pub fn check(project: Project) -> Report {
   }
 
   claim every outer: Entry, text: keys.Translation, wanted: Pattern, name: Text, inner: Entry {
-    if outer.key() returns _
-        and inner.key() returns _
-        and project.entries.has(outer)
+    if project.entries.has(outer)
         and project.entries.has(inner)
-        and result.unused_keys().has(inner.key())
+        and result.live_keys().has(outer.key())
+        and inner.key() returns _
         and keys.is_text_of(outer, text)
         and text.includes.any(query => query.has(wanted))
         and wanted.can_produce(name.bytes)
         and keys.is_name_of(inner, name) {
-      result.unused_keys().has(outer.key())
+      not result.unused_keys().has(inner.key())
     }
   } by {
     indexed_by_name(indexed, project.entries, inner, name, wanted)
-    indexed_with_text(indexed, project.entries, outer, text)
-    verdicts.spares_includes(
-      indexed,
-      queries,
-      result.unused_keys(),
-      outer.key(),
-      text,
-      wanted,
-      inner.key(),
-    )
+    prove verdicts.all_miss(indexed, text.includes, result.unused_keys())
   }
 
   claim every first: Entry, second: Entry {
@@ -137,8 +127,6 @@ pub fn check(project: Project) -> Report {
       result.unused_keys().has(first.key())
     }
   } by {
-    prove indexed.keys.has(first.key()) and indexed.keys.has(second.key())
-    prove indexed.keys.get(first.key()) is some(key) and key.variants.has(second.key())
     verdicts.spares_variants(indexed, queries, result.unused_keys(), first.key(), second.key())
   }
 
@@ -148,6 +136,16 @@ pub fn check(project: Project) -> Report {
   judged = verdicts.judge(all, lookups.map(call => call.query), clear.map(call => call.query))
   found = gather(project, all, lookups, judged)
   proof verdicts.order_is_ignored(all, queries, judged.unused, found.unused_keys())
+  prove every outer: Entry, text: keys.Translation {
+    if project.entries.has(outer)
+        and found.live_keys().has(outer.key())
+        and keys.is_text_of(outer, text) {
+      verdicts.all_miss(indexed, text.includes, found.unused_keys())
+    }
+  } by {
+    verdicts.spares_includes(indexed, queries, found.unused_keys(), outer.key(), text)
+  }
+
   found
 }
 
@@ -246,9 +244,4 @@ proof fn indexed_by_name(all: Index, entries: [Entry], entry: Entry, name: Text,
   require keys.is_made_of(all.keys, entries), entries.has(entry)
   require keys.is_name_of(entry, name), wanted.can_produce(name.bytes)
   claim all.can_reach(wanted, entry.key())
-}
-
-proof fn indexed_with_text(all: Index, entries: [Entry], entry: Entry, text: keys.Translation) {
-  require keys.is_made_of(all.keys, entries), entries.has(entry), keys.is_text_of(entry, text)
-  claim all.keys.get(entry.key()) is some(key) and key.translations.has(text)
 }

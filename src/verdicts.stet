@@ -19,7 +19,7 @@ type Node = lookup(Query) | key(Text)
 type Reached = Map<Node, Int>
 
 // Whether none of the lookups can reach any of the deleted keys.
-spec fn all_miss(index: Index, lookups: [Query], deleted: [Text]) -> Bool {
+pub spec fn all_miss(index: Index, lookups: [Query], deleted: [Text]) -> Bool {
   every query in lookups {
     every wanted in query {
       every id in deleted { not index.can_reach(wanted, id) }
@@ -180,7 +180,6 @@ proof fn unreached_is_safe(index: Index, lookups: [Query], alive: Reached, delet
   claim is_safe_to_delete(index, lookups, deleted)
 
   prove every id, key in index.keys { deleted.has(id) or stays_whole(index, key, deleted) } by {
-    prove every variant in key.variants { leads_to(index, :key(id), :key(variant)) }
     prove every translation in key.translations {
       every query in translation.includes { leads_to(index, :key(id), :lookup(query)) }
     }
@@ -196,15 +195,12 @@ pub proof fn spares_includes(
   index: Index,
   lookups: [Query],
   deleted: [Text],
-  outer: Text,
-  translation: keys.Translation,
-  wanted: pattern.Pattern,
-  inner: Text,
+  id: Text,
+  text: keys.Translation,
 ) {
-  require is_safe_to_delete(index, lookups, deleted), deleted.has(inner)
-  require index.keys.get(outer) is some(key) and key.translations.has(translation)
-  require translation.includes.any(query => query.has(wanted)), index.can_reach(wanted, inner)
-  claim deleted.has(outer)
+  require is_safe_to_delete(index, lookups, deleted), not deleted.has(id)
+  require index.keys.get(id) is some(key) and key.translations.has(text)
+  claim all_miss(index, text.includes, deleted)
 }
 
 pub proof fn spares_variants(
