@@ -57,6 +57,13 @@ fn linked_kind(link: Path) -> system.FileKind? {
 }
 
 pub fn read_catalogs(roots: [Path]) -> Catalogs {
+  // A lost text would take its includes with it.
+  claim if succeeds {
+    read_catalog never failed and every read_catalog(_, _) returned entries {
+      every entry in entries { result.entries.has(entry) }
+    }
+  }
+
   var all = Catalogs {}
   for root in roots {
     files = files_in(root).filter(file => file.name.ends_with(".json"))

@@ -97,6 +97,8 @@ fn load(options: Options) -> Project {
 }
 
 fn written(found: Report, options: Options) -> Text {
+  claim if options.json { result == render_json.text(found) }
+
   if options.json { render_json.text(found) } else { render.text(found, options.used) }
 }
 
@@ -123,6 +125,7 @@ fn main() -> u8 {
   }
 
   claim print_report.calls.size <= 1
+  claim after load(_) returned _ { last print_report returned code and result == code }
   claim never uses Stdout except [print_report, cli.read, cli.report]
 
   options = cli.read<Options>("keysweep") catch e { return cli.report(e) }
