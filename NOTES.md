@@ -11,6 +11,9 @@
   with no `_few` isn't reported.
 - **Is `t("menu")` missing in a language that writes `"menu.open"` flat, if another nests it?** No. It's
   one key, which goes by the names that it has in any language. A library may find no object there.
+- **Does a lookup's context reach the messages that it includes?** Not here. As far as I know, i18next
+  hands it on, so `t("a", {context: "male"})` with `$t(b)` in `a` would show `b_male`, which is called
+  unused. That would break rule 2. Following it would make each such include search all the names.
 
 ## Rules that must always hold
 1. Every key in my catalogs is in exactly one of used, possibly used and unused.
@@ -36,6 +39,9 @@
 - Both branches of `t(on ? "a" : "b")` are used, and either can be missing. `t(["a", "b"])` is only
   missing if both are. Constants aren't followed, so `t(PREFIX + "a")` is `*a`.
 - A lookup with a `context`, or with options that aren't written out, also tries `key_*`.
+- A lookup function may be called as `(t as any)(…)`, `(t ?? f)(…)`, `i18n["t"](…)`, `t.call` or `t.bind`.
+- `--attribute labelKey` also matches `label-key`. Vue's bare `:keypath` could ask for any key.
+- Where an include's key may end in several places, as in `@:a.` or `$t('a')`, each is tried.
 - A file's `keyPrefix`, `getFixedT`, `useTranslations` or `getTranslations` prefix is tried before
   each key in that file.
 - `--trust-strings` narrows lookups in sources, and not an include such as `$t({{key}})`.
@@ -44,5 +50,6 @@
   nor a parent with one, is refused.
 - A missing include is reported only if its message isn't unused, and for languages that show that text.
 - There's no report if a source isn't UTF-8, doesn't balance, nests over 1,000 deep or has a Vue template
-  that isn't HTML, or if a link leads out of the named folder.
+  that isn't HTML, or if a link leads out of the named folder. A broken link is taken for a file that
+  can't be read.
 - .git, node_modules, `__pycache__` and .venv are left out of folders. So are Vue's `<i18n>` blocks.
