@@ -35,3 +35,8 @@ expect_quick() {
 }
 
 expect_quick 't("KEY.text", values)'
+expect_quick 't(`KEY.${part}`)'
+expect_quick 't(`${part}KEY.text`)'
+expect_quick 't(`${part}KEY.${more}`)'
+expect_quick 'useTranslation("app", {keyPrefix}); t("KEY.text", values)'
+expect_quick 'key = "KEY.text"; t(key, values)' --trust-strings
