@@ -1,8 +1,14 @@
 // Finds the keys that a lookup reaches.
 import ./keys { CatalogKey }
+import ./names { Names }
 import ./pattern { Pattern }
 
-pub type Index { pub readonly keys: Map<Text, CatalogKey>, by_name: Map<Text, List<Text>> }
+pub type Index {
+  pub readonly keys: Map<Text, CatalogKey>,
+  by_name: Map<Text, List<Text>>,
+  names: Names,
+}
+  claim every name: Text { @names.all.has(name) == @by_name.has(name) }
   claim every name: Text, id: Text { is_listed(@by_name, name, id) == goes_by(@keys, id, name) }
 
 spec fn is_listed(by_name: Map<Text, List<Text>>, name: Text, id: Text) -> Bool {
@@ -25,7 +31,7 @@ pub fn Index.new(take all: Map<Text, CatalogKey>) -> Index {
     list_under(edit by_name, key.names, id)
   }
 
-  Index { keys: all, by_name }
+  Index { keys: all, names: Names(by_name.keys()), by_name }
 }
 
 fn list_under(edit by_name: Map<Text, List<Text>>, names: [Text], id: Text) {
@@ -56,22 +62,11 @@ pub spec fn Index.can_reach(self, wanted: Pattern, id: Text) -> Bool {
 fn Index.matching(self, wanted: Pattern) -> List<Text> {
   claim every id: Text { result.has(id) == @can_reach(wanted, id) }
 
-  if wanted.is_literal() { return @by_name.get(wanted.head) else [] }
-
-  var found = List<Text>()
-  for name, ids in @by_name {
-    invariant every id in found { @can_reach(wanted, id) }
-    invariant every done: Text, id: Text {
-      if is_listed(@by_name, done, id) and not _rest.has(done) and wanted.can_produce(done.bytes) {
-        found.has(id)
-      }
-    }
-
-    if wanted.matches(name) { found.extend(ids) }
-  }
-
-  found
+  if wanted.is_literal() { return @named(wanted.head) }
+  @names.matching(wanted).flat_map(name => @named(name))
 }
+
+fn Index.named(self, name: Str) -> List<Text> { @by_name.get(name) else [] }
 
 // Returns the keys that the lookup may reach. A key that it reaches in several ways is repeated.
 pub fn Index.possible_keys(self, query: [Pattern]) -> List<Text> {

@@ -89,6 +89,37 @@ pub fn Pattern.matches(self, key: [u8]) -> Bool {
   key[from..].ends_with(last)
 }
 
+// Each piece of text in a pattern is somewhere in each key that it can produce.
+pub proof fn keeps_pieces(pattern: Pattern, key: [u8], piece: Text) {
+  require pattern.can_produce(key), piece == pattern.head or pattern.tails.has(piece)
+  claim any at in 0..key.size + 1 { appears_at(key, piece.bytes, at) }
+
+  prove appears_at(key, pattern.head.bytes, 0)
+
+  keeps_tails(pattern, key, 0, pattern.head.size)
+}
+
+proof fn keeps_tails(pattern: Pattern, key: [u8], index: Int, from: Int) {
+  require 0 <= index, 0 <= from, pattern.fits(index, key, from)
+  claim every later in index..pattern.tails.size {
+    any at in 0..key.size + 1 { appears_at(key, pattern.tails[later].bytes, at) }
+  }
+
+  decreases pattern.tails.size - index
+
+  if index < pattern.tails.size {
+    prove every at in from..key.size + 1 {
+      if pattern.fits(index + 1, key, at + pattern.tails[index].size) {
+        every later in index + 1..pattern.tails.size {
+          any place in 0..key.size + 1 { appears_at(key, pattern.tails[later].bytes, place) }
+        }
+      }
+    } by {
+      keeps_tails(pattern, key, index + 1, at + pattern.tails[index].size)
+    }
+  }
+}
+
 // What the program builds from the tails from `index` on, if it puts `fills[i]` in gap i.
 spec fn Pattern.filled_from(self, index: Int, fills: [List<u8>]) -> [u8] {
   decreases @tails.size - index
