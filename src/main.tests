@@ -106,6 +106,15 @@ test "a trusted string still gets the lookup's context" with scenarios {
   })
 }
 
+test "a lookup's context reaches the messages that it includes" with scenarios {
+  with_shop(() => {
+    write_file("en.json", `{"met": "You met $t(friend)", "friend": "", "friend_female": ""}`)
+    write_file("one.js", `t('met', {context: 'female'})`)
+    expect keys_under(run_command("-c en.json -f t one.js").stdout, "Possibly used")
+      == ["friend_female"]
+  })
+}
+
 test "--keep spares keys and what they include, and is never missing" with scenarios {
   with_shop(() => {
     stdout = run_command("-c locales -f t src --keep old --keep c*n --keep nothing").stdout
