@@ -42,24 +42,25 @@ table Name   | path: Str    | member: Str           | parent: Str | stem: Str {
 }
 
 // `tries` has the keys that it asks for, and `strings` those that --trust-strings finds in it.
-table Call         | code: Str               | tries: Str    | strings: Str {
-  save             | "t('save')"             | "save"        | "save"
-  colon            | "t('app:save')"         | "app:save"    | "app:save"
-  dot              | "t('app.cat')"          | "app.cat"     | "app.cat"
-  object           | "t('menu')"             | "menu"        | "menu"
-  open             | "t('menu.open')"        | "menu.open"   | "menu.open"
-  starts           | "t('menu.' + x)"        | "menu.*"      | "menu.*"
-  ends             | "t(x + '.open')"        | "*.open"      | "*.open"
-  counted          | "t('cat', \{count})"    | "cat"         | "cat"
-  variant          | "t('cat_one')"          | "cat_one"     | "cat_one"
-  context          | "t('save', \{context})" | "save save_*" | "save"
-  listed           | "t(['gone', 'cat'])"    | "gone cat"    | "gone cat"
-  variable         | "t(key)"                | "*"           | ""
-  variable_context | "t(key, options)"       | "* *_*"       | ""
-  variable_first   | "t([key, 'menu.0'])"    | "* menu.0"    | "menu.0"
-  only_string      | "let key = 'save'"      | ""            | "save"
-  only_start       | "let key = 'admin:'"    | ""            | "admin:*"
-  comment          | "// t('cat')"           | ""            | ""
+table Call         | code: Str                 | tries: Str              | strings: Str {
+  save             | "t('save')"               | "save"                  | "save"
+  colon            | "t('app:save')"           | "app:save"              | "app:save"
+  dot              | "t('app.cat')"            | "app.cat"               | "app.cat"
+  object           | "t('menu')"               | "menu"                  | "menu"
+  open             | "t('menu.open')"          | "menu.open"             | "menu.open"
+  starts           | "t('menu.' + x)"          | "menu.*"                | "menu.*"
+  ends             | "t(x + '.open')"          | "*.open"                | "*.open"
+  counted          | "t('cat', \{count})"      | "cat"                   | "cat"
+  variant          | "t('cat_one')"            | "cat_one"               | "cat_one"
+  context          | "t('save', \{context})"   | "save save_*"           | "save"
+  open_context     | "t('menu.open', options)" | "menu.open menu.open_*" | "menu.open"
+  listed           | "t(['gone', 'cat'])"      | "gone cat"              | "gone cat"
+  variable         | "t(key)"                  | "*"                     | ""
+  variable_context | "t(key, options)"         | "* *_*"                 | ""
+  variable_first   | "t([key, 'menu.0'])"      | "* menu.0"              | "menu.0"
+  only_string      | "let key = 'save'"        | ""                      | "save"
+  only_start       | "let key = 'admin:'"      | ""                      | "admin:*"
+  comment          | "// t('cat')"             | ""                      | ""
 }
 
 table Include | text: Str                        | tries: Str {
@@ -69,6 +70,7 @@ table Include | text: Str                        | tries: Str {
   cat         | "@:cat"                          | "cat"
   starts      | `$t(menu.{{n}})`                 | "menu.*"
   context     | `$t(save, {'context': 'draft'})` | "save save_*"
+  cat_context | `$t(cat, {{options}})`           | "cat cat_*"
   variable    | `$t({{key}})`                    | "*"
   typo        | "$t(gone)"                       | "gone"
 }
@@ -168,36 +170,49 @@ fn Project.spelled_out(self, tries: Str) -> List<Line> {
   if Set.of(named.map(line => @message(line))).size == 1 { named } else { [] }
 }
 
+fn has_context(tries: Str) -> Bool { tries.ends_with("_*") }
+
 fn Project.reached(self, lookups: [Text], is_sure: Bool) -> Set<Text> {
   var live = Set<Text>(), running = Set.of(lookups)
   loop {
-    size = live.size
-    found = running.keys().flat_map(tries => if is_sure {
-      @spelled_out(tries)
-    } else {
-      @lines.filter(line => line.is_found_by(tries))
-    })
+    sizes = (live.size, running.size)
+    for tries in running.keys() {
+      found = if is_sure {
+        @spelled_out(tries)
+      } else {
+        @lines.filter(line => @finds_key(tries, line.id()))
+      }
 
-    for line in @lines {
-      if not found.any(other => @message(other) == @message(line)) { continue }
-      live.add(line.id())
-      for include in line.includes else [] { running.add(include.tries) }
+      for line in @lines {
+        if not found.any(other => @message(other) == @message(line)) { continue }
+        live.add(line.id())
+        for include in line.includes else [] {
+          running.add(include.tries)
+          if not is_sure and has_context(tries) and found.has(line) {
+            running.add("{include.tries} {include.tries}_*")
+          }
+        }
+      }
     }
 
-    if live.size == size { return live }
+    if (live.size, running.size) == sizes { return live }
   }
 }
 
 fn Project.lookups(self) -> List<Text> {
-  var globs = @calls.flat_map(call => call.tries.words().map(word => "{word}"))
-  if @keep is some(keep) { globs.push(keep.text) }
-  if not @trusts_strings { return globs }
+  var all: List<Text> = @calls.map(call => "{call.tries}")
+  if @keep is some(keep) { all.push(keep.text) }
+  if not @trusts_strings { return all }
 
   strings = @calls.flat_map(call => call.strings.words().map(word => "{word}"))
-  globs.flat_map(glob => if glob is "*" | "*_*" {
-    strings.map(start => start + glob[1..])
+  all.flat_map(tries => if tries.words().has("*") {
+    strings.map(
+      start => tries.words()
+        .map(glob => if glob is "*" | "*_*" { start + glob[1..] } else { "{glob}" })
+        .join(" ")
+    )
   } else {
-    [glob]
+    [tries]
   })
 }
 

@@ -30,3 +30,51 @@ test "plural variants live and die together" {
   english = `{"a_one": "", "a_other": "$t(c)", "b_one": "", "b_other": "", "c": ""}`
   expect sorted(each("a", "a_one"), english) == ("a_one a_other c", "", "b_one b_other")
 }
+
+// Each name has a plain text and a male one, and either may include any name.
+type Name = a | b | c | d
+data Ask { name: Name, has_context: Bool }
+data Inclusion { outer: Name, is_male: Bool, ask: Ask }
+
+fn key_of(name: Name, is_male: Bool) -> Text {
+  if is_male { "{name.name}_male" } else { name.name }
+}
+
+fn asks_in(all: [Inclusion], key: Str) -> List<Ask> {
+  all.filter(one => key_of(one.outer, one.is_male) == key).map(one => one.ask)
+}
+
+// Notes the keys that i18next may show. It passes a lookup's options on to each include.
+fn show(all: [Inclusion], ask: Ask, edit asked: Set<Ask>, edit shown: Set<Text>) {
+  if asked.has(ask) { return }
+  asked.add(ask)
+  for key in [key_of(ask.name, false), key_of(ask.name, ask.has_context)] {
+    shown.add(key)
+    for inner in asks_in(all, key) {
+      show(
+        all,
+        Ask { ..inner, has_context: inner.has_context or ask.has_context },
+        edit asked,
+        edit shown,
+      )
+    }
+  }
+}
+
+test "just the keys that i18next may show stay, wherever a context is set" (
+  all: List<Inclusion>,
+  first: Ask,
+) {
+  ids = Name.all.flat_map(name => [key_of(name, false), key_of(name, true)])
+  members = ids.map(id => {
+    text = asks_in(all, id)
+      .map(ask => "$t({ask.name.name}{if ask.has_context { `, {{options}}` } else { "" }})")
+    "\"{id}\": \"{text.join(" ")}\""
+  })
+
+  var asked = Set<Ask>(), shown = Set<Text>(), query: Query = [pattern.literal(first.name.name)]
+  show(all, first, edit asked, edit shown)
+  if first.has_context { query.push(pattern.parse("{first.name.name}_*")) }
+  index = Index(keys.merge(entries_of([("en.json", "\{{members.join(",")}}")])))
+  expect judge(index, [query], [query]).unused == ids.filter(id => not shown.has(id))
+}
