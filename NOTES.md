@@ -11,9 +11,6 @@
   with no `_few` isn't reported.
 - **Is `t("menu")` missing in a language that writes `"menu.open"` flat, if another nests it?** No. It's
   one key, which goes by the names that it has in any language. A library may find no object there.
-- **Does a lookup's context reach the messages that it includes?** Not here. As far as I know, i18next
-  hands it on, so `t("a", {context: "male"})` with `$t(b)` in `a` would show `b_male`, which is called
-  unused. That would break rule 2. Following it would make each such include search all the names.
 
 ## Rules that must always hold
 1. Every key in my catalogs is in exactly one of used, possibly used and unused.
@@ -38,7 +35,8 @@
   `step_two` are judged apart, though a lookup of `step` makes both possibly used.
 - Both branches of `t(on ? "a" : "b")` are used, and either can be missing. `t(["a", "b"])` is only
   missing if both are. Constants aren't followed, so `t(PREFIX + "a")` is `*a`.
-- A lookup with a `context`, or with options that aren't written out, also tries `key_*`.
+- A lookup with a `context`, or with options that aren't written out, also tries `key_*`. It hands that
+  on to its message's includes, and theirs. Whether an include is missing is judged without it.
 - A lookup function may be called as `(t as any)(…)`, `(t ?? f)(…)`, `i18n["t"](…)`, `t.call` or `t.bind`.
 - `--attribute labelKey` also matches `label-key`. Vue's bare `:keypath` could ask for any key.
 - Where an include's key may end in several places, as in `@:a.` or `$t('a')`, each is tried.

@@ -40,7 +40,7 @@ fn nested(text: Str) -> Query {
 
   var query: Query = [unquoted]
   query.push_unique(written)
-  if may_set_context(input.rest) { query + query.map(key => key.with_context()) } else { query }
+  if may_set_context(input.rest) { pattern.with_context(query) } else { query }
 }
 
 // Reads what follows the key. Its options may hold parentheses, or come from a variable.

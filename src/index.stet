@@ -1,7 +1,7 @@
 // Finds the keys that a lookup reaches.
 import ./keys { CatalogKey }
 import ./names { Names }
-import ./pattern { Pattern }
+import ./pattern { Pattern, Query }
 
 pub type Index {
   pub readonly keys: Map<Text, CatalogKey>,
@@ -75,6 +75,21 @@ pub fn Index.possible_keys(self, query: [Pattern]) -> List<Text> {
   }
 
   query.flat_map(wanted => @matching(wanted))
+}
+
+pub spec fn Index.shows_include(self, query: Query, include: Query) -> Bool {
+  any id, key in @keys {
+    (any wanted in query { @can_reach(wanted, id) })
+      and any translation in key.translations { translation.includes.has(include) }
+  }
+}
+
+// Returns what the keys that the lookup may reach include, in any language.
+pub fn Index.includes_of(self, query: Query) -> List<Query> {
+  claim every include: Query { result.has(include) == @shows_include(query, include) }
+
+  @possible_keys(query)
+    .flat_map(id => @key(id).translations.flat_map(translation => translation.includes))
 }
 
 // Returns the keys that the lookup spells out. If it spells out several messages, as when two

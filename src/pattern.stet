@@ -54,6 +54,13 @@ pub fn Pattern.with_first_gap(self, filling: Pattern) -> Pattern {
 // With a context, i18next tries keys such as friend_female before it tries friend.
 pub fn Pattern.with_context(self) -> Pattern { @then(parse("_*")) }
 
+pub fn with_context(query: Query) -> Query { query + query.map(key => key.with_context()) }
+
+// What an include asks for if `outer` looks up its message, and has a context to hand on.
+pub fn in_context_of(outer: Query, include: Query) -> Query? {
+  if outer.any(key => outer.has(key.with_context())) { with_context(include) } else { none }
+}
+
 pub fn query_text(query: [Pattern]) -> Text { query.map(key => key.text()).join(" | ") }
 
 // Whether `key[from..]` is a gap and a tail, for each of the tails from `index` on.

@@ -98,6 +98,7 @@ pub fn check(project: Project) -> Report {
   } by {
     indexed_by_name(indexed, project.entries, entry, name, wanted)
     prove any query in queries { query.has(wanted) }
+    verdicts.spares_reached(indexed, queries, result.unused_keys(), wanted, entry.key())
   }
 
   claim every outer: Entry, text: keys.Translation, wanted: Pattern, name: Text, inner: Entry {
@@ -114,6 +115,7 @@ pub fn check(project: Project) -> Report {
   } by {
     indexed_by_name(indexed, project.entries, inner, name, wanted)
     prove verdicts.all_miss(indexed, text.includes, result.unused_keys())
+    verdicts.spares_reached(indexed, text.includes, result.unused_keys(), wanted, inner.key())
   }
 
   claim every first: Entry, second: Entry {

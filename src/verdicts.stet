@@ -2,7 +2,7 @@
 import graph
 import ./index { Index }
 import ./keys { CatalogKey }
-import ./pattern { Query }
+import ./pattern { Pattern, Query }
 
 pub data Verdicts {
   used: List<Text>,
@@ -18,13 +18,36 @@ type Node = lookup(Query) | key(Text)
 // Each node that was found, with the position of the lookup that the search set out from.
 type Reached = Map<Node, Int>
 
+// Whether `to` is an include of a message that `from` can reach, with the context of `from`.
+spec fn hands_on(index: Index, from: Query, to: Query) -> Bool {
+  opaque
+
+  any include: Query {
+    index.shows_include(from, include) and pattern.in_context_of(from, include) == to
+  }
+}
+
+// Whether the lookups reach no deleted key, and hand a context on only to each other.
+spec fn miss_together(index: Index, lookups: [Query], deleted: [Text]) -> Bool {
+  every query in lookups {
+    (every wanted in query {
+      every id in deleted { not index.can_reach(wanted, id) }
+    }) and every next: Query { not hands_on(index, query, next) or lookups.has(next) }
+  }
+}
+
+// Whether the lookup reaches no deleted key, however far down its context is handed.
+spec fn misses(index: Index, query: Query, deleted: [Text]) -> Bool {
+  opaque
+
+  any lookups: List<Query> {
+    lookups.has(query) and miss_together(index, lookups, deleted)
+  }
+}
+
 // Whether none of the lookups can reach any of the deleted keys.
 pub spec fn all_miss(index: Index, lookups: [Query], deleted: [Text]) -> Bool {
-  every query in lookups {
-    every wanted in query {
-      every id in deleted { not index.can_reach(wanted, id) }
-    }
-  }
+  every query in lookups { misses(index, query, deleted) }
 }
 
 // Whether the key still has all its plural variants, and all that it includes in any language.
@@ -117,7 +140,10 @@ fn search(index: Index, lookups: [Query]) -> Reached {
 
 spec fn leads_to(index: Index, from: Node, to: Node) -> Bool {
   match from {
-    :lookup(query) => to is :key(id) and any wanted in query { index.can_reach(wanted, id) }
+    :lookup(query) => match to {
+      :key(id) => any wanted in query { index.can_reach(wanted, id) }
+      :lookup(next) => hands_on(index, query, next)
+    }
     :key(id) => index.keys.get(id) is some(key) and match to {
       :key(variant) => key.variants.has(variant)
       :lookup(query) => any translation in key.translations { translation.includes.has(query) }
@@ -130,6 +156,7 @@ fn possible_steps(index: Index, from: Node) -> List<Node> {
 
   match from {
     :lookup(query) => index.possible_keys(query).map(id => Node.key(id))
+      + handed_on(index, query).map(next => Node.lookup(next))
     :key(id) => {
       key = index.keys.get(id) else return []
       key.variants.map(variant => Node.key(variant))
@@ -138,6 +165,13 @@ fn possible_steps(index: Index, from: Node) -> List<Node> {
           .map(query => Node.lookup(query))
     }
   }
+}
+
+// i18next passes a lookup's options on to the includes of the message that it finds.
+fn handed_on(index: Index, query: Query) -> List<Query> {
+  claim every next: Query { result.has(next) == hands_on(index, query, next) }
+
+  index.includes_of(query).filter_map(include => pattern.in_context_of(query, include))
 }
 
 fn certain_steps(index: Index, from: Node) -> List<Node> {
@@ -153,9 +187,7 @@ spec fn is_closed(index: Index, reached: Reached, pending: [Node]) -> Bool {
 
 spec fn is_spared(index: Index, node: Node, deleted: [Text]) -> Bool {
   match node {
-    :lookup(query) => every wanted in query {
-      every id in deleted { not index.can_reach(wanted, id) }
-    }
+    :lookup(query) => misses(index, query, deleted)
     :key(id) => not deleted.has(id)
   }
 }
@@ -179,6 +211,24 @@ proof fn unreached_is_safe(index: Index, lookups: [Query], alive: Reached, delet
   require every id, _ in index.keys { deleted.has(id) or alive.has(:key(id)) }
   claim is_safe_to_delete(index, lookups, deleted)
 
+  asked = alive.keys().filter_map(node => if node is :lookup(query) { query } else { none })
+  prove every query: Query { asked.has(query) == alive.has(:lookup(query)) }
+  prove every query in asked {
+    every to: Node {
+      if leads_to(index, :lookup(query), to) { alive.has(to) }
+    }
+  }
+
+  prove every query in asked {
+    every next: Query {
+      if hands_on(index, query, next) { asked.has(next) }
+    }
+  } by {
+    prove leads_to(index, :lookup(query), :lookup(next))
+  }
+
+  prove miss_together(index, asked, deleted)
+  prove every query in asked { misses(index, query, deleted) }
   prove every id, key in index.keys { deleted.has(id) or stays_whole(index, key, deleted) } by {
     prove every translation in key.translations {
       every query in translation.includes { leads_to(index, :key(id), :lookup(query)) }
@@ -189,6 +239,26 @@ proof fn unreached_is_safe(index: Index, lookups: [Query], alive: Reached, delet
 pub proof fn order_is_ignored(index: Index, lookups: [Query], deleted: [Text], reordered: [Text]) {
   require every id: Text { deleted.has(id) == reordered.has(id) }
   claim is_safe_to_delete(index, lookups, deleted) == is_safe_to_delete(index, lookups, reordered)
+
+  prove every asked: List<Query> {
+    miss_together(index, asked, deleted) == miss_together(index, asked, reordered)
+  }
+
+  prove every query: Query {
+    misses(index, query, deleted) == misses(index, query, reordered)
+  }
+}
+
+pub proof fn spares_reached(
+  index: Index,
+  lookups: [Query],
+  deleted: [Text],
+  wanted: Pattern,
+  id: Text,
+) {
+  require all_miss(index, lookups, deleted), index.can_reach(wanted, id)
+  require any query in lookups { query.has(wanted) }
+  claim not deleted.has(id)
 }
 
 pub proof fn spares_includes(

@@ -165,11 +165,7 @@ fn is_context_field(field: [Token]) -> Bool {
 
 fn key_queries(key: [Token], has_context: Bool) -> List<Query> {
   queries = written_queries(key)
-  if has_context {
-    queries.map(query => query + query.map(plain => plain.with_context()))
-  } else {
-    queries
-  }
+  if has_context { queries.map(query => pattern.with_context(query)) } else { queries }
 }
 
 // Each branch of a choice is a lookup of its own, but an array is one lookup with keys to fall
