@@ -78,3 +78,8 @@ test "just the keys that i18next may show stay, wherever a context is set" (
   index = Index(keys.merge(entries_of([("en.json", "\{{members.join(",")}}")])))
   expect judge(index, [query], [query]).unused == ids.filter(id => not shown.has(id))
 }
+
+test "deleting an array's item would renumber those after it" {
+  expect sorted("steps.1", `{"steps": ["Open", "Pay", "Done"]}`)
+    == ("steps.1", "steps.0", "steps.2")
+}
