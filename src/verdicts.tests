@@ -83,3 +83,38 @@ test "deleting an array's item would renumber those after it" {
   expect sorted("steps.1", `{"steps": ["Open", "Pay", "Done"]}`)
     == ("steps.1", "steps.0", "steps.2")
 }
+
+type Value = text(is_used: Bool) | null(is_used: Bool) | array(List<Value>) | object(List<Value>)
+
+// Each text is its own key. Returns none if the value is deleted, or all that it held is.
+fn Value.written(self, path: Str, deleted: [Text], edit used: List<Query>) -> Text? {
+  match self {
+    :text(is_used) | :null(is_used) => {
+      if is_used { used.push([pattern.literal(path)]) }
+      if deleted.has(path) { return none }
+      if self is :null(_) { "null" } else { "\"{path}\"" }
+    }
+    :array(inner) | :object(inner) => {
+      var parts = List<Text>()
+      for at, value in inner {
+        part = value.written("{path}.{at}", deleted, edit used) else continue
+        parts.push(if self is :array(_) { part } else { "\"{at}\": {part}" })
+      }
+
+      if parts.is_empty() and not inner.is_empty() { return none }
+      if self is :array(_) { "[{parts.join(",")}]" } else { "\{{parts.join(",")}}" }
+    }
+  }
+}
+
+test "once the unused keys are deleted, each other key has the text that it had" (
+  values: List<Value>,
+) {
+  var used = List<Query>()
+  root = Value.array(values)
+  before = entries_of([("en.json", "\{\"a\": {root.written("a", [], edit used) else "[]"}}")])
+  unused = judge(Index(keys.merge(before)), used, used).unused
+  after = entries_of([("en.json", "\{\"a\": {root.written("a", unused, edit used) else "[]"}}")])
+  expect after.map(entry => (entry.key(), entry.text))
+    == before.filter(entry => not unused.has(entry.key())).map(entry => (entry.key(), entry.text))
+}
