@@ -16,7 +16,7 @@
 1. Every key in my catalogs is in exactly one of used, possibly used and unused.
 2. A key that one of my lookups could produce is never called unused.
 3. Deleting the unused keys breaks no message that stays: what it includes stays, and so do its
-   plural variants.
+   plural variants and the items before it in an array.
 4. A mention in a comment, or in a message that's itself unused, keeps no key alive.
 5. A lookup is called missing in a language exactly when neither that language nor any of its
    fallbacks has anything for it.
@@ -28,7 +28,7 @@
   `save`, both are possibly used, and it's only missing if neither does.
 - A catalog that's named directly takes its language from the file's name. `pt_br` and `pt-BR` are one.
 - Nested keys are joined by dots, and an array's items are numbered from 0. Looking up an object or an
-  array makes all that's in it possibly used.
+  array makes all that's in it possibly used. So are the items before one that stays.
 - A null is a key with no translation. An empty text is a translation. If a key is repeated, the
   includes of both texts count.
 - Variants are grouped only if some language has the `other` or `plural` form. So `step_one` and

@@ -1,6 +1,7 @@
 // Reads a JSON catalog file into a flat list of entries.
 import json
 import ./language
+import ./pattern { Query }
 
 // Whose messages a file holds.
 pub data Origin { language: Text, namespace: Text? = none }
@@ -11,6 +12,9 @@ pub data Entry {
   path: Text,
   text: Text?,
   parent_sizes: List<Size> = [],  // How much of the path names each object or array that it's in.
+  // For each array that it's in, the last item before its own that has any key. Deleting that item
+  // would give this key another number.
+  earlier_items: List<Query> = [],
 }
 
 // Reads a file's name below the catalog folder, which is like en.json or en/common.json.
@@ -30,35 +34,35 @@ pub fn parse(origin: Origin, contents: [u8]) -> List<Entry> {
   document = json.parse_with(contents, json.Options { allow_duplicates: true })
   var entries = List<Entry>()
   for member in document.root().entries() {
-    flatten(origin, member.name, [], member.value, edit entries)
+    flatten(Entry { origin, path: member.name, text: none }, member.value, edit entries)
   }
 
   entries
 }
 
-fn flatten(
-  origin: Origin,
-  path: Str,
-  parent_sizes: [Size],
-  node: json.Node,
-  edit entries: List<Entry>,
-) {
+fn Entry.inner(self, name: Str) -> Entry {
+  Entry { ..self, path: "{@path}.{name}", parent_sizes: @parent_sizes + [@path.size] }
+}
+
+// `place` is the entry that the node would be if it were a null.
+fn flatten(take place: Entry, node: json.Node, edit entries: List<Entry>) {
   match node.value() {
     :object(members) => for member in members {
-      flatten(
-        origin,
-        "{path}.{member.name}",
-        parent_sizes + [path.size],
-        member.value,
-        edit entries,
-      )
+      flatten(place.inner(member.name), member.value, edit entries)
     }
-    :list(items) => for index, item in items {
-      flatten(origin, "{path}.{index}", parent_sizes + [path.size], item, edit entries)
+    :list(items) => {
+      var earlier: Text? = none
+      for index, item in items {
+        var inner = place.inner("{index}")
+        if earlier is some(name) { inner.earlier_items.push([pattern.literal(name)]) }
+        (key, size) = (inner.key(), entries.size)
+        flatten(inner, item, edit entries)
+        if entries.size > size { earlier = key }
+      }
     }
-    :text(text) | :number(text) => entries.push(Entry { origin, path, text, parent_sizes })
-    :bool(value) => entries.push(Entry { origin, path, text: "{value}", parent_sizes })
-    :null => entries.push(Entry { origin, path, text: none, parent_sizes })
+    :text(text) | :number(text) => entries.push(Entry { ..place, text })
+    :bool(value) => entries.push(Entry { ..place, text: "{value}" })
+    :null => entries.push(place)
     :missing | :raw => panic("parse_with reads every value, or fails")
   }
 }

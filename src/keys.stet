@@ -16,6 +16,8 @@ pub data CatalogKey {
   // Those, and the names that only may reach it, such as that of an object that it's in.
   names: List<Text> = [],
   translations: List<Translation> = [],
+  // The items that this key's number in an array depends on, in any language.
+  earlier_items: List<Query> = [],
 }
 
 // A lookup may give the namespace in either of two ways, or have it from its surroundings.
@@ -77,11 +79,20 @@ pub spec fn is_made_of(keys: Map<Text, CatalogKey>, entries: [Entry]) -> Bool {
     }
 }
 
+pub spec fn has_earlier_items(keys: Map<Text, CatalogKey>, entries: [Entry]) -> Bool {
+  every id: Text, item: Query {
+    (keys.get(id) is some(key) and key.earlier_items.has(item))
+      == any entry in entries { entry.key() == id and entry.earlier_items.has(item) }
+  }
+}
+
 pub fn merge(entries: [Entry]) -> Map<Text, CatalogKey> {
   claim is_made_of(result, entries)
   claim every entry in entries {
     result.get(entry.key()) is some(key) and key.names.has(entry.key())
   }
+
+  claim has_earlier_items(result, entries)
 
   // A key's variants are its whole plural group.
   claim every id, key in result {
@@ -95,6 +106,7 @@ pub fn merge(entries: [Entry]) -> Map<Text, CatalogKey> {
   var keys = Map<Text, CatalogKey>()
   for at, entry in entries {
     invariant is_made_of(keys, entries[..at])
+    invariant has_earlier_items(keys, entries[..at])
     invariant every id, key in keys { key.message == message_of(entries, id) }
 
     keys.get_or_insert_by(entry.key(), () => new_key(entry, plurals)).add(entry)
@@ -142,6 +154,11 @@ fn CatalogKey.add(edit self, entry: Entry) {
       == ((old @translations).has(translation) or is_text_of(entry, translation))
   }
 
+  claim every item: Query {
+    @earlier_items.has(item) == ((old @earlier_items).has(item) or entry.earlier_items.has(item))
+  }
+
+  for item in entry.earlier_items { @earlier_items.push_unique(item) }
   add_name(edit @names, entry.origin, entry.path)
   add_stems(edit @names, entry)
   for size in entry.parent_sizes { add_name(edit @names, entry.origin, entry.path[..size]) }

@@ -132,6 +132,13 @@ pub fn check(project: Project) -> Report {
     verdicts.spares_variants(indexed, queries, result.unused_keys(), first.key(), second.key())
   }
 
+  // Nor is an array's item offered for deletion if that would renumber one that stays.
+  claim every later in project.entries {
+    if result.live_keys().has(later.key()) {
+      verdicts.all_miss(indexed, later.earlier_items, result.unused_keys())
+    }
+  }
+
   all = Index(keys.merge(project.entries))
   lookups = project.all_lookups()
   clear = project.lookups.filter(call => not call.is_opaque())
@@ -146,6 +153,20 @@ pub fn check(project: Project) -> Report {
     }
   } by {
     verdicts.spares_includes(indexed, queries, found.unused_keys(), outer.key(), text)
+  }
+
+  prove every later in project.entries {
+    if found.live_keys().has(later.key()) {
+      verdicts.all_miss(indexed, later.earlier_items, found.unused_keys())
+    }
+  } by {
+    verdicts.spares_earlier_items(
+      indexed,
+      queries,
+      found.unused_keys(),
+      later.key(),
+      later.earlier_items,
+    )
   }
 
   found

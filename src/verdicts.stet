@@ -50,9 +50,11 @@ pub spec fn all_miss(index: Index, lookups: [Query], deleted: [Text]) -> Bool {
   every query in lookups { misses(index, query, deleted) }
 }
 
-// Whether the key still has all its plural variants, and all that it includes in any language.
+// Whether the key still has all its plural variants, its place in any array, and all that it
+// includes in any language.
 spec fn stays_whole(index: Index, key: CatalogKey, deleted: [Text]) -> Bool {
   (every variant in key.variants { not deleted.has(variant) })
+    and all_miss(index, key.earlier_items, deleted)
     and every translation in key.translations { all_miss(index, translation.includes, deleted) }
 }
 
@@ -146,7 +148,8 @@ spec fn leads_to(index: Index, from: Node, to: Node) -> Bool {
     }
     :key(id) => index.keys.get(id) is some(key) and match to {
       :key(variant) => key.variants.has(variant)
-      :lookup(query) => any translation in key.translations { translation.includes.has(query) }
+      :lookup(query) => key.earlier_items.has(query)
+        or any translation in key.translations { translation.includes.has(query) }
     }
   }
 }
@@ -159,12 +162,16 @@ fn possible_steps(index: Index, from: Node) -> List<Node> {
       + handed_on(index, query).map(next => Node.lookup(next))
     :key(id) => {
       key = index.keys.get(id) else return []
-      key.variants.map(variant => Node.key(variant))
-        + key.translations
-          .flat_map(translation => translation.includes)
-          .map(query => Node.lookup(query))
+      shown_with(key) + key.earlier_items.map(item => Node.lookup(item))
     }
   }
+}
+
+fn shown_with(key: CatalogKey) -> List<Node> {
+  key.variants.map(variant => Node.key(variant))
+    + key.translations
+      .flat_map(translation => translation.includes)
+      .map(query => Node.lookup(query))
 }
 
 // i18next passes a lookup's options on to the includes of the message that it finds.
@@ -175,8 +182,10 @@ fn handed_on(index: Index, query: Query) -> List<Query> {
 }
 
 fn certain_steps(index: Index, from: Node) -> List<Node> {
-  :lookup(query) = from else return possible_steps(index, from)
-  index.certain_keys(query).map(id => Node.key(id))
+  match from {
+    :lookup(query) => index.certain_keys(query).map(id => Node.key(id))
+    :key(id) => shown_with(index.key(id))
+  }
 }
 
 spec fn is_closed(index: Index, reached: Reached, pending: [Node]) -> Bool {
@@ -230,6 +239,7 @@ proof fn unreached_is_safe(index: Index, lookups: [Query], alive: Reached, delet
   prove miss_together(index, asked, deleted)
   prove every query in asked { misses(index, query, deleted) }
   prove every id, key in index.keys { deleted.has(id) or stays_whole(index, key, deleted) } by {
+    prove every item in key.earlier_items { leads_to(index, :key(id), :lookup(item)) }
     prove every translation in key.translations {
       every query in translation.includes { leads_to(index, :key(id), :lookup(query)) }
     }
@@ -283,4 +293,16 @@ pub proof fn spares_variants(
   require is_safe_to_delete(index, lookups, deleted), deleted.has(variant)
   require index.keys.get(id) is some(key) and key.variants.has(variant)
   claim deleted.has(id)
+}
+
+pub proof fn spares_earlier_items(
+  index: Index,
+  lookups: [Query],
+  deleted: [Text],
+  id: Text,
+  items: [Query],
+) {
+  require is_safe_to_delete(index, lookups, deleted), not deleted.has(id)
+  require index.keys.get(id) is some(key) and every item in items { key.earlier_items.has(item) }
+  claim all_miss(index, items, deleted)
 }
