@@ -54,3 +54,7 @@ test "a file's key prefix may come before the key" {
   expect js("{setup}; t('save')") == "save | form.save"
   expect js(`useTranslation('app', {keyPrefix}); t('save')`) == "save | *.save"
 }
+
+test "a context may be among the props that are spread" {
+  expect js(`<Trans i18nKey="a" {...props} />`) == "a | a_*"
+}

@@ -39,3 +39,7 @@ fn asked(markup: Str) -> List<Text> {
 
 expect asked(`<i18n-t :keypath tag="p" />`) == ["*"]
 expect asked(`{{ $t('Q&amp;A') }} <a :b="c&&$t('d&notes; &lt')" />`) == ["Q&A", "d&notes; &lt"]
+
+test "a context belongs to its own tag" {
+  expect asked(`<Menu context="page" /><i18n-t keypath="a" />`) == ["a"]
+}
