@@ -58,3 +58,9 @@ test "a file's key prefix may come before the key" {
 test "a context may be among the props that are spread" {
   expect js(`<Trans i18nKey="a" {...props} />`) == "a | a_*"
 }
+
+// With --trust-strings, `*` alone would keep a string's key and not its contexts.
+test "arguments that aren't written out may hold a context too" {
+  expect js(each("t(...args)", "t.apply(null, args)", "t.call(...args)")) == "* | *_*"
+  expect py(each("_(*args)", "_(**named)", "_(context=g, key=k)")) == "* | *_*"
+}
