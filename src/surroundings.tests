@@ -102,7 +102,7 @@ const casts: List<Text> = [`(<string>□)`, `[<any>a / 2, □, <any>b / 2]`, `(<
 
 const jsx_lookups: List<Text> = [
   `<Trans ▸i18nKey="k" />`,
-  `<Trans title='a > b' {...a} hidden ▸i18nKey = {'k'}>it's t('x')</Trans>`,
+  `<Trans title='a > b' hidden ▸i18nKey = {'k'}>it's t('x')</Trans>`,
   `< Trans ▸i18nKey="k" / >`,
   `<A b=<Trans ▸i18nKey='k' /> />`,
 ]

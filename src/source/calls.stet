@@ -31,10 +31,7 @@ fn queries_at(level: [Token], at: Int, options: Options) -> List<Query> {
   if level[at].kind is :attribute(name, value) {
     holds_key = is_among(name, usual_attributes) or is_among(name, options.attributes)
     if not holds_key { return [] }
-    return key_queries(
-      value,
-      level.any(other => other.kind is :attribute("context" | "tOptions", _)),
-    )
+    return key_queries(value, level.any(is_context_attribute))
   }
 
   (before, after) = (level[..at + 1], level[at + 1..])
@@ -49,6 +46,10 @@ fn queries_at(level: [Token], at: Int, options: Options) -> List<Query> {
     and expression.items(arguments)
       .any(argument => is_path(argument) and ends_with_function(argument, options.functions))
   if is_mapped { [[pattern.anything()]] } else { [] }
+}
+
+fn is_context_attribute(token: Token) -> Bool {
+  token.kind is :attribute(name, _) and is_among(name, ["context", "tOptions", tokens.spread])
 }
 
 // In a Vue template, `label-key` sets the property `labelKey`.
@@ -97,7 +98,8 @@ fn is_index(token: Token, member: Str) -> Bool {
   token.kind is :group(:square, [only]) and only.kind is :string([:text(text)]) and text == member
 }
 
-// Takes what follows a function's name, and returns none unless that calls it.
+// Takes what follows a function's name, and returns none unless that calls it. An argument with no
+// code stands for any that aren't known.
 fn arguments_in(after: [Token]) -> List<[Token]>? {
   match after {
     [tagged, ..] if tagged.kind is :string(_) => [after[..1]]
@@ -106,16 +108,28 @@ fn arguments_in(after: [Token]) -> List<[Token]>? {
     } else {
       expression.items(inner)
     }
-    [dot, method, ..] if dot.is_dot() and method.kind is :name("call" | "bind") => {
-      arguments = try arguments_in(after[2..])
-      if arguments.is_empty() { none } else { copy arguments[1..] }
+    [dot, method, ..] if dot.is_dot() and method.is_name("call") => after_this(after[2..])
+    [dot, method, _, ..] if dot.is_dot() and method.is_name("bind") => {
+      bound = try after_this(after[2..])
+      if arguments_in(after[3..]) is some(more) { return bound + more }
+      if bound.is_empty() { none } else { bound + [after[..0]] }
     }
-    // An unknown key.
     [dot, method, ..] if dot.is_dot() and method.is_name("apply") => [after[..0]]
     [optional, ..] if optional.is_symbol("?.") => arguments_in(after[1..])
     [angle, ..] if angle.is_symbol("<") => arguments_in(try after_type_arguments(after))
     else => none
   }
+}
+
+// The first argument of `call` or `bind` isn't passed on.
+fn after_this(after: [Token]) -> List<[Token]>? {
+  arguments = try arguments_in(after)
+  if is_spread(try arguments.first()) { arguments } else { copy arguments[1..] }
+}
+
+// Whether the argument may stand for several.
+fn is_spread(argument: [Token]) -> Bool {
+  argument.first()?.kind is none | some(:symbol("..." | "*" | "**"))
 }
 
 // As in the methods `t(key) { … }` and `t(key: string): string`.
@@ -145,8 +159,13 @@ fn after_type_arguments(code: [Token]) -> [Token]? {
 
 fn queries_of(arguments: [[Token]]) -> List<Query> {
   first = arguments.first() else return []
-  is_labeled = first is [label, equals, ..] and label.is_name("key") and equals.is_symbol("=")
-  key_queries(if is_labeled { first[2..] } else { first }, arguments[1..].any(may_set_context))
+  has_context =
+    is_spread(first) or has_label(first, "context") or arguments[1..].any(may_set_context)
+  key_queries(if has_label(first, "key") { first[2..] } else { first }, has_context)
+}
+
+fn has_label(argument: [Token], name: Str) -> Bool {
+  argument is [label, equals, ..] and label.is_name(name) and equals.is_symbol("=")
 }
 
 // Options that aren't written out in the call may hold anything.
@@ -154,12 +173,16 @@ fn may_set_context(argument: [Token]) -> Bool {
   match argument {
     [only] if only.kind is :group(:curly, fields) => expression.items(fields).any(is_context_field)
     [label, equals, ..] if equals.is_symbol("=") => label.is_name("context")
-    else => argument.first()?.kind is not some(:string(_) | :other)
+    else => not is_text_or_number(argument)
   }
 }
 
+fn is_text_or_number(code: [Token]) -> Bool {
+  code.first()?.kind is some(:string(_) | :other) and code.all(expression.can_be_in_sum)
+}
+
 fn is_context_field(field: [Token]) -> Bool {
-  field.first()?.kind
+  field.first_where(token => not token.is_name("get"))?.kind
     is some(:name("context") | :string([:text("context")]) | :symbol("...") | :group(:square, _))
 }
 

@@ -14,7 +14,7 @@ expect js(`(i18n as any).t('a'); i18n['t']('b'); (x ? i18n.t : f)('c'); x['t']('
   == "a, b, c"
 
 expect js("t?.('a'); t!('b'); t<Key<'x'>, string>('c'); t`d`; (0, lib.t)('e')") == "a, b, c, d, e"
-expect js(`t.call(this, 'a'); t.apply(this, args); keys.map(i18n.t)`) == "a, *, *"
+expect js(`t.call(this, 'a'); t.apply(this, args); keys.map(i18n.t)`) == "a, * | *_*, *"
 expect js(`t(on ? 'a' : 'b'); t(['c.' + code, 'c.other'])`) == "a, b, c.* | c.other"
 expect js("`$\{t('a')}`") == "a"
 
@@ -57,6 +57,7 @@ test "a file's key prefix may come before the key" {
 
 test "a context may be among the props that are spread" {
   expect js(`<Trans i18nKey="a" {...props} />`) == "a | a_*"
+  expect js(`<Trans title='a > b' {...a} hidden i18nKey = {'k'}>it's t('x')</Trans>`) == "k | k_*"
 }
 
 // With --trust-strings, `*` alone would keep a string's key and not its contexts.

@@ -25,7 +25,7 @@ test "code that doesn't balance is refused" {
 test "text between tags hides no code" {
   expect seen(`<p>Don't see http://a.b {t('x')} /* <b>{y}</b>{/* t('z') */}</p>`)
     == `[{t («x»)} [{y}] {}]`
-  expect seen(`<>(a) <A.B c="\" d {...e} /* f */ g={<i/>} /></>`) == `[[c=«\» {... e} g=[]]]`
+  expect seen(`<>(a) <A.B c="\" d {...e} /* f */ g={<i/>} /></>`) == `[[c=«\» ...=... e g=[]]]`
   expect seen(`<b>({x})</b>`) == `[{x}]`
   expect seen(`<Select<(a: A) => B> c='Q &amp; A' />`) == "[c=«Q ‹›»]"
 }

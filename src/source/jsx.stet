@@ -81,7 +81,7 @@ fn Lexer.attributes(edit self) -> List<Token> {
     @skip_blanks()
     offset = @offset()
     if @input.eat("\{") {
-      found.push(Token { kind: :group(:curly, @code(:curly)), offset })
+      found.push(Token { kind: :attribute(tokens.spread, @code(:curly)), offset })
       continue
     }
 

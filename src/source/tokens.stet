@@ -11,6 +11,9 @@ pub type Kind =
   | attribute(Text, List<Token>)  // A tag's attribute, and the code for its value.
   | other  // A value that can't hold a lookup, such as a number or a regular expression.
 
+// The name that's given to an attribute which may set any others, such as JSX's `{...props}`.
+pub const spread = "..."
+
 // A hole is code whose value goes into the string. With no code, it's just text that isn't known.
 pub type Piece = text(Text) | hole(List<Token>)
 

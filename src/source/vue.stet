@@ -26,7 +26,7 @@ pub fn read(source: Str) -> List<Token> {
       if eat_through(edit input, ">").trim_end() == "</template" { open_templates -= 1 }
     } else if input.next() == '<' and input.peek_byte() is some(c) and c.is_letter() {
       tag = read_tag(edit input)
-      found.append(tag.attributes.map(attribute_token))
+      found.push(Token { kind: :group(:square, tag.attributes.map(attribute_token)), offset })
       if not tag.has_body { continue }
 
       lang = tag.attributes.first_where(attribute => attribute.name == "lang")?.value else "html"
@@ -122,6 +122,11 @@ fn attribute_token(attribute: Attribute) -> Token {
     }
   }
 
-  bound = name.trim_prefix("v-bind").trim_prefix(":").trim_prefix(".").cut('.').0
-  Token { kind: :attribute(bound, markup_code(value, offset)), offset }
+  Token { kind: :attribute(bound_name(name), markup_code(value, offset)), offset }
+}
+
+// `v-bind="props"` and `:[name]="value"` don't say what they set.
+fn bound_name(directive: Str) -> Text {
+  bound = directive.trim_prefix("v-bind").trim_prefix(":").trim_prefix(".").cut('.').0
+  if bound.is_empty() or bound.starts_with("[") { tokens.spread } else { bound }
 }
