@@ -1,0 +1,108 @@
+// Recognizes a call of a named function, however it's written.
+import ./expression
+import ./tokens
+
+// Returns the arguments, if the token at `at` ends the name of one of the functions in a call.
+pub fn arguments_at(level: [tokens.Token], at: Int, functions: [Text]) -> List<[tokens.Token]>? {
+  from level
+
+  is_defined_here = at > 0 and level[at - 1].kind is :symbol("def" | "class" | "function")
+  if is_defined_here or not ends_with_function(level[..at + 1], functions) { return none }
+  arguments_in(level[at + 1..])
+}
+
+pub fn ends_with_function(code: [tokens.Token], functions: [Text]) -> Bool {
+  code.last()?.kind is some(:name(_) | :group(:round | :square, _))
+    and functions.any(function => ends_with_path(code, function))
+}
+
+// The path `i18n.t` is at the end of `this.i18n?.t`, `i18n["t"]` and `(i18n.t as Translate)`.
+fn ends_with_path(code: [tokens.Token], path: Str) -> Bool {
+  last = code.last() else return false
+  before = code[..code.size - 1]
+  if last.kind is :group(:round, inner) {
+    return is_operand(before, inner)
+      and inner.split_where(is_between_operands).any(part => ends_with_path(part, path))
+  }
+
+  (owner, some(member)) = path.cut_last('.') else return last.is_name(path) or is_index(last, path)
+  if is_index(last, member) { return ends_with_path(before, owner) }
+  last.is_name(member)
+    and before.last() is some(dot)
+    and dot.is_dot()
+    and ends_with_path(before[..before.size - 1], owner)
+}
+
+// Tells parentheses around a value from a call's arguments or a condition. Compilers write a call
+// of an import as `(0, i18n.t)(key)`.
+fn is_operand(before: [tokens.Token], inner: [tokens.Token]) -> Bool {
+  (inner is [zero, comma, ..] and zero.kind is :other and comma.is_symbol(","))
+    or before.last()?.kind is not some(:name(_) | :symbol("if" | "while"))
+}
+
+fn is_between_operands(token: tokens.Token) -> Bool {
+  token.kind is :symbol("," | "||" | "??" | "?" | ":" | "as" | "satisfies" | "or" | "if" | "else")
+}
+
+fn is_index(token: tokens.Token, member: Str) -> Bool {
+  token.kind is :group(:square, [only]) and only.kind is :string([:text(text)]) and text == member
+}
+
+// Takes what follows a function's name, and returns none unless that calls it. An argument with no
+// code stands for any that aren't known.
+fn arguments_in(after: [tokens.Token]) -> List<[tokens.Token]>? {
+  match after {
+    [tagged, ..] if tagged.kind is :string(_) => [after[..1]]
+    [call, ..] if call.kind is :group(:round, inner) => if is_declaration(inner, after[1..]) {
+      none
+    } else {
+      expression.items(inner)
+    }
+    [dot, method, ..] if dot.is_dot() and method.is_name("call") => after_this(after[2..])
+    [dot, method, _, ..] if dot.is_dot() and method.is_name("bind") => {
+      bound = try after_this(after[2..])
+      if arguments_in(after[3..]) is some(more) { return bound + more }
+      if bound.is_empty() { none } else { bound + [after[..0]] }
+    }
+    [dot, method, ..] if dot.is_dot() and method.is_name("apply") => [after[..0]]
+    [optional, ..] if optional.is_symbol("?.") => arguments_in(after[1..])
+    [angle, ..] if angle.is_symbol("<") => arguments_in(try after_type_arguments(after))
+    else => none
+  }
+}
+
+// The first argument of `call` or `bind` isn't passed on.
+fn after_this(after: [tokens.Token]) -> List<[tokens.Token]>? {
+  arguments = try arguments_in(after)
+  if is_spread(try arguments.first()) { arguments } else { copy arguments[1..] }
+}
+
+// Whether the argument may stand for several.
+pub fn is_spread(argument: [tokens.Token]) -> Bool {
+  argument.first()?.kind is none | some(:symbol("..." | "*" | "**"))
+}
+
+// As in the methods `t(key) { … }` and `t(key: string): string`.
+fn is_declaration(parameters: [tokens.Token], after: [tokens.Token]) -> Bool {
+  has_type = parameters is [name, colon, ..] and name.kind is :name(_) and colon.is_symbol(":")
+  has_body = after.first()?.kind is some(:group(:curly, _))
+  has_type
+    or (has_body and expression.split(parameters, ",")[0] is [first] and first.kind is :name(_))
+}
+
+fn after_type_arguments(code: [tokens.Token]) -> [tokens.Token]? {
+  var depth = 0
+  for at, token in code {
+    :symbol(symbol) = token.kind else continue
+    match symbol {
+      "<" => depth += 1
+      ">" => depth -= 1
+      "," | "." | "|" | "&" | "=>" | "typeof" | "void" => {}
+      else => return none
+    }
+
+    if depth == 0 { return code[at + 1..] }
+  }
+
+  none
+}
