@@ -65,3 +65,7 @@ test "arguments that aren't written out may hold a context too" {
   expect js(each("t(...args)", "t.apply(null, args)", "t.call(...args)")) == "* | *_*"
   expect py(each("_(*args)", "_(**named)", "_(context=g, key=k)")) == "* | *_*"
 }
+
+test "a key prefix counts though its name is quoted" {
+  expect js(`useTranslation('app', {"keyPrefix": "form"}); t('save')`) == "save | form.save"
+}
