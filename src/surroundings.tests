@@ -349,3 +349,44 @@ test "a tag tries a context just where one of its own attributes may set one" {
     expect can_ask(syntax, code, "k_male") == (is_own and prop.may_set_context)
   }
 }
+
+// Each calls the function `f`, which is also a member of `lib`, with the arguments □.
+const ways_to_call: List<Text> = [
+  "f(□)",
+  "lib?.f?.(□)",
+  "f!<'a', B>(□)",
+  "(0, lib.f)(□)",
+  "(f as any)(□)",
+  "lib['f'](□)",
+  "f.call(lib, □)",
+  "f.apply(lib, [□])",
+  "f.bind(lib)(□)",
+  "f(...[□])",
+]
+
+test "a key prefix is found however its function is called" {
+  (function, arguments) = each(
+    ("getFixedT", "null, 'app', 'form'"),
+    ("useTranslations", "'form'"),
+    ("getTranslations", `{locale, namespace: 'form'}`),
+  )
+  for call in ways_to_call {
+    setup = call.replace("f", function).replace("□", arguments)
+    expect can_ask(:typescript, "t = {setup}; t('k')", "form.k")
+  }
+}
+
+test "a key prefix is found however its option is set" {
+  (syntax, setup) = each(
+    (Syntax.typescript, `use({lng, keyPrefix: □, ns})`),
+    (Syntax.typescript, `use({'keyPrefix': □})`),
+    (Syntax.typescript, `keyPrefix = □; use({keyPrefix})`),
+    (Syntax.typescript, `options.keyPrefix = □;`),
+    (Syntax.typescript, `options.keyPrefix ??= □`),
+    (Syntax.javascript, `<Translation keyPrefix={□} />`),
+    (Syntax.python, `use(keyPrefix=□, lng=lng)`),
+  )
+  for value in ["'form'", "'fo' + rest", "name"] {
+    expect can_ask(syntax, "{setup.replace("□", value)}\nt('k')", "form.k")
+  }
+}
