@@ -1,9 +1,9 @@
 // Recognizes a call of a named function, however it's written.
 import ./expression
-import ./tokens
+import ./tokens { Token }
 
 // Returns the arguments, if the token at `at` ends the name of one of the functions in a call.
-pub fn arguments_at(level: [tokens.Token], at: Int, functions: [Text]) -> List<[tokens.Token]>? {
+pub fn arguments_at(level: [Token], at: Int, functions: [Text]) -> List<[Token]>? {
   from level
 
   is_defined_here = at > 0 and level[at - 1].kind is :symbol("def" | "class" | "function")
@@ -11,13 +11,13 @@ pub fn arguments_at(level: [tokens.Token], at: Int, functions: [Text]) -> List<[
   arguments_in(level[at + 1..])
 }
 
-pub fn ends_with_function(code: [tokens.Token], functions: [Text]) -> Bool {
+pub fn ends_with_function(code: [Token], functions: [Text]) -> Bool {
   code.last()?.kind is some(:name(_) | :group(:round | :square, _))
     and functions.any(function => ends_with_path(code, function))
 }
 
 // The path `i18n.t` is at the end of `this.i18n?.t`, `i18n["t"]` and `(i18n.t as Translate)`.
-fn ends_with_path(code: [tokens.Token], path: Str) -> Bool {
+fn ends_with_path(code: [Token], path: Str) -> Bool {
   last = code.last() else return false
   before = code[..code.size - 1]
   if last.kind is :group(:round, inner) {
@@ -35,22 +35,22 @@ fn ends_with_path(code: [tokens.Token], path: Str) -> Bool {
 
 // Tells parentheses around a value from a call's arguments or a condition. Compilers write a call
 // of an import as `(0, i18n.t)(key)`.
-fn is_operand(before: [tokens.Token], inner: [tokens.Token]) -> Bool {
+fn is_operand(before: [Token], inner: [Token]) -> Bool {
   (inner is [zero, comma, ..] and zero.kind is :other and comma.is_symbol(","))
     or before.last()?.kind is not some(:name(_) | :symbol("if" | "while"))
 }
 
-fn is_between_operands(token: tokens.Token) -> Bool {
+fn is_between_operands(token: Token) -> Bool {
   token.kind is :symbol("," | "||" | "??" | "?" | ":" | "as" | "satisfies" | "or" | "if" | "else")
 }
 
-fn is_index(token: tokens.Token, member: Str) -> Bool {
+fn is_index(token: Token, member: Str) -> Bool {
   token.kind is :group(:square, [only]) and only.kind is :string([:text(text)]) and text == member
 }
 
 // Takes what follows a function's name, and returns none unless that calls it. An argument with no
 // code stands for any that aren't known.
-fn arguments_in(after: [tokens.Token]) -> List<[tokens.Token]>? {
+fn arguments_in(after: [Token]) -> List<[Token]>? {
   match after {
     [tagged, ..] if tagged.kind is :string(_) => [after[..1]]
     [call, ..] if call.kind is :group(:round, inner) => if is_declaration(inner, after[1..]) {
@@ -72,25 +72,25 @@ fn arguments_in(after: [tokens.Token]) -> List<[tokens.Token]>? {
 }
 
 // The first argument of `call` or `bind` isn't passed on.
-fn after_this(after: [tokens.Token]) -> List<[tokens.Token]>? {
+fn after_this(after: [Token]) -> List<[Token]>? {
   arguments = try arguments_in(after)
   if is_spread(try arguments.first()) { arguments } else { copy arguments[1..] }
 }
 
 // Whether the argument may stand for several.
-pub fn is_spread(argument: [tokens.Token]) -> Bool {
+pub fn is_spread(argument: [Token]) -> Bool {
   argument.first()?.kind is none | some(:symbol("..." | "*" | "**"))
 }
 
 // As in the methods `t(key) { … }` and `t(key: string): string`.
-fn is_declaration(parameters: [tokens.Token], after: [tokens.Token]) -> Bool {
+fn is_declaration(parameters: [Token], after: [Token]) -> Bool {
   has_type = parameters is [name, colon, ..] and name.kind is :name(_) and colon.is_symbol(":")
   has_body = after.first()?.kind is some(:group(:curly, _))
   has_type
     or (has_body and expression.split(parameters, ",")[0] is [first] and first.kind is :name(_))
 }
 
-fn after_type_arguments(code: [tokens.Token]) -> [tokens.Token]? {
+fn after_type_arguments(code: [Token]) -> [Token]? {
   var depth = 0
   for at, token in code {
     :symbol(symbol) = token.kind else continue

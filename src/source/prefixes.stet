@@ -1,6 +1,7 @@
 // Finds the key prefixes that a file sets up, as `useTranslation("app", { keyPrefix: "form" })`
 // does.
 import /src/pattern { Pattern, Query }
+import ./callee
 import ./expression
 import ./tokens { Token }
 
@@ -8,31 +9,39 @@ pub fn find(code: [Token]) -> List<Pattern> {
   var found = Set<Pattern>()
   tokens.each_level(code, level => {
     for at in 0..level.size {
-      if prefix_code(level[at..]) is some(prefix) { found.extend(expression.values(prefix)) }
+      if prefix_code(level, at) is some(prefix) { found.extend(expression.values(prefix)) }
     }
   })
 
   found.keys()
 }
 
-fn prefix_code(code: [Token]) -> [Token]? {
-  match code[0].kind {
-    :attribute("keyPrefix", value) => value
-    :name("keyPrefix") => match code[1..] {
-      [next, ..] if next.is_symbol(":") => expression.split(code[2..], ",")[0]
-      [next, ..] if not next.is_symbol(",") => none
-      else => code[..1]  // The shorthand `{ keyPrefix }`.
-    }
-    :name("getFixedT") => argument(code, 2)
-    :name("useTranslations" | "getTranslations") => argument(code, 0)
+fn prefix_code(level: [Token], at: Int) -> [Token]? {
+  option(level[at], level[at + 1..])
+    else argument(level, at, ["getFixedT"], 2)
+    else argument(level, at, ["useTranslations", "getTranslations"], 0)
+}
+
+// Code that's empty has an unknown value.
+fn option(label: Token, after: [Token]) -> [Token]? {
+  if label.kind is :attribute("keyPrefix", value) { return value }
+  if label.kind is not :name("keyPrefix") | :string([:text("keyPrefix")]) { return none }
+  match after.first()?.kind {
+    some(:symbol(":" | "=" | "??=" | "||=")) =>
+      after[1..after.find_where(token => token.kind is :symbol("," | ";")) else after.size]
+    none | some(:symbol(",")) if label.kind is :name(_) => after[..0]  // As in `{ keyPrefix }`.
     else => none
   }
 }
 
-fn argument(call: [Token], position: Int) -> [Token]? {
-  :group(:round, inner) = (try call.get(1)).kind else return none
-  arguments = expression.items(inner)
-  if position < arguments.size { arguments[position] } else { none }
+fn argument(level: [Token], at: Int, functions: [Text], position: Int) -> [Token]? {
+  from level
+
+  for index, code in try callee.arguments_at(level, at, functions) {
+    if index == position or callee.is_spread(code) { return code }
+  }
+
+  none
 }
 
 // Which of a file's lookups has which prefix isn't followed, so each may have any, or none.
