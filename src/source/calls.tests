@@ -69,3 +69,7 @@ test "arguments that aren't written out may hold a context too" {
 test "a key prefix counts though its name is quoted" {
   expect js(`useTranslation('app', {"keyPrefix": "form"}); t('save')`) == "save | form.save"
 }
+
+test "a lookup function that's bound and then mapped could ask for any key" {
+  expect js("keys.map(i18n.t.bind(i18n))") == "*"
+}

@@ -43,3 +43,9 @@ expect asked(`{{ $t('Q&amp;A') }} <a :b="c&&$t('d&notes; &lt')" />`) == ["Q&A", 
 test "a context belongs to its own tag" {
   expect asked(`<Menu context="page" /><i18n-t keypath="a" />`) == ["a"]
 }
+
+test "a filter and a style may call the lookup function" {
+  expect asked(`{{ 'a' | $t }}`) == ["a"]
+  style = `<style>a::after { content: v-bind("$t('a')") }</style>`
+  expect calls.find(read(style), calls.Options { functions: ["$t"] }).size == 1
+}
