@@ -221,6 +221,11 @@ const markup_lookups: List<Text> = [
   `<p ▸v-t.preserve="'k'"></p>`,
   `<Field ▸label-key="k" />`,
   `<Field ▸v-bind:label-key="'k'" />`,
+  `{{ 'k' | ▸t }}`,
+  "\{\{ a || b ? 'k' : 'k'\n  | ▸t(\{n: 1})\n  | upper }}",
+  `<a :title="'k' | ▸t() | cut(2)" />`,
+  `{{ a | either(▸t('k')) }}`,
+  `{{ a | b + ▸t('k') }}`,
 ]
 
 const markup_wrappers: List<Text> = [
@@ -264,7 +269,7 @@ test "a lookup is found in any Vue template" (
   expect_found(:vue, component(around, template(markup, code)))
 }
 
-test "a key attribute is found in any Vue template" (markup: Picks, around: Picks) {
+test "a key attribute or a filter is found in any Vue template" (markup: Picks, around: Picks) {
   for lookup in markup_lookups {
     expect_found(:vue, component(around, template(markup, lookup)))
   }
@@ -389,4 +394,32 @@ test "a key prefix is found however its option is set" {
   for value in ["'form'", "'fo' + rest", "name"] {
     expect can_ask(syntax, "{setup.replace("□", value)}\nt('k')", "form.k")
   }
+}
+
+test "a lookup function that's mapped is found however it's written" {
+  (owner, function, arguments) =
+    each(("keys", "map", "□"), ("keys", "flatMap", "□, self"), ("Array", "from", "keys, □"))
+  for call in ways_to_call.filter(way => way.contains("lib") and not way.starts_with("f")) {
+    code = call.replace("f", function).replace("lib", owner).replace("□", arguments)
+    for value in ["t", "use().t", "i18n['t']", "t as F", "(t ?? echo)", "i18n.t.bind(i18n)"] {
+      expect can_ask(:typescript, code.replace("□", value), "k")
+    }
+
+    for other in ["t => t", "a => a.t", "row(t)", "t.name", "row.bind(t)"] {
+      expect_found(:typescript, "{code.replace("□", other)}; ▸t('k')")
+    }
+  }
+}
+
+test "a lookup is found in any Vue style" (plan: Plan, around: Picks) {
+  // Vue reads no escapes here, and takes the style's comments out first.
+  code = typescript.expression(plan)
+  if code.has('"') or code.contains("/*") { return }
+  style = """
+    <style lang="scss">/* it's v-bind("t('x')") */
+    a \{ // v-bind("t('x')")
+      color: v-bind(color); background: url(http://a.b); content: v-bind ( "{code}" ) ")" }
+    </style>
+    """
+  expect_found(:vue, component(around, style))
 }
