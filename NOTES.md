@@ -37,7 +37,8 @@
   missing if both are. Constants aren't followed, so `t(PREFIX + "a")` is `*a`.
 - A lookup with a `context`, or with options that aren't written out, also tries `key_*`. It hands that
   on to its message's includes, and theirs. Whether an include is missing is judged without it.
-- A lookup function may be called as `(t as any)(…)`, `(t ?? f)(…)`, `i18n["t"](…)`, `t.call` or `t.bind`.
+- A lookup function may be called as `(t as any)(…)`, `(t ?? f)(…)`, `i18n["t"](…)`, `t.call` or `t.bind`,
+  as a Vue 2 filter, or in a Vue style's `v-bind(…)`.
 - `--attribute labelKey` also matches `label-key`. Vue's bare `:keypath` could ask for any key.
 - Where an include's key may end in several places, as in `@:a.` or `$t('a')`, each is tried.
 - A file's `keyPrefix`, `getFixedT`, `useTranslations` or `getTranslations` prefix is tried before

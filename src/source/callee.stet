@@ -11,7 +11,19 @@ pub fn arguments_at(level: [Token], at: Int, functions: [Text]) -> List<[Token]>
   arguments_in(level[at + 1..])
 }
 
-pub fn ends_with_function(code: [Token], functions: [Text]) -> Bool {
+// Whether the argument's value may be one of the functions, as `i18n.t.bind(i18n)` is.
+pub fn is_function(argument: [Token], functions: [Text]) -> Bool {
+  not argument.any(token => token.kind is :symbol("=>" | "lambda"))
+    and argument.split_where(is_between_operands)
+      .any(part => ends_with_function(unbound(part), functions))
+}
+
+fn unbound(code: [Token]) -> [Token] {
+  is_bound = code.last_items(3) is [dot, method, _] and dot.is_dot() and method.is_name("bind")
+  if is_bound { code[..code.size - 3] } else { code }
+}
+
+fn ends_with_function(code: [Token], functions: [Text]) -> Bool {
   code.last()?.kind is some(:name(_) | :group(:round | :square, _))
     and functions.any(function => ends_with_path(code, function))
 }

@@ -13,6 +13,7 @@ pub data Options {
 }
 
 const usual_attributes: List<Text> = ["i18nKey", "keypath", "v-t"]
+const mappers: List<Text> = ["map", "flatMap", "Array.from"]
 
 pub fn find(code: [Token], options: Options) -> List<Call> {
   key_prefixes = prefixes.find(code)
@@ -40,10 +41,8 @@ fn queries_at(level: [Token], at: Int, options: Options) -> List<Query> {
   }
 
   // As in `keys.map(t)`.
-  is_mapped = level[at].is_name("map")
-    and level.get(at + 1)?.kind is some(:group(:round, arguments))
-    and expression.items(arguments)
-      .any(argument => is_path(argument) and callee.ends_with_function(argument, options.functions))
+  is_mapped = callee.arguments_at(level, at, mappers) is some(arguments)
+    and arguments.any(argument => callee.is_function(argument, options.functions))
   if is_mapped { [[pattern.anything()]] } else { [] }
 }
 
@@ -57,8 +56,6 @@ fn is_among(attribute: Str, names: [Text]) -> Bool {
     or (attribute.has('-')
       and names.any(name => name.equals_no_case_ascii(attribute.replace("-", ""))))
 }
-
-fn is_path(code: [Token]) -> Bool { code.all(token => token.is_dot() or token.kind is :name(_)) }
 
 fn queries_of(arguments: [[Token]]) -> List<Query> {
   first = arguments.first() else return []

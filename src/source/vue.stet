@@ -1,7 +1,10 @@
-// Reads a Vue component into tokens: its scripts, and its template's directives and `{{ … }}`.
+// Reads a Vue component into tokens: its scripts, its template's directives and `{{ … }}`, and its
+// styles' bindings.
 import html
 import scan
+import ./expression
 import ./javascript { Shift }
+import ./style
 import ./tokens { SyntaxError, Token }
 
 type Attribute { name: Text, value: Text, offset: Int }
@@ -39,7 +42,9 @@ pub fn read(source: Str) -> List<Token> {
       } else if tag.name == "script" {
         found.push(script(edit input, has_jsx: lang != "ts"))
       } else if open_templates == 0 {
-        _ = eat_through(edit input, "</{tag.name}")  // A block such as <style> or <docs>.
+        start = input.offset()
+        block = eat_through(edit input, "</{tag.name}")  // Others, such as <docs>, have no code.
+        if tag.name == "style" { found.append(style.bindings(block, start)) }
       }
     }
   }
@@ -73,12 +78,38 @@ fn markup_code(text: Str, start: Int) -> List<Token> {
   loop {
     shifts.push(Shift { from: code.size, by: start + input.offset() - code.size })
     code.add(input.eat_until('&'))
-    if not input.eat("&") { return javascript.read(code, has_jsx: false, shifts) }
+    if not input.eat("&") {
+      return filters_as_calls(javascript.read(code, has_jsx: false, shifts))
+    }
 
     name = input.eat_while(entity_bytes)
     is_entity = (name.starts_with("#") or html.entity(name) is not none) and input.eat(";")
     code.add(if is_entity { html.unescape("&{name};") } else { "&{name}" })
   }
+}
+
+// Vue 2's `a | f(b) | g` becomes `f(a, b) g(…)`, where `…` is a text that isn't known.
+fn filters_as_calls(take code: List<Token>) -> List<Token> {
+  stages = expression.split(code, "|")
+  if stages.size == 1 { return code }
+
+  var found = List<Token>(), arguments: List<Token> = stages[0]
+  for filter in stages[1..] {
+    match filter {
+      [name] if name.kind is :name(_) => {}
+      [name, call] if name.kind is :name(_) and call.kind is :group(:round, more) => {
+        arguments.push(Token { kind: :symbol(","), offset: call.offset })
+        arguments.extend(more)
+      }
+      else => return code
+    }
+
+    offset = filter[0].offset
+    found.extend([filter[0], Token { kind: :group(:round, arguments), offset }])
+    arguments = [Token { kind: :string([:hole([])]), offset }]
+  }
+
+  found
 }
 
 fn read_tag(edit input: scan.Scanner) -> Tag {

@@ -37,6 +37,7 @@ fn asked(markup: Str) -> List<Text> {
     .map(call => pattern.query_text(call.query))
 }
 
+expect asked(`{{ 'a' | lower | $t }}`) == ["*"]
 expect asked(`<i18n-t :keypath tag="p" />`) == ["*"]
 expect asked(`{{ $t('Q&amp;A') }} <a :b="c&&$t('d&notes; &lt')" />`) == ["Q&A", "d&notes; &lt"]
 
