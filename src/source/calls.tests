@@ -73,3 +73,8 @@ test "a key prefix counts though its name is quoted" {
 test "a lookup function that's bound and then mapped could ask for any key" {
   expect js("keys.map(i18n.t.bind(i18n))") == "*"
 }
+
+test "a <Trans> with no i18nKey still looks up a key" {
+  expect js("<Trans>Your cart is empty</Trans>") == "Your cart is empty"
+  expect js(`<Trans {...props} />`) == "* | *_*"
+}
