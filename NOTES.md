@@ -40,6 +40,9 @@
 - A lookup function may be called as `(t as any)(…)`, `(t ?? f)(…)`, `i18n["t"](…)`, `t.call` or `t.bind`,
   as a Vue 2 filter, or in a Vue style's `v-bind(…)`.
 - `--attribute labelKey` also matches `label-key`. Vue's bare `:keypath` could ask for any key.
+- A `<Trans>` with no key attribute asks for its children, with a gap for each that isn't text. If it
+  has none, or has a spread, it could ask for any key, as could such an `<i18n-t>`. Vue 2's `<i18n>` asks
+  for its `path`.
 - Where an include's key may end in several places, as in `@:a.` or `$t('a')`, each is tried.
 - A file's `keyPrefix`, `getFixedT`, `useTranslations` or `getTranslations` prefix is tried before
   each key in that file.

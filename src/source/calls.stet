@@ -1,5 +1,6 @@
 // Finds the calls of the lookup functions, and what each one asks for.
 import /src/pattern { Query }
+import ./components
 import ./expression
 import ./prefixes
 import ./tokens { Token }
@@ -31,9 +32,15 @@ pub fn find(code: [Token], options: Options) -> List<Call> {
 
 fn queries_at(level: [Token], at: Int, options: Options) -> List<Query> {
   if level[at].kind is :attribute(name, value) {
-    holds_key = is_among(name, usual_attributes) or is_among(name, options.attributes)
-    if not holds_key { return [] }
-    return key_queries(value, level.any(is_context_attribute))
+    if not options.holds_key(name) { return [] }
+    return in_context(written_queries(value), level.any(is_context_attribute))
+  }
+
+  if level[at].kind is :element(element) {
+    has_key =
+      element.inner.any(token => token.kind is :attribute(name, _) and options.holds_key(name))
+    if has_key { return [] }
+    return in_context(components.queries(element), element.inner.any(is_context_attribute))
   }
 
   if callee.arguments_at(level, at, options.functions) is some(arguments) {
@@ -44,6 +51,10 @@ fn queries_at(level: [Token], at: Int, options: Options) -> List<Query> {
   is_mapped = callee.arguments_at(level, at, mappers) is some(arguments)
     and arguments.any(argument => callee.is_function(argument, options.functions))
   if is_mapped { [[pattern.anything()]] } else { [] }
+}
+
+fn Options.holds_key(self, attribute: Str) -> Bool {
+  is_among(attribute, usual_attributes) or is_among(attribute, @attributes)
 }
 
 fn is_context_attribute(token: Token) -> Bool {
@@ -61,7 +72,7 @@ fn queries_of(arguments: [[Token]]) -> List<Query> {
   first = arguments.first() else return []
   has_context =
     callee.is_spread(first) or has_label(first, "context") or arguments[1..].any(may_set_context)
-  key_queries(if has_label(first, "key") { first[2..] } else { first }, has_context)
+  in_context(written_queries(if has_label(first, "key") { first[2..] } else { first }), has_context)
 }
 
 fn has_label(argument: [Token], name: Str) -> Bool {
@@ -86,8 +97,7 @@ fn is_context_field(field: [Token]) -> Bool {
     is some(:name("context") | :string([:text("context")]) | :symbol("...") | :group(:square, _))
 }
 
-fn key_queries(key: [Token], has_context: Bool) -> List<Query> {
-  queries = written_queries(key)
+fn in_context(take queries: List<Query>, has_context: Bool) -> List<Query> {
   if has_context { queries.map(query => pattern.with_context(query)) } else { queries }
 }
 

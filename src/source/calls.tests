@@ -77,4 +77,5 @@ test "a lookup function that's bound and then mapped could ask for any key" {
 test "a <Trans> with no i18nKey still looks up a key" {
   expect js("<Trans>Your cart is empty</Trans>") == "Your cart is empty"
   expect js(`<Trans {...props} />`) == "* | *_*"
+  expect js(`<Trans labelKey="a">Default</Trans>`) == "a"
 }

@@ -3,7 +3,7 @@
 part jsx
 
 import scan
-import ./tokens { Bracket, Kind, Piece, SyntaxError, Token }
+import ./tokens { Bracket, Element, Kind, Piece, SyntaxError, Token }
 
 // From the offset `from` in the source on, an offset in its file is larger by `by`.
 pub data Shift { from: Int, by: Int }

@@ -29,23 +29,22 @@ fn has_closing_tag(source: Str, name: Str) -> Bool {
   source.split_text("</{name}").any(rest => rest.trim_start().starts_with(">"))
 }
 
-// Returns a group of the element's attributes, its code in braces and its inner elements.
 fn Lexer.element(edit self) -> Kind {
   max_depth 1000
 
   offset = @offset()
   _ = @input.eat("<")
   @skip_blanks()
-  _ = @input.eat_chars_while(is_tag_char)
+  name: Text = @input.eat_chars_while(is_tag_char)
   @skip_type_arguments()
-  var found = @attributes()
-  if @input.eat("/") and @input.eat_token(">") { return :group(:square, found) }
+  var found = Element { name, inner: @attributes() }
+  if @input.eat("/") and @input.eat_token(">") { return :element(found) }
   if not @input.eat(">") {
     fail SyntaxError { offset, message: "this tag is never closed" }
   }
 
   loop {
-    _ = @input.eat_until_one_of(ascii_set("<\{"))
+    found.texts.push(@input.eat_until_one_of(ascii_set("<\{")))
     start = @offset()
     if @input.is_at_end() {
       fail SyntaxError { offset, message: "this element is never closed" }
@@ -54,11 +53,11 @@ fn Lexer.element(edit self) -> Kind {
     if @input.eat("</") {
       _ = @input.eat_until('>')
       _ = @input.eat(">")
-      return :group(:square, found)
+      return :element(found)
     }
 
     kind: Kind = if @input.eat("\{") { :group(:curly, @code(:curly)) } else { @element() }
-    found.push(Token { kind, offset: start })
+    found.inner.push(Token { kind, offset: start })
   }
 }
 

@@ -8,6 +8,7 @@ fn sketch_one(token: Token) -> Text {
     :name(text) | :symbol(text) => text
     :string(pieces) => "«{pieces.map(piece => sketch_piece(piece)).join("")}»"
     :group(bracket, inner) => "{bracket.opener}{sketch(inner)}{bracket.closer}"
+    :element(element) => "[{sketch(element.inner)}]"
     :attribute(name, value) => "{name}={sketch(value)}"
     :other => "…"
   }

@@ -8,8 +8,13 @@ pub type Kind =
   | symbol(Text)  // Punctuation, an operator or a keyword.
   | string(List<Piece>)
   | group(Bracket, List<Token>)
+  | element(Element)
   | attribute(Text, List<Token>)  // A tag's attribute, and the code for its value.
   | other  // A value that can't hold a lookup, such as a number or a regular expression.
+
+// `inner` has its attributes. In JSX it also has the code in braces and the inner elements, and
+// `texts` has what's written before, between and after those.
+pub data Element { name: Text, inner: List<Token>, texts: List<Text> = [] }
 
 // The name that's given to an attribute which may set any others, such as JSX's `{...props}`.
 pub const spread = "..."
@@ -122,8 +127,12 @@ pub fn eat_quoted(edit input: scan.Scanner) -> Text? {
 }
 
 // Entities such as `&amp;` aren't decoded, so the text is only known up to the first one.
+pub fn before_entity(text: Str) -> Str? {
+  if text.cut('&') is (start, some(rest)) and rest.has(';') { start } else { none }
+}
+
 pub fn markup_string(text: Str) -> Kind {
-  if text.cut('&') is (start, some(rest)) and rest.has(';') {
+  if before_entity(text) is some(start) {
     :string([:text(start), :hole([])])
   } else {
     :string([:text(text)])
@@ -136,6 +145,7 @@ pub fn each_level(code: [Token], visit: fn([Token])) {
   for token in code {
     match token.kind {
       :group(_, inner) | :attribute(_, inner) => each_level(inner, visit)
+      :element(element) => each_level(element.inner, visit)
       :string(pieces) => for piece in pieces {
         if piece is :hole(inner) { each_level(inner, visit) }
       }

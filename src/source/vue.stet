@@ -5,7 +5,7 @@ import scan
 import ./expression
 import ./javascript { Shift }
 import ./style
-import ./tokens { SyntaxError, Token }
+import ./tokens { Element, SyntaxError, Token }
 
 type Attribute { name: Text, value: Text, offset: Int }
 type Tag { name: Text, attributes: List<Attribute> = [], has_body: Bool = true }
@@ -29,7 +29,8 @@ pub fn read(source: Str) -> List<Token> {
       if eat_through(edit input, ">").trim_end() == "</template" { open_templates -= 1 }
     } else if input.next() == '<' and input.peek_byte() is some(c) and c.is_letter() {
       tag = read_tag(edit input)
-      found.push(Token { kind: :group(:square, tag.attributes.map(attribute_token)), offset })
+      element = Element { name: tag.name, inner: tag.attributes.map(attribute_token) }
+      found.push(Token { kind: :element(element), offset })
       if not tag.has_body { continue }
 
       lang = tag.attributes.first_where(attribute => attribute.name == "lang")?.value else "html"
