@@ -115,6 +115,15 @@ test "a lookup's context reaches the messages that it includes" with scenarios {
   })
 }
 
+test "an array's items may be looked up in brackets" with scenarios {
+  with_shop(() => {
+    write_file("en.json", `{"days": ["Mo", "Tu"]}`)
+    write_file("one.js", "t('days[' + day + ']')")
+    expect keys_under(run_command("-c en.json -f t one.js").stdout, "Possibly used")
+      == ["days.0", "days.1"]
+  })
+}
+
 test "--keep spares keys and what they include, and is never missing" with scenarios {
   with_shop(() => {
     stdout = run_command("-c locales -f t src --keep old --keep c*n --keep nothing").stdout
