@@ -278,3 +278,38 @@ test "a source that isn't UTF-8 is refused" with scenarios {
     expect refusal("-c locales -f t src").starts_with("src/wide.js: ")
   })
 }
+
+// One level of a catalog, with □ for what's inside. `written` has the ways to write it in a path.
+table Level | json: Str             | in_key: Str | written: Str {
+  object    | `{"b": □, "old": ""}` | ".b"        | `.b :b [b] ['b'] ["b"]`
+  array     | `[□, ""]`             | ".0"        | ".0 :0 [0]"
+}
+
+type Levels = List<(Level, u8)> where it.size <= 4
+
+test "a path keeps just its key, however its steps are written" (levels: Levels) with scenarios {
+  var catalog = `{"a": □}`, key = "app:a", path = "app:a"
+  for (level, pick) in levels {
+    ways = level.written.words().list()
+    catalog = catalog.replace("□", level.json)
+    key.add(level.in_key)
+    path.add(ways[Int(pick) % ways.size])
+  }
+
+  with_shop(() => {
+    write_file("paths/en/app.json", catalog.replace("□", `""`))
+    for (code, text) in [
+      ("t(`{path}`)", ""),
+      ("t(`{path.replace("app", "ap$\{p}")}`)", ""),
+      ("key = `{path}`; t(key)", ""),
+      ("", "$t({path})"),
+    ] {
+      write_file("paths/en.json", "\{\"top\": {json.encode(text)}}")
+      write_file("one.js", "t('top'); {code}")
+      stdout = run_command("-c paths -f t one.js --trust-strings --json").stdout
+      found = json.decode<ShownReport>(stdout).findings()
+      expect (found.used + found.possibly_used).sorted() == [key, "top"]
+        and found.missing.is_empty()
+    }
+  })
+}
