@@ -1,6 +1,7 @@
 // Finds the other messages that a message includes.
 import scan
 import ./pattern { Query }
+import ./spelling
 
 const link_bytes = ascii_set_where(c => c.is_letter() or c.is_digit() or c is '_' | '-' | '.' | '/')
 const modifier_bytes = ascii_set_where(c => c.is_letter() or c.is_digit() or c == '_')
@@ -15,7 +16,7 @@ pub fn find(message: Str) -> List<Query> {
     } else if input.eat("@") {
       if linked(input.rest) is some(query) { queries.push(query) }
     } else if not input.eat("$") {
-      return queries
+      return queries.map(spelling.with_dotted)
     }
   }
 }

@@ -7,6 +7,7 @@ import ./source/python
 import ./source/strings
 import ./source/tokens { SyntaxError, Token }
 import ./source/vue
+import ./spelling
 
 pub type Syntax = javascript | typescript | vue | python
 
@@ -56,5 +57,8 @@ pub fn search(file: Str, syntax: Syntax, text: Str, wanted: Wanted) -> Found {
 }
 
 fn located(found: [calls.Call], file: Str, lines: scan.LineIndex) -> List<Lookup> {
-  found.map(call => Lookup { query: call.query, site: :source(file, lines.line_at(call.offset)) })
+  found.map(call => Lookup {
+    query: spelling.with_dotted(call.query),
+    site: :source(file, lines.line_at(call.offset)),
+  })
 }
