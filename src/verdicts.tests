@@ -118,3 +118,8 @@ test "once the unused keys are deleted, each other key has the text that it had"
   expect after.map(entry => (entry.key(), entry.text))
     == before.filter(entry => not unused.has(entry.key())).map(entry => (entry.key(), entry.text))
 }
+
+test "a count may choose among arrays" {
+  expect sorted("tip", `{"tip_one": ["a"], "tip_other": ["a", "b"]}`)
+    == ("", "tip_one.0 tip_other.0 tip_other.1", "")
+}
