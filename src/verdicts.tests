@@ -123,3 +123,11 @@ test "a count may choose among arrays" {
   expect sorted("tip", `{"tip_one": ["a"], "tip_other": ["a", "b"]}`)
     == ("", "tip_one.0 tip_other.0 tip_other.1", "")
 }
+
+test "a lookup keeps all that's in each variant, whatever that holds" (value: Value) {
+  suffix = each("", "_one", "_other", "_plural", "_2", "_ordinal_few", ".many")
+  var ignored = List<Query>()
+  inner = value.written("a", [], edit ignored) else panic("nothing is deleted")
+  catalog = `{"in": {"tip○": □, "tips": ""}}`.replace("○", suffix).replace("□", inner)
+  expect sorted("in.tip", catalog).2 == "in.tips"
+}
