@@ -27,18 +27,22 @@ spec fn spells(origin: Origin, path: Str, name: Text) -> Bool {
       and (name == "{namespace}:{path}" or name == "{namespace.replace("/", ".")}.{path}"))
 }
 
-spec fn spells_stem(entry: Entry, name: Text) -> Bool {
-  plural.variant_of(entry.path) is some(variant)
-    and (spells(entry.origin, variant.stem, name) or spells(entry.origin, variant.message(), name))
+spec fn spells_stem(origin: Origin, path: Str, name: Text) -> Bool {
+  plural.variant_of(path) is some(variant)
+    and (spells(origin, variant.stem, name) or spells(origin, variant.message(), name))
 }
 
-// Whether a lookup of the name may show the entry: as itself, by a count, or as part of an object.
+// Whether a lookup of the name may show the entry: as itself or as part of an object, either of
+// which a count may choose.
 pub spec fn is_name_of(entry: Entry, name: Text) -> Bool {
   spells(entry.origin, entry.path, name)
-    or spells_stem(entry, name)
-    or any size in entry.parent_sizes {
-      entry.path.slice(0, size) is some(parent) and spells(entry.origin, parent, name)
-    }
+    or spells_stem(entry.origin, entry.path, name)
+    or any size in entry.parent_sizes { spells_parent(entry, size, name) }
+}
+
+spec fn spells_parent(entry: Entry, size: Int, name: Text) -> Bool {
+  entry.path.slice(0, size) is some(parent)
+    and (spells(entry.origin, parent, name) or spells_stem(entry.origin, parent, name))
 }
 
 pub spec fn is_text_of(entry: Entry, translation: Translation) -> Bool {
@@ -136,7 +140,7 @@ fn new_key(entry: Entry, plurals: Set<Text>) -> CatalogKey {
   add_name(edit key.exact_names, entry.origin, entry.path)
   if plural.variant_of(id) is some(variant) and plurals.has(variant.message()) {
     key.message = variant.message()
-    add_stems(edit key.exact_names, entry)
+    add_stems(edit key.exact_names, entry.origin, entry.path)
   }
 
   key
@@ -159,9 +163,7 @@ fn CatalogKey.add(edit self, entry: Entry) {
   }
 
   for item in entry.earlier_items { @earlier_items.push_unique(item) }
-  add_name(edit @names, entry.origin, entry.path)
-  add_stems(edit @names, entry)
-  for size in entry.parent_sizes { add_name(edit @names, entry.origin, entry.path[..size]) }
+  add_names(edit @names, entry)
   if entry.text is some(text) {
     @translations.push(Translation {
       language: entry.origin.language,
@@ -170,14 +172,35 @@ fn CatalogKey.add(edit self, entry: Entry) {
   }
 }
 
-fn add_stems(edit names: List<Text>, entry: Entry) {
+fn add_names(edit names: List<Text>, entry: Entry) {
   claim every name: Text {
-    names.has(name) == ((old names).has(name) or spells_stem(entry, name))
+    names.has(name) == ((old names).has(name) or is_name_of(entry, name))
   }
 
-  variant = plural.variant_of(entry.path) else return
-  add_name(edit names, entry.origin, variant.stem)
-  add_name(edit names, entry.origin, variant.message())
+  add_name(edit names, entry.origin, entry.path)
+  add_stems(edit names, entry.origin, entry.path)
+  for at, size in entry.parent_sizes {
+    invariant every name: Text {
+      names.has(name)
+        == ((old names).has(name)
+          or spells(entry.origin, entry.path, name)
+          or spells_stem(entry.origin, entry.path, name)
+          or any done in entry.parent_sizes[..at] { spells_parent(entry, done, name) })
+    }
+
+    add_name(edit names, entry.origin, entry.path[..size])
+    add_stems(edit names, entry.origin, entry.path[..size])
+  }
+}
+
+fn add_stems(edit names: List<Text>, origin: Origin, path: Str) {
+  claim every name: Text {
+    names.has(name) == ((old names).has(name) or spells_stem(origin, path, name))
+  }
+
+  variant = plural.variant_of(path) else return
+  add_name(edit names, origin, variant.stem)
+  add_name(edit names, origin, variant.message())
 }
 
 fn add_name(edit names: List<Text>, origin: Origin, path: Str) {
