@@ -153,6 +153,14 @@ test "it warns when it may not have seen the lookups" with scenarios {
   })
 }
 
+test "it warns of a catalog that it can't read" with scenarios {
+  with_shop(() => {
+    write_file("locales/fr.yml", `title: "@:old"`)
+    expect run_command("-c locales -f t src").stderr
+      == "keysweep: warning: files among the catalogs that weren't read: 1 .yml\n"
+  })
+}
+
 fn refusal(arguments: Str) -> Text {
   outcome = run_command(arguments)
   expect outcome.exit_code == 2 and outcome.stdout == ""

@@ -40,5 +40,14 @@ mv src/built.js src/built
 expect_exit 1 "$PROGRAM" -c locales -f t src
 expect_text err "files that weren't searched: 1 without an extension"
 
+# Nor one behind a link to a folder that's left out.
+rm src/built
+mkdir src/node_modules
+mv elsewhere src/node_modules/ui
+ln -s node_modules/ui src/ui
+expect_exit 2 "$PROGRAM" -c locales -f t src
+expect_text err "src/ui: can't follow this link"
+expect_exit 0 "$PROGRAM" -c locales -f t src src/node_modules/ui --exclude /ui
+
 expect_exit 0 "$PROGRAM" --help
 expect_text out usage
