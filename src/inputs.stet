@@ -9,17 +9,27 @@ import ./sources { Unreadable }
 
 const always_excluded: List<Text> = [".git", "node_modules", "__pycache__", ".venv"]
 
-pub data Catalogs { languages: List<Text> = [], entries: List<Entry> = [] }
+// How many files were passed over, for each extension that isn't understood.
+pub type Skipped = Map<Text, Int>
+
+pub data Catalogs {
+  languages: List<Text> = [],
+  entries: List<Entry> = [],
+  skipped: Skipped = Map(),
+}
 
 pub data Sources {
   lookups: List<Lookup> = [],
   strings: List<Lookup> = [],
-  // How many files were passed over, for each extension that isn't understood.
-  skipped: Map<Text, Int> = Map(),
+  skipped: Skipped = Map(),
 }
 
 // `name` is the path below the folder that was named, or the last part of a file that was named.
 type FoundFile { path: Path, name: Text }
+
+type FileId = (Int, Int)
+
+fn id_of(stat: system.Stat) -> FileId { (stat.device, stat.inode) }
 
 fn last_part(path: Str) -> Str { path.cut_last('/').1 else path }
 
@@ -30,11 +40,13 @@ fn files_in(root: Path, excluded: [Text] = []) -> List<FoundFile> {
   }
 
   rules = glob.parse_gitignore((always_excluded + excluded).join("\n"))
+  entries = io
+    .walk(root, below => not rules.ignores(below, is_folder: true))
+    .filter(entry => not rules.ignores(entry.name, is_folder: entry.stat.kind is not :file))
+  walked = Set.of([id_of(stat)] + entries.map(entry => id_of(entry.stat)))
   var found = List<FoundFile>()
-  for entry in io.walk(root, below => not rules.ignores(below, is_folder: true)) {
-    if rules.ignores(entry.name, is_folder: entry.stat.kind is not :file) { continue }
-
-    kind = if entry.stat.kind is :link { linked_kind(entry.path) } else { entry.stat.kind }
+  for entry in entries {
+    kind = if entry.stat.kind is :link { linked_kind(entry.path, walked) } else { entry.stat.kind }
 
     // A broken link counts as a file, so that it's refused or warned of like any that can't be
     // read.
@@ -44,17 +56,26 @@ fn files_in(root: Path, excluded: [Text] = []) -> List<FoundFile> {
   found
 }
 
-// A link that leads out of the folder is denied. A linked folder inside it is walked by its own
-// name.
-fn linked_kind(link: Path) -> system.FileKind? {
-  stat = io.stat(link) catch io.Error { reason: :denied, .. } {
-    fail Unreadable {
-      message: "{link.display()}: can't follow this link. Name its target, and --exclude the link",
-    }
+// A link that leads out of the folder is denied. A linked folder is only walked by its own name, so
+// it has to be one of those that were.
+fn linked_kind(link: Path, walked: Set<FileId>) -> system.FileKind? {
+  refusal = Unreadable {
+    message: "{link.display()}: can't follow this link. Name its target, and --exclude the link",
+  }
+
+  stat = io.stat(link) catch io.Error { reason: :denied, .. } { fail refusal }
+  if stat is some(target) and target.kind is :folder and not walked.has(id_of(target)) {
+    fail refusal
   }
 
   stat?.kind
 }
+
+fn FoundFile.kind(self) -> Text {
+  sources.extension(@name).map(ending => ".{ending}") else "without an extension"
+}
+
+fn FoundFile.is_json(self) -> Bool { @name.ends_with(".json") }
 
 pub fn read_catalogs(roots: [Path]) -> Catalogs {
   // A lost text would take its includes with it.
@@ -66,12 +87,17 @@ pub fn read_catalogs(roots: [Path]) -> Catalogs {
 
   var all = Catalogs {}
   for root in roots {
-    files = files_in(root).filter(file => file.name.ends_with(".json"))
-    if files.is_empty() {
+    files = files_in(root)
+    if not files.any(file => file.is_json()) {
       fail Unreadable { message: "{root.display()}: no .json catalog is there" }
     }
 
     for file in files {
+      if not file.is_json() {
+        all.skipped.increment(file.kind())
+        continue
+      }
+
       origin = catalog.origin_of(file.name) else fail Unreadable {
         message: "{file.path.display()}: a catalog has to be named like en.json or en/common.json",
       }
@@ -121,9 +147,7 @@ pub fn read_sources(roots: [Path], excluded: [Text], wanted: sources.Wanted) -> 
     invariant sources.search.calls.size + all.skipped.values().sum() == at
 
     syntax = sources.syntax_of(file.name) else {
-      all.skipped.increment(
-        sources.extension(file.name).map(ending => ".{ending}") else "without an extension"
-      )
+      all.skipped.increment(file.kind())
       continue
     }
 

@@ -54,9 +54,9 @@ fn read_fallback(rule: Str, languages: [Text]) -> Fallback {
 
 fn warn(message: Str) { io.print_error("keysweep: warning: {message}") }
 
-fn warn_of_skipped(skipped: Map<Text, Int>) {
+fn warn_of_skipped(skipped: inputs.Skipped, what: Str) {
   counts = skipped.map((kind, count) => "{count} {kind}")
-  warn("files that weren't searched: {counts.join(", ")}")
+  warn("{what}: {counts.join(", ")}")
 }
 
 fn load(options: Options) -> Project {
@@ -64,12 +64,13 @@ fn load(options: Options) -> Project {
     last inputs.read_catalogs returned given
       and result.entries == given.entries
       and result.languages == given.languages
+      and (given.skipped.is_empty() or warn_of_skipped(given.skipped, _) called)
   }
 
   claim if succeeds {
     last inputs.read_sources returned code
       and result.lookups == code.lookups
-      and (code.skipped.is_empty() or warn_of_skipped(code.skipped) called)
+      and (code.skipped.is_empty() or warn_of_skipped(code.skipped, _) called)
   }
 
   claim if succeeds {
@@ -84,7 +85,11 @@ fn load(options: Options) -> Project {
   }
 
   code = inputs.read_sources(options.sources.map(file => file.path()), options.exclude, wanted)
-  if not code.skipped.is_empty() { warn_of_skipped(code.skipped) }
+  if not catalogs.skipped.is_empty() {
+    warn_of_skipped(catalogs.skipped, "files among the catalogs that weren't read")
+  }
+
+  if not code.skipped.is_empty() { warn_of_skipped(code.skipped, "files that weren't searched") }
   if code.lookups.is_empty() { warn("nothing calls {options.functions.join(" or ")}") }
   Project {
     languages: catalogs.languages,
