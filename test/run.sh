@@ -49,5 +49,9 @@ expect_exit 2 "$PROGRAM" -c locales -f t src
 expect_text err "src/ui: can't follow this link"
 expect_exit 0 "$PROGRAM" -c locales -f t src src/node_modules/ui --exclude /ui
 
+# A damaged source mustn't use up the stack.
+awk 'BEGIN { printf "t"; for (i = 0; i < 2000000; i++) printf "?." }' > damaged.js
+expect_exit 1 "$PROGRAM" -c locales -f t damaged.js
+
 expect_exit 0 "$PROGRAM" --help
 expect_text out usage
