@@ -2,6 +2,9 @@
 import ./expression
 import ./tokens { Token }
 
+// TypeScript gives up on types that nest deeper, so a longer run of `<` is one of comparisons.
+const max_type_depth = 100
+
 // Returns the arguments, if the token at `at` ends the name of one of the functions in a call.
 pub fn arguments_at(level: [Token], at: Int, functions: [Text]) -> List<[Token]>? {
   from level
@@ -63,30 +66,52 @@ fn is_index(token: Token, member: Str) -> Bool {
 // Takes what follows a function's name, and returns none unless that calls it. An argument with no
 // code stands for any that aren't known.
 fn arguments_in(after: [Token]) -> List<[Token]>? {
-  match after {
-    [tagged, ..] if tagged.kind is :string(_) => [after[..1]]
-    [call, ..] if call.kind is :group(:round, inner) => if is_declaration(inner, after[1..]) {
-      none
-    } else {
-      expression.items(inner)
+  var arguments = List<[Token]>(), rest = after
+  while method_call(rest, "bind") is some(bind) {
+    arguments.extend(bind.after_this())
+    rest = bind.rest
+  }
+
+  if plain_call(rest) is some(call) {
+    arguments.extend(call.arguments)
+  } else if method_call(rest, "call") is some(call) {
+    arguments.extend(call.after_this())
+  } else if method_call(rest, "apply") is not none or not arguments.is_empty() {
+    arguments.push(after[..0])
+  } else {
+    return none
+  }
+
+  arguments
+}
+
+// A call's arguments, and the code after them.
+type Call { arguments: List<[Token]>, rest: [Token] }
+
+fn plain_call(after: [Token]) -> Call? {
+  var code = after
+  if (try code.first()).is_symbol("?.") { code = code[1..] }
+  if (try code.first()).is_symbol("<") { code = try after_type_arguments(code) }
+  match (try code.first()).kind {
+    :string(_) => Call { arguments: [code[..1]], rest: code[1..] }
+    :group(:round, inner) if not is_declaration(inner, code[1..]) => Call {
+      arguments: expression.items(inner),
+      rest: code[1..],
     }
-    [dot, method, ..] if dot.is_dot() and method.is_name("call") => after_this(after[2..])
-    [dot, method, _, ..] if dot.is_dot() and method.is_name("bind") => {
-      bound = try after_this(after[2..])
-      if arguments_in(after[3..]) is some(more) { return bound + more }
-      if bound.is_empty() { none } else { bound + [after[..0]] }
-    }
-    [dot, method, ..] if dot.is_dot() and method.is_name("apply") => [after[..0]]
-    [optional, ..] if optional.is_symbol("?.") => arguments_in(after[1..])
-    [angle, ..] if angle.is_symbol("<") => arguments_in(try after_type_arguments(after))
     else => none
   }
 }
 
+fn method_call(after: [Token], name: Str) -> Call? {
+  from after
+
+  is_method = after is [dot, method, ..] and dot.is_dot() and method.is_name(name)
+  if is_method { plain_call(after[2..]) } else { none }
+}
+
 // The first argument of `call` or `bind` isn't passed on.
-fn after_this(after: [Token]) -> List<[Token]>? {
-  arguments = try arguments_in(after)
-  if is_spread(try arguments.first()) { arguments } else { copy arguments[1..] }
+fn Call.after_this(self) -> [[Token]] {
+  if @arguments is [first, ..] and not is_spread(first) { @arguments[1..] } else { @arguments }
 }
 
 // Whether the argument may stand for several.
@@ -107,7 +132,7 @@ fn after_type_arguments(code: [Token]) -> [Token]? {
   for at, token in code {
     :symbol(symbol) = token.kind else continue
     match symbol {
-      "<" => depth += 1
+      "<" if depth < max_type_depth => depth += 1
       ">" => depth -= 1
       "," | "." | "|" | "&" | "=>" | "typeof" | "void" => {}
       else => return none
