@@ -30,7 +30,7 @@
 - Nested keys are joined by dots, and an array's items are numbered from 0. Looking up an object or an
   array makes all that's in it possibly used. So are the items before one that stays.
 - A lookup also tries dots for its brackets, as in `a[0]['b']`, and for each colon that's written
-  after the first, as in `app:a:b`.
+  after the first, as in `app:a:b`. In a key with a space, the colons are left alone.
 - A null is a key with no translation. An empty text is a translation. If a key is repeated, the
   includes of both texts count.
 - Variants are grouped only if some language has the `other` or `plural` form. So `step_one` and

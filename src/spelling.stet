@@ -8,14 +8,15 @@ pub fn with_dotted(query: Query) -> Query {
   query + query.filter_map(dotted)
 }
 
-// vue-i18n reads `a[0]['b']` as `a.0.b`, and i18next reads `app:a:b` as `app:a.b`. Returns none if
-// the key has neither.
+// vue-i18n reads `a[0]['b']` as `a.0.b`, and i18next reads `app:a:b` as `app:a.b` unless it's a
+// sentence. Returns none if the key has neither.
 fn dotted(key: Pattern) -> Pattern? {
+  is_sentence = key.text().has(' ')
   var pieces = List<Text>(), has_namespace = false
   for written in [key.head] + key.tails {
     piece = without_brackets(written)
     start = if has_namespace { 0 } else { piece.find(':').map(at => at + 1) else piece.size }
-    pieces.push(piece[..start] + piece[start..].replace(":", "."))
+    pieces.push(if is_sentence { piece } else { piece[..start] + piece[start..].replace(":", ".") })
     has_namespace = has_namespace or piece.has(':')
   }
 

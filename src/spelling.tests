@@ -4,3 +4,4 @@ expect tried("app:a.*") == "app:a.*"
 expect tried("*:a[*]:b") == "*:a[*]:b | *:a.*.b"
 expect tried("['a.b'].c") == "['a.b'].c | a.b.c"
 expect tried("[*]") == "[*] | *"
+expect tried("Error: not found: *") == "Error: not found: *"
