@@ -77,6 +77,17 @@ fn FoundFile.kind(self) -> Text {
 
 fn FoundFile.is_json(self) -> Bool { @name.ends_with(".json") }
 
+fn catalog_files(roots: [Path]) -> List<FoundFile> {
+  roots.flat_map(root => {
+    files = files_in(root)
+    if not files.any(file => file.is_json()) {
+      fail Unreadable { message: "{root.display()}: no .json catalog is there" }
+    }
+
+    files
+  })
+}
+
 pub fn read_catalogs(roots: [Path]) -> Catalogs {
   // A lost text would take its includes with it.
   claim if succeeds {
@@ -85,26 +96,27 @@ pub fn read_catalogs(roots: [Path]) -> Catalogs {
     }
   }
 
+  // Each file that was listed is read, or else counted as skipped.
+  claim if succeeds {
+    last catalog_files returned files
+      and read_catalog.calls.size + result.skipped.values().sum() == files.size
+  }
+
   var all = Catalogs {}
-  for root in roots {
-    files = files_in(root)
-    if not files.any(file => file.is_json()) {
-      fail Unreadable { message: "{root.display()}: no .json catalog is there" }
+  for at, file in catalog_files(roots) {
+    invariant read_catalog.calls.size + all.skipped.values().sum() == at
+
+    if not file.is_json() {
+      all.skipped.increment(file.kind())
+      continue
     }
 
-    for file in files {
-      if not file.is_json() {
-        all.skipped.increment(file.kind())
-        continue
-      }
-
-      origin = catalog.origin_of(file.name) else fail Unreadable {
-        message: "{file.path.display()}: a catalog has to be named like en.json or en/common.json",
-      }
-
-      all.languages.push_unique(origin.language)
-      all.entries.append(read_catalog(file.path, origin))
+    origin = catalog.origin_of(file.name) else fail Unreadable {
+      message: "{file.path.display()}: a catalog has to be named like en.json or en/common.json",
     }
+
+    all.languages.push_unique(origin.language)
+    all.entries.append(read_catalog(file.path, origin))
   }
 
   all.languages.sort()
