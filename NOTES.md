@@ -11,6 +11,16 @@
   with no `_few` isn't reported.
 - **Is `t("menu")` missing in a language that writes `"menu.open"` flat, if another nests it?** No. It's
   one key, which goes by the names that it has in any language. A library may find no object there.
+- **Should `--trust-strings` follow a key that's built in steps?** It doesn't, so after `key = "a";
+  key += ".b"`, `a.b` is unused. Taking each string for a part of a key would be safer, and find far less.
+- **Should a lookup function be followed to where it's renamed or passed?** It isn't, since the spec has
+  the user name them. Nor is its key prefix followed to another file. Taking each `helper(t)` for a lookup
+  of any key would leave nothing unused in most React apps.
+- **Can a namespace be an object, or an object a namespace?** No. `t("app:save")` doesn't find
+  `{"app": {"save": …}}` in en.json, nor `t("app")` all of en/app.json. The lookup is called missing and
+  the keys unused. An option could say how the app loads its catalogs.
+- **Do includes in the sources count,** as in a default text or a Vue `<i18n>` block? No, only the
+  catalogs' do. The blocks could be read as catalogs of their components.
 
 ## Rules that must always hold
 1. Every key in my catalogs is in exactly one of used, possibly used and unused.
@@ -27,6 +37,7 @@
   write that, `common.save` or `save`. The namespace that code selects isn't followed, so if two have
   `save`, both are possibly used, and it's only missing if neither does.
 - A catalog that's named directly takes its language from the file's name. `pt_br` and `pt-BR` are one.
+- A linked folder is only read under its own name, so `gl` linked to `pt` isn't a language.
 - Nested keys are joined by dots, and an array's items are numbered from 0. Looking up an object or an
   array makes all that's in it possibly used. So are the items before one that stays.
 - A lookup also tries dots for its brackets, as in `a[0]['b']`, and for each colon that's written
