@@ -101,8 +101,6 @@ pub proof fn keeps_pieces(pattern: Pattern, key: [u8], piece: Text) {
   require pattern.can_produce(key), piece == pattern.head or pattern.tails.has(piece)
   claim any at in 0..key.size + 1 { appears_at(key, piece.bytes, at) }
 
-  prove appears_at(key, pattern.head.bytes, 0)
-
   keeps_tails(pattern, key, 0, pattern.head.size)
 }
 

@@ -228,16 +228,7 @@ proof fn unreached_is_safe(index: Index, lookups: [Query], alive: Reached, delet
     }
   }
 
-  prove every query in asked {
-    every next: Query {
-      if hands_on(index, query, next) { asked.has(next) }
-    }
-  } by {
-    prove leads_to(index, :lookup(query), :lookup(next))
-  }
-
   prove miss_together(index, asked, deleted)
-  prove every query in asked { misses(index, query, deleted) }
   prove every id, key in index.keys { deleted.has(id) or stays_whole(index, key, deleted) } by {
     prove every item in key.earlier_items { leads_to(index, :key(id), :lookup(item)) }
     prove every translation in key.translations {
