@@ -321,3 +321,28 @@ test "a path keeps just its key, however its steps are written" (levels: Levels)
     }
   })
 }
+
+// Checks the catalogs in l against the sources in src, and compares the whole outcome.
+fn expect_outcome(files: [(Str, Str)], options: Str, expected: CommandResult) {
+  scenarios.run(main, autostart: false, files: files.map(x => (x.0, x.1.bytes)), () => {
+    expect run_command("-c l -f t {options} src") == expected
+  })
+}
+
+test "a top-level object may be written as a namespace" with scenarios {
+  files = [
+    ("l/en.json", `{"app": {"save": "Save", "old": "Old"}}`),
+    ("src/a.js", "t('app:save')\n"),
+  ]
+  stdout = """
+    Used:
+      app.save  en
+
+    Unused, so they look safe to delete:
+      app.old  en
+
+    2 keys in 1 language: 1 used, 0 possibly used, 1 unused. 0 lookups missing.
+
+    """
+  expect_outcome(files, "--used", CommandResult { exit_code: 1, stdout })
+}
