@@ -42,3 +42,9 @@ test "a key that one file spells with its namespace still goes by the other file
   key = key_in([("de.json", `{"app:save": ""}`), ("en/app.json", `{"save": ""}`)], "app:save")
   expect key.names == ["app:save", "save", "app.save"]
 }
+
+test "a key that's flat in one language still goes by the namespace that it has in another" {
+  files = [("de.json", `{"app.cat_other": ""}`), ("en.json", `{"app": {"cat_other": ""}}`)]
+  key = key_in(each(files, [files[1], files[0]]), "app.cat_other")
+  expect key.exact_names.sorted() == ["app.cat", "app.cat_other", "app:cat", "app:cat_other"]
+}

@@ -295,8 +295,15 @@ table Level | json: Str             | in_key: Str | written: Str {
 
 type Levels = List<(Level, u8)> where it.size <= 4
 
-test "a path keeps just its key, however its steps are written" (levels: Levels) with scenarios {
-  var catalog = `{"a": □}`, key = "app:a", path = "app:a"
+// Where the namespace app may be, and how its key a is then reported.
+table Home | file: Str     | json: Str           | key: Str {
+  own_file | "en/app.json" | `{"a": □}`          | "app:a"
+  object   | "en.json"     | `{"app": {"a": □}}` | "app.a"
+}
+
+test "a path keeps just its key, however its steps are written" (home: Home, levels: Levels)
+    with scenarios {
+  var catalog: Text = home.json, key: Text = home.key, path = "app:a"
   for (level, pick) in levels {
     ways = level.written.words().list()
     catalog = catalog.replace("□", level.json)
@@ -305,16 +312,16 @@ test "a path keeps just its key, however its steps are written" (levels: Levels)
   }
 
   with_shop(() => {
-    write_file("paths/en/app.json", catalog.replace("□", `""`))
+    write_file("paths/{home.file}", catalog.replace("□", `""`))
     for (code, text) in [
       ("t(`{path}`)", ""),
       ("t(`{path.replace("app", "ap$\{p}")}`)", ""),
       ("key = `{path}`; t(key)", ""),
       ("", "$t({path})"),
     ] {
-      write_file("paths/en.json", "\{\"top\": {json.encode(text)}}")
+      write_file("en.json", "\{\"top\": {json.encode(text)}}")
       write_file("one.js", "t('top'); {code}")
-      stdout = run_command("-c paths -f t one.js --trust-strings --json").stdout
+      stdout = run_command("-c paths -c en.json -f t one.js --trust-strings --json").stdout
       found = json.decode<ShownReport>(stdout).findings()
       expect (found.used + found.possibly_used).sorted() == [key, "top"]
         and found.missing.is_empty()

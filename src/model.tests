@@ -29,22 +29,29 @@ table Namespace | text: Str {
 }
 
 // □ is where the text goes. A count may choose the key by its `stem`.
-table Name   | path: Str    | member: Str           | parent: Str | stem: Str {
-  save       | "save"       | `"save": □`           | ""          | ""
-  nested     | "menu.open"  | `"menu": {"open": □}` | "menu"      | ""
-  flat       | "menu.open"  | `"menu.open": □`      | ""          | ""
-  item       | "menu.0"     | `"menu": [□]`         | "menu"      | ""
-  cat        | "cat"        | `"cat": □`            | ""          | ""
-  cat_one    | "cat_one"    | `"cat_one": □`        | ""          | "cat"
-  cat_other  | "cat_other"  | `"cat_other": □`      | ""          | "cat"
-  nested_one | "cat.one"    | `"cat": {"one": □}`   | "cat"       | "cat"
-  context    | "save_draft" | `"save_draft": □`     | ""          | ""
+table Name   | path: Str       | member: Str                    | parents: Str   | stem: Str {
+  save       | "save"          | `"save": □`                    | ""             | ""
+  nested     | "menu.open"     | `"menu": {"open": □}`          | "menu"         | ""
+  flat       | "menu.open"     | `"menu.open": □`               | ""             | ""
+  item       | "menu.0"        | `"menu": [□]`                  | "menu"         | ""
+  cat        | "cat"           | `"cat": □`                     | ""             | ""
+  cat_one    | "cat_one"       | `"cat_one": □`                 | ""             | "cat"
+  cat_other  | "cat_other"     | `"cat_other": □`               | ""             | "cat"
+  nested_one | "cat.one"       | `"cat": {"one": □}`            | "cat"          | "cat"
+  context    | "save_draft"    | `"save_draft": □`              | ""             | ""
+  app_save   | "app.save"      | `"app": {"save": □}`           | "app"          | ""
+  app_open   | "app.menu.open" | `"app": {"menu": {"open": □}}` | "app app.menu" | ""
+  app_cat    | "app.cat_one"   | `"app": {"cat_one": □}`        | "app"          | "app.cat"
 }
 
 // `tries` has the keys that it asks for, and `strings` those that --trust-strings finds in it.
 table Call         | code: Str                 | tries: Str              | strings: Str {
   save             | "t('save')"               | "save"                  | "save"
   colon            | "t('app:save')"           | "app:save"              | "app:save"
+  colon_open       | "t('menu:open')"          | "menu:open"             | "menu:open"
+  colon_item       | "t('menu:0')"             | "menu:0"                | "menu:0"
+  colon_object     | "t('app:menu')"           | "app:menu"              | "app:menu"
+  colon_counted    | "t('app:cat', \{count})"  | "app:cat"               | "app:cat"
   dot              | "t('app.cat')"            | "app.cat"               | "app.cat"
   object           | "t('menu')"               | "menu"                  | "menu"
   open             | "t('menu.open')"          | "menu.open"             | "menu.open"
@@ -66,6 +73,7 @@ table Call         | code: Str                 | tries: Str              | strin
 table Include | text: Str                        | tries: Str {
   save        | "$t(save)"                       | "save"
   colon       | "$t(admin:cat)"                  | "admin:cat"
+  colon_open  | "$t(menu:open)"                  | "menu:open"
   link        | "@:menu.open"                    | "menu.open"
   cat         | "@:cat"                          | "cat"
   starts      | `$t(menu.{{n}})`                 | "menu.*"
@@ -137,9 +145,13 @@ fn fits(glob: Str, name: Str) -> Bool {
 
 // The last of these is the one that's reported.
 fn Line.spellings(self, path: Str) -> List<Text> {
-  if path.is_empty() { return [] }
-  if @namespace == :top { return [path] }
-  [path, "{@namespace.text}.{path}", "{@namespace.text}:{path}"]
+  if @namespace != :top {
+    return [path, "{@namespace.text}.{path}", "{@namespace.text}:{path}"]
+  }
+
+  is_in_object = @name.member.contains(": \{")
+  if is_in_object and path.cut('.') is (object, some(rest)) { return ["{object}:{rest}", path] }
+  [path]
 }
 
 fn Line.id(self) -> Text {
@@ -147,7 +159,8 @@ fn Line.id(self) -> Text {
 }
 
 fn Line.is_found_by(self, tries: Str) -> Bool {
-  names = [@name.path, @name.parent, @name.stem].flat_map(path => @spellings(path))
+  names =
+    "{@name.path} {@name.parents} {@name.stem}".words().list().flat_map(path => @spellings(path))
   tries.words().any(glob => names.any(name => fits(glob, name)))
 }
 
