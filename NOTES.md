@@ -16,9 +16,7 @@
 - **Should a lookup function be followed to where it's renamed or passed?** It isn't, since the spec has
   the user name them. Nor is its key prefix followed to another file. Taking each `helper(t)` for a lookup
   of any key would leave nothing unused in most React apps.
-- **Can a namespace be an object, or an object a namespace?** No. `t("app:save")` doesn't find
-  `{"app": {"save": …}}` in en.json, nor `t("app")` all of en/app.json. The lookup is called missing and
-  the keys unused. An option could say how the app loads its catalogs.
+- **Does `t("app")` find all of en/app.json?** No. The lookup is called missing and the keys unused.
 - **Do includes in the sources count,** as in a default text or a Vue `<i18n>` block? No, only the
   catalogs' do. The blocks could be read as catalogs of their components.
 
@@ -36,6 +34,8 @@
 - A namespace is a file, as in en/common.json, and its key is reported as `common:save`. A lookup may
   write that, `common.save` or `save`. The namespace that code selects isn't followed, so if two have
   `save`, both are possibly used, and it's only missing if neither does.
+- In a catalog that isn't a namespace's own file, a top-level object's name may be written before a
+  colon, so `app:save` finds `app.save`. An array's may not, nor the start of a flat key.
 - A catalog that's named directly takes its language from the file's name. `pt_br` and `pt-BR` are one.
 - A linked folder is only read under its own name, so `gl` linked to `pt` isn't a language.
 - Nested keys are joined by dots, and an array's items are numbered from 0. Looking up an object or an

@@ -3,8 +3,14 @@ import json
 import ./language
 import ./pattern { Query }
 
-// Whose messages a file holds.
-pub data Origin { language: Text, namespace: Text? = none }
+// Whose messages a file holds, or a part of one does.
+pub data Origin {
+  language: Text,
+  namespace: Text? = none,
+  // In a file that isn't a namespace's own, a top-level object may be one. Its name starts each
+  // path.
+  object: Text? = none,
+}
 
 // One key in one language. A null in the file is a key with no text, which lookups fall back past.
 pub data Entry {
@@ -34,7 +40,12 @@ pub fn parse(origin: Origin, contents: [u8]) -> List<Entry> {
   document = json.parse_with(contents, json.Options { allow_duplicates: true })
   var entries = List<Entry>()
   for member in document.root().entries() {
-    flatten(Entry { origin, path: member.name, text: none }, member.value, edit entries)
+    var place = Entry { origin, path: member.name, text: none }
+    if origin.namespace is none and member.value.value() is :object(_) {
+      place.origin.object = member.name
+    }
+
+    flatten(place, member.value, edit entries)
   }
 
   entries

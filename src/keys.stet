@@ -25,6 +25,10 @@ spec fn spells(origin: Origin, path: Str, name: Text) -> Bool {
   name == path
     or (origin.namespace is some(namespace)
       and (name == "{namespace}:{path}" or name == "{namespace.replace("/", ".")}.{path}"))
+    or (origin.object is some(object)
+      and path.strip_prefix(object) is some(after)
+      and after.strip_prefix(".") is some(inside)
+      and name == "{object}:{inside}")
 }
 
 spec fn spells_stem(origin: Origin, path: Str, name: Text) -> Bool {
@@ -137,13 +141,17 @@ fn plural_messages(entries: [Entry]) -> Set<Text> {
 fn new_key(entry: Entry, plurals: Set<Text>) -> CatalogKey {
   id = entry.key()
   var key = CatalogKey { message: id }
-  add_name(edit key.exact_names, entry.origin, entry.path)
   if plural.variant_of(id) is some(variant) and plurals.has(variant.message()) {
     key.message = variant.message()
-    add_stems(edit key.exact_names, entry.origin, entry.path)
   }
 
+  add_exact_names(edit key.exact_names, entry, is_variant: key.message != id)
   key
+}
+
+fn add_exact_names(edit names: List<Text>, entry: Entry, is_variant: Bool) {
+  add_name(edit names, entry.origin, entry.path)
+  if is_variant { add_stems(edit names, entry.origin, entry.path) }
 }
 
 // Each entry adds its names, since a key may be nested or have a namespace in just one language.
@@ -164,6 +172,12 @@ fn CatalogKey.add(edit self, entry: Entry) {
 
   for item in entry.earlier_items { @earlier_items.push_unique(item) }
   add_names(edit @names, entry)
+
+  // The entry that the key was made from may have been flat.
+  if entry.origin.object is not none {
+    add_exact_names(edit @exact_names, entry, is_variant: @message != entry.path)
+  }
+
   if entry.text is some(text) {
     @translations.push(Translation {
       language: entry.origin.language,
@@ -212,6 +226,12 @@ fn add_name(edit names: List<Text>, origin: Origin, path: Str) {
   if origin.namespace is some(namespace) {
     names.push_unique("{namespace}:{path}")
     names.push_unique("{namespace.replace("/", ".")}.{path}")
+  }
+
+  if origin.object is some(object)
+      and path.strip_prefix(object) is some(after)
+      and after.strip_prefix(".") is some(inside) {
+    names.push_unique("{object}:{inside}")
   }
 }
 
