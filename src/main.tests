@@ -353,3 +353,72 @@ test "a top-level object may be written as a namespace" with scenarios {
     """
   expect_outcome(files, "--used", CommandResult { exit_code: 1, stdout })
 }
+
+test "a lookup that reaches no key may have a prefix from another file" with scenarios {
+  files = [
+    ("l/en.json", `{"Cart": {"title": "Cart", "subtitle": "Yours", "ok": "Fine"}, "ok": "OK"}`),
+    ("src/a.jsx", "const t = useTranslations('Cart');\ncolumns(t);\n"),
+    ("src/b.js", "export const columns = t => [t('title')];\n"),
+    ("src/c.js", "t('ok'); // t('subtitle')\n"),
+  ]
+  stdout = """
+    Possibly used:
+      Cart.title  through title (src/b.js:1)
+
+    Unused, so they look safe to delete:
+      Cart.ok        en
+      Cart.subtitle  en
+
+    Missing, so these lookups would find nothing:
+      title  in every language (src/b.js:1)
+
+    4 keys in 1 language: 1 used, 1 possibly used, 2 unused. 1 lookup missing.
+
+    """
+  expect_outcome(files, "", CommandResult { exit_code: 1, stdout })
+}
+
+test "a live message's include may have a prefix too" with scenarios {
+  catalog = `{"translation": {"a": "$t(b)", "b_one": "B", "b_other": "Bs", "c": "$t(d)", "d": "D"}}`
+  stdout = """
+    Possibly used:
+      translation.a               through a (src/a.js:1)
+      translation.b\{_one,_other}  through a (src/a.js:1)
+
+    Unused, so they look safe to delete:
+      translation.c  en
+      translation.d  en
+
+    Missing, so these lookups would find nothing:
+      a  in every language (src/a.js:1)
+      b  in every language (message translation.a)
+
+    5 keys in 1 language: 0 used, 3 possibly used, 2 unused. 2 lookups missing.
+
+    """
+  files = [("l/en.json", catalog), ("src/a.js", "t('a')\n")]
+  expect_outcome(files, "", CommandResult { exit_code: 1, stdout })
+}
+
+test "a lookup that reaches no key may ask for a whole namespace" with scenarios {
+  files = [
+    ("l/en/app.json", `{"save": "Save"}`),
+    ("l/en/common.json", `{"settings": "Settings"}`),
+    ("l/en/settings.json", `{"old": "Old"}`),
+    ("src/a.js", "t('app')\nt('settings')\n"),
+  ]
+  stdout = """
+    Possibly used:
+      app:save  through app (src/a.js:1)
+
+    Unused, so they look safe to delete:
+      settings:old  en
+
+    Missing, so these lookups would find nothing:
+      app  in every language (src/a.js:1)
+
+    3 keys in 1 language: 1 used, 1 possibly used, 1 unused. 1 lookup missing.
+
+    """
+  expect_outcome(files, "", CommandResult { exit_code: 1, stdout })
+}
