@@ -59,6 +59,12 @@ pub spec fn Index.can_reach(self, wanted: Pattern, id: Text) -> Bool {
   @keys.get(id) is some(key) and any name in key.names { wanted.can_produce(name.bytes) }
 }
 
+pub spec fn Index.reaches_nothing(self, query: [Pattern]) -> Bool {
+  every id: Text {
+    every wanted in query { not @can_reach(wanted, id) }
+  }
+}
+
 fn Index.matching(self, wanted: Pattern) -> List<Text> {
   claim every id: Text { result.has(id) == @can_reach(wanted, id) }
 

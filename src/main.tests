@@ -247,7 +247,7 @@ fn findings_in(stdout: Str) -> Findings {
   }
 }
 
-test "both reports and the exit code match a model" (project: model.Project) with scenarios {
+fn expect_as_modeled(project: model.Project) {
   expected = project.findings()
   files = project.files()
   scenarios.run(main, autostart: false, files: files.map(x => (x.0, x.1.bytes)), () => {
@@ -265,6 +265,14 @@ test "both reports and the exit code match a model" (project: model.Project) wit
     expect outcome.exit_code
       == if expected.unused.is_empty() and expected.missing.is_empty() { 0 } else { 1 }
   })
+}
+
+test "both reports and the exit code match a model" (project: model.Project) with scenarios {
+  expect_as_modeled(project)
+}
+
+test "each lookup matches the model beside keys that it nearly reaches" with scenarios {
+  expect_as_modeled(each(model.near_misses()))
 }
 
 test "a source that can't be read is never passed over" with scenarios {

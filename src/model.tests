@@ -55,6 +55,11 @@ table Call         | code: Str                 | tries: Str              | strin
   dot              | "t('app.cat')"            | "app.cat"               | "app.cat"
   object           | "t('menu')"               | "menu"                  | "menu"
   open             | "t('menu.open')"          | "menu.open"             | "menu.open"
+  last_word        | "t('open')"               | "open"                  | "open"
+  part_of_word     | "t('pen')"                | "pen"                   | "pen"
+  namespace        | "t('app')"                | "app"                   | "app"
+  namespace_start  | "t('ad' + x + 'n')"       | "ad*n"                  | "ad*n"
+  namespace_option | "t('admin', options)"     | "admin admin_*"         | "admin"
   starts           | "t('menu.' + x)"          | "menu.*"                | "menu.*"
   ends             | "t(x + '.open')"          | "*.open"                | "*.open"
   counted          | "t('cat', \{count})"      | "cat"                   | "cat"
@@ -75,6 +80,8 @@ table Include | text: Str                        | tries: Str {
   colon       | "$t(admin:cat)"                  | "admin:cat"
   colon_open  | "$t(menu:open)"                  | "menu:open"
   link        | "@:menu.open"                    | "menu.open"
+  last_word   | "@:open"                         | "open"
+  namespace   | "$t(admin)"                      | "admin"
   cat         | "@:cat"                          | "cat"
   starts      | `$t(menu.{{n}})`                 | "menu.*"
   context     | `$t(save, {'context': 'draft'})` | "save save_*"
@@ -87,6 +94,8 @@ table Keep  | text: Str {
   variant   | "cat_one"
   namespace | "admin:*"
   absent    | "gone"
+  last_word | "open"
+  file      | "admin"
 }
 
 type Includes = List<Include> where it.size <= 2
@@ -102,6 +111,30 @@ pub type Project {
   rules: Rules,
   keep: Keep?,
   trusts_strings: Bool,
+}
+
+// Drawn projects seldom have a lookup that misses beside the key that it means. So these put each
+// lookup, include and --keep pattern beside each kind of key, with none of the others.
+pub fn near_misses() -> List<Project> {
+  var all = List<Project>()
+  for namespace in [Namespace.top, Namespace.admin] {
+    for names in [[Name.nested, Name.cat_other], [Name.app_save, Name.app_cat]] {
+      lines = names.map(name => Line { tongue: :english, namespace, name, includes: [] })
+      quiet = Project { lines, calls: [], rules: [], keep: none, trusts_strings: false }
+      for keep in Keep.all { all.push(Project { ..quiet, keep }) }
+      for call in Call.all {
+        all.push(Project { ..quiet, calls: [call] })
+        all.push(Project { ..quiet, calls: [call, :variable], trusts_strings: true })
+      }
+
+      for include in Include.all {
+        outer = Line { tongue: :spanish, namespace: :app, name: :cat_one, includes: [include] }
+        all.push(Project { ..quiet, lines: lines + [outer], calls: [:variant] })
+      }
+    }
+  }
+
+  all
 }
 
 pub fn Project.files(self) -> List<(Text, Text)> {
@@ -185,16 +218,20 @@ fn Project.spelled_out(self, tries: Str) -> List<Line> {
 
 fn has_context(tries: Str) -> Bool { tries.ends_with("_*") }
 
+fn Project.kept_by(self, tries: Str) -> List<Line> {
+  found = @lines.filter(line => @finds_key(tries.trim_prefix("--keep "), line.id()))
+  if not found.is_empty() or tries.starts_with("--keep ") { return found }
+
+  prefixed = tries.words().map(glob => "*.{glob}").join(" ")
+  @lines.filter(line => @finds_key(prefixed, line.id()) or tries.words().has(line.namespace.text))
+}
+
 fn Project.reached(self, lookups: [Text], is_sure: Bool) -> Set<Text> {
   var live = Set<Text>(), running = Set.of(lookups)
   loop {
     sizes = (live.size, running.size)
     for tries in running.keys() {
-      found = if is_sure {
-        @spelled_out(tries)
-      } else {
-        @lines.filter(line => @finds_key(tries, line.id()))
-      }
+      found = if is_sure { @spelled_out(tries) } else { @kept_by(tries) }
 
       for line in @lines {
         if not found.any(other => @message(other) == @message(line)) { continue }
@@ -212,21 +249,16 @@ fn Project.reached(self, lookups: [Text], is_sure: Bool) -> Set<Text> {
   }
 }
 
+// A trusted string is one lookup, and so is the part of an opaque lookup that's known.
 fn Project.lookups(self) -> List<Text> {
   var all: List<Text> = @calls.map(call => "{call.tries}")
-  if @keep is some(keep) { all.push(keep.text) }
+  if @keep is some(keep) { all.push("--keep {keep.text}") }
   if not @trusts_strings { return all }
 
-  strings = @calls.flat_map(call => call.strings.words().map(word => "{word}"))
-  all.flat_map(tries => if tries.words().has("*") {
-    strings.map(
-      start => tries.words()
-        .map(glob => if glob is "*" | "*_*" { start + glob[1..] } else { "{glob}" })
-        .join(" ")
-    )
-  } else {
-    [tries]
-  })
+  shapes = @calls.flat_map(call => call.tries.words().filter(glob => glob is "*" | "*_*"))
+  strings = @calls.flat_map(call => call.strings.words().list())
+  all.map(tries => tries.words().filter(glob => glob is not "*" | "*_*").join(" "))
+    + strings.map(start => shapes.sorted().map(shape => start + shape[1..]).join(" "))
 }
 
 fn visit(tag: Str, rules: [Rule], edit tried: List<Text>) {

@@ -77,6 +77,11 @@ pub spec fn Pattern.can_produce(self, key: [u8]) -> Bool {
   key.starts_with(@head.bytes) and @fits(0, key, @head.size)
 }
 
+// Whether the key is some prefix that ends in a dot, and then one that the pattern can produce.
+pub spec fn Pattern.can_end(self, key: [u8]) -> Bool {
+  any at in 1..key.size + 1 { key[at - 1] == '.' and @can_produce(key[at..]) }
+}
+
 pub fn Pattern.matches(self, key: [u8]) -> Bool {
   claim result == @can_produce(key)
 

@@ -5,7 +5,7 @@ import ./keys
 import ./language { Fallback }
 import ./lookup { Lookup, has_pattern }
 import ./missing { Missing }
-import ./pattern { Pattern }
+import ./pattern { Pattern, Query }
 import ./trust
 import ./verdicts
 
@@ -48,6 +48,25 @@ spec fn Project.may_ask_for(self, wanted: Pattern) -> Bool {
   if has_pattern(@kept, wanted) { return true }
   strings = @trusted_strings else return has_pattern(@lookups, wanted)
   trust.may_ask_for(@lookups, strings, wanted)
+}
+
+// Whether it's a lookup in the sources that isn't narrowed, or an include in a text that stays.
+spec fn Project.runs(self, query: Query, live_keys: [Text]) -> Bool {
+  (any call in @lookups {
+    call.query == query and (@trusted_strings is none or not call.is_opaque())
+  })
+    or any outer: Entry, text: keys.Translation {
+      @entries.has(outer)
+        and live_keys.has(outer.key())
+        and keys.is_text_of(outer, text)
+        and text.includes.has(query)
+    }
+}
+
+// Whether the pattern would show the entry if it had a prefix, or were taken for a whole namespace.
+spec fn may_mean(wanted: Pattern, entry: Entry) -> Bool {
+  (any name: Text { keys.is_name_of(entry, name) and wanted.can_end(name.bytes) })
+    or (wanted.is_literal() and entry.origin.namespace == wanted.head)
 }
 
 pub fn check(project: Project) -> Report {
@@ -130,6 +149,18 @@ pub fn check(project: Project) -> Report {
     }
   } by {
     verdicts.spares_variants(indexed, queries, result.unused_keys(), first.key(), second.key())
+  }
+
+  // Nor is one offered that a lookup which reaches no key may have meant.
+  claim every query: Query, wanted: Pattern, entry: Entry {
+    if entry.key() returns _
+        and project.runs(query, result.live_keys())
+        and indexed.reaches_nothing(query)
+        and query.has(wanted)
+        and project.entries.has(entry)
+        and may_mean(wanted, entry) {
+      not result.unused_keys().has(entry.key())
+    }
   }
 
   // Nor is an array's item offered for deletion if that would renumber one that stays.

@@ -61,22 +61,24 @@ fn show(all: [Inclusion], ask: Ask, edit asked: Set<Ask>, edit shown: Set<Text>)
   }
 }
 
-test "just the keys that i18next may show stay, wherever a context is set" (
+test "just the keys that i18next may show stay, wherever a context or a prefix is set" (
   all: List<Inclusion>,
   first: Ask,
 ) {
+  prefix = each("", "translation.", "pages.cart.")
   ids = Name.all.flat_map(name => [key_of(name, false), key_of(name, true)])
   members = ids.map(id => {
     text = asks_in(all, id)
       .map(ask => "$t({ask.name.name}{if ask.has_context { `, {{options}}` } else { "" }})")
-    "\"{id}\": \"{text.join(" ")}\""
+    "\"{prefix}{id}\": \"{text.join(" ")}\""
   })
 
   var asked = Set<Ask>(), shown = Set<Text>(), query: Query = [pattern.literal(first.name.name)]
   show(all, first, edit asked, edit shown)
   if first.has_context { query.push(pattern.parse("{first.name.name}_*")) }
   index = Index(keys.merge(entries_of([("en.json", "\{{members.join(",")}}")])))
-  expect judge(index, [query], [query]).unused == ids.filter(id => not shown.has(id))
+  expect judge(index, [query], [query]).unused
+    == ids.filter(id => not shown.has(id)).map(id => prefix + id)
 }
 
 test "deleting an array's item would renumber those after it" {
