@@ -16,7 +16,6 @@
 - **Should a lookup function be followed to where it's renamed or passed?** It isn't, since the spec has
   the user name them. Nor is its key prefix followed to another file. Taking each `helper(t)` for a lookup
   of any key would leave nothing unused in most React apps.
-- **Does `t("app")` find all of en/app.json?** No. The lookup is called missing and the keys unused.
 - **Do includes in the sources count,** as in a default text or a Vue `<i18n>` block? No, only the
   catalogs' do. The blocks could be read as catalogs of their components.
 
@@ -29,6 +28,8 @@
 5. A lookup is called missing in a language exactly when neither that language nor any of its
    fallbacks has anything for it.
 6. I'm never told that a key is unused without being told of a source file that couldn't be read.
+7. If a lookup reaches no key, nothing that it would reach under a prefix is called unused.
+8. A project with 100,000 keys and thousands of missing lookups is checked in seconds.
 
 ## Other rules
 - A namespace is a file, as in en/common.json, and its key is reported as `common:save`. A lookup may
@@ -59,6 +60,10 @@
 - Where an include's key may end in several places, as in `@:a.` or `$t('a')`, each is tried.
 - A file's `keyPrefix`, `getFixedT`, `useTranslations` or `getTranslations` prefix is tried before
   each key in that file.
+- A lookup that reaches no key hands its context on to the keys that it keeps. A key that's null in
+  every language is still reached. `t("admin.users")` names the namespace in en/admin/users.json too.
+- Each string that `--trust-strings` trusts is a lookup of its own, so if `"title"` reaches no key, it
+  keeps `Cart.title`. It's never called missing.
 - `--trust-strings` narrows lookups in sources, and not an include such as `$t({{key}})`.
 - A language tries its own `--fallback` rules, then its parent tag, each with its own chain, and then
   the last resorts. Only languages with a catalog are checked, and a fallback to one that has none,

@@ -5,6 +5,7 @@ import ./pattern { Pattern, Query }
 
 pub type Index {
   pub readonly keys: Map<Text, CatalogKey>,
+  pub readonly namespaces: Set<Text>,  // Those that are files.
   by_name: Map<Text, List<Text>>,
   names: Names,
 }
@@ -19,8 +20,8 @@ spec fn goes_by(all: Map<Text, CatalogKey>, id: Text, name: Text) -> Bool {
   all.get(id) is some(key) and key.names.has(name)
 }
 
-pub fn Index.new(take all: Map<Text, CatalogKey>) -> Index {
-  claim identical(result.keys, old all)
+pub fn Index.new(take all: Map<Text, CatalogKey>, take namespaces: Set<Text> = Set()) -> Index {
+  claim identical(result.keys, old all) and identical(result.namespaces, old namespaces)
 
   var by_name = Map<Text, List<Text>>()
   for id, key in all {
@@ -31,7 +32,7 @@ pub fn Index.new(take all: Map<Text, CatalogKey>) -> Index {
     list_under(edit by_name, key.names, id)
   }
 
-  Index { keys: all, names: Names(by_name.keys()), by_name }
+  Index { keys: all, namespaces, names: Names(by_name.keys()), by_name }
 }
 
 fn list_under(edit by_name: Map<Text, List<Text>>, names: [Text], id: Text) {
@@ -81,6 +82,29 @@ pub fn Index.possible_keys(self, query: [Pattern]) -> List<Text> {
   }
 
   query.flat_map(wanted => @matching(wanted))
+}
+
+// What the pattern may have meant, if its lookup reaches no key: the same under a prefix that can't
+// be seen, or all of a namespace. One in a folder may be written with dots, as it may before a key.
+pub fn Index.guesses(self, wanted: Pattern) -> List<Pattern> {
+  claim every guess: Pattern {
+    result.has(guess)
+      == (wanted.under_prefix() == guess or any name in @namespaces {
+        wanted.is_literal()
+          and (name == wanted.head or name == wanted.head.replace(".", "/"))
+          and guess == pattern.all_of(name)
+      })
+  }
+
+  var guesses = List<Pattern>()
+  if wanted.under_prefix() is some(prefixed) { guesses.push(prefixed) }
+  if not wanted.is_literal() { return guesses }
+
+  for name in [wanted.head, wanted.head.replace(".", "/")] {
+    if @namespaces.has(name) { guesses.push(pattern.all_of(name)) }
+  }
+
+  guesses
 }
 
 pub spec fn Index.shows_include(self, query: Query, include: Query) -> Bool {

@@ -124,6 +124,14 @@ pub fn merge(entries: [Entry]) -> Map<Text, CatalogKey> {
   keys
 }
 
+pub fn namespaces(entries: [Entry]) -> Set<Text> {
+  claim every name: Text {
+    result.has(name) == any entry in entries { entry.origin.namespace == name }
+  }
+
+  Set.of(entries.filter_map(entry => entry.origin.namespace))
+}
+
 fn plural_messages(entries: [Entry]) -> Set<Text> {
   claim every message: Text { result.has(message) == is_plural(entries, message) }
 

@@ -11,6 +11,12 @@ pub fn literal(text: Str) -> Pattern { Pattern { head: text } }
 
 pub fn anything() -> Pattern { Pattern { head: "", tails: [""] } }
 
+pub fn all_of(namespace: Str) -> Pattern {
+  claim every key: List<u8> { result.can_produce(key) == key.starts_with("{namespace}:") }
+
+  Pattern { head: "{namespace}:", tails: [""] }
+}
+
 // Reads a pattern in which each `*` is a gap.
 pub fn parse(text: Str) -> Pattern {
   (head, some(rest)) = text.cut('*') else return literal(text)
@@ -51,14 +57,35 @@ pub fn Pattern.with_first_gap(self, filling: Pattern) -> Pattern {
   literal(@head).then(filling).then(Pattern { head: @tails[0], tails: @tails[1..] })
 }
 
+// The same key after any prefix that ends in a dot. A gap at the start already allows for that.
+pub fn Pattern.under_prefix(self) -> Pattern? {
+  claim every key: List<u8> {
+    match result {
+      some(prefixed) => prefixed.can_produce(key) == @can_end(key)
+      none => not @can_end(key) or @can_produce(key)
+    }
+  } by {
+    if result is some(prefixed) {
+      ends_as_prefixed(self, prefixed, key)
+    } else {
+      gap_is_prefix(self, key)
+    }
+  }
+
+  if @head.is_empty() and not @is_literal() { return none }
+  Pattern { head: "", tails: [".{@head}"] + @tails }
+}
+
 // With a context, i18next tries keys such as friend_female before it tries friend.
 pub fn Pattern.with_context(self) -> Pattern { @then(parse("_*")) }
 
 pub fn with_context(query: Query) -> Query { query + query.map(key => key.with_context()) }
 
+pub fn has_context(query: Query) -> Bool { query.any(key => query.has(key.with_context())) }
+
 // What an include asks for if `outer` looks up its message, and has a context to hand on.
 pub fn in_context_of(outer: Query, include: Query) -> Query? {
-  if outer.any(key => outer.has(key.with_context())) { with_context(include) } else { none }
+  if has_context(outer) { with_context(include) } else { none }
 }
 
 pub fn query_text(query: [Pattern]) -> Text { query.map(key => key.text()).join(" | ") }
@@ -126,6 +153,76 @@ proof fn keeps_tails(pattern: Pattern, key: [u8], index: Int, from: Int) {
       }
     } by {
       keeps_tails(pattern, key, index + 1, at + pattern.tails[index].size)
+    }
+  }
+}
+
+proof fn gap_is_prefix(pattern: Pattern, key: [u8]) {
+  require pattern.head.is_empty(), not pattern.is_literal()
+  claim not pattern.can_end(key) or pattern.can_produce(key)
+
+  prove every at in 1..key.size + 1 {
+    if pattern.can_produce(key[at..]) { pattern.fits(0, key, 0) }
+  } by {
+    fits_after_cut(pattern, pattern, 0, 0, key, at, 0)
+    prove pattern.fits(0, key, at)
+  }
+}
+
+proof fn ends_as_prefixed(pattern: Pattern, prefixed: Pattern, key: [u8]) {
+  require prefixed.head.is_empty(), prefixed.tails.size > 0, prefixed.tails[1..] == pattern.tails
+  require prefixed.tails[0].bytes == ['.'] + pattern.head.bytes
+  claim prefixed.can_produce(key) == pattern.can_end(key)
+
+  size = pattern.head.size
+  prove every at in 1..key.size + 1 {
+    (key[at - 1] == '.' and pattern.can_produce(key[at..]))
+      == (appears_at(key, prefixed.tails[0].bytes, at - 1) and prefixed.fits(1, key, at + size))
+  } by {
+    prove appears_at(key, prefixed.tails[0].bytes, at - 1)
+      == (key[at - 1] == '.' and key[at..].starts_with(pattern.head.bytes))
+    fits_after_cut(pattern, prefixed, 0, 1, key, at, size)
+  }
+
+  prove every dot in 0..key.size + 1 {
+    if appears_at(key, prefixed.tails[0].bytes, dot) and prefixed.fits(1, key, dot + 1 + size) {
+      key[dot] == '.' and pattern.can_produce(key[dot + 1..])
+    }
+  }
+}
+
+// Cutting off the start of a key, and the first `extra` tails of a pattern, leaves the rest to fit.
+proof fn fits_after_cut(
+  short: Pattern,
+  long: Pattern,
+  index: Int,
+  extra: Int,
+  key: [u8],
+  cut: Int,
+  from: Int,
+) {
+  require 0 <= extra <= long.tails.size, long.tails[extra..] == short.tails
+  require 0 <= index, 0 <= cut <= key.size, 0 <= from
+  claim short.fits(index, key[cut..], from) == long.fits(index + extra, key, cut + from)
+  decreases short.tails.size - index
+
+  if index < short.tails.size {
+    tail = short.tails[index].bytes
+    prove long.tails[index + extra].bytes == tail
+    prove every at in from..key.size - cut + 1 {
+      appears_at(key[cut..], tail, at) == appears_at(key, tail, cut + at)
+        and short.fits(index + 1, key[cut..], at + tail.size)
+          == long.fits(index + 1 + extra, key, cut + at + tail.size)
+    } by {
+      fits_after_cut(short, long, index + 1, extra, key, cut, at + tail.size)
+    }
+
+    prove every at in cut + from..key.size + 1 {
+      appears_at(key[cut..], tail, at - cut) == appears_at(key, tail, at)
+        and short.fits(index + 1, key[cut..], at - cut + tail.size)
+          == long.fits(index + 1 + extra, key, at + tail.size)
+    } by {
+      fits_after_cut(short, long, index + 1, extra, key, cut, at - cut + tail.size)
     }
   }
 }

@@ -44,8 +44,8 @@ pub spec fn Report.live_keys(self) -> [Text] {
 }
 
 // Whether the project may ask for the pattern. A trusted string takes the place of an opaque one.
-spec fn Project.may_ask_for(self, wanted: Pattern) -> Bool {
-  if has_pattern(@kept, wanted) { return true }
+spec fn Project.may_ask_for(self, kept: [Lookup], wanted: Pattern) -> Bool {
+  if has_pattern(kept, wanted) { return true }
   strings = @trusted_strings else return has_pattern(@lookups, wanted)
   trust.may_ask_for(@lookups, strings, wanted)
 }
@@ -69,9 +69,16 @@ spec fn may_mean(wanted: Pattern, entry: Entry) -> Bool {
     or (wanted.is_literal() and entry.origin.namespace == wanted.head)
 }
 
+spec fn earlier_items_stay(entries: [Entry], all: Index, live: [Text], unused: [Text]) -> Bool {
+  every later in entries {
+    if live.has(later.key()) { verdicts.all_miss(all, later.earlier_items, unused) }
+  }
+}
+
 pub fn check(project: Project) -> Report {
-  spec indexed = Index(keys.merge(project.entries))
-  spec queries = project.all_lookups().map(call => call.query)
+  spec indexed = project.index()
+  spec kept = reaching(indexed, project.kept)
+  spec queries = project.all_lookups(kept).map(call => call.query)
 
   // Each key of the catalogs is listed just once, and nothing else is.
   claim every id: Text {
@@ -108,7 +115,7 @@ pub fn check(project: Project) -> Report {
   // or a text that stays includes it, or another form of its plural stays.
   claim every entry in project.entries {
     every wanted: Pattern, name: Text {
-      if project.may_ask_for(wanted)
+      if project.may_ask_for(project.kept, wanted)
           and wanted.can_produce(name.bytes)
           and keys.is_name_of(entry, name) {
         not result.unused_keys().has(entry.key())
@@ -116,7 +123,7 @@ pub fn check(project: Project) -> Report {
     }
   } by {
     indexed_by_name(indexed, project.entries, entry, name, wanted)
-    prove any query in queries { query.has(wanted) }
+    is_among_queries(project, indexed, kept, project.all_lookups(kept), wanted, entry.key())
     verdicts.spares_reached(indexed, queries, result.unused_keys(), wanted, entry.key())
   }
 
@@ -154,6 +161,7 @@ pub fn check(project: Project) -> Report {
   // Nor is one offered that a lookup which reaches no key may have meant.
   claim every query: Query, wanted: Pattern, entry: Entry {
     if entry.key() returns _
+        and verdicts.retries_fit(indexed, query, wanted)
         and project.runs(query, result.live_keys())
         and indexed.reaches_nothing(query)
         and query.has(wanted)
@@ -161,45 +169,26 @@ pub fn check(project: Project) -> Report {
         and may_mean(wanted, entry) {
       not result.unused_keys().has(entry.key())
     }
+  } by {
+    runs_safely(project, indexed, queries, query, result.live_keys(), result.unused_keys())
+    spares_meant(project.entries, indexed, query, wanted, entry, result.unused_keys())
   }
 
   // Nor is an array's item offered for deletion if that would renumber one that stays.
-  claim every later in project.entries {
-    if result.live_keys().has(later.key()) {
-      verdicts.all_miss(indexed, later.earlier_items, result.unused_keys())
-    }
-  }
+  claim earlier_items_stay(project.entries, indexed, result.live_keys(), result.unused_keys())
 
-  all = Index(keys.merge(project.entries))
-  lookups = project.all_lookups()
+  all = project.index()
+  lookups = project.all_lookups(reaching(all, project.kept))
   clear = project.lookups.filter(call => not call.is_opaque())
   judged = verdicts.judge(all, lookups.map(call => call.query), clear.map(call => call.query))
   found = gather(project, all, lookups, judged)
+  prove every call in project.lookups {
+    queries.has(call.query) or (project.trusted_strings is not none and call.is_opaque())
+  }
+
   proof verdicts.order_is_ignored(all, queries, judged.unused, found.unused_keys())
-  prove every outer: Entry, text: keys.Translation {
-    if project.entries.has(outer)
-        and found.live_keys().has(outer.key())
-        and keys.is_text_of(outer, text) {
-      verdicts.all_miss(indexed, text.includes, found.unused_keys())
-    }
-  } by {
-    verdicts.spares_includes(indexed, queries, found.unused_keys(), outer.key(), text)
-  }
-
-  prove every later in project.entries {
-    if found.live_keys().has(later.key()) {
-      verdicts.all_miss(indexed, later.earlier_items, found.unused_keys())
-    }
-  } by {
-    verdicts.spares_earlier_items(
-      indexed,
-      queries,
-      found.unused_keys(),
-      later.key(),
-      later.earlier_items,
-    )
-  }
-
+  proof spares_live_includes(project.entries, all, queries, found.live_keys(), found.unused_keys())
+  proof spares_live_items(project.entries, all, queries, found.live_keys(), found.unused_keys())
   found
 }
 
@@ -253,14 +242,28 @@ fn gather(project: Project, all: Index, lookups: [Lookup], judged: verdicts.Verd
   }
 }
 
+fn Project.index(self) -> Index { Index(keys.merge(@entries), keys.namespaces(@entries)) }
+
+// A kept pattern that reaches no key keeps nothing, where a lookup would be retried.
+fn reaching(all: Index, kept: [Lookup]) -> List<Lookup> {
+  claim every call: Lookup {
+    result.has(call) == (kept.has(call) and not all.reaches_nothing(call.query))
+  }
+
+  kept.filter(call => not all.possible_keys(call.query).is_empty())
+}
+
 // An opaque lookup comes last, so that it's only blamed for keys that nothing else explains.
-fn Project.all_lookups(self) -> List<Lookup> {
-  claim every wanted: Pattern { has_pattern(result, wanted) == @may_ask_for(wanted) }
+fn Project.all_lookups(self, kept: [Lookup]) -> List<Lookup> {
+  claim every wanted: Pattern { has_pattern(result, wanted) == @may_ask_for(kept, wanted) }
+  claim every call in @lookups {
+    result.has(call) or (@trusted_strings is not none and call.is_opaque())
+  }
 
   clear = @lookups.filter(call => not call.is_opaque())
   opaque = @lookups.filter(call => call.is_opaque())
   clear
-    + @kept
+    + kept
     + if @trusted_strings is some(strings) { trust.narrowed(opaque, strings) } else { opaque }
 }
 
@@ -298,4 +301,113 @@ proof fn indexed_by_name(all: Index, entries: [Entry], entry: Entry, name: Text,
   require keys.is_made_of(all.keys, entries), entries.has(entry)
   require keys.is_name_of(entry, name), wanted.can_produce(name.bytes)
   claim all.can_reach(wanted, entry.key())
+}
+
+proof fn spares_live_includes(
+  entries: [Entry],
+  all: Index,
+  queries: [Query],
+  live: [Text],
+  unused: [Text],
+) {
+  require keys.is_made_of(all.keys, entries)
+  require verdicts.is_safe_to_delete(all, queries, unused), every id in live { not unused.has(id) }
+  claim includes_stay(entries, all, live, unused)
+
+  prove every outer: Entry, text: keys.Translation {
+    if entries.has(outer) and live.has(outer.key()) and keys.is_text_of(outer, text) {
+      verdicts.all_miss(all, text.includes, unused)
+    }
+  } by {
+    verdicts.spares_includes(all, queries, unused, outer.key(), text)
+  }
+}
+
+proof fn spares_live_items(
+  entries: [Entry],
+  all: Index,
+  queries: [Query],
+  live: [Text],
+  unused: [Text],
+) {
+  require keys.is_made_of(all.keys, entries), keys.has_earlier_items(all.keys, entries)
+  require verdicts.is_safe_to_delete(all, queries, unused), every id in live { not unused.has(id) }
+  claim earlier_items_stay(entries, all, live, unused)
+
+  prove every later in entries {
+    if live.has(later.key()) { verdicts.all_miss(all, later.earlier_items, unused) }
+  } by {
+    verdicts.spares_earlier_items(all, queries, unused, later.key(), later.earlier_items)
+  }
+}
+
+proof fn spares_meant(
+  entries: [Entry],
+  all: Index,
+  query: Query,
+  wanted: Pattern,
+  entry: Entry,
+  unused: [Text],
+) {
+  require keys.is_made_of(all.keys, entries), entries.has(entry)
+  require entry.origin.namespace is not some(namespace) or all.namespaces.has(namespace)
+  require all.reaches_nothing(query), query.has(wanted), may_mean(wanted, entry)
+  require verdicts.all_miss(all, [query], unused)
+  require verdicts.retries_fit(all, query, wanted), entry.key() returns _
+  claim not unused.has(entry.key())
+
+  verdicts.spares_guesses(all, query, wanted, unused)
+  prove every name: Text {
+    if keys.is_name_of(entry, name) and wanted.can_end(name.bytes) { not unused.has(entry.key()) }
+  } by {
+    prove not all.can_reach(wanted, entry.key())
+    if wanted.under_prefix() is some(prefixed) {
+      indexed_by_name(all, entries, entry, name, prefixed)
+    } else {
+      indexed_by_name(all, entries, entry, name, wanted)
+    }
+  }
+
+  if wanted.is_literal() and entry.origin.namespace == wanted.head {
+    indexed_by_name(all, entries, entry, entry.key(), pattern.all_of(wanted.head))
+  }
+}
+
+proof fn is_among_queries(
+  project: Project,
+  all: Index,
+  kept: [Lookup],
+  lookups: [Lookup],
+  wanted: Pattern,
+  id: Text,
+) {
+  require project.may_ask_for(project.kept, wanted), all.can_reach(wanted, id)
+  require every call in project.kept { kept.has(call) or all.reaches_nothing(call.query) }
+  require has_pattern(lookups, wanted) == project.may_ask_for(kept, wanted)
+  claim any query in lookups.map(call => call.query) { query.has(wanted) }
+}
+
+proof fn runs_safely(
+  project: Project,
+  all: Index,
+  queries: [Query],
+  query: Query,
+  live: [Text],
+  unused: [Text],
+) {
+  require project.runs(query, live), verdicts.all_miss(all, queries, unused)
+  require every call in project.lookups {
+    queries.has(call.query) or (project.trusted_strings is not none and call.is_opaque())
+  }
+
+  require includes_stay(project.entries, all, live, unused)
+  claim verdicts.all_miss(all, [query], unused)
+}
+
+spec fn includes_stay(entries: [Entry], all: Index, live: [Text], unused: [Text]) -> Bool {
+  every outer: Entry, text: keys.Translation {
+    if entries.has(outer) and live.has(outer.key()) and keys.is_text_of(outer, text) {
+      verdicts.all_miss(all, text.includes, unused)
+    }
+  }
 }

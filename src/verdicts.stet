@@ -27,16 +27,29 @@ spec fn hands_on(index: Index, from: Query, to: Query) -> Bool {
   }
 }
 
-// Whether the lookups reach no deleted key, and hand a context on only to each other.
+// Whether `from` reaches no key, and `to` is a guess at what it meant.
+spec fn is_retried_as(index: Index, from: Query, to: Query) -> Bool {
+  opaque
+
+  index.reaches_nothing(from) and any wanted in from {
+    any guess in index.guesses(wanted) { to == retry(from, guess) }
+  }
+}
+
+spec fn leads_on(index: Index, from: Query, to: Query) -> Bool {
+  hands_on(index, from, to) or is_retried_as(index, from, to)
+}
+
+// Whether the lookups reach no deleted key, and lead to no lookups but each other.
 spec fn miss_together(index: Index, lookups: [Query], deleted: [Text]) -> Bool {
   every query in lookups {
     (every wanted in query {
       every id in deleted { not index.can_reach(wanted, id) }
-    }) and every next: Query { not hands_on(index, query, next) or lookups.has(next) }
+    }) and every next: Query { not leads_on(index, query, next) or lookups.has(next) }
   }
 }
 
-// Whether the lookup reaches no deleted key, however far down its context is handed.
+// Whether the lookup reaches no deleted key, however it's retried and its context is handed down.
 spec fn misses(index: Index, query: Query, deleted: [Text]) -> Bool {
   opaque
 
@@ -144,7 +157,7 @@ spec fn leads_to(index: Index, from: Node, to: Node) -> Bool {
   match from {
     :lookup(query) => match to {
       :key(id) => any wanted in query { index.can_reach(wanted, id) }
-      :lookup(next) => hands_on(index, query, next)
+      :lookup(next) => leads_on(index, query, next)
     }
     :key(id) => index.keys.get(id) is some(key) and match to {
       :key(variant) => key.variants.has(variant)
@@ -158,8 +171,14 @@ fn possible_steps(index: Index, from: Node) -> List<Node> {
   claim every to: Node { result.has(to) == leads_to(index, from, to) }
 
   match from {
-    :lookup(query) => index.possible_keys(query).map(id => Node.key(id))
-      + handed_on(index, query).map(next => Node.lookup(next))
+    :lookup(query) => {
+      found = index.possible_keys(query)
+      prove found.is_empty() == index.reaches_nothing(query)
+      prove every next: Query { not (found.is_empty() and hands_on(index, query, next)) }
+      prove every next: Query { found.is_empty() or not is_retried_as(index, query, next) }
+      others = if found.is_empty() { retries(index, query) } else { handed_on(index, query) }
+      found.map(id => Node.key(id)) + others.map(next => Node.lookup(next))
+    }
     :key(id) => {
       key = index.keys.get(id) else return []
       shown_with(key) + key.earlier_items.map(item => Node.lookup(item))
@@ -178,7 +197,23 @@ fn shown_with(key: CatalogKey) -> List<Node> {
 fn handed_on(index: Index, query: Query) -> List<Query> {
   claim every next: Query { result.has(next) == hands_on(index, query, next) }
 
+  if not pattern.has_context(query) { return [] }
   index.includes_of(query).filter_map(include => pattern.in_context_of(query, include))
+}
+
+// Each guess is a lookup of its own, so that one which many lookups share is only matched once.
+fn retries(index: Index, query: Query) -> List<Query> {
+  claim every next: Query {
+    if index.reaches_nothing(query) { result.has(next) == is_retried_as(index, query, next) }
+  }
+
+  query.flat_map(wanted => index.guesses(wanted)).map(guess => retry(query, guess))
+}
+
+fn retry(query: Query, guess: Pattern) -> Query {
+  claim result.has(guess)
+
+  pattern.in_context_of(query, [guess]) else [guess]
 }
 
 fn certain_steps(index: Index, from: Node) -> List<Node> {
@@ -260,6 +295,29 @@ pub proof fn spares_reached(
   require all_miss(index, lookups, deleted), index.can_reach(wanted, id)
   require any query in lookups { query.has(wanted) }
   claim not deleted.has(id)
+}
+
+// Only a pattern that's too long for any memory breaks this.
+pub spec fn retries_fit(index: Index, query: Query, wanted: Pattern) -> Bool {
+  wanted.under_prefix() returns _
+    and index.guesses(wanted) returns _
+    and every guess in index.guesses(wanted) { retry(query, guess) returns _ }
+}
+
+pub proof fn spares_guesses(index: Index, query: Query, wanted: Pattern, deleted: [Text]) {
+  require retries_fit(index, query, wanted)
+  require all_miss(index, [query], deleted), index.reaches_nothing(query), query.has(wanted)
+  claim every guess in index.guesses(wanted) {
+    every id in deleted { not index.can_reach(guess, id) }
+  } by {
+    prove is_retried_as(index, query, retry(query, guess))
+    prove misses(index, query, deleted)
+    prove every lookups: List<Query> {
+      if lookups.has(query) and miss_together(index, lookups, deleted) {
+        lookups.has(retry(query, guess)) and not index.can_reach(guess, id)
+      }
+    }
+  }
 }
 
 pub proof fn spares_includes(
