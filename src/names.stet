@@ -1,8 +1,8 @@
 // Finds the names that a pattern can produce, without trying it on all of them.
 import ./pattern { Pattern }
 
-// Runs of this many bytes are rare enough to rule out most names, and most patterns have one.
-const run_size = 4
+// Runs of this many bytes are rare enough to rule out most names, and even `*.ok` has one.
+const run_size = 3
 
 // For each run of bytes, the positions of the names that have it.
 type Holders = Map<List<u8>, List<Int>>
