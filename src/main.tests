@@ -430,3 +430,25 @@ test "a lookup that reaches no key may ask for a whole namespace" with scenarios
     """
   expect_outcome(files, "", CommandResult { exit_code: 1, stdout })
 }
+
+test "an include in a lookup's arguments is one more lookup" with scenarios {
+  code = """
+    t('a', 'see $t(b)');
+    t('a', \{x: '$t(c)'}); // $t(d)
+    log('$t(d)');
+    t('a', \{defaultValue: '$t(z)'});
+
+    """
+  stdout = """
+    Unused, so they look safe to delete:
+      d  en
+
+    Missing, so these lookups would find nothing:
+      z  in every language (src/a.js:4)
+
+    4 keys in 1 language: 3 used, 0 possibly used, 1 unused. 1 lookup missing.
+
+    """
+  files = [("l/en.json", `{"a": "{{x}}", "b": "B", "c": "C", "d": "D"}`), ("src/a.js", code)]
+  expect_outcome(files, "", CommandResult { exit_code: 1, stdout })
+}
