@@ -469,3 +469,70 @@ test "a library's component is one lookup, wherever its key comes from" {
     expect can_ask(:vue, "<template>{tag}</template>", "k")
   }
 }
+
+// Each lookup in the code, after its line.
+fn lookups_in(syntax: Syntax, code: Str) -> List<Text> {
+  wanted = sources.Wanted { calls: calls.Options { functions: ["t"] }, has_strings: false }
+  sources.search("", syntax, code, wanted).lookups
+    .map(call => "{call.site.text()} {pattern.query_text(call.query)}")
+}
+
+// A text with an include, and all that the include may ask for.
+table Includer | code: Str                           | asks_for: Str {
+  plain        | `'see $t(b)'`                       | "b"
+  link         | `"see @:b now"`                     | "b"
+  escaped      | "`\\$t(b)`"                         | "b"
+  repeated     | `'$t(b) $t(b)' + ('$t(b)')`         | "b"
+  chosen       | `on ? '$t(b)' : ''`                 | "b"
+  in_hole      | "`$\{on && '$t(b)'}`"               | "b"
+  changed      | `'$t(b) '.trim()`                   | "b"
+  split        | `'$t(b' + '.c)'`                    | "b.c"
+  template     | "`$t(b.$\{x}.c)`"                   | "b.*.c"
+  sum          | `'$t(b.' + x + '.c)'`               | "b.*.c"
+  joined       | `['Hi,', '$t(b)'].join(' ')`        | "b"
+  link_sum     | `'@:b.' + x`                        | "b | b.* | b."
+  brackets     | `'$t(b[0])'`                        | "b[0] | b.0"
+  options      | "`$t(b, $\{JSON.stringify(more)})`" | "b | b_*"
+}
+
+test "an include is found once at any depth of a lookup's arguments, and nowhere else" (
+  includer: Includer,
+  wrappers: Picks,
+) {
+  var code: Text = includer.code
+  for number in wrappers { code = pick(tsx.wrappers, number).replace("□", "({code})") }
+  expect lookups_in(:javascript, "\nt('k',\n\{x: {code}} /* $t(x) */)")
+    == [":2 k", ":2 {includer.asks_for}"]
+  expect lookups_in(:javascript, "log({code}, t('k'), {code})") == [":1 k"]
+}
+
+test "an include is found in the arguments however the function is called" {
+  includer = each(Includer.all)
+  for call in ways_to_call.filter(way => not way.contains("[□]")) {
+    code = call.replace("f", "t").replace("□", "'k', \{x: {includer.code}}")
+    expect lookups_in(:typescript, code) == [":1 k", ":1 {includer.asks_for}"]
+  }
+}
+
+test "an include is found in the arguments in each language, and in what a tag hands on" {
+  (syntax, code) = each(
+    (Syntax.python, `t('k', default='$t(b)')`),
+    (Syntax.python, `t('k', default=f'{x} \$t(b)')`),
+    (Syntax.python, `t('k', default='$t(%s)' % 'b' if on else '')`),
+    (Syntax.vue, `<template>{{ 'k' | t({x: '@:b'}) }}</template>`),
+    (Syntax.vue, `<template><a i18n-key="k" :values="['@:b']" title="@:x" /></template>`),
+    (Syntax.javascript, `<Trans i18nKey="k" defaults="$t(b)" title="$t(x)" />`),
+    (Syntax.javascript, `<Label i18nKey="k" values={{x: '$t(b)'}}>$t(x)</Label>`),
+    (Syntax.javascript, `<Trans i18nKey="k">See <b>$t(b)</b>{/* $t(x) */}</Trans>`),
+    (Syntax.javascript, `<Trans i18nKey="k">{'$t(b)'}</Trans>; <p values="$t(x)">$t(x)</p>`),
+  )
+  expect lookups_in(syntax, code) == [":1 k", if code.has('%') { ":1 *" } else { ":1 b" }]
+}
+
+test "an include belongs to the nearest lookup, and has its context" {
+  expect lookups_in(:javascript, "t('k', \{x: '$t(a)', y:\nt('l', '$t(b)', \{context})})")
+    == [":1 k", ":1 a", ":2 l | l_*", ":2 b | b_*"]
+  expect lookups_in(:javascript, `t('k', '$t(b, {{more}})', options)`)
+    == [":1 k | k_*", ":1 b | b_*"]
+  expect lookups_in(:javascript, "t(on ? 'k' : '$t(x)', '$t(b)')") == [":1 k", ":1 $t(x)", ":1 b"]
+}
