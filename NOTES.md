@@ -16,8 +16,6 @@
 - **Should a lookup function be followed to where it's renamed or passed?** It isn't, since the spec has
   the user name them. Nor is its key prefix followed to another file. Taking each `helper(t)` for a lookup
   of any key would leave nothing unused in most React apps.
-- **Do includes in the sources count,** as in a default text or a Vue `<i18n>` block? No, only the
-  catalogs' do. The blocks could be read as catalogs of their components.
 
 ## Rules that must always hold
 1. Every key in my catalogs is in exactly one of used, possibly used and unused.
@@ -57,6 +55,9 @@
 - A `<Trans>` with no key attribute asks for its children, with a gap for each that isn't text. If it
   has none, or has a spread, it could ask for any key, as could such an `<i18n-t>`. Vue 2's `<i18n>` asks
   for its `path`.
+- An include in a lookup's arguments has that lookup's line and context, and its file's key prefixes.
+  If lookups nest, it's the innermost one's. What's joined into its key is a gap, as in any lookup.
+- A tag's arguments are its `defaults`, `values` and `tOptions`, and a `<Trans>`'s children.
 - Where an include's key may end in several places, as in `@:a.` or `$t('a')`, each is tried.
 - A file's `keyPrefix`, `getFixedT`, `useTranslations` or `getTranslations` prefix is tried before
   each key in that file.
@@ -64,7 +65,7 @@
   every language is still reached. `t("admin.users")` names the namespace in en/admin/users.json too.
 - Each string that `--trust-strings` trusts is a lookup of its own, so if `"title"` reaches no key, it
   keeps `Cart.title`. It's never called missing.
-- `--trust-strings` narrows lookups in sources, and not an include such as `$t({{key}})`.
+- `--trust-strings` narrows lookups in sources, and not a message's include such as `$t({{key}})`.
 - A language tries its own `--fallback` rules, then its parent tag, each with its own chain, and then
   the last resorts. Only languages with a catalog are checked, and a fallback to one that has none,
   nor a parent with one, is refused.

@@ -1,13 +1,29 @@
 // Finds the other messages that a message includes.
 import scan
-import ./pattern { Query }
+import ./pattern { Pattern, Query }
 import ./spelling
 
 const link_bytes = ascii_set_where(c => c.is_letter() or c.is_digit() or c is '_' | '-' | '.' | '/')
 const modifier_bytes = ascii_set_where(c => c.is_letter() or c.is_digit() or c == '_')
 const link_ends = ascii_set(" \r\n\{%@|()")
 
-pub fn find(message: Str) -> List<Query> {
+// Stands for a gap while a text is searched. Unicode keeps it from being a character.
+const gap = "\u{ffff}"
+
+pub fn find(message: Str) -> List<Query> { as_written(message).map(spelling.with_dotted) }
+
+// Searches a text that code assembles. A gap in an include's key stays a gap.
+pub fn in_assembled(text: Pattern) -> List<Query> {
+  as_written(text.pieces().join(gap)).map(query => query.map(with_gaps))
+}
+
+fn with_gaps(key: Pattern) -> Pattern {
+  pattern.with_gaps_between(
+    key.pieces().join(gap).split_text(gap).map(piece => pattern.literal(piece))
+  )
+}
+
+fn as_written(message: Str) -> List<Query> {
   var queries = List<Query>(), input = scan.new(message)
   loop {
     _ = input.eat_until_one_of(ascii_set("$@"))
@@ -16,7 +32,7 @@ pub fn find(message: Str) -> List<Query> {
     } else if input.eat("@") {
       if linked(input.rest) is some(query) { queries.push(query) }
     } else if not input.eat("$") {
-      return queries.map(spelling.with_dotted)
+      return queries
     }
   }
 }
@@ -47,7 +63,7 @@ fn nested(text: Str) -> Query {
 // Reads what follows the key. Its options may hold parentheses, or come from a variable.
 fn may_set_context(text: Str) -> Bool {
   var input = scan.new(text), depth = 0
-  if input.eat(",") and input.eat_token("\{\{") { return true }
+  if input.eat(",") and (input.eat_token("\{\{") or input.eat_token(gap)) { return true }
   while not input.eat("context") {
     match input.next() else return false {
       '{' => depth += 1

@@ -25,6 +25,8 @@ pub fn parse(text: Str) -> Pattern {
 
 pub fn Pattern.text(self) -> Text { @head + @tails.map(tail => "*{tail}").join("") }
 
+pub fn Pattern.pieces(self) -> List<Text> { [@head] + @tails }
+
 pub fn Pattern.is_literal(self) -> Bool { @tails.is_empty() }
 
 // Whether nothing is known but punctuation, as in `*` or `*.*`, so that almost any key would match.
@@ -49,6 +51,16 @@ pub fn Pattern.append(edit self, next: Pattern) {
 pub fn Pattern.then(take self, next: Pattern) -> Pattern {
   @append(next)
   self
+}
+
+pub fn with_gaps_between(parts: [Pattern]) -> Pattern {
+  var whole = literal("")
+  for at, part in parts {
+    if at > 0 { whole.append(anything()) }
+    whole.append(part)
+  }
+
+  whole
 }
 
 pub fn Pattern.with_first_gap(self, filling: Pattern) -> Pattern {

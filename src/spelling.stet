@@ -13,7 +13,7 @@ pub fn with_dotted(query: Query) -> Query {
 fn dotted(key: Pattern) -> Pattern? {
   is_sentence = key.text().has(' ')
   var pieces = List<Text>(), has_namespace = false
-  for written in [key.head] + key.tails {
+  for written in key.pieces() {
     piece = without_brackets(written)
     start = if has_namespace { 0 } else { piece.find(':').map(at => at + 1) else piece.size }
     pieces.push(if is_sentence { piece } else { piece[..start] + piece[start..].replace(":", ".") })

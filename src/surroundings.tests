@@ -503,7 +503,7 @@ test "an include is found once at any depth of a lookup's arguments, and nowhere
   for number in wrappers { code = pick(tsx.wrappers, number).replace("□", "({code})") }
   expect lookups_in(:javascript, "\nt('k',\n\{x: {code}} /* $t(x) */)")
     == [":2 k", ":2 {includer.asks_for}"]
-  expect lookups_in(:javascript, "log({code}, t('k'), {code})") == [":1 k"]
+  expect lookups_in(:javascript, "log({code}, t('k'), {code})") == [":{code.count("\n") + 1} k"]
 }
 
 test "an include is found in the arguments however the function is called" {

@@ -1,9 +1,10 @@
 // Finds the calls of the lookup functions, and what each one asks for.
 import /src/pattern { Query }
 import ./components
+import ./embedded
 import ./expression
 import ./prefixes
-import ./tokens { Token }
+import ./tokens { Element, Token }
 import ./callee
 
 pub data Call { query: Query, offset: Int }
@@ -14,43 +15,79 @@ pub data Options {
 }
 
 const usual_attributes: List<Text> = ["i18nKey", "keypath", "v-t"]
+const argument_attributes: List<Text> = ["defaults", "values", "tOptions"]
 const mappers: List<Text> = ["map", "flatMap", "Array.from"]
 
+// What one call or tag asks for, and the includes that are written in what it hands on.
+type Use { calls: List<Call>, includes: List<Call> = [], has_context: Bool = false }
+
 pub fn find(code: [Token], options: Options) -> List<Call> {
-  key_prefixes = prefixes.find(code)
-  var found = List<Call>()
+  var found = List<Call>(), included = Map<Call, Call>()
   tokens.each_level(code, level => {
-    for at, token in level {
-      for query in queries_at(level, at, options) {
-        found.push(Call { query: prefixes.apply(key_prefixes, query), offset: token.offset })
+    for at in 0..level.size {
+      use = use_at(level, at, options) else continue
+      first = use.calls.first() else continue
+      found.extend(use.calls.map(call => call.in_context(use.has_context)))
+
+      // An inner lookup comes later, and takes over the includes in its own arguments.
+      for include in use.includes {
+        has_context = use.has_context and not pattern.has_context(include.query)
+        included[include] = Call { ..include, offset: first.offset }.in_context(has_context)
       }
     }
   })
 
-  found.sorted_by(call => call.offset)
+  key_prefixes = prefixes.find(code)
+  (found + Set.of(included.values()).keys())
+    .map(call => Call { ..call, query: prefixes.apply(key_prefixes, call.query) })
+    .sorted_by(call => call.offset)
 }
 
-fn queries_at(level: [Token], at: Int, options: Options) -> List<Query> {
-  if level[at].kind is :attribute(name, value) {
-    if not options.holds_key(name) { return [] }
-    return in_context(written_queries(value), level.any(is_context_attribute))
-  }
-
-  if level[at].kind is :element(element) {
-    has_key =
-      element.inner.any(token => token.kind is :attribute(name, _) and options.holds_key(name))
-    if has_key { return [] }
-    return in_context(components.queries(element), element.inner.any(is_context_attribute))
-  }
-
+fn use_at(level: [Token], at: Int, options: Options) -> Use? {
+  offset = level[at].offset
+  if level[at].kind is :element(element) { return tag_use(element, offset, options) }
   if callee.arguments_at(level, at, options.functions) is some(arguments) {
-    return queries_of(arguments)
+    return call_use(arguments, offset)
   }
 
   // As in `keys.map(t)`.
   is_mapped = callee.arguments_at(level, at, mappers) is some(arguments)
     and arguments.any(argument => callee.is_function(argument, options.functions))
-  if is_mapped { [[pattern.anything()]] } else { [] }
+  if is_mapped {
+    Use { calls: [Call { query: [pattern.anything()], offset }] }
+  } else {
+    none
+  }
+}
+
+fn tag_use(element: Element, offset: Int, options: Options) -> Use? {
+  var calls = element.inner.flat_map(token => match token.kind {
+    :attribute(name, value) if options.holds_key(name) => calls_of(value, token.offset)
+    else => []
+  })
+
+  if calls.is_empty() {
+    calls = components.queries(element).map(query => Call { query, offset })
+  }
+
+  if calls.is_empty() { return none }
+
+  // The tag without what it doesn't hand on to its lookup.
+  has_default = components.has_text_as_default(element)
+  handed_on = Element {
+    name: element.name,
+    inner: element.inner.filter(token => match token.kind {
+      :attribute(name, _) => is_among(name, argument_attributes)
+      else => has_default
+    }),
+    texts: if has_default { element.texts } else { [] },
+  }
+
+  Use {
+    calls,
+    includes: embedded.find([Token { kind: :element(handed_on), offset }]),
+    has_context: element.inner.any(is_context_attribute),
+  }
 }
 
 fn Options.holds_key(self, attribute: Str) -> Bool {
@@ -68,11 +105,15 @@ fn is_among(attribute: Str, names: [Text]) -> Bool {
       and names.any(name => name.equals_no_case_ascii(attribute.replace("-", ""))))
 }
 
-fn queries_of(arguments: [[Token]]) -> List<Query> {
-  first = arguments.first() else return []
-  has_context =
-    callee.is_spread(first) or has_label(first, "context") or arguments[1..].any(may_set_context)
-  in_context(written_queries(if has_label(first, "key") { first[2..] } else { first }), has_context)
+fn call_use(arguments: [[Token]], offset: Int) -> Use? {
+  first = try arguments.first()
+  Use {
+    calls: calls_of(if has_label(first, "key") { first[2..] } else { first }, offset),
+    includes: arguments[1..].flat_map(argument => embedded.find(argument)),
+    has_context: callee.is_spread(first)
+      or has_label(first, "context")
+      or arguments[1..].any(may_set_context),
+  }
 }
 
 fn has_label(argument: [Token], name: Str) -> Bool {
@@ -97,8 +138,12 @@ fn is_context_field(field: [Token]) -> Bool {
     is some(:name("context") | :string([:text("context")]) | :symbol("...") | :group(:square, _))
 }
 
-fn in_context(take queries: List<Query>, has_context: Bool) -> List<Query> {
-  if has_context { queries.map(query => pattern.with_context(query)) } else { queries }
+fn Call.in_context(take self, has_context: Bool) -> Call {
+  if has_context { Call { ..self, query: pattern.with_context(@query) } } else { self }
+}
+
+fn calls_of(key: [Token], offset: Int) -> List<Call> {
+  written_queries(key).map(query => Call { query, offset })
 }
 
 // Each branch of a choice is a lookup of its own, but an array is one lookup with keys to fall

@@ -4,7 +4,7 @@ import ./expression
 import ./tokens { Element, Token }
 
 pub fn queries(element: Element) -> List<Query> {
-  match element.name.cut_last('.').1 else element.name {
+  match last_name(element) {
     "Trans" => [trans_query(element)]
     "i18n-t" | "I18nT" => [[pattern.anything()]]
     "i18n" => element.inner.flat_map(path_queries)
@@ -12,20 +12,24 @@ pub fn queries(element: Element) -> List<Query> {
   }
 }
 
+fn last_name(element: Element) -> Str { element.name.cut_last('.').1 else element.name }
+
+pub fn has_text_as_default(element: Element) -> Bool { last_name(element) == "Trans" }
+
 // In Vue 2, the key is in `path`, which is too common a name to count on other tags.
 fn path_queries(attribute: Token) -> List<Query> {
   :attribute("path", code) = attribute.kind else return []
   expression.values(code).map(value => List.filled(1, value))
 }
 
-// The children are the key, unless one is spread. What a child that isn't text adds isn't known.
-fn trans_query(element: Element) -> Query {
-  var key = pattern.literal("")
-  for at, text in element.texts {
-    if at > 0 { key.append(pattern.anything()) }
-    key.append(jsx_text(text))
-  }
+// What a child that isn't text adds isn't known.
+pub fn children(element: Element) -> Pattern {
+  pattern.with_gaps_between(element.texts.map(text => jsx_text(text)))
+}
 
+// The children are the key, unless one is spread.
+fn trans_query(element: Element) -> Query {
+  key = children(element)
   if key == pattern.literal("") { return [pattern.anything()] }
   has_spread =
     element.inner.any(token => token.kind is :attribute(name, _) and name == tokens.spread)

@@ -141,6 +141,7 @@ fn Lexer.string(edit self, quote: Char) -> List<Piece> {
     match @input.next() {
       some(c) if c == quote => return pieces
       some('\\') if @input.peek() == 'U' => {}  // Only Python has this escape.
+      some('\\') if @input.eat("$") => pieces.push(:text("$"))
       some('\\') => pieces.push(tokens.eat_escape(edit @input))
       some('$') if quote == '`' and @input.rest.starts_with("\{") => {
         _ = @input.next()

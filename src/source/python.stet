@@ -95,7 +95,7 @@ fn string(edit input: scan.Scanner, prefix: Str) -> List<Piece> {
     pieces.push(:text(input.eat_until_one_of(ascii_set("'\"\\\{}\r\n"))))
     if input.eat(quote) { return pieces }
     match input.next() {
-      some('\\') if input.peek() is some('{' | '}' | '`') => pieces.push(:text("\\"))
+      some('\\') if input.peek() is some('{' | '}' | '`' | '$') => pieces.push(:text("\\"))
       some('\\') if prefix.has('r') => pieces.push(:text("\\{input.next() else continue}"))
       some('\\') => pieces.push(tokens.eat_escape(edit input))
       some('{') if has_fields => if input.eat("\{") {

@@ -6,23 +6,29 @@ import ./tokens { Token }
 
 pub fn find(code: [Token]) -> List<Call> {
   var found = List<Call>()
+  each_sum(code, sum => {
+    for value in expression.values(sum) {
+      if value.has_words() {
+        found.push(Call { query: [opened(value)], offset: sum[0].offset })
+      }
+    }
+  })
+
+  found
+}
+
+// Calls `visit` with each run of terms that may be joined into one string, at any depth.
+pub fn each_sum(code: [Token], visit: fn([Token])) {
   tokens.each_level(code, level => {
     var start = 0
     for end in 0..=level.size {
       is_operator = end == level.size or not expression.can_be_in_sum(level[end])
       if not is_operator and not starts_statement(level, end) { continue }
 
-      for value in expression.values(level[start..end]) {
-        if value.has_words() {
-          found.push(Call { query: [opened(value)], offset: level[start].offset })
-        }
-      }
-
+      if start < end { visit(level[start..end]) }
       start = if is_operator { end + 1 } else { end }
     }
   })
-
-  found
 }
 
 // Where semicolons are left out, a statement starts with a value that directly follows another.
