@@ -452,3 +452,12 @@ test "an include in a lookup's arguments is one more lookup" with scenarios {
   files = [("l/en.json", `{"a": "{{x}}", "b": "B", "c": "C", "d": "D"}`), ("src/a.js", code)]
   expect_outcome(files, "", CommandResult { exit_code: 1, stdout })
 }
+
+test "it warns of an <i18n> block" with scenarios {
+  component =
+    "<template><p>\{\{ t('a') }}</p></template>\n<i18n>\n\{\"en\":\{\"hi\":\"Hi\"}}\n</i18n>\n"
+  expect_outcome([("l/en.json", `{"a": "A"}`), ("src/a.vue", component)], "", CommandResult {
+    stdout: "1 key in 1 language: 1 used, 0 possibly used, 0 unused. 0 lookups missing.\n",
+    stderr: "keysweep: warning: 1 <i18n> block wasn't read\n",
+  })
+}
