@@ -461,3 +461,29 @@ test "it warns of an <i18n> block" with scenarios {
     stderr: "keysweep: warning: 1 <i18n> block wasn't read\n",
   })
 }
+
+table Part  | text: Str                                     | unread: Int {
+  block     | `<i18n>{"en": {"a": "@:b <i18n>"}}</i18n>`    | 1
+  yaml      | "<i18n lang=\"yaml\"\n>en: \{}</i18n >"       | 1
+  imported  | `<i18n src="./en.json" />`                    | 1
+  component | `<template><i18n path="a"></i18n></template>` | 0
+  comment   | `<!-- <i18n></i18n> -->`                      | 0
+  script    | `<script>a = '<i18n></i18n>'</script>`        | 0
+  docs      | `<docs><i18n></i18n></docs>`                  | 0
+}
+
+test "the <i18n> blocks of all components are counted" (first: List<Part>, second: List<Part>)
+    with scenarios {
+  count = (first + second).sum(part => part.unread)
+  warning = match count {
+    0 => ""
+    1 => "keysweep: warning: 1 <i18n> block wasn't read\n"
+    else => "keysweep: warning: {count} <i18n> blocks weren't read\n"
+  }
+
+  with_shop(() => {
+    write_file("src/a.vue", first.map(part => part.text).join(""))
+    write_file("src/b.vue", second.map(part => part.text).join("\n"))
+    expect run_command("-c locales -f t src").stderr == warning
+  })
+}
