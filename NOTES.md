@@ -73,4 +73,4 @@
 - There's no report if a source isn't UTF-8, doesn't balance, nests over 1,000 deep or has a Vue template
   that isn't HTML, or if a link leads out of the named folder, or to a folder that's left out. A broken
   link is taken for a file that can't be read.
-- .git, node_modules, `__pycache__` and .venv are left out of folders. So are Vue's `<i18n>` blocks.
+- .git, node_modules, `__pycache__` and .venv are left out of folders.

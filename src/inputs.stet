@@ -22,6 +22,7 @@ pub data Sources {
   lookups: List<Lookup> = [],
   strings: List<Lookup> = [],
   skipped: Skipped = Map(),
+  unread_blocks: Int = 0,
 }
 
 // `name` is the path below the folder that was named, or the last part of a file that was named.
@@ -167,6 +168,7 @@ pub fn read_sources(roots: [Path], excluded: [Text], wanted: sources.Wanted) -> 
     found = sources.search(file.path.display(), syntax, io.read_text(file.path), wanted)
     all.lookups.append(found.lookups)
     all.strings.append(found.strings)
+    all.unread_blocks += found.unread_blocks
   }
 
   if not has_source {

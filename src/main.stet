@@ -90,6 +90,10 @@ fn load(options: Options) -> Project {
   }
 
   if not code.skipped.is_empty() { warn_of_skipped(code.skipped, "files that weren't searched") }
+  if code.unread_blocks > 0 {
+    warn("{code.unread_blocks.with_noun("<i18n> block wasn't", "<i18n> blocks weren't")} read")
+  }
+
   if code.lookups.is_empty() { warn("nothing calls {options.functions.join(" or ")}") }
   Project {
     languages: catalogs.languages,

@@ -12,7 +12,7 @@ import ./spelling
 pub type Syntax = javascript | typescript | vue | python
 
 pub data Wanted { calls: calls.Options, has_strings: Bool }
-pub data Found { lookups: List<Lookup>, strings: List<Lookup> }
+pub data Found { lookups: List<Lookup>, strings: List<Lookup>, unread_blocks: Int }
 pub data Unreadable { message: Text }
 
 pub fn extension(file: Str) -> Str? {
@@ -53,6 +53,7 @@ pub fn search(file: Str, syntax: Syntax, text: Str, wanted: Wanted) -> Found {
   Found {
     lookups: located(calls.find(code, wanted.calls), file, lines),
     strings: if wanted.has_strings { located(strings.find(code), file, lines) } else { [] },
+    unread_blocks: vue.count_i18n_blocks(code),
   }
 }
 

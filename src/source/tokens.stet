@@ -14,7 +14,12 @@ pub type Kind =
 
 // `inner` has its attributes. In JSX it also has the code in braces and the inner elements, and
 // `texts` has what's written before, between and after those.
-pub data Element { name: Text, inner: List<Token>, texts: List<Text> = [] }
+pub data Element {
+  name: Text,
+  inner: List<Token>,
+  texts: List<Text> = [],
+  is_block: Bool = false,  // Whether it's at the top of a Vue component.
+}
 
 // The name that's given to an attribute which may set any others, such as JSX's `{...props}`.
 pub const spread = "..."

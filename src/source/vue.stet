@@ -29,7 +29,12 @@ pub fn read(source: Str) -> List<Token> {
       if eat_through(edit input, ">").trim_end() == "</template" { open_templates -= 1 }
     } else if input.next() == '<' and input.peek_byte() is some(c) and c.is_letter() {
       tag = read_tag(edit input)
-      element = Element { name: tag.name, inner: tag.attributes.map(attribute_token) }
+      element = Element {
+        name: tag.name,
+        inner: tag.attributes.map(attribute_token),
+        is_block: open_templates == 0,
+      }
+
       found.push(Token { kind: :element(element), offset })
       if not tag.has_body { continue }
 
@@ -51,6 +56,13 @@ pub fn read(source: Str) -> List<Token> {
   }
 
   found
+}
+
+// These hold a component's own messages, which aren't read.
+pub fn count_i18n_blocks(code: [Token]) -> Int {
+  code.count(
+    token => token.kind is :element(element) and element.is_block and element.name == "i18n"
+  )
 }
 
 fn eat_through(edit input: scan.Scanner, end: Str) -> Text {
