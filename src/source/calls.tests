@@ -79,3 +79,7 @@ test "a <Trans> with no i18nKey still looks up a key" {
   expect js(`<Trans {...props} />`) == "* | *_*"
   expect js(`<Trans labelKey="a">Default</Trans>`) == "a"
 }
+
+test "a tag may be written as a call" {
+  expect js(`React.createElement(Trans, {i18nKey: 'b'});`) == "b"
+}
