@@ -55,6 +55,8 @@
 - A `<Trans>` with no key attribute asks for its children, with a gap for each that isn't text. If it
   has none, or has a spread, it could ask for any key, as could such an `<i18n-t>`. Vue 2's `<i18n>` asks
   for its `path`.
+- A `createElement` is read as its tag, so it's reported on its key's line. Props that aren't written out
+  are a spread, and its later arguments are its children.
 - An include in a lookup's arguments has that lookup's line and context, and its file's key prefixes.
   If lookups nest, it's the innermost one's. What's joined into its key is a gap, as in any lookup.
 - A tag's arguments are its `defaults`, `values` and `tOptions`, and a `<Trans>`'s children.

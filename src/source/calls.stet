@@ -1,6 +1,7 @@
 // Finds the calls of the lookup functions, and what each one asks for.
 import /src/pattern { Query }
 import ./components
+import ./created
 import ./embedded
 import ./expression
 import ./prefixes
@@ -49,6 +50,8 @@ fn use_at(level: [Token], at: Int, options: Options) -> Use? {
   if callee.arguments_at(level, at, options.functions) is some(arguments) {
     return call_use(arguments, offset)
   }
+
+  if created.element_at(level, at) is some(element) { return tag_use(element, offset, options) }
 
   // As in `keys.map(t)`.
   is_mapped = callee.arguments_at(level, at, mappers) is some(arguments)

@@ -3,6 +3,8 @@ import /src/pattern { Pattern, Query }
 import ./expression
 import ./tokens { Element, Token }
 
+pub const names: List<Text> = ["Trans", "i18n-t", "I18nT", "i18n"]
+
 pub fn queries(element: Element) -> List<Query> {
   match last_name(element) {
     "Trans" => [trans_query(element)]

@@ -68,7 +68,7 @@ pub fn can_be_in_sum(token: Token) -> Bool {
   symbol is "+" | "." | "?." | "*" | "/" | "%" | "as" | "satisfies" | "typeof" | "await"
 }
 
-fn without_cast(term: [Token]) -> [Token] {
+pub fn without_cast(term: [Token]) -> [Token] {
   term[..term.find_where(token => token.kind is :symbol("as" | "satisfies")) else term.size]
 }
 
