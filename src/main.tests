@@ -487,3 +487,20 @@ test "the <i18n> blocks of all components are counted" (first: List<Part>, secon
     expect run_command("-c locales -f t src").stderr == warning
   })
 }
+
+test "a lookup before a brace isn't a method's definition" with scenarios {
+  code = "const x = t(key)\n\{ y() }\nclass A \{\n  t(key)\n  \{ return key }\n}\n"
+  stdout = """
+    Possibly used:
+      a  through * (src/a.js:1)
+      b  through * (src/a.js:1)
+
+    Lookups that could ask for almost any key (see --trust-strings):
+      *  src/a.js:1
+
+    2 keys in 1 language: 0 used, 2 possibly used, 0 unused. 0 lookups missing.
+
+    """
+  files = [("l/en.json", `{"a": "A", "b": "B"}`), ("src/a.js", code)]
+  expect_outcome(files, "", CommandResult { stdout })
+}
