@@ -6,7 +6,7 @@ set -eu
 echo '{"a": ""}' > en.json
 failed=0
 for piece in '?.' '.call' '.bind?.' '.bind(a, b)' '<1,t' '<a>' '!' ',t' '.t' '(t)' '+"a"' '|t' \
-    '.map(t)' ',keyPrefix:a' '.bind(a, "a", "$t(a)")'; do
+    '.map(t)' ',keyPrefix:a' '.bind(a, "a", "$t(a)")' ',a:{} ' ' a{} ' ' case a:{} '; do
   awk -v piece="$piece" 'BEGIN {
     printf "<template>{{ t(\"a\") }}{{ t"
     for (i = 0; i < 100000; i++) printf "%s", piece

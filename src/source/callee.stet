@@ -9,9 +9,19 @@ const max_type_depth = 100
 pub fn arguments_at(level: [Token], at: Int, functions: [Text]) -> List<[Token]>? {
   from level
 
-  is_defined_here = at > 0 and level[at - 1].kind is :symbol("def" | "class" | "function")
-  if is_defined_here or not ends_with_function(level[..at + 1], functions) { return none }
+  if not ends_with_function(level[..at + 1], functions) or is_defined_at(level, at) { return none }
   arguments_in(level[at + 1..])
+}
+
+// As in `function* t(key)`, or the method `t(key) { … }`.
+fn is_defined_at(level: [Token], at: Int) -> Bool {
+  keyword = if at > 0 and level[at - 1].is_symbol("*") { at - 2 } else { at - 1 }
+  if level.get(keyword)?.kind is some(:symbol("def" | "class" | "function")) { return true }
+  level[at].may_name_method
+    and plain_call(level[at + 1..]) is some(call)
+    and call.arguments is [[first], ..]
+    and first.kind is :name(_)
+    and call.rest.first()?.kind is some(:group(:curly, _))
 }
 
 // Whether the argument's value may be one of the functions, as `i18n.t.bind(i18n)` is.
@@ -94,7 +104,7 @@ fn plain_call(after: [Token]) -> Call? {
   if (try code.first()).is_symbol("<") { code = try after_type_arguments(code) }
   match (try code.first()).kind {
     :string(_) => Call { arguments: [code[..1]], rest: code[1..] }
-    :group(:round, inner) if not is_declaration(inner, code[1..]) => Call {
+    :group(:round, inner) if not has_type(inner) => Call {
       arguments: expression.items(inner),
       rest: code[1..],
     }
@@ -119,12 +129,9 @@ pub fn is_spread(argument: [Token]) -> Bool {
   argument.first()?.kind is none | some(:symbol("..." | "*" | "**"))
 }
 
-// As in the methods `t(key) { … }` and `t(key: string): string`.
-fn is_declaration(parameters: [Token], after: [Token]) -> Bool {
-  has_type = parameters is [name, colon, ..] and name.kind is :name(_) and colon.is_symbol(":")
-  has_body = after.first()?.kind is some(:group(:curly, _))
-  has_type
-    or (has_body and expression.split(parameters, ",")[0] is [first] and first.kind is :name(_))
+// As in the method `t(key: string): string`.
+fn has_type(parameters: [Token]) -> Bool {
+  parameters is [name, colon, ..] and name.kind is :name(_) and colon.is_symbol(":")
 }
 
 fn after_type_arguments(code: [Token]) -> [Token]? {

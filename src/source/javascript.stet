@@ -3,6 +3,7 @@
 part jsx
 
 import scan
+import ./members
 import ./tokens { Bracket, Element, Kind, Piece, SyntaxError, Token }
 
 // From the offset `from` in the source on, an offset in its file is larger by `by`.
@@ -71,7 +72,12 @@ fn Lexer.token(edit self, next: Char, before: [Token]) -> Kind {
     return if is_keyword(word, before) { :symbol(word) } else { :name(word) }
   }
 
-  if tokens.eat_opener(edit @input) is some(bracket) { return :group(bracket, @code(bracket)) }
+  if tokens.eat_opener(edit @input) is some(bracket) {
+    var inner = @code(bracket)
+    if bracket == :curly { members.mark_methods(edit inner, before) }
+    return :group(bracket, inner)
+  }
+
   if next is '"' | '\'' | '`' { return :string(@string(next)) }
   if next == '/' and not ends_with_value(before) and @eat_regex() { return :other }
   if next == '<'

@@ -1,7 +1,11 @@
 // What the readers of all source languages produce: tokens without comments, nested by bracket.
 import scan
 
-pub data Token { kind: Kind, offset: Int }
+pub data Token {
+  kind: Kind,
+  offset: Int,
+  may_name_method: Bool = false,  // Whether a method's definition could start here.
+}
 
 pub type Kind =
   | name(Text)
