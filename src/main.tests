@@ -504,3 +504,11 @@ test "a lookup before a brace isn't a method's definition" with scenarios {
   files = [("l/en.json", `{"a": "A", "b": "B"}`), ("src/a.js", code)]
   expect_outcome(files, "", CommandResult { stdout })
 }
+
+test "it warns of a fallback for a language that's never tried" with scenarios {
+  with_shop(() => {
+    stderr = "keysweep: warning: --fallback dee=en: no language with a catalog tries dee\n"
+    expect run_command("-c locales -f t src --fallback dee=en")
+      == CommandResult { ..run_command("-c locales -f t src"), stderr }
+  })
+}
