@@ -259,6 +259,7 @@ fn expect_as_modeled(project: model.Project) {
 
     outcome = run_command("{project.arguments()} --used")
     expect findings_in(outcome.stdout) == expected
+    expect outcome.stderr == project.warnings()
     expect outcome.stdout.contains(
       "{expected.used.size} used, {expected.possibly_used.size} possibly used, {expected.unused.size} unused."
     )
@@ -503,6 +504,14 @@ test "a lookup before a brace isn't a method's definition" with scenarios {
     """
   files = [("l/en.json", `{"a": "A", "b": "B"}`), ("src/a.js", code)]
   expect_outcome(files, "", CommandResult { stdout })
+}
+
+test "a fallback is tried through a parent, another rule or a last resort" with scenarios {
+  with_shop(() => {
+    write_file("locales/pt-BR.json", `{}`)
+    rules = each("pt=en", "PT_br=en", "de=de-AT --fallback de-AT=en", "en-US --fallback en-US=de")
+    expect run_command("-c locales -f t src --fallback {rules}").stderr == ""
+  })
 }
 
 test "it warns of a fallback for a language that's never tried" with scenarios {

@@ -9,7 +9,7 @@ pub table Tongue | tag: Str {
   brazilian      | "pt-BR"
 }
 
-// These form cycles, and lead through es-MX, which has no catalog of its own.
+// These form cycles, and lead through es-MX, which has no catalog of its own. Nothing leads to gll.
 pub table Rule | text: Str {
   last_english | "en"
   last_mexican | "es-MX"
@@ -20,6 +20,7 @@ pub table Rule | text: Str {
   to_mexican   | "pt-BR=es-MX"
   from_mexican | "es-MX=en"
   en_pt        | "en=pt"
+  mistyped     | "gll=es-MX"
 }
 
 table Namespace | text: Str {
@@ -279,6 +280,19 @@ pub fn languages_tried(reader: Tongue, rules: [Rule]) -> List<Text> {
   }
 
   tried
+}
+
+pub fn Project.warnings(self) -> Text {
+  tried = Tongue.all.flat_map(reader => languages_tried(reader, @rules))
+  var lines = List<Text>()
+  if @calls.all(call => call.tries == "") { lines.push("nothing calls t") }
+  for rule in @rules {
+    if rule.text.cut('=') is (from, some(_)) and not tried.has(from) {
+      lines.push("--fallback {rule.text}: no language with a catalog tries {from}")
+    }
+  }
+
+  lines.map(line => "keysweep: warning: {line}\n").join("")
 }
 
 // A key that's nested in one language's file and flat in another's is one key, with the names of
