@@ -59,6 +59,16 @@ fn warn_of_skipped(skipped: inputs.Skipped, what: Str) {
   warn("{what}: {counts.join(", ")}")
 }
 
+// Such a rule does nothing, and its language is probably mistyped.
+fn warn_of_idle_rules(rules: [Text], fallbacks: [Fallback], languages: [Text]) {
+  tried = languages.flat_map(tag => language.chain(tag, fallbacks))
+  for at, fallback in fallbacks {
+    if fallback.from is some(from) and not tried.has(from) {
+      warn("--fallback {rules[at]}: no language with a catalog tries {from}")
+    }
+  }
+}
+
 fn load(options: Options) -> Project {
   claim if succeeds {
     last inputs.read_catalogs returned given
@@ -95,6 +105,7 @@ fn load(options: Options) -> Project {
   }
 
   if code.lookups.is_empty() { warn("nothing calls {options.functions.join(" or ")}") }
+  warn_of_idle_rules(options.fallbacks, fallbacks, catalogs.languages)
   Project {
     languages: catalogs.languages,
     fallbacks,
