@@ -521,3 +521,24 @@ test "it warns of a fallback for a language that's never tried" with scenarios {
       == CommandResult { ..run_command("-c locales -f t src"), stderr }
   })
 }
+
+test "a byte-order mark may come before a #! line" with scenarios {
+  files = [
+    ("l/en.json", `{"a": "A", "b": "B", "c": "C"}`),
+    ("src/a.js", "React.createElement(Trans, \{i18nKey: 'b'});\n"),
+    ("src/b.js", "\u{feff}#!/usr/bin/env -S node (x\nt('a');\n"),
+  ]
+  stdout = """
+    Used:
+      a  en
+      b  en
+
+    Unused, so they look safe to delete:
+      c  en
+
+    3 keys in 1 language: 2 used, 0 possibly used, 1 unused. 0 lookups missing.
+
+    """
+  stderr = "keysweep: warning: --fallback gll=en: no language with a catalog tries gll\n"
+  expect_outcome(files, "--used --fallback gll=en", CommandResult { exit_code: 1, stdout, stderr })
+}
