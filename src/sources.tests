@@ -66,6 +66,17 @@ test "any source is either searched or refused" (syntax: Syntax, picks: List<u8>
   expect found.lookups.all(call => not call.query.is_empty())
 }
 
+fn outcome(syntax: Syntax, text: Str) -> Text {
+  found = search("file", syntax, text, everything) catch e { return e.message }
+  "{found.lookups} {found.strings}"
+}
+
+test "a byte-order mark changes nothing, whatever follows it" (syntax: Syntax, picks: List<u8>) {
+  text = each("", "#!", "#! t('b')\n")
+    + picks.map(pick => fragments[Int(pick) % fragments.size]).join("")
+  expect outcome(syntax, "\u{feff}{text}") == outcome(syntax, text)
+}
+
 test "a comment changes nothing, whatever is in it" (picks: List<u8>) {
   words = picks
     .map(pick => fragments[Int(pick) % fragments.size])
