@@ -28,6 +28,7 @@ fn is_in_line(c: Char) -> Bool { c is not '\r' | '\n' | '\u{2028}' | '\u{2029}' 
 // the source is in its file.
 pub fn read(source: Str, has_jsx: Bool = true, shifts: [Shift] = []) -> List<Token> {
   var lexer = Lexer { input: scan.new(source), has_jsx, shifts }
+  _ = lexer.input.eat("\u{feff}")
   if lexer.input.eat("#!") { _ = lexer.input.eat_chars_while(is_in_line) }
   lexer.code(none)
 }
