@@ -93,7 +93,11 @@ pub fn Pattern.with_context(self) -> Pattern { @then(parse("_*")) }
 
 pub fn with_context(query: Query) -> Query { query + query.map(key => key.with_context()) }
 
-pub fn has_context(query: Query) -> Bool { query.any(key => query.has(key.with_context())) }
+pub fn has_context(query: Query) -> Bool {
+  if query.size < 2 { return false }
+  keys = Set.of(query)
+  query.any(key => keys.has(key.with_context()))
+}
 
 // What an include asks for if `outer` looks up its message, and has a context to hand on.
 pub fn in_context_of(outer: Query, include: Query) -> Query? {

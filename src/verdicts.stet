@@ -32,7 +32,7 @@ spec fn is_retried_as(index: Index, from: Query, to: Query) -> Bool {
   opaque
 
   index.reaches_nothing(from) and any wanted in from {
-    any guess in index.guesses(wanted) { to == retry(from, guess) }
+    any guess in index.guesses(wanted) { to == retry(guess, pattern.has_context(from)) }
   }
 }
 
@@ -207,13 +207,14 @@ fn retries(index: Index, query: Query) -> List<Query> {
     if index.reaches_nothing(query) { result.has(next) == is_retried_as(index, query, next) }
   }
 
-  query.flat_map(wanted => index.guesses(wanted)).map(guess => retry(query, guess))
+  has_context = pattern.has_context(query)
+  query.flat_map(wanted => index.guesses(wanted)).map(guess => retry(guess, has_context))
 }
 
-fn retry(query: Query, guess: Pattern) -> Query {
+fn retry(guess: Pattern, has_context: Bool) -> Query {
   claim result.has(guess)
 
-  pattern.in_context_of(query, [guess]) else [guess]
+  if has_context { pattern.with_context([guess]) } else { [guess] }
 }
 
 fn certain_steps(index: Index, from: Node) -> List<Node> {
@@ -300,8 +301,9 @@ pub proof fn spares_reached(
 // Only a pattern that's too long for any memory breaks this.
 pub spec fn retries_fit(index: Index, query: Query, wanted: Pattern) -> Bool {
   wanted.under_prefix() returns _
+    and pattern.has_context(query) returns _
     and index.guesses(wanted) returns _
-    and every guess in index.guesses(wanted) { retry(query, guess) returns _ }
+    and every guess in index.guesses(wanted) { retry(guess, pattern.has_context(query)) returns _ }
 }
 
 pub proof fn spares_guesses(index: Index, query: Query, wanted: Pattern, deleted: [Text]) {
@@ -310,11 +312,11 @@ pub proof fn spares_guesses(index: Index, query: Query, wanted: Pattern, deleted
   claim every guess in index.guesses(wanted) {
     every id in deleted { not index.can_reach(guess, id) }
   } by {
-    prove is_retried_as(index, query, retry(query, guess))
+    prove is_retried_as(index, query, retry(guess, pattern.has_context(query)))
     prove misses(index, query, deleted)
     prove every lookups: List<Query> {
       if lookups.has(query) and miss_together(index, lookups, deleted) {
-        lookups.has(retry(query, guess)) and not index.can_reach(guess, id)
+        lookups.has(retry(guess, pattern.has_context(query))) and not index.can_reach(guess, id)
       }
     }
   }

@@ -37,3 +37,7 @@ expect_quick 't("SHORT")' 100,000
 expect_quick 't("SHORT", values)' 100,000
 expect_quick 't(["goneNUMBER", "title"], values)' 50,000
 expect_quick 't(["goneNUMBER", "shop"])' 0
+
+# One lookup that tries 50,000 keys, all in vain.
+awk 'BEGIN { printf "t(["; for (i = 0; i < 50000; i++) printf "\"gone%d\", ", i; print "])" }' > app.js
+timeout 30 "$PROGRAM" -c locales -f t app.js | tail -n 1 | grep -F ' 100,000 unused. 1 lookup missing.'
