@@ -9,6 +9,9 @@ const max_type_depth = 100
 pub fn arguments_at(level: [Token], at: Int, functions: [Text]) -> List<[Token]>? {
   from level
 
+  // This runs for every token, and what follows rules out most of them.
+  next = try level.get(at + 1)
+  if next.kind is not :group(:round, _) | :string(_) | :symbol("." | "?." | "<") { return none }
   if not ends_with_function(level[..at + 1], functions) or is_defined_at(level, at) { return none }
   arguments_in(level[at + 1..])
 }
