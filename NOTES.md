@@ -1,25 +1,9 @@
 # Notes
 
-## Open questions
-- **Which formats?** The spec names none. Catalogs are JSON, as i18next and vue-i18n write them, and
-  sources are JavaScript, TypeScript, JSX, Vue and Python.
-- **What can `t(key)` produce?** Any key, so one such lookup leaves nothing unused. The report says
-  where it is. Only `--trust-strings` narrows it, and rule 2 then rests on the user's word.
-- **Is a key judged in each language?** No. It has one verdict, so a key that only the German text
-  includes is kept in every language. Missing lookups are judged for each language.
-- **Is a plural missing if a language lacks one form?** No. Any variant counts, so a Polish catalog
-  with no `_few` isn't reported.
-- **Is `t("menu")` missing in a language that writes `"menu.open"` flat, if another nests it?** No. It's
-  one key, which goes by the names that it has in any language. A library may find no object there.
-- **Should `--trust-strings` follow a key that's built in steps?** It doesn't, so after `key = "a";
-  key += ".b"`, `a.b` is unused. Taking each string for a part of a key would be safer, and find far less.
-- **Should a lookup function be followed to where it's renamed or passed?** It isn't, since the spec has
-  the user name them. Nor is its key prefix followed to another file. Taking each `helper(t)` for a lookup
-  of any key would leave nothing unused in most React apps.
-
 ## Rules that must always hold
 1. Every key in my catalogs is in exactly one of used, possibly used and unused.
-2. A key that one of my lookups could produce is never called unused.
+2. A key that one of my lookups could produce is never called unused. With `--trust-strings`, what
+   `t(key)` could produce rests on my word.
 3. Deleting the unused keys breaks no message that stays: what it includes stays, and so do its
    plural variants and the items before it in an array.
 4. A mention in a comment, or in a message that's itself unused, keeps no key alive.
@@ -30,6 +14,11 @@
 8. A project with 100,000 keys and thousands of missing lookups is checked in seconds.
 
 ## Other rules
+- A key has one verdict for all languages, so one that only the German text includes is kept in each.
+  Missing lookups are judged for each language.
+- Any form of a plural counts, so a Polish catalog with no `_few` isn't reported.
+- A key that's flat in one language and nested in another is one key, with the names of both. So
+  `t("menu")` isn't missing where `"menu.open"` is flat, though a library may find no object there.
 - A namespace is a file, as in en/common.json, and its key is reported as `common:save`. A lookup may
   write that, `common.save` or `save`. The namespace that code selects isn't followed, so if two have
   `save`, both are possibly used, and it's only missing if neither does.
@@ -66,7 +55,9 @@
 - A file's `keyPrefix`, `getFixedT`, `useTranslations` or `getTranslations` prefix is tried before
   each key in that file.
 - A lookup that reaches no key hands its context on to the keys that it keeps. A key that's null in
-  every language is still reached. `t("admin.users")` names the namespace in en/admin/users.json too.
+  every language is still reached.
+- If en/app.json is there, such a `t("app")` keeps what `t("app:" + x)` would, even a flat `"app:old"` in
+  another file. `t("admin.users")` names en/admin/users.json, as `t("admin/users")` does.
 - Each string that `--trust-strings` trusts is a lookup of its own, so if `"title"` reaches no key, it
   keeps `Cart.title`. It's never called missing.
 - `--trust-strings` narrows lookups in sources, and not a message's include such as `$t({{key}})`.
