@@ -118,8 +118,7 @@ pub spec fn Index.shows_include(self, query: Query, include: Query) -> Bool {
 pub fn Index.includes_of(self, query: Query) -> List<Query> {
   claim every include: Query { result.has(include) == @shows_include(query, include) }
 
-  @possible_keys(query)
-    .flat_map(id => @key(id).translations.flat_map(translation => translation.includes))
+  @possible_keys(query).flat_map(id => @key(id).includes())
 }
 
 // Returns the keys that the lookup spells out. If it spells out several messages, as when two

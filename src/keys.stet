@@ -20,6 +20,15 @@ pub data CatalogKey {
   earlier_items: List<Query> = [],
 }
 
+// What its texts include, in any language.
+pub fn CatalogKey.includes(self) -> List<Query> {
+  claim every query: Query {
+    result.has(query) == any translation in @translations { translation.includes.has(query) }
+  }
+
+  @translations.flat_map(translation => translation.includes)
+}
+
 // A lookup may give the namespace in either of two ways, or have it from its surroundings.
 spec fn spells(origin: Origin, path: Str, name: Text) -> Bool {
   name == path
@@ -98,6 +107,8 @@ pub fn merge(entries: [Entry]) -> Map<Text, CatalogKey> {
   claim is_made_of(result, entries)
   claim every entry in entries {
     result.get(entry.key()) is some(key) and key.names.has(entry.key())
+  } by {
+    prove is_name_of(entry, entry.key())
   }
 
   claim has_earlier_items(result, entries)
