@@ -181,7 +181,6 @@ proof fn gap_is_prefix(pattern: Pattern, key: [u8]) {
     if pattern.can_produce(key[at..]) { pattern.fits(0, key, 0) }
   } by {
     fits_after_cut(pattern, pattern, 0, 0, key, at, 0)
-    prove pattern.fits(0, key, at)
   }
 }
 
@@ -195,15 +194,7 @@ proof fn ends_as_prefixed(pattern: Pattern, prefixed: Pattern, key: [u8]) {
     (key[at - 1] == '.' and pattern.can_produce(key[at..]))
       == (appears_at(key, prefixed.tails[0].bytes, at - 1) and prefixed.fits(1, key, at + size))
   } by {
-    prove appears_at(key, prefixed.tails[0].bytes, at - 1)
-      == (key[at - 1] == '.' and key[at..].starts_with(pattern.head.bytes))
     fits_after_cut(pattern, prefixed, 0, 1, key, at, size)
-  }
-
-  prove every dot in 0..key.size + 1 {
-    if appears_at(key, prefixed.tails[0].bytes, dot) and prefixed.fits(1, key, dot + 1 + size) {
-      key[dot] == '.' and pattern.can_produce(key[dot + 1..])
-    }
   }
 }
 
@@ -224,7 +215,6 @@ proof fn fits_after_cut(
 
   if index < short.tails.size {
     tail = short.tails[index].bytes
-    prove long.tails[index + extra].bytes == tail
     prove every at in from..key.size - cut + 1 {
       appears_at(key[cut..], tail, at) == appears_at(key, tail, cut + at)
         and short.fits(index + 1, key[cut..], at + tail.size)

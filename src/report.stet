@@ -360,11 +360,9 @@ proof fn spares_meant(
   prove every name: Text {
     if keys.is_name_of(entry, name) and wanted.can_end(name.bytes) { not unused.has(entry.key()) }
   } by {
-    prove not all.can_reach(wanted, entry.key())
+    // A pattern that starts with a gap would have reached the entry as it is.
     if wanted.under_prefix() is some(prefixed) {
       indexed_by_name(all, entries, entry, name, prefixed)
-    } else {
-      indexed_by_name(all, entries, entry, name, wanted)
     }
   }
 

@@ -175,7 +175,6 @@ fn possible_steps(index: Index, from: Node) -> List<Node> {
       found = index.possible_keys(query)
       prove found.is_empty() == index.reaches_nothing(query)
       prove every next: Query { not (found.is_empty() and hands_on(index, query, next)) }
-      prove every next: Query { found.is_empty() or not is_retried_as(index, query, next) }
       others = if found.is_empty() { retries(index, query) } else { handed_on(index, query) }
       found.map(id => Node.key(id)) + others.map(next => Node.lookup(next))
     }
@@ -313,7 +312,6 @@ pub proof fn spares_guesses(index: Index, query: Query, wanted: Pattern, deleted
     every id in deleted { not index.can_reach(guess, id) }
   } by {
     prove is_retried_as(index, query, retry(guess, pattern.has_context(query)))
-    prove misses(index, query, deleted)
     prove every lookups: List<Query> {
       if lookups.has(query) and miss_together(index, lookups, deleted) {
         lookups.has(retry(guess, pattern.has_context(query))) and not index.can_reach(guess, id)
