@@ -269,6 +269,7 @@ fn expect_as_modeled(project: model.Project) {
 }
 
 test "both reports and the exit code match a model" (project: model.Project) with scenarios {
+  set_time_limit(120s)
   expect_as_modeled(project)
 }
 

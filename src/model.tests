@@ -220,11 +220,13 @@ fn Project.spelled_out(self, tries: Str) -> List<Line> {
 fn has_context(tries: Str) -> Bool { tries.ends_with("_*") }
 
 fn Project.kept_by(self, tries: Str) -> List<Line> {
-  found = @lines.filter(line => @finds_key(tries.trim_prefix("--keep "), line.id()))
-  if not found.is_empty() or tries.starts_with("--keep ") { return found }
+  found = @keys_found(tries.trim_prefix("--keep "))
+  if not found.is_empty() or tries.starts_with("--keep ") {
+    return @lines.filter(line => found.has(line.id()))
+  }
 
-  prefixed = tries.words().map(glob => "*.{glob}").join(" ")
-  @lines.filter(line => @finds_key(prefixed, line.id()) or tries.words().has(line.namespace.text))
+  hidden = @keys_found(tries.words().map(glob => "*.{glob}").join(" "))
+  @lines.filter(line => hidden.has(line.id()) or tries.words().has(line.namespace.text))
 }
 
 fn Project.reached(self, lookups: [Text], is_sure: Bool) -> Set<Text> {
@@ -234,8 +236,9 @@ fn Project.reached(self, lookups: [Text], is_sure: Bool) -> Set<Text> {
     for tries in running.keys() {
       found = if is_sure { @spelled_out(tries) } else { @kept_by(tries) }
 
+      messages = Set.of(found.map(line => @message(line)))
       for line in @lines {
-        if not found.any(other => @message(other) == @message(line)) { continue }
+        if not messages.has(@message(line)) { continue }
         live.add(line.id())
         for include in line.includes else [] {
           running.add(include.tries)
@@ -297,13 +300,14 @@ pub fn Project.warnings(self) -> Text {
 
 // A key that's nested in one language's file and flat in another's is one key, with the names of
 // both.
-fn Project.finds_key(self, tries: Str, id: Str) -> Bool {
-  @lines.any(line => line.id() == id and line.is_found_by(tries))
+fn Project.keys_found(self, tries: Str) -> Set<Text> {
+  Set.of(@lines.filter(line => line.is_found_by(tries)).map(line => line.id()))
 }
 
 fn Project.misses(self, reader: Tongue, live: Set<Text>) -> List<Text> {
   chain = languages_tried(reader, @rules)
   texts = @lines.filter(line => line.includes is not none and chain.has(line.tongue.tag))
+  translated = Set.of(texts.map(line => line.id()))
   var running = List<(Text, Text)>()
   for at, call in @calls {
     if call.tries != "" { running.push(("app.js:{at + 1}", call.tries)) }
@@ -319,7 +323,7 @@ fn Project.misses(self, reader: Tongue, live: Set<Text>) -> List<Text> {
 
   Set.of(running)
     .keys()
-    .filter(((_, tries)) => not texts.any(line => @finds_key(tries, line.id())))
+    .filter(((_, tries)) => not @keys_found(tries).has_any(translated))
     .map(((site, tries)) => "{tries} in {reader.tag} ({site})")
 }
 
