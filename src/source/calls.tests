@@ -83,3 +83,8 @@ test "a <Trans> with no i18nKey still looks up a key" {
 test "a tag may be written as a call" {
   expect js(`React.createElement(Trans, {i18nKey: 'b'});`) == "b"
 }
+
+test "a block that starts another, or has a label, isn't an object" {
+  expect js("function f() \{ \{ t(key)\n\{ y() } } }") == "*"
+  expect js("found: \{ t(key)\n\{ y() } }") == "*"
+}
