@@ -613,7 +613,11 @@ const bodies: List<Text> = [
   "do \{ □ } while (a)",
   "try \{ □ } finally \{}",
   "a(); \{ □ }",
+  "\{ □ }",
+  "found: \{ □ }",
+  "a = on ? b : c\nouter: inner: \{ □ }",
   "switch (a) \{ case 1: \{ □ } }",
+  "switch (a) \{ case on ? 1 : 2: \{ □ } }",
   "switch (a) \{ default: □ }",
   "a = () => \{ □ }",
   "function f(): void \{ □ }",
@@ -652,6 +656,7 @@ const definitions: List<Text> = [
   "b = class \{ a = 'b'\n#□ }",
   "b = \{ □ }",
   "b = on ? c : \{ a, async □, d }",
+  "b = on ? up ? \{ □ } : c : \{ □ }",
   "f(\{ a: \{ *□ } }, [\{ □ }])",
   "export default \{ methods: \{ □ } }",
   "return \{ □ }",
@@ -687,4 +692,9 @@ test "a definition is no lookup, wherever its brace is" (around: Picks) {
 test "each body is told from a class and an object" {
   body = each(bodies)
   expect can_ask(:typescript, body.replace("□", "t(key)\n\{ y() }"), "k")
+}
+
+test "a brace starts a block in a Vue script, and an object in a binding" {
+  expect can_ask(:vue, "<script>\{ t(key)\n\{ y() } }</script>", "k")
+  expect lookups_in(:vue, `<template><a :b="{ t(key) {} }" /></template>`) == []
 }
