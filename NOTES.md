@@ -41,7 +41,7 @@
 - A lookup function may be called as `(t as any)(…)`, `(t ?? f)(…)`, `i18n["t"](…)`, `t.call` or `t.bind`,
   as a Vue 2 filter, or in a Vue style's `v-bind(…)`.
 - A `t(key)` before a `{` is a method's definition where a member of a class or an object could start,
-  and otherwise a lookup. A block that has a label or starts another block is taken for an object.
+  and otherwise a lookup.
 - `--attribute labelKey` also matches `label-key`. Vue's bare `:keypath` could ask for any key.
 - A `<Trans>` with no key attribute asks for its children, with a gap for each that isn't text. If it
   has none, or has a spread, it could ask for any key, as could such an `<i18n-t>`. Vue 2's `<i18n>` asks

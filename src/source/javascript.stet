@@ -3,7 +3,7 @@
 part jsx
 
 import scan
-import ./members
+import ./members { Contents, Place }
 import ./tokens { Bracket, Element, Kind, Piece, SyntaxError, Token }
 
 // From the offset `from` in the source on, an offset in its file is larger by `by`.
@@ -26,11 +26,16 @@ fn is_in_line(c: Char) -> Bool { c is not '\r' | '\n' | '\u{2028}' | '\u{2029}' 
 
 // A .ts file has no JSX, and there `<T>x` is a cast. The `shifts` are in order, and say where
 // the source is in its file.
-pub fn read(source: Str, has_jsx: Bool = true, shifts: [Shift] = []) -> List<Token> {
+pub fn read(
+  source: Str,
+  has_jsx: Bool = true,
+  shifts: [Shift] = [],
+  contents: Contents = :statements,
+) -> List<Token> {
   var lexer = Lexer { input: scan.new(source), has_jsx, shifts }
   _ = lexer.input.eat("\u{feff}")
   if lexer.input.eat("#!") { _ = lexer.input.eat_chars_while(is_in_line) }
-  lexer.code(none)
+  lexer.code(none, contents)
 }
 
 fn Lexer.offset(self) -> Int {
@@ -40,11 +45,11 @@ fn Lexer.offset(self) -> Int {
 }
 
 // Reads up to and including the bracket's closer, or to the end if there's no bracket.
-fn Lexer.code(edit self, inside: Bracket?) -> List<Token> {
+fn Lexer.code(edit self, inside: Bracket?, contents: Contents = :values) -> List<Token> {
   max_depth 1000
 
   start = @offset()
-  var found = List<Token>()
+  var found = List<Token>(), place = Place(contents)
   loop {
     if ends_with_value(found) { @skip_postfix() }
     @skip_blanks()
@@ -61,12 +66,13 @@ fn Lexer.code(edit self, inside: Bracket?) -> List<Token> {
       fail SyntaxError { offset, message: "this {next} closes nothing" }
     }
 
-    kind = @token(next, found)
+    kind = @token(next, found, place)
+    place.pass(kind)
     found.push(Token { kind, offset })
   }
 }
 
-fn Lexer.token(edit self, next: Char, before: [Token]) -> Kind {
+fn Lexer.token(edit self, next: Char, before: [Token], place: Place) -> Kind {
   if tokens.eat_number(edit @input) { return :other }
   if tokens.is_name_char(next) {
     word = @input.eat_chars_while(tokens.is_name_char)
@@ -74,8 +80,9 @@ fn Lexer.token(edit self, next: Char, before: [Token]) -> Kind {
   }
 
   if tokens.eat_opener(edit @input) is some(bracket) {
-    var inner = @code(bracket)
-    if bracket == :curly { members.mark_methods(edit inner, before) }
+    contents: Contents = if bracket == :curly { place.in_braces(before) } else { :values }
+    var inner = @code(bracket, contents)
+    if contents == :members { members.mark_methods(edit inner) }
     return :group(bracket, inner)
   }
 

@@ -1,9 +1,32 @@
 // Finds where a method may be defined, which is only among the members of a class or an object.
-import ./tokens { Token }
+import ./tokens { Kind, Token }
 
-// Takes the code in a pair of braces, and what comes before them.
-pub fn mark_methods(edit inner: [Token], before: [Token]) {
-  if not opens_object(before) and not opens_class(before) { return }
+// What a source or a pair of brackets holds.
+pub type Contents = statements | members | values
+
+// How far a reader has come in such code.
+pub type Place { contents: Contents, is_at_start: Bool = true, open_conditionals: Int = 0 }
+
+pub fn Place.new(contents: Contents) -> Place { Place { contents } }
+
+// Among statements, a colon that isn't a conditional's ends a label or a case.
+pub fn Place.pass(edit self, kind: Kind) {
+  @is_at_start = false
+  match kind {
+    :symbol("?") => @open_conditionals += 1
+    :symbol(":") if @open_conditionals > 0 => @open_conditionals -= 1
+    :symbol(":" | ";") => self = Place(@contents)
+    else => {}
+  }
+}
+
+// What a pair of braces holds if it opens here.
+pub fn Place.in_braces(self, before: [Token]) -> Contents {
+  if @contents == :statements and @is_at_start { return :statements }
+  if opens_object(before) or opens_class(before) { :members } else { :statements }
+}
+
+pub fn mark_methods(edit inner: [Token]) {
   for at in 0..inner.size { inner[at].may_name_method = may_start_member(inner[..at]) }
 }
 
@@ -20,15 +43,9 @@ fn may_start_member(before: [Token]) -> Bool {
 fn opens_object(before: [Token]) -> Bool {
   match before.last()?.kind else return true {
     :symbol(";" | "=>" | "do" | "else" | ">" | "void") => false
-    :symbol(":") => not ends_with_case(before[..before.size - 1])
     :symbol(_) | :name("extends") => true
     else => false
   }
-}
-
-fn ends_with_case(code: [Token]) -> Bool {
-  code.last_where(token => token.kind is :symbol("case" | "default" | "?" | ":"))?.kind
-    is some(:symbol("case" | "default"))
 }
 
 // A class's heading may have objects among its types, but no block.

@@ -35,10 +35,8 @@ fn binding(edit input: scan.Scanner, start: Int) -> Token {
   is_quoted = input.skip_to_token() is some('"' | '\'')
   offset = start + input.offset() + if is_quoted { 1 } else { 0 }
   code = tokens.eat_quoted(edit input) else eat_argument(edit input)
-  Token {
-    kind: :group(:curly, javascript.read(code, has_jsx: false, [Shift { from: 0, by: offset }])),
-    offset,
-  }
+  inner = javascript.read(code, has_jsx: false, [Shift { from: 0, by: offset }], contents: :values)
+  Token { kind: :group(:curly, inner), offset }
 }
 
 fn eat_argument(edit input: scan.Scanner) -> Text {

@@ -92,7 +92,7 @@ fn markup_code(text: Str, start: Int) -> List<Token> {
     shifts.push(Shift { from: code.size, by: start + input.offset() - code.size })
     code.add(input.eat_until('&'))
     if not input.eat("&") {
-      return filters_as_calls(javascript.read(code, has_jsx: false, shifts))
+      return filters_as_calls(javascript.read(code, has_jsx: false, shifts, contents: :values))
     }
 
     name = input.eat_while(entity_bytes)
