@@ -1,5 +1,10 @@
 # Notes
 
+## Open questions
+- Does "a link stays a link" cover hard links? A catalog can only be wholly old or wholly new if it's
+  replaced, which parts it from its hard links. For now, each such name that was read gets the new
+  text as a file of its own, and they're listed as one. A name that wasn't read keeps the old text.
+
 ## Rules that must always hold
 1. Every key in my catalogs is in exactly one of used, possibly used and unused.
 2. A key that one of my lookups could produce is never called unused. With `--trust-strings`, what
@@ -12,6 +17,11 @@
 6. I'm never told that a key is unused without being told of a source file that couldn't be read.
 7. If a lookup reaches no key, nothing that it would reach under a prefix is called unused.
 8. A project with 100,000 keys and thousands of missing lookups is checked in seconds.
+9. Deleting never removes or alters a used, possibly used or spared key, in any language.
+10. After deleting, the same check finds the same used, possibly used and missing, and only the spared
+    keys unused.
+11. However a run ends, each catalog is valid, and wholly old or wholly new.
+12. No file is written without `--delete`, in a dry run or after a refusal.
 
 ## Other rules
 - A key has one verdict for all languages, so one that only the German text includes is kept in each.
@@ -69,3 +79,13 @@
   that isn't HTML, or if a link leads out of the named folder, or to a folder that's left out. A broken
   link is taken for a file that can't be read.
 - .git, node_modules, `__pycache__` and .venv are left out of folders.
+- A string that spares a key is shown as a lookup of it would be, as in `save | form.save` where its file
+  has that key prefix. If the file's prefix isn't written out, `"save"` spares each key that ends in `.save`.
+- The first string that spares a key is the first in the order that the sources are read, whether it names
+  the key or one that keeps it.
+- An empty object or array stays, unless one around it goes.
+- A file with two namespaces is refused even if it would lose nothing. Having none counts as one of them.
+- If any catalog has changed by the time that writing starts, even one that loses nothing, none is
+  written. One that changes later stops the run there. One that can't be written doesn't stop the others.
+- A run that's killed may leave a hidden file that ends in `.saving~` beside a catalog. No run warns of it,
+  and the next one to write that catalog removes it.
