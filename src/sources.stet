@@ -11,8 +11,15 @@ import ./spelling
 
 pub type Syntax = javascript | typescript | vue | python
 
-pub data Wanted { calls: calls.Options, has_strings: Bool }
-pub data Found { lookups: List<Lookup>, strings: List<Lookup>, unread_blocks: Int }
+pub data Wanted { calls: calls.Options, has_strings: Bool, has_literals: Bool = false }
+
+pub data Found {
+  lookups: List<Lookup>,
+  strings: List<Lookup>,
+  literals: List<Lookup>,
+  unread_blocks: Int,
+}
+
 pub data Unreadable { message: Text }
 
 pub fn extension(file: Str) -> Str? {
@@ -53,6 +60,7 @@ pub fn search(file: Str, syntax: Syntax, text: Str, wanted: Wanted) -> Found {
   Found {
     lookups: located(calls.find(code, wanted.calls), file, lines),
     strings: if wanted.has_strings { located(strings.find(code), file, lines) } else { [] },
+    literals: if wanted.has_literals { located(strings.literals(code), file, lines) } else { [] },
     unread_blocks: vue.count_i18n_blocks(code),
   }
 }

@@ -1,6 +1,12 @@
+import ./pattern
+
 expect syntax_of("a/b.test.TSX") == :javascript and syntax_of("a.js/README") is none
 
-const everything = Wanted { calls: calls.Options { functions: ["t"] }, has_strings: true }
+const everything = Wanted {
+  calls: calls.Options { functions: ["t"] },
+  has_strings: true,
+  has_literals: true,
+}
 
 // The pieces that move a reader from one state to another.
 const fragments: List<Text> = [
@@ -68,7 +74,7 @@ test "any source is either searched or refused" (syntax: Syntax, picks: List<u8>
 
 fn outcome(syntax: Syntax, text: Str) -> Text {
   found = search("file", syntax, text, everything) catch e { return e.message }
-  "{found.lookups} {found.strings}"
+  "{found.lookups} {found.strings} {found.literals}"
 }
 
 test "a byte-order mark changes nothing, whatever follows it" (syntax: Syntax, picks: List<u8>) {
@@ -100,3 +106,33 @@ test "the deepest code that's allowed fits on the stack" {
     message: "file: the code is nested too deeply",
   }
 }
+
+fn literals(syntax: Syntax, text: Str) -> Text {
+  search("file", syntax, text, everything).literals
+    .map(string => pattern.query_text(string.query))
+    .join(", ")
+}
+
+test "a string with no gaps is found wherever it's written" {
+  (syntax, text) = each(
+    (Syntax.javascript, "tc('save') // 'old'"),
+    (Syntax.javascript, "tc`save`"),
+    (Syntax.javascript, "key = 'sa' + 've'"),
+    (Syntax.javascript, "key = 'save'.trim()"),
+    (Syntax.javascript, "key = 'save'\n\{ go() }"),
+    (Syntax.javascript, "labels = \{'save': 1}"),
+    (Syntax.javascript, "`a $\{tc('save')}`"),
+    (Syntax.javascript, `<Tab label="save">old</Tab>`),
+    (Syntax.typescript, "const key = 'save' as const"),
+    (Syntax.python, "tc('sa' 've')  # 'old'"),
+    (Syntax.vue, `<template><Tab label="save" /><!-- 'old' --></template>`),
+    (Syntax.vue, `<template>{{ 'save' | tc }}</template>`),
+  )
+  expect literals(syntax, text) == "save"
+}
+
+expect literals(:javascript, "f('a' + x, `b$\{x}`, x + 'c')") == ""
+expect literals(:javascript, "f(g('a'), 'Wait...', '?', on ? 'b' : 'c')") == "a, Wait..., ?, b, c"
+expect literals(:javascript, "f('a[0]', 'app:a:b')") == "a[0] | a.0, app:a:b | app:a.b"
+expect literals(:javascript, "useTranslations('Cart'); f('a')") == "Cart | Cart.Cart, a | Cart.a"
+expect literals(:javascript, "useTranslations(name); f('a')") == "a | *.a"

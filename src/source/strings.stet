@@ -2,6 +2,7 @@
 import /src/pattern { Pattern }
 import ./calls { Call }
 import ./expression
+import ./prefixes
 import ./tokens { Token }
 
 pub fn find(code: [Token]) -> List<Call> {
@@ -15,6 +16,34 @@ pub fn find(code: [Token]) -> List<Call> {
   })
 
   found
+}
+
+// Finds the strings that have no gaps, in the order that they're written. Each asks for what a
+// lookup of it would in this file.
+pub fn literals(code: [Token]) -> List<Call> {
+  var found = List<Call>()
+  each_sum(code, sum => {
+    found.append(literals_of(sum))
+
+    // A term that isn't understood, such as `"…".trim()`, may still be the string in it.
+    for term in expression.split(sum, "+") {
+      if expression.values(term) != [pattern.anything()] { continue }
+      for at, token in term {
+        if token.kind is :string(_) { found.append(literals_of(term[at..at + 1])) }
+      }
+    }
+  })
+
+  key_prefixes = prefixes.find(code)
+  found
+    .map(call => Call { ..call, query: prefixes.apply(key_prefixes, call.query) })
+    .sorted_by(call => call.offset)
+}
+
+fn literals_of(sum: [Token]) -> List<Call> {
+  expression.values(sum)
+    .filter(value => value.is_literal())
+    .map(value => Call { query: [value], offset: sum[0].offset })
 }
 
 // Calls `visit` with each run of terms that may be joined into one string, at any depth.
