@@ -168,7 +168,7 @@ fn new_key(entry: Entry, plurals: Set<Text>) -> CatalogKey {
   key
 }
 
-fn add_exact_names(edit names: List<Text>, entry: Entry, is_variant: Bool) {
+pub fn add_exact_names(edit names: List<Text>, entry: Entry, is_variant: Bool) {
   add_name(edit names, entry.origin, entry.path)
   if is_variant { add_stems(edit names, entry.origin, entry.path) }
 }

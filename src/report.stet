@@ -6,6 +6,7 @@ import ./language { Fallback }
 import ./lookup { Lookup, has_pattern }
 import ./missing { Missing }
 import ./pattern { Pattern, Query }
+import ./sparing
 import ./trust
 import ./verdicts
 
@@ -18,6 +19,8 @@ pub data Project {
   kept: List<Lookup> = [],
   // The strings in the sources, if the user says that an opaque lookup only asks for one of those.
   trusted_strings: List<Lookup>? = none,
+  // The strings with no gaps in the sources, if keys are to be deleted. They spare what they name.
+  literals: List<Lookup> = [],
 }
 
 // One key, or all the variants of a plural.
@@ -30,6 +33,8 @@ pub data Report {
   used: List<Message>,
   possibly_used: List<PossiblyUsed>,
   unused: List<Message>,
+  spared: List<PossiblyUsed>,  // These are among the unused.
+  deletable: List<Text>,       // The other unused keys.
   missing: List<Missing>,
   opaque: List<Lookup>,
   trusts_strings: Bool,
@@ -181,7 +186,8 @@ pub fn check(project: Project) -> Report {
   lookups = project.all_lookups(reaching(all, project.kept))
   clear = project.lookups.filter(call => not call.is_opaque())
   judged = verdicts.judge(all, lookups.map(call => call.query), clear.map(call => call.query))
-  found = gather(project, all, lookups, judged)
+  spared = sparing.find(all, project.entries, judged.unused, project.literals)
+  found = gather(project, all, lookups, judged, spared)
   prove every call in project.lookups {
     queries.has(call.query) or (project.trusted_strings is not none and call.is_opaque())
   }
@@ -192,7 +198,13 @@ pub fn check(project: Project) -> Report {
   found
 }
 
-fn gather(project: Project, all: Index, lookups: [Lookup], judged: verdicts.Verdicts) -> Report {
+fn gather(
+  project: Project,
+  all: Index,
+  lookups: [Lookup],
+  judged: verdicts.Verdicts,
+  spared: Map<Text, Lookup>,
+) -> Report {
   claim every id: Text {
     result.unused_keys().count_of(id) == judged.unused.count_of(id)
   }
@@ -230,6 +242,11 @@ fn gather(project: Project, all: Index, lookups: [Lookup], judged: verdicts.Verd
       PossiblyUsed { message, kept_by: lookups[position] }
     }),
     unused: messages(all, judged.unused),
+    spared: messages(all, spared.keys()).map(message => PossiblyUsed {
+      message,
+      kept_by: spared.get(message.keys[0]) else panic("a message has just the keys it was given"),
+    }),
+    deletable: judged.unused.filter(id => not spared.has(id)),
     missing: missing.find(
       all,
       project.languages,

@@ -15,7 +15,7 @@ pub data Verdicts {
 // A lookup is a node too, so that one which is written many times is only matched once.
 type Node = lookup(Query) | key(Text)
 
-// Each node that was found, with the position of the lookup that the search set out from.
+// Each node that was found, with the position of the one that the search set out from.
 type Reached = Map<Node, Int>
 
 // Whether `to` is an include of a message that `from` can reach, with the context of `from`.
@@ -93,7 +93,7 @@ pub fn judge(index: Index, lookups: [Query], sure_lookups: [Query]) -> Verdicts 
     }
   }
 
-  alive = search(index, lookups)
+  alive = search(index, lookups.map(query => Node.lookup(query)))
   certain = graph.reachable(
     sure_lookups.map(query => Node.lookup(query)),
     node => certain_steps(index, node),
@@ -101,6 +101,13 @@ pub fn judge(index: Index, lookups: [Query], sure_lookups: [Query]) -> Verdicts 
   verdicts = sort_keys(index.keys.keys(), alive, certain)
   proof unreached_is_safe(index, lookups, alive, verdicts.unused)
   verdicts
+}
+
+// Returns the keys that would stay if the `named` ones were live, each with the position of the
+// first of those that leads to it.
+pub fn kept_with(index: Index, named: [Text]) -> Map<Text, Int> {
+  reached = search(index, named.map(id => Node.key(id)))
+  Map.of_pairs(index.keys.keys().filter_map(id => (id, try reached.get(:key(id)))))
 }
 
 fn sort_keys(ids: [Text], alive: Reached, certain: Set<Node>) -> Verdicts {
@@ -124,27 +131,27 @@ fn sort_keys(ids: [Text], alive: Reached, certain: Set<Node>) -> Verdicts {
   }
 }
 
-fn search(index: Index, lookups: [Query]) -> Reached {
-  claim every query in lookups { result.has(:lookup(query)) }
+fn search(index: Index, starts: [Node]) -> Reached {
+  claim every start in starts { result.has(start) }
   claim is_closed(index, result, [])
-  claim every node, _ in result { is_needed(index, lookups, node) }
+  claim every node, _ in result { is_needed(index, starts, node) }
 
   var reached = Map<Node, Int>()
-  for position, query in lookups {
-    invariant every done in lookups[..position] { reached.has(:lookup(done)) }
+  for position, start in starts {
+    invariant every done in starts[..position] { reached.has(done) }
     invariant is_closed(index, reached, [])
-    invariant every node, _ in reached { is_needed(index, lookups, node) }
+    invariant every node, _ in reached { is_needed(index, starts, node) }
 
-    var pending: List<Node> = [:lookup(query)]
+    var pending: List<Node> = [start]
     while pending.pop() is some(next) {
-      invariant every done in lookups[..position] { reached.has(:lookup(done)) }
-      invariant reached.has(:lookup(query)) or pending.has(:lookup(query))
+      invariant every done in starts[..position] { reached.has(done) }
+      invariant reached.has(start) or pending.has(start)
       invariant is_closed(index, reached, pending)
-      invariant every node, _ in reached { is_needed(index, lookups, node) }
-      invariant every node in pending { is_needed(index, lookups, node) }
+      invariant every node, _ in reached { is_needed(index, starts, node) }
+      invariant every node in pending { is_needed(index, starts, node) }
 
       if reached.has(next) { continue }
-      proof need_spreads(index, lookups, next)
+      proof need_spreads(index, starts, next)
       pending.append(possible_steps(index, next))
       reached[next] = position
     }
@@ -236,16 +243,19 @@ spec fn is_spared(index: Index, node: Node, deleted: [Text]) -> Bool {
   }
 }
 
-spec fn is_needed(index: Index, lookups: [Query], node: Node) -> Bool {
+spec fn is_needed(index: Index, starts: [Node], node: Node) -> Bool {
   every deleted: List<Text> {
-    if is_safe_to_delete(index, lookups, deleted) { is_spared(index, node, deleted) }
+    if is_safe_to_delete(index, [], deleted)
+        and every start in starts { is_spared(index, start, deleted) } {
+      is_spared(index, node, deleted)
+    }
   }
 }
 
-proof fn need_spreads(index: Index, lookups: [Query], from: Node) {
-  require is_needed(index, lookups, from)
+proof fn need_spreads(index: Index, starts: [Node], from: Node) {
+  require is_needed(index, starts, from)
   claim every to: Node {
-    if leads_to(index, from, to) { is_needed(index, lookups, to) }
+    if leads_to(index, from, to) { is_needed(index, starts, to) }
   }
 }
 
