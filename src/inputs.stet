@@ -12,8 +12,12 @@ const always_excluded: List<Text> = [".git", "node_modules", "__pycache__", ".ve
 // How many files were passed over, for each extension that isn't understood.
 pub type Skipped = Map<Text, Int>
 
+// A catalog as it was read, under one of its names.
+pub data CatalogFile { path: Path, stat: system.Stat, origin: catalog.Origin, text: Text }
+
 pub data Catalogs {
   languages: List<Text> = [],
+  files: List<CatalogFile> = [],
   entries: List<Entry> = [],
   skipped: Skipped = Map(),
 }
@@ -21,6 +25,7 @@ pub data Catalogs {
 pub data Sources {
   lookups: List<Lookup> = [],
   strings: List<Lookup> = [],
+  literals: List<Lookup> = [],
   skipped: Skipped = Map(),
   unread_blocks: Int = 0,
 }
@@ -28,9 +33,11 @@ pub data Sources {
 // `name` is the path below the folder that was named, or the last part of a file that was named.
 type FoundFile { path: Path, name: Text }
 
-type FileId = (Int, Int)
+pub type FileId = (Int, Int)
 
 fn id_of(stat: system.Stat) -> FileId { (stat.device, stat.inode) }
+
+pub fn CatalogFile.id(self) -> FileId { id_of(@stat) }
 
 fn last_part(path: Str) -> Str { path.cut_last('/').1 else path }
 
@@ -92,8 +99,8 @@ fn catalog_files(roots: [Path]) -> List<FoundFile> {
 pub fn read_catalogs(roots: [Path]) -> Catalogs {
   // A lost text would take its includes with it.
   claim if succeeds {
-    read_catalog never failed and every read_catalog(_, _) returned entries {
-      every entry in entries { result.entries.has(entry) }
+    read_catalog never failed and every read_catalog(_, _) returned loaded {
+      every entry in loaded.1 { result.entries.has(entry) }
     }
   }
 
@@ -117,19 +124,24 @@ pub fn read_catalogs(roots: [Path]) -> Catalogs {
     }
 
     all.languages.push_unique(origin.language)
-    all.entries.append(read_catalog(file.path, origin))
+    (loaded, entries) = read_catalog(file.path, origin)
+    all.files.push(loaded)
+    all.entries.append(entries)
   }
 
   all.languages.sort()
   all
 }
 
-fn read_catalog(path: Path, origin: catalog.Origin) -> List<Entry> {
+fn read_catalog(path: Path, origin: catalog.Origin) -> (CatalogFile, List<Entry>) {
+  stat = io.stat(path) else fail io.error(path, :missing)
   text = io.read_text(path)
-  catalog.parse(origin, text) catch e {
+  entries = catalog.parse(origin, text) catch e {
     line = e.offset.map(offset => ":{scan.position(text, offset).line}") else ""
     fail Unreadable { message: "{path.display()}{line}: {e}" }
   }
+
+  (CatalogFile { path, stat, origin, text }, entries)
 }
 
 fn source_files(roots: [Path], excluded: [Text]) -> List<FoundFile> {
@@ -168,6 +180,7 @@ pub fn read_sources(roots: [Path], excluded: [Text], wanted: sources.Wanted) -> 
     found = sources.search(file.path.display(), syntax, io.read_text(file.path), wanted)
     all.lookups.append(found.lookups)
     all.strings.append(found.strings)
+    all.literals.append(found.literals)
     all.unread_blocks += found.unread_blocks
   }
 

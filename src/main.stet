@@ -2,7 +2,8 @@
 import cli
 import io
 import system
-import ./inputs
+import ./deletion { Deletion }
+import ./inputs { CatalogFile }
 import ./language { Fallback }
 import ./lookup { Lookup }
 import ./pattern
@@ -26,10 +27,14 @@ data Options {
   exclude: List<Text>,     // sources to leave out, written as in .gitignore
   used: Bool,              // list the used keys too
   json: Bool,              // write the whole report as JSON
+  delete: Bool,            // delete the unused keys, but spare those that the sources name
+  dry_run: Bool,           // with --delete, only say what would go
 }
   where sources.size > 0, "name at least one source file or folder",
     catalogs.size > 0, "name the catalogs with --catalog",
-    functions.size > 0, "name the lookup functions with --function"
+    functions.size > 0, "name the lookup functions with --function",
+    delete or not dry_run, "--dry-run needs --delete",
+    dry_run or not delete, "so far, --delete needs --dry-run"
 
 Options is cli.Cli {
   sources as "SOURCE"
@@ -69,22 +74,24 @@ fn warn_of_idle_rules(rules: [Text], fallbacks: [Fallback], languages: [Text]) {
   }
 }
 
-fn load(options: Options) -> Project {
+type Loaded { project: Project, files: List<CatalogFile> }
+
+fn load(options: Options) -> Loaded {
   claim if succeeds {
     last inputs.read_catalogs returned given
-      and result.entries == given.entries
-      and result.languages == given.languages
+      and result.project.entries == given.entries
+      and result.project.languages == given.languages
       and (given.skipped.is_empty() or warn_of_skipped(given.skipped, _) called)
   }
 
   claim if succeeds {
     last inputs.read_sources returned code
-      and result.lookups == code.lookups
+      and result.project.lookups == code.lookups
       and (code.skipped.is_empty() or warn_of_skipped(code.skipped, _) called)
   }
 
   claim if succeeds {
-    (result.trusted_strings is not none) == options.trust_strings
+    (result.project.trusted_strings is not none) == options.trust_strings
   }
 
   catalogs = inputs.read_catalogs(options.catalogs.map(file => file.path()))
@@ -92,6 +99,7 @@ fn load(options: Options) -> Project {
   wanted = sources.Wanted {
     calls: calls.Options { functions: options.functions, attributes: options.attributes },
     has_strings: options.trust_strings,
+    has_literals: options.delete,
   }
 
   code = inputs.read_sources(options.sources.map(file => file.path()), options.exclude, wanted)
@@ -106,31 +114,36 @@ fn load(options: Options) -> Project {
 
   if code.lookups.is_empty() { warn("nothing calls {options.functions.join(" or ")}") }
   warn_of_idle_rules(options.fallbacks, fallbacks, catalogs.languages)
-  Project {
+  project = Project {
     languages: catalogs.languages,
     fallbacks,
     entries: catalogs.entries,
     lookups: code.lookups,
     kept: options.keep.map(text => Lookup { query: [pattern.parse(text)], site: :option }),
     trusted_strings: if options.trust_strings { code.strings } else { none },
+    literals: code.literals,
+  }
+
+  Loaded { project, files: catalogs.files }
+}
+
+fn written(found: Report, deleting: Deletion?, options: Options) -> Text {
+  claim if options.json { result == render_json.text(found, deleting) }
+
+  if options.json {
+    render_json.text(found, deleting)
+  } else {
+    render.text(found, options.used, deleting)
   }
 }
 
-fn written(found: Report, options: Options) -> Text {
-  claim if options.json { result == render_json.text(found) }
-
-  if options.json { render_json.text(found) } else { render.text(found, options.used) }
-}
-
 // Returns the exit code.
-fn print_report(project: Project, options: Options) -> u8 {
-  spec checked = report.check(project)
-  claim result == 3 or io.printed() == written(checked, options).bytes
+fn print_report(found: Report, deleting: Deletion?, options: Options) -> u8 {
+  claim result == 3 or io.printed() == written(found, deleting, options).bytes
   claim result == 3
-    or result == if checked.unused.is_empty() and checked.missing.is_empty() { 0 } else { 1 }
+    or result == if found.unused.is_empty() and found.missing.is_empty() { 0 } else { 1 }
 
-  found = report.check(project)
-  output = written(found, options)
+  output = written(found, deleting, options)
   io.with_stdout(add => add(output)) catch e {
     return io.report(3, "keysweep: the report is incomplete: {e}")
   }
@@ -138,18 +151,29 @@ fn print_report(project: Project, options: Options) -> u8 {
   if found.unused.is_empty() and found.missing.is_empty() { 0 } else { 1 }
 }
 
-fn main() -> u8 {
+// Returns the exit code.
+fn sweep(loaded: Loaded, options: Options) -> u8 {
   // The only report is that of the whole project that was read.
-  claim before print_report(reported, _) {
-    last load returned loaded and identical(loaded, reported)
-  }
-
+  claim before print_report(reported, _, _) { identical(reported, report.check(loaded.project)) }
   claim print_report.calls.size <= 1
-  claim after load(_) returned _ { last print_report returned code and result == code }
+  claim last print_report returned code and result == code
+
+  found = report.check(loaded.project)
+  if not options.delete { return print_report(found, none, options) }
+
+  edits = deletion.plan(loaded.files, found.deletable)
+  print_report(found, Deletion { edits, is_dry_run: options.dry_run }, options)
+}
+
+fn main() -> u8 {
+  claim before sweep(swept, _) { last load returned loaded and identical(loaded, swept) }
+  claim sweep.calls.size <= 1
+  claim after load(_) returned _ { last sweep returned code and result == code }
+  claim never uses print_report except [sweep]
   claim never uses Stdout except [print_report, cli.read, cli.report]
 
   options = cli.read<Options>("keysweep") catch e { return cli.report(e) }
-  project = load(options) catch failure {
+  loaded = load(options) catch failure {
     message = match failure {
       Unreadable(e) => e.message
       io.Error(e) => e.unquoted()
@@ -158,5 +182,5 @@ fn main() -> u8 {
     return io.report(2, "keysweep: {system.unquoted_line(message)}")
   }
 
-  print_report(project, options)
+  sweep(loaded, options)
 }

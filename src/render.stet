@@ -1,5 +1,6 @@
 // Writes a report for people to read.
 import printf
+import ./deletion { Deletion }
 import ./lookup { Lookup }
 import ./missing { Missing }
 import ./pattern
@@ -8,14 +9,23 @@ import ./report { Message, Report }
 // Keys may be whole sentences, and one of those shouldn't push every other line's details away.
 const max_column_width = 48
 
-pub fn text(found: Report, lists_used: Bool) -> Text {
+pub fn text(found: Report, lists_used: Bool, deleting: Deletion?) -> Text {
   misses = found.missing.map(miss => missing_row(miss, found.languages))
   (if lists_used { section("Used:", found.used.map(message_row)) } else { "" })
     + section("Possibly used:", found.possibly_used.map(possibly_used_row))
     + section("Unused, so they look safe to delete:", found.unused.map(message_row))
     + section("Missing, so these lookups would find nothing:", misses)
     + section(opaque_title(found), found.opaque.map(call => (asked_for(call), call.site.text())))
-    + summary(found)
+    + match deleting {
+      some(done) => deletion_sections(found, done) + summary(found) + deletion_summary(found, done)
+      none => summary(found)
+    }
+}
+
+fn deletion_sections(found: Report, done: Deletion) -> Text {
+  files = done.edits.map(change => (change.name(), change.keys.size.with_noun("key", "keys")))
+  section("Spared, since the sources name them:", found.spared.map(possibly_used_row))
+    + section("Deletions by file:", files)
 }
 
 fn opaque_title(found: Report) -> Str {
@@ -75,4 +85,15 @@ fn summary(found: Report) -> Text {
   misses = found.missing.size.with_noun("lookup", "lookups")
   "{keys} in {languages}: {used.with_commas()} used, {possibly_used.with_commas()} possibly used, "
     + "{unused.with_commas()} unused. {misses} missing.\n"
+}
+
+fn deletion_summary(found: Report, done: Deletion) -> Text {
+  keys = found.deletable.size.with_noun("key", "keys")
+  files = done.edits.size.with_noun("file", "files")
+  spared = found.spared.sum(item => item.message.keys.size).with_commas()
+  if done.is_dry_run {
+    "Would delete {keys} from {files}, and spare {spared}.\n"
+  } else {
+    "Deleted {keys} from {files}, and spared {spared}.\n"
+  }
 }

@@ -1,5 +1,6 @@
 // Writes a report as JSON, with one item for each key.
 import json { Json }
+import ./deletion { Deletion }
 import ./lookup { Lookup }
 import ./report { Message, Report }
 
@@ -10,19 +11,25 @@ data Document is Json {
   unused: List<KeyItem>,
   missing: List<MissingItem>,
   opaque_lookups: List<LookupItem>,
+  // These are only there with --delete.
+  spared: List<KeyItem>?,
+  deleted: List<FileItem>?,
+  dry_run: Bool?,
 }
 
 data KeyItem { key: Text, plural_of: Text?, kept_by: LookupItem? }
 data MissingItem { lookup: LookupItem, languages: List<Text> }
+data FileItem { file: Text, keys: List<Text> }
 data LookupItem { keys: List<Text>, at: Text }
 
-pub fn text(found: Report) -> Text {
-  claim result.ends_with("\n") and json.spells(result.bytes[..result.size - 1], document(found))
+pub fn text(found: Report, deleting: Deletion?) -> Text {
+  claim result.ends_with("\n")
+    and json.spells(result.bytes[..result.size - 1], document(found, deleting))
 
-  json.encode(document(found)) + "\n"
+  json.encode(document(found, deleting)) + "\n"
 }
 
-fn document(found: Report) -> Document {
+fn document(found: Report, deleting: Deletion?) -> Document {
   claim result.used.map(item => item.key) == report.keys_in(found.used)
   claim result.possibly_used.map(item => item.key)
     == report.keys_in(found.possibly_used.map(item => item.message))
@@ -33,16 +40,26 @@ fn document(found: Report) -> Document {
   Document {
     languages: found.languages,
     used: found.used.flat_map(message => key_items(message, none)),
-    possibly_used: found.possibly_used.flat_map(
-      item => key_items(item.message, lookup_item(item.kept_by))
-    ),
+    possibly_used: kept_items(found.possibly_used),
     unused: found.unused.flat_map(message => key_items(message, none)),
     missing: found.missing.map(miss => MissingItem {
       lookup: lookup_item(miss.lookup),
       languages: miss.languages,
     }),
     opaque_lookups: found.opaque.map(lookup_item),
+    spared: deleting.map(_ => kept_items(found.spared)),
+    deleted: deleting.map(done => done.edits.map(change => FileItem {
+      file: change.name(),
+      keys: change.keys,
+    })),
+    dry_run: deleting?.is_dry_run,
   }
+}
+
+fn kept_items(kept: [report.PossiblyUsed]) -> List<KeyItem> {
+  claim result.map(item => item.key) == report.keys_in(kept.map(item => item.message))
+
+  kept.flat_map(item => key_items(item.message, lookup_item(item.kept_by)))
 }
 
 fn key_items(message: Message, kept_by: LookupItem?) -> List<KeyItem> {

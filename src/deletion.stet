@@ -1,0 +1,44 @@
+// Works out what each catalog becomes when keys are deleted.
+import ./catalog
+import ./cutting
+import ./inputs { CatalogFile }
+
+// One file that loses keys. `names` has it as it was read under each of its names, which are
+// sorted.
+pub data Edit { names: List<CatalogFile>, keys: List<Text>, new_text: Text }
+
+// The edits are sorted by name.
+pub data Deletion { edits: List<Edit>, is_dry_run: Bool }
+
+pub fn Edit.name(self) -> Text { @names[0].path.display() }
+
+pub fn plan(files: [CatalogFile], deletable: [Text]) -> List<Edit> {
+  deleted = Set.of(deletable)
+  by_identity(files).filter_map(names => edit_of(names, deleted))
+}
+
+// Gathers the names of each file.
+fn by_identity(files: [CatalogFile]) -> List<List<CatalogFile>> {
+  files.sorted_by(file => file.path.display()).group_by(file => file.id()).values()
+}
+
+fn edit_of(names: [CatalogFile], deleted: Set<Text>) -> Edit? {
+  file = names[0]
+  entries = entries_in(file.origin, file.text)
+  keys = Set.of(entries.map(entry => entry.key()).filter(id => deleted.has(id)))
+  if keys.is_empty() { return none }
+
+  // A slip in cutting would cost someone's translations, so its answer is read back.
+  new_text = cutting.without(file.text, entries.map(entry => deleted.has(entry.key())))
+  if entries_in(file.origin, new_text) != entries.filter(entry => not deleted.has(entry.key())) {
+    panic("cutting leaves the other keys as they were")
+  }
+
+  Edit { names, keys: keys.keys().sorted(), new_text }
+}
+
+fn entries_in(origin: catalog.Origin, text: Str) -> List<catalog.Entry> {
+  catalog.parse(origin, text) catch _ {
+    panic("a catalog is valid as it's read, and once it's cut")
+  }
+}
