@@ -1,5 +1,5 @@
 // These tests run the real main with --delete on a simulated machine.
-import server/scenarios { CommandResult, run_command }
+import server/scenarios { CommandResult, read_file, run_command, write_file }
 import ./main
 
 fn with_files(files: [(Str, Str)], scene: fn()) {
@@ -35,7 +35,7 @@ test "a dry run says what would go and what's spared" with scenarios {
     """
   with_files([("l/en.json", terms), ("src/a.js", aliases)], () => {
     expect run("--delete --dry-run") == CommandResult { exit_code: 1, stdout }
-    expect scenarios.read_file("l/en.json") == terms
+    expect read_file("l/en.json") == terms
   })
 }
 
@@ -56,10 +56,53 @@ test "the JSON report gains three last fields" with scenarios {
   })
 }
 
-test "--dry-run is a wrong option without --delete" with scenarios {
+// Returns the last line on standard error.
+fn refusal(options: Str) -> Text {
+  before = read_file("l/en.json")
+  outcome = run(options)
+  expect outcome.exit_code == 2 and outcome.stdout == "" and read_file("l/en.json") == before
+  outcome.stderr.lines().last() else panic("a refusal says why")
+}
+
+test "--dry-run and --force are wrong options without --delete" with scenarios {
+  option = each("--dry-run", "--force")
   with_files([("l/en.json", terms), ("src/a.js", aliases)], () => {
-    outcome = run("--dry-run")
-    expect outcome.exit_code == 2 and outcome.stdout == ""
-    expect outcome.stderr.starts_with("keysweep: --dry-run needs --delete")
+    expect refusal(option) == "keysweep: {option} needs --delete (see --help)"
+  })
+}
+
+test "it refuses after a warning that a lookup may not have been seen, unless it's forced"
+    with scenarios {
+  (path, text, warning) = each(
+    ("src/b.svelte", "<p>Hello</p>", "1 .svelte"),
+    ("l/fr.yml", "a: A", "1 .yml"),
+    ("src/b.vue", "<i18n></i18n>", "1 <i18n> block"),
+    ("src/a.js", "tr('a', 'terms', 'n')", "nothing calls t"),
+  )
+  options = "--delete --dry-run"
+  with_files([("l/en.json", terms), ("src/a.js", aliases)], () => {
+    write_file(path, text)
+    message = refusal(options)
+    expect message.contains("--exclude") and message.contains("--force")
+
+    forced = run("{options} --force")
+    expect forced.exit_code == 1 and forced.stderr.contains(warning)
+    expect forced.stdout.contains("Deletions by file:\n  l/en.json  1 key\n")
+  })
+}
+
+test "nothing else stops a deletion" with scenarios {
+  with_files([("l/en.json", terms), ("src/a.js", "t('typo')"), ("src/b.svelte", "")], () => {
+    outcome = run("--delete --dry-run --exclude *.svelte --fallback gll=en")
+    expect outcome.exit_code == 1 and outcome.stderr.contains("gll=en")
+    expect outcome.stdout.ends_with("6 keys from 1 file, and spare 0.\n")
+  })
+}
+
+test "a file with two namespaces is refused, even if it's forced" with scenarios {
+  options = each("--delete --dry-run", "--delete --dry-run --force")
+  with_files([("l/en/de.json", `{"a": ""}`), ("src/a.js", "t('a')")], () => {
+    expect refusal("{options} -c l/en").contains("one file with different namespaces")
+    expect run("-c l/en").exit_code == 0
   })
 }

@@ -17,6 +17,18 @@ pub fn plan(files: [CatalogFile], deletable: [Text]) -> List<Edit> {
   by_identity(files).filter_map(names => edit_of(names, deleted))
 }
 
+// Returns two names that give one file different namespaces. A key that's unused under one of them
+// may be used under the other.
+pub fn clashing_names(files: [CatalogFile]) -> (Text, Text)? {
+  for names in by_identity(files) {
+    other =
+      names.first_where(file => file.origin.namespace != names[0].origin.namespace) else continue
+    return (names[0].path.display(), other.path.display())
+  }
+
+  none
+}
+
 // Gathers the names of each file.
 fn by_identity(files: [CatalogFile]) -> List<List<CatalogFile>> {
   files.sorted_by(file => file.path.display()).group_by(file => file.id()).values()

@@ -29,11 +29,13 @@ data Options {
   json: Bool,              // write the whole report as JSON
   delete: Bool,            // delete the unused keys, but spare those that the sources name
   dry_run: Bool,           // with --delete, only say what would go
+  force: Bool,             // with --delete, go ahead though some files weren't read
 }
   where sources.size > 0, "name at least one source file or folder",
     catalogs.size > 0, "name the catalogs with --catalog",
     functions.size > 0, "name the lookup functions with --function",
     delete or not dry_run, "--dry-run needs --delete",
+    delete or not force, "--force needs --delete",
     dry_run or not delete, "so far, --delete needs --dry-run"
 
 Options is cli.Cli {
@@ -70,6 +72,25 @@ fn warn_of_idle_rules(rules: [Text], fallbacks: [Fallback], languages: [Text]) {
   for at, fallback in fallbacks {
     if fallback.from is some(from) and not tried.has(from) {
       warn("--fallback {rules[at]}: no language with a catalog tries {from}")
+    }
+  }
+}
+
+fn refuse_unsafe_deletion(catalogs: inputs.Catalogs, code: inputs.Sources, is_forced: Bool) {
+  if deletion.clashing_names(catalogs.files) is some((first, second)) {
+    fail Unreadable {
+      message: "won't delete, since {first} and {second} are one file with different namespaces",
+    }
+  }
+
+  has_seen_all = catalogs.skipped.is_empty()
+    and code.skipped.is_empty()
+    and code.unread_blocks == 0
+    and not code.lookups.is_empty()
+  if not has_seen_all and not is_forced {
+    fail Unreadable {
+      message: "won't delete, since a key that seems unused may be used by what wasn't seen. "
+        + "Use --exclude for sources that have no lookups, or --force to go ahead",
     }
   }
 }
@@ -114,6 +135,10 @@ fn load(options: Options) -> Loaded {
 
   if code.lookups.is_empty() { warn("nothing calls {options.functions.join(" or ")}") }
   warn_of_idle_rules(options.fallbacks, fallbacks, catalogs.languages)
+  if options.delete {
+    refuse_unsafe_deletion(catalogs, code, is_forced: options.force)
+  }
+
   project = Project {
     languages: catalogs.languages,
     fallbacks,
