@@ -48,11 +48,15 @@ test "the JSON report gains three last fields" with scenarios {
     `{"key":"n_one","plural_of":"n","kept_by":{"keys":["n"],"at":"src/a.js:3"}},`,
     `{"key":"n_other","plural_of":"n","kept_by":{"keys":["n"],"at":"src/a.js:3"}},`,
     `{"key":"terms","kept_by":{"keys":["terms"],"at":"src/a.js:2"}}],`,
-    `"deleted":[{"file":"l/en.json","keys":["menu.old"]}],"dry_run":true}`,
+    `"deleted":[{"file":"l/en.json","keys":["menu.old"]}],"dry_run":□}`,
     "\n",
   ].join("")
   with_files([("l/en.json", terms), ("src/a.js", aliases)], () => {
-    expect run("--delete --dry-run --json") == CommandResult { exit_code: 1, stdout }
+    expect run("--delete --dry-run --json")
+      == CommandResult { exit_code: 1, stdout: stdout.replace("□", "true") }
+    expect run("--delete --json")
+      == CommandResult { exit_code: 1, stdout: stdout.replace("□", "false") }
+    expect read_file("l/en.json") == terms.replace(`"menu": {"old": "Old"}, `, "")
   })
 }
 
@@ -79,7 +83,7 @@ test "it refuses after a warning that a lookup may not have been seen, unless it
     ("src/b.vue", "<i18n></i18n>", "1 <i18n> block"),
     ("src/a.js", "tr('a', 'terms', 'n')", "nothing calls t"),
   )
-  options = "--delete --dry-run"
+  options = each("--delete", "--delete --dry-run")
   with_files([("l/en.json", terms), ("src/a.js", aliases)], () => {
     write_file(path, text)
     message = refusal(options)
@@ -100,9 +104,137 @@ test "nothing else stops a deletion" with scenarios {
 }
 
 test "a file with two namespaces is refused, even if it's forced" with scenarios {
-  options = each("--delete --dry-run", "--delete --dry-run --force")
+  options = each("--delete", "--delete --dry-run", "--delete --force")
   with_files([("l/en/de.json", `{"a": ""}`), ("src/a.js", "t('a')")], () => {
     expect refusal("{options} -c l/en").contains("one file with different namespaces")
     expect run("-c l/en").exit_code == 0
+  })
+}
+
+test "the unused keys go from every language, and nothing else does" with scenarios {
+  english = """
+    \{
+      "a": "Caf\\u00e9",
+      "sale": \{
+        "days_one": "Day",
+        "days_other": "Days"
+      },
+      "todo": \{},
+      "old": "Old"
+    }
+
+    """
+  files = [
+    ("l/en.json", english),
+    ("l/de.json", `{"old": null, "a": "A", "sale.days_one": "Tag", "old": null}`),
+    ("l/fr.json", `{"a":"A"}`),
+    ("src/a.js", "t('a'); // t('old')\n"),
+  ]
+  stdout = """
+    Unused, so they look safe to delete:
+      old                     en
+      sale.days\{_one,_other}  de, en
+
+    Deletions by file:
+      l/de.json  2 keys
+      l/en.json  3 keys
+
+    4 keys in 3 languages: 1 used, 0 possibly used, 3 unused. 0 lookups missing.
+    Deleted 3 keys from 2 files, and spared 0.
+
+    """
+  afterward = """
+    Used:
+      a  de, en, fr
+
+    1 key in 3 languages: 1 used, 0 possibly used, 0 unused. 0 lookups missing.
+
+    """
+  with_files(files, () => {
+    expect run("--delete --dry-run").exit_code == 1
+    expect run("--delete") == CommandResult { stdout }
+    expect read_file("l/en.json") == "\{\n  \"a\": \"Caf\\u00e9\",\n  \"todo\": \{}\n}\n"
+    expect read_file("l/de.json") == `{"a": "A"}`
+    expect run("--used") == CommandResult { stdout: afterward }
+  })
+}
+
+test "--force still spares" with scenarios {
+  files = [
+    ("l/en.json", `{"a": "A", "b": "B", "c": "C"}`),
+    ("src/a.js", "t('a');\nconst label = 'c';\n"),
+    ("src/b.svelte", "<p>Hello</p>\n"),
+  ]
+  stdout = """
+    Unused, so they look safe to delete:
+      b  en
+      c  en
+
+    Spared, since the sources name them:
+      c  through c (src/a.js:2)
+
+    Deletions by file:
+      l/en.json  1 key
+
+    3 keys in 1 language: 1 used, 0 possibly used, 2 unused. 0 lookups missing.
+    Deleted 1 key from 1 file, and spared 1.
+
+    """
+  stderr = "keysweep: warning: files that weren't searched: 1 .svelte\n"
+  with_files(files, () => {
+    expect refusal("--delete").contains("--force")
+    expect run("--delete --force") == CommandResult { exit_code: 1, stdout, stderr }
+    expect read_file("l/en.json") == `{"a": "A", "c": "C"}`
+  })
+}
+
+test "no item is renumbered, and no file is removed" with scenarios {
+  files = [
+    ("l/en/app.json", `{"steps": ["One", {}, "Three", "Four"], "cart": {"title": "Cart"}}`),
+    ("l/en/promo.json", "\{\n  \"old\": \"Old\"\n}\n"),
+    ("src/a.js", "t('app:steps.2');\nt('title');\n"),
+  ]
+  possibly_used = """
+    Possibly used:
+      app:cart.title  through title (src/a.js:2)
+      app:steps.0     through app:steps.2 (src/a.js:1)
+    """
+  missing = """
+    Missing, so these lookups would find nothing:
+      title  in every language (src/a.js:2)
+    """
+  first = """
+    {possibly_used}
+
+    Unused, so they look safe to delete:
+      app:steps.3  en
+      promo:old    en
+
+    {missing}
+
+    Deletions by file:
+      l/en/app.json    1 key
+      l/en/promo.json  1 key
+
+    5 keys in 1 language: 1 used, 2 possibly used, 2 unused. 1 lookup missing.
+    Deleted 2 keys from 2 files, and spared 0.
+
+    """
+  second = """
+    Used:
+      app:steps.2  en
+
+    {possibly_used}
+
+    {missing}
+
+    3 keys in 1 language: 1 used, 2 possibly used, 0 unused. 1 lookup missing.
+    Deleted 0 keys from 0 files, and spared 0.
+
+    """
+  with_files(files, () => {
+    expect run("--delete") == CommandResult { exit_code: 1, stdout: first }
+    expect read_file("l/en/promo.json") == "\{}\n"
+    expect run("--delete --used") == CommandResult { exit_code: 1, stdout: second }
   })
 }

@@ -10,6 +10,7 @@ import ./pattern
 import ./render
 import ./render_json
 import ./report { Project, Report }
+import ./saving
 import ./source/calls
 import ./sources { Unreadable }
 
@@ -35,8 +36,7 @@ data Options {
     catalogs.size > 0, "name the catalogs with --catalog",
     functions.size > 0, "name the lookup functions with --function",
     delete or not dry_run, "--dry-run needs --delete",
-    delete or not force, "--force needs --delete",
-    dry_run or not delete, "so far, --delete needs --dry-run"
+    delete or not force, "--force needs --delete"
 
 Options is cli.Cli {
   sources as "SOURCE"
@@ -165,15 +165,26 @@ fn written(found: Report, deleting: Deletion?, options: Options) -> Text {
 // Returns the exit code.
 fn print_report(found: Report, deleting: Deletion?, options: Options) -> u8 {
   claim result == 3 or io.printed() == written(found, deleting, options).bytes
-  claim result == 3
-    or result == if found.unused.is_empty() and found.missing.is_empty() { 0 } else { 1 }
+  spec left = if deleting is some(done) and not done.is_dry_run {
+    found.spared.size
+  } else {
+    found.unused.size
+  }
+
+  claim result == 3 or result == if left == 0 and found.missing.is_empty() { 0 } else { 1 }
 
   output = written(found, deleting, options)
   io.with_stdout(add => add(output)) catch e {
     return io.report(3, "keysweep: the report is incomplete: {e}")
   }
 
-  if found.unused.is_empty() and found.missing.is_empty() { 0 } else { 1 }
+  has_unused = if deleting?.is_dry_run == false {
+    not found.spared.is_empty()
+  } else {
+    not found.unused.is_empty()
+  }
+
+  if has_unused or not found.missing.is_empty() { 1 } else { 0 }
 }
 
 // Returns the exit code.
@@ -181,12 +192,22 @@ fn sweep(loaded: Loaded, options: Options) -> u8 {
   // The only report is that of the whole project that was read.
   claim before print_report(reported, _, _) { identical(reported, report.check(loaded.project)) }
   claim print_report.calls.size <= 1
-  claim last print_report returned code and result == code
+  claim (last print_report returned code and result == code)
+    or (last saving.save returned failures and not failures.is_empty() and result == 3)
 
   found = report.check(loaded.project)
   if not options.delete { return print_report(found, none, options) }
 
   edits = deletion.plan(loaded.files, found.deletable)
+  failures = if options.dry_run { [] } else { saving.save(loaded.files, edits) }
+  if not failures.is_empty() {
+    for failure in failures {
+      io.print_error("keysweep: {system.unquoted_line(failure.unquoted())}")
+    }
+
+    return io.report(3, "keysweep: the deletion isn't finished. Run it again to finish it")
+  }
+
   print_report(found, Deletion { edits, is_dry_run: options.dry_run }, options)
 }
 
