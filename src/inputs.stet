@@ -1,4 +1,5 @@
 // Finds and reads the files that the command line names.
+import file_trees
 import glob
 import io
 import scan
@@ -51,6 +52,7 @@ fn files_in(root: Path, excluded: [Text] = []) -> List<FoundFile> {
   entries = io
     .walk(root, below => not rules.ignores(below, is_folder: true))
     .filter(entry => not rules.ignores(entry.name, is_folder: entry.stat.kind is not :file))
+    .filter(entry => not is_draft(entry.name))
   walked = Set.of([id_of(stat)] + entries.map(entry => id_of(entry.stat)))
   var found = List<FoundFile>()
   for entry in entries {
@@ -63,6 +65,9 @@ fn files_in(root: Path, excluded: [Text] = []) -> List<FoundFile> {
 
   found
 }
+
+// A run that's killed as it saves leaves such a file, and a warning of it would stop the next run.
+fn is_draft(name: Str) -> Bool { name.ends_with("~") and file_trees.is_unfinished(name) }
 
 // A link that leads out of the folder is denied. A linked folder is only walked by its own name, so
 // it has to be one of those that were.
