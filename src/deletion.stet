@@ -10,7 +10,7 @@ pub data Edit { names: List<CatalogFile>, keys: List<Text>, new_text: Text }
 // The edits are sorted by name.
 pub data Deletion { edits: List<Edit>, is_dry_run: Bool }
 
-pub fn Edit.name(self) -> Text { @names[0].path.display() }
+pub fn Edit.name(self) -> Text { @names[0].name() }
 
 pub fn plan(files: [CatalogFile], deletable: [Text]) -> List<Edit> {
   deleted = Set.of(deletable)
@@ -23,7 +23,7 @@ pub fn clashing_names(files: [CatalogFile]) -> (Text, Text)? {
   for names in by_identity(files) {
     other =
       names.first_where(file => file.origin.namespace != names[0].origin.namespace) else continue
-    return (names[0].path.display(), other.path.display())
+    return (names[0].name(), other.name())
   }
 
   none
@@ -31,7 +31,7 @@ pub fn clashing_names(files: [CatalogFile]) -> (Text, Text)? {
 
 // Gathers the names of each file.
 fn by_identity(files: [CatalogFile]) -> List<List<CatalogFile>> {
-  files.sorted_by(file => file.path.display()).group_by(file => file.id()).values()
+  files.sorted_by(file => file.name()).group_by(file => file.id()).values()
 }
 
 fn edit_of(names: [CatalogFile], deleted: Set<Text>) -> Edit? {

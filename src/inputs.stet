@@ -14,7 +14,7 @@ const always_excluded: List<Text> = [".git", "node_modules", "__pycache__", ".ve
 pub type Skipped = Map<Text, Int>
 
 // A catalog as it was read, under one of its names.
-pub data CatalogFile { path: Path, stat: system.Stat, origin: catalog.Origin, text: Text }
+pub data CatalogFile { place: FoundFile, stat: system.Stat, origin: catalog.Origin, text: Text }
 
 pub data Catalogs {
   languages: List<Text> = [],
@@ -31,12 +31,14 @@ pub data Sources {
   unread_blocks: Int = 0,
 }
 
-// `name` is the path below the folder that was named, or the last part of a file that was named.
-type FoundFile { path: Path, name: Text }
+// `name` is the path below the `folder` that was named, or the last part of a file that was named.
+pub data FoundFile { path: Path, name: Text, folder: Path? = none }
 
 pub type FileId = (Int, Int)
 
 fn id_of(stat: system.Stat) -> FileId { (stat.device, stat.inode) }
+
+pub fn CatalogFile.name(self) -> Text { @place.path.display() }
 
 pub fn CatalogFile.id(self) -> FileId { id_of(@stat) }
 
@@ -60,7 +62,9 @@ fn files_in(root: Path, excluded: [Text] = []) -> List<FoundFile> {
 
     // A broken link counts as a file, so that it's refused or warned of like any that can't be
     // read.
-    if kind is none | some(:file) { found.push(FoundFile { path: entry.path, name: entry.name }) }
+    if kind is none | some(:file) {
+      found.push(FoundFile { path: entry.path, name: entry.name, folder: root })
+    }
   }
 
   found
@@ -129,7 +133,7 @@ pub fn read_catalogs(roots: [Path]) -> Catalogs {
     }
 
     all.languages.push_unique(origin.language)
-    (loaded, entries) = read_catalog(file.path, origin)
+    (loaded, entries) = read_catalog(file, origin)
     all.files.push(loaded)
     all.entries.append(entries)
   }
@@ -138,7 +142,8 @@ pub fn read_catalogs(roots: [Path]) -> Catalogs {
   all
 }
 
-fn read_catalog(path: Path, origin: catalog.Origin) -> (CatalogFile, List<Entry>) {
+fn read_catalog(place: FoundFile, origin: catalog.Origin) -> (CatalogFile, List<Entry>) {
+  path = place.path
   stat = io.stat(path) else fail io.error(path, :missing)
   text = io.read_text(path)
   entries = catalog.parse(origin, text) catch e {
@@ -146,7 +151,7 @@ fn read_catalog(path: Path, origin: catalog.Origin) -> (CatalogFile, List<Entry>
     fail Unreadable { message: "{path.display()}{line}: {e}" }
   }
 
-  (CatalogFile { path, stat, origin, text }, entries)
+  (CatalogFile { place, stat, origin, text }, entries)
 }
 
 fn source_files(roots: [Path], excluded: [Text]) -> List<FoundFile> {

@@ -1,5 +1,6 @@
 // Replaces the catalogs that lose keys. Nothing else in the program writes a file.
 import file_changes { Snapshot }
+import file_details
 import io
 import ./deletion { Edit }
 import ./inputs { CatalogFile }
@@ -15,7 +16,7 @@ pub fn save(files: [CatalogFile], edits: [Edit]) -> List<io.Error> {
   if not failures.is_empty() { return failures }
 
   for change in edits {
-    replace_text(change.names[0], change.new_text) catch e {
+    apply(change) catch e {
       failures.push(e)
       if e.reason is :changed { break }
     }
@@ -26,11 +27,26 @@ pub fn save(files: [CatalogFile], edits: [Edit]) -> List<io.Error> {
 
 // A pipe can't be read twice.
 fn confirm_unchanged(file: CatalogFile) {
-  if file.stat.kind is :file and io.read(file.path) != file.text.bytes {
-    fail io.error(file.path, :changed)
+  if file.stat.kind is :file and io.read(file.place.path) != file.text.bytes {
+    fail io.error(file.place.path, :changed)
   }
 }
 
+// A name that's a link follows the file that's saved. A hard link doesn't, so it's saved too.
+fn apply(change: Edit) {
+  for at, file in change.names {
+    path = file.place.path
+    if change.names[..at].any(done => io.is_same_file(done.place.path, path)) { continue }
+    replace_text(file, change.new_text) catch e { fail io.error(path, e.reason) }
+  }
+}
+
+// A save follows a link that the command line names, but not one that was found in a folder.
 fn replace_text(file: CatalogFile, new_text: Str) {
-  Snapshot { bytes: file.text.bytes }.replace_if_unchanged(file.path, new_text)
+  target = match file.place.folder {
+    some(folder) => file_details.resolve_inside(folder, file.place.name, :follow)
+    none => file.place.path
+  }
+
+  Snapshot { bytes: file.text.bytes }.replace_if_unchanged(target, new_text)
 }
