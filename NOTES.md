@@ -4,6 +4,9 @@
 - Does "a link stays a link" cover hard links? A catalog can only be wholly old or wholly new if it's
   replaced, which parts it from its hard links. For now, each such name that was read gets the new
   text as a file of its own, and they're listed as one. A name that wasn't read keeps the old text.
+- Should a deletion go ahead if it makes a lookup missing? With `--trust-strings`, `t(key)` keeps just the
+  trusted strings, but is only missing where no key at all fits it. So deleting the last keys that a
+  language has for it would break rule 10. For now that's refused, even with `--force`.
 
 ## Rules that must always hold
 1. Every key in my catalogs is in exactly one of used, possibly used and unused.

@@ -238,3 +238,18 @@ test "no item is renumbered, and no file is removed" with scenarios {
     expect run("--delete --used") == CommandResult { exit_code: 1, stdout: second }
   })
 }
+
+test "it refuses to make a trusted lookup missing, by deleting all that a language has for it"
+    with scenarios {
+  files = [
+    ("l/de.json", `{"old": "Alt"}`),
+    ("l/en.json", `{"a": "A", "old": "Old"}`),
+    ("src/a.js", "key = 'a'; t(key)"),
+  ]
+  with_files(files, () => {
+    expect refusal("--trust-strings --delete {each("", "--force", "--dry-run")}")
+      .contains("the lookup at src/a.js:1 would then be missing in de.")
+    expect run("--trust-strings --delete --fallback en").exit_code == 0
+    expect read_file("l/de.json") == `{}`
+  })
+}

@@ -194,9 +194,17 @@ fn sweep(loaded: Loaded, options: Options) -> u8 {
   claim print_report.calls.size <= 1
   claim (last print_report returned code and result == code)
     or (last saving.save returned failures and not failures.is_empty() and result == 3)
+    or (last report.newly_missing returned miss and miss is not none and result == 2)
 
   found = report.check(loaded.project)
   if not options.delete { return print_report(found, none, options) }
+
+  if report.newly_missing(loaded.project, found) is some(miss) {
+    message =
+      "won't delete, since the lookup at {miss.lookup.site.text()} would then be missing in "
+        + "{miss.languages.join(", ")}. Use --keep for a key that it may ask for, or add a --fallback"
+    return io.report(2, "keysweep: {system.unquoted_line(message)}")
+  }
 
   edits = deletion.plan(loaded.files, found.deletable)
   failures = if options.dry_run { [] } else { saving.save(loaded.files, edits) }

@@ -259,6 +259,19 @@ fn gather(
   }
 }
 
+// Returns a lookup that would be missing in more languages once the deletable keys were gone. Only
+// one that's narrowed to the trusted strings can be, since it doesn't keep all the keys that fit
+// it.
+pub fn newly_missing(project: Project, found: Report) -> Missing? {
+  if not found.trusts_strings or found.opaque.is_empty() { return none }
+
+  deleted = Set.of(found.deletable)
+  left = Index(keys.merge(project.entries.filter(entry => not deleted.has(entry.key()))))
+  known = Set.of(found.missing)
+  misses = missing.find(left, project.languages, project.fallbacks, found.opaque, [])
+  misses.first_where(miss => not known.has(miss))
+}
+
 fn Project.index(self) -> Index { Index(keys.merge(@entries), keys.namespaces(@entries)) }
 
 // A kept pattern that reaches no key keeps nothing, where a lookup would be retried.
