@@ -1,6 +1,6 @@
 // These tests run the real main on a simulated machine.
 import json { Json }
-import server/scenarios { CommandResult, main_host, run_command, write_file }
+import server/scenarios { CommandResult, main_host, read_file, run_command, write_file }
 import ./model { Findings }
 
 const english = `
@@ -275,6 +275,52 @@ test "both reports and the exit code match a model" (project: model.Project) wit
 
 test "each lookup matches the model beside keys that it nearly reaches" with scenarios {
   expect_as_modeled(each(model.near_misses()))
+}
+
+data ShownFile is Json { file: Text, keys: List<Text> }
+data ShownDeletion is Json { spared: List<ShownKey>, deleted: List<ShownFile> }
+
+fn expect_deletion_as_modeled(project: model.Project) {
+  (before, spared) = (project.findings(), project.spared())
+  deleted = before.unused.filter(id => not spared.has(id))
+  files = project.files()
+  scenarios.run(main, autostart: false, files: files.map(x => (x.0, x.1.bytes)), () => {
+    if project.without(deleted).findings().missing != before.missing {
+      expect project.arguments().contains("--trust-strings")
+      expect run_command("{project.arguments()} --delete --force").exit_code == 2
+      expect files.all(((path, text)) => read_file(path) == text)
+      return
+    }
+
+    dry_run = run_command("{project.arguments()} --delete --force --dry-run").stdout
+    expect findings_in(dry_run).unused == before.unused
+    expect keys_under(dry_run, "Spared") == spared.keys().sorted()
+    expect dry_run.contains("Would delete {deleted.size} key")
+      and dry_run.ends_with(" spare {spared.size}.\n")
+    expect files.all(((path, text)) => read_file(path) == text)
+
+    outcome = run_command("{project.arguments()} --delete --force --json")
+    shown = json.decode<ShownDeletion>(outcome.stdout)
+    expect json.decode<ShownReport>(outcome.stdout).findings() == before
+    expect Map.of(shown.spared, item => (item.key, "{item.kept_by?.at else ""}")) == spared
+    expect shown.deleted.map(item => (item.file, item.keys)) == project.losses(deleted)
+    expect outcome.exit_code == if spared.is_empty() and before.missing.is_empty() { 0 } else { 1 }
+    expect project.files(deleted).all(((path, text)) => read_file(path) == text)
+
+    afterward = json.decode<ShownReport>(run_command("{project.arguments()} --json").stdout)
+    expect afterward.findings() == Findings { ..before, unused: spared.keys().sorted() }
+  })
+}
+
+test "a deletion matches the model, and leaves just the spared keys unused" (project: model.Project)
+    with scenarios {
+  set_time_limit(120s)
+  expect_deletion_as_modeled(project)
+}
+
+test "each string spares as the model does beside keys that it nearly names" with scenarios {
+  set_time_limit(120s)
+  expect_deletion_as_modeled(each(model.near_misses()))
 }
 
 test "a source that can't be read is never passed over" with scenarios {

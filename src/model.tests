@@ -73,6 +73,12 @@ table Call         | code: Str                 | tries: Str              | strin
   variable_first   | "t([key, 'menu.0'])"      | "* menu.0"              | "menu.0"
   only_string      | "let key = 'save'"        | ""                      | "save"
   only_start       | "let key = 'admin:'"      | ""                      | "admin:*"
+  alias_plural     | "tc('cat')"               | ""                      | "cat"
+  alias_variant    | "tc('cat_one')"           | ""                      | "cat_one"
+  alias_colon      | "tc('app:save')"          | ""                      | "app:save"
+  alias_nested     | "tc('menu.open')"         | ""                      | "menu.open"
+  alias_object     | "tc('menu', 'open')"      | ""                      | "menu open"
+  alias_gap        | "tc('cat' + x)"           | ""                      | "cat*"
   comment          | "// t('cat')"             | ""                      | ""
 }
 
@@ -131,6 +137,7 @@ pub fn near_misses() -> List<Project> {
       for include in Include.all {
         outer = Line { tongue: :spanish, namespace: :app, name: :cat_one, includes: [include] }
         all.push(Project { ..quiet, lines: lines + [outer], calls: [:variant] })
+        all.push(Project { ..quiet, lines: lines + [outer], calls: [:alias_variant] })
       }
     }
   }
@@ -138,20 +145,23 @@ pub fn near_misses() -> List<Project> {
   all
 }
 
-pub fn Project.files(self) -> List<(Text, Text)> {
+// A file is still there once its keys are `deleted`.
+pub fn Project.files(self, deleted: [Text] = []) -> List<(Text, Text)> {
   var files: List<(Text, Text)> = [("app.js", @calls.map(call => "{call.code};\n").join(""))]
   for tongue in Tongue.all {
     for namespace in Namespace.all {
-      members = @lines
-        .filter(line => line.tongue == tongue and line.namespace == namespace)
-        .map(line => line.member())
-      if members.is_empty() and namespace != :top { continue }
-      name = if namespace == :top { "" } else { "/{namespace.text}" }
-      files.push(("locales/{tongue.tag}{name}.json", "\{{members.join(",")}}"))
+      own = @lines.filter(line => line.tongue == tongue and line.namespace == namespace)
+      if own.is_empty() and namespace != :top { continue }
+      members = own.filter(line => not deleted.has(line.id())).map(line => line.member())
+      files.push((file_name(tongue, namespace), "\{{members.join(",")}}"))
     }
   }
 
   files
+}
+
+fn file_name(tongue: Tongue, namespace: Namespace) -> Text {
+  "locales/{tongue.tag}{if namespace == :top { "" } else { "/{namespace.text}" }}.json"
 }
 
 fn Line.member(self) -> Text {
@@ -207,19 +217,27 @@ fn Project.message(self, line: Line) -> (Namespace, Text) {
   (line.namespace, if @is_variant(line) { line.name.stem } else { line.name.path })
 }
 
+// The lines whose own name, or whose plural's, is one of the words.
+fn Project.named_by(self, words: Str) -> List<Line> {
+  @lines.filter(line => {
+    names = line.spellings(line.name.path) + line.spellings(@message(line).1)
+    words.words().any(word => names.has(word))
+  })
+}
+
 // A lookup that spells out several messages makes none of them used.
 fn Project.spelled_out(self, tries: Str) -> List<Line> {
-  named = @lines.filter(line => {
-    names = line.spellings(line.name.path) + line.spellings(@message(line).1)
-    tries.words().any(word => names.has(word))
-  })
-
+  named = @named_by(tries)
   if Set.of(named.map(line => @message(line))).size == 1 { named } else { [] }
 }
 
 fn has_context(tries: Str) -> Bool { tries.ends_with("_*") }
 
 fn Project.kept_by(self, tries: Str) -> List<Line> {
+  if tries.strip_prefix("as if live: ") is some(id) {
+    return @lines.filter(line => line.id() == id)
+  }
+
   found = @keys_found(tries.trim_prefix("--keep "))
   if not found.is_empty() or tries.starts_with("--keep ") {
     return @lines.filter(line => found.has(line.id()))
@@ -352,4 +370,31 @@ pub fn Project.findings(self) -> Findings {
 // Whether that lookup alone keeps the key alive.
 pub fn Project.explains(self, tries: Text, key: Text) -> Bool {
   @reached([tries], is_sure: false).has(key)
+}
+
+// Each key that's spared, with the place of the first string that spares it.
+pub fn Project.spared(self) -> Map<Text, Text> {
+  unused = @findings().unused
+  var spared = Map<Text, Text>()
+  for at, call in @calls {
+    named = @named_by(call.strings).map(line => "as if live: {line.id()}")
+    for id in @reached(named, is_sure: false) {
+      if unused.has(id) and not spared.has(id) { spared[id] = "app.js:{at + 1}" }
+    }
+  }
+
+  spared
+}
+
+// Each file that loses keys, with those keys. Both are sorted.
+pub fn Project.losses(self, deleted: [Text]) -> List<(Text, List<Text>)> {
+  @lines
+    .filter(line => deleted.has(line.id()))
+    .group_by(line => file_name(line.tongue, line.namespace))
+    .map((file, lines) => ("{file}", Set.of(lines.map(line => line.id())).keys().sorted()))
+    .sorted()
+}
+
+pub fn Project.without(self, deleted: [Text]) -> Project {
+  Project { ..self, lines: @lines.filter(line => not deleted.has(line.id())) }
 }

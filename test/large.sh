@@ -1,6 +1,6 @@
 #!/bin/sh
 # Runs the built program on 100,000 keys in 10 languages and 2,000 source files, with 2,000 assembled
-# lookups and a chain of includes that's 10,000 long.
+# lookups and a chain of includes that's 10,000 long. Then it deletes the unused keys.
 set -eu
 
 mkdir locales src
@@ -45,3 +45,23 @@ expect_summary '70,000 used, 20,000 possibly used, 10,000 unused'
 echo 't(key)' > src/opaque.js
 expect_summary '70,000 used, 30,000 possibly used, 0 unused'
 expect_summary '70,000 used, 20,000 possibly used, 10,000 unused' --trust-strings
+
+# One string in each of half the pages spares that page's cycle of five keys. The file's prefix isn't
+# written out, so each of its 100,000 other strings could be the end of a key.
+rm src/opaque.js
+awk 'BEGIN {
+  print "useTranslation(\"app\", {keyPrefix})"
+  for (page = 0; page < 1000; page++) printf "tc(\"page%d.old2\")\n", page
+  for (i = 0; i < 100000; i++) printf "log(\"%d\", \"\")\n", i
+}' > src/alias.js
+
+code=0
+timeout 120 "$PROGRAM" -c locales -f t src --delete > out || code=$?
+if [ "$code" != 1 ] ||
+    [ "$(tail -n 1 out)" != 'Deleted 5,000 keys from 10 files, and spared 5,000.' ]; then
+  echo "--delete: got exit code $code (124 is a timeout) and: $(tail -n 1 out)"
+  exit 1
+fi
+
+"$PROGRAM" -c locales -f t src | tail -n 1 |
+  grep -F '95,000 keys in 10 languages: 70,000 used, 20,000 possibly used, 5,000 unused. 1 lookup'
