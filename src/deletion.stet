@@ -1,5 +1,5 @@
 // Works out what each catalog becomes when keys are deleted.
-import ./catalog
+import ./catalog { Entry }
 import ./cutting
 import ./inputs { CatalogFile }
 
@@ -12,7 +12,15 @@ pub data Deletion { edits: List<Edit>, is_dry_run: Bool }
 
 pub fn Edit.name(self) -> Text { @names[0].name() }
 
+// Whether the new text has just the entries of the old that aren't deleted, each as it was.
+pub spec fn Edit.only_deletes(self, deleted: Set<Text>) -> Bool {
+  @names.first() is some(file)
+    and is_left_of(entries_in(file.origin, @new_text), entries_in(file.origin, file.text), deleted)
+}
+
 pub fn plan(files: [CatalogFile], deletable: [Text]) -> List<Edit> {
+  claim every change in result { change.only_deletes(Set.of(deletable)) }
+
   deleted = Set.of(deletable)
   by_identity(files).filter_map(names => edit_of(names, deleted))
 }
@@ -35,6 +43,8 @@ fn by_identity(files: [CatalogFile]) -> List<List<CatalogFile>> {
 }
 
 fn edit_of(names: [CatalogFile], deleted: Set<Text>) -> Edit? {
+  claim if result is some(change) { change.only_deletes(deleted) }
+
   file = names[0]
   entries = entries_in(file.origin, file.text)
   keys = Set.of(entries.map(entry => entry.key()).filter(id => deleted.has(id)))
@@ -42,14 +52,18 @@ fn edit_of(names: [CatalogFile], deleted: Set<Text>) -> Edit? {
 
   // A slip in cutting would cost someone's translations, so its answer is read back.
   new_text = cutting.without(file.text, entries.map(entry => deleted.has(entry.key())))
-  if entries_in(file.origin, new_text) != entries.filter(entry => not deleted.has(entry.key())) {
+  if not is_left_of(entries_in(file.origin, new_text), entries, deleted) {
     panic("cutting leaves the other keys as they were")
   }
 
   Edit { names, keys: keys.keys().sorted(), new_text }
 }
 
-fn entries_in(origin: catalog.Origin, text: Str) -> List<catalog.Entry> {
+fn is_left_of(left: [Entry], entries: [Entry], deleted: Set<Text>) -> Bool {
+  left == entries.filter(entry => not deleted.has(entry.key()))
+}
+
+fn entries_in(origin: catalog.Origin, text: Str) -> List<Entry> {
   catalog.parse(origin, text) catch _ {
     panic("a catalog is valid as it's read, and once it's cut")
   }

@@ -45,6 +45,12 @@ spec fn spells_stem(origin: Origin, path: Str, name: Text) -> Bool {
     and (spells(origin, variant.stem, name) or spells(origin, variant.message(), name))
 }
 
+// Whether it's the entry's own name, or that of the plural whose variant it is.
+pub spec fn is_own_name(entry: Entry, is_variant: Bool, name: Text) -> Bool {
+  spells(entry.origin, entry.path, name)
+    or (is_variant and spells_stem(entry.origin, entry.path, name))
+}
+
 // Whether a lookup of the name may show the entry: as itself or as part of an object, either of
 // which a count may choose.
 pub spec fn is_name_of(entry: Entry, name: Text) -> Bool {
@@ -169,6 +175,10 @@ fn new_key(entry: Entry, plurals: Set<Text>) -> CatalogKey {
 }
 
 pub fn add_exact_names(edit names: List<Text>, entry: Entry, is_variant: Bool) {
+  claim every name: Text {
+    names.has(name) == ((old names).has(name) or is_own_name(entry, is_variant, name))
+  }
+
   add_name(edit names, entry.origin, entry.path)
   if is_variant { add_stems(edit names, entry.origin, entry.path) }
 }

@@ -115,6 +115,18 @@ fn load(options: Options) -> Loaded {
     (result.project.trusted_strings is not none) == options.trust_strings
   }
 
+  // Only --force deletes after a warning that a lookup may not have been seen.
+  claim if succeeds and options.delete and not options.force {
+    warn_of_skipped never called
+      and last inputs.read_sources returned code
+      and code.unread_blocks <= 0
+      and not code.lookups.is_empty()
+  }
+
+  claim if succeeds {
+    last inputs.read_sources returned code and result.project.literals == code.literals
+  }
+
   catalogs = inputs.read_catalogs(options.catalogs.map(file => file.path()))
   fallbacks = options.fallbacks.map(rule => read_fallback(rule, catalogs.languages))
   wanted = sources.Wanted {
@@ -192,6 +204,16 @@ fn sweep(loaded: Loaded, options: Options) -> u8 {
   // The only report is that of the whole project that was read.
   claim before print_report(reported, _, _) { identical(reported, report.check(loaded.project)) }
   claim print_report.calls.size <= 1
+  claim before saving.save(_, edits) {
+    options.delete and not options.dry_run and every change in edits {
+      change.only_deletes(Set.of(report.check(loaded.project).deletable))
+    }
+  }
+
+  claim before print_report(_, _, _) {
+    every saving.save(_, _) returned failures { failures.is_empty() }
+  }
+
   claim (last print_report returned code and result == code)
     or (last saving.save returned failures and not failures.is_empty() and result == 3)
     or (last report.newly_missing returned miss and miss is not none and result == 2)
@@ -224,6 +246,8 @@ fn main() -> u8 {
   claim sweep.calls.size <= 1
   claim after load(_) returned _ { last sweep returned code and result == code }
   claim never uses print_report except [sweep]
+  claim never uses saving.save except [sweep]
+  claim never uses files except [files.read, saving.save]
   claim never uses Stdout except [print_report, cli.read, cli.report]
 
   options = cli.read<Options>("keysweep") catch e { return cli.report(e) }

@@ -34,6 +34,10 @@ fn document(found: Report, deleting: Deletion?) -> Document {
   claim result.possibly_used.map(item => item.key)
     == report.keys_in(found.possibly_used.map(item => item.message))
   claim result.unused.map(item => item.key) == report.keys_in(found.unused)
+  claim if deleting is not none {
+    result.spared is some(items) and items.map(item => item.key) == found.spared_keys()
+  }
+
   claim result.missing.map(item => (item.lookup, item.languages))
     == found.missing.map(miss => (lookup_item(miss.lookup), miss.languages))
 

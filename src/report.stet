@@ -48,6 +48,8 @@ pub spec fn Report.live_keys(self) -> [Text] {
   keys_in(@used) + keys_in(@possibly_used.map(item => item.message))
 }
 
+pub spec fn Report.spared_keys(self) -> [Text] { keys_in(@spared.map(item => item.message)) }
+
 // Whether the project may ask for the pattern. A trusted string takes the place of an opaque one.
 spec fn Project.may_ask_for(self, kept: [Lookup], wanted: Pattern) -> Bool {
   if has_pattern(kept, wanted) { return true }
@@ -182,6 +184,22 @@ pub fn check(project: Project) -> Report {
   // Nor is an array's item offered for deletion if that would renumber one that stays.
   claim earlier_items_stay(project.entries, indexed, result.live_keys(), result.unused_keys())
 
+  // Just the unused keys that aren't spared are deleted, and that leaves the spared ones whole too.
+  claim every id: Text {
+    result.deletable.has(id) == (result.unused_keys().has(id) and not result.spared_keys().has(id))
+  }
+
+  claim verdicts.is_safe_to_delete(indexed, queries, result.deletable)
+
+  // The harm that must never happen: a key is deleted though a string in the sources is its name.
+  claim every entry in project.entries {
+    every wanted: Pattern {
+      if has_pattern(project.literals, wanted) and sparing.names(indexed, wanted, entry) {
+        not result.deletable.has(entry.key())
+      }
+    }
+  }
+
   all = project.index()
   lookups = project.all_lookups(reaching(all, project.kept))
   clear = project.lookups.filter(call => not call.is_opaque())
@@ -190,6 +208,11 @@ pub fn check(project: Project) -> Report {
   found = gather(project, all, lookups, judged, spared)
   prove every call in project.lookups {
     queries.has(call.query) or (project.trusted_strings is not none and call.is_opaque())
+  }
+
+  prove verdicts.is_safe_to_delete(all, queries, found.deletable) by {
+    prove every id in judged.unused { all.keys.has(id) } by { prove judged.unused.count_of(id) > 0 }
+    prove verdicts.is_safe_to_delete(all, queries, judged.unused)
   }
 
   proof verdicts.order_is_ignored(all, queries, judged.unused, found.unused_keys())
@@ -214,6 +237,12 @@ fn gather(
   }
 
   claim every id: Text { result.unused_keys().has(id) == judged.unused.has(id) }
+  claim every id: Text { result.spared_keys().has(id) == spared.has(id) }
+  claim result.deletable == judged.unused.filter(id => not spared.has(id))
+  claim every id: Text {
+    result.deletable.has(id) == (judged.unused.has(id) and not spared.has(id))
+  }
+
   claim every id: Text {
     result.live_keys().has(id) == (judged.used + judged.possibly_used).has(id)
   }
@@ -242,10 +271,7 @@ fn gather(
       PossiblyUsed { message, kept_by: lookups[position] }
     }),
     unused: messages(all, judged.unused),
-    spared: messages(all, spared.keys()).map(message => PossiblyUsed {
-      message,
-      kept_by: spared.get(message.keys[0]) else panic("a message has just the keys it was given"),
-    }),
+    spared: spared_messages(all, spared),
     deletable: judged.unused.filter(id => not spared.has(id)),
     missing: missing.find(
       all,
@@ -257,6 +283,25 @@ fn gather(
     opaque: project.lookups.filter(call => call.is_opaque()),
     trusts_strings: project.trusted_strings is not none,
   }
+}
+
+fn spared_messages(all: Index, spared: Map<Text, Lookup>) -> List<PossiblyUsed> {
+  claim every id: Text {
+    keys_in(result.map(item => item.message)).has(id) == spared.has(id)
+  }
+
+  listed = messages(all, spared.keys())
+  items = listed.map(message => PossiblyUsed {
+    message,
+    kept_by: spared.get(message.keys[0]) else panic("a message has just the keys it was given"),
+  })
+
+  prove items.map(item => item.message) == listed
+  prove every id: Text { keys_in(listed).has(id) == spared.keys().has(id) } by {
+    prove keys_in(listed).count_of(id) == spared.keys().count_of(id)
+  }
+
+  items
 }
 
 // Returns a lookup that would be missing in more languages once the deletable keys were gone. Only

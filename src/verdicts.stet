@@ -93,7 +93,20 @@ pub fn judge(index: Index, lookups: [Query], sure_lookups: [Query]) -> Verdicts 
     }
   }
 
-  alive = search(index, lookups.map(query => Node.lookup(query)))
+  starts = lookups.map(query => Node.lookup(query))
+  alive = search(index, starts)
+  prove every deleted: List<Text> {
+    if is_safe_to_delete(index, lookups, deleted) {
+      every id in deleted { not alive.has(:key(id)) }
+    }
+  } by {
+    prove is_safe_to_delete(index, [], deleted)
+    prove every start in starts { is_spared(index, start, deleted) }
+    prove every id: Text {
+      if alive.has(:key(id)) { is_needed(index, starts, :key(id)) }
+    }
+  }
+
   certain = graph.reachable(
     sure_lookups.map(query => Node.lookup(query)),
     node => certain_steps(index, node),
@@ -106,8 +119,17 @@ pub fn judge(index: Index, lookups: [Query], sure_lookups: [Query]) -> Verdicts 
 // Returns the keys that would stay if the `named` ones were live, each with the position of the
 // first of those that leads to it.
 pub fn kept_with(index: Index, named: [Text]) -> Map<Text, Int> {
+  claim every id in named { result.has(id) == index.keys.has(id) }
+  claim is_safe_to_delete(index, [], index.keys.keys().filter(id => not result.has(id)))
+
   reached = search(index, named.map(id => Node.key(id)))
-  Map.of_pairs(index.keys.keys().filter_map(id => (id, try reached.get(:key(id)))))
+  kept = Map.of_pairs(index.keys.keys().filter_map(id => (id, try reached.get(:key(id)))))
+  prove every id: Text {
+    kept.has(id) == (index.keys.has(id) and reached.has(:key(id)))
+  }
+
+  proof unreached_is_safe(index, [], reached, index.keys.keys().filter(id => not kept.has(id)))
+  kept
 }
 
 fn sort_keys(ids: [Text], alive: Reached, certain: Set<Node>) -> Verdicts {
@@ -292,6 +314,29 @@ pub proof fn order_is_ignored(index: Index, lookups: [Query], deleted: [Text], r
 
   prove every query: Query {
     misses(index, query, deleted) == misses(index, query, reordered)
+  }
+}
+
+// What's in both of two safe deletions is safe to delete.
+pub proof fn overlap_is_safe(
+  index: Index,
+  lookups: [Query],
+  first: [Text],
+  second: [Text],
+  both: [Text],
+) {
+  require is_safe_to_delete(index, lookups, first), is_safe_to_delete(index, [], second)
+  require every id: Text { both.has(id) == (first.has(id) and second.has(id)) }
+  claim is_safe_to_delete(index, lookups, both)
+
+  prove every asked: List<Query> {
+    if miss_together(index, asked, first) or miss_together(index, asked, second) {
+      miss_together(index, asked, both)
+    }
+  }
+
+  prove every query: Query {
+    if misses(index, query, first) or misses(index, query, second) { misses(index, query, both) }
   }
 }
 
