@@ -290,18 +290,10 @@ fn spared_messages(all: Index, spared: Map<Text, Lookup>) -> List<PossiblyUsed> 
     keys_in(result.map(item => item.message)).has(id) == spared.has(id)
   }
 
-  listed = messages(all, spared.keys())
-  items = listed.map(message => PossiblyUsed {
+  messages(all, spared.keys()).map(message => PossiblyUsed {
     message,
     kept_by: spared.get(message.keys[0]) else panic("a message has just the keys it was given"),
   })
-
-  prove items.map(item => item.message) == listed
-  prove every id: Text { keys_in(listed).has(id) == spared.keys().has(id) } by {
-    prove keys_in(listed).count_of(id) == spared.keys().count_of(id)
-  }
-
-  items
 }
 
 // Returns a lookup that would be missing in more languages once the deletable keys were gone. Only

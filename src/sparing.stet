@@ -38,18 +38,13 @@ pub fn find(all: Index, entries: [Entry], unused: [Text], literals: [Lookup]) ->
     }
   }
 
-  if literals.is_empty() {
-    spec all_go = unused.filter(id => not Map<Text, Lookup>().has(id))
-    prove all_go == unused
-    return Map()
-  }
+  if literals.is_empty() { return Map() }
 
   named = first_to_name(by_own_names(all, entries, Set.of(unused)), literals)
   kept = verdicts.kept_with(all, named.keys())
   namers = named.values()
   spared = Map.of_pairs(unused.filter_map(id => (id, literals[namers[try kept.get(id)]])))
   prove every id: Text { spared.has(id) == (unused.has(id) and kept.has(id)) }
-  prove every id in named.keys() { kept.has(id) == all.keys.has(id) }
   spec others = all.keys.keys().filter(id => not kept.has(id))
   spec rest = unused.filter(id => not spared.has(id))
   prove every id: Text { others.has(id) == (all.keys.has(id) and not kept.has(id)) }
@@ -60,7 +55,6 @@ pub fn find(all: Index, entries: [Entry], unused: [Text], literals: [Lookup]) ->
       verdicts.is_safe_to_delete(all, lookups, rest)
     }
   } by {
-    prove every id: Text { rest.has(id) == (unused.has(id) and others.has(id)) }
     verdicts.overlap_is_safe(all, lookups, unused, others, rest)
   }
 
@@ -110,10 +104,6 @@ fn first_to_name(own: Index, literals: [Lookup]) -> Map<Text, Int> {
 
   var named = Map<Text, Int>()
   for wanted, position in first_with {
-    invariant every done: Pattern, id: Text {
-      if first_with.has(done) and not _rest.has(done) and own.can_reach(done, id) { named.has(id) }
-    }
-
     for id in own.possible_keys([wanted]) { _ = named.get_or_insert(id, position) }
   }
 
