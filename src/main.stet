@@ -204,15 +204,23 @@ fn sweep(loaded: Loaded, options: Options) -> u8 {
   // The only report is that of the whole project that was read.
   claim before print_report(reported, _, _) { identical(reported, report.check(loaded.project)) }
   claim print_report.calls.size <= 1
+
+  // It only tells of a deletion with --delete, and of a real one once all of it is saved.
+  claim before print_report(_, deleting, _) {
+    (deleting is not none) == options.delete
+      and if deleting is some(done) {
+        done.is_dry_run == options.dry_run
+          and (done.is_dry_run or (last saving.save returned failures and failures.is_empty()))
+      }
+  }
+
   claim before saving.save(_, edits) {
     options.delete and not options.dry_run and every change in edits {
       change.only_deletes(Set.of(report.check(loaded.project).deletable))
     }
   }
 
-  claim before print_report(_, _, _) {
-    every saving.save(_, _) returned failures { failures.is_empty() }
-  }
+  claim saving.save.calls.size <= 1
 
   claim (last print_report returned code and result == code)
     or (last saving.save returned failures and not failures.is_empty() and result == 3)

@@ -5,8 +5,8 @@ import io
 import ./deletion { Edit }
 import ./inputs { CatalogFile }
 
-// Returns why each catalog that's named was left alone. A catalog that has changed may now include
-// a key that was to go, so then nothing more is written.
+// Returns an error for each catalog that has changed or can't be written. One that has changed may
+// now include a key that was to go, so then nothing more is written.
 pub fn save(files: [CatalogFile], edits: [Edit]) -> List<io.Error> {
   var failures = List<io.Error>()
   for file in files {
