@@ -1,19 +1,18 @@
 # Notes
 
 ## Open questions
-- Does "a link stays a link" cover hard links? A catalog can only be wholly old or wholly new if it's
-  replaced, which parts it from its hard links. For now, each such name that was read gets the new
-  text as a file of its own, and they're listed as one. A name that wasn't read keeps the old text.
-- Should a deletion go ahead if it makes a lookup missing? With `--trust-strings`, `t(key)` keeps just the
-  trusted strings, but is only missing where no key at all fits it. So deleting the last keys that a
-  language has for it would break rule 10. For now that's refused, even with `--force`.
+- Should `--only` delete a key that matches, if a key that's left needs it? With `--only 'sale.*'`, an unused
+  `old` may include `sale.banner`, and deleting that would break rule 3. For now it's left too, and the
+  report doesn't say which key needs it. The same goes for part of a plural, or an array's earlier item.
+- Should `--only` go ahead where `--delete` alone is refused for making a lookup missing? For now it does,
+  so long as its own deletion makes none missing. Rule 14 is read as being about which keys are chosen.
 
 ## Rules that must always hold
 1. Every key in my catalogs is in exactly one of used, possibly used and unused.
 2. A key that one of my lookups could produce is never called unused. With `--trust-strings`, what
    `t(key)` could produce rests on my word.
 3. Deleting the unused keys breaks no message that stays: what it includes stays, and so do its
-   plural variants and the items before it in an array.
+   plural variants and the items before it in an array. That covers a message that `--only` leaves.
 4. A mention in a comment, or in a message that's itself unused, keeps no key alive.
 5. A lookup is called missing in a language exactly when neither that language nor any of its
    fallbacks has anything for it.
@@ -22,9 +21,11 @@
 8. A project with 100,000 keys and thousands of missing lookups is checked in seconds.
 9. Deleting never removes or alters a used, possibly used or spared key, in any language.
 10. After deleting, the same check finds the same used, possibly used and missing, and only the spared
-    keys unused.
+    and left keys unused.
 11. However a run ends, each catalog is valid, and wholly old or wholly new.
 12. No file is written without `--delete`, in a dry run or after a refusal.
+13. With `--only`, a key that matches no pattern is never deleted, in any language.
+14. `--only` never deletes a key that `--delete` alone would keep.
 
 ## Other rules
 - A key has one verdict for all languages, so one that only the German text includes is kept in each.
@@ -87,6 +88,10 @@
 - The first string that spares a key is the first in the order that the sources are read, whether it names
   the key or one that keeps it.
 - An empty object or array stays, unless one around it goes.
+- Each name of a hard-linked catalog that was read gets the new text, and they're listed as one. A name that
+  wasn't read keeps the old text.
+- An `--only` pattern that matches no key is warned of once, however often it's given. A run that's refused for
+  its warnings or for a file's namespaces stops before that.
 - A file with two namespaces is refused even if it would lose nothing. Having none counts as one of them.
 - If any catalog has changed by the time that writing starts, even one that loses nothing, none is
   written. One that changes later stops the run there. One that can't be written doesn't stop the others.
