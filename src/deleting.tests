@@ -68,10 +68,10 @@ fn refusal(options: Str) -> Text {
   outcome.stderr.lines().last() else panic("a refusal says why")
 }
 
-test "--dry-run and --force are wrong options without --delete" with scenarios {
-  option = each("--dry-run", "--force")
+test "--dry-run, --force and --only are wrong options without --delete" with scenarios {
+  (option, value) = each(("--dry-run", ""), ("--force", ""), ("--only", " menu"))
   with_files([("l/en.json", terms), ("src/a.js", aliases)], () => {
-    expect refusal(option) == "keysweep: {option} needs --delete (see --help)"
+    expect refusal(option + value) == "keysweep: {option} needs --delete (see --help)"
   })
 }
 
@@ -83,7 +83,7 @@ test "it refuses after a warning that a lookup may not have been seen, unless it
     ("src/b.vue", "<i18n></i18n>", "1 <i18n> block"),
     ("src/a.js", "tr('a', 'terms', 'n')", "nothing calls t"),
   )
-  options = each("--delete", "--delete --dry-run")
+  options = each("--delete", "--delete --dry-run", "--delete --only menu")
   with_files([("l/en.json", terms), ("src/a.js", aliases)], () => {
     write_file(path, text)
     message = refusal(options)
@@ -104,7 +104,7 @@ test "nothing else stops a deletion" with scenarios {
 }
 
 test "a file with two namespaces is refused, even if it's forced" with scenarios {
-  options = each("--delete", "--delete --dry-run", "--delete --force")
+  options = each("--delete", "--delete --dry-run", "--delete --force", "--delete --only a")
   with_files([("l/en/de.json", `{"a": ""}`), ("src/a.js", "t('a')")], () => {
     expect refusal("{options} -c l/en").contains("one file with different namespaces")
     expect run("-c l/en").exit_code == 0
@@ -251,5 +251,143 @@ test "it refuses to make a trusted lookup missing, by deleting all that a langua
       .contains("the lookup at src/a.js:1 would then be missing in de.")
     expect run("--trust-strings --delete --fallback en").exit_code == 0
     expect read_file("l/de.json") == `{}`
+  })
+}
+
+test "--only deletes one feature's keys, and leaves the rest for later" with scenarios {
+  english = `{"old": "Old", "sale": {"banner": "Sale", "days_one": "Day", "days_other": "Days", "title": "Offers"}}`
+  files = [
+    ("l/en.json", english),
+    ("l/de.json", `{"old": "Alt", "sale.banner": "Angebot"}`),
+    ("src/a.js", "t('sale.title');\n"),
+  ]
+  stdout = """
+    Unused, so they look safe to delete:
+      old                     de, en
+      sale.banner             de, en
+      sale.days\{_one,_other}  en
+
+    Deletions by file:
+      l/de.json  1 key
+      l/en.json  3 keys
+
+    5 keys in 2 languages: 1 used, 0 possibly used, 4 unused. 0 lookups missing.
+    Deleted 3 keys from 2 files, spared 0, and left 1.
+
+    """
+  afterward = """
+    Used:
+      sale.title  en
+
+    Unused, so they look safe to delete:
+      old  de, en
+
+    2 keys in 2 languages: 1 used, 0 possibly used, 1 unused. 0 lookups missing.
+
+    """
+  with_files(files, () => {
+    expect run("--fallback en --delete --only sale.*") == CommandResult { exit_code: 1, stdout }
+    expect read_file("l/de.json") == `{"old": "Alt"}`
+    expect read_file("l/en.json") == `{"old": "Old", "sale": {"title": "Offers"}}`
+    expect run("--fallback en --used") == CommandResult { exit_code: 1, stdout: afterward }
+  })
+}
+
+test "with --only, both reports have every unused and spared key, and say what's left"
+    with scenarios {
+  app = `{"a": "A", "help": "Help", "n_one": "One", "n_other": "Many", "sale": {"banner": "Sale", "terms": "Terms"}}`
+  files = [
+    ("l/en/app.json", app),
+    ("l/en/promo.json", `{"code": "Code"}`),
+    ("src/a.js", "t('a');\nt.rich('sale.terms');\ntc('help');\n"),
+  ]
+  as_text = """
+    Unused, so they look safe to delete:
+      app:help            en
+      app:n\{_one,_other}  en
+      app:sale.banner     en
+      app:sale.terms      en
+      promo:code          en
+
+    Spared, since the sources name them:
+      app:help        through help (src/a.js:3)
+      app:sale.terms  through sale.terms (src/a.js:2)
+
+    Deletions by file:
+      l/en/app.json    1 key
+      l/en/promo.json  1 key
+
+    7 keys in 1 language: 1 used, 0 possibly used, 6 unused. 0 lookups missing.
+    Would delete 2 keys from 2 files, spare 2, and leave 2.
+
+    """
+  as_json = [
+    `{"languages":["en"],"used":[{"key":"app:a"}],"possibly_used":[],"unused":[{"key":"app:help"},`,
+    `{"key":"app:n_one","plural_of":"app:n"},{"key":"app:n_other","plural_of":"app:n"},`,
+    `{"key":"app:sale.banner"},{"key":"app:sale.terms"},{"key":"promo:code"}],`,
+    `"missing":[],"opaque_lookups":[],`,
+    `"spared":[{"key":"app:help","kept_by":{"keys":["help"],"at":"src/a.js:3"}},`,
+    `{"key":"app:sale.terms","kept_by":{"keys":["sale.terms"],"at":"src/a.js:2"}}],`,
+    `"deleted":[{"file":"l/en/app.json","keys":["app:sale.banner"]},`,
+    `{"file":"l/en/promo.json","keys":["promo:code"]}],"dry_run":false,`,
+    `"left":[{"key":"app:n_one","plural_of":"app:n"},{"key":"app:n_other","plural_of":"app:n"}]}`,
+    "\n",
+  ].join("")
+  with_files(files, () => {
+    expect run("--delete --dry-run --only sale --only promo:*")
+      == CommandResult { exit_code: 1, stdout: as_text }
+    expect run("--delete --json --only sale --only promo:*")
+      == CommandResult { exit_code: 1, stdout: as_json }
+  })
+}
+
+const one_old = `{"a": "A", "old": "Old"}`
+
+test "--only deletes no used key that it matches" with scenarios {
+  stdout = """
+    Unused, so they look safe to delete:
+      old  en
+
+    2 keys in 1 language: 1 used, 0 possibly used, 1 unused. 0 lookups missing.
+    Deleted 0 keys from 0 files, spared 0, and left 1.
+
+    """
+  with_files([("l/en.json", one_old), ("src/a.js", "t('a');\n")], () => {
+    expect run("--delete --only a") == CommandResult { exit_code: 1, stdout }
+    expect read_file("l/en.json") == one_old
+  })
+}
+
+test "--only exits with 0 once nothing is left, but not in a dry run" with scenarios {
+  with_files([("l/en.json", one_old), ("src/a.js", "t('a');\n")], () => {
+    dry_run = run("--delete --only old --dry-run")
+    expect dry_run.exit_code == 1
+    expect dry_run.stdout.ends_with("Would delete 1 key from 1 file, spare 0, and leave 0.\n")
+
+    outcome = run("--delete --only old --json")
+    expect outcome.exit_code == 0 and outcome.stdout.ends_with(`"dry_run":false,"left":[]}` + "\n")
+  })
+}
+
+test "a key that matches is left if deleting it would break one that's left" with scenarios {
+  catalog =
+    `{"a": "A", "old": "$t(s1)", "s1": "", "s2": "", "n_one": "", "n_other": "", "l": ["", ""]}`
+  with_files([("l/en.json", catalog), ("src/a.js", "t('a')")], () => {
+    expect run("--delete --only s* --only n_one --only l.0").stdout
+      .ends_with("Deleted 1 key from 1 file, spared 0, and left 6.\n")
+    expect read_file("l/en.json") == catalog.replace(`"s2": "", `, "")
+  })
+}
+
+test "with --only, it's the narrowed deletion that mustn't make a lookup missing" with scenarios {
+  files = [
+    ("l/de.json", `{"old": "Alt", "sale": "Angebot"}`),
+    ("l/en.json", one_old),
+    ("src/a.js", "key = 'a'; t(key)"),
+  ]
+  with_files(files, () => {
+    expect refusal("--trust-strings --delete --only old --only sale").contains("missing in de.")
+    expect run("--trust-strings --delete --only sale").exit_code == 1
+    expect read_file("l/de.json") == `{"old": "Alt"}`
   })
 }

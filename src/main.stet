@@ -29,12 +29,14 @@ data Options {
   used: Bool,              // list the used keys too
   json: Bool,              // write the whole report as JSON
   delete: Bool,            // delete the unused keys, but spare those that the sources name
+  only: List<Text>,        // with --delete, only delete keys that match, such as 'sale.*'
   dry_run: Bool,           // with --delete, only say what would go
   force: Bool,             // with --delete, go ahead though some files weren't read
 }
   where sources.size > 0, "name at least one source file or folder",
     catalogs.size > 0, "name the catalogs with --catalog",
     functions.size > 0, "name the lookup functions with --function",
+    delete or only.is_empty(), "--only needs --delete",
     delete or not dry_run, "--dry-run needs --delete",
     delete or not force, "--force needs --delete"
 
@@ -46,6 +48,7 @@ Options is cli.Cli {
   fallbacks as "--fallback RULE"
   keep as "--keep PATTERN"
   exclude as "--exclude GLOB"
+  only as "--only PATTERN"
 }
 
 // A mistyped language would make lookups seem to be missing, so it's refused.
@@ -159,6 +162,7 @@ fn load(options: Options) -> Loaded {
     kept: options.keep.map(text => Lookup { query: [pattern.parse(text)], site: :option }),
     trusted_strings: if options.trust_strings { code.strings } else { none },
     literals: code.literals,
+    only: options.only.map(text => pattern.parse(text)),
   }
 
   Loaded { project, files: catalogs.files }
@@ -177,13 +181,13 @@ fn written(found: Report, deleting: Deletion?, options: Options) -> Text {
 // Returns the exit code.
 fn print_report(found: Report, deleting: Deletion?, options: Options) -> u8 {
   claim result == 3 or io.printed() == written(found, deleting, options).bytes
-  spec left = if deleting is some(done) and not done.is_dry_run {
-    found.spared.size
+  spec staying = if deleting is some(done) and not done.is_dry_run {
+    found.spared.size + (found.left?.size else 0)
   } else {
     found.unused.size
   }
 
-  claim result == 3 or result == if left == 0 and found.missing.is_empty() { 0 } else { 1 }
+  claim result == 3 or result == if staying == 0 and found.missing.is_empty() { 0 } else { 1 }
 
   output = written(found, deleting, options)
   io.with_stdout(add => add(output)) catch e {
@@ -191,7 +195,7 @@ fn print_report(found: Report, deleting: Deletion?, options: Options) -> u8 {
   }
 
   has_unused = if deleting?.is_dry_run == false {
-    not found.spared.is_empty()
+    not found.spared.is_empty() or (found.left is some(left) and not left.is_empty())
   } else {
     not found.unused.is_empty()
   }

@@ -91,9 +91,11 @@ fn deletion_summary(found: Report, done: Deletion) -> Text {
   keys = found.deletable.size.with_noun("key", "keys")
   files = done.edits.size.with_noun("file", "files")
   spared = found.spared.sum(item => item.message.keys.size).with_commas()
-  if done.is_dry_run {
-    "Would delete {keys} from {files}, and spare {spared}.\n"
-  } else {
-    "Deleted {keys} from {files}, and spared {spared}.\n"
+  left = found.left.map(listed => listed.sum(message => message.keys.size).with_commas())
+  match (done.is_dry_run, left) {
+    (true, none) => "Would delete {keys} from {files}, and spare {spared}.\n"
+    (true, some(count)) => "Would delete {keys} from {files}, spare {spared}, and leave {count}.\n"
+    (false, none) => "Deleted {keys} from {files}, and spared {spared}.\n"
+    (false, some(count)) => "Deleted {keys} from {files}, spared {spared}, and left {count}.\n"
   }
 }

@@ -15,6 +15,7 @@ data Document is Json {
   spared: List<KeyItem>?,
   deleted: List<FileItem>?,
   dry_run: Bool?,
+  left: List<KeyItem>?,  // This is only there with --only.
 }
 
 data KeyItem { key: Text, plural_of: Text?, kept_by: LookupItem? }
@@ -43,9 +44,9 @@ fn document(found: Report, deleting: Deletion?) -> Document {
 
   Document {
     languages: found.languages,
-    used: found.used.flat_map(message => key_items(message, none)),
+    used: plain_items(found.used),
     possibly_used: kept_items(found.possibly_used),
-    unused: found.unused.flat_map(message => key_items(message, none)),
+    unused: plain_items(found.unused),
     missing: found.missing.map(miss => MissingItem {
       lookup: lookup_item(miss.lookup),
       languages: miss.languages,
@@ -57,7 +58,12 @@ fn document(found: Report, deleting: Deletion?) -> Document {
       keys: change.keys,
     })),
     dry_run: deleting?.is_dry_run,
+    left: found.left.map(plain_items),
   }
+}
+
+fn plain_items(listed: [Message]) -> List<KeyItem> {
+  listed.flat_map(message => key_items(message, none))
 }
 
 fn kept_items(kept: [report.PossiblyUsed]) -> List<KeyItem> {

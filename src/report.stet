@@ -5,6 +5,7 @@ import ./keys
 import ./language { Fallback }
 import ./lookup { Lookup, has_pattern }
 import ./missing { Missing }
+import ./narrowing
 import ./pattern { Pattern, Query }
 import ./sparing
 import ./trust
@@ -21,6 +22,8 @@ pub data Project {
   trusted_strings: List<Lookup>? = none,
   // The strings with no gaps in the sources, if keys are to be deleted. They spare what they name.
   literals: List<Lookup> = [],
+  // If there are any of these, a key is only deleted if it matches one.
+  only: List<Pattern> = [],
 }
 
 // One key, or all the variants of a plural.
@@ -34,6 +37,7 @@ pub data Report {
   possibly_used: List<PossiblyUsed>,
   unused: List<Message>,
   spared: List<PossiblyUsed>,  // These are among the unused.
+  left: List<Message>?,        // So are these, if the deletion is narrowed.
   deletable: List<Text>,       // The other unused keys.
   missing: List<Missing>,
   opaque: List<Lookup>,
@@ -49,6 +53,8 @@ pub spec fn Report.live_keys(self) -> [Text] {
 }
 
 pub spec fn Report.spared_keys(self) -> [Text] { keys_in(@spared.map(item => item.message)) }
+
+pub spec fn Report.left_keys(self) -> [Text] { keys_in(@left else []) }
 
 // Whether the project may ask for the pattern. A trusted string takes the place of an opaque one.
 spec fn Project.may_ask_for(self, kept: [Lookup], wanted: Pattern) -> Bool {
@@ -184,10 +190,15 @@ pub fn check(project: Project) -> Report {
   // Nor is an array's item offered for deletion if that would renumber one that stays.
   claim earlier_items_stay(project.entries, indexed, result.live_keys(), result.unused_keys())
 
-  // Just the unused keys that aren't spared are deleted, and that leaves the spared ones whole too.
+  // Just the unused keys that aren't spared or left are deleted, and that leaves those whole too.
   claim every id: Text {
-    result.deletable.has(id) == (result.unused_keys().has(id) and not result.spared_keys().has(id))
+    result.deletable.has(id)
+      == (result.unused_keys().has(id)
+        and not result.spared_keys().has(id)
+        and not result.left_keys().has(id))
   }
+
+  claim (result.left is none) == project.only.is_empty()
 
   claim verdicts.is_safe_to_delete(indexed, queries, result.deletable)
 
@@ -205,7 +216,14 @@ pub fn check(project: Project) -> Report {
   clear = project.lookups.filter(call => not call.is_opaque())
   judged = verdicts.judge(all, lookups.map(call => call.query), clear.map(call => call.query))
   spared = sparing.find(all, project.entries, judged.unused, project.literals)
-  found = gather(project, all, lookups, judged, spared)
+  unspared = judged.unused.filter(id => not spared.has(id))
+  deletable = if project.only.is_empty() {
+    unspared
+  } else {
+    narrowing.narrow(all, unspared, project.only)
+  }
+
+  found = gather(project, all, lookups, judged, spared, deletable)
   prove every call in project.lookups {
     queries.has(call.query) or (project.trusted_strings is not none and call.is_opaque())
   }
@@ -227,6 +245,7 @@ fn gather(
   lookups: [Lookup],
   judged: verdicts.Verdicts,
   spared: Map<Text, Lookup>,
+  take deletable: List<Text>,
 ) -> Report {
   claim every id: Text {
     result.unused_keys().count_of(id) == judged.unused.count_of(id)
@@ -238,9 +257,14 @@ fn gather(
 
   claim every id: Text { result.unused_keys().has(id) == judged.unused.has(id) }
   claim every id: Text { result.spared_keys().has(id) == spared.has(id) }
-  claim result.deletable == judged.unused.filter(id => not spared.has(id))
+  claim result.deletable == old deletable
+  claim (result.left is none) == project.only.is_empty()
   claim every id: Text {
-    result.deletable.has(id) == (judged.unused.has(id) and not spared.has(id))
+    result.left_keys().has(id)
+      == (not project.only.is_empty()
+        and judged.unused.has(id)
+        and not spared.has(id)
+        and not result.deletable.has(id))
   }
 
   claim every id: Text {
@@ -272,7 +296,12 @@ fn gather(
     }),
     unused: messages(all, judged.unused),
     spared: spared_messages(all, spared),
-    deletable: judged.unused.filter(id => not spared.has(id)),
+    left: if project.only.is_empty() {
+      none
+    } else {
+      left_messages(all, judged.unused, spared, deletable)
+    },
+    deletable,
     missing: missing.find(
       all,
       project.languages,
@@ -294,6 +323,16 @@ fn spared_messages(all: Index, spared: Map<Text, Lookup>) -> List<PossiblyUsed> 
     message,
     kept_by: spared.get(message.keys[0]) else panic("a message has just the keys it was given"),
   })
+}
+
+fn left_messages(
+  all: Index,
+  unused: [Text],
+  spared: Map<Text, Lookup>,
+  deletable: [Text],
+) -> List<Message> {
+  deleted = Set.of(deletable)
+  messages(all, unused.filter(id => not spared.has(id) and not deleted.has(id)))
 }
 
 // Returns a lookup that would be missing in more languages once the deletable keys were gone. Only
