@@ -358,6 +358,33 @@ test "--only deletes no used key that it matches" with scenarios {
   })
 }
 
+test "a pattern that matches no key is warned of, and the deletion goes ahead" with scenarios {
+  stdout = """
+    Unused, so they look safe to delete:
+      old  en
+
+    Deletions by file:
+      l/en.json  1 key
+
+    2 keys in 1 language: 1 used, 0 possibly used, 1 unused. 0 lookups missing.
+    Deleted 1 key from 1 file, spared 0, and left 0.
+
+    """
+  stderr = "keysweep: warning: --only slae.*: no key matches it\n"
+  with_files([("l/en.json", one_old), ("src/a.js", "t('a');\n")], () => {
+    expect run("--delete --only slae.* --only old{each("", " --only slae.*")}")
+      == CommandResult { stdout, stderr }
+  })
+}
+
+test "nothing is deleted if no pattern matches a key" with scenarios {
+  with_files([("l/en.json", one_old), ("src/a.js", "t('a');\n")], () => {
+    outcome = run("--delete --only slae.* --only ol")
+    expect outcome.stderr.lines().size == 2 and read_file("l/en.json") == one_old
+    expect outcome.exit_code == 1
+  })
+}
+
 test "--only exits with 0 once nothing is left, but not in a dry run" with scenarios {
   with_files([("l/en.json", one_old), ("src/a.js", "t('a');\n")], () => {
     dry_run = run("--delete --only old --dry-run")

@@ -233,6 +233,8 @@ fn sweep(loaded: Loaded, options: Options) -> u8 {
   found = report.check(loaded.project)
   if not options.delete { return print_report(found, none, options) }
 
+  for wanted in found.unmatched { warn("--only {wanted.text()}: no key matches it") }
+
   if report.newly_missing(loaded.project, found) is some(miss) {
     message =
       "won't delete, since the lookup at {miss.lookup.site.text()} would then be missing in "

@@ -10,3 +10,8 @@ pub fn narrow(all: Index, candidates: [Text], patterns: [Pattern]) -> List<Text>
   kept = verdicts.kept_with(all, candidates.filter(id => not matched.has(id)))
   candidates.filter(id => not kept.has(id))
 }
+
+// Returns each pattern that matches no key at all, once.
+pub fn unmatched(all: Index, patterns: [Pattern]) -> List<Pattern> {
+  Set.of(patterns).keys().filter(wanted => all.possible_keys([wanted]).is_empty())
+}

@@ -39,6 +39,7 @@ pub data Report {
   spared: List<PossiblyUsed>,  // These are among the unused.
   left: List<Message>?,        // So are these, if the deletion is narrowed.
   deletable: List<Text>,       // The other unused keys.
+  unmatched: List<Pattern>,    // The patterns of `only` that match no key.
   missing: List<Missing>,
   opaque: List<Lookup>,
   trusts_strings: Bool,
@@ -302,6 +303,7 @@ fn gather(
       left_messages(all, judged.unused, spared, deletable)
     },
     deletable,
+    unmatched: narrowing.unmatched(all, project.only),
     missing: missing.find(
       all,
       project.languages,
