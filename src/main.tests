@@ -278,49 +278,72 @@ test "each lookup matches the model beside keys that it nearly reaches" with sce
 }
 
 data ShownFile is Json { file: Text, keys: List<Text> }
-data ShownDeletion is Json { spared: List<ShownKey>, deleted: List<ShownFile> }
 
-fn expect_deletion_as_modeled(project: model.Project) {
-  (before, spared) = (project.findings(), project.spared())
-  deleted = before.unused.filter(id => not spared.has(id))
+data ShownDeletion is Json {
+  spared: List<ShownKey>,
+  deleted: List<ShownFile>,
+  left: List<ShownKey>?,
+}
+
+fn expect_deletion_as_modeled(project: model.Project, only: [model.Only]) {
+  (before, spared, left) = (project.findings(), project.spared(), project.left(only))
+  deleted = before.unused.filter(id => not spared.has(id) and not left.has(id))
+  staying = (spared.keys() + left).sorted()
+  command =
+    "{project.arguments()} --delete --force" + only.map(one => " --only {one.text}").join("")
   files = project.files()
   scenarios.run(main, autostart: false, files: files.map(x => (x.0, x.1.bytes)), () => {
     if project.without(deleted).findings().missing != before.missing {
       expect project.arguments().contains("--trust-strings")
-      expect run_command("{project.arguments()} --delete --force").exit_code == 2
+      expect run_command(command).exit_code == 2
       expect files.all(((path, text)) => read_file(path) == text)
       return
     }
 
-    dry_run = run_command("{project.arguments()} --delete --force --dry-run").stdout
+    dry_run = run_command("{command} --dry-run").stdout
     expect findings_in(dry_run).unused == before.unused
     expect keys_under(dry_run, "Spared") == spared.keys().sorted()
+    leaving = if only.is_empty() { "" } else { ", and leave {left.size}" }
     expect dry_run.contains("Would delete {deleted.size} key")
-      and dry_run.ends_with(" spare {spared.size}.\n")
+      and dry_run.ends_with(" spare {spared.size}{leaving}.\n")
     expect files.all(((path, text)) => read_file(path) == text)
 
-    outcome = run_command("{project.arguments()} --delete --force --json")
+    outcome = run_command("{command} --json")
     shown = json.decode<ShownDeletion>(outcome.stdout)
     expect json.decode<ShownReport>(outcome.stdout).findings() == before
     expect Map.of(shown.spared, item => (item.key, "{item.kept_by?.at else ""}")) == spared
     expect shown.deleted.map(item => (item.file, item.keys)) == project.losses(deleted)
-    expect outcome.exit_code == if spared.is_empty() and before.missing.is_empty() { 0 } else { 1 }
+    expect shown.left.map(items => items.map(item => item.key).sorted())
+      == if only.is_empty() { none } else { left }
+    expect outcome.stderr == project.warnings() + project.warnings_of(only)
+    expect outcome.exit_code == if staying.is_empty() and before.missing.is_empty() { 0 } else { 1 }
     expect project.files(deleted).all(((path, text)) => read_file(path) == text)
 
     afterward = json.decode<ShownReport>(run_command("{project.arguments()} --json").stdout)
-    expect afterward.findings() == Findings { ..before, unused: spared.keys().sorted() }
+    expect afterward.findings() == Findings { ..before, unused: staying }
   })
 }
 
 test "a deletion matches the model, and leaves just the spared keys unused" (project: model.Project)
     with scenarios {
   set_time_limit(120s)
-  expect_deletion_as_modeled(project)
+  expect_deletion_as_modeled(project, [])
 }
 
 test "each string spares as the model does beside keys that it nearly names" with scenarios {
   set_time_limit(120s)
-  expect_deletion_as_modeled(each(model.near_misses()))
+  expect_deletion_as_modeled(each(model.near_misses()), [])
+}
+
+test "a deletion with --only matches the model" (project: model.Project, only: model.Onlys)
+    with scenarios {
+  set_time_limit(120s)
+  expect_deletion_as_modeled(project, only)
+}
+
+test "each pattern matches the model beside each include of a key that's left" with scenarios {
+  set_time_limit(120s)
+  expect_deletion_as_modeled(each(model.left_includers()), [each(model.Only.all)])
 }
 
 test "a source that can't be read is never passed over" with scenarios {

@@ -105,6 +105,21 @@ table Keep  | text: Str {
   file      | "admin"
 }
 
+pub table Only | text: Str {
+  everything   | "*"
+  object       | "menu"
+  inside       | "menu.*"
+  plural       | "cat"
+  variant      | "cat_one"
+  namespace    | "admin:*"
+  in_namespace | "app:save"
+  starts       | "save*"
+  context      | "*_draft"
+  last_word    | "open"
+  file         | "admin"
+}
+
+pub type Onlys = List<Only> where 1 <= it.size <= 3
 type Includes = List<Include> where it.size <= 2
 type Calls = List<Call> where it.size <= 4
 pub type Rules = List<Rule> where it.size <= 4
@@ -143,6 +158,17 @@ pub fn near_misses() -> List<Project> {
   }
 
   all
+}
+
+// Nor do they often have a key that matches --only beside one that's left and needs it. So these
+// put each include in an unused key that no pattern but `*` matches.
+pub fn left_includers() -> List<Project> {
+  names = [Name.nested, Name.cat_one, Name.cat_other, Name.save, Name.context]
+  lines = names.map(name => Line { tongue: :english, namespace: :admin, name, includes: [] })
+  Include.all.map(include => {
+    outer = Line { tongue: :spanish, namespace: :top, name: :app_open, includes: [include] }
+    Project { lines: lines + [outer], calls: [], rules: [], keep: none, trusts_strings: false }
+  })
 }
 
 // A file is still there once its keys are `deleted`.
@@ -384,6 +410,29 @@ pub fn Project.spared(self) -> Map<Text, Text> {
   }
 
   spared
+}
+
+// The unused keys that aren't spared, and either match no pattern or are needed by one that
+// doesn't.
+pub fn Project.left(self, only: [Only]) -> List<Text> {
+  if only.is_empty() { return [] }
+  (matched, spared) = (@matched(only), @spared())
+  unspared = @findings().unused.filter(id => not spared.has(id))
+  others = unspared.filter(id => not matched.has(id))
+  needed = @reached(others.map(id => "as if live: {id}"), is_sure: false)
+  unspared.filter(id => needed.has(id))
+}
+
+fn Project.matched(self, only: [Only]) -> Set<Text> {
+  @keys_found(only.map(one => one.text).join(" "))
+}
+
+pub fn Project.warnings_of(self, only: [Only]) -> Text {
+  Set.of(only)
+    .keys()
+    .filter(one => @matched([one]).is_empty())
+    .map(one => "keysweep: warning: --only {one.text}: no key matches it\n")
+    .join("")
 }
 
 // Each file that loses keys, with those keys. Both are sorted.

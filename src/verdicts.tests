@@ -1,4 +1,5 @@
 import ./fixtures { entries_of }
+import ./narrowing
 
 // Returns the used, the possibly used and the unused keys.
 fn sorted(patterns: Str, english: Str, german: Str = `{}`) -> (Text, Text, Text) {
@@ -119,6 +120,18 @@ test "once the unused keys are deleted, each other key has the text that it had"
   after = entries_of([("en.json", "\{\"a\": {root.written("a", unused, edit used) else "[]"}}")])
   expect after.map(entry => (entry.key(), entry.text))
     == before.filter(entry => not unused.has(entry.key())).map(entry => (entry.key(), entry.text))
+}
+
+// Nothing is looked up, and the keys that would have been used are given to --only.
+test "the same holds if only some of the unused keys are deleted" (values: List<Value>) {
+  var only = List<Query>()
+  root = Value.array(values)
+  before = entries_of([("en.json", "\{\"a\": {root.written("a", [], edit only) else "[]"}}")])
+  all = Index(keys.merge(before))
+  deleted = narrowing.narrow(all, all.keys.keys(), only.map(query => query[0]))
+  after = entries_of([("en.json", "\{\"a\": {root.written("a", deleted, edit only) else "[]"}}")])
+  expect after.map(entry => (entry.key(), entry.text))
+    == before.filter(entry => not deleted.has(entry.key())).map(entry => (entry.key(), entry.text))
 }
 
 test "a count may choose among arrays" {

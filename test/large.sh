@@ -1,6 +1,7 @@
 #!/bin/sh
 # Runs the built program on 100,000 keys in 10 languages and 2,000 source files, with 2,000 assembled
-# lookups and a chain of includes that's 10,000 long. Then it deletes the unused keys.
+# lookups and a chain of includes that's 10,000 long. Then it deletes the unused keys, both
+# with 2,000 patterns for --only and with none.
 set -eu
 
 mkdir locales src
@@ -55,13 +56,30 @@ awk 'BEGIN {
   for (i = 0; i < 100000; i++) printf "log(\"%d\", \"\")\n", i
 }' > src/alias.js
 
-code=0
-timeout 120 "$PROGRAM" -c locales -f t src --delete > out || code=$?
-if [ "$code" != 1 ] ||
-    [ "$(tail -n 1 out)" != 'Deleted 5,000 keys from 10 files, and spared 5,000.' ]; then
-  echo "--delete: got exit code $code (124 is a timeout) and: $(tail -n 1 out)"
-  exit 1
-fi
+# Checks the last line of a deletion, and passes any further arguments on.
+expect_deletion() {
+  expected=$1
+  shift
+  code=0
+  timeout 120 "$PROGRAM" -c locales -f t src --delete "$@" > out || code=$?
+  if [ "$code" != 1 ] || [ "$(tail -n 1 out)" != "$expected" ]; then
+    echo "expected '$expected', but got exit code $code (124 is a timeout) and: $(tail -n 1 out)"
+    exit 1
+  fi
+}
+
+# In the last 400 pages only one key of the cycle matches, and the others need it.
+cp -R locales originals
+set -f
+expect_deletion 'Deleted 3,000 keys from 10 files, spared 5,000, and left 2,000.' $(awk 'BEGIN {
+  for (page = 0; page < 2000; page++) print "--only page" page (page < 1600 ? ".*" : ".old3")
+}')
+"$PROGRAM" -c locales -f t src | tail -n 1 |
+  grep -F '97,000 keys in 10 languages: 70,000 used, 20,000 possibly used, 7,000 unused. 1 lookup'
+
+rm -r locales
+mv originals locales
+expect_deletion 'Deleted 5,000 keys from 10 files, and spared 5,000.'
 
 "$PROGRAM" -c locales -f t src | tail -n 1 |
   grep -F '95,000 keys in 10 languages: 70,000 used, 20,000 possibly used, 5,000 unused. 1 lookup'
