@@ -118,6 +118,10 @@ fn load(options: Options) -> Loaded {
     (result.project.trusted_strings is not none) == options.trust_strings
   }
 
+  claim if succeeds {
+    result.project.only == options.only.map(text => pattern.parse(text))
+  }
+
   // Only --force deletes after a warning that a lookup may not have been seen.
   claim if succeeds and options.delete and not options.force {
     warn_of_skipped never called

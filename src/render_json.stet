@@ -39,6 +39,8 @@ fn document(found: Report, deleting: Deletion?) -> Document {
     result.spared is some(items) and items.map(item => item.key) == found.spared_keys()
   }
 
+  claim (result.left is none) == (found.left is none)
+  claim if result.left is some(items) { items.map(item => item.key) == found.left_keys() }
   claim result.missing.map(item => (item.lookup, item.languages))
     == found.missing.map(miss => (lookup_item(miss.lookup), miss.languages))
 
@@ -58,11 +60,13 @@ fn document(found: Report, deleting: Deletion?) -> Document {
       keys: change.keys,
     })),
     dry_run: deleting?.is_dry_run,
-    left: found.left.map(plain_items),
+    left: if found.left is some(listed) { plain_items(listed) } else { none },
   }
 }
 
 fn plain_items(listed: [Message]) -> List<KeyItem> {
+  claim result.map(item => item.key) == report.keys_in(listed)
+
   listed.flat_map(message => key_items(message, none))
 }
 

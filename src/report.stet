@@ -57,6 +57,19 @@ pub spec fn Report.spared_keys(self) -> [Text] { keys_in(@spared.map(item => ite
 
 pub spec fn Report.left_keys(self) -> [Text] { keys_in(@left else []) }
 
+// Whether no safe deletion of matching keys, among those that go or are left, has one that's left.
+spec fn Report.leaves_fewest(self, all: Index, only: [Pattern]) -> Bool {
+  opaque
+
+  every deleted: List<Text> {
+    if verdicts.is_safe_to_delete(all, [], deleted) and every id in deleted {
+      (@deletable.has(id) or @left_keys().has(id)) and narrowing.allows(all, only, id)
+    } {
+      every id in deleted { @deletable.has(id) }
+    }
+  }
+}
+
 // Whether the project may ask for the pattern. A trusted string takes the place of an opaque one.
 spec fn Project.may_ask_for(self, kept: [Lookup], wanted: Pattern) -> Bool {
   if has_pattern(kept, wanted) { return true }
@@ -75,6 +88,19 @@ spec fn Project.runs(self, query: Query, live_keys: [Text]) -> Bool {
         and keys.is_text_of(outer, text)
         and text.includes.has(query)
     }
+}
+
+// Whether a pattern for --only can produce a name of one of the key's entries.
+spec fn Project.is_picked(self, id: Text) -> Bool {
+  opaque
+
+  any entry in @entries {
+    entry.key() == id and any wanted in @only {
+      any name: Text {
+        keys.is_name_of(entry, name) and wanted.can_produce(name.bytes)
+      }
+    }
+  }
 }
 
 // Whether the pattern would show the entry if it had a prefix, or were taken for a whole namespace.
@@ -200,8 +226,23 @@ pub fn check(project: Project) -> Report {
   }
 
   claim (result.left is none) == project.only.is_empty()
+  claim every id: Text {
+    if result.left_keys().has(id) {
+      result.unused_keys().has(id) and not result.spared_keys().has(id)
+    }
+  }
 
   claim verdicts.is_safe_to_delete(indexed, queries, result.deletable)
+
+  // A key that matches is only left if it can't be deleted safely.
+  claim result.leaves_fewest(indexed, project.only)
+
+  // The harm that must never happen: a key is deleted though no pattern for --only names it.
+  claim every id: Text {
+    if result.deletable.has(id) { project.only.is_empty() or project.is_picked(id) }
+  } by {
+    allowed_is_picked(project, indexed, id)
+  }
 
   // The harm that must never happen: a key is deleted though a string in the sources is its name.
   claim every entry in project.entries {
@@ -217,14 +258,7 @@ pub fn check(project: Project) -> Report {
   clear = project.lookups.filter(call => not call.is_opaque())
   judged = verdicts.judge(all, lookups.map(call => call.query), clear.map(call => call.query))
   spared = sparing.find(all, project.entries, judged.unused, project.literals)
-  unspared = judged.unused.filter(id => not spared.has(id))
-  deletable = if project.only.is_empty() {
-    unspared
-  } else {
-    narrowing.narrow(all, unspared, project.only)
-  }
-
-  found = gather(project, all, lookups, judged, spared, deletable)
+  found = gather(project, all, lookups, judged, spared)
   prove every call in project.lookups {
     queries.has(call.query) or (project.trusted_strings is not none and call.is_opaque())
   }
@@ -246,7 +280,6 @@ fn gather(
   lookups: [Lookup],
   judged: verdicts.Verdicts,
   spared: Map<Text, Lookup>,
-  take deletable: List<Text>,
 ) -> Report {
   claim every id: Text {
     result.unused_keys().count_of(id) == judged.unused.count_of(id)
@@ -258,14 +291,26 @@ fn gather(
 
   claim every id: Text { result.unused_keys().has(id) == judged.unused.has(id) }
   claim every id: Text { result.spared_keys().has(id) == spared.has(id) }
-  claim result.deletable == old deletable
+  claim every id: Text {
+    result.deletable.has(id)
+      == (judged.unused.has(id) and not spared.has(id) and not result.left_keys().has(id))
+  }
+
   claim (result.left is none) == project.only.is_empty()
   claim every id: Text {
-    result.left_keys().has(id)
-      == (not project.only.is_empty()
-        and judged.unused.has(id)
-        and not spared.has(id)
-        and not result.deletable.has(id))
+    if result.left_keys().has(id) { judged.unused.has(id) and not spared.has(id) }
+  }
+
+  claim result.leaves_fewest(all, project.only)
+  claim every id: Text {
+    if result.deletable.has(id) { narrowing.allows(all, project.only, id) }
+  }
+
+  claim every queries: List<Query> {
+    if verdicts.is_safe_to_delete(all, queries, judged.unused.filter(id => not spared.has(id)))
+        and every id in judged.unused { all.keys.has(id) } {
+      verdicts.is_safe_to_delete(all, queries, result.deletable)
+    }
   }
 
   claim every id: Text {
@@ -288,6 +333,8 @@ fn gather(
     }
   }
 
+  unspared = judged.unused.filter(id => not spared.has(id))
+  deletable = narrowing.narrow(all, unspared, project.only)
   Report {
     languages: project.languages,
     used: messages(all, judged.used),
@@ -297,11 +344,7 @@ fn gather(
     }),
     unused: messages(all, judged.unused),
     spared: spared_messages(all, spared),
-    left: if project.only.is_empty() {
-      none
-    } else {
-      left_messages(all, judged.unused, spared, deletable)
-    },
+    left: if project.only.is_empty() { none } else { left_messages(all, unspared, deletable) },
     deletable,
     unmatched: narrowing.unmatched(all, project.only),
     missing: missing.find(
@@ -327,14 +370,13 @@ fn spared_messages(all: Index, spared: Map<Text, Lookup>) -> List<PossiblyUsed> 
   })
 }
 
-fn left_messages(
-  all: Index,
-  unused: [Text],
-  spared: Map<Text, Lookup>,
-  deletable: [Text],
-) -> List<Message> {
+fn left_messages(all: Index, unspared: [Text], deletable: [Text]) -> List<Message> {
+  claim every id: Text {
+    keys_in(result).has(id) == (unspared.has(id) and not deletable.has(id))
+  }
+
   deleted = Set.of(deletable)
-  messages(all, unused.filter(id => not spared.has(id) and not deleted.has(id)))
+  messages(all, unspared.filter(id => not deleted.has(id)))
 }
 
 // Returns a lookup that would be missing in more languages once the deletable keys were gone. Only
@@ -409,6 +451,11 @@ proof fn indexed_by_name(all: Index, entries: [Entry], entry: Entry, name: Text,
   require keys.is_made_of(all.keys, entries), entries.has(entry)
   require keys.is_name_of(entry, name), wanted.can_produce(name.bytes)
   claim all.can_reach(wanted, entry.key())
+}
+
+proof fn allowed_is_picked(project: Project, all: Index, id: Text) {
+  require keys.is_made_of(all.keys, project.entries), narrowing.allows(all, project.only, id)
+  claim project.only.is_empty() or project.is_picked(id)
 }
 
 proof fn spares_live_includes(

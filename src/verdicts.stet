@@ -122,6 +122,13 @@ pub fn kept_with(index: Index, named: [Text]) -> Map<Text, Int> {
   claim every id in named { result.has(id) == index.keys.has(id) }
   claim is_safe_to_delete(index, [], index.keys.keys().filter(id => not result.has(id)))
 
+  // Nothing is kept without need.
+  claim every deleted: List<Text> {
+    if is_safe_to_delete(index, [], deleted) and every id in named { not deleted.has(id) } {
+      every id in deleted { not result.has(id) }
+    }
+  }
+
   reached = search(index, named.map(id => Node.key(id)))
   kept = Map.of_pairs(index.keys.keys().filter_map(id => (id, try reached.get(:key(id)))))
   prove every id: Text {
