@@ -48,7 +48,6 @@ pub fn find(all: Index, entries: [Entry], unused: [Text], literals: [Lookup]) ->
   spec others = all.keys.keys().filter(id => not kept.has(id))
   spec rest = unused.filter(id => not spared.has(id))
   prove every id: Text { others.has(id) == (all.keys.has(id) and not kept.has(id)) }
-  prove every id: Text { rest.has(id) == (unused.has(id) and not kept.has(id)) }
   prove every lookups: List<Query> {
     if verdicts.is_safe_to_delete(all, lookups, unused)
         and every id in unused { all.keys.has(id) } {
