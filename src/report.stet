@@ -291,6 +291,10 @@ fn gather(
 
   claim every id: Text { result.unused_keys().has(id) == judged.unused.has(id) }
   claim every id: Text { result.spared_keys().has(id) == spared.has(id) }
+  claim if project.only.is_empty() {
+    result.deletable == judged.unused.filter(id => not spared.has(id))
+  }
+
   claim every id: Text {
     result.deletable.has(id)
       == (judged.unused.has(id) and not spared.has(id) and not result.left_keys().has(id))
