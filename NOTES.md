@@ -1,11 +1,7 @@
 # Notes
 
 ## Open questions
-- Should `--only` delete a key that matches, if a key that's left needs it? With `--only 'sale.*'`, an unused
-  `old` may include `sale.banner`, and deleting that would break rule 3. For now it's left too, and the
-  report doesn't say which key needs it. The same goes for part of a plural, or an array's earlier item.
-- Should `--only` go ahead where `--delete` alone is refused for making a lookup missing? For now it does,
-  so long as its own deletion makes none missing. Rule 14 is read as being about which keys are chosen.
+None.
 
 ## Rules that must always hold
 1. Every key in my catalogs is in exactly one of used, possibly used and unused.
@@ -92,6 +88,9 @@
   wasn't read keeps the old text.
 - An `--only` pattern that matches no key is warned of once, however often it's given. A run that's refused for
   its warnings or for a file's namespaces stops before that.
+- The report doesn't say which key needs one that matches `--only` and is left.
+- The refusal for making a lookup missing is judged on what `--only` really deletes, so it may go ahead where
+  `--delete` alone is refused.
 - A file with two namespaces is refused even if it would lose nothing. Having none counts as one of them.
 - If any catalog has changed by the time that writing starts, even one that loses nothing, none is
   written. One that changes later stops the run there. One that can't be written doesn't stop the others.
