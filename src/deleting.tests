@@ -418,3 +418,19 @@ test "with --only, it's the narrowed deletion that mustn't make a lookup missing
     expect read_file("l/de.json") == `{"old": "Alt"}`
   })
 }
+
+const offline = `{"ok": "OK", "errors": {"offline": "O"}}`
+
+test "a tag with a key doesn't hide a wrong --function" with scenarios {
+  component = """
+    <template>
+      <i18n-t keypath="ok" />
+      <p>\{\{ $t("errors." + code) }}</p>
+    </template>
+
+    """
+  with_files([("l/en.json", offline), ("src/a.vue", component)], () => {
+    expect refusal("--delete").contains("--function")
+    expect run("--delete").stderr.starts_with("keysweep: warning: nothing calls t\n")
+  })
+}
