@@ -434,3 +434,55 @@ test "a tag with a key doesn't hide a wrong --function" with scenarios {
     expect run("--delete").stderr.starts_with("keysweep: warning: nothing calls t\n")
   })
 }
+
+// Every run has to give just these warnings, and if there are any, only --force may delete.
+fn expect_warnings(options: Str, warnings: [Text]) {
+  stderr = warnings.map(warning => "keysweep: warning: {warning}\n").join("")
+  plain = run(options)
+  expect plain.stderr == stderr and plain.exit_code is 0 | 1
+  if not warnings.is_empty() {
+    for deleting in ["--delete", "--delete --dry-run"] {
+      message = refusal("{options} {deleting}")
+      expect run("{options} {deleting}").stderr == "{stderr}{message}\n"
+    }
+  }
+
+  done = run("{options} --delete{if warnings.is_empty() { "" } else { " --force" }}")
+  expect done.stderr == stderr and done.stdout.contains("\nDeleted ")
+}
+
+// Each way to ask for a key, and whether it calls `t` or `lib.tr`.
+table Asker | kind: Str | code: Str                                      | is_call: Bool {
+  plain     | "js"      | `t('ok')`                                      | true
+  second    | "js"      | `lib.tr('ok')`                                 | true
+  mapped    | "js"      | `keys.map(t)`                                  | true
+  python    | "py"      | `t('ok')`                                      | true
+  filter    | "vue"     | `<template>{{ 'ok' | t }}</template>`          | true
+  in_key    | "jsx"     | `<Trans i18nKey={t('ok')} />`                  | true
+  other     | "js"      | `$t('ok'); tr('ok')  // t('ok')`               | false
+  trans     | "jsx"     | `<Trans i18nKey="ok" />`                       | false
+  children  | "jsx"     | `<Trans>ok</Trans>`                            | false
+  spread    | "jsx"     | `<Trans {...props} />`                         | false
+  include   | "jsx"     | `<Trans i18nKey="ok" defaults="$t(ok)" />`     | false
+  attribute | "jsx"     | `<Tab labelKey="ok" />`                        | false
+  created   | "js"      | `createElement(Trans, {i18nKey: 'ok'})`        | false
+  keypath   | "vue"     | `<template><i18n-t keypath="ok" /></template>` | false
+  directive | "vue"     | `<template><p v-t="'ok'" /></template>`        | false
+}
+
+type Askers = List<Asker> where it.size <= 3
+
+test "it warns just if no source calls a named function, whatever else asks for keys" (
+  others: Askers,
+) with scenarios {
+  set_time_limit(120s)
+  askers = [each(Asker.all)] + others
+  with_files([("l/en.json", offline)], () => {
+    for at, asker in askers { write_file("src/{at}.{asker.kind}", asker.code) }
+    is_called = askers.any(asker => asker.is_call)
+    expect_warnings(
+      "-f lib.tr --attribute labelKey",
+      if is_called { [] } else { ["nothing calls t or lib.tr"] },
+    )
+  })
+}
