@@ -77,17 +77,18 @@ test "--dry-run, --force and --only are wrong options without --delete" with sce
 
 test "it refuses after a warning that a lookup may not have been seen, unless it's forced"
     with scenarios {
-  (path, text, warning) = each(
-    ("src/b.svelte", "<p>Hello</p>", "1 .svelte"),
-    ("l/fr.yml", "a: A", "1 .yml"),
-    ("src/b.vue", "<i18n></i18n>", "1 <i18n> block"),
-    ("src/a.js", "tr('a', 'terms', 'n')", "nothing calls t"),
+  (path, text, warning, advice) = each(
+    ("src/b.svelte", "<p>Hello</p>", "1 .svelte", "Use --exclude for sources"),
+    ("l/fr.yml", "a: A", "1 .yml", "Move the other files"),
+    ("src/b.vue", "<i18n></i18n>", "1 <i18n> block", "Move each <i18n> block's messages"),
+    ("src/a.js", "tr('a', 'terms', 'n')", "nothing calls t", "Give --function"),
   )
   options = each("--delete", "--delete --dry-run", "--delete --only menu")
   with_files([("l/en.json", terms), ("src/a.js", aliases)], () => {
     write_file(path, text)
     message = refusal(options)
-    expect message.contains("--exclude") and message.contains("--force")
+    expect message.contains(advice) and message.ends_with("Or use --force to go ahead")
+    expect message.count(". ") == 2
 
     forced = run("{options} --force")
     expect forced.exit_code == 1 and forced.stderr.contains(warning)

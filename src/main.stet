@@ -3,6 +3,7 @@ import cli
 import io
 import system
 import ./deletion { Deletion }
+import ./doubts { Doubt }
 import ./inputs { CatalogFile }
 import ./language { Fallback }
 import ./lookup { Lookup }
@@ -64,10 +65,7 @@ fn read_fallback(rule: Str, languages: [Text]) -> Fallback {
 
 fn warn(message: Str) { io.print_error("keysweep: warning: {message}") }
 
-fn warn_of_skipped(skipped: inputs.Skipped, what: Str) {
-  counts = skipped.map((kind, count) => "{count} {kind}")
-  warn("{what}: {counts.join(", ")}")
-}
+fn warn_of(doubt: Doubt) { warn(doubt.warning()) }
 
 // Such a rule does nothing, and its language is probably mistyped.
 fn warn_of_idle_rules(rules: [Text], fallbacks: [Fallback], languages: [Text]) {
@@ -79,23 +77,12 @@ fn warn_of_idle_rules(rules: [Text], fallbacks: [Fallback], languages: [Text]) {
   }
 }
 
-fn refuse_unsafe_deletion(catalogs: inputs.Catalogs, code: inputs.Sources, is_forced: Bool) {
-  if deletion.clashing_names(catalogs.files) is some((first, second)) {
-    fail Unreadable {
-      message: "won't delete, since {first} and {second} are one file with different namespaces",
-    }
+fn reason_to_refuse(files: [CatalogFile], warned_of: [Doubt], is_forced: Bool) -> Text? {
+  if deletion.clashing_names(files) is some((first, second)) {
+    return "won't delete, since {first} and {second} are one file with different namespaces"
   }
 
-  has_seen_all = catalogs.skipped.is_empty()
-    and code.skipped.is_empty()
-    and code.unread_blocks == 0
-    and not code.lookups.is_empty()
-  if not has_seen_all and not is_forced {
-    fail Unreadable {
-      message: "won't delete, since a key that seems unused may be used by what wasn't seen. "
-        + "Use --exclude for sources that have no lookups, or --force to go ahead",
-    }
-  }
+  if warned_of.is_empty() or is_forced { none } else { doubts.refusal(warned_of) }
 }
 
 type Loaded { project: Project, files: List<CatalogFile> }
@@ -105,13 +92,13 @@ fn load(options: Options) -> Loaded {
     last inputs.read_catalogs returned given
       and result.project.entries == given.entries
       and result.project.languages == given.languages
-      and (given.skipped.is_empty() or warn_of_skipped(given.skipped, _) called)
+      and (given.skipped.is_empty() or warn_of(:unread_catalogs(given.skipped)) called)
   }
 
   claim if succeeds {
     last inputs.read_sources returned code
       and result.project.lookups == code.lookups
-      and (code.skipped.is_empty() or warn_of_skipped(code.skipped, _) called)
+      and (code.skipped.is_empty() or warn_of(:unsearched_sources(code.skipped)) called)
   }
 
   claim if succeeds {
@@ -124,7 +111,7 @@ fn load(options: Options) -> Loaded {
 
   // Only --force deletes after a warning that a lookup may not have been seen.
   claim if succeeds and options.delete and not options.force {
-    warn_of_skipped never called
+    warn_of never called
       and last inputs.read_sources returned code
       and code.unread_blocks <= 0
       and not code.lookups.is_empty()
@@ -143,19 +130,12 @@ fn load(options: Options) -> Loaded {
   }
 
   code = inputs.read_sources(options.sources.map(file => file.path()), options.exclude, wanted)
-  if not catalogs.skipped.is_empty() {
-    warn_of_skipped(catalogs.skipped, "files among the catalogs that weren't read")
-  }
-
-  if not code.skipped.is_empty() { warn_of_skipped(code.skipped, "files that weren't searched") }
-  if code.unread_blocks > 0 {
-    warn("{code.unread_blocks.with_noun("<i18n> block wasn't", "<i18n> blocks weren't")} read")
-  }
-
-  if code.lookups.is_empty() { warn("nothing calls {options.functions.join(" or ")}") }
+  warned_of = doubts.of_inputs(catalogs, code, options.functions)
+  for doubt in warned_of { warn_of(doubt) }
   warn_of_idle_rules(options.fallbacks, fallbacks, catalogs.languages)
-  if options.delete {
-    refuse_unsafe_deletion(catalogs, code, is_forced: options.force)
+  if options.delete
+      and reason_to_refuse(catalogs.files, warned_of, options.force) is some(message) {
+    fail Unreadable { message }
   }
 
   project = Project {
