@@ -50,6 +50,8 @@ None.
   on to its message's includes, and theirs. Whether an include is missing is judged without it.
 - A lookup function may be called as `(t as any)(…)`, `(t ?? f)(…)`, `i18n["t"](…)`, `t.call` or `t.bind`,
   as a Vue 2 filter, or in a Vue style's `v-bind(…)`.
+- For the warning that nothing calls the functions, a filter and `keys.map(t)` are calls. A tag, a key attribute,
+  a `createElement` and a `t()` with no key aren't.
 - A `t(key)` before a `{` is a method's definition where a member of a class or an object could start,
   and otherwise a lookup.
 - `--attribute labelKey` also matches `label-key`. Vue's bare `:keypath` could ask for any key.

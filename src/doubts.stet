@@ -17,7 +17,7 @@ pub fn of_inputs(
   if not catalogs.skipped.is_empty() { found.push(:unread_catalogs(catalogs.skipped)) }
   if not code.skipped.is_empty() { found.push(:unsearched_sources(code.skipped)) }
   if code.unread_blocks > 0 { found.push(:unread_blocks(code.unread_blocks)) }
-  if code.lookups.is_empty() { found.push(:no_calls(functions)) }
+  if not code.has_call { found.push(:no_calls(functions)) }
   found
 }
 

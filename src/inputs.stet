@@ -25,6 +25,7 @@ pub data Catalogs {
 
 pub data Sources {
   lookups: List<Lookup> = [],
+  has_call: Bool = false,  // Whether any lookup calls one of the functions, as a tag doesn't.
   strings: List<Lookup> = [],
   literals: List<Lookup> = [],
   skipped: Skipped = Map(),
@@ -189,6 +190,7 @@ pub fn read_sources(roots: [Path], excluded: [Text], wanted: sources.Wanted) -> 
     has_source = true
     found = sources.search(file.path.display(), syntax, io.read_text(file.path), wanted)
     all.lookups.append(found.lookups)
+    if found.has_call { all.has_call = true }
     all.strings.append(found.strings)
     all.literals.append(found.literals)
     all.unread_blocks += found.unread_blocks

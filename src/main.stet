@@ -114,7 +114,7 @@ fn load(options: Options) -> Loaded {
     warn_of never called
       and last inputs.read_sources returned code
       and code.unread_blocks <= 0
-      and not code.lookups.is_empty()
+      and code.has_call
   }
 
   claim if succeeds {

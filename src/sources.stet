@@ -15,6 +15,7 @@ pub data Wanted { calls: calls.Options, has_strings: Bool, has_literals: Bool = 
 
 pub data Found {
   lookups: List<Lookup>,
+  has_call: Bool,
   strings: List<Lookup>,
   literals: List<Lookup>,
   unread_blocks: Int,
@@ -57,8 +58,10 @@ pub fn search(file: Str, syntax: Syntax, text: Str, wanted: Wanted) -> Found {
     }
   }
 
+  found = calls.find(code, wanted.calls)
   Found {
-    lookups: located(calls.find(code, wanted.calls), file, lines),
+    lookups: located(found.lookups, file, lines),
+    has_call: found.has_call,
     strings: if wanted.has_strings { located(strings.find(code), file, lines) } else { [] },
     literals: if wanted.has_literals { located(strings.literals(code), file, lines) } else { [] },
     unread_blocks: vue.count_i18n_blocks(code),

@@ -19,16 +19,27 @@ const usual_attributes: List<Text> = ["i18nKey", "keypath", "v-t"]
 const argument_attributes: List<Text> = ["defaults", "values", "tOptions"]
 const mappers: List<Text> = ["map", "flatMap", "Array.from"]
 
-// What one call or tag asks for, and the includes that are written in what it hands on.
-type Use { calls: List<Call>, includes: List<Call> = [], has_context: Bool = false }
+pub data Found {
+  lookups: List<Call>,
+  has_call: Bool,  // Whether any of them calls one of the functions, as a tag doesn't.
+}
 
-pub fn find(code: [Token], options: Options) -> List<Call> {
-  var found = List<Call>(), included = Map<Call, Call>()
+// What one call or tag asks for, and the includes that are written in what it hands on.
+type Use {
+  calls: List<Call>,
+  includes: List<Call> = [],
+  has_context: Bool = false,
+  is_tag: Bool = false,
+}
+
+pub fn find(code: [Token], options: Options) -> Found {
+  var found = List<Call>(), included = Map<Call, Call>(), has_call = false
   tokens.each_level(code, level => {
     for at in 0..level.size {
       use = use_at(level, at, options) else continue
       first = use.calls.first() else continue
       found.extend(use.calls.map(call => call.in_context(use.has_context)))
+      if not use.is_tag { has_call = true }
 
       // An inner lookup comes later, and takes over the includes in its own arguments.
       for include in use.includes {
@@ -39,9 +50,10 @@ pub fn find(code: [Token], options: Options) -> List<Call> {
   })
 
   key_prefixes = prefixes.find(code)
-  (found + Set.of(included.values()).keys())
+  lookups = (found + Set.of(included.values()).keys())
     .map(call => Call { ..call, query: prefixes.apply(key_prefixes, call.query) })
     .sorted_by(call => call.offset)
+  Found { lookups, has_call }
 }
 
 fn use_at(level: [Token], at: Int, options: Options) -> Use? {
@@ -90,6 +102,7 @@ fn tag_use(element: Element, offset: Int, options: Options) -> Use? {
     calls,
     includes: embedded.find([Token { kind: :element(handed_on), offset }]),
     has_context: element.inner.any(is_context_attribute),
+    is_tag: true,
   }
 }
 

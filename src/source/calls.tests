@@ -2,7 +2,7 @@ import ./javascript
 import ./python
 
 fn js(source: Str, functions: [Text] = ["t"]) -> Text {
-  find(javascript.read(source), Options { functions, attributes: ["labelKey"] })
+  find(javascript.read(source), Options { functions, attributes: ["labelKey"] }).lookups
     .map(call => pattern.query_text(call.query))
     .join(", ")
 }
@@ -28,7 +28,7 @@ expect js(`<Trans i18nKey="a" id="b" t={t} labelKey={'c.' + x}>t('d') {t('e')}</
   == "a, c.*, e"
 
 fn py(source: Str) -> Text {
-  find(python.read(source), Options { functions: ["_"] })
+  find(python.read(source), Options { functions: ["_"] }).lookups
     .map(call => pattern.query_text(call.query))
     .join(", ")
 }

@@ -162,7 +162,7 @@ fn Expression.operand(self) -> Sample {
 fn expect_covered(expression: Expression) {
   Sample { source, value } = expression.run()
   found = calls.find(read("show(_({source}))"), calls.Options { functions: ["_"] })
-  expect found.any(call => call.query.any(key => key.matches(value)))
+  expect found.lookups.any(call => call.query.any(key => key.matches(value)))
 }
 
 test "a key's real value is always among its patterns" (expression: Expression) {
