@@ -487,3 +487,42 @@ test "it warns just if no source calls a named function, whatever else asks for 
     )
   })
 }
+
+test "a mistyped --keep is warned of once, and stops a deletion" with scenarios {
+  stdout = """
+    Unused, so they look safe to delete:
+      errors.offline  en
+
+    2 keys in 1 language: 1 used, 0 possibly used, 1 unused. 0 lookups missing.
+
+    """
+  warning = "--keep erors.*: no key matches it"
+  options = each("--keep erors.*", "--keep erors.* --keep ok --keep erors.*")
+  with_files([("l/en.json", offline), ("src/a.js", `t("ok");`)], () => {
+    expect refusal("{options} --delete").contains("each --keep pattern")
+    expect run(options)
+      == CommandResult { exit_code: 1, stdout, stderr: "keysweep: warning: {warning}\n" }
+    expect_warnings(options, [warning])
+  })
+}
+
+test "a namespace's name is no key for --keep" with scenarios {
+  with_files(
+    [("l/en.json", offline), ("l/en/server.json", `{"a": ""}`), ("src/a.js", "t('ok')")],
+    () => {
+      expect_warnings("--keep server:* --keep errors", [])
+      expect_warnings("--keep server --keep srver:*", [
+        "--keep server: no key matches it",
+        "--keep srver:*: no key matches it",
+      ])
+    },
+  )
+}
+
+test "a mistyped --keep is warned of in a run that's refused for more than that" with scenarios {
+  with_files([("l/en.json", offline), ("src/a.js", "tr('ok')")], () => {
+    message = refusal("--keep a --keep b --delete")
+    expect message.count("--function") == 1 and message.count("--keep") == 1
+    expect_warnings("--keep a", ["nothing calls t", "--keep a: no key matches it"])
+  })
+}
