@@ -7,7 +7,7 @@ import ./doubts { Doubt }
 import ./inputs { CatalogFile }
 import ./language { Fallback }
 import ./lookup { Lookup }
-import ./pattern
+import ./pattern { Pattern }
 import ./render
 import ./render_json
 import ./report { Project, Report }
@@ -206,6 +206,12 @@ fn sweep(loaded: Loaded, options: Options) -> u8 {
     options.delete and not options.dry_run and every change in edits {
       change.only_deletes(Set.of(report.check(loaded.project).deletable))
     }
+  }
+
+  // The harm that must never happen: keys are deleted unforced, though some that the user asked to
+  // keep weren't found.
+  claim before saving.save(_, _) {
+    options.force or every wanted: Pattern { not loaded.project.keeps_in_vain(wanted) }
   }
 
   claim saving.save.calls.size <= 1

@@ -339,6 +339,10 @@ pub fn Project.warnings(self) -> Text {
     }
   }
 
+  if @keep is some(keep) and @keys_found(keep.text).is_empty() {
+    lines.push("--keep {keep.text}: no key matches it")
+  }
+
   lines.map(line => "keysweep: warning: {line}\n").join("")
 }
 

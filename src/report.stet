@@ -103,6 +103,11 @@ spec fn Project.is_picked(self, id: Text) -> Bool {
   }
 }
 
+// Whether it's a pattern for --keep that can produce no name of any key.
+pub spec fn Project.keeps_in_vain(self, wanted: Pattern) -> Bool {
+  has_pattern(@kept, wanted) and @index().reaches_nothing([wanted])
+}
+
 // Whether the pattern would show the entry if it had a prefix, or were taken for a whole namespace.
 spec fn may_mean(wanted: Pattern, entry: Entry) -> Bool {
   (any name: Text { keys.is_name_of(entry, name) and wanted.can_end(name.bytes) })
