@@ -22,6 +22,8 @@ None.
 12. No file is written without `--delete`, in a dry run or after a refusal.
 13. With `--only`, a key that matches no pattern is never deleted, in any language.
 14. `--only` never deletes a key that `--delete` alone would keep.
+15. Without `--force`, nothing is written after a warning that nothing calls the functions, or that a `--keep`
+    pattern matches no key.
 
 ## Other rules
 - A key has one verdict for all languages, so one that only the German text includes is kept in each.
@@ -88,8 +90,8 @@ None.
 - An empty object or array stays, unless one around it goes.
 - Each name of a hard-linked catalog that was read gets the new text, and they're listed as one. A name that
   wasn't read keeps the old text.
-- An `--only` pattern that matches no key is warned of once, however often it's given. A run that's refused for
-  its warnings or for a file's namespaces stops before that.
+- An `--only` or `--keep` pattern that matches no key is warned of once, however often it's given. A run that's
+  refused for its warnings or for a file's namespaces stops before it warns of `--only`.
 - The report doesn't say which key needs one that matches `--only` and is left.
 - The refusal for making a lookup missing is judged on what `--only` really deletes, so it may go ahead where
   `--delete` alone is refused.

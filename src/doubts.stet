@@ -1,12 +1,14 @@
 // The reasons why a key that seems unused may be in use. Each is warned of, and stops a deletion
 // that isn't forced.
 import ./inputs { Skipped }
+import ./pattern { Pattern }
 
 pub type Doubt =
   | unread_catalogs(Skipped)
   | unsearched_sources(Skipped)
   | unread_blocks(Int)
   | no_calls(functions: List<Text>)
+  | unmatched_keep(Pattern)
 
 pub fn of_inputs(
   catalogs: inputs.Catalogs,
@@ -28,6 +30,7 @@ pub fn Doubt.warning(self) -> Text {
     :unread_blocks(count) =>
       "{count.with_noun("<i18n> block wasn't", "<i18n> blocks weren't")} read"
     :no_calls(functions) => "nothing calls {functions.join(" or ")}"
+    :unmatched_keep(wanted) => "--keep {wanted.text()}: no key matches it"
   }
 }
 
@@ -41,6 +44,7 @@ fn Doubt.advice(self) -> Text {
     :unread_blocks(_) =>
       "Move each <i18n> block's messages to the catalogs, or --exclude its file if that uses no key"
     :no_calls(_) => "Give --function the name that your code calls"
+    :unmatched_keep(_) => "Correct or remove each --keep pattern that matches no key"
   }
 }
 

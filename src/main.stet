@@ -32,7 +32,7 @@ data Options {
   delete: Bool,            // delete the unused keys, but spare those that the sources name
   only: List<Text>,        // with --delete, only delete keys that match, such as 'sale.*'
   dry_run: Bool,           // with --delete, only say what would go
-  force: Bool,             // with --delete, go ahead though some files weren't read
+  force: Bool,             // with --delete, go ahead though a lookup may not have been seen
 }
   where sources.size > 0, "name at least one source file or folder",
     catalogs.size > 0, "name the catalogs with --catalog",
@@ -67,6 +67,18 @@ fn warn(message: Str) { io.print_error("keysweep: warning: {message}") }
 
 fn warn_of(doubt: Doubt) { warn(doubt.warning()) }
 
+fn warn_of_each(all: [Doubt]) {
+  claim every doubt in all { warn_of(doubt) called }
+  claim if all.is_empty() { warn_of never called }
+
+  for at, doubt in all {
+    invariant every done in all[..at] { warn_of(done) called }
+    invariant at > 0 or not warn_of called
+
+    warn_of(doubt)
+  }
+}
+
 // Such a rule does nothing, and its language is probably mistyped.
 fn warn_of_idle_rules(rules: [Text], fallbacks: [Fallback], languages: [Text]) {
   tried = languages.flat_map(tag => language.chain(tag, fallbacks))
@@ -85,7 +97,7 @@ fn reason_to_refuse(files: [CatalogFile], warned_of: [Doubt], is_forced: Bool) -
   if warned_of.is_empty() or is_forced { none } else { doubts.refusal(warned_of) }
 }
 
-type Loaded { project: Project, files: List<CatalogFile> }
+type Loaded { project: Project, files: List<CatalogFile>, warned_of: List<Doubt> }
 
 fn load(options: Options) -> Loaded {
   claim if succeeds {
@@ -109,8 +121,12 @@ fn load(options: Options) -> Loaded {
     result.project.only == options.only.map(text => pattern.parse(text))
   }
 
-  // Only --force deletes after a warning that a lookup may not have been seen.
-  claim if succeeds and options.delete and not options.force {
+  claim if succeeds {
+    every text in options.keep { lookup.has_pattern(result.project.kept, pattern.parse(text)) }
+  }
+
+  // No doubt that a lookup may not have been seen is lost.
+  claim if succeeds and result.warned_of.is_empty() {
     warn_of never called
       and last inputs.read_sources returned code
       and code.unread_blocks <= 0
@@ -131,13 +147,8 @@ fn load(options: Options) -> Loaded {
 
   code = inputs.read_sources(options.sources.map(file => file.path()), options.exclude, wanted)
   warned_of = doubts.of_inputs(catalogs, code, options.functions)
-  for doubt in warned_of { warn_of(doubt) }
+  warn_of_each(warned_of)
   warn_of_idle_rules(options.fallbacks, fallbacks, catalogs.languages)
-  if options.delete
-      and reason_to_refuse(catalogs.files, warned_of, options.force) is some(message) {
-    fail Unreadable { message }
-  }
-
   project = Project {
     languages: catalogs.languages,
     fallbacks,
@@ -149,7 +160,7 @@ fn load(options: Options) -> Loaded {
     only: options.only.map(text => pattern.parse(text)),
   }
 
-  Loaded { project, files: catalogs.files }
+  Loaded { project, files: catalogs.files, warned_of }
 }
 
 fn written(found: Report, deleting: Deletion?, options: Options) -> Text {
@@ -214,14 +225,25 @@ fn sweep(loaded: Loaded, options: Options) -> u8 {
     options.force or every wanted: Pattern { not loaded.project.keeps_in_vain(wanted) }
   }
 
+  claim before saving.save(_, _) {
+    options.force or (loaded.warned_of.is_empty() and not warn_of called)
+  }
+
   claim saving.save.calls.size <= 1
 
   claim (last print_report returned code and result == code)
     or (last saving.save returned failures and not failures.is_empty() and result == 3)
+    or (last reason_to_refuse returned reason and reason is not none and result == 2)
     or (last report.newly_missing returned miss and miss is not none and result == 2)
 
   found = report.check(loaded.project)
+  unkept = found.unmatched_kept.map(wanted => Doubt.unmatched_keep(wanted))
+  warn_of_each(unkept)
   if not options.delete { return print_report(found, none, options) }
+
+  if reason_to_refuse(loaded.files, loaded.warned_of + unkept, options.force) is some(message) {
+    return io.report(2, "keysweep: {system.unquoted_line(message)}")
+  }
 
   for wanted in found.unmatched { warn("--only {wanted.text()}: no key matches it") }
 

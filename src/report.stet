@@ -36,10 +36,11 @@ pub data Report {
   used: List<Message>,
   possibly_used: List<PossiblyUsed>,
   unused: List<Message>,
-  spared: List<PossiblyUsed>,  // These are among the unused.
-  left: List<Message>?,        // So are these, if the deletion is narrowed.
-  deletable: List<Text>,       // The other unused keys.
-  unmatched: List<Pattern>,    // The patterns of `only` that match no key.
+  spared: List<PossiblyUsed>,     // These are among the unused.
+  left: List<Message>?,           // So are these, if the deletion is narrowed.
+  deletable: List<Text>,          // The other unused keys.
+  unmatched: List<Pattern>,       // The patterns of `only` that match no key.
+  unmatched_kept: List<Pattern>,  // And those of `kept`.
   missing: List<Missing>,
   opaque: List<Lookup>,
   trusts_strings: Bool,
@@ -258,6 +259,10 @@ pub fn check(project: Project) -> Report {
     }
   }
 
+  claim every wanted: Pattern {
+    result.unmatched_kept.has(wanted) == project.keeps_in_vain(wanted)
+  }
+
   all = project.index()
   lookups = project.all_lookups(reaching(all, project.kept))
   clear = project.lookups.filter(call => not call.is_opaque())
@@ -342,6 +347,11 @@ fn gather(
     }
   }
 
+  claim every wanted: Pattern {
+    result.unmatched_kept.has(wanted)
+      == (has_pattern(project.kept, wanted) and all.reaches_nothing([wanted]))
+  }
+
   unspared = judged.unused.filter(id => not spared.has(id))
   deletable = narrowing.narrow(all, unspared, project.only)
   Report {
@@ -356,6 +366,7 @@ fn gather(
     left: if project.only.is_empty() { none } else { left_messages(all, unspared, deletable) },
     deletable,
     unmatched: narrowing.unmatched(all, project.only),
+    unmatched_kept: unmatched_in(all, project.kept),
     missing: missing.find(
       all,
       project.languages,
@@ -366,6 +377,14 @@ fn gather(
     opaque: project.lookups.filter(call => call.is_opaque()),
     trusts_strings: project.trusted_strings is not none,
   }
+}
+
+fn unmatched_in(all: Index, kept: [Lookup]) -> List<Pattern> {
+  claim every wanted: Pattern {
+    result.has(wanted) == (has_pattern(kept, wanted) and all.reaches_nothing([wanted]))
+  }
+
+  narrowing.unmatched(all, kept.flat_map(call => call.query))
 }
 
 fn spared_messages(all: Index, spared: Map<Text, Lookup>) -> List<PossiblyUsed> {
