@@ -526,3 +526,41 @@ test "a mistyped --keep is warned of in a run that's refused for more than that"
     expect_warnings("--keep a", ["nothing calls t", "--keep a: no key matches it"])
   })
 }
+
+test "a template in a string is warned of, and keeps no key" with scenarios {
+  component = """
+    app.component("x", \{
+      template: `<h1>\{\{ $t('errors.offline') }}</h1>`,
+      computed: \{ a() \{ return this.$t("ok") } },
+    })
+
+    """
+  with_files([("l/en.json", offline), ("src/a.js", component)], () => {
+    expect refusal("-f $t --delete").contains("out of its string")
+    expect_warnings("-f $t", ["1 string seems to call a lookup function, at src/a.js:2"])
+    expect read_file("l/en.json") == `{"ok": "OK"}`
+  })
+}
+
+test "a comment, a gap and a lookup's argument aren't such a string" with scenarios {
+  code = """
+    const a = `<b>$\{t("ok")}</b>`; // t("errors.offline")
+    log("format('x') and t() failed");
+    t("ok", \{hint: "write t('x')"});
+
+    """
+  stdout = """
+    Unused, so they look safe to delete:
+      errors.offline  en
+
+    Deletions by file:
+      l/en.json  1 key
+
+    2 keys in 1 language: 1 used, 0 possibly used, 1 unused. 0 lookups missing.
+    Deleted 1 key from 1 file, and spared 0.
+
+    """
+  with_files([("l/en.json", offline), ("src/a.js", code)], () => {
+    expect run("--delete") == CommandResult { stdout }
+  })
+}
