@@ -564,3 +564,118 @@ test "a comment, a gap and a lookup's argument aren't such a string" with scenar
     expect run("--delete") == CommandResult { stdout }
   })
 }
+
+// What may come before the parenthesis, and whether it ends in the whole name `t` or `lib.tr`.
+table Callee  | text: Str     | is_named: Bool {
+  bare        | "t"           | true
+  member      | "a.t"         | true
+  dotted      | "lib.tr"      | true
+  owned       | "this.lib.tr" | true
+  in_markup   | "<b>t"        | true
+  second      | "f(t"         | true
+  dollar      | "$t"          | false
+  longer      | "format"      | false
+  numbered    | "a1t"         | false
+  accented    | "ét"          | false
+  start       | "tc"          | false
+  no_owner    | "tr"          | false
+  other_owner | "mylib.tr"    | false
+}
+
+table Blank | text: Str {
+  nothing   | ""
+  spaces    | " \t "
+  lines     | "\r\n\n"
+  wide      | "\u{a0}"
+}
+
+table Opening | text: Str   | is_quote: Bool {
+  single      | "'x')"      | true
+  double      | `"x")`      | true
+  backtick    | "`x`)"      | true
+  variable    | "key, 'x')" | false
+  closer      | ") 'x'"     | false
+}
+
+data Mention { callee: Callee, before: Blank, after: Blank, opening: Opening }
+type Mentions = List<Mention> where 1 <= it.size <= 2
+
+// How a text is written between a string's quotes.
+type Quoting = escapes | template | entities
+
+fn Quoting.write(self, text: Str) -> Text {
+  match self {
+    :escapes => text.replace("\r", `\r`).replace("\n", `\n`).replace(`"`, `\"`)
+    :template => text.replace("`", "\\`")
+    :entities => text.replace("<", "&lt;").replace(`"`, "&quot;")
+  }
+}
+
+// □ is where the text goes, in a string that starts on line 2.
+table Holder | kind: Str | code: Str                                  | quoting: Quoting         | counts: Bool {
+  plain      | "js"      | "a =\n\"□\""                               | :escapes                 | true
+  template   | "ts"      | "a =\nhtml`\n$\{b} □ $\{c}`"               | :template                | true
+  in_gap     | "js"      | "a = `$\{\nf(\"□\")}`"                     | :escapes                 | true
+  beside     | "js"      | "f(t('ok'),\n\"□\")"                       | :escapes                 | true
+  docstring  | "py"      | "def f():\n  \"\"\"\n□.\"\"\""             | :escapes                 | true
+  attribute  | "jsx"     | "<Trans i18nKey='ok'\ntitle=\"□\" />"      | :entities                | true
+  markup     | "vue"     | "<template>\n<p title=\"a &amp; □\" /></template>" | :entities        | true
+  script     | "vue"     | "<script>\na = `□`</script>"               | :template                | true
+  comment    | "js"      | "/*\n\"□\" */"                             | :escapes                 | false
+  remark     | "py"      | "\n# \"□\""                                | :escapes                 | false
+  key        | "js"      | "t(\n\"□\")"                               | :escapes                 | false
+  option     | "js"      | "lib.tr('ok', \{a: [f(\n`$\{\"□\"}`)]})"   | :escapes                 | false
+  keyword    | "py"      | "t('ok',\nhint=\"□\")"                     | :escapes                 | false
+  filtered   | "vue"     | "<template>\n\{\{ \"□\" | t }}</template>" | :escapes                 | false
+  tag_key    | "jsx"     | "<Trans\ni18nKey=\"□\" />"                 | :entities                | false
+  defaults   | "jsx"     | "<Trans i18nKey='ok'\ndefaults=\"□\" />"   | :entities                | false
+  child      | "jsx"     | "<Trans>\n\{\"□\"}</Trans>"                | :escapes                 | false
+  created    | "js"      | "createElement(Trans, \{i18nKey: 'ok', values:\n[\"□\"]})" | :escapes | false
+}
+
+data Quoted { holder: Holder, mentions: Mentions }
+type Quoteds = List<Quoted> where it.size <= 4
+
+fn expect_quoted_calls(strings: [Quoted]) {
+  with_files([("l/en.json", offline), ("src/main.js", "t('ok')")], () => {
+    var sites = List<Text>()
+    for at, string in strings {
+      Quoted { holder, mentions } = string
+      text = mentions
+        .map(one => "{one.callee.text}{one.before.text}({one.after.text}{one.opening.text}")
+        .join(" ")
+      write_file("src/{at}.{holder.kind}", holder.code.replace("□", holder.quoting.write(text)))
+      if holder.counts and mentions.any(one => one.callee.is_named and one.opening.is_quote) {
+        sites.push("src/{at}.{holder.kind}:2")
+      }
+    }
+
+    expect_warnings("-f lib.tr", match sites[..] {
+      [] => []
+      [only] => ["1 string seems to call a lookup function, at {only}"]
+      [first, ..] => ["{sites.size} strings seem to call a lookup function, the first at {first}"]
+    })
+  })
+}
+
+test "just the strings that seem to call a lookup function are counted" (strings: Quoteds)
+    with scenarios {
+  set_time_limit(120s)
+  expect_quoted_calls(strings)
+}
+
+test "each quote and blank is seen in each kind of string" with scenarios {
+  set_time_limit(120s)
+  holder = each(Holder.all)
+  expect_quoted_calls([Opening.single, :double, :backtick].flat_map(opening => {
+    [Blank.nothing, :lines, :wide].map(blank => Quoted {
+      holder,
+      mentions: [Mention { callee: :in_markup, before: blank, after: blank, opening }],
+    })
+  }))
+}
+
+test "only a function's whole name counts in a string" with scenarios {
+  mention = Mention { callee: each(Callee.all), before: :nothing, after: :spaces, opening: :single }
+  expect_quoted_calls([Quoted { holder: :plain, mentions: [mention] }])
+}
