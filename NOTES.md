@@ -22,8 +22,8 @@ None.
 12. No file is written without `--delete`, in a dry run or after a refusal.
 13. With `--only`, a key that matches no pattern is never deleted, in any language.
 14. `--only` never deletes a key that `--delete` alone would keep.
-15. Without `--force`, nothing is written after a warning that nothing calls the functions, or that a `--keep`
-    pattern matches no key.
+15. Without `--force`, nothing is written after a warning that nothing calls the functions, that a `--keep`
+    pattern matches no key, or that a string seems to call a lookup function.
 
 ## Other rules
 - A key has one verdict for all languages, so one that only the German text includes is kept in each.
@@ -54,6 +54,8 @@ None.
   as a Vue 2 filter, or in a Vue style's `v-bind(…)`.
 - For the warning that nothing calls the functions, a filter and `keys.map(t)` are calls. A tag, a key attribute,
   a `createElement` and a `t()` with no key aren't.
+- A string may seem to call a lookup function though it's a tag's attribute, or is written in another string's gap.
+  Its entities are decoded for that, and a rare escape is taken for a blank. The text between tags is no string.
 - A `t(key)` before a `{` is a method's definition where a member of a class or an object could start,
   and otherwise a lookup.
 - `--attribute labelKey` also matches `label-key`. Vue's bare `:keypath` could ask for any key.

@@ -1,6 +1,7 @@
 // The reasons why a key that seems unused may be in use. Each is warned of, and stops a deletion
 // that isn't forced.
 import ./inputs { Skipped }
+import ./lookup { Site }
 import ./pattern { Pattern }
 
 pub type Doubt =
@@ -8,6 +9,7 @@ pub type Doubt =
   | unsearched_sources(Skipped)
   | unread_blocks(Int)
   | no_calls(functions: List<Text>)
+  | quoted_calls(first: Site, count: Int)
   | unmatched_keep(Pattern)
 
 pub fn of_inputs(
@@ -20,6 +22,10 @@ pub fn of_inputs(
   if not code.skipped.is_empty() { found.push(:unsearched_sources(code.skipped)) }
   if code.unread_blocks > 0 { found.push(:unread_blocks(code.unread_blocks)) }
   if not code.has_call { found.push(:no_calls(functions)) }
+  if code.quoted_calls.first() is some(first) {
+    found.push(:quoted_calls(first, code.quoted_calls.size))
+  }
+
   found
 }
 
@@ -30,6 +36,9 @@ pub fn Doubt.warning(self) -> Text {
     :unread_blocks(count) =>
       "{count.with_noun("<i18n> block wasn't", "<i18n> blocks weren't")} read"
     :no_calls(functions) => "nothing calls {functions.join(" or ")}"
+    :quoted_calls(only, 1) => "1 string seems to call a lookup function, at {only.text()}"
+    :quoted_calls(first, count) =>
+      "{count.with_commas()} strings seem to call a lookup function, the first at {first.text()}"
     :unmatched_keep(wanted) => "--keep {wanted.text()}: no key matches it"
   }
 }
@@ -44,6 +53,8 @@ fn Doubt.advice(self) -> Text {
     :unread_blocks(_) =>
       "Move each <i18n> block's messages to the catalogs, or --exclude its file if that uses no key"
     :no_calls(_) => "Give --function the name that your code calls"
+    :quoted_calls(_, _) =>
+      "Move each such call out of its string, or --keep its key and add --force"
     :unmatched_keep(_) => "Correct or remove each --keep pattern that matches no key"
   }
 }

@@ -5,7 +5,7 @@ import io
 import scan
 import system
 import ./catalog { Entry }
-import ./lookup { Lookup }
+import ./lookup { Lookup, Site }
 import ./sources { Unreadable }
 
 const always_excluded: List<Text> = [".git", "node_modules", "__pycache__", ".venv"]
@@ -26,6 +26,7 @@ pub data Catalogs {
 pub data Sources {
   lookups: List<Lookup> = [],
   has_call: Bool = false,  // Whether any lookup calls one of the functions, as a tag doesn't.
+  quoted_calls: List<Site> = [],  // The strings that seem to call one.
   strings: List<Lookup> = [],
   literals: List<Lookup> = [],
   skipped: Skipped = Map(),
@@ -191,6 +192,7 @@ pub fn read_sources(roots: [Path], excluded: [Text], wanted: sources.Wanted) -> 
     found = sources.search(file.path.display(), syntax, io.read_text(file.path), wanted)
     all.lookups.append(found.lookups)
     if found.has_call { all.has_call = true }
+    all.quoted_calls.append(found.quoted_calls)
     all.strings.append(found.strings)
     all.literals.append(found.literals)
     all.unread_blocks += found.unread_blocks

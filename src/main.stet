@@ -131,6 +131,7 @@ fn load(options: Options) -> Loaded {
       and last inputs.read_sources returned code
       and code.unread_blocks <= 0
       and code.has_call
+      and code.quoted_calls.is_empty()
   }
 
   claim if succeeds {

@@ -1,6 +1,6 @@
 // Turns a source file's text into lookups.
 import scan
-import ./lookup { Lookup }
+import ./lookup { Lookup, Site }
 import ./source/calls
 import ./source/javascript
 import ./source/python
@@ -16,6 +16,7 @@ pub data Wanted { calls: calls.Options, has_strings: Bool, has_literals: Bool = 
 pub data Found {
   lookups: List<Lookup>,
   has_call: Bool,
+  quoted_calls: List<Site>,
   strings: List<Lookup>,
   literals: List<Lookup>,
   unread_blocks: Int,
@@ -62,6 +63,7 @@ pub fn search(file: Str, syntax: Syntax, text: Str, wanted: Wanted) -> Found {
   Found {
     lookups: located(found.lookups, file, lines),
     has_call: found.has_call,
+    quoted_calls: found.quoted_calls.map(offset => Site.source(file, lines.line_at(offset))),
     strings: if wanted.has_strings { located(strings.find(code), file, lines) } else { [] },
     literals: if wanted.has_literals { located(strings.literals(code), file, lines) } else { [] },
     unread_blocks: vue.count_i18n_blocks(code),

@@ -5,6 +5,7 @@ import ./created
 import ./embedded
 import ./expression
 import ./prefixes
+import ./quoted
 import ./tokens { Element, Token }
 import ./callee
 
@@ -22,6 +23,8 @@ const mappers: List<Text> = ["map", "flatMap", "Array.from"]
 pub data Found {
   lookups: List<Call>,
   has_call: Bool,  // Whether any of them calls one of the functions, as a tag doesn't.
+  // Where each string starts that seems to call one, unless it's among a lookup's arguments.
+  quoted_calls: List<Int>,
 }
 
 // What one call or tag asks for, and the includes that are written in what it hands on.
@@ -30,16 +33,19 @@ type Use {
   includes: List<Call> = [],
   has_context: Bool = false,
   is_tag: Bool = false,
+  quoted_calls: List<Int> = [],  // Those among its arguments.
 }
 
 pub fn find(code: [Token], options: Options) -> Found {
   var found = List<Call>(), included = Map<Call, Call>(), has_call = false
+  var in_arguments = Set<Int>()
   tokens.each_level(code, level => {
     for at in 0..level.size {
       use = use_at(level, at, options) else continue
       first = use.calls.first() else continue
       found.extend(use.calls.map(call => call.in_context(use.has_context)))
       if not use.is_tag { has_call = true }
+      in_arguments.extend(use.quoted_calls)
 
       // An inner lookup comes later, and takes over the includes in its own arguments.
       for include in use.includes {
@@ -53,14 +59,16 @@ pub fn find(code: [Token], options: Options) -> Found {
   lookups = (found + Set.of(included.values()).keys())
     .map(call => Call { ..call, query: prefixes.apply(key_prefixes, call.query) })
     .sorted_by(call => call.offset)
-  Found { lookups, has_call }
+  quoted_calls =
+    quoted.find(code, options.functions).filter(offset => not in_arguments.has(offset)).sorted()
+  Found { lookups, has_call, quoted_calls }
 }
 
 fn use_at(level: [Token], at: Int, options: Options) -> Use? {
   offset = level[at].offset
   if level[at].kind is :element(element) { return tag_use(element, offset, options) }
   if callee.arguments_at(level, at, options.functions) is some(arguments) {
-    return call_use(arguments, offset)
+    return call_use(arguments, offset, options)
   }
 
   if created.element_at(level, at) is some(element) { return tag_use(element, offset, options) }
@@ -76,8 +84,10 @@ fn use_at(level: [Token], at: Int, options: Options) -> Use? {
 }
 
 fn tag_use(element: Element, offset: Int, options: Options) -> Use? {
-  var calls = element.inner.flat_map(token => match token.kind {
-    :attribute(name, value) if options.holds_key(name) => calls_of(value, token.offset)
+  keys =
+    element.inner.filter(token => token.kind is :attribute(name, _) and options.holds_key(name))
+  var calls = keys.flat_map(token => match token.kind {
+    :attribute(_, value) => calls_of(value, token.offset)
     else => []
   })
 
@@ -103,6 +113,7 @@ fn tag_use(element: Element, offset: Int, options: Options) -> Use? {
     includes: embedded.find([Token { kind: :element(handed_on), offset }]),
     has_context: element.inner.any(is_context_attribute),
     is_tag: true,
+    quoted_calls: quoted.find(keys + handed_on.inner, options.functions),
   }
 }
 
@@ -121,7 +132,7 @@ fn is_among(attribute: Str, names: [Text]) -> Bool {
       and names.any(name => name.equals_no_case_ascii(attribute.replace("-", ""))))
 }
 
-fn call_use(arguments: [[Token]], offset: Int) -> Use? {
+fn call_use(arguments: [[Token]], offset: Int, options: Options) -> Use? {
   first = try arguments.first()
   Use {
     calls: calls_of(if has_label(first, "key") { first[2..] } else { first }, offset),
@@ -129,6 +140,7 @@ fn call_use(arguments: [[Token]], offset: Int) -> Use? {
     has_context: callee.is_spread(first)
       or has_label(first, "context")
       or arguments[1..].any(may_set_context),
+    quoted_calls: arguments.flat_map(argument => quoted.find(argument, options.functions)),
   }
 }
 

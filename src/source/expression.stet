@@ -88,6 +88,7 @@ fn piece_values(piece: Piece) -> List<Pattern> {
   match piece {
     :text(text) => [pattern.literal(text)]
     :hole(code) => values(code)
+    :markup(_) => unknown()
   }
 }
 

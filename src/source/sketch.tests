@@ -18,5 +18,6 @@ fn sketch_piece(piece: tokens.Piece) -> Text {
   match piece {
     :text(text) => text
     :hole(code) => "‹{sketch(code)}›"
+    :markup(_) => "‹›"
   }
 }

@@ -28,8 +28,10 @@ pub data Element {
 // The name that's given to an attribute which may set any others, such as JSX's `{...props}`.
 pub const spread = "..."
 
-// A hole is code whose value goes into the string. With no code, it's just text that isn't known.
-pub type Piece = text(Text) | hole(List<Token>)
+pub type Piece =
+  | text(Text)
+  | hole(List<Token>)  // Code whose value goes into the string, or with no code, any text.
+  | markup(Text)       // Text from an entity on, which is a gap in a key.
 
 pub table Bracket | opener: Str | closer: Str {
   round           | "("         | ")"
@@ -142,7 +144,7 @@ pub fn before_entity(text: Str) -> Str? {
 
 pub fn markup_string(text: Str) -> Kind {
   if before_entity(text) is some(start) {
-    :string([:text(start), :hole([])])
+    :string([:text(start), :markup(text[start.size..])])
   } else {
     :string([:text(text)])
   }
