@@ -1,0 +1,42 @@
+// These tests run the real main with --trust-strings on a simulated machine.
+import server/scenarios { CommandResult, read_file, run_command }
+import ./main
+
+// The source has `t("ok")`, a string that keeps errors.offline, and a lookup that could be
+// anything.
+fn expect_kept(file: Str, code: Str, through: Str, lookup_line: Int) {
+  stdout = """
+    Possibly used:
+      errors.offline  through {through}
+
+    Unused, so they look safe to delete:
+      old  en
+
+    Lookups that were trusted to ask only for strings in the sources:
+      *  {file}:{lookup_line}
+
+    Deletions by file:
+      l/en.json  1 key
+
+    3 keys in 1 language: 1 used, 1 possibly used, 1 unused. 0 lookups missing.
+    Deleted 1 key from 1 file, and spared 0.
+
+    """
+  files = [("l/en.json", `{"ok": "OK", "errors": {"offline": "O"}, "old": "X"}`), (file, code)]
+  scenarios.run(main.main, autostart: false, files: files.map(x => (x.0, x.1.bytes)), () => {
+    expect run_command("-c l -f t --trust-strings --delete src") == CommandResult { stdout }
+    expect read_file("l/en.json") == `{"ok": "OK", "errors": {"offline": "O"}}`
+  })
+}
+
+test "a string is trusted though a method is called on it" with scenarios {
+  (file, line, key) = each(
+    ("src/a.js", "t(`errors.$\{code}`.toLowerCase());", "errors.*"),
+    ("src/a.js", `t(("errors." + code).toLowerCase());`, "errors.*"),
+    ("src/a.js", `t("errors.".concat(a).concat(b));`, "errors.*"),
+    ("src/a.js", `k = "errors.offline".trim(); t(k);`, "errors.offline"),
+    ("src/a.py", `t(f"errors.{code}".lower())`, "errors.*"),
+    ("src/a.py", `t("errors.{}".format(code).lower())`, "errors.*"),
+  )
+  expect_kept(file, "t(\"ok\");\n{line}\n", through: "{key} ({file}:2)", lookup_line: 2)
+}
