@@ -24,6 +24,8 @@ None.
 14. `--only` never deletes a key that `--delete` alone would keep.
 15. Without `--force`, nothing is written after a warning that nothing calls the functions, that a `--keep`
     pattern matches no key, or that a string seems to call a lookup function.
+16. With `--trust-strings`, a key that's written or assembled in one expression is never called unused because
+    of a method that's called on it.
 
 ## Other rules
 - A key has one verdict for all languages, so one that only the German text includes is kept in each.
@@ -76,6 +78,8 @@ None.
   another file. `t("admin.users")` names en/admin/users.json, as `t("admin/users")` does.
 - Each string that `--trust-strings` trusts is a lookup of its own, so if `"title"` reaches no key, it
   keeps `Cart.title`. It's never called missing.
+- A trusted string is also followed through each `concat`, `format` and `%` after a method, so
+  `"a.".trim().concat(x, ".b")` is trusted as both `a.*` and `a.*.b`. `x.concat(".b")` is `*.b`, even if `x` is an array.
 - `--trust-strings` narrows lookups in sources, and not a message's include such as `$t({{key}})`.
 - A language tries its own `--fallback` rules, then its parent tag, each with its own chain, and then
   the last resorts. Only languages with a catalog are checked, and a fallback to one that has none,

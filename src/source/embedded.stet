@@ -14,8 +14,7 @@ pub fn find(code: [Token]) -> List<Call> {
     found.append(includes_in(expression.values(sum), sum[0].offset))
 
     // A term that isn't understood, such as `"…".trim()`, may still show the text in it.
-    for term in expression.split(sum, "+") {
-      if expression.values(term) != [pattern.anything()] { continue }
+    for term in expression.unknown_terms(sum) {
       for at, token in term {
         match token.kind {
           :string(_) => found.append(includes_in(expression.values(term[at..at + 1]), token.offset))

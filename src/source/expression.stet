@@ -9,13 +9,22 @@ const max_choices = 256
 
 fn unknown() -> List<Pattern> { [pattern.anything()] }
 
-pub fn values(code: [Token]) -> List<Pattern> {
+type Reader { ignores_methods: Bool = false }
+
+pub fn values(code: [Token]) -> List<Pattern> { Reader {}.values(code) }
+
+// Takes a method that isn't understood to leave its string as it is, so this may be too narrow.
+pub fn values_as_written(code: [Token]) -> List<Pattern> {
+  Reader { ignores_methods: true }.values(code)
+}
+
+fn Reader.values(self, code: [Token]) -> List<Pattern> {
   if code.any(is_looser_than_choice) { return unknown() }
 
   // However `a ? b : c` nests, each branch ends at a colon or the end, and has no `?` in it.
   // In Python's `b if a else c`, each starts after an `else` or at the start, and runs to an `if`.
   split(code, ":").flat_map(part => {
-    split(after_last(part, "?"), "else").flat_map(branch => branch_values(split(branch, "if")[0]))
+    split(after_last(part, "?"), "else").flat_map(branch => @branch_values(split(branch, "if")[0]))
   })
 }
 
@@ -54,13 +63,17 @@ fn after_last(code: [Token], symbol: Str) -> [Token] {
   code[at + 1..]
 }
 
-fn branch_values(code: [Token]) -> List<Pattern> {
-  code.split_where(token => token.kind is :symbol("||" | "??" | "or")).list().flat_map(sum_values)
+fn Reader.branch_values(self, code: [Token]) -> List<Pattern> {
+  code
+    .split_where(token => token.kind is :symbol("||" | "??" | "or"))
+    .list()
+    .flat_map(sum => @sum_values(sum))
 }
 
-fn sum_values(code: [Token]) -> List<Pattern> {
+fn Reader.sum_values(self, code: [Token]) -> List<Pattern> {
   if not code.all(can_be_in_sum) { return unknown() }
-  joined(split(code, "+").map(term => term_values(without_cast(term))))
+  terms = split(code, "+").map(term => without_cast(term))
+  joined(terms.map(term => if @ignores_methods { @chain_values(term) } else { @term_values(term) }))
 }
 
 pub fn can_be_in_sum(token: Token) -> Bool {
@@ -72,22 +85,57 @@ pub fn without_cast(term: [Token]) -> [Token] {
   term[..term.find_where(token => token.kind is :symbol("as" | "satisfies")) else term.size]
 }
 
-fn term_values(term: [Token]) -> List<Pattern> {
+// Those that aren't understood, such as `"…".trim()`. They may still have a string in them.
+pub fn unknown_terms(sum: [Token]) -> List<[Token]> {
+  split(sum, "+").filter(term => not term.is_empty() and values(term) == unknown())
+}
+
+// What a term is before the first call that isn't understood.
+pub fn start_values(term: [Token]) -> List<Pattern> {
+  with_call = values(term.first_items(4))
+  if with_call == unknown() { values(term.first_items(1)) } else { with_call }
+}
+
+fn Reader.term_values(self, term: [Token]) -> List<Pattern> {
   match term {
-    [only] if only.kind is :string(pieces) => joined(pieces.map(piece_values))
-    [only] if only.kind is :group(:round, inner) => values(inner)
+    [only] if only.kind is :string(pieces) => joined(pieces.map(piece => @piece_values(piece)))
+    [only] if only.kind is :group(:round, inner) => @values(inner)
     [_, percent, ..] if percent.is_symbol("%") and is_one_operand(term[2..]) =>
-      formatted(term[..1], placeholders.percent)
+      @formatted(term[..1], placeholders.percent)
     [_, dot, method, call] if dot.is_dot() and call.kind is :group(:round, arguments) =>
-      method_values(term[..1], method, items(arguments))
+      @method_values(term[..1], method, items(arguments))
     else => unknown()
   }
 }
 
-fn piece_values(piece: Piece) -> List<Pattern> {
+// Follows whatever adds to a term's first string or fills it in, and passes over all else.
+fn Reader.chain_values(self, term: [Token]) -> List<Pattern> {
+  is_join = term is [_, dot, method, ..] and dot.is_dot() and method.is_name("join")
+  var found = @term_values(term.first_items(if is_join { 4 } else { 1 }))
+  for at, token in term {
+    if token.is_symbol("%") { return filled(found, placeholders.percent) }
+    [method, call, ..] = term[at + 1..] else continue
+    :group(:round, arguments) = call.kind else continue
+    match method.kind {
+      :name("concat") if token.is_dot() => for argument in items(arguments) {
+        append_choices(edit found, @values(argument))
+      }
+      :name("format" | "format_map") if token.is_dot() => found = filled(found, placeholders.braces)
+      else => {}
+    }
+  }
+
+  found
+}
+
+fn filled(templates: [Pattern], read: fn(Str) -> Pattern) -> List<Pattern> {
+  templates.map(template => pattern.with_gaps_between(template.pieces().map(piece => read(piece))))
+}
+
+fn Reader.piece_values(self, piece: Piece) -> List<Pattern> {
   match piece {
     :text(text) => [pattern.literal(text)]
-    :hole(code) => values(code)
+    :hole(code) => @values(code)
     :markup(_) => unknown()
   }
 }
@@ -96,33 +144,39 @@ fn is_one_operand(code: [Token]) -> Bool {
   code.all(token => token.is_dot() or token.kind is not :symbol(_))
 }
 
-fn formatted(template: [Token], read: fn(Str) -> Pattern) -> List<Pattern> {
-  term_values(template)
+fn Reader.formatted(self, template: [Token], read: fn(Str) -> Pattern) -> List<Pattern> {
+  @term_values(template)
     .map(value => if value.is_literal() { read(value.head) } else { pattern.anything() })
 }
 
-fn method_values(receiver: [Token], method: Token, arguments: [[Token]]) -> List<Pattern> {
+fn Reader.method_values(
+  self,
+  receiver: [Token],
+  method: Token,
+  arguments: [[Token]],
+) -> List<Pattern> {
   match (receiver[0].kind, method.kind) {
-    (:string(pieces), :name("concat")) => joined(pieces.map(piece_values) + arguments.map(values))
-    (:string(_), :name("format")) => formatted(receiver, placeholders.braces)
+    (:string(pieces), :name("concat")) =>
+      joined(pieces.map(piece => @piece_values(piece)) + arguments.map(code => @values(code)))
+    (:string(_), :name("format")) => @formatted(receiver, placeholders.braces)
     (:group(:square, list), :name("join")) if arguments is [separator] =>
-      list_values(list, values(separator))
+      @list_values(list, @values(separator))
     (:string(_), :name("join"))
       if arguments is [[only]]
         and only.kind is :group(:square | :round, list)
-        and items(list).size > 1 => list_values(list, values(receiver))
+        and items(list).size > 1 => @list_values(list, @values(receiver))
     else => unknown()
   }
 }
 
 // A spread or a comprehension may add no item at all, and then not even a separator is there.
-fn list_values(list: [Token], separator: [Pattern]) -> List<Pattern> {
+fn Reader.list_values(self, list: [Token], separator: [Pattern]) -> List<Pattern> {
   if list.any(token => token.kind is :symbol("..." | "*" | "for")) { return unknown() }
 
   var parts = List<List<Pattern>>()
   for position, item in items(list) {
     if position > 0 { parts.push(separator) }
-    parts.push(values(item))
+    parts.push(@values(item))
   }
 
   joined(parts)
@@ -131,15 +185,16 @@ fn list_values(list: [Token], separator: [Pattern]) -> List<Pattern> {
 // Every way to take one choice from each part, in order.
 fn joined(parts: [List<Pattern>]) -> List<Pattern> {
   var starts: List<Pattern> = [pattern.literal("")]
-  for choices in parts {
-    if choices is [only] {
-      for edit start in starts { start.append(only) }
-    } else if starts.size * choices.size <= max_choices {
-      starts = starts.flat_map(start => choices.map(choice => start.then(choice)))
-    } else {
-      for edit start in starts { start.append(pattern.anything()) }
-    }
-  }
-
+  for choices in parts { append_choices(edit starts, choices) }
   starts
+}
+
+fn append_choices(edit starts: List<Pattern>, choices: [Pattern]) {
+  if choices is [only] {
+    for edit start in starts { start.append(only) }
+  } else if starts.size * choices.size <= max_choices {
+    starts = starts.flat_map(start => choices.map(choice => start.then(choice)))
+  } else {
+    for edit start in starts { start.append(pattern.anything()) }
+  }
 }

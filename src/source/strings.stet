@@ -5,17 +5,27 @@ import ./expression
 import ./prefixes
 import ./tokens { Token }
 
+// A string is trusted as it's written, whatever is called on it. Those that a method may change
+// come last, so that they're only blamed for keys that no other in the file explains.
 pub fn find(code: [Token]) -> List<Call> {
-  var found = List<Call>()
+  var found = List<Call>(), changed = List<Call>()
   each_sum(code, sum => {
-    for value in expression.values(sum) {
-      if value.has_words() {
-        found.push(Call { query: [opened(value)], offset: sum[0].offset })
-      }
-    }
+    values = expression.values(sum)
+    found.append(trusted(values, sum[0].offset))
+    if values.all(value => value.is_literal()) { return }
+
+    written = expression.unknown_terms(sum).flat_map(expression.start_values)
+      + expression.values_as_written(sum)
+    changed.append(
+      trusted(Set.of(written).keys().filter(value => not values.has(value)), sum[0].offset)
+    )
   })
 
-  found
+  found + changed
+}
+
+fn trusted(values: [Pattern], offset: Int) -> List<Call> {
+  values.filter(value => value.has_words()).map(value => Call { query: [opened(value)], offset })
 }
 
 // Finds the strings that have no gaps, in the order that they're written. Each asks for what a
@@ -26,8 +36,7 @@ pub fn literals(code: [Token]) -> List<Call> {
     found.append(literals_of(sum))
 
     // A term that isn't understood, such as `"…".trim()`, may still be the string in it.
-    for term in expression.split(sum, "+") {
-      if expression.values(term) != [pattern.anything()] { continue }
+    for term in expression.unknown_terms(sum) {
       for at, token in term {
         if token.kind is :string(_) { found.append(literals_of(term[at..at + 1])) }
       }

@@ -89,3 +89,7 @@ test "each method is passed over in each way to write a key" {
     for method in python_methods { expect_trusted(python.read(key.replace("□", method))) }
   }
 }
+
+expect js(`k = "a.".concat(x).concat(".b")`) == ".b, a.*, a.*.b"
+expect js(`k = "a".trim() + ".b"`) == "*.b, a, a.b"
+expect js(`k = "a.".concat(x, ".b").trim()`) == ".b, a.*.b"
