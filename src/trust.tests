@@ -40,3 +40,22 @@ test "a string is trusted though a method is called on it" with scenarios {
   )
   expect_kept(file, "t(\"ok\");\n{line}\n", through: "{key} ({file}:2)", lookup_line: 2)
 }
+
+test "a string is trusted with or without a semicolon after it" with scenarios {
+  (string, key) = each(("`errors.$\{code}`", "errors.*"), (`"errors.offline"`, "errors.offline"))
+  code = """
+    t("ok")
+    async function report(code) \{
+      const key = {string}{each(";", "")}
+      {each("await save()", "typeof save", `{ save() }`)}
+      toast(t(key))
+    }
+
+    """
+  expect_kept("src/a.js", code, through: "{key} (src/a.js:3)", lookup_line: 5)
+}
+
+test "a key's end is trusted with or without a semicolon after it" with scenarios {
+  code = "t('ok')\nkey = start + '.offline'{each(";", "")}\nawait a + 'b'\nt(key)\n"
+  expect_kept("src/a.js", code, through: "*.offline (src/a.js:2)", lookup_line: 4)
+}
