@@ -93,3 +93,63 @@ test "each method is passed over in each way to write a key" {
 expect js(`k = "a.".concat(x).concat(".b")`) == ".b, a.*, a.*.b"
 expect js(`k = "a".trim() + ".b"`) == "*.b, a, a.b"
 expect js(`k = "a.".concat(x, ".b").trim()`) == ".b, a.*.b"
+
+// JavaScript starts a new statement with each of these.
+const statements: List<Text> = [
+  "await a + 'b'",
+  "typeof a + 'b'",
+  "\{ a('b') }",
+  "\{} + 'b'",
+  "a + 'b'",
+  "'a' + b",
+  "1 + 'b'",
+  "void a + 'b'",
+  "new A + 'b'",
+  "++a",
+  "!a",
+  "if (a) b = 'c'",
+  "return a ? 'b' : 'c'",
+  "throw a ? 'b' : 'c'",
+  "export default a ? 'b' : 'c'",
+  "const a = 'b'",
+  "async function f() \{}",
+  "@decorated class A \{}",
+]
+
+// And it goes on with the line before at each of these, though the author can't have meant that.
+const continuations: List<Text> = [
+  "(a || b).c()",
+  "(a) + 'b'",
+  "[a, b].forEach(c)",
+  "[a].concat('b').forEach(c)",
+  "`a`.split('')",
+  "/a/.test(b)",
+]
+
+type Lines = List<u8> where it.size <= 3
+
+// All that's read from the strings in the code.
+fn strings_in(source: Str) -> (List<Call>, List<Call>) {
+  code = javascript.read(source)
+  (find(code), literals(code))
+}
+
+test "leaving out semicolons changes no string" (more: Lines, chains: List<Picks>) {
+  for key in in_javascript {
+    first = "k = {with_methods(key, javascript_methods, chains)}"
+    for next in statements {
+      lines = [first, next] + more.map(pick => statements[Int(pick) % statements.size])
+      expect strings_in(lines.join(" \n")) == strings_in(lines.join(";\n"))
+    }
+  }
+}
+
+test "no line that goes on with a key loses it" {
+  code = "k = {each(in_javascript).replace("□", "")}\n{each(continuations)}"
+  expect_trusted(javascript.read(code))
+}
+
+test "no next line loses a key prefix" {
+  code = javascript.read("options.keyPrefix = 'form'\n{each(statements + continuations)}")
+  expect prefixes.find(code).any(prefix => prefix.matches("form"))
+}
