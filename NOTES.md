@@ -25,7 +25,7 @@ None.
 15. Without `--force`, nothing is written after a warning that nothing calls the functions, that a `--keep`
     pattern matches no key, or that a string seems to call a lookup function.
 16. With `--trust-strings`, a key that's written or assembled in one expression is never called unused because
-    of a method that's called on it.
+    of a method that's called on it, or of what's on the next line.
 
 ## Other rules
 - A key has one verdict for all languages, so one that only the German text includes is kept in each.

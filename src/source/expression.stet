@@ -85,6 +85,21 @@ pub fn without_cast(term: [Token]) -> [Token] {
   term[..term.find_where(token => token.kind is :symbol("as" | "satisfies")) else term.size]
 }
 
+pub fn follows_value(code: [Token], at: Int) -> Bool {
+  at > 0 and code[at - 1].kind is not :symbol(_)
+}
+
+// Returns the code before the first line that may be meant as a statement of its own. That includes
+// one which JavaScript would join to the last, since it starts with a bracket or a slash.
+pub fn before_next_line(code: [Token]) -> [Token]? {
+  for at, token in code {
+    is_operator = token.kind is :symbol(symbol) and symbol != "/" and not symbol[0].is_letter()
+    if token.starts_line and follows_value(code, at) and not is_operator { return code[..at] }
+  }
+
+  none
+}
+
 // Those that aren't understood, such as `"…".trim()`. They may still have a string in them.
 pub fn unknown_terms(sum: [Token]) -> List<[Token]> {
   split(sum, "+").filter(term => not term.is_empty() and values(term) == unknown())

@@ -52,7 +52,9 @@ fn Lexer.code(edit self, inside: Bracket?, contents: Contents = :values) -> List
   var found = List<Token>(), place = Place(contents)
   loop {
     if ends_with_value(found) { @skip_postfix() }
+    blanks_start = @input.offset()
     @skip_blanks()
+    starts_line = not @input.text_since(blanks_start).chars.all(is_in_line)
     offset = @offset()
     if inside is some(bracket) {
       if @input.eat(bracket.closer) { return found }
@@ -68,7 +70,7 @@ fn Lexer.code(edit self, inside: Bracket?, contents: Contents = :values) -> List
 
     kind = @token(next, found, place)
     place.pass(kind)
-    found.push(Token { kind, offset })
+    found.push(Token { kind, offset, starts_line })
   }
 }
 

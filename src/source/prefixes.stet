@@ -9,11 +9,18 @@ pub fn find(code: [Token]) -> List<Pattern> {
   var found = Set<Pattern>()
   tokens.each_level(code, level => {
     for at in 0..level.size {
-      if prefix_code(level, at) is some(prefix) { found.extend(expression.values(prefix)) }
+      if prefix_code(level, at) is some(prefix) { found.extend(values_of(prefix)) }
     }
   })
 
   found.keys()
+}
+
+// If a semicolon is left out, the code runs on into the next statement.
+fn values_of(prefix: [Token]) -> List<Pattern> {
+  values = expression.values(prefix)
+  if values.has(pattern.anything()) { return values }
+  values + expression.values(expression.before_next_line(prefix) else return values)
 }
 
 fn prefix_code(level: [Token], at: Int) -> [Token]? {

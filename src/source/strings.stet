@@ -14,8 +14,12 @@ pub fn find(code: [Token]) -> List<Call> {
     found.append(trusted(values, sum[0].offset))
     if values.all(value => value.is_literal()) { return }
 
-    written = expression.unknown_terms(sum).flat_map(expression.start_values)
+    var written = expression.unknown_terms(sum).flat_map(expression.start_values)
       + expression.values_as_written(sum)
+    if expression.before_next_line(sum) is some(first) {
+      written.append(expression.values_as_written(first))
+    }
+
     changed.append(
       trusted(Set.of(written).keys().filter(value => not values.has(value)), sum[0].offset)
     )
@@ -71,7 +75,12 @@ pub fn each_sum(code: [Token], visit: fn([Token])) {
 
 // Where semicolons are left out, a statement starts with a value that directly follows another.
 fn starts_statement(level: [Token], at: Int) -> Bool {
-  at > 0 and level[at - 1].kind is not :symbol(_) and level[at].kind is :name(_) | :string(_)
+  expression.follows_value(level, at)
+    and level[at].kind is :name(_)
+      | :string(_)
+      | :other
+      | :group(:curly, _)
+      | :symbol("await" | "typeof")
 }
 
 // A string such as "errors." is probably the start of a key.

@@ -108,6 +108,7 @@ const statements: List<Text> = [
   "++a",
   "!a",
   "if (a) b = 'c'",
+  "if (a) return b ? 'c' : 'd'",
   "return a ? 'b' : 'c'",
   "throw a ? 'b' : 'c'",
   "export default a ? 'b' : 'c'",

@@ -5,6 +5,7 @@ pub data Token {
   kind: Kind,
   offset: Int,
   may_name_method: Bool = false,  // Whether a method's definition could start here.
+  starts_line: Bool = false,  // This is only set in JavaScript, where a line may end a statement.
 }
 
 pub type Kind =
