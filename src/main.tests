@@ -612,3 +612,24 @@ test "a byte-order mark may come before a #! line" with scenarios {
   stderr = "keysweep: warning: --fallback gll=en: no language with a catalog tries gll\n"
   expect_outcome(files, "--used --fallback gll=en", CommandResult { exit_code: 1, stdout, stderr })
 }
+
+test "a source that's named again counts once, under its first name" with scenarios {
+  (named, first) = each(
+    ("src src/a.js", "src/a.js"),
+    ("src ./src/a.js", "src/a.js"),
+    ("./src/a.js src", "./src/a.js"),
+  )
+  stdout = """
+    Missing, so these lookups would find nothing:
+      gone  in every language ({first}:1)
+
+    0 keys in 1 language: 0 used, 0 possibly used, 0 unused. 1 lookup missing.
+
+    """
+  with_shop(() => {
+    write_file("en.json", `{}`)
+    write_file("src/app.js", "")
+    write_file("src/a.js", "t('gone')")
+    expect run_command("-c en.json -f t {named}") == CommandResult { exit_code: 1, stdout }
+  })
+}
