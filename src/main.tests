@@ -633,3 +633,22 @@ test "a source that's named again counts once, under its first name" with scenar
     expect run_command("-c en.json -f t {named}") == CommandResult { exit_code: 1, stdout }
   })
 }
+
+// Each names some of the sources again.
+const other_names: List<Text> = [
+  "src", "./src/", "src/lib", "src/lib/../a.js", "src/lib/b.vue", "src/c.erb",
+]
+
+type Picks = List<u8> where it.size <= 3
+
+test "naming sources again changes no report and no warning" (picks: Picks) with scenarios {
+  with_shop(() => {
+    write_file("src/a.js", `t('gone'); t(key); tc('old'); f("t('a')")`)
+    write_file("src/lib/b.vue", `<template>{{ t('lost') }}</template><i18n></i18n>`)
+    write_file("src/c.erb", "")
+    again = picks.map(pick => other_names[Int(pick) % other_names.size]).join(" ")
+    command =
+      "-c locales -f t {each("--used", "--json", "--trust-strings --delete --dry-run --force")} src"
+    expect run_command("{command} {again}") == run_command(command)
+  })
+}
