@@ -88,6 +88,8 @@ None.
 - There's no report if a source isn't UTF-8, doesn't balance, nests over 1,000 deep or has a Vue template
   that isn't HTML, or if a link leads out of the named folder, or to a folder that's left out. A broken
   link is taken for a file that can't be read.
+- A source that's named again, by another path or through a link, counts once, under its first name. It's read
+  again only if that name makes it another kind of source.
 - .git, node_modules, `__pycache__` and .venv are left out of folders.
 - A string that spares a key is shown as a lookup of it would be, as in `save | form.save` where its file
   has that key prefix. If the file's prefix isn't written out, `"save"` spares each key that ends in `.save`.

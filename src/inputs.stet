@@ -34,7 +34,7 @@ pub data Sources {
 }
 
 // `name` is the path below the `folder` that was named, or the last part of a file that was named.
-pub data FoundFile { path: Path, name: Text, folder: Path? = none }
+pub data FoundFile { path: Path, name: Text, id: FileId, folder: Path? = none }
 
 pub type FileId = (Int, Int)
 
@@ -49,7 +49,7 @@ fn last_part(path: Str) -> Str { path.cut_last('/').1 else path }
 fn files_in(root: Path, excluded: [Text] = []) -> List<FoundFile> {
   stat = io.stat(root) else fail io.error(root, :missing)
   if stat.kind is not :folder {
-    return [FoundFile { path: root, name: last_part(root.display()) }]
+    return [FoundFile { path: root, name: last_part(root.display()), id: id_of(stat) }]
   }
 
   rules = glob.parse_gitignore((always_excluded + excluded).join("\n"))
@@ -60,12 +60,13 @@ fn files_in(root: Path, excluded: [Text] = []) -> List<FoundFile> {
   walked = Set.of([id_of(stat)] + entries.map(entry => id_of(entry.stat)))
   var found = List<FoundFile>()
   for entry in entries {
-    kind = if entry.stat.kind is :link { linked_kind(entry.path, walked) } else { entry.stat.kind }
+    target = if entry.stat.kind is :link { follow(entry.path, walked) } else { entry.stat }
 
     // A broken link counts as a file, so that it's refused or warned of like any that can't be
     // read.
-    if kind is none | some(:file) {
-      found.push(FoundFile { path: entry.path, name: entry.name, folder: root })
+    if target?.kind is none | some(:file) {
+      id = id_of(target else entry.stat)
+      found.push(FoundFile { path: entry.path, name: entry.name, id, folder: root })
     }
   }
 
@@ -77,7 +78,7 @@ fn is_draft(name: Str) -> Bool { name.ends_with("~") and file_trees.is_unfinishe
 
 // A link that leads out of the folder is denied. A linked folder is only walked by its own name, so
 // it has to be one of those that were.
-fn linked_kind(link: Path, walked: Set<FileId>) -> system.FileKind? {
+fn follow(link: Path, walked: Set<FileId>) -> system.Stat? {
   refusal = Unreadable {
     message: "{link.display()}: can't follow this link. Name its target, and --exclude the link",
   }
@@ -87,7 +88,7 @@ fn linked_kind(link: Path, walked: Set<FileId>) -> system.FileKind? {
     fail refusal
   }
 
-  stat?.kind
+  stat
 }
 
 fn FoundFile.kind(self) -> Text {
@@ -157,7 +158,31 @@ fn read_catalog(place: FoundFile, origin: catalog.Origin) -> (CatalogFile, List<
 }
 
 fn source_files(roots: [Path], excluded: [Text]) -> List<FoundFile> {
-  roots.flat_map(root => files_in(root, excluded))
+  under_first_names(roots.flat_map(root => files_in(root, excluded)))
+}
+
+// A link may give a file another extension, and then it's read in another way.
+fn FoundFile.source_id(self) -> (FileId, sources.Syntax?) { (@id, sources.syntax_of(@name)) }
+
+fn under_first_names(files: [FoundFile]) -> List<FoundFile> {
+  // No source is lost, and none is there twice.
+  claim every file in files {
+    result.count(kept => kept.source_id() == file.source_id()) == 1
+  }
+
+  var seen = Set<(FileId, sources.Syntax?)>(), firsts = List<FoundFile>()
+  for at, file in files {
+    invariant every done in files[..at] { seen.has(done.source_id()) }
+    invariant every id: (FileId, sources.Syntax?) {
+      firsts.count(kept => kept.source_id() == id) == if seen.has(id) { 1 } else { 0 }
+    }
+
+    if seen.has(file.source_id()) { continue }
+    seen.add(file.source_id())
+    firsts.push(file)
+  }
+
+  firsts
 }
 
 pub fn read_sources(roots: [Path], excluded: [Text], wanted: sources.Wanted) -> Sources {

@@ -49,6 +49,15 @@ expect_exit 2 "$PROGRAM" -c locales -f t src
 expect_text err "src/ui: can't follow this link"
 expect_exit 0 "$PROGRAM" -c locales -f t src src/node_modules/ui --exclude /ui
 
+# A file counts once under all its links, but one that can't be searched doesn't hide the others.
+mkdir twice
+echo "t('kept'); t('old'); t('gone')" > twice/a.txt
+ln twice/a.txt twice/b.js
+ln -s a.txt twice/c.js
+expect_exit 1 "$PROGRAM" -c locales -f t twice ./twice/c.js
+expect_text out 'gone  in every language (twice/b.js:1)'
+expect_text out '0 unused. 1 lookup missing.'
+
 # A damaged source mustn't use up the stack.
 awk 'BEGIN { printf "t"; for (i = 0; i < 2000000; i++) printf "?." }' > damaged.js
 expect_exit 1 "$PROGRAM" -c locales -f t damaged.js
