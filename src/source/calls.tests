@@ -88,3 +88,7 @@ test "a block that starts another, or has a label, isn't an object" {
   expect js("function f() \{ \{ t(key)\n\{ y() } } }") == "*"
   expect js("found: \{ t(key)\n\{ y() } }") == "*"
 }
+
+test "an include that's joined from pieces is only looked for in the whole" {
+  expect js(`t('a', {x: ['see $t(', 'b', ')'].join('')})`) == "a, b"
+}
