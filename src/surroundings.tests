@@ -530,6 +530,59 @@ test "an include is found in the arguments in each language, and in what a tag h
   expect lookups_in(syntax, code) == [":1 k", if code.has('%') { ":1 *" } else { ":1 b" }]
 }
 
+// Each joins the strings ◁ and ▷.
+const joins: List<Text> = [
+  "◁ + ▷",
+  "(◁) + (▷)",
+  "[◁, ▷].join('')",
+  "['', ▷].join(◁)",
+  "''.concat(◁, ▷)",
+  "`$\{◁}$\{▷}`",
+  "(on ? ◁ : ◁) + ▷",
+]
+
+// Joins the text from pieces. Each step picks a place to cut it, and a way to join the two halves.
+fn assembled(text: Str, steps: [(u8, u8)]) -> Text {
+  (cut, way) = steps.first() else return "'{text}'"
+  at = Int(cut) % (text.size + 1)
+  pick(joins, way)
+    .replace("◁", assembled(text[..at], steps[1..]))
+    .replace("▷", assembled(text[at..], steps[1..]))
+}
+
+type Steps = List<(u8, u8)> where it.size <= 2
+
+test "a text has the same includes however it's cut up and joined" (steps: Steps) {
+  text = each("see $t(a.b) now", "@:a.b @:c", `$t(a, {"context": 1})`)
+  code = assembled(text, steps)
+  expected = lookups_in(:javascript, "t('k', \{x: '{text}'})")
+  for whole in [code, "({code}).trim()", "[{code}, ''].join('').trim()", "f({code})"] {
+    expect lookups_in(:javascript, "t('k', \{x: {whole}})") == expected
+  }
+}
+
+test "an include may be joined by a chain of calls, or in Python" {
+  (syntax, code) = each(
+    (Syntax.javascript, `'$t('.concat('b').concat('.c', ')')`),
+    (Syntax.python, `''.join(['$t(', 'b.c', ')'])`),
+    (Syntax.python, `f"{'$t(b'}.c)".strip()`),
+  )
+  expect lookups_in(syntax, "t('k', default={code})") == [":1 k", ":1 b.c"]
+}
+
+test "an include isn't lost in a piece that the whole text has a gap for" {
+  (syntax, code) = each(
+    (Syntax.javascript, "[f('$t(b)'), 'c'].join('')"),
+    (Syntax.javascript, "[on && '$t(b)', 'c'].join('')"),
+    (Syntax.javascript, "['$t(b)', ...more].join('')"),
+    (Syntax.javascript, "items.concat('$t(b)', '$t(b)')"),
+    (Syntax.javascript, "(on ? 'c' : 'd') + ".repeat(8) + "['$t(b)', on ? 'c' : 'd'].join('')"),
+    (Syntax.python, `f"{x} {'$t(b)'}".format(y) + 'c'`),
+    (Syntax.python, `('$t(b)' + x) % y`),
+  )
+  expect lookups_in(syntax, "t('k', default={code})") == [":1 k", ":1 b"]
+}
+
 test "an include belongs to the nearest lookup, and has its context" {
   expect lookups_in(:javascript, "t('k', \{x: '$t(a)', y:\nt('l', '$t(b)', \{context})})")
     == [":1 k", ":1 a", ":2 l | l_*", ":2 b | b_*"]
