@@ -67,7 +67,9 @@ None.
 - A `createElement` is read as its tag, so it's reported on its key's line. Props that aren't written out
   are a spread, and its later arguments are its children.
 - An include in a lookup's arguments has that lookup's line and context, and its file's key prefixes.
-  If lookups nest, it's the innermost one's. What's joined into its key is a gap, as in any lookup.
+  If lookups nest, it's the innermost one's. What's joined into its key is a gap, as in any lookup. A piece
+  of a longer text is only searched as part of it, unless that has over 256 values, joins a spread, or fills in a
+  format that has a gap.
 - A tag's arguments are its `defaults`, `values` and `tOptions`, and a `<Trans>`'s children.
 - Where an include's key may end in several places, as in `@:a.` or `$t('a')`, each is tried.
 - A file's `keyPrefix`, `getFixedT`, `useTranslations` or `getTranslations` prefix is tried before

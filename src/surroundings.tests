@@ -575,6 +575,7 @@ test "an include isn't lost in a piece that the whole text has a gap for" {
     (Syntax.javascript, "[f('$t(b)'), 'c'].join('')"),
     (Syntax.javascript, "[on && '$t(b)', 'c'].join('')"),
     (Syntax.javascript, "['$t(b)', ...more].join('')"),
+    (Syntax.javascript, "[...more].join('$t(b)') + 'c'"),
     (Syntax.javascript, "items.concat('$t(b)', '$t(b)')"),
     (Syntax.javascript, "(on ? 'c' : 'd') + ".repeat(8) + "['$t(b)', on ? 'c' : 'd'].join('')"),
     (Syntax.python, `f"{x} {'$t(b)'}".format(y) + 'c'`),

@@ -7,24 +7,41 @@ import ./expression
 import ./strings
 import ./tokens { Token }
 
-// Each include has the offset of the text that it's in.
+// Each include has the offset of the text that it's in. A piece that's joined into a longer text
+// isn't searched on its own, since it may end in the middle of an include.
 pub fn find(code: [Token]) -> List<Call> {
-  var found = List<Call>()
+  var found = List<Call>(), pieces = Set<expression.Span>()
   strings.each_sum(code, sum => {
-    found.append(includes_in(expression.values(sum), sum[0].offset))
+    if not pieces.has(expression.span_of(sum)) {
+      whole = expression.assembly(sum)
+      found.append(includes_in(whole.values, sum[0].offset))
+      pieces.extend(whole.pieces)
+    }
 
     // A term that isn't understood, such as `"…".trim()`, may still show the text in it.
     for term in expression.unknown_terms(sum) {
-      for at, token in term {
-        match token.kind {
-          :string(_) => found.append(includes_in(expression.values(term[at..at + 1]), token.offset))
-          :element(element) =>
-            found.append(includes_in([components.children(element)], token.offset))
-          else => {}
-        }
+      if expression.assembly_as_written(term) is some(start) {
+        found.append(includes_in(start.values, term[0].offset) + in_tokens(term[1..]))
+        pieces.extend(start.pieces)
+      } else {
+        found.append(in_tokens(term))
       }
     }
   })
+
+  found
+}
+
+// Searches each string and each element's children on its own.
+fn in_tokens(code: [Token]) -> List<Call> {
+  var found = List<Call>()
+  for at, token in code {
+    match token.kind {
+      :string(_) => found.append(includes_in(expression.values(code[at..at + 1]), token.offset))
+      :element(element) => found.append(includes_in([components.children(element)], token.offset))
+      else => {}
+    }
+  }
 
   found
 }

@@ -9,16 +9,50 @@ const max_choices = 256
 
 fn unknown() -> List<Pattern> { [pattern.anything()] }
 
-type Reader { ignores_methods: Bool = false }
+// Where a run of tokens starts, and how many there are.
+pub type Span = (Int, Int)
 
-pub fn values(code: [Token]) -> List<Pattern> { Reader {}.values(code) }
+pub fn span_of(code: [Token]) -> Span { (code[0].offset, code.size) }
+
+// Some values, and the sums whose text has gone into them.
+pub data Assembly { values: List<Pattern>, pieces: List<Span> = [] }
+
+type Reader {
+  ignores_methods: Bool = false,
+  sums_read: List<Span> = [],
+  has_dropped_text: Bool = false,  // Whether any text that was read has been widened to a gap.
+}
+
+pub fn values(code: [Token]) -> List<Pattern> {
+  var reader = Reader {}
+  reader.values(code)
+}
 
 // Takes a method that isn't understood to leave its string as it is, so this may be too narrow.
 pub fn values_as_written(code: [Token]) -> List<Pattern> {
-  Reader { ignores_methods: true }.values(code)
+  var reader = Reader { ignores_methods: true }
+  reader.values(code)
 }
 
-fn Reader.values(self, code: [Token]) -> List<Pattern> {
+pub fn assembly(code: [Token]) -> Assembly {
+  var reader = Reader {}
+  found = reader.values(code)
+  reader.assembly(found)
+}
+
+// Passes over the methods that are called on the term's text. Returns none if it has no text.
+pub fn assembly_as_written(term: [Token]) -> Assembly? {
+  if start_values(term) == unknown() { return none }
+  var reader = Reader {}
+  found = reader.chain_values(without_cast(term))
+  if found == unknown() { none } else { reader.assembly(found) }
+}
+
+fn Reader.assembly(take self, take found: List<Pattern>) -> Assembly {
+  Assembly { values: found, pieces: if @has_dropped_text { [] } else { @sums_read } }
+}
+
+fn Reader.values(edit self, code: [Token]) -> List<Pattern> {
   if code.any(is_looser_than_choice) { return unknown() }
 
   // However `a ? b : c` nests, each branch ends at a colon or the end, and has no `?` in it.
@@ -63,17 +97,22 @@ fn after_last(code: [Token], symbol: Str) -> [Token] {
   code[at + 1..]
 }
 
-fn Reader.branch_values(self, code: [Token]) -> List<Pattern> {
+fn Reader.branch_values(edit self, code: [Token]) -> List<Pattern> {
   code
     .split_where(token => token.kind is :symbol("||" | "??" | "or"))
     .list()
     .flat_map(sum => @sum_values(sum))
 }
 
-fn Reader.sum_values(self, code: [Token]) -> List<Pattern> {
+fn Reader.sum_values(edit self, code: [Token]) -> List<Pattern> {
   if not code.all(can_be_in_sum) { return unknown() }
+  if not code.is_empty() { @sums_read.push(span_of(code)) }
   terms = split(code, "+").map(term => without_cast(term))
-  joined(terms.map(term => if @ignores_methods { @chain_values(term) } else { @term_values(term) }))
+  @joined(terms.map(term => if @ignores_methods {
+    @chain_values(term)
+  } else {
+    @term_values(term)
+  }))
 }
 
 pub fn can_be_in_sum(token: Token) -> Bool {
@@ -111,9 +150,9 @@ pub fn start_values(term: [Token]) -> List<Pattern> {
   if with_call == unknown() { values(term.first_items(1)) } else { with_call }
 }
 
-fn Reader.term_values(self, term: [Token]) -> List<Pattern> {
+fn Reader.term_values(edit self, term: [Token]) -> List<Pattern> {
   match term {
-    [only] if only.kind is :string(pieces) => joined(pieces.map(piece => @piece_values(piece)))
+    [only] if only.kind is :string(pieces) => @joined(pieces.map(piece => @piece_values(piece)))
     [only] if only.kind is :group(:round, inner) => @values(inner)
     [_, percent, ..] if percent.is_symbol("%") and is_one_operand(term[2..]) =>
       @formatted(term[..1], placeholders.percent)
@@ -124,7 +163,7 @@ fn Reader.term_values(self, term: [Token]) -> List<Pattern> {
 }
 
 // Follows whatever adds to a term's first string or fills it in, and passes over all else.
-fn Reader.chain_values(self, term: [Token]) -> List<Pattern> {
+fn Reader.chain_values(edit self, term: [Token]) -> List<Pattern> {
   is_join = term is [_, dot, method, ..] and dot.is_dot() and method.is_name("join")
   var found = @term_values(term.first_items(if is_join { 4 } else { 1 }))
   for at, token in term {
@@ -133,7 +172,7 @@ fn Reader.chain_values(self, term: [Token]) -> List<Pattern> {
     :group(:round, arguments) = call.kind else continue
     match method.kind {
       :name("concat") if token.is_dot() => for argument in items(arguments) {
-        append_choices(edit found, @values(argument))
+        @append_choices(edit found, @values(argument))
       }
       :name("format" | "format_map") if token.is_dot() => found = filled(found, placeholders.braces)
       else => {}
@@ -147,7 +186,7 @@ fn filled(templates: [Pattern], read: fn(Str) -> Pattern) -> List<Pattern> {
   templates.map(template => pattern.with_gaps_between(template.pieces().map(piece => read(piece))))
 }
 
-fn Reader.piece_values(self, piece: Piece) -> List<Pattern> {
+fn Reader.piece_values(edit self, piece: Piece) -> List<Pattern> {
   match piece {
     :text(text) => [pattern.literal(text)]
     :hole(code) => @values(code)
@@ -159,20 +198,21 @@ fn is_one_operand(code: [Token]) -> Bool {
   code.all(token => token.is_dot() or token.kind is not :symbol(_))
 }
 
-fn Reader.formatted(self, template: [Token], read: fn(Str) -> Pattern) -> List<Pattern> {
-  @term_values(template)
-    .map(value => if value.is_literal() { read(value.head) } else { pattern.anything() })
+fn Reader.formatted(edit self, template: [Token], read: fn(Str) -> Pattern) -> List<Pattern> {
+  templates = @term_values(template)
+  if not templates.all(value => value.is_literal()) { @has_dropped_text = true }
+  templates.map(value => if value.is_literal() { read(value.head) } else { pattern.anything() })
 }
 
 fn Reader.method_values(
-  self,
+  edit self,
   receiver: [Token],
   method: Token,
   arguments: [[Token]],
 ) -> List<Pattern> {
   match (receiver[0].kind, method.kind) {
     (:string(pieces), :name("concat")) =>
-      joined(pieces.map(piece => @piece_values(piece)) + arguments.map(code => @values(code)))
+      @joined(pieces.map(piece => @piece_values(piece)) + arguments.map(code => @values(code)))
     (:string(_), :name("format")) => @formatted(receiver, placeholders.braces)
     (:group(:square, list), :name("join")) if arguments is [separator] =>
       @list_values(list, @values(separator))
@@ -185,8 +225,11 @@ fn Reader.method_values(
 }
 
 // A spread or a comprehension may add no item at all, and then not even a separator is there.
-fn Reader.list_values(self, list: [Token], separator: [Pattern]) -> List<Pattern> {
-  if list.any(token => token.kind is :symbol("..." | "*" | "for")) { return unknown() }
+fn Reader.list_values(edit self, list: [Token], separator: [Pattern]) -> List<Pattern> {
+  if list.any(token => token.kind is :symbol("..." | "*" | "for")) {
+    @has_dropped_text = true
+    return unknown()
+  }
 
   var parts = List<List<Pattern>>()
   for position, item in items(list) {
@@ -194,22 +237,23 @@ fn Reader.list_values(self, list: [Token], separator: [Pattern]) -> List<Pattern
     parts.push(@values(item))
   }
 
-  joined(parts)
+  @joined(parts)
 }
 
 // Every way to take one choice from each part, in order.
-fn joined(parts: [List<Pattern>]) -> List<Pattern> {
+fn Reader.joined(edit self, parts: [List<Pattern>]) -> List<Pattern> {
   var starts: List<Pattern> = [pattern.literal("")]
-  for choices in parts { append_choices(edit starts, choices) }
+  for choices in parts { @append_choices(edit starts, choices) }
   starts
 }
 
-fn append_choices(edit starts: List<Pattern>, choices: [Pattern]) {
+fn Reader.append_choices(edit self, edit starts: List<Pattern>, choices: [Pattern]) {
   if choices is [only] {
     for edit start in starts { start.append(only) }
   } else if starts.size * choices.size <= max_choices {
     starts = starts.flat_map(start => choices.map(choice => start.then(choice)))
   } else {
     for edit start in starts { start.append(pattern.anything()) }
+    @has_dropped_text = true
   }
 }
