@@ -652,3 +652,25 @@ test "naming sources again changes no report and no warning" (picks: Picks) with
     expect run_command("{command} {again}") == run_command(command)
   })
 }
+
+test "a key is used by its namespace's name for it, though another file has it flat"
+    with scenarios {
+  files = [
+    ("l/en.json", `{"a": "A", "app:save": "S", "b": "B"}`),
+    ("l/en/app.json", `{"save": "S"}`),
+    ("src/a.js", "t('save');\nt('a', \{x: ['see $t(', 'b', ')'].join('')});\nt('gone');\n"),
+  ]
+  stdout = """
+    Used:
+      a         en
+      app:save  en
+      b         en
+
+    Missing, so these lookups would find nothing:
+      gone  in every language (src/a.js:3)
+
+    3 keys in 1 language: 3 used, 0 possibly used, 0 unused. 1 lookup missing.
+
+    """
+  expect_outcome(files, "--used src/a.js", CommandResult { exit_code: 1, stdout })
+}
