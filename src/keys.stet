@@ -109,6 +109,17 @@ pub spec fn has_earlier_items(keys: Map<Text, CatalogKey>, entries: [Entry]) -> 
   }
 }
 
+// Whether a key's exact names are the own names of all its entries, in whatever order they come.
+spec fn has_exact_names(keys: Map<Text, CatalogKey>, entries: [Entry]) -> Bool {
+  every id, key in keys {
+    every name: Text {
+      key.exact_names.has(name) == any entry in entries {
+        entry.key() == id and is_own_name(entry, key.message != id, name)
+      }
+    }
+  }
+}
+
 pub fn merge(entries: [Entry]) -> Map<Text, CatalogKey> {
   claim is_made_of(result, entries)
   claim every entry in entries {
@@ -118,6 +129,7 @@ pub fn merge(entries: [Entry]) -> Map<Text, CatalogKey> {
   }
 
   claim has_earlier_items(result, entries)
+  claim has_exact_names(result, entries)
 
   // A key's variants are its whole plural group.
   claim every id, key in result {
@@ -132,6 +144,7 @@ pub fn merge(entries: [Entry]) -> Map<Text, CatalogKey> {
   for at, entry in entries {
     invariant is_made_of(keys, entries[..at])
     invariant has_earlier_items(keys, entries[..at])
+    invariant has_exact_names(keys, entries[..at])
     invariant every id, key in keys { key.message == message_of(entries, id) }
 
     keys.get_or_insert_by(entry.key(), () => new_key(entry, plurals)).add(entry)
