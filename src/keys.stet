@@ -183,7 +183,6 @@ fn new_key(entry: Entry, plurals: Set<Text>) -> CatalogKey {
     key.message = variant.message()
   }
 
-  add_exact_names(edit key.exact_names, entry, is_variant: key.message != id)
   key
 }
 
@@ -203,6 +202,11 @@ fn CatalogKey.add(edit self, entry: Entry) {
     @names.has(name) == ((old @names).has(name) or is_name_of(entry, name))
   }
 
+  claim every name: Text {
+    @exact_names.has(name)
+      == ((old @exact_names).has(name) or is_own_name(entry, @message != entry.key(), name))
+  }
+
   claim every translation: Translation {
     @translations.has(translation)
       == ((old @translations).has(translation) or is_text_of(entry, translation))
@@ -214,11 +218,7 @@ fn CatalogKey.add(edit self, entry: Entry) {
 
   for item in entry.earlier_items { @earlier_items.push_unique(item) }
   add_names(edit @names, entry)
-
-  // The entry that the key was made from may have been flat.
-  if entry.origin.object is not none {
-    add_exact_names(edit @exact_names, entry, is_variant: @message != entry.path)
-  }
+  add_exact_names(edit @exact_names, entry, is_variant: @message != entry.key())
 
   if entry.text is some(text) {
     @translations.push(Translation {
