@@ -42,7 +42,7 @@ pub fn assembly(code: [Token]) -> Assembly {
 
 // Passes over the methods that are called on the term's text. Returns none if it has no text.
 pub fn assembly_as_written(term: [Token]) -> Assembly? {
-  if start_values(term) == unknown() { return none }
+  if not may_have_text(term) or start_values(term) == unknown() { return none }
   var reader = Reader {}
   found = reader.chain_values(without_cast(term))
   if found == unknown() { none } else { reader.assembly(found) }
@@ -137,6 +137,19 @@ pub fn before_next_line(code: [Token]) -> [Token]? {
   }
 
   none
+}
+
+// Most code can't give any value but a gap, and this quickly tells which may.
+pub fn may_have_text(sum: [Token]) -> Bool {
+  for at, token in sum {
+    match token.kind {
+      :string(_) | :name("concat") => return true
+      :group(:round | :square, _) if not follows_value(sum, at) => return true
+      else => {}
+    }
+  }
+
+  false
 }
 
 // Those that aren't understood, such as `"…".trim()`. They may still have a string in them.

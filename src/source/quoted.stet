@@ -13,13 +13,19 @@ pub fn find(code: [Token], functions: [Text]) -> List<Int> {
   var found = List<Int>()
   tokens.each_level(code, level => {
     for token in level {
-      if token.kind is :string(pieces) and has_call(text_of(pieces), functions) {
+      if token.kind is :string(pieces)
+          and pieces.any(may_open_call)
+          and has_call(text_of(pieces), functions) {
         found.push(token.offset)
       }
     }
   })
 
   found
+}
+
+fn may_open_call(piece: Piece) -> Bool {
+  piece is :markup(_) or (piece is :text(text) and text.has('('))
 }
 
 fn text_of(pieces: [Piece]) -> Text {

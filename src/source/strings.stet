@@ -10,6 +10,7 @@ import ./tokens { Token }
 pub fn find(code: [Token]) -> List<Call> {
   var found = List<Call>(), changed = List<Call>()
   each_sum(code, sum => {
+    if not expression.may_have_text(sum) { return }
     values = expression.values(sum)
     found.append(trusted(values, sum[0].offset))
     if values.all(value => value.is_literal()) { return }
