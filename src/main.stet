@@ -125,7 +125,7 @@ fn load(options: Options) -> Loaded {
     every text in options.keep { lookup.has_pattern(result.project.kept, pattern.parse(text)) }
   }
 
-  // No doubt that a lookup may not have been seen is lost.
+  // Each reason to think that a lookup wasn't seen is handed on, so that it can stop a deletion.
   claim if succeeds and result.warned_of.is_empty() {
     warn_of never called
       and last inputs.read_sources returned code
@@ -226,6 +226,7 @@ fn sweep(loaded: Loaded, options: Options) -> u8 {
     options.force or every wanted: Pattern { not loaded.project.keeps_in_vain(wanted) }
   }
 
+  // Only --force deletes after a warning that a lookup may not have been seen.
   claim before saving.save(_, _) {
     options.force or (loaded.warned_of.is_empty() and not warn_of called)
   }
@@ -238,11 +239,11 @@ fn sweep(loaded: Loaded, options: Options) -> u8 {
     or (last report.newly_missing returned miss and miss is not none and result == 2)
 
   found = report.check(loaded.project)
-  unkept = found.unmatched_kept.map(wanted => Doubt.unmatched_keep(wanted))
-  warn_of_each(unkept)
+  unmatched = found.unmatched_kept.map(wanted => Doubt.unmatched_keep(wanted))
+  warn_of_each(unmatched)
   if not options.delete { return print_report(found, none, options) }
 
-  if reason_to_refuse(loaded.files, loaded.warned_of + unkept, options.force) is some(message) {
+  if reason_to_refuse(loaded.files, loaded.warned_of + unmatched, options.force) is some(message) {
     return io.report(2, "keysweep: {system.unquoted_line(message)}")
   }
 

@@ -40,7 +40,8 @@ pub fn assembly(code: [Token]) -> Assembly {
   reader.assembly(found)
 }
 
-// Passes over the methods that are called on the term's text. Returns none if it has no text.
+// Passes over the methods that are called on the term's text, but not those in its pieces. Returns
+// none if it has no text.
 pub fn assembly_as_written(term: [Token]) -> Assembly? {
   if not may_have_text(term) or start_values(term) == unknown() { return none }
   var reader = Reader {}
@@ -107,12 +108,11 @@ fn Reader.branch_values(edit self, code: [Token]) -> List<Pattern> {
 fn Reader.sum_values(edit self, code: [Token]) -> List<Pattern> {
   if not code.all(can_be_in_sum) { return unknown() }
   if not code.is_empty() { @sums_read.push(span_of(code)) }
-  terms = split(code, "+").map(term => without_cast(term))
-  @joined(terms.map(term => if @ignores_methods {
-    @chain_values(term)
-  } else {
-    @term_values(term)
-  }))
+  @joined(split(code, "+").map(term => @operand_values(without_cast(term))))
+}
+
+fn Reader.operand_values(edit self, term: [Token]) -> List<Pattern> {
+  if @ignores_methods { @chain_values(term) } else { @term_values(term) }
 }
 
 pub fn can_be_in_sum(token: Token) -> Bool {
@@ -152,7 +152,8 @@ pub fn may_have_text(sum: [Token]) -> Bool {
   false
 }
 
-// Those that aren't understood, such as `"…".trim()`. They may still have a string in them.
+// Returns the terms that aren't understood, such as `"…".trim()`. They may still have a string in
+// them.
 pub fn unknown_terms(sum: [Token]) -> List<[Token]> {
   split(sum, "+").filter(term => not term.is_empty() and values(term) == unknown())
 }
