@@ -1,7 +1,9 @@
 # Notes
 
 ## Open questions
-None.
+- Does rule 16 cover a method that's called on an array before it's joined, as in
+  `["errors", code].filter(Boolean).join(".")`? For now it doesn't, since such a method may add or drop any piece.
+  Only `errors` is trusted, which keeps a nested `errors.offline` and not a flat one.
 
 ## Rules that must always hold
 1. Every key in my catalogs is in exactly one of used, possibly used and unused.

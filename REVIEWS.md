@@ -1,5 +1,8 @@
 # Reviews
 
+Mended since these were written: bugs 1 to 3 of the first review, bug 1 of the second, and the mistyped `--keep`.
+The rest are open.
+
 ## 2027-01-07, at b79107a
 Four bugs. The first three delete a key that's on screen, with no warning, and exit with 0. None is in `--only`
 or in saving.
