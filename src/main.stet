@@ -71,12 +71,7 @@ fn warn_of_each(all: [Doubt]) {
   claim every doubt in all { warn_of(doubt) called }
   claim if all.is_empty() { warn_of never called }
 
-  for at, doubt in all {
-    invariant every done in all[..at] { warn_of(done) called }
-    invariant at > 0 or not warn_of called
-
-    warn_of(doubt)
-  }
+  for doubt in all { warn_of(doubt) }
 }
 
 // Such a rule does nothing, and its language is probably mistyped.

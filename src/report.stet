@@ -185,6 +185,7 @@ pub fn check(project: Project) -> Report {
       not result.unused_keys().has(inner.key())
     }
   } by {
+    // The include reaches the inner key by that name, and it reaches nothing that's unused.
     indexed_by_name(indexed, project.entries, inner, name, wanted)
     prove verdicts.all_miss(indexed, text.includes, result.unused_keys())
     verdicts.spares_reached(indexed, text.includes, result.unused_keys(), wanted, inner.key())
