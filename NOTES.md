@@ -1,33 +1,31 @@
 # Notes
 
 ## Open questions
-- Does rule 16 cover a method that's called on an array before it's joined, as in
-  `["errors", code].filter(Boolean).join(".")`? For now it doesn't, since such a method may add or drop any piece.
-  Only `errors` is trusted, which keeps a nested `errors.offline` and not a flat one.
+None.
 
 ## Rules that must always hold
+The limits in README.md are the known exceptions.
+
 1. Every key in my catalogs is in exactly one of used, possibly used and unused.
-2. A key that one of my lookups could produce is never called unused. With `--trust-strings`, what
-   `t(key)` could produce rests on my word.
-3. Deleting the unused keys breaks no message that stays: what it includes stays, and so do its
-   plural variants and the items before it in an array. That covers a message that `--only` leaves.
+2. A key that one of my lookups could produce is never called unused. If a lookup reaches no key, that
+   covers all that it would reach under a prefix.
+3. With `--trust-strings`, what `t(key)` could produce rests on my word. Still, a key that's written or
+   assembled in one expression is never called unused because of a method that's called on that string,
+   or of what's on the next line. That doesn't cover a method that's called on an array before it's joined.
 4. A mention in a comment, or in a message that's itself unused, keeps no key alive.
 5. A lookup is called missing in a language exactly when neither that language nor any of its
    fallbacks has anything for it.
 6. I'm never told that a key is unused without being told of a source file that couldn't be read.
-7. If a lookup reaches no key, nothing that it would reach under a prefix is called unused.
-8. A project with 100,000 keys and thousands of missing lookups is checked in seconds.
-9. Deleting never removes or alters a used, possibly used or spared key, in any language.
-10. After deleting, the same check finds the same used, possibly used and missing, and only the spared
-    and left keys unused.
+7. Deleting never removes or alters a used, possibly used or spared key, in any language. `--only` can
+   only narrow a deletion: a key goes only if it matches a pattern and `--delete` alone would delete it.
+8. Deleting breaks no message that stays, even one that `--only` leaves: what it includes stays, and so do
+   its plural variants and the items before it in an array.
+9. After deleting, the same check finds the same used, possibly used and missing, and only the spared
+   and left keys unused.
+10. No file is written without `--delete`, in a dry run or after a refusal. Without `--force`, a deletion is
+    refused after any warning that a lookup may not have been seen, or that a `--keep` pattern matches no key.
 11. However a run ends, each catalog is valid, and wholly old or wholly new.
-12. No file is written without `--delete`, in a dry run or after a refusal.
-13. With `--only`, a key that matches no pattern is never deleted, in any language.
-14. `--only` never deletes a key that `--delete` alone would keep.
-15. Without `--force`, nothing is written after a warning that nothing calls the functions, that a `--keep`
-    pattern matches no key, or that a string seems to call a lookup function.
-16. With `--trust-strings`, a key that's written or assembled in one expression is never called unused because
-    of a method that's called on it, or of what's on the next line.
+12. A project with 100,000 keys and thousands of missing lookups is checked in seconds.
 
 ## Other rules
 - A key has one verdict for all languages, so one that only the German text includes is kept in each.
