@@ -108,7 +108,7 @@ fn plain_call(after: [Token]) -> Call? {
   match (try code.first()).kind {
     :string(_) => Call { arguments: [code[..1]], rest: code[1..] }
     :group(:round, inner) if not has_type(inner) => Call {
-      arguments: expression.items(inner),
+      arguments: tokens.items(inner),
       rest: code[1..],
     }
     else => none

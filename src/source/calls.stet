@@ -6,6 +6,7 @@ import ./embedded
 import ./expression
 import ./prefixes
 import ./quoted
+import ./sums
 import ./tokens { Element, Token }
 import ./callee
 
@@ -151,14 +152,14 @@ fn has_label(argument: [Token], name: Str) -> Bool {
 // Options that aren't written out in the call may hold anything.
 fn may_set_context(argument: [Token]) -> Bool {
   match argument {
-    [only] if only.kind is :group(:curly, fields) => expression.items(fields).any(is_context_field)
+    [only] if only.kind is :group(:curly, fields) => tokens.items(fields).any(is_context_field)
     [label, equals, ..] if equals.is_symbol("=") => label.is_name("context")
     else => not is_text_or_number(argument)
   }
 }
 
 fn is_text_or_number(code: [Token]) -> Bool {
-  code.first()?.kind is some(:string(_) | :other) and code.all(expression.can_be_in_sum)
+  code.first()?.kind is some(:string(_) | :other) and code.all(sums.can_be_in_sum)
 }
 
 fn is_context_field(field: [Token]) -> Bool {
@@ -178,7 +179,7 @@ fn calls_of(key: [Token], offset: Int) -> List<Call> {
 // back on.
 fn written_queries(key: [Token]) -> List<Query> {
   if key is [only] and only.kind is :group(:square, list) and not list.is_empty() {
-    return [expression.items(list).flat_map(expression.values)]
+    return [tokens.items(list).flat_map(expression.values)]
   }
 
   Set.of(expression.values(key)).map(value => List.filled(1, value))

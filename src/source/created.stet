@@ -3,6 +3,7 @@ import /src/pattern
 import ./callee
 import ./components
 import ./expression
+import ./sums
 import ./tokens { Element, Token }
 
 // Returns none unless the token at `at` ends the function's name in such a call.
@@ -29,9 +30,9 @@ fn is_named(component: [Token], name: Text) -> Bool {
 
 // Whatever isn't written out as an object may set any attribute.
 fn attributes(props: [Token], offset: Int) -> List<Token> {
-  match expression.without_cast(props) {
+  match sums.without_cast(props) {
     [only] if only.kind is :group(:curly, fields) =>
-      expression.items(fields).filter_map(field => attribute(field))
+      tokens.items(fields).filter_map(field => attribute(field))
     [only] if only.kind is :name("null" | "undefined") => []
     [void, _] if void.is_symbol("void") => []
     else => [Token { kind: :attribute(tokens.spread, []), offset }]

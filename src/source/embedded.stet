@@ -4,15 +4,15 @@ import /src/pattern { Pattern }
 import ./calls { Call }
 import ./components
 import ./expression
-import ./strings
+import ./sums
 import ./tokens { Token }
 
 // Each include has the offset of the text that it's in. A piece that's joined into a longer text
 // isn't searched on its own, since it may end in the middle of an include.
 pub fn find(code: [Token]) -> List<Call> {
-  var found = List<Call>(), pieces = Set<expression.Span>()
-  strings.each_sum(code, sum => {
-    if not pieces.has(expression.span_of(sum)) {
+  var found = List<Call>(), pieces = Set<sums.Span>()
+  sums.each_sum(code, sum => {
+    if not pieces.has(sums.span_of(sum)) {
       whole = expression.assembly(sum)
       found.append(includes_in(whole.values, sum[0].offset))
       pieces.extend(whole.pieces)

@@ -2,17 +2,13 @@
 // the answer may be too wide, but never too narrow.
 import /src/pattern { Pattern }
 import ./placeholders
+import ./sums { Span }
 import ./tokens { Piece, Token }
 
 // Joining choices multiplies them. Past this many, a choice is widened to a gap.
 const max_choices = 256
 
 fn unknown() -> List<Pattern> { [pattern.anything()] }
-
-// Where a run of tokens starts, and how many there are.
-pub type Span = (Int, Int)
-
-pub fn span_of(code: [Token]) -> Span { (code[0].offset, code.size) }
 
 // Some values, and the sums whose text has gone into them.
 pub data Assembly { values: List<Pattern>, pieces: List<Span> = [] }
@@ -43,9 +39,9 @@ pub fn assembly(code: [Token]) -> Assembly {
 // Passes over the methods that are called on the term's text, but not those in its pieces. Returns
 // none if it has no text.
 pub fn assembly_as_written(term: [Token]) -> Assembly? {
-  if not may_have_text(term) or start_values(term) == unknown() { return none }
+  if not sums.may_have_text(term) or start_values(term) == unknown() { return none }
   var reader = Reader {}
-  found = reader.chain_values(without_cast(term))
+  found = reader.chain_values(sums.without_cast(term))
   if found == unknown() { none } else { reader.assembly(found) }
 }
 
@@ -58,37 +54,15 @@ fn Reader.values(edit self, code: [Token]) -> List<Pattern> {
 
   // However `a ? b : c` nests, each branch ends at a colon or the end, and has no `?` in it.
   // In Python's `b if a else c`, each starts after an `else` or at the start, and runs to an `if`.
-  split(code, ":").flat_map(part => {
-    split(after_last(part, "?"), "else").flat_map(branch => @branch_values(split(branch, "if")[0]))
+  tokens.split(code, ":").flat_map(part => {
+    tokens.split(after_last(part, "?"), "else")
+      .flat_map(branch => @branch_values(tokens.split(branch, "if")[0]))
   })
 }
 
 fn is_looser_than_choice(token: Token) -> Bool {
   token.kind is :symbol("," | ";" | "=" | "+=" | "||=" | "&&=" | "??=" | "=>" | "...")
     or token.kind is :symbol(":=" | "yield" | "lambda" | "for")
-}
-
-// Empty parts are kept.
-pub fn split(code: [Token], separator: Str) -> List<[Token]> {
-  from code
-
-  var parts = List<[Token]>(), start = 0
-  for at, token in code {
-    if token.is_symbol(separator) {
-      parts.push(code[start..at])
-      start = at + 1
-    }
-  }
-
-  parts.push(code[start..])
-  parts
-}
-
-// The arguments of a call, or the items of an array, which may end with a comma.
-pub fn items(code: [Token]) -> List<[Token]> {
-  var parts = split(code, ",")
-  if parts.last() is some([]) { _ = parts.pop() }
-  parts
 }
 
 fn after_last(code: [Token], symbol: Str) -> [Token] {
@@ -106,56 +80,19 @@ fn Reader.branch_values(edit self, code: [Token]) -> List<Pattern> {
 }
 
 fn Reader.sum_values(edit self, code: [Token]) -> List<Pattern> {
-  if not code.all(can_be_in_sum) { return unknown() }
-  if not code.is_empty() { @sums_read.push(span_of(code)) }
-  @joined(split(code, "+").map(term => @operand_values(without_cast(term))))
+  if not code.all(sums.can_be_in_sum) { return unknown() }
+  if not code.is_empty() { @sums_read.push(sums.span_of(code)) }
+  @joined(tokens.split(code, "+").map(term => @operand_values(sums.without_cast(term))))
 }
 
 fn Reader.operand_values(edit self, term: [Token]) -> List<Pattern> {
   if @ignores_methods { @chain_values(term) } else { @term_values(term) }
 }
 
-pub fn can_be_in_sum(token: Token) -> Bool {
-  :symbol(symbol) = token.kind else return true
-  symbol is "+" | "." | "?." | "*" | "/" | "%" | "as" | "satisfies" | "typeof" | "await"
-}
-
-pub fn without_cast(term: [Token]) -> [Token] {
-  term[..term.find_where(token => token.kind is :symbol("as" | "satisfies")) else term.size]
-}
-
-pub fn follows_value(code: [Token], at: Int) -> Bool {
-  at > 0 and code[at - 1].kind is not :symbol(_)
-}
-
-// Returns the code before the first line that may be meant as a statement of its own. That includes
-// one which JavaScript would join to the last, since it starts with a bracket or a slash.
-pub fn before_next_line(code: [Token]) -> [Token]? {
-  for at, token in code {
-    is_operator = token.kind is :symbol(symbol) and symbol != "/" and not symbol[0].is_letter()
-    if token.starts_line and follows_value(code, at) and not is_operator { return code[..at] }
-  }
-
-  none
-}
-
-// Most code can't give any value but a gap, and this quickly tells which may.
-pub fn may_have_text(sum: [Token]) -> Bool {
-  for at, token in sum {
-    match token.kind {
-      :string(_) | :name("concat") => return true
-      :group(:round | :square, _) if not follows_value(sum, at) => return true
-      else => {}
-    }
-  }
-
-  false
-}
-
 // Returns the terms that aren't understood, such as `"…".trim()`. They may still have a string in
 // them.
 pub fn unknown_terms(sum: [Token]) -> List<[Token]> {
-  split(sum, "+").filter(term => not term.is_empty() and values(term) == unknown())
+  tokens.split(sum, "+").filter(term => not term.is_empty() and values(term) == unknown())
 }
 
 // What a term is before the first call that isn't understood.
@@ -171,7 +108,7 @@ fn Reader.term_values(edit self, term: [Token]) -> List<Pattern> {
     [_, percent, ..] if percent.is_symbol("%") and is_one_operand(term[2..]) =>
       @formatted(term[..1], placeholders.percent)
     [_, dot, method, call] if dot.is_dot() and call.kind is :group(:round, arguments) =>
-      @method_values(term[..1], method, items(arguments))
+      @method_values(term[..1], method, tokens.items(arguments))
     else => unknown()
   }
 }
@@ -185,7 +122,7 @@ fn Reader.chain_values(edit self, term: [Token]) -> List<Pattern> {
     [method, call, ..] = term[at + 1..] else continue
     :group(:round, arguments) = call.kind else continue
     match method.kind {
-      :name("concat") if token.is_dot() => for argument in items(arguments) {
+      :name("concat") if token.is_dot() => for argument in tokens.items(arguments) {
         @append_choices(edit found, @values(argument))
       }
       :name("format" | "format_map") if token.is_dot() => found = filled(found, placeholders.braces)
@@ -233,7 +170,7 @@ fn Reader.method_values(
     (:string(_), :name("join"))
       if arguments is [[only]]
         and only.kind is :group(:square | :round, list)
-        and items(list).size > 1 => @list_values(list, @values(receiver))
+        and tokens.items(list).size > 1 => @list_values(list, @values(receiver))
     else => unknown()
   }
 }
@@ -246,7 +183,7 @@ fn Reader.list_values(edit self, list: [Token], separator: [Pattern]) -> List<Pa
   }
 
   var parts = List<List<Pattern>>()
-  for position, item in items(list) {
+  for position, item in tokens.items(list) {
     if position > 0 { parts.push(separator) }
     parts.push(@values(item))
   }

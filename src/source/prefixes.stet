@@ -3,6 +3,7 @@
 import /src/pattern { Pattern, Query }
 import ./callee
 import ./expression
+import ./sums
 import ./tokens { Token }
 
 pub fn find(code: [Token]) -> List<Pattern> {
@@ -20,7 +21,7 @@ pub fn find(code: [Token]) -> List<Pattern> {
 fn values_of(prefix: [Token]) -> List<Pattern> {
   values = expression.values(prefix)
   if values.has(pattern.anything()) { return values }
-  values + expression.values(expression.before_next_line(prefix) else return values)
+  values + expression.values(sums.before_next_line(prefix) else return values)
 }
 
 fn prefix_code(level: [Token], at: Int) -> [Token]? {

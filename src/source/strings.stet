@@ -3,21 +3,22 @@ import /src/pattern { Pattern }
 import ./calls { Call }
 import ./expression
 import ./prefixes
+import ./sums
 import ./tokens { Token }
 
 // A string is trusted as it's written, whatever is called on it. Those that a method may change
 // come last, so that they're only blamed for keys that no other in the file explains.
 pub fn find(code: [Token]) -> List<Call> {
   var found = List<Call>(), changed = List<Call>()
-  each_sum(code, sum => {
-    if not expression.may_have_text(sum) { return }
+  sums.each_sum(code, sum => {
+    if not sums.may_have_text(sum) { return }
     values = expression.values(sum)
     found.append(trusted(values, sum[0].offset))
     if values.all(value => value.is_literal()) { return }
 
     var written = expression.unknown_terms(sum).flat_map(expression.start_values)
       + expression.values_as_written(sum)
-    if expression.before_next_line(sum) is some(first) {
+    if sums.before_next_line(sum) is some(first) {
       written.append(expression.values_as_written(first))
     }
 
@@ -37,7 +38,7 @@ fn trusted(values: [Pattern], offset: Int) -> List<Call> {
 // lookup of it would in this file.
 pub fn literals(code: [Token]) -> List<Call> {
   var found = List<Call>()
-  each_sum(code, sum => {
+  sums.each_sum(code, sum => {
     found.append(literals_of(sum))
 
     // A term that isn't understood, such as `"…".trim()`, may still be the string in it.
@@ -58,30 +59,6 @@ fn literals_of(sum: [Token]) -> List<Call> {
   expression.values(sum)
     .filter(value => value.is_literal())
     .map(value => Call { query: [value], offset: sum[0].offset })
-}
-
-// Calls `visit` with each run of terms that may be joined into one string, at any depth.
-pub fn each_sum(code: [Token], visit: fn([Token])) {
-  tokens.each_level(code, level => {
-    var start = 0
-    for end in 0..=level.size {
-      is_operator = end == level.size or not expression.can_be_in_sum(level[end])
-      if not is_operator and not starts_statement(level, end) { continue }
-
-      if start < end { visit(level[start..end]) }
-      start = if is_operator { end + 1 } else { end }
-    }
-  })
-}
-
-// Where semicolons are left out, a statement starts with a value that directly follows another.
-fn starts_statement(level: [Token], at: Int) -> Bool {
-  expression.follows_value(level, at)
-    and level[at].kind is :name(_)
-      | :string(_)
-      | :other
-      | :group(:curly, _)
-      | :symbol("await" | "typeof")
 }
 
 // A string such as "errors." is probably the start of a key.

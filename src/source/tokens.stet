@@ -165,3 +165,26 @@ pub fn each_level(code: [Token], visit: fn([Token])) {
     }
   }
 }
+
+// Empty parts are kept.
+pub fn split(code: [Token], separator: Str) -> List<[Token]> {
+  from code
+
+  var parts = List<[Token]>(), start = 0
+  for at, token in code {
+    if token.is_symbol(separator) {
+      parts.push(code[start..at])
+      start = at + 1
+    }
+  }
+
+  parts.push(code[start..])
+  parts
+}
+
+// The arguments of a call, or the items of an array, which may end with a comma.
+pub fn items(code: [Token]) -> List<[Token]> {
+  var parts = split(code, ",")
+  if parts.last() is some([]) { _ = parts.pop() }
+  parts
+}

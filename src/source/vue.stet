@@ -103,7 +103,7 @@ fn markup_code(text: Str, start: Int) -> List<Token> {
 
 // Vue 2's `a | f(b) | g` becomes `f(a, b) g(…)`, where `…` is a text that isn't known.
 fn filters_as_calls(take code: List<Token>) -> List<Token> {
-  stages = expression.split(code, "|")
+  stages = tokens.split(code, "|")
   if stages.size == 1 { return code }
 
   var found = List<Token>(), arguments: List<Token> = stages[0]
