@@ -179,7 +179,7 @@ fn calls_of(key: [Token], offset: Int) -> List<Call> {
 // back on.
 fn written_queries(key: [Token]) -> List<Query> {
   if key is [only] and only.kind is :group(:square, list) and not list.is_empty() {
-    return [tokens.items(list).flat_map(expression.values)]
+    return [tokens.items(list).flat_map(item => expression.values(item))]
   }
 
   Set.of(expression.values(key)).map(value => List.filled(1, value))

@@ -20,11 +20,11 @@ pub fn find(code: [Token]) -> List<Call> {
 
     // A term that isn't understood, such as `"…".trim()`, may still show the text in it.
     for term in expression.unknown_terms(sum) {
-      if expression.assembly_as_written(term) is some(start) {
-        found.append(includes_in(start.values, term[0].offset) + in_tokens(term[1..]))
-        pieces.extend(start.pieces)
+      if term.text() is some(text) {
+        found.append(includes_in(text.values, term.code[0].offset) + in_tokens(term.code[1..]))
+        pieces.extend(text.pieces)
       } else {
-        found.append(in_tokens(term))
+        found.append(in_tokens(term.code))
       }
     }
   })

@@ -1,5 +1,7 @@
-// Works out which strings an expression can produce. Whatever isn't understood becomes a gap, so
-// the answer may be too wide, but never too narrow.
+// Works out which strings an expression can produce, with a gap for whatever isn't understood.
+//
+// Call `values`, or `assembly` if you also have to know which inner code the text came from. Where
+// they leave a gap for a term that may still have text in it, `unknown_terms` finds that term.
 import /src/pattern { Pattern }
 import ./placeholders
 import ./sums { Span }
@@ -8,40 +10,60 @@ import ./tokens { Piece, Token }
 // Joining choices multiplies them. Past this many, a choice is widened to a gap.
 const max_choices = 256
 
-fn unknown() -> List<Pattern> { [pattern.anything()] }
+// The tokens in a term such as `"a".concat(b)`: a value, a dot, a name and the arguments.
+const call_size = 4
+
+// What to make of code that's called on a string and isn't understood, as in `"a".trim()`.
+pub type Reading =
+  | cautious    // It may give any text. The values may be too wide, but are never too narrow.
+  | as_written  // It leaves the string as it is. That's a guess, so the values may be too narrow.
 
 // Some values, and the sums whose text has gone into them.
 pub data Assembly { values: List<Pattern>, pieces: List<Span> = [] }
 
+// A term that could be any text by a cautious reading, such as `"a".trim()` or `f("a")`.
+pub data UnknownTerm { code: [Token] }
+
 type Reader {
-  ignores_methods: Bool = false,
+  reading: Reading = :cautious,
   sums_read: List<Span> = [],
   has_dropped_text: Bool = false,  // Whether any text that was read has been widened to a gap.
 }
 
-pub fn values(code: [Token]) -> List<Pattern> {
-  var reader = Reader {}
+fn unknown() -> List<Pattern> { [pattern.anything()] }
+
+pub fn values(code: [Token], reading: Reading = :cautious) -> List<Pattern> {
+  var reader = Reader { reading }
   reader.values(code)
 }
 
-// Takes a method that isn't understood to leave its string as it is, so this may be too narrow.
-pub fn values_as_written(code: [Token]) -> List<Pattern> {
-  var reader = Reader { ignores_methods: true }
-  reader.values(code)
-}
-
+// The values are read cautiously.
 pub fn assembly(code: [Token]) -> Assembly {
   var reader = Reader {}
   found = reader.values(code)
   reader.assembly(found)
 }
 
-// Passes over the methods that are called on the term's text, but not those in its pieces. Returns
-// none if it has no text.
-pub fn assembly_as_written(term: [Token]) -> Assembly? {
-  if not sums.may_have_text(term) or start_values(term) == unknown() { return none }
+pub fn unknown_terms(sum: [Token]) -> List<UnknownTerm> {
+  tokens.split(sum, "+").filter_map(code => if not code.is_empty() and values(code) == unknown() {
+    UnknownTerm { code }
+  } else {
+    none
+  })
+}
+
+// The values of its first token, together with the call on that if the two are understood.
+pub fn UnknownTerm.start(self) -> List<Pattern> {
+  with_call = values(@code.first_items(call_size))
+  if with_call == unknown() { values(@code.first_items(1)) } else { with_call }
+}
+
+// Reads the term itself as it's written, and the code inside it cautiously. Returns none if it
+// doesn't start with any text.
+pub fn UnknownTerm.text(self) -> Assembly? {
+  if not sums.may_have_text(@code) or @start() == unknown() { return none }
   var reader = Reader {}
-  found = reader.chain_values(sums.without_cast(term))
+  found = reader.term_values(sums.without_cast(@code), :as_written)
   if found == unknown() { none } else { reader.assembly(found) }
 }
 
@@ -82,59 +104,79 @@ fn Reader.branch_values(edit self, code: [Token]) -> List<Pattern> {
 fn Reader.sum_values(edit self, code: [Token]) -> List<Pattern> {
   if not code.all(sums.can_be_in_sum) { return unknown() }
   if not code.is_empty() { @sums_read.push(sums.span_of(code)) }
-  @joined(tokens.split(code, "+").map(term => @operand_values(sums.without_cast(term))))
+  @joined(tokens.split(code, "+").map(term => @term_values(sums.without_cast(term), @reading)))
 }
 
-fn Reader.operand_values(edit self, term: [Token]) -> List<Pattern> {
-  if @ignores_methods { @chain_values(term) } else { @term_values(term) }
-}
-
-// Returns the terms that aren't understood, such as `"…".trim()`. They may still have a string in
-// them.
-pub fn unknown_terms(sum: [Token]) -> List<[Token]> {
-  tokens.split(sum, "+").filter(term => not term.is_empty() and values(term) == unknown())
-}
-
-// What a term is before the first call that isn't understood.
-pub fn start_values(term: [Token]) -> List<Pattern> {
-  with_call = values(term.first_items(4))
-  if with_call == unknown() { values(term.first_items(1)) } else { with_call }
-}
-
-fn Reader.term_values(edit self, term: [Token]) -> List<Pattern> {
-  match term {
-    [only] if only.kind is :string(pieces) => @joined(pieces.map(piece => @piece_values(piece)))
-    [only] if only.kind is :group(:round, inner) => @values(inner)
-    [_, percent, ..] if percent.is_symbol("%") and is_one_operand(term[2..]) =>
-      @formatted(term[..1], placeholders.percent)
-    [_, dot, method, call] if dot.is_dot() and call.kind is :group(:round, arguments) =>
-      @method_values(term[..1], method, tokens.items(arguments))
-    else => unknown()
-  }
-}
-
-// Follows whatever adds to a term's first string or fills it in, and passes over all else.
-fn Reader.chain_values(edit self, term: [Token]) -> List<Pattern> {
+// A term starts with a value or a call of `join`. Each step after that changes the text.
+fn Reader.term_values(edit self, term: [Token], reading: Reading) -> List<Pattern> {
   is_join = term is [_, dot, method, ..] and dot.is_dot() and method.is_name("join")
-  var found = @term_values(term.first_items(if is_join { 4 } else { 1 }))
-  for at, token in term {
-    if token.is_symbol("%") { return filled(found, placeholders.percent) }
-    [method, call, ..] = term[at + 1..] else continue
-    :group(:round, arguments) = call.kind else continue
-    match method.kind {
-      :name("concat") if token.is_dot() => for argument in tokens.items(arguments) {
+  start = term.first_items(if is_join { call_size } else { 1 })
+  steps: List<Step> = match reading {
+    :as_written => all_steps(term)
+    :cautious if start.size == term.size => []
+    :cautious => [only_step(term) else return unknown()]
+  }
+
+  var found = if is_join { @join_values(start) } else { @operand_values(start) }
+  for step in steps {
+    match step {
+      :concat(arguments) => for argument in tokens.items(arguments) {
         @append_choices(edit found, @values(argument))
       }
-      :name("format" | "format_map") if token.is_dot() => found = filled(found, placeholders.braces)
-      else => {}
+      :format | :format_map => found = @filled(found, placeholders.braces, reading)
+      :percent => found = @filled(found, placeholders.percent, reading)
     }
   }
 
   found
 }
 
-fn filled(templates: [Pattern], read: fn(Str) -> Pattern) -> List<Pattern> {
-  templates.map(template => pattern.with_gaps_between(template.pieces().map(piece => read(piece))))
+// The ways to add to a string or fill it in that are understood.
+type Step = concat(arguments: [Token]) | format | format_map | percent
+
+fn step_at(term: [Token], at: Int) -> Step? {
+  if term[at].is_symbol("%") { return :percent }
+  [dot, method, call, ..] = term[at..] else return none
+  :group(:round, arguments) = call.kind else return none
+  match method.kind {
+    :name("concat") if dot.is_dot() => :concat(arguments)
+    :name("format") if dot.is_dot() => :format
+    :name("format_map") if dot.is_dot() => :format_map
+    else => none
+  }
+}
+
+// Passes over all other code. What follows a `%` is its operand, and isn't called on the string.
+fn all_steps(term: [Token]) -> List<Step> {
+  var steps = List<Step>()
+  for at in 0..term.size {
+    step = step_at(term, at) else continue
+    steps.push(step)
+    if step is :percent { break }
+  }
+
+  steps
+}
+
+// Returns none unless one step is surely all that the term does. A method only counts on a string
+// in quotes, since another value may have its own method of that name.
+fn only_step(term: [Token]) -> Step? {
+  step = try step_at(term, 1)
+  is_sure = match step {
+    :concat(_) | :format => term.size == call_size and term[0].kind is :string(_)
+    :format_map => false
+    :percent => term[2..].all(token => token.is_dot() or token.kind is not :symbol(_))
+  }
+
+  if is_sure { step } else { none }
+}
+
+fn Reader.operand_values(edit self, operand: [Token]) -> List<Pattern> {
+  match operand.first()?.kind {
+    some(:string(pieces)) => @joined(pieces.map(piece => @piece_values(piece)))
+    some(:group(:round, inner)) => @values(inner)
+    else => unknown()
+  }
 }
 
 fn Reader.piece_values(edit self, piece: Piece) -> List<Pattern> {
@@ -145,32 +187,34 @@ fn Reader.piece_values(edit self, piece: Piece) -> List<Pattern> {
   }
 }
 
-fn is_one_operand(code: [Token]) -> Bool {
-  code.all(token => token.is_dot() or token.kind is not :symbol(_))
-}
-
-fn Reader.formatted(edit self, template: [Token], read: fn(Str) -> Pattern) -> List<Pattern> {
-  templates = @term_values(template)
-  if not templates.all(value => value.is_literal()) { @has_dropped_text = true }
-  templates.map(value => if value.is_literal() { read(value.head) } else { pattern.anything() })
-}
-
-fn Reader.method_values(
+// A gap in a format may hold part of a placeholder, so a cautious reading gives up on that format.
+fn Reader.filled(
   edit self,
-  receiver: [Token],
-  method: Token,
-  arguments: [[Token]],
+  formats: [Pattern],
+  read: fn(Str) -> Pattern,
+  reading: Reading,
 ) -> List<Pattern> {
-  match (receiver[0].kind, method.kind) {
-    (:string(pieces), :name("concat")) =>
-      @joined(pieces.map(piece => @piece_values(piece)) + arguments.map(code => @values(code)))
-    (:string(_), :name("format")) => @formatted(receiver, placeholders.braces)
-    (:group(:square, list), :name("join")) if arguments is [separator] =>
-      @list_values(list, @values(separator))
-    (:string(_), :name("join"))
-      if arguments is [[only]]
+  formats.map(format => {
+    if reading == :cautious and not format.is_literal() {
+      @has_dropped_text = true
+      return pattern.anything()
+    }
+
+    pattern.with_gaps_between(format.pieces().map(piece => read(piece)))
+  })
+}
+
+// Reads JavaScript's `[a, b].join(".")` and Python's `".".join([a, b])`.
+fn Reader.join_values(edit self, code: [Token]) -> List<Pattern> {
+  [receiver, _, _, call] = code else return unknown()
+  :group(:round, inner) = call.kind else return unknown()
+  [argument] = tokens.items(inner) else return unknown()
+  match receiver.kind {
+    :group(:square, list) => @list_values(list, @values(argument))
+    :string(_)
+      if argument is [only]
         and only.kind is :group(:square | :round, list)
-        and tokens.items(list).size > 1 => @list_values(list, @values(receiver))
+        and tokens.items(list).size > 1 => @list_values(list, @values(code[..1]))
     else => unknown()
   }
 }

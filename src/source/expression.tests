@@ -26,6 +26,17 @@ test "what might change the text is unknown" {
   expect js(source) == "*"
 }
 
+fn both_readings(code: [Token]) -> List<Text> {
+  Reading.all.map(reading => pattern.query_text(values(code, reading)))
+}
+
+test "only a reading as written goes past what isn't surely understood" {
+  expect both_readings(javascript.read(`'a.'.trim().concat(x, '.b')`)) == ["*", "a.*.b"]
+  expect both_readings(javascript.read(`x.concat('.b')`)) == ["*", "*.b"]
+  expect both_readings(python.read(`"a.{b}".format_map(x)`)) == ["*", "a.*"]
+  expect both_readings(python.read(`f"{x}.%s.b" % y`)) == ["*", "*.*.b"]
+}
+
 test "a long run of choices is widened, and still covers them all" {
   found = values(javascript.read("(c ? 'a' : 'b') + ".repeat(40) + "'!'"))
   expect found.size == max_choices and found.any(key => key.matches("ab".repeat(20) + "!"))

@@ -6,28 +6,36 @@ import ./prefixes
 import ./sums
 import ./tokens { Token }
 
-// A string is trusted as it's written, whatever is called on it. Those that a method may change
+// A string is trusted as it's written, whatever is called on it. Those that are only guessed at
 // come last, so that they're only blamed for keys that no other in the file explains.
 pub fn find(code: [Token]) -> List<Call> {
-  var found = List<Call>(), changed = List<Call>()
+  var sure = List<Call>(), guessed = List<Call>()
   sums.each_sum(code, sum => {
     if not sums.may_have_text(sum) { return }
+
+    // The cautious reading is all that's needed for code such as `"tabs." + id`.
     values = expression.values(sum)
-    found.append(trusted(values, sum[0].offset))
+    sure.append(trusted(values, sum[0].offset))
     if values.all(value => value.is_literal()) { return }
 
-    var written = expression.unknown_terms(sum).flat_map(expression.start_values)
-      + expression.values_as_written(sum)
-    if sums.before_next_line(sum) is some(first) {
-      written.append(expression.values_as_written(first))
-    }
-
-    changed.append(
-      trusted(Set.of(written).keys().filter(value => not values.has(value)), sum[0].offset)
-    )
+    others = Set.of(guesses(sum)).keys().filter(value => not values.has(value))
+    guessed.append(trusted(others, sum[0].offset))
   })
 
-  found + changed
+  sure + guessed
+}
+
+// Each of these three guesses finds keys that the others miss.
+fn guesses(sum: [Token]) -> List<Pattern> {
+  // A method may cut off what was added, as in `"a.".concat(b).concat("?c").split("?")[0]`.
+  starts = expression.unknown_terms(sum).flat_map(term => term.start())
+
+  // A key may go on after a method, as in `"a".trim() + "." + b`.
+  whole = expression.values(sum, :as_written)
+
+  // With no semicolon, a next line such as `(a) + "b"` would be read as adding to the key.
+  first_line = sums.before_next_line(sum) else return starts + whole
+  starts + whole + expression.values(first_line, :as_written)
 }
 
 fn trusted(values: [Pattern], offset: Int) -> List<Call> {
@@ -43,8 +51,8 @@ pub fn literals(code: [Token]) -> List<Call> {
 
     // A term that isn't understood, such as `"…".trim()`, may still be the string in it.
     for term in expression.unknown_terms(sum) {
-      for at, token in term {
-        if token.kind is :string(_) { found.append(literals_of(term[at..at + 1])) }
+      for at, token in term.code {
+        if token.kind is :string(_) { found.append(literals_of(term.code[at..at + 1])) }
       }
     }
   })
