@@ -21,7 +21,7 @@ pub fn of_inputs(
   if not catalogs.skipped.is_empty() { found.push(:unread_catalogs(catalogs.skipped)) }
   if not code.skipped.is_empty() { found.push(:unsearched_sources(code.skipped)) }
   if code.unread_blocks > 0 { found.push(:unread_blocks(code.unread_blocks)) }
-  if not code.has_call { found.push(:no_calls(functions)) }
+  if not code.calls_a_function { found.push(:no_calls(functions)) }
   if code.quoted_calls.first() is some(first) {
     found.push(:quoted_calls(first, code.quoted_calls.size))
   }

@@ -25,10 +25,11 @@ pub data Catalogs {
 
 pub data Sources {
   lookups: List<Lookup> = [],
-  has_call: Bool = false,  // Whether any lookup calls one of the functions, as a tag doesn't.
+  // Whether any lookup calls one of the functions, as a tag doesn't.
+  calls_a_function: Bool = false,
   quoted_calls: List<Site> = [],  // The strings that seem to call one.
-  strings: List<Lookup> = [],
-  literals: List<Lookup> = [],
+  trusted_strings: List<Lookup> = [],
+  sparing_strings: List<Lookup> = [],
   skipped: Skipped = Map(),
   unread_blocks: Int = 0,
 }
@@ -216,10 +217,10 @@ pub fn read_sources(roots: [Path], excluded: [Text], wanted: sources.Wanted) -> 
     has_source = true
     found = sources.search(file.path.display(), syntax, io.read_text(file.path), wanted)
     all.lookups.append(found.lookups)
-    if found.has_call { all.has_call = true }
+    if found.calls_a_function { all.calls_a_function = true }
     all.quoted_calls.append(found.quoted_calls)
-    all.strings.append(found.strings)
-    all.literals.append(found.literals)
+    all.trusted_strings.append(found.trusted_strings)
+    all.sparing_strings.append(found.sparing_strings)
     all.unread_blocks += found.unread_blocks
   }
 

@@ -125,20 +125,21 @@ fn load(options: Options) -> Loaded {
     warn_of never called
       and last inputs.read_sources returned code
       and code.unread_blocks <= 0
-      and code.has_call
+      and code.calls_a_function
       and code.quoted_calls.is_empty()
   }
 
   claim if succeeds {
-    last inputs.read_sources returned code and result.project.literals == code.literals
+    last inputs.read_sources returned code
+      and result.project.sparing_strings == code.sparing_strings
   }
 
   catalogs = inputs.read_catalogs(options.catalogs.map(file => file.path()))
   fallbacks = options.fallbacks.map(rule => read_fallback(rule, catalogs.languages))
   wanted = sources.Wanted {
     calls: calls.Options { functions: options.functions, attributes: options.attributes },
-    has_strings: options.trust_strings,
-    has_literals: options.delete,
+    finds_trusted_strings: options.trust_strings,
+    finds_sparing_strings: options.delete,
   }
 
   code = inputs.read_sources(options.sources.map(file => file.path()), options.exclude, wanted)
@@ -151,8 +152,8 @@ fn load(options: Options) -> Loaded {
     entries: catalogs.entries,
     lookups: code.lookups,
     kept: options.keep.map(text => Lookup { query: [pattern.parse(text)], site: :option }),
-    trusted_strings: if options.trust_strings { code.strings } else { none },
-    literals: code.literals,
+    trusted_strings: if options.trust_strings { code.trusted_strings } else { none },
+    sparing_strings: code.sparing_strings,
     only: options.only.map(text => pattern.parse(text)),
   }
 

@@ -21,7 +21,7 @@ pub data Project {
   // The strings in the sources, if the user says that an opaque lookup only asks for one of those.
   trusted_strings: List<Lookup>? = none,
   // The strings with no gaps in the sources, if keys are to be deleted. They spare what they name.
-  literals: List<Lookup> = [],
+  sparing_strings: List<Lookup> = [],
   // If there are any of these, a key is only deleted if it matches one.
   only: List<Pattern> = [],
 }
@@ -254,7 +254,7 @@ pub fn check(project: Project) -> Report {
   // The harm that must never happen: a key is deleted though a string in the sources is its name.
   claim every entry in project.entries {
     every wanted: Pattern {
-      if has_pattern(project.literals, wanted) and sparing.names(indexed, wanted, entry) {
+      if has_pattern(project.sparing_strings, wanted) and sparing.names(indexed, wanted, entry) {
         not result.deletable.has(entry.key())
       }
     }
@@ -268,7 +268,7 @@ pub fn check(project: Project) -> Report {
   lookups = project.all_lookups(reaching(all, project.kept))
   clear = project.lookups.filter(call => not call.is_opaque())
   judged = verdicts.judge(all, lookups.map(call => call.query), clear.map(call => call.query))
-  spared = sparing.find(all, project.entries, judged.unused, project.literals)
+  spared = sparing.find(all, project.entries, judged.unused, project.sparing_strings)
   found = gather(project, all, lookups, judged, spared)
   prove every call in project.lookups {
     queries.has(call.query) or (project.trusted_strings is not none and call.is_opaque())

@@ -3,6 +3,7 @@ import scan
 import ./lookup { Lookup, Site }
 import ./source/calls
 import ./source/javascript
+import ./source/placed { PlacedQuery }
 import ./source/python
 import ./source/strings
 import ./source/tokens { SyntaxError, Token }
@@ -11,14 +12,18 @@ import ./spelling
 
 pub type Syntax = javascript | typescript | vue | python
 
-pub data Wanted { calls: calls.Options, has_strings: Bool, has_literals: Bool = false }
+pub data Wanted {
+  calls: calls.Options,
+  finds_trusted_strings: Bool,
+  finds_sparing_strings: Bool = false,
+}
 
 pub data Found {
   lookups: List<Lookup>,
-  has_call: Bool,
+  calls_a_function: Bool,
   quoted_calls: List<Site>,
-  strings: List<Lookup>,
-  literals: List<Lookup>,
+  trusted_strings: List<Lookup>,
+  sparing_strings: List<Lookup>,
   unread_blocks: Int,
 }
 
@@ -62,17 +67,25 @@ pub fn search(file: Str, syntax: Syntax, text: Str, wanted: Wanted) -> Found {
   found = calls.find(code, wanted.calls)
   Found {
     lookups: located(found.lookups, file, lines),
-    has_call: found.has_call,
+    calls_a_function: found.calls_a_function,
     quoted_calls: found.quoted_calls.map(offset => Site.source(file, lines.line_at(offset))),
-    strings: if wanted.has_strings { located(strings.find(code), file, lines) } else { [] },
-    literals: if wanted.has_literals { located(strings.literals(code), file, lines) } else { [] },
+    trusted_strings: if wanted.finds_trusted_strings {
+      located(strings.trusted(code), file, lines)
+    } else {
+      []
+    },
+    sparing_strings: if wanted.finds_sparing_strings {
+      located(strings.sparing(code), file, lines)
+    } else {
+      []
+    },
     unread_blocks: vue.count_i18n_blocks(code),
   }
 }
 
-fn located(found: [calls.Call], file: Str, lines: scan.LineIndex) -> List<Lookup> {
-  found.map(call => Lookup {
-    query: spelling.with_dotted(call.query),
-    site: :source(file, lines.line_at(call.offset)),
+fn located(found: [PlacedQuery], file: Str, lines: scan.LineIndex) -> List<Lookup> {
+  found.map(one => Lookup {
+    query: spelling.with_dotted(one.query),
+    site: :source(file, lines.line_at(one.offset)),
   })
 }

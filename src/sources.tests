@@ -4,8 +4,8 @@ expect syntax_of("a/b.test.TSX") == :javascript and syntax_of("a.js/README") is 
 
 const everything = Wanted {
   calls: calls.Options { functions: ["t"] },
-  has_strings: true,
-  has_literals: true,
+  finds_trusted_strings: true,
+  finds_sparing_strings: true,
 }
 
 // The pieces that move a reader from one state to another.
@@ -74,7 +74,7 @@ test "any source is either searched or refused" (syntax: Syntax, picks: List<u8>
 
 fn outcome(syntax: Syntax, text: Str) -> Text {
   found = search("file", syntax, text, everything) catch e { return e.message }
-  "{found.lookups} {found.strings} {found.literals}"
+  "{found.lookups} {found.trusted_strings} {found.sparing_strings}"
 }
 
 test "a byte-order mark changes nothing, whatever follows it" (syntax: Syntax, picks: List<u8>) {
@@ -107,8 +107,8 @@ test "the deepest code that's allowed fits on the stack" {
   }
 }
 
-fn literals(syntax: Syntax, text: Str) -> Text {
-  search("file", syntax, text, everything).literals
+fn sparing_strings(syntax: Syntax, text: Str) -> Text {
+  search("file", syntax, text, everything).sparing_strings
     .map(string => pattern.query_text(string.query))
     .join(", ")
 }
@@ -128,11 +128,17 @@ test "a string with no gaps is found wherever it's written" {
     (Syntax.vue, `<template><Tab label="save" /><!-- 'old' --></template>`),
     (Syntax.vue, `<template>{{ 'save' | tc }}</template>`),
   )
-  expect literals(syntax, text) == "save"
+  expect sparing_strings(syntax, text) == "save"
 }
 
-expect literals(:javascript, "f('a' + x, `b$\{x}`, x + 'c')") == ""
-expect literals(:javascript, "f(g('a'), 'Wait...', '?', on ? 'b' : 'c')") == "a, Wait..., ?, b, c"
-expect literals(:javascript, "f('a[0]', 'app:a:b')") == "a[0] | a.0, app:a:b | app:a.b"
-expect literals(:javascript, "useTranslations('Cart'); f('a')") == "Cart | Cart.Cart, a | Cart.a"
-expect literals(:javascript, "useTranslations(name); f('a')") == "a | *.a"
+expect sparing_strings(:javascript, "f('a' + x, `b$\{x}`, x + 'c')") == ""
+
+expect sparing_strings(:javascript, "f(g('a'), 'Wait...', '?', on ? 'b' : 'c')")
+  == "a, Wait..., ?, b, c"
+
+expect sparing_strings(:javascript, "f('a[0]', 'app:a:b')") == "a[0] | a.0, app:a:b | app:a.b"
+
+expect sparing_strings(:javascript, "useTranslations('Cart'); f('a')")
+  == "Cart | Cart.Cart, a | Cart.a"
+
+expect sparing_strings(:javascript, "useTranslations(name); f('a')") == "a | *.a"

@@ -19,12 +19,12 @@ pub spec fn names(all: Index, wanted: Pattern, entry: Entry) -> Bool {
   }
 }
 
-// Returns each of the `unused` keys that's spared, with the first of the `literals` that spares it.
-pub fn find(all: Index, entries: [Entry], unused: [Text], literals: [Lookup]) -> Map<Text, Lookup> {
+// Returns each of the `unused` keys that's spared, with the first of the `strings` that spares it.
+pub fn find(all: Index, entries: [Entry], unused: [Text], strings: [Lookup]) -> Map<Text, Lookup> {
   claim every id, _ in result { unused.has(id) }
   claim every entry in entries {
     every wanted: Pattern {
-      if unused.has(entry.key()) and has_pattern(literals, wanted) and names(all, wanted, entry) {
+      if unused.has(entry.key()) and has_pattern(strings, wanted) and names(all, wanted, entry) {
         result.has(entry.key())
       }
     }
@@ -38,12 +38,12 @@ pub fn find(all: Index, entries: [Entry], unused: [Text], literals: [Lookup]) ->
     }
   }
 
-  if literals.is_empty() { return Map() }
+  if strings.is_empty() { return Map() }
 
-  named = first_to_name(by_own_names(all, entries, Set.of(unused)), literals)
+  named = first_to_name(by_own_names(all, entries, Set.of(unused)), strings)
   kept = verdicts.kept_with(all, named.keys())
   namers = named.values()
-  spared = Map.of_pairs(unused.filter_map(id => (id, literals[namers[try kept.get(id)]])))
+  spared = Map.of_pairs(unused.filter_map(id => (id, strings[namers[try kept.get(id)]])))
   prove every id: Text { spared.has(id) == (unused.has(id) and kept.has(id)) }
   spec others = all.keys.keys().filter(id => not kept.has(id))
   spec rest = unused.filter(id => not spared.has(id))
@@ -91,13 +91,13 @@ fn by_own_names(all: Index, entries: [Entry], ids: Set<Text>) -> Index {
 }
 
 // Returns each key that's named, with the position of the first string that does, in that order.
-fn first_to_name(own: Index, literals: [Lookup]) -> Map<Text, Int> {
+fn first_to_name(own: Index, strings: [Lookup]) -> Map<Text, Int> {
   claim every wanted: Pattern, id: Text {
-    if has_pattern(literals, wanted) and own.can_reach(wanted, id) { result.has(id) }
+    if has_pattern(strings, wanted) and own.can_reach(wanted, id) { result.has(id) }
   }
 
   var first_with = Map<Pattern, Int>()
-  for position, string in literals {
+  for position, string in strings {
     for wanted in string.query { _ = first_with.get_or_insert(wanted, position) }
   }
 

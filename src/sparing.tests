@@ -6,8 +6,9 @@ fn spared(files: [(Str, Str)], lookups: Str, strings: Str) -> Text {
   entries = entries_of(files)
   all = Index(keys.merge(entries), keys.namespaces(entries))
   queries = lookups.words().map(word => List.filled(1, pattern.parse(word)))
-  literals = strings.words().map(word => Lookup { query: [pattern.parse(word)], site: :option })
-  find(all, entries, verdicts.judge(all, queries, queries).unused, literals)
+  sparing_strings =
+    strings.words().map(word => Lookup { query: [pattern.parse(word)], site: :option })
+  find(all, entries, verdicts.judge(all, queries, queries).unused, sparing_strings)
     .map((id, string) => "{id}={pattern.query_text(string.query)}")
     .join(" ")
 }

@@ -160,7 +160,7 @@ fn expect_found(syntax: Syntax, marked: Str) {
   line = marked.cut_text("▸").0.count("\n") + 1
   wanted = sources.Wanted {
     calls: calls.Options { functions: ["t"], attributes: ["labelKey"] },
-    has_strings: false,
+    finds_trusted_strings: false,
   }
 
   found = sources.search("file", syntax, marked.replace("▸", ""), wanted)
@@ -294,7 +294,11 @@ test "each wrapper is read in each of a template's slots" {
 
 // Whether the one lookup in the code could ask for the key.
 fn can_ask(syntax: Syntax, code: Str, key: Str) -> Bool {
-  wanted = sources.Wanted { calls: calls.Options { functions: ["t"] }, has_strings: false }
+  wanted = sources.Wanted {
+    calls: calls.Options { functions: ["t"] },
+    finds_trusted_strings: false,
+  }
+
   lookups = sources.search("file", syntax, code, wanted).lookups
   expect lookups.size == 1
   lookups[0].query.any(one => one.matches(key))
@@ -473,7 +477,11 @@ test "a library's component is one lookup, wherever its key comes from" {
 
 // Each lookup in the code, after its line.
 fn lookups_in(syntax: Syntax, code: Str) -> List<Text> {
-  wanted = sources.Wanted { calls: calls.Options { functions: ["t"] }, has_strings: false }
+  wanted = sources.Wanted {
+    calls: calls.Options { functions: ["t"] },
+    finds_trusted_strings: false,
+  }
+
   sources.search("", syntax, code, wanted).lookups
     .map(call => "{call.site.text()} {pattern.query_text(call.query)}")
 }
@@ -754,7 +762,11 @@ test "a brace starts a block in a Vue script, and an object in a binding" {
 }
 
 fn quoted_calls_in(code: Str) -> List<Text> {
-  wanted = sources.Wanted { calls: calls.Options { functions: ["t", "tr"] }, has_strings: false }
+  wanted = sources.Wanted {
+    calls: calls.Options { functions: ["t", "tr"] },
+    finds_trusted_strings: false,
+  }
+
   sources.search("", :javascript, code, wanted).quoted_calls.map(site => site.text())
 }
 

@@ -1,16 +1,15 @@
 // Finds the calls of the lookup functions, and what each one asks for.
 import /src/pattern { Query }
+import ./callee
 import ./components
 import ./created
 import ./embedded
 import ./expression
+import ./placed { PlacedQuery }
 import ./prefixes
 import ./quoted
 import ./sums
 import ./tokens { Element, Token }
-import ./callee
-
-pub data Call { query: Query, offset: Int }
 
 pub data Options {
   functions: List<Text>,
@@ -22,47 +21,49 @@ const argument_attributes: List<Text> = ["defaults", "values", "tOptions"]
 const mappers: List<Text> = ["map", "flatMap", "Array.from"]
 
 pub data Found {
-  lookups: List<Call>,
-  has_call: Bool,  // Whether any of them calls one of the functions, as a tag doesn't.
+  lookups: List<PlacedQuery>,
+  calls_a_function: Bool,  // Whether any of them calls one of the functions, as a tag doesn't.
   // Where each string starts that seems to call one, unless it's among a lookup's arguments.
   quoted_calls: List<Int>,
 }
 
 // What one call or tag asks for, and the includes that are written in what it hands on.
 type Use {
-  calls: List<Call>,
-  includes: List<Call> = [],
+  keys: List<PlacedQuery>,
+  includes: List<PlacedQuery> = [],
   has_context: Bool = false,
   is_tag: Bool = false,
   quoted_calls: List<Int> = [],  // Those among its arguments.
 }
 
 pub fn find(code: [Token], options: Options) -> Found {
-  var found = List<Call>(), included = Map<Call, Call>(), has_call = false
+  var found = List<PlacedQuery>()
+  var included = Map<PlacedQuery, PlacedQuery>()
+  var calls_a_function = false
   var in_arguments = Set<Int>()
   tokens.each_level(code, level => {
     for at in 0..level.size {
       use = use_at(level, at, options) else continue
-      first = use.calls.first() else continue
-      found.extend(use.calls.map(call => call.in_context(use.has_context)))
-      if not use.is_tag { has_call = true }
+      first = use.keys.first() else continue
+      found.extend(use.keys.map(key => in_context(key, use.has_context)))
+      if not use.is_tag { calls_a_function = true }
       in_arguments.extend(use.quoted_calls)
 
       // An inner lookup comes later, and takes over the includes in its own arguments.
       for include in use.includes {
         has_context = use.has_context and not pattern.has_context(include.query)
-        included[include] = Call { ..include, offset: first.offset }.in_context(has_context)
+        included[include] = in_context(PlacedQuery { ..include, offset: first.offset }, has_context)
       }
     }
   })
 
   key_prefixes = prefixes.find(code)
   lookups = (found + Set.of(included.values()).keys())
-    .map(call => Call { ..call, query: prefixes.apply(key_prefixes, call.query) })
-    .sorted_by(call => call.offset)
+    .map(one => PlacedQuery { ..one, query: prefixes.apply(key_prefixes, one.query) })
+    .sorted_by(one => one.offset)
   quoted_calls =
     quoted.find(code, options.functions).filter(offset => not in_arguments.has(offset)).sorted()
-  Found { lookups, has_call, quoted_calls }
+  Found { lookups, calls_a_function, quoted_calls }
 }
 
 fn use_at(level: [Token], at: Int, options: Options) -> Use? {
@@ -78,25 +79,25 @@ fn use_at(level: [Token], at: Int, options: Options) -> Use? {
   is_mapped = callee.arguments_at(level, at, mappers) is some(arguments)
     and arguments.any(argument => callee.is_function(argument, options.functions))
   if is_mapped {
-    Use { calls: [Call { query: [pattern.anything()], offset }] }
+    Use { keys: [PlacedQuery { query: [pattern.anything()], offset }] }
   } else {
     none
   }
 }
 
 fn tag_use(element: Element, offset: Int, options: Options) -> Use? {
-  keys =
+  key_attributes =
     element.inner.filter(token => token.kind is :attribute(name, _) and options.holds_key(name))
-  var calls = keys.flat_map(token => match token.kind {
-    :attribute(_, value) => calls_of(value, token.offset)
+  var keys = key_attributes.flat_map(token => match token.kind {
+    :attribute(_, value) => keys_of(value, token.offset)
     else => []
   })
 
-  if calls.is_empty() {
-    calls = components.queries(element).map(query => Call { query, offset })
+  if keys.is_empty() {
+    keys = components.queries(element).map(query => PlacedQuery { query, offset })
   }
 
-  if calls.is_empty() { return none }
+  if keys.is_empty() { return none }
 
   // The tag without what it doesn't hand on to its lookup.
   has_default = components.has_text_as_default(element)
@@ -110,11 +111,11 @@ fn tag_use(element: Element, offset: Int, options: Options) -> Use? {
   }
 
   Use {
-    calls,
+    keys,
     includes: embedded.find([Token { kind: :element(handed_on), offset }]),
     has_context: element.inner.any(is_context_attribute),
     is_tag: true,
-    quoted_calls: quoted.find(keys + handed_on.inner, options.functions),
+    quoted_calls: quoted.find(key_attributes + handed_on.inner, options.functions),
   }
 }
 
@@ -136,7 +137,7 @@ fn is_among(attribute: Str, names: [Text]) -> Bool {
 fn call_use(arguments: [[Token]], offset: Int, options: Options) -> Use? {
   first = try arguments.first()
   Use {
-    calls: calls_of(if has_label(first, "key") { first[2..] } else { first }, offset),
+    keys: keys_of(if has_label(first, "key") { first[2..] } else { first }, offset),
     includes: arguments[1..].flat_map(argument => embedded.find(argument)),
     has_context: callee.is_spread(first)
       or has_label(first, "context")
@@ -167,12 +168,13 @@ fn is_context_field(field: [Token]) -> Bool {
     is some(:name("context") | :string([:text("context")]) | :symbol("...") | :group(:square, _))
 }
 
-fn Call.in_context(take self, has_context: Bool) -> Call {
-  if has_context { Call { ..self, query: pattern.with_context(@query) } } else { self }
+fn in_context(take asked: PlacedQuery, has_context: Bool) -> PlacedQuery {
+  if has_context { asked.query = pattern.with_context(asked.query) }
+  asked
 }
 
-fn calls_of(key: [Token], offset: Int) -> List<Call> {
-  written_queries(key).map(query => Call { query, offset })
+fn keys_of(key: [Token], offset: Int) -> List<PlacedQuery> {
+  written_queries(key).map(query => PlacedQuery { query, offset })
 }
 
 // Each branch of a choice is a lookup of its own, but an array is one lookup with keys to fall

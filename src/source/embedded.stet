@@ -1,16 +1,16 @@
 // Finds the includes in the texts that code writes out, such as a lookup's default text.
 import /src/includes
 import /src/pattern { Pattern }
-import ./calls { Call }
 import ./components
 import ./expression
+import ./placed { PlacedQuery }
 import ./sums
 import ./tokens { Token }
 
 // Each include has the offset of the text that it's in. A piece that's joined into a longer text
 // isn't searched on its own, since it may end in the middle of an include.
-pub fn find(code: [Token]) -> List<Call> {
-  var found = List<Call>(), pieces = Set<sums.Span>()
+pub fn find(code: [Token]) -> List<PlacedQuery> {
+  var found = List<PlacedQuery>(), pieces = Set<sums.Span>()
   sums.each_sum(code, sum => {
     if not pieces.has(sums.span_of(sum)) {
       whole = expression.assembly(sum)
@@ -33,8 +33,8 @@ pub fn find(code: [Token]) -> List<Call> {
 }
 
 // Searches each string and each element's children on its own.
-fn in_tokens(code: [Token]) -> List<Call> {
-  var found = List<Call>()
+fn in_tokens(code: [Token]) -> List<PlacedQuery> {
+  var found = List<PlacedQuery>()
   for at, token in code {
     match token.kind {
       :string(_) => found.append(includes_in(expression.values(code[at..at + 1]), token.offset))
@@ -46,6 +46,6 @@ fn in_tokens(code: [Token]) -> List<Call> {
   found
 }
 
-fn includes_in(texts: [Pattern], offset: Int) -> List<Call> {
-  texts.flat_map(includes.in_assembled).map(query => Call { query, offset })
+fn includes_in(texts: [Pattern], offset: Int) -> List<PlacedQuery> {
+  texts.flat_map(includes.in_assembled).map(query => PlacedQuery { query, offset })
 }

@@ -15,7 +15,7 @@ pub fn find(code: [Token], functions: [Text]) -> List<Int> {
     for token in level {
       if token.kind is :string(pieces)
           and pieces.any(may_open_call)
-          and has_call(text_of(pieces), functions) {
+          and seems_to_call(text_of(pieces), functions) {
         found.push(token.offset)
       }
     }
@@ -43,7 +43,7 @@ fn text_of(pieces: [Piece]) -> Text {
 }
 
 // Looks for a whole name, a parenthesis and a quote, with any blanks between them.
-fn has_call(text: Str, functions: [Text]) -> Bool {
+fn seems_to_call(text: Str, functions: [Text]) -> Bool {
   var before: Str = ""
   for after in text.split('(') {
     if unicode.trim(after).bytes.first() is some(c)

@@ -1,25 +1,26 @@
-// Finds all the strings in a file, since any of them may reach a lookup through a variable.
+// Finds the strings in a file that count though no lookup is seen to use them.
 import /src/pattern { Pattern }
-import ./calls { Call }
 import ./expression
+import ./placed { PlacedQuery }
 import ./prefixes
 import ./sums
 import ./tokens { Token }
 
-// A string is trusted as it's written, whatever is called on it. Those that are only guessed at
-// come last, so that they're only blamed for keys that no other in the file explains.
-pub fn find(code: [Token]) -> List<Call> {
-  var sure = List<Call>(), guessed = List<Call>()
+// Finds the strings that --trust-strings lets an opaque lookup ask for. Each is trusted as it's
+// written, whatever is called on it. Those that are only guessed at come last, so that they're only
+// blamed for keys that no other in the file explains.
+pub fn trusted(code: [Token]) -> List<PlacedQuery> {
+  var sure = List<PlacedQuery>(), guessed = List<PlacedQuery>()
   sums.each_sum(code, sum => {
     if not sums.may_have_text(sum) { return }
 
     // The cautious reading is all that's needed for code such as `"tabs." + id`.
     values = expression.values(sum)
-    sure.append(trusted(values, sum[0].offset))
+    sure.append(with_words(values, sum[0].offset))
     if values.all(value => value.is_literal()) { return }
 
     others = Set.of(guesses(sum)).keys().filter(value => not values.has(value))
-    guessed.append(trusted(others, sum[0].offset))
+    guessed.append(with_words(others, sum[0].offset))
   })
 
   sure + guessed
@@ -38,14 +39,16 @@ fn guesses(sum: [Token]) -> List<Pattern> {
   starts + whole + expression.values(first_line, :as_written)
 }
 
-fn trusted(values: [Pattern], offset: Int) -> List<Call> {
-  values.filter(value => value.has_words()).map(value => Call { query: [opened(value)], offset })
+fn with_words(values: [Pattern], offset: Int) -> List<PlacedQuery> {
+  values
+    .filter(value => value.has_words())
+    .map(value => PlacedQuery { query: [opened(value)], offset })
 }
 
-// Finds the strings that have no gaps, in the order that they're written. Each asks for what a
-// lookup of it would in this file.
-pub fn literals(code: [Token]) -> List<Call> {
-  var found = List<Call>()
+// Finds the strings that spare a key from --delete, which are those with no gaps, in the order that
+// they're written. Each asks for what a lookup of it would in this file.
+pub fn sparing(code: [Token]) -> List<PlacedQuery> {
+  var found = List<PlacedQuery>()
   sums.each_sum(code, sum => {
     found.append(literals_of(sum))
 
@@ -59,14 +62,14 @@ pub fn literals(code: [Token]) -> List<Call> {
 
   key_prefixes = prefixes.find(code)
   found
-    .map(call => Call { ..call, query: prefixes.apply(key_prefixes, call.query) })
-    .sorted_by(call => call.offset)
+    .map(one => PlacedQuery { ..one, query: prefixes.apply(key_prefixes, one.query) })
+    .sorted_by(one => one.offset)
 }
 
-fn literals_of(sum: [Token]) -> List<Call> {
+fn literals_of(sum: [Token]) -> List<PlacedQuery> {
   expression.values(sum)
     .filter(value => value.is_literal())
-    .map(value => Call { query: [value], offset: sum[0].offset })
+    .map(value => PlacedQuery { query: [value], offset: sum[0].offset })
 }
 
 // A string such as "errors." is probably the start of a key.

@@ -2,7 +2,7 @@ import ./javascript
 import ./python
 
 fn js(source: Str) -> Text {
-  find(javascript.read(source)).map(call => pattern.query_text(call.query)).sorted().join(", ")
+  trusted(javascript.read(source)).map(call => pattern.query_text(call.query)).sorted().join(", ")
 }
 
 expect js(`const tabs = [{label: 'a'}, {label: on ? 'b' : 'c'}]  // 'd'`) == "a, b, c"
@@ -54,7 +54,7 @@ const python_methods: List<Text> = [".lower()", `.replace(" ", "_")`, `.split("?
 type Picks = List<u8> where it.size <= 3
 
 fn expect_trusted(code: [Token]) {
-  found = find(code).flat_map(call => call.query)
+  found = trusted(code).flat_map(call => call.query)
   expect found.any(key => key.matches("errors.offline.title"))
   expect not found.any(key => key.matches("old"))
 }
@@ -130,9 +130,9 @@ const continuations: List<Text> = [
 type Lines = List<u8> where it.size <= 3
 
 // All that's read from the strings in the code.
-fn strings_in(source: Str) -> (List<Call>, List<Call>) {
+fn strings_in(source: Str) -> (List<PlacedQuery>, List<PlacedQuery>) {
   code = javascript.read(source)
-  (find(code), literals(code))
+  (trusted(code), sparing(code))
 }
 
 test "leaving out semicolons changes no string" (more: Lines, chains: List<Picks>) {
