@@ -20,10 +20,10 @@ pub fn of_inputs(
   var found = List<Doubt>()
   if not catalogs.skipped.is_empty() { found.push(:unread_catalogs(catalogs.skipped)) }
   if not code.skipped.is_empty() { found.push(:unsearched_sources(code.skipped)) }
-  if code.unread_blocks > 0 { found.push(:unread_blocks(code.unread_blocks)) }
-  if not code.calls_a_function { found.push(:no_calls(functions)) }
-  if code.quoted_calls.first() is some(first) {
-    found.push(:quoted_calls(first, code.quoted_calls.size))
+  if code.found.unread_blocks > 0 { found.push(:unread_blocks(code.found.unread_blocks)) }
+  if not code.found.calls_a_function { found.push(:no_calls(functions)) }
+  if code.found.quoted_calls.first() is some(first) {
+    found.push(:quoted_calls(first, code.found.quoted_calls.size))
   }
 
   found

@@ -5,7 +5,6 @@ import io
 import scan
 import system
 import ./catalog { Entry }
-import ./lookup { Lookup, Site }
 import ./sources { Unreadable }
 
 const always_excluded: List<Text> = [".git", "node_modules", "__pycache__", ".venv"]
@@ -23,16 +22,7 @@ pub data Catalogs {
   skipped: Skipped = Map(),
 }
 
-pub data Sources {
-  lookups: List<Lookup> = [],
-  // Whether any lookup calls one of the functions, as a tag doesn't.
-  calls_a_function: Bool = false,
-  quoted_calls: List<Site> = [],  // The strings that seem to call one.
-  trusted_strings: List<Lookup> = [],
-  sparing_strings: List<Lookup> = [],
-  skipped: Skipped = Map(),
-  unread_blocks: Int = 0,
-}
+pub data Sources { found: sources.Found = sources.Found {}, skipped: Skipped = Map() }
 
 // `name` is the path below the `folder` that was named, or the last part of a file that was named.
 pub data FoundFile { path: Path, name: Text, id: FileId, folder: Path? = none }
@@ -195,7 +185,7 @@ pub fn read_sources(roots: [Path], excluded: [Text], wanted: sources.Wanted) -> 
   // No lookup that was found is dropped.
   claim if succeeds {
     every sources.search(_, _, _, _) returned found {
-      every call in found.lookups { result.lookups.has(call) }
+      every call in found.lookups { result.found.lookups.has(call) }
     }
   }
 
@@ -215,13 +205,7 @@ pub fn read_sources(roots: [Path], excluded: [Text], wanted: sources.Wanted) -> 
     }
 
     has_source = true
-    found = sources.search(file.path.display(), syntax, io.read_text(file.path), wanted)
-    all.lookups.append(found.lookups)
-    if found.calls_a_function { all.calls_a_function = true }
-    all.quoted_calls.append(found.quoted_calls)
-    all.trusted_strings.append(found.trusted_strings)
-    all.sparing_strings.append(found.sparing_strings)
-    all.unread_blocks += found.unread_blocks
+    all.found.append(sources.search(file.path.display(), syntax, io.read_text(file.path), wanted))
   }
 
   if not has_source {

@@ -104,7 +104,7 @@ fn load(options: Options) -> Loaded {
 
   claim if succeeds {
     last inputs.read_sources returned code
-      and result.project.lookups == code.lookups
+      and result.project.lookups == code.found.lookups
       and (code.skipped.is_empty() or warn_of(:unsearched_sources(code.skipped)) called)
   }
 
@@ -124,14 +124,14 @@ fn load(options: Options) -> Loaded {
   claim if succeeds and result.warned_of.is_empty() {
     warn_of never called
       and last inputs.read_sources returned code
-      and code.unread_blocks <= 0
-      and code.calls_a_function
-      and code.quoted_calls.is_empty()
+      and code.found.unread_blocks <= 0
+      and code.found.calls_a_function
+      and code.found.quoted_calls.is_empty()
   }
 
   claim if succeeds {
     last inputs.read_sources returned code
-      and result.project.sparing_strings == code.sparing_strings
+      and result.project.sparing_strings == code.found.sparing_strings
   }
 
   catalogs = inputs.read_catalogs(options.catalogs.map(file => file.path()))
@@ -150,10 +150,10 @@ fn load(options: Options) -> Loaded {
     languages: catalogs.languages,
     fallbacks,
     entries: catalogs.entries,
-    lookups: code.lookups,
+    lookups: code.found.lookups,
     kept: options.keep.map(text => Lookup { query: [pattern.parse(text)], site: :option }),
-    trusted_strings: if options.trust_strings { code.trusted_strings } else { none },
-    sparing_strings: code.sparing_strings,
+    trusted_strings: if options.trust_strings { code.found.trusted_strings } else { none },
+    sparing_strings: code.found.sparing_strings,
     only: options.only.map(text => pattern.parse(text)),
   }
 

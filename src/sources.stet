@@ -14,17 +14,27 @@ pub type Syntax = javascript | typescript | vue | python
 
 pub data Wanted {
   calls: calls.Options,
-  finds_trusted_strings: Bool,
+  finds_trusted_strings: Bool = false,
   finds_sparing_strings: Bool = false,
 }
 
+// What one source yields, or several together.
 pub data Found {
-  lookups: List<Lookup>,
-  calls_a_function: Bool,
-  quoted_calls: List<Site>,
-  trusted_strings: List<Lookup>,
-  sparing_strings: List<Lookup>,
-  unread_blocks: Int,
+  lookups: List<Lookup> = [],
+  calls_a_function: Bool = false,      // Whether any lookup calls one of them, as a tag doesn't.
+  quoted_calls: List<Site> = [],       // The strings that seem to call one.
+  trusted_strings: List<Lookup> = [],  // What --trust-strings lets an opaque lookup ask for.
+  sparing_strings: List<Lookup> = [],  // Those that spare a key from --delete.
+  unread_blocks: Int = 0,              // How many <i18n> blocks there are.
+}
+
+pub fn Found.append(edit self, take more: Found) {
+  @lookups.append(more.lookups)
+  if more.calls_a_function { @calls_a_function = true }
+  @quoted_calls.append(more.quoted_calls)
+  @trusted_strings.append(more.trusted_strings)
+  @sparing_strings.append(more.sparing_strings)
+  @unread_blocks += more.unread_blocks
 }
 
 pub data Unreadable { message: Text }
@@ -64,21 +74,16 @@ pub fn search(file: Str, syntax: Syntax, text: Str, wanted: Wanted) -> Found {
     }
   }
 
-  found = calls.find(code, wanted.calls)
+  uses = calls.find(code, wanted.calls)
+  quoted_calls = calls.quoted_calls(code, uses, wanted.calls.functions)
+  trusted = if wanted.finds_trusted_strings { strings.trusted(code) } else { [] }
+  sparing = if wanted.finds_sparing_strings { strings.sparing(code) } else { [] }
   Found {
-    lookups: located(found.lookups, file, lines),
-    calls_a_function: found.calls_a_function,
-    quoted_calls: found.quoted_calls.map(offset => Site.source(file, lines.line_at(offset))),
-    trusted_strings: if wanted.finds_trusted_strings {
-      located(strings.trusted(code), file, lines)
-    } else {
-      []
-    },
-    sparing_strings: if wanted.finds_sparing_strings {
-      located(strings.sparing(code), file, lines)
-    } else {
-      []
-    },
+    lookups: located(calls.lookups(code, uses), file, lines),
+    calls_a_function: uses.any(use => not use.is_tag),
+    quoted_calls: quoted_calls.map(offset => Site.source(file, lines.line_at(offset))),
+    trusted_strings: located(trusted, file, lines),
+    sparing_strings: located(sparing, file, lines),
     unread_blocks: vue.count_i18n_blocks(code),
   }
 }

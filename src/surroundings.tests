@@ -158,10 +158,7 @@ fn Dialect.program(self, plan: Plan) -> Text {
 
 fn expect_found(syntax: Syntax, marked: Str) {
   line = marked.cut_text("▸").0.count("\n") + 1
-  wanted = sources.Wanted {
-    calls: calls.Options { functions: ["t"], attributes: ["labelKey"] },
-    finds_trusted_strings: false,
-  }
+  wanted = sources.Wanted { calls: calls.Options { functions: ["t"], attributes: ["labelKey"] } }
 
   found = sources.search("file", syntax, marked.replace("▸", ""), wanted)
   expect found.lookups == [Lookup { query: [pattern.literal("k")], site: :source("file", line) }]
@@ -294,10 +291,7 @@ test "each wrapper is read in each of a template's slots" {
 
 // Whether the one lookup in the code could ask for the key.
 fn can_ask(syntax: Syntax, code: Str, key: Str) -> Bool {
-  wanted = sources.Wanted {
-    calls: calls.Options { functions: ["t"] },
-    finds_trusted_strings: false,
-  }
+  wanted = sources.Wanted { calls: calls.Options { functions: ["t"] } }
 
   lookups = sources.search("file", syntax, code, wanted).lookups
   expect lookups.size == 1
@@ -477,10 +471,7 @@ test "a library's component is one lookup, wherever its key comes from" {
 
 // Each lookup in the code, after its line.
 fn lookups_in(syntax: Syntax, code: Str) -> List<Text> {
-  wanted = sources.Wanted {
-    calls: calls.Options { functions: ["t"] },
-    finds_trusted_strings: false,
-  }
+  wanted = sources.Wanted { calls: calls.Options { functions: ["t"] } }
 
   sources.search("", syntax, code, wanted).lookups
     .map(call => "{call.site.text()} {pattern.query_text(call.query)}")
@@ -762,10 +753,7 @@ test "a brace starts a block in a Vue script, and an object in a binding" {
 }
 
 fn quoted_calls_in(code: Str) -> List<Text> {
-  wanted = sources.Wanted {
-    calls: calls.Options { functions: ["t", "tr"] },
-    finds_trusted_strings: false,
-  }
+  wanted = sources.Wanted { calls: calls.Options { functions: ["t", "tr"] } }
 
   sources.search("", :javascript, code, wanted).quoted_calls.map(site => site.text())
 }

@@ -20,50 +20,54 @@ const usual_attributes: List<Text> = ["i18nKey", "keypath", "v-t"]
 const argument_attributes: List<Text> = ["defaults", "values", "tOptions"]
 const mappers: List<Text> = ["map", "flatMap", "Array.from"]
 
-pub data Found {
-  lookups: List<PlacedQuery>,
-  calls_a_function: Bool,  // Whether any of them calls one of the functions, as a tag doesn't.
-  // Where each string starts that seems to call one, unless it's among a lookup's arguments.
-  quoted_calls: List<Int>,
-}
-
 // What one call or tag asks for, and the includes that are written in what it hands on.
-type Use {
-  keys: List<PlacedQuery>,
+pub type Use {
+  keys: List<PlacedQuery>,  // There's at least one.
   includes: List<PlacedQuery> = [],
   has_context: Bool = false,
-  is_tag: Bool = false,
-  quoted_calls: List<Int> = [],  // Those among its arguments.
+  pub readonly is_tag: Bool = false,  // A tag calls none of the functions.
+  quoted_calls: List<Int> = [],       // Those among its arguments.
 }
 
-pub fn find(code: [Token], options: Options) -> Found {
-  var found = List<PlacedQuery>()
-  var included = Map<PlacedQuery, PlacedQuery>()
-  var calls_a_function = false
-  var in_arguments = Set<Int>()
+// A use that's inside another comes after it.
+pub fn find(code: [Token], options: Options) -> List<Use> {
+  var uses = List<Use>()
   tokens.each_level(code, level => {
     for at in 0..level.size {
       use = use_at(level, at, options) else continue
-      first = use.keys.first() else continue
-      found.extend(use.keys.map(key => in_context(key, use.has_context)))
-      if not use.is_tag { calls_a_function = true }
-      in_arguments.extend(use.quoted_calls)
-
-      // An inner lookup comes later, and takes over the includes in its own arguments.
-      for include in use.includes {
-        has_context = use.has_context and not pattern.has_context(include.query)
-        included[include] = in_context(PlacedQuery { ..include, offset: first.offset }, has_context)
-      }
+      if not use.keys.is_empty() { uses.push(use) }
     }
   })
 
+  uses
+}
+
+// Returns what the `uses` in the code ask for, in the order that they're written.
+pub fn lookups(code: [Token], uses: [Use]) -> List<PlacedQuery> {
+  var found = List<PlacedQuery>(), included = Map<PlacedQuery, PlacedQuery>()
+  for use in uses {
+    found.extend(use.keys.map(key => in_context(key, use.has_context)))
+
+    // An inner lookup takes over the includes in its own arguments.
+    offset = use.keys[0].offset
+    for include in use.includes {
+      has_context = use.has_context and not pattern.has_context(include.query)
+      included[include] = in_context(PlacedQuery { ..include, offset }, has_context)
+    }
+  }
+
   key_prefixes = prefixes.find(code)
-  lookups = (found + Set.of(included.values()).keys())
+  (found + Set.of(included.values()).keys())
     .map(one => PlacedQuery { ..one, query: prefixes.apply(key_prefixes, one.query) })
     .sorted_by(one => one.offset)
-  quoted_calls =
-    quoted.find(code, options.functions).filter(offset => not in_arguments.has(offset)).sorted()
-  Found { lookups, calls_a_function, quoted_calls }
+}
+
+// Returns where each string starts that seems to call one of the functions, unless it's among the
+// arguments of one of the `uses`.
+pub fn quoted_calls(code: [Token], uses: [Use], functions: [Text]) -> List<Int> {
+  var in_arguments = Set<Int>()
+  for use in uses { in_arguments.extend(use.quoted_calls) }
+  quoted.find(code, functions).filter(offset => not in_arguments.has(offset)).sorted()
 }
 
 fn use_at(level: [Token], at: Int, options: Options) -> Use? {
@@ -169,8 +173,11 @@ fn is_context_field(field: [Token]) -> Bool {
 }
 
 fn in_context(take asked: PlacedQuery, has_context: Bool) -> PlacedQuery {
-  if has_context { asked.query = pattern.with_context(asked.query) }
-  asked
+  if has_context {
+    PlacedQuery { ..asked, query: pattern.with_context(asked.query) }
+  } else {
+    asked
+  }
 }
 
 fn keys_of(key: [Token], offset: Int) -> List<PlacedQuery> {

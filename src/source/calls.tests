@@ -1,8 +1,9 @@
+import /src/fixtures { placed_lookups }
 import ./javascript
 import ./python
 
 fn js(source: Str, functions: [Text] = ["t"]) -> Text {
-  find(javascript.read(source), Options { functions, attributes: ["labelKey"] }).lookups
+  placed_lookups(javascript.read(source), functions, ["labelKey"])
     .map(call => pattern.query_text(call.query))
     .join(", ")
 }
@@ -28,9 +29,7 @@ expect js(`<Trans i18nKey="a" id="b" t={t} labelKey={'c.' + x}>t('d') {t('e')}</
   == "a, c.*, e"
 
 fn py(source: Str) -> Text {
-  find(python.read(source), Options { functions: ["_"] }).lookups
-    .map(call => pattern.query_text(call.query))
-    .join(", ")
+  placed_lookups(python.read(source), ["_"]).map(call => pattern.query_text(call.query)).join(", ")
 }
 
 expect py("def _(key):\n  'Call it as _(\"a\").'\n  # _('b')\nfor _ in (1, 2): pass") == ""

@@ -1,4 +1,4 @@
-import ./calls
+import /src/fixtures { placed_lookups }
 import ./sketch { sketch }
 
 fn seen(source: Str) -> Text { sketch(read(source)) }
@@ -161,8 +161,8 @@ fn Expression.operand(self) -> Sample {
 
 fn expect_covered(expression: Expression) {
   Sample { source, value } = expression.run()
-  found = calls.find(read("show(_({source}))"), calls.Options { functions: ["_"] })
-  expect found.lookups.any(call => call.query.any(key => key.matches(value)))
+  found = placed_lookups(read("show(_({source}))"), ["_"])
+  expect found.any(call => call.query.any(key => key.matches(value)))
 }
 
 test "a key's real value is always among its patterns" (expression: Expression) {

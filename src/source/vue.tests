@@ -1,5 +1,5 @@
+import /src/fixtures { placed_lookups }
 import /src/pattern
-import ./calls
 
 const component = `
   <template>
@@ -16,7 +16,7 @@ const component = `
   `
 
 test "lookups are found in directives, interpolations and scripts, on their own lines" {
-  found = calls.find(read(component), calls.Options { functions: ["$t"] }).lookups
+  found = placed_lookups(read(component), ["$t"])
     .map(call => "{scan.position(component, call.offset).line} {pattern.query_text(call.query)}")
   expect found == ["3 title", "4 hint.*", "5 terms", "5 terms.*", "5 bold", "6 bye", "9 script"]
 }
@@ -33,7 +33,7 @@ test "a component that can't be followed is refused" {
 }
 
 fn asked(markup: Str) -> List<Text> {
-  calls.find(read("<template>{markup}</template>"), calls.Options { functions: ["$t"] }).lookups
+  placed_lookups(read("<template>{markup}</template>"), ["$t"])
     .map(call => pattern.query_text(call.query))
 }
 
@@ -48,5 +48,5 @@ test "a context belongs to its own tag" {
 test "a filter and a style may call the lookup function" {
   expect asked(`{{ 'a' | $t }}`) == ["a"]
   style = `<style>a::after { content: v-bind("$t('a')") }</style>`
-  expect calls.find(read(style), calls.Options { functions: ["$t"] }).lookups.size == 1
+  expect placed_lookups(read(style), ["$t"]).size == 1
 }
