@@ -84,6 +84,21 @@ pub fn Index.possible_keys(self, query: [Pattern]) -> List<Text> {
   query.flat_map(wanted => @matching(wanted))
 }
 
+// Returns each pattern that matches no key at all, once.
+pub fn Index.unmatched(self, patterns: [Pattern]) -> List<Pattern> {
+  claim every wanted: Pattern {
+    result.has(wanted) == (patterns.has(wanted) and @reaches_nothing([wanted]))
+  }
+
+  Set.of(patterns).keys().filter(wanted => @matches_nothing(wanted))
+}
+
+fn Index.matches_nothing(self, wanted: Pattern) -> Bool {
+  claim result == @reaches_nothing([wanted])
+
+  @possible_keys([wanted]).is_empty()
+}
+
 // What the pattern may have meant, if its lookup reaches no key: the same under a prefix that can't
 // be seen, or all of a namespace. One in a folder may be written with dots, as it may before a key.
 pub fn Index.guesses(self, wanted: Pattern) -> List<Pattern> {

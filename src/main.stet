@@ -6,11 +6,11 @@ import ./deletion { Deletion }
 import ./doubts { Doubt }
 import ./inputs { CatalogFile }
 import ./language { Fallback }
-import ./lookup { Lookup }
 import ./pattern { Pattern }
+import ./project { Project }
 import ./render
 import ./render_json
-import ./report { Project, Report }
+import ./report { Report }
 import ./saving
 import ./source/calls
 import ./sources { Unreadable }
@@ -92,7 +92,12 @@ fn reason_to_refuse(files: [CatalogFile], warned_of: [Doubt], is_forced: Bool) -
   if warned_of.is_empty() or is_forced { none } else { doubts.refusal(warned_of) }
 }
 
-type Loaded { project: Project, files: List<CatalogFile>, warned_of: List<Doubt> }
+type Loaded {
+  project: Project,
+  request: report.Request,
+  files: List<CatalogFile>,
+  warned_of: List<Doubt>,
+}
 
 fn load(options: Options) -> Loaded {
   claim if succeeds {
@@ -113,11 +118,11 @@ fn load(options: Options) -> Loaded {
   }
 
   claim if succeeds {
-    result.project.only == options.only.map(text => pattern.parse(text))
+    result.request.only == options.only.map(text => pattern.parse(text))
   }
 
   claim if succeeds {
-    every text in options.keep { lookup.has_pattern(result.project.kept, pattern.parse(text)) }
+    result.project.kept == options.keep.map(text => pattern.parse(text))
   }
 
   // Each reason to think that a lookup wasn't seen is handed on, so that it can stop a deletion.
@@ -131,7 +136,7 @@ fn load(options: Options) -> Loaded {
 
   claim if succeeds {
     last inputs.read_sources returned code
-      and result.project.sparing_strings == code.found.sparing_strings
+      and result.request.sparing_strings == code.found.sparing_strings
   }
 
   catalogs = inputs.read_catalogs(options.catalogs.map(file => file.path()))
@@ -146,18 +151,21 @@ fn load(options: Options) -> Loaded {
   warned_of = doubts.of_inputs(catalogs, code, options.functions)
   warn_of_each(warned_of)
   warn_of_idle_rules(options.fallbacks, fallbacks, catalogs.languages)
-  project = Project {
+  project = Project(
     languages: catalogs.languages,
     fallbacks,
     entries: catalogs.entries,
     lookups: code.found.lookups,
-    kept: options.keep.map(text => Lookup { query: [pattern.parse(text)], site: :option }),
+    kept: options.keep.map(text => pattern.parse(text)),
     trusted_strings: if options.trust_strings { code.found.trusted_strings } else { none },
+  )
+
+  request = report.Request {
     sparing_strings: code.found.sparing_strings,
     only: options.only.map(text => pattern.parse(text)),
   }
 
-  Loaded { project, files: catalogs.files, warned_of }
+  Loaded { project, request, files: catalogs.files, warned_of }
 }
 
 fn written(found: Report, deleting: Deletion?, options: Options) -> Text {
@@ -198,7 +206,10 @@ fn print_report(found: Report, deleting: Deletion?, options: Options) -> u8 {
 // Returns the exit code.
 fn sweep(loaded: Loaded, options: Options) -> u8 {
   // The only report is that of the whole project that was read.
-  claim before print_report(reported, _, _) { identical(reported, report.check(loaded.project)) }
+  claim before print_report(reported, _, _) {
+    identical(reported, report.check(loaded.project, loaded.request))
+  }
+
   claim print_report.calls.size <= 1
 
   // It only tells of a deletion with --delete, and of a real one once all of it is saved.
@@ -212,7 +223,7 @@ fn sweep(loaded: Loaded, options: Options) -> u8 {
 
   claim before saving.save(_, edits) {
     options.delete and not options.dry_run and every change in edits {
-      change.only_deletes(Set.of(report.check(loaded.project).deletable))
+      change.only_deletes(Set.of(report.check(loaded.project, loaded.request).deletable))
     }
   }
 
@@ -234,8 +245,8 @@ fn sweep(loaded: Loaded, options: Options) -> u8 {
     or (last reason_to_refuse returned reason and reason is not none and result == 2)
     or (last report.newly_missing returned miss and miss is not none and result == 2)
 
-  found = report.check(loaded.project)
-  unmatched = found.unmatched_kept.map(wanted => Doubt.unmatched_keep(wanted))
+  found = report.check(loaded.project, loaded.request)
+  unmatched = loaded.project.unmatched_kept.map(wanted => Doubt.unmatched_keep(wanted))
   warn_of_each(unmatched)
   if not options.delete { return print_report(found, none, options) }
 
@@ -243,7 +254,7 @@ fn sweep(loaded: Loaded, options: Options) -> u8 {
     return io.report(2, "keysweep: {system.unquoted_line(message)}")
   }
 
-  for wanted in found.unmatched { warn("--only {wanted.text()}: no key matches it") }
+  for wanted in found.unmatched_only { warn("--only {wanted.text()}: no key matches it") }
 
   if report.newly_missing(loaded.project, found) is some(miss) {
     message =

@@ -50,18 +50,3 @@ pub fn narrow(all: Index, candidates: [Text], patterns: [Pattern]) -> List<Text>
 
   going
 }
-
-// Returns each pattern that matches no key at all, once.
-pub fn unmatched(all: Index, patterns: [Pattern]) -> List<Pattern> {
-  claim every wanted: Pattern {
-    result.has(wanted) == (patterns.has(wanted) and all.reaches_nothing([wanted]))
-  }
-
-  Set.of(patterns).keys().filter(wanted => matches_nothing(all, wanted))
-}
-
-fn matches_nothing(all: Index, wanted: Pattern) -> Bool {
-  claim result == all.reaches_nothing([wanted])
-
-  all.possible_keys([wanted]).is_empty()
-}

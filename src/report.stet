@@ -2,25 +2,18 @@
 import ./catalog { Entry }
 import ./index { Index }
 import ./keys
-import ./language { Fallback }
+import ./language
 import ./lookup { Lookup, has_pattern }
 import ./missing { Missing }
 import ./narrowing
 import ./pattern { Pattern, Query }
+import ./project { Project }
 import ./sparing
-import ./trust
 import ./verdicts
 
-pub data Project {
-  languages: List<Text>,
-  fallbacks: List<Fallback> = [],
-  entries: List<Entry>,
-  lookups: List<Lookup>,
-  // Keys that the user says are looked up somewhere else.
-  kept: List<Lookup> = [],
-  // The strings in the sources, if the user says that an opaque lookup only asks for one of those.
-  trusted_strings: List<Lookup>? = none,
-  // The strings with no gaps in the sources, if keys are to be deleted. They spare what they name.
+// What says which of the unused keys to delete.
+pub data Request {
+  // The strings with no gaps in the sources. They spare what they name.
   sparing_strings: List<Lookup> = [],
   // If there are any of these, a key is only deleted if it matches one.
   only: List<Pattern> = [],
@@ -39,8 +32,7 @@ pub data Report {
   spared: List<PossiblyUsed>,     // These are among the unused.
   left: List<Message>?,           // So are these, if the deletion is narrowed.
   deletable: List<Text>,          // The other unused keys.
-  unmatched: List<Pattern>,       // The patterns of `only` that match no key.
-  unmatched_kept: List<Pattern>,  // And those of `kept`.
+  unmatched_only: List<Pattern>,  // The patterns of --only that match no key.
   missing: List<Missing>,
   opaque: List<Lookup>,
   trusts_strings: Bool,
@@ -71,20 +63,13 @@ spec fn Report.leaves_fewest(self, all: Index, only: [Pattern]) -> Bool {
   }
 }
 
-// Whether the project may ask for the pattern. A trusted string takes the place of an opaque one.
-spec fn Project.may_ask_for(self, kept: [Lookup], wanted: Pattern) -> Bool {
-  if has_pattern(kept, wanted) { return true }
-  strings = @trusted_strings else return has_pattern(@lookups, wanted)
-  trust.may_ask_for(@lookups, strings, wanted)
-}
-
 // Whether it's a lookup in the sources that isn't narrowed, or an include in a text that stays.
-spec fn Project.runs(self, query: Query, live_keys: [Text]) -> Bool {
-  (any call in @lookups {
-    call.query == query and (@trusted_strings is none or not call.is_opaque())
+spec fn runs(project: Project, query: Query, live_keys: [Text]) -> Bool {
+  (any call in project.lookups {
+    call.query == query and (project.trusted_strings is none or not call.is_opaque())
   })
     or any outer: Entry, text: keys.Translation {
-      @entries.has(outer)
+      project.entries.has(outer)
         and live_keys.has(outer.key())
         and keys.is_text_of(outer, text)
         and text.includes.has(query)
@@ -92,21 +77,16 @@ spec fn Project.runs(self, query: Query, live_keys: [Text]) -> Bool {
 }
 
 // Whether a pattern for --only can produce a name of one of the key's entries.
-spec fn Project.is_picked(self, id: Text) -> Bool {
+spec fn is_picked(entries: [Entry], only: [Pattern], id: Text) -> Bool {
   opaque
 
-  any entry in @entries {
-    entry.key() == id and any wanted in @only {
+  any entry in entries {
+    entry.key() == id and any wanted in only {
       any name: Text {
         keys.is_name_of(entry, name) and wanted.can_produce(name.bytes)
       }
     }
   }
-}
-
-// Whether it's a pattern for --keep that can produce no name of any key.
-pub spec fn Project.keeps_in_vain(self, wanted: Pattern) -> Bool {
-  has_pattern(@kept, wanted) and @index().reaches_nothing([wanted])
 }
 
 // Whether the pattern would show the entry if it had a prefix, or were taken for a whole namespace.
@@ -121,10 +101,9 @@ spec fn earlier_items_stay(entries: [Entry], all: Index, live: [Text], unused: [
   }
 }
 
-pub fn check(project: Project) -> Report {
-  spec indexed = project.index()
-  spec kept = reaching(indexed, project.kept)
-  spec queries = project.all_lookups(kept).map(call => call.query)
+pub fn check(project: Project, request: Request = Request {}) -> Report {
+  spec indexed = project.index
+  spec queries = project.all_lookups().map(call => call.query)
 
   // Each key of the catalogs is listed just once, and nothing else is.
   claim every id: Text {
@@ -161,7 +140,7 @@ pub fn check(project: Project) -> Report {
   // or a text that stays includes it, or another form of its plural stays.
   claim every entry in project.entries {
     every wanted: Pattern, name: Text {
-      if project.may_ask_for(project.kept, wanted)
+      if (project.may_ask_for(wanted) or project.kept.has(wanted))
           and wanted.can_produce(name.bytes)
           and keys.is_name_of(entry, name) {
         not result.unused_keys().has(entry.key())
@@ -169,7 +148,7 @@ pub fn check(project: Project) -> Report {
     }
   } by {
     indexed_by_name(indexed, project.entries, entry, name, wanted)
-    is_among_queries(project, indexed, kept, project.all_lookups(kept), wanted, entry.key())
+    is_among_queries(project, project.all_lookups(), wanted, entry.key())
     verdicts.spares_reached(indexed, queries, result.unused_keys(), wanted, entry.key())
   }
 
@@ -209,7 +188,7 @@ pub fn check(project: Project) -> Report {
   claim every query: Query, wanted: Pattern, entry: Entry {
     if entry.key() returns _
         and verdicts.retries_fit(indexed, query, wanted)
-        and project.runs(query, result.live_keys())
+        and runs(project, query, result.live_keys())
         and indexed.reaches_nothing(query)
         and query.has(wanted)
         and project.entries.has(entry)
@@ -232,7 +211,7 @@ pub fn check(project: Project) -> Report {
         and not result.left_keys().has(id))
   }
 
-  claim (result.left is none) == project.only.is_empty()
+  claim (result.left is none) == request.only.is_empty()
   claim every id: Text {
     if result.left_keys().has(id) {
       result.unused_keys().has(id) and not result.spared_keys().has(id)
@@ -242,34 +221,32 @@ pub fn check(project: Project) -> Report {
   claim verdicts.is_safe_to_delete(indexed, queries, result.deletable)
 
   // A key that matches is only left if it can't be deleted safely.
-  claim result.leaves_fewest(indexed, project.only)
+  claim result.leaves_fewest(indexed, request.only)
 
   // The harm that must never happen: a key is deleted though no pattern for --only names it.
   claim every id: Text {
-    if result.deletable.has(id) { project.only.is_empty() or project.is_picked(id) }
+    if result.deletable.has(id) {
+      request.only.is_empty() or is_picked(project.entries, request.only, id)
+    }
   } by {
-    allowed_is_picked(project, indexed, id)
+    allowed_is_picked(project, request, indexed, id)
   }
 
   // The harm that must never happen: a key is deleted though a string in the sources is its name.
   claim every entry in project.entries {
     every wanted: Pattern {
-      if has_pattern(project.sparing_strings, wanted) and sparing.names(indexed, wanted, entry) {
+      if has_pattern(request.sparing_strings, wanted) and sparing.names(indexed, wanted, entry) {
         not result.deletable.has(entry.key())
       }
     }
   }
 
-  claim every wanted: Pattern {
-    result.unmatched_kept.has(wanted) == project.keeps_in_vain(wanted)
-  }
-
-  all = project.index()
-  lookups = project.all_lookups(reaching(all, project.kept))
+  all = project.index
+  lookups = project.all_lookups()
   clear = project.lookups.filter(call => not call.is_opaque())
   judged = verdicts.judge(all, lookups.map(call => call.query), clear.map(call => call.query))
-  spared = sparing.find(all, project.entries, judged.unused, project.sparing_strings)
-  found = gather(project, all, lookups, judged, spared)
+  spared = sparing.find(all, project.entries, judged.unused, request.sparing_strings)
+  found = gather(project, request, all, lookups, judged, spared)
   prove every call in project.lookups {
     queries.has(call.query) or (project.trusted_strings is not none and call.is_opaque())
   }
@@ -287,6 +264,7 @@ pub fn check(project: Project) -> Report {
 
 fn gather(
   project: Project,
+  request: Request,
   all: Index,
   lookups: [Lookup],
   judged: verdicts.Verdicts,
@@ -302,7 +280,7 @@ fn gather(
 
   claim every id: Text { result.unused_keys().has(id) == judged.unused.has(id) }
   claim every id: Text { result.spared_keys().has(id) == spared.has(id) }
-  claim if project.only.is_empty() {
+  claim if request.only.is_empty() {
     result.deletable == judged.unused.filter(id => not spared.has(id))
   }
 
@@ -311,14 +289,14 @@ fn gather(
       == (judged.unused.has(id) and not spared.has(id) and not result.left_keys().has(id))
   }
 
-  claim (result.left is none) == project.only.is_empty()
+  claim (result.left is none) == request.only.is_empty()
   claim every id: Text {
     if result.left_keys().has(id) { judged.unused.has(id) and not spared.has(id) }
   }
 
-  claim result.leaves_fewest(all, project.only)
+  claim result.leaves_fewest(all, request.only)
   claim every id: Text {
-    if result.deletable.has(id) { narrowing.allows(all, project.only, id) }
+    if result.deletable.has(id) { narrowing.allows(all, request.only, id) }
   }
 
   claim every queries: List<Query> {
@@ -348,13 +326,8 @@ fn gather(
     }
   }
 
-  claim every wanted: Pattern {
-    result.unmatched_kept.has(wanted)
-      == (has_pattern(project.kept, wanted) and all.reaches_nothing([wanted]))
-  }
-
   unspared = judged.unused.filter(id => not spared.has(id))
-  deletable = narrowing.narrow(all, unspared, project.only)
+  deletable = narrowing.narrow(all, unspared, request.only)
   Report {
     languages: project.languages,
     used: messages(all, judged.used),
@@ -364,10 +337,9 @@ fn gather(
     }),
     unused: messages(all, judged.unused),
     spared: spared_messages(all, spared),
-    left: if project.only.is_empty() { none } else { left_messages(all, unspared, deletable) },
+    left: if request.only.is_empty() { none } else { left_messages(all, unspared, deletable) },
     deletable,
-    unmatched: narrowing.unmatched(all, project.only),
-    unmatched_kept: unmatched_in(all, project.kept),
+    unmatched_only: all.unmatched(request.only),
     missing: missing.find(
       all,
       project.languages,
@@ -378,14 +350,6 @@ fn gather(
     opaque: project.lookups.filter(call => call.is_opaque()),
     trusts_strings: project.trusted_strings is not none,
   }
-}
-
-fn unmatched_in(all: Index, kept: [Lookup]) -> List<Pattern> {
-  claim every wanted: Pattern {
-    result.has(wanted) == (has_pattern(kept, wanted) and all.reaches_nothing([wanted]))
-  }
-
-  narrowing.unmatched(all, kept.flat_map(call => call.query))
 }
 
 fn spared_messages(all: Index, spared: Map<Text, Lookup>) -> List<PossiblyUsed> {
@@ -419,31 +383,6 @@ pub fn newly_missing(project: Project, found: Report) -> Missing? {
   known = Set.of(found.missing)
   misses = missing.find(left, project.languages, project.fallbacks, found.opaque, [])
   misses.first_where(miss => not known.has(miss))
-}
-
-fn Project.index(self) -> Index { Index(keys.merge(@entries), keys.namespaces(@entries)) }
-
-// A kept pattern that reaches no key keeps nothing, where a lookup would be retried.
-fn reaching(all: Index, kept: [Lookup]) -> List<Lookup> {
-  claim every call: Lookup {
-    result.has(call) == (kept.has(call) and not all.reaches_nothing(call.query))
-  }
-
-  kept.filter(call => not all.possible_keys(call.query).is_empty())
-}
-
-// An opaque lookup comes last, so that it's only blamed for keys that nothing else explains.
-fn Project.all_lookups(self, kept: [Lookup]) -> List<Lookup> {
-  claim every wanted: Pattern { has_pattern(result, wanted) == @may_ask_for(kept, wanted) }
-  claim every call in @lookups {
-    result.has(call) or (@trusted_strings is not none and call.is_opaque())
-  }
-
-  clear = @lookups.filter(call => not call.is_opaque())
-  opaque = @lookups.filter(call => call.is_opaque())
-  clear
-    + kept
-    + if @trusted_strings is some(strings) { trust.narrowed(opaque, strings) } else { opaque }
 }
 
 fn messages(all: Index, ids: [Text]) -> List<Message> {
@@ -482,9 +421,9 @@ proof fn indexed_by_name(all: Index, entries: [Entry], entry: Entry, name: Text,
   claim all.can_reach(wanted, entry.key())
 }
 
-proof fn allowed_is_picked(project: Project, all: Index, id: Text) {
-  require keys.is_made_of(all.keys, project.entries), narrowing.allows(all, project.only, id)
-  claim project.only.is_empty() or project.is_picked(id)
+proof fn allowed_is_picked(project: Project, request: Request, all: Index, id: Text) {
+  require keys.is_made_of(all.keys, project.entries), narrowing.allows(all, request.only, id)
+  claim request.only.is_empty() or is_picked(project.entries, request.only, id)
 }
 
 proof fn spares_live_includes(
@@ -555,17 +494,12 @@ proof fn spares_meant(
   }
 }
 
-proof fn is_among_queries(
-  project: Project,
-  all: Index,
-  kept: [Lookup],
-  lookups: [Lookup],
-  wanted: Pattern,
-  id: Text,
-) {
-  require project.may_ask_for(project.kept, wanted), all.can_reach(wanted, id)
-  require every call in project.kept { kept.has(call) or all.reaches_nothing(call.query) }
-  require has_pattern(lookups, wanted) == project.may_ask_for(kept, wanted)
+proof fn is_among_queries(project: Project, lookups: [Lookup], wanted: Pattern, id: Text) {
+  require project.may_ask_for(wanted) or project.kept.has(wanted)
+  require project.index.can_reach(wanted, id)
+  require has_pattern(lookups, wanted)
+    == (project.may_ask_for(wanted)
+      or (project.kept.has(wanted) and not project.keeps_in_vain(wanted)))
   claim any query in lookups.map(call => call.query) { query.has(wanted) }
 }
 
@@ -577,7 +511,7 @@ proof fn runs_safely(
   live: [Text],
   unused: [Text],
 ) {
-  require project.runs(query, live), verdicts.all_miss(all, queries, unused)
+  require runs(project, query, live), verdicts.all_miss(all, queries, unused)
   require every call in project.lookups {
     queries.has(call.query) or (project.trusted_strings is not none and call.is_opaque())
   }

@@ -70,19 +70,21 @@ fn keys_of(listed: [Message]) -> List<Text> { listed.flat_map(message => message
 test "the report matches a model" (generated: List<Line>, asks: Asks) {
   // This line makes sure that cat is a real plural.
   lines = generated + [Line { tongue: :swiss, name: :cat_other, includes: [] }]
-  report = check(Project {
-    languages: ["de", "de-CH", "en"],
-    fallbacks: [Fallback { from: none, to: "en" }],
-    entries: lines.map(line => Entry {
-      origin: catalog.Origin { language: line.tongue.tag },
-      path: line.name.text,
-      text: line.includes.map(ask => ask.in_message).join(" "),
-    }),
-    lookups: asks.map(ask => Lookup {
-      query: [pattern.parse(ask.written)],
-      site: :source("a.js", 1),
-    }),
-  })
+  report = check(
+    Project(
+      languages: ["de", "de-CH", "en"],
+      fallbacks: [language.Fallback { from: none, to: "en" }],
+      entries: lines.map(line => Entry {
+        origin: catalog.Origin { language: line.tongue.tag },
+        path: line.name.text,
+        text: line.includes.map(ask => ask.in_message).join(" "),
+      }),
+      lookups: asks.map(ask => Lookup {
+        query: [pattern.parse(ask.written)],
+        site: :source("a.js", 1),
+      }),
+    )
+  )
 
   all = Set.of(lines.map(line => "{line.name.text}"))
   certain = reached(lines, asks, ask => not ask.written.has('*'))
