@@ -2,13 +2,14 @@
 import ./catalog { Entry }
 import ./cutting
 import ./inputs { CatalogFile }
+import ./selection { Selection }
 
 // One file that loses keys. `names` has it as it was read under each of its names, which are
 // sorted.
 pub data Edit { names: List<CatalogFile>, keys: List<Text>, new_text: Text }
 
 // The edits are sorted by name.
-pub data Deletion { edits: List<Edit>, is_dry_run: Bool }
+pub data Deletion { selected: Selection, edits: List<Edit>, is_dry_run: Bool }
 
 pub fn Edit.name(self) -> Text { @names[0].name() }
 

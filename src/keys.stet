@@ -120,6 +120,16 @@ spec fn has_exact_names(keys: Map<Text, CatalogKey>, entries: [Entry]) -> Bool {
   }
 }
 
+// Whether each key's variants are its whole plural group.
+pub spec fn has_variants(keys: Map<Text, CatalogKey>, entries: [Entry]) -> Bool {
+  every id, key in keys {
+    every other: Text {
+      key.variants.has(other)
+        == (keys.has(other) and message_of(entries, other) == message_of(entries, id))
+    }
+  }
+}
+
 pub fn merge(entries: [Entry]) -> Map<Text, CatalogKey> {
   claim is_made_of(result, entries)
   claim every entry in entries {
@@ -130,14 +140,7 @@ pub fn merge(entries: [Entry]) -> Map<Text, CatalogKey> {
 
   claim has_earlier_items(result, entries)
   claim has_exact_names(result, entries)
-
-  // A key's variants are its whole plural group.
-  claim every id, key in result {
-    every other: Text {
-      key.variants.has(other)
-        == (result.has(other) and message_of(entries, other) == message_of(entries, id))
-    }
-  }
+  claim has_variants(result, entries)
 
   plurals = plural_messages(entries)
   var keys = Map<Text, CatalogKey>()

@@ -12,6 +12,7 @@ import ./render
 import ./render_json
 import ./report { Report }
 import ./saving
+import ./selection
 import ./source/calls
 import ./sources { Unreadable }
 
@@ -94,7 +95,7 @@ fn reason_to_refuse(files: [CatalogFile], warned_of: [Doubt], is_forced: Bool) -
 
 type Loaded {
   project: Project,
-  request: report.Request,
+  request: selection.Request,
   files: List<CatalogFile>,
   warned_of: List<Doubt>,
 }
@@ -160,7 +161,7 @@ fn load(options: Options) -> Loaded {
     trusted_strings: if options.trust_strings { code.found.trusted_strings } else { none },
   )
 
-  request = report.Request {
+  request = selection.Request {
     sparing_strings: code.found.sparing_strings,
     only: options.only.map(text => pattern.parse(text)),
   }
@@ -182,7 +183,7 @@ fn written(found: Report, deleting: Deletion?, options: Options) -> Text {
 fn print_report(found: Report, deleting: Deletion?, options: Options) -> u8 {
   claim result == 3 or io.printed() == written(found, deleting, options).bytes
   spec staying = if deleting is some(done) and not done.is_dry_run {
-    found.spared.size + (found.left?.size else 0)
+    done.selected.spared.size + (done.selected.left?.size else 0)
   } else {
     found.unused.size
   }
@@ -194,8 +195,9 @@ fn print_report(found: Report, deleting: Deletion?, options: Options) -> u8 {
     return io.report(3, "keysweep: the report is incomplete: {e}")
   }
 
-  has_unused = if deleting?.is_dry_run == false {
-    not found.spared.is_empty() or (found.left is some(left) and not left.is_empty())
+  has_unused = if deleting is some(done) and not done.is_dry_run {
+    not done.selected.spared.is_empty()
+      or (done.selected.left is some(left) and not left.is_empty())
   } else {
     not found.unused.is_empty()
   }
@@ -206,9 +208,7 @@ fn print_report(found: Report, deleting: Deletion?, options: Options) -> u8 {
 // Returns the exit code.
 fn sweep(loaded: Loaded, options: Options) -> u8 {
   // The only report is that of the whole project that was read.
-  claim before print_report(reported, _, _) {
-    identical(reported, report.check(loaded.project, loaded.request))
-  }
+  claim before print_report(reported, _, _) { identical(reported, report.check(loaded.project)) }
 
   claim print_report.calls.size <= 1
 
@@ -217,13 +217,21 @@ fn sweep(loaded: Loaded, options: Options) -> u8 {
     (deleting is not none) == options.delete
       and if deleting is some(done) {
         done.is_dry_run == options.dry_run
+          and identical(
+            done.selected,
+            selection.select(loaded.project, report.check(loaded.project), loaded.request),
+          )
           and (done.is_dry_run or (last saving.save returned failures and failures.is_empty()))
       }
   }
 
   claim before saving.save(_, edits) {
     options.delete and not options.dry_run and every change in edits {
-      change.only_deletes(Set.of(report.check(loaded.project, loaded.request).deletable))
+      change.only_deletes(
+        Set.of(
+          selection.select(loaded.project, report.check(loaded.project), loaded.request).deletable
+        )
+      )
     }
   }
 
@@ -243,9 +251,9 @@ fn sweep(loaded: Loaded, options: Options) -> u8 {
   claim (last print_report returned code and result == code)
     or (last saving.save returned failures and not failures.is_empty() and result == 3)
     or (last reason_to_refuse returned reason and reason is not none and result == 2)
-    or (last report.newly_missing returned miss and miss is not none and result == 2)
+    or (last selection.newly_missing returned miss and miss is not none and result == 2)
 
-  found = report.check(loaded.project, loaded.request)
+  found = report.check(loaded.project)
   unmatched = loaded.project.unmatched_kept.map(wanted => Doubt.unmatched_keep(wanted))
   warn_of_each(unmatched)
   if not options.delete { return print_report(found, none, options) }
@@ -254,16 +262,19 @@ fn sweep(loaded: Loaded, options: Options) -> u8 {
     return io.report(2, "keysweep: {system.unquoted_line(message)}")
   }
 
-  for wanted in found.unmatched_only { warn("--only {wanted.text()}: no key matches it") }
+  for wanted in loaded.project.index.unmatched(loaded.request.only) {
+    warn("--only {wanted.text()}: no key matches it")
+  }
 
-  if report.newly_missing(loaded.project, found) is some(miss) {
+  selected = selection.select(loaded.project, found, loaded.request)
+  if selection.newly_missing(loaded.project, found, selected.deletable) is some(miss) {
     message =
       "won't delete, since the lookup at {miss.lookup.site.text()} would then be missing in "
         + "{miss.languages.join(", ")}. Use --keep for a key that it may ask for, or add a --fallback"
     return io.report(2, "keysweep: {system.unquoted_line(message)}")
   }
 
-  edits = deletion.plan(loaded.files, found.deletable)
+  edits = deletion.plan(loaded.files, selected.deletable)
   failures = if options.dry_run { [] } else { saving.save(loaded.files, edits) }
   if not failures.is_empty() {
     for failure in failures {
@@ -273,7 +284,7 @@ fn sweep(loaded: Loaded, options: Options) -> u8 {
     return io.report(3, "keysweep: the deletion isn't finished. Run it again to finish it")
   }
 
-  print_report(found, Deletion { edits, is_dry_run: options.dry_run }, options)
+  print_report(found, Deletion { selected, edits, is_dry_run: options.dry_run }, options)
 }
 
 fn main() -> u8 {

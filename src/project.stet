@@ -19,7 +19,11 @@ pub type Project {
   pub readonly index: Index,
   pub readonly unmatched_kept: List<Pattern>,
 }
-  claim identical(@index, index_of(@entries))
+  claim keys.is_made_of(@index.keys, @entries) and keys.has_earlier_items(@index.keys, @entries)
+  claim keys.has_variants(@index.keys, @entries)
+  claim every entry in @entries {
+    entry.origin.namespace is not some(name) or @index.namespaces.has(name)
+  }
   claim every wanted: Pattern { @unmatched_kept.has(wanted) == @keeps_in_vain(wanted) }
 
 pub fn Project.new(
@@ -30,12 +34,10 @@ pub fn Project.new(
   take kept: List<Pattern> = [],
   take trusted_strings: List<Lookup>? = none,
 ) -> Project {
-  index = index_of(entries)
+  index = Index(keys.merge(entries), keys.namespaces(entries))
   unmatched_kept = index.unmatched(kept)
   Project { languages, fallbacks, entries, lookups, kept, trusted_strings, index, unmatched_kept }
 }
-
-pub fn index_of(entries: [Entry]) -> Index { Index(keys.merge(entries), keys.namespaces(entries)) }
 
 // Whether it's a pattern for --keep that can produce no name of any key.
 pub spec fn Project.keeps_in_vain(self, wanted: Pattern) -> Bool {

@@ -2,30 +2,32 @@
 import printf
 import ./deletion { Deletion }
 import ./lookup { Lookup }
+import ./messages { Message }
 import ./missing { Missing }
 import ./pattern
-import ./report { Message, Report }
+import ./report { Report }
 
 // Keys may be whole sentences, and one of those shouldn't push every other line's details away.
 const max_column_width = 48
 
 pub fn text(found: Report, lists_used: Bool, deleting: Deletion?) -> Text {
+  possibly_used = found.possibly_used.map(item => through_row(item.message, item.kept_by))
   misses = found.missing.map(miss => missing_row(miss, found.languages))
   (if lists_used { section("Used:", found.used.map(message_row)) } else { "" })
-    + section("Possibly used:", found.possibly_used.map(possibly_used_row))
+    + section("Possibly used:", possibly_used)
     + section("Unused, so they look safe to delete:", found.unused.map(message_row))
     + section("Missing, so these lookups would find nothing:", misses)
     + section(opaque_title(found), found.opaque.map(call => (asked_for(call), call.site.text())))
     + match deleting {
-      some(done) => deletion_sections(found, done) + summary(found) + deletion_summary(found, done)
+      some(done) => deletion_sections(done) + summary(found) + deletion_summary(done)
       none => summary(found)
     }
 }
 
-fn deletion_sections(found: Report, done: Deletion) -> Text {
+fn deletion_sections(done: Deletion) -> Text {
   files = done.edits.map(change => (change.name(), change.keys.size.with_noun("key", "keys")))
-  section("Spared, since the sources name them:", found.spared.map(possibly_used_row))
-    + section("Deletions by file:", files)
+  spared = done.selected.spared.map(item => through_row(item.message, item.spared_by))
+  section("Spared, since the sources name them:", spared) + section("Deletions by file:", files)
 }
 
 fn opaque_title(found: Report) -> Str {
@@ -55,8 +57,8 @@ fn label(message: Message) -> Text {
   "{message.name}\{{message.keys.map(key => key.trim_prefix(message.name)).join(",")}}"
 }
 
-fn possibly_used_row(item: report.PossiblyUsed) -> (Text, Text) {
-  (label(item.message), "through {asked_for(item.kept_by)} ({item.kept_by.site.text()})")
+fn through_row(message: Message, cause: Lookup) -> (Text, Text) {
+  (label(message), "through {asked_for(cause)} ({cause.site.text()})")
 }
 
 fn missing_row(miss: Missing, all_languages: [Text]) -> (Text, Text) {
@@ -87,11 +89,11 @@ fn summary(found: Report) -> Text {
     + "{unused.with_commas()} unused. {misses} missing.\n"
 }
 
-fn deletion_summary(found: Report, done: Deletion) -> Text {
-  keys = found.deletable.size.with_noun("key", "keys")
+fn deletion_summary(done: Deletion) -> Text {
+  keys = done.selected.deletable.size.with_noun("key", "keys")
   files = done.edits.size.with_noun("file", "files")
-  spared = found.spared.sum(item => item.message.keys.size).with_commas()
-  left = found.left.map(listed => listed.sum(message => message.keys.size).with_commas())
+  spared = done.selected.spared.sum(item => item.message.keys.size).with_commas()
+  left = done.selected.left.map(listed => listed.sum(message => message.keys.size).with_commas())
   match (done.is_dry_run, left) {
     (true, none) => "Would delete {keys} from {files}, and spare {spared}.\n"
     (true, some(count)) => "Would delete {keys} from {files}, spare {spared}, and leave {count}.\n"

@@ -2,7 +2,9 @@
 import json { Json }
 import ./deletion { Deletion }
 import ./lookup { Lookup }
-import ./report { Message, Report }
+import ./messages { Message, keys_in }
+import ./report { Report }
+import ./selection { Spared }
 
 data Document is Json {
   languages: List<Text>,
@@ -31,16 +33,19 @@ pub fn text(found: Report, deleting: Deletion?) -> Text {
 }
 
 fn document(found: Report, deleting: Deletion?) -> Document {
-  claim result.used.map(item => item.key) == report.keys_in(found.used)
+  claim result.used.map(item => item.key) == keys_in(found.used)
   claim result.possibly_used.map(item => item.key)
-    == report.keys_in(found.possibly_used.map(item => item.message))
-  claim result.unused.map(item => item.key) == report.keys_in(found.unused)
-  claim if deleting is not none {
-    result.spared is some(items) and items.map(item => item.key) == found.spared_keys()
+    == keys_in(found.possibly_used.map(item => item.message))
+  claim result.unused.map(item => item.key) == keys_in(found.unused)
+  claim if deleting is some(done) {
+    result.spared is some(items) and items.map(item => item.key) == done.selected.spared_keys()
   }
 
-  claim (result.left is none) == (found.left is none)
-  claim if result.left is some(items) { items.map(item => item.key) == found.left_keys() }
+  claim (result.left is not none) == (deleting is some(done) and done.selected.left is not none)
+  claim if deleting is some(done) and result.left is some(items) {
+    items.map(item => item.key) == done.selected.left_keys()
+  }
+
   claim result.missing.map(item => (item.lookup, item.languages))
     == found.missing.map(miss => (lookup_item(miss.lookup), miss.languages))
 
@@ -54,26 +59,36 @@ fn document(found: Report, deleting: Deletion?) -> Document {
       languages: miss.languages,
     }),
     opaque_lookups: found.opaque.map(lookup_item),
-    spared: deleting.map(_ => kept_items(found.spared)),
+    spared: deleting.map(done => spared_items(done.selected.spared)),
     deleted: deleting.map(done => done.edits.map(change => FileItem {
       file: change.name(),
       keys: change.keys,
     })),
     dry_run: deleting?.is_dry_run,
-    left: if found.left is some(listed) { plain_items(listed) } else { none },
+    left: if deleting is some(done) and done.selected.left is some(listed) {
+      plain_items(listed)
+    } else {
+      none
+    },
   }
 }
 
 fn plain_items(listed: [Message]) -> List<KeyItem> {
-  claim result.map(item => item.key) == report.keys_in(listed)
+  claim result.map(item => item.key) == keys_in(listed)
 
   listed.flat_map(message => key_items(message, none))
 }
 
 fn kept_items(kept: [report.PossiblyUsed]) -> List<KeyItem> {
-  claim result.map(item => item.key) == report.keys_in(kept.map(item => item.message))
+  claim result.map(item => item.key) == keys_in(kept.map(item => item.message))
 
   kept.flat_map(item => key_items(item.message, lookup_item(item.kept_by)))
+}
+
+fn spared_items(spared: [Spared]) -> List<KeyItem> {
+  claim result.map(item => item.key) == keys_in(spared.map(item => item.message))
+
+  spared.flat_map(item => key_items(item.message, lookup_item(item.spared_by)))
 }
 
 fn key_items(message: Message, kept_by: LookupItem?) -> List<KeyItem> {

@@ -1,26 +1,14 @@
-// Runs the whole check, and gathers what it finds.
+// Runs the check, which gives each key its verdict and finds the lookups that are missing.
 import ./catalog { Entry }
 import ./index { Index }
 import ./keys
 import ./language
 import ./lookup { Lookup, has_pattern }
+import ./messages { Message, keys_in }
 import ./missing { Missing }
-import ./narrowing
 import ./pattern { Pattern, Query }
 import ./project { Project }
-import ./sparing
 import ./verdicts
-
-// What says which of the unused keys to delete.
-pub data Request {
-  // The strings with no gaps in the sources. They spare what they name.
-  sparing_strings: List<Lookup> = [],
-  // If there are any of these, a key is only deleted if it matches one.
-  only: List<Pattern> = [],
-}
-
-// One key, or all the variants of a plural.
-pub data Message { name: Text, keys: List<Text> = [], languages: List<Text> = [] }
 
 pub data PossiblyUsed { message: Message, kept_by: Lookup }
 
@@ -29,38 +17,15 @@ pub data Report {
   used: List<Message>,
   possibly_used: List<PossiblyUsed>,
   unused: List<Message>,
-  spared: List<PossiblyUsed>,     // These are among the unused.
-  left: List<Message>?,           // So are these, if the deletion is narrowed.
-  deletable: List<Text>,          // The other unused keys.
-  unmatched_only: List<Pattern>,  // The patterns of --only that match no key.
   missing: List<Missing>,
   opaque: List<Lookup>,
   trusts_strings: Bool,
 }
 
-pub spec fn keys_in(listed: [Message]) -> [Text] { listed.flat_map(message => message.keys) }
-
 pub spec fn Report.unused_keys(self) -> [Text] { keys_in(@unused) }
 
 pub spec fn Report.live_keys(self) -> [Text] {
   keys_in(@used) + keys_in(@possibly_used.map(item => item.message))
-}
-
-pub spec fn Report.spared_keys(self) -> [Text] { keys_in(@spared.map(item => item.message)) }
-
-pub spec fn Report.left_keys(self) -> [Text] { keys_in(@left else []) }
-
-// Whether no safe deletion of matching keys, among those that go or are left, has one that's left.
-spec fn Report.leaves_fewest(self, all: Index, only: [Pattern]) -> Bool {
-  opaque
-
-  every deleted: List<Text> {
-    if verdicts.is_safe_to_delete(all, [], deleted) and every id in deleted {
-      (@deletable.has(id) or @left_keys().has(id)) and narrowing.allows(all, only, id)
-    } {
-      every id in deleted { @deletable.has(id) }
-    }
-  }
 }
 
 // Whether it's a lookup in the sources that isn't narrowed, or an include in a text that stays.
@@ -76,19 +41,6 @@ spec fn runs(project: Project, query: Query, live_keys: [Text]) -> Bool {
     }
 }
 
-// Whether a pattern for --only can produce a name of one of the key's entries.
-spec fn is_picked(entries: [Entry], only: [Pattern], id: Text) -> Bool {
-  opaque
-
-  any entry in entries {
-    entry.key() == id and any wanted in only {
-      any name: Text {
-        keys.is_name_of(entry, name) and wanted.can_produce(name.bytes)
-      }
-    }
-  }
-}
-
 // Whether the pattern would show the entry if it had a prefix, or were taken for a whole namespace.
 spec fn may_mean(wanted: Pattern, entry: Entry) -> Bool {
   (any name: Text { keys.is_name_of(entry, name) and wanted.can_end(name.bytes) })
@@ -101,7 +53,7 @@ spec fn earlier_items_stay(entries: [Entry], all: Index, live: [Text], unused: [
   }
 }
 
-pub fn check(project: Project, request: Request = Request {}) -> Report {
+pub fn check(project: Project) -> Report {
   spec indexed = project.index
   spec queries = project.all_lookups().map(call => call.query)
 
@@ -203,57 +155,13 @@ pub fn check(project: Project, request: Request = Request {}) -> Report {
   // Nor is an array's item offered for deletion if that would renumber one that stays.
   claim earlier_items_stay(project.entries, indexed, result.live_keys(), result.unused_keys())
 
-  // Just the unused keys that aren't spared or left are deleted, and that leaves those whole too.
-  claim every id: Text {
-    result.deletable.has(id)
-      == (result.unused_keys().has(id)
-        and not result.spared_keys().has(id)
-        and not result.left_keys().has(id))
-  }
-
-  claim (result.left is none) == request.only.is_empty()
-  claim every id: Text {
-    if result.left_keys().has(id) {
-      result.unused_keys().has(id) and not result.spared_keys().has(id)
-    }
-  }
-
-  claim verdicts.is_safe_to_delete(indexed, queries, result.deletable)
-
-  // A key that matches is only left if it can't be deleted safely.
-  claim result.leaves_fewest(indexed, request.only)
-
-  // The harm that must never happen: a key is deleted though no pattern for --only names it.
-  claim every id: Text {
-    if result.deletable.has(id) {
-      request.only.is_empty() or is_picked(project.entries, request.only, id)
-    }
-  } by {
-    allowed_is_picked(project, request, indexed, id)
-  }
-
-  // The harm that must never happen: a key is deleted though a string in the sources is its name.
-  claim every entry in project.entries {
-    every wanted: Pattern {
-      if has_pattern(request.sparing_strings, wanted) and sparing.names(indexed, wanted, entry) {
-        not result.deletable.has(entry.key())
-      }
-    }
-  }
-
   all = project.index
   lookups = project.all_lookups()
   clear = project.lookups.filter(call => not call.is_opaque())
   judged = verdicts.judge(all, lookups.map(call => call.query), clear.map(call => call.query))
-  spared = sparing.find(all, project.entries, judged.unused, request.sparing_strings)
-  found = gather(project, request, all, lookups, judged, spared)
+  found = gather(project, lookups, judged)
   prove every call in project.lookups {
     queries.has(call.query) or (project.trusted_strings is not none and call.is_opaque())
-  }
-
-  prove verdicts.is_safe_to_delete(all, queries, found.deletable) by {
-    prove every id in judged.unused { all.keys.has(id) } by { prove judged.unused.count_of(id) > 0 }
-    prove verdicts.is_safe_to_delete(all, queries, judged.unused)
   }
 
   proof verdicts.order_is_ignored(all, queries, judged.unused, found.unused_keys())
@@ -262,14 +170,7 @@ pub fn check(project: Project, request: Request = Request {}) -> Report {
   found
 }
 
-fn gather(
-  project: Project,
-  request: Request,
-  all: Index,
-  lookups: [Lookup],
-  judged: verdicts.Verdicts,
-  spared: Map<Text, Lookup>,
-) -> Report {
+fn gather(project: Project, lookups: [Lookup], judged: verdicts.Verdicts) -> Report {
   claim every id: Text {
     result.unused_keys().count_of(id) == judged.unused.count_of(id)
   }
@@ -279,33 +180,6 @@ fn gather(
   }
 
   claim every id: Text { result.unused_keys().has(id) == judged.unused.has(id) }
-  claim every id: Text { result.spared_keys().has(id) == spared.has(id) }
-  claim if request.only.is_empty() {
-    result.deletable == judged.unused.filter(id => not spared.has(id))
-  }
-
-  claim every id: Text {
-    result.deletable.has(id)
-      == (judged.unused.has(id) and not spared.has(id) and not result.left_keys().has(id))
-  }
-
-  claim (result.left is none) == request.only.is_empty()
-  claim every id: Text {
-    if result.left_keys().has(id) { judged.unused.has(id) and not spared.has(id) }
-  }
-
-  claim result.leaves_fewest(all, request.only)
-  claim every id: Text {
-    if result.deletable.has(id) { narrowing.allows(all, request.only, id) }
-  }
-
-  claim every queries: List<Query> {
-    if verdicts.is_safe_to_delete(all, queries, judged.unused.filter(id => not spared.has(id)))
-        and every id in judged.unused { all.keys.has(id) } {
-      verdicts.is_safe_to_delete(all, queries, result.deletable)
-    }
-  }
-
   claim every id: Text {
     result.live_keys().has(id) == (judged.used + judged.possibly_used).has(id)
   }
@@ -317,7 +191,7 @@ fn gather(
   claim every tag in project.languages {
     every call: Lookup {
       missing.reports(result.missing, call, tag) == missing.is_missing(
-        all,
+        project.index,
         project.lookups,
         result.live_keys(),
         call,
@@ -326,20 +200,15 @@ fn gather(
     }
   }
 
-  unspared = judged.unused.filter(id => not spared.has(id))
-  deletable = narrowing.narrow(all, unspared, request.only)
+  all = project.index
   Report {
     languages: project.languages,
-    used: messages(all, judged.used),
-    possibly_used: messages(all, judged.possibly_used).map(message => {
+    used: messages.group(all, judged.used),
+    possibly_used: messages.group(all, judged.possibly_used).map(message => {
       position = judged.kept_by.get(message.keys[0]) else panic("a lookup leads to each live key")
       PossiblyUsed { message, kept_by: lookups[position] }
     }),
-    unused: messages(all, judged.unused),
-    spared: spared_messages(all, spared),
-    left: if request.only.is_empty() { none } else { left_messages(all, unspared, deletable) },
-    deletable,
-    unmatched_only: all.unmatched(request.only),
+    unused: messages.group(all, judged.unused),
     missing: missing.find(
       all,
       project.languages,
@@ -352,78 +221,10 @@ fn gather(
   }
 }
 
-fn spared_messages(all: Index, spared: Map<Text, Lookup>) -> List<PossiblyUsed> {
-  claim every id: Text {
-    keys_in(result.map(item => item.message)).has(id) == spared.has(id)
-  }
-
-  messages(all, spared.keys()).map(message => PossiblyUsed {
-    message,
-    kept_by: spared.get(message.keys[0]) else panic("a message has just the keys it was given"),
-  })
-}
-
-fn left_messages(all: Index, unspared: [Text], deletable: [Text]) -> List<Message> {
-  claim every id: Text {
-    keys_in(result).has(id) == (unspared.has(id) and not deletable.has(id))
-  }
-
-  deleted = Set.of(deletable)
-  messages(all, unspared.filter(id => not deleted.has(id)))
-}
-
-// Returns a lookup that would be missing in more languages once the deletable keys were gone. Only
-// one that's narrowed to the trusted strings can be, since it doesn't keep all the keys that fit
-// it.
-pub fn newly_missing(project: Project, found: Report) -> Missing? {
-  if not found.trusts_strings or found.opaque.is_empty() { return none }
-
-  deleted = Set.of(found.deletable)
-  left = Index(keys.merge(project.entries.filter(entry => not deleted.has(entry.key()))))
-  known = Set.of(found.missing)
-  misses = missing.find(left, project.languages, project.fallbacks, found.opaque, [])
-  misses.first_where(miss => not known.has(miss))
-}
-
-fn messages(all: Index, ids: [Text]) -> List<Message> {
-  claim every id: Text { keys_in(result).count_of(id) == ids.count_of(id) }
-
-  var by_name = Map<Text, Message>()
-  for at, id in ids {
-    invariant every other: Text {
-      by_name.values().sum(message => message.keys.count_of(other)) == ids[..at].count_of(other)
-    }
-
-    key = all.key(id)
-    edit message = by_name.get_or_insert(key.message, Message { name: key.message })
-    message.keys.push(id)
-    for translation in key.translations { message.languages.push_unique(translation.language) }
-    message.languages.sort()
-  }
-
-  sorted = by_name.values().sorted_by(message => message.name[..])
-  prove every id: Text { keys_in(sorted).count_of(id) == ids.count_of(id) } by {
-    counts_add_up(sorted, id)
-    prove sorted.sum(message => message.keys.count_of(id))
-      == by_name.values().sum(message => message.keys.count_of(id))
-  }
-
-  sorted
-}
-
-proof fn counts_add_up(listed: [Message], id: Text) {
-  claim keys_in(listed).count_of(id) == listed.sum(message => message.keys.count_of(id))
-}
-
 proof fn indexed_by_name(all: Index, entries: [Entry], entry: Entry, name: Text, wanted: Pattern) {
   require keys.is_made_of(all.keys, entries), entries.has(entry)
   require keys.is_name_of(entry, name), wanted.can_produce(name.bytes)
   claim all.can_reach(wanted, entry.key())
-}
-
-proof fn allowed_is_picked(project: Project, request: Request, all: Index, id: Text) {
-  require keys.is_made_of(all.keys, project.entries), narrowing.allows(all, request.only, id)
-  claim request.only.is_empty() or is_picked(project.entries, request.only, id)
 }
 
 proof fn spares_live_includes(
