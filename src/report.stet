@@ -88,8 +88,7 @@ pub fn check(project: Project) -> Report {
     }
   }
 
-  // The harm that must never happen: an entry is offered for deletion though the code may show it,
-  // or a text that stays includes it, or another form of its plural stays.
+  // The harm that must never happen: an entry is offered for deletion though the code may show it.
   claim every entry in project.entries {
     every wanted: Pattern, name: Text {
       if (project.may_ask_for(wanted) or project.kept.has(wanted))
@@ -104,6 +103,11 @@ pub fn check(project: Project) -> Report {
     verdicts.spares_reached(indexed, queries, result.unused_keys(), wanted, entry.key())
   }
 
+  // Nor is one offered that a text which stays includes.
+  //
+  // `stet prove` may call this claim "empty". It follows from what's proved before it, that no key
+  // is listed twice and that the unused ones are safe to delete, so its own proof needn't look at
+  // the code. It still isn't true of every report, and can't be proved if `check` may return any.
   claim every outer: Entry, text: keys.Translation, wanted: Pattern, name: Text, inner: Entry {
     if project.entries.has(outer)
         and project.entries.has(inner)
@@ -122,6 +126,7 @@ pub fn check(project: Project) -> Report {
     verdicts.spares_reached(indexed, text.includes, result.unused_keys(), wanted, inner.key())
   }
 
+  // Nor is one offered while another form of its plural stays.
   claim every first: Entry, second: Entry {
     if first.key() returns _
         and second.key() returns _
