@@ -3,7 +3,6 @@ import cli
 import io
 import system
 import ./deletion { Deletion }
-import ./doubts { Doubt }
 import ./inputs { CatalogFile }
 import ./language { Fallback }
 import ./pattern { Pattern }
@@ -15,6 +14,7 @@ import ./saving
 import ./selection
 import ./source/calls
 import ./sources { Unreadable }
+import ./warnings { Doubt, Warning }
 
 // Sorts translation keys into used, possibly used and unused, and finds lookups that would find
 // nothing. Exits with 1 if anything is unused or missing.
@@ -64,40 +64,28 @@ fn read_fallback(rule: Str, languages: [Text]) -> Fallback {
   fallback
 }
 
-fn warn(message: Str) { io.print_error("keysweep: warning: {message}") }
+fn warn(warning: Warning) { io.print_error("keysweep: warning: {warning.message()}") }
 
-fn warn_of(doubt: Doubt) { warn(doubt.warning()) }
+fn warn_of_each(all: [Warning]) {
+  claim every warning in all { warn(warning) called }
+  claim before warn(warning) { all.has(warning) }
 
-fn warn_of_each(all: [Doubt]) {
-  claim every doubt in all { warn_of(doubt) called }
-  claim if all.is_empty() { warn_of never called }
-
-  for doubt in all { warn_of(doubt) }
+  for warning in all { warn(warning) }
 }
 
-// Such a rule does nothing, and its language is probably mistyped.
-fn warn_of_idle_rules(rules: [Text], fallbacks: [Fallback], languages: [Text]) {
-  tried = languages.flat_map(tag => language.chain(tag, fallbacks))
-  for at, fallback in fallbacks {
-    if fallback.from is some(from) and not tried.has(from) {
-      warn("--fallback {rules[at]}: no language with a catalog tries {from}")
-    }
-  }
-}
-
-fn reason_to_refuse(files: [CatalogFile], warned_of: [Doubt], is_forced: Bool) -> Text? {
+fn reason_to_refuse(files: [CatalogFile], doubts: [Doubt], is_forced: Bool) -> Text? {
   if deletion.clashing_names(files) is some((first, second)) {
     return "won't delete, since {first} and {second} are one file with different namespaces"
   }
 
-  if warned_of.is_empty() or is_forced { none } else { doubts.refusal(warned_of) }
+  if doubts.is_empty() or is_forced { none } else { warnings.refusal(doubts) }
 }
 
 type Loaded {
   project: Project,
   request: selection.Request,
   files: List<CatalogFile>,
-  warned_of: List<Doubt>,
+  doubts: List<Doubt>,
 }
 
 fn load(options: Options) -> Loaded {
@@ -105,13 +93,13 @@ fn load(options: Options) -> Loaded {
     last inputs.read_catalogs returned given
       and result.project.entries == given.entries
       and result.project.languages == given.languages
-      and (given.skipped.is_empty() or warn_of(:unread_catalogs(given.skipped)) called)
+      and (given.skipped.is_empty() or warn(:doubt(:unread_catalogs(given.skipped))) called)
   }
 
   claim if succeeds {
     last inputs.read_sources returned code
       and result.project.lookups == code.found.lookups
-      and (code.skipped.is_empty() or warn_of(:unsearched_sources(code.skipped)) called)
+      and (code.skipped.is_empty() or warn(:doubt(:unsearched_sources(code.skipped))) called)
   }
 
   claim if succeeds {
@@ -127,8 +115,9 @@ fn load(options: Options) -> Loaded {
   }
 
   // Each reason to think that a lookup wasn't seen is handed on, so that it can stop a deletion.
-  claim if succeeds and result.warned_of.is_empty() {
-    warn_of never called
+  claim if succeeds and result.doubts.is_empty() {
+    (every doubt: Doubt { not warn(:doubt(doubt)) called })
+      and result.project.unmatched_kept.is_empty()
       and last inputs.read_sources returned code
       and code.found.unread_blocks <= 0
       and code.found.calls_a_function
@@ -149,9 +138,7 @@ fn load(options: Options) -> Loaded {
   }
 
   code = inputs.read_sources(options.sources.map(file => file.path()), options.exclude, wanted)
-  warned_of = doubts.of_inputs(catalogs, code, options.functions)
-  warn_of_each(warned_of)
-  warn_of_idle_rules(options.fallbacks, fallbacks, catalogs.languages)
+  about_files = warnings.of_files(catalogs, code, options.functions)
   project = Project(
     languages: catalogs.languages,
     fallbacks,
@@ -166,7 +153,9 @@ fn load(options: Options) -> Loaded {
     only: options.only.map(text => pattern.parse(text)),
   }
 
-  Loaded { project, request, files: catalogs.files, warned_of }
+  to_warn_of = about_files + warnings.of_options(project, options.fallbacks)
+  warn_of_each(to_warn_of)
+  Loaded { project, request, files: catalogs.files, doubts: warnings.doubts_among(to_warn_of) }
 }
 
 fn written(found: Report, deleting: Deletion?, options: Options) -> Text {
@@ -207,6 +196,8 @@ fn print_report(found: Report, deleting: Deletion?, options: Options) -> u8 {
 
 // Returns the exit code.
 fn sweep(loaded: Loaded, options: Options) -> u8 {
+  proved require if loaded.doubts.is_empty() { loaded.project.unmatched_kept.is_empty() }
+
   // The only report is that of the whole project that was read.
   claim before print_report(reported, _, _) { identical(reported, report.check(loaded.project)) }
 
@@ -243,7 +234,8 @@ fn sweep(loaded: Loaded, options: Options) -> u8 {
 
   // Only --force deletes after a warning that a lookup may not have been seen.
   claim before saving.save(_, _) {
-    options.force or (loaded.warned_of.is_empty() and not warn_of called)
+    options.force
+      or (loaded.doubts.is_empty() and every doubt: Doubt { not warn(:doubt(doubt)) called })
   }
 
   claim saving.save.calls.size <= 1
@@ -254,16 +246,14 @@ fn sweep(loaded: Loaded, options: Options) -> u8 {
     or (last selection.newly_missing returned miss and miss is not none and result == 2)
 
   found = report.check(loaded.project)
-  unmatched = loaded.project.unmatched_kept.map(wanted => Doubt.unmatched_keep(wanted))
-  warn_of_each(unmatched)
   if not options.delete { return print_report(found, none, options) }
 
-  if reason_to_refuse(loaded.files, loaded.warned_of + unmatched, options.force) is some(message) {
+  if reason_to_refuse(loaded.files, loaded.doubts, options.force) is some(message) {
     return io.report(2, "keysweep: {system.unquoted_line(message)}")
   }
 
   for wanted in loaded.project.index.unmatched(loaded.request.only) {
-    warn("--only {wanted.text()}: no key matches it")
+    warn(:unmatched_only(wanted))
   }
 
   selected = selection.select(loaded.project, found, loaded.request)

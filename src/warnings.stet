@@ -1,9 +1,16 @@
-// The reasons why a key that seems unused may be in use. Each is warned of, and stops a deletion
-// that isn't forced.
+// Finds what to warn of, and words it.
 import ./inputs { Skipped }
+import ./language
 import ./lookup { Site }
 import ./pattern { Pattern }
+import ./project { Project }
 
+pub type Warning =
+  | doubt(Doubt)
+  | idle_fallback(rule: Text, from: Text)  // It does nothing, so its language is probably mistyped.
+  | unmatched_only(Pattern)
+
+// A reason why a key that seems unused may be in use. It stops a deletion that isn't forced.
 pub type Doubt =
   | unread_catalogs(Skipped)
   | unsearched_sources(Skipped)
@@ -12,24 +19,53 @@ pub type Doubt =
   | quoted_calls(first: Site, count: Int)
   | unmatched_keep(Pattern)
 
-pub fn of_inputs(
+pub fn of_files(
   catalogs: inputs.Catalogs,
   code: inputs.Sources,
   functions: [Text],
-) -> List<Doubt> {
-  var found = List<Doubt>()
-  if not catalogs.skipped.is_empty() { found.push(:unread_catalogs(catalogs.skipped)) }
-  if not code.skipped.is_empty() { found.push(:unsearched_sources(code.skipped)) }
-  if code.found.unread_blocks > 0 { found.push(:unread_blocks(code.found.unread_blocks)) }
-  if not code.found.calls_a_function { found.push(:no_calls(functions)) }
+) -> List<Warning> {
+  var doubts = List<Doubt>()
+  if not catalogs.skipped.is_empty() { doubts.push(:unread_catalogs(catalogs.skipped)) }
+  if not code.skipped.is_empty() { doubts.push(:unsearched_sources(code.skipped)) }
+  if code.found.unread_blocks > 0 { doubts.push(:unread_blocks(code.found.unread_blocks)) }
+  if not code.found.calls_a_function { doubts.push(:no_calls(functions)) }
   if code.found.quoted_calls.first() is some(first) {
-    found.push(:quoted_calls(first, code.found.quoted_calls.size))
+    doubts.push(:quoted_calls(first, code.found.quoted_calls.size))
   }
 
-  found
+  doubts.map(doubt => Warning.doubt(doubt))
 }
 
-pub fn Doubt.warning(self) -> Text {
+// `rules` has each of the project's fallbacks as it was written.
+pub fn of_options(project: Project, rules: [Text]) -> List<Warning> {
+  claim every wanted in project.unmatched_kept { result.has(:doubt(:unmatched_keep(wanted))) }
+
+  var found = List<Warning>()
+  tried = project.languages.flat_map(tag => language.chain(tag, project.fallbacks))
+  for at, fallback in project.fallbacks {
+    if fallback.from is some(from) and not tried.has(from) {
+      found.push(:idle_fallback(rules[at], from))
+    }
+  }
+
+  found + project.unmatched_kept.map(wanted => Warning.doubt(:unmatched_keep(wanted)))
+}
+
+pub fn doubts_among(all: [Warning]) -> List<Doubt> {
+  claim every doubt: Doubt { result.has(doubt) == all.has(:doubt(doubt)) }
+
+  all.filter_map(warning => if warning is :doubt(doubt) { doubt } else { none })
+}
+
+pub fn Warning.message(self) -> Text {
+  match self {
+    :doubt(doubt) => doubt.message()
+    :idle_fallback(rule, from) => "--fallback {rule}: no language with a catalog tries {from}"
+    :unmatched_only(wanted) => "--only {wanted.text()}: no key matches it"
+  }
+}
+
+fn Doubt.message(self) -> Text {
   match self {
     :unread_catalogs(skipped) => "files among the catalogs that weren't read: {counts(skipped)}"
     :unsearched_sources(skipped) => "files that weren't searched: {counts(skipped)}"
@@ -45,7 +81,7 @@ pub fn Doubt.warning(self) -> Text {
 
 fn counts(skipped: Skipped) -> Text { skipped.map((kind, count) => "{count} {kind}").join(", ") }
 
-fn Doubt.advice(self) -> Text {
+pub fn Doubt.advice(self) -> Text {
   match self {
     :unread_catalogs(_) =>
       "Move the other files away from the catalogs, since --exclude only leaves out sources"
