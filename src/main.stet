@@ -7,6 +7,7 @@ import ./inputs { CatalogFile }
 import ./language { Fallback }
 import ./pattern { Pattern }
 import ./project { Project }
+import ./refusal { Refusal }
 import ./render
 import ./render_json
 import ./report { Report }
@@ -64,6 +65,9 @@ fn read_fallback(rule: Str, languages: [Text]) -> Fallback {
   fallback
 }
 
+// Returns the exit code of a run that stops before it reports or changes anything.
+fn refuse(message: Str) -> u8 { io.report(2, "keysweep: {system.unquoted_line(message)}") }
+
 fn warn(warning: Warning) { io.print_error("keysweep: warning: {warning.message()}") }
 
 fn warn_of_each(all: [Warning]) {
@@ -71,14 +75,6 @@ fn warn_of_each(all: [Warning]) {
   claim before warn(warning) { all.has(warning) }
 
   for warning in all { warn(warning) }
-}
-
-fn reason_to_refuse(files: [CatalogFile], doubts: [Doubt], is_forced: Bool) -> Text? {
-  if deletion.clashing_names(files) is some((first, second)) {
-    return "won't delete, since {first} and {second} are one file with different namespaces"
-  }
-
-  if doubts.is_empty() or is_forced { none } else { warnings.refusal(doubts) }
 }
 
 type Loaded {
@@ -155,7 +151,9 @@ fn load(options: Options) -> Loaded {
 
   to_warn_of = about_files + warnings.of_options(project, options.fallbacks)
   warn_of_each(to_warn_of)
-  Loaded { project, request, files: catalogs.files, doubts: warnings.doubts_among(to_warn_of) }
+  doubts = warnings.doubts_among(to_warn_of)
+  prove if project.unmatched_kept.first() is some(first) { doubts.has(:unmatched_keep(first)) }
+  Loaded { project, request, files: catalogs.files, doubts }
 }
 
 fn written(found: Report, deleting: Deletion?, options: Options) -> Text {
@@ -185,8 +183,7 @@ fn print_report(found: Report, deleting: Deletion?, options: Options) -> u8 {
   }
 
   has_unused = if deleting is some(done) and not done.is_dry_run {
-    not done.selected.spared.is_empty()
-      or (done.selected.left is some(left) and not left.is_empty())
+    done.selected.holds_any_back()
   } else {
     not found.unused.is_empty()
   }
@@ -195,12 +192,36 @@ fn print_report(found: Report, deleting: Deletion?, options: Options) -> u8 {
 }
 
 // Returns the exit code.
+fn print_failures(failures: [io.Error]) -> u8 {
+  for failure in failures {
+    io.print_error("keysweep: {system.unquoted_line(failure.unquoted())}")
+  }
+
+  io.report(3, "keysweep: the deletion isn't finished. Run it again to finish it")
+}
+
+// Writes no file. Fails with a Refusal if none may be written.
+fn plan_deletion(loaded: Loaded, found: Report, options: Options) -> Deletion {
+  if refusal.of_inputs(loaded.files, loaded.doubts, options.force) is some(reason) { fail reason }
+
+  unmatched = loaded.project.index.unmatched(loaded.request.only)
+  warn_of_each(unmatched.map(wanted => Warning.unmatched_only(wanted)))
+  selected = selection.select(loaded.project, found, loaded.request)
+  if selection.newly_missing(loaded.project, found, selected.deletable) is some(miss) {
+    fail Refusal.newly_missing(miss)
+  }
+
+  edits = deletion.plan(loaded.files, selected.deletable)
+  Deletion { selected, edits, is_dry_run: options.dry_run }
+}
+
+// Returns the exit code.
 fn sweep(loaded: Loaded, options: Options) -> u8 {
   proved require if loaded.doubts.is_empty() { loaded.project.unmatched_kept.is_empty() }
+  spec selected = selection.select(loaded.project, report.check(loaded.project), loaded.request)
 
   // The only report is that of the whole project that was read.
   claim before print_report(reported, _, _) { identical(reported, report.check(loaded.project)) }
-
   claim print_report.calls.size <= 1
 
   // It only tells of a deletion with --delete, and of a real one once all of it is saved.
@@ -208,22 +229,15 @@ fn sweep(loaded: Loaded, options: Options) -> u8 {
     (deleting is not none) == options.delete
       and if deleting is some(done) {
         done.is_dry_run == options.dry_run
-          and identical(
-            done.selected,
-            selection.select(loaded.project, report.check(loaded.project), loaded.request),
-          )
+          and identical(done.selected, selected)
           and (done.is_dry_run or (last saving.save returned failures and failures.is_empty()))
       }
   }
 
   claim before saving.save(_, edits) {
-    options.delete and not options.dry_run and every change in edits {
-      change.only_deletes(
-        Set.of(
-          selection.select(loaded.project, report.check(loaded.project), loaded.request).deletable
-        )
-      )
-    }
+    options.delete
+      and not options.dry_run
+      and every change in edits { change.only_deletes(Set.of(selected.deletable)) }
   }
 
   // The harm that must never happen: keys are deleted unforced, though some that the user asked to
@@ -242,39 +256,15 @@ fn sweep(loaded: Loaded, options: Options) -> u8 {
 
   claim (last print_report returned code and result == code)
     or (last saving.save returned failures and not failures.is_empty() and result == 3)
-    or (last reason_to_refuse returned reason and reason is not none and result == 2)
+    or (last refusal.of_inputs returned reason and reason is not none and result == 2)
     or (last selection.newly_missing returned miss and miss is not none and result == 2)
 
   found = report.check(loaded.project)
   if not options.delete { return print_report(found, none, options) }
 
-  if reason_to_refuse(loaded.files, loaded.doubts, options.force) is some(message) {
-    return io.report(2, "keysweep: {system.unquoted_line(message)}")
-  }
-
-  for wanted in loaded.project.index.unmatched(loaded.request.only) {
-    warn(:unmatched_only(wanted))
-  }
-
-  selected = selection.select(loaded.project, found, loaded.request)
-  if selection.newly_missing(loaded.project, found, selected.deletable) is some(miss) {
-    message =
-      "won't delete, since the lookup at {miss.lookup.site.text()} would then be missing in "
-        + "{miss.languages.join(", ")}. Use --keep for a key that it may ask for, or add a --fallback"
-    return io.report(2, "keysweep: {system.unquoted_line(message)}")
-  }
-
-  edits = deletion.plan(loaded.files, selected.deletable)
-  failures = if options.dry_run { [] } else { saving.save(loaded.files, edits) }
-  if not failures.is_empty() {
-    for failure in failures {
-      io.print_error("keysweep: {system.unquoted_line(failure.unquoted())}")
-    }
-
-    return io.report(3, "keysweep: the deletion isn't finished. Run it again to finish it")
-  }
-
-  print_report(found, Deletion { selected, edits, is_dry_run: options.dry_run }, options)
+  planned = plan_deletion(loaded, found, options) catch reason { return refuse(reason.message()) }
+  failures = if options.dry_run { [] } else { saving.save(loaded.files, planned.edits) }
+  if failures.is_empty() { print_report(found, planned, options) } else { print_failures(failures) }
 }
 
 fn main() -> u8 {
@@ -288,12 +278,10 @@ fn main() -> u8 {
 
   options = cli.read<Options>("keysweep") catch e { return cli.report(e) }
   loaded = load(options) catch failure {
-    message = match failure {
-      Unreadable(e) => e.message
-      io.Error(e) => e.unquoted()
+    return match failure {
+      Unreadable(e) => refuse(e.message)
+      io.Error(e) => refuse(e.unquoted())
     }
-
-    return io.report(2, "keysweep: {system.unquoted_line(message)}")
   }
 
   sweep(loaded, options)

@@ -28,6 +28,10 @@ pub data Selection {
   deletable: List<Text>,
 }
 
+pub fn Selection.holds_any_back(self) -> Bool {
+  not @spared.is_empty() or (@left is some(left) and not left.is_empty())
+}
+
 pub spec fn Selection.spared_keys(self) -> [Text] { keys_in(@spared.map(item => item.message)) }
 
 pub spec fn Selection.left_keys(self) -> [Text] { keys_in(@left else []) }

@@ -24,16 +24,16 @@ pub fn of_files(
   code: inputs.Sources,
   functions: [Text],
 ) -> List<Warning> {
-  var doubts = List<Doubt>()
-  if not catalogs.skipped.is_empty() { doubts.push(:unread_catalogs(catalogs.skipped)) }
-  if not code.skipped.is_empty() { doubts.push(:unsearched_sources(code.skipped)) }
-  if code.found.unread_blocks > 0 { doubts.push(:unread_blocks(code.found.unread_blocks)) }
-  if not code.found.calls_a_function { doubts.push(:no_calls(functions)) }
+  var found = List<Warning>()
+  if not catalogs.skipped.is_empty() { found.push(:doubt(:unread_catalogs(catalogs.skipped))) }
+  if not code.skipped.is_empty() { found.push(:doubt(:unsearched_sources(code.skipped))) }
+  if code.found.unread_blocks > 0 { found.push(:doubt(:unread_blocks(code.found.unread_blocks))) }
+  if not code.found.calls_a_function { found.push(:doubt(:no_calls(functions))) }
   if code.found.quoted_calls.first() is some(first) {
-    doubts.push(:quoted_calls(first, code.found.quoted_calls.size))
+    found.push(:doubt(:quoted_calls(first, code.found.quoted_calls.size)))
   }
 
-  doubts.map(doubt => Warning.doubt(doubt))
+  found
 }
 
 // `rules` has each of the project's fallbacks as it was written.
@@ -80,23 +80,3 @@ fn Doubt.message(self) -> Text {
 }
 
 fn counts(skipped: Skipped) -> Text { skipped.map((kind, count) => "{count} {kind}").join(", ") }
-
-pub fn Doubt.advice(self) -> Text {
-  match self {
-    :unread_catalogs(_) =>
-      "Move the other files away from the catalogs, since --exclude only leaves out sources"
-    :unsearched_sources(_) => "Use --exclude for sources that have no lookups"
-    :unread_blocks(_) =>
-      "Move each <i18n> block's messages to the catalogs, or --exclude its file if that uses no key"
-    :no_calls(_) => "Give --function the name that your code calls"
-    :quoted_calls(_, _) =>
-      "Move each such call out of its string, or --keep its key and add --force"
-    :unmatched_keep(_) => "Correct or remove each --keep pattern that matches no key"
-  }
-}
-
-pub fn refusal(doubts: [Doubt]) -> Text {
-  advice = Set.of(doubts.map(doubt => doubt.advice())).keys()
-  "won't delete, since a key that seems unused may be used by what wasn't seen. "
-    + "{advice.join(". ")}. Or use --force to go ahead"
-}
