@@ -1,12 +1,6 @@
 // These tests run the real main with --delete on a simulated machine.
-import server/scenarios { CommandResult, read_file, run_command, write_file }
-import ./main
-
-fn with_files(files: [(Str, Str)], scene: fn()) {
-  scenarios.run(main.main, autostart: false, files: files.map(x => (x.0, x.1.bytes)), scene)
-}
-
-fn run(options: Str) -> CommandResult { run_command("-c l -f t {options} src") }
+import server/scenarios { CommandResult, read_file, write_file }
+import ./commands { command, refusal, run, with_files }
 
 const terms = `{"a": "A", "brand": "Acme", "menu": {"old": "Old"}, "n_one": "One", "n_other": "Many", "terms": "Terms of $t(brand)"}`
 
@@ -60,18 +54,10 @@ test "the JSON report gains three last fields" with scenarios {
   })
 }
 
-// Returns the last line on standard error.
-fn refusal(options: Str) -> Text {
-  before = read_file("l/en.json")
-  outcome = run(options)
-  expect outcome.exit_code == 2 and outcome.stdout == "" and read_file("l/en.json") == before
-  outcome.stderr.lines().last() else panic("a refusal says why")
-}
-
 test "--dry-run, --force and --only are wrong options without --delete" with scenarios {
   (option, value) = each(("--dry-run", ""), ("--force", ""), ("--only", " menu"))
   with_files([("l/en.json", terms), ("src/a.js", aliases)], () => {
-    expect refusal(option + value) == "keysweep: {option} needs --delete (see --help)"
+    expect refusal(command(option + value)).reason == "{option} needs --delete (see --help)"
   })
 }
 
@@ -86,7 +72,7 @@ test "it refuses after a warning that a lookup may not have been seen, unless it
   options = each("--delete", "--delete --dry-run", "--delete --only menu")
   with_files([("l/en.json", terms), ("src/a.js", aliases)], () => {
     write_file(path, text)
-    message = refusal(options)
+    message = refusal(command(options)).reason
     expect message.contains(advice) and message.ends_with("Or use --force to go ahead")
     expect message.count(". ") == 2
 
@@ -107,7 +93,8 @@ test "nothing else stops a deletion" with scenarios {
 test "a file with two namespaces is refused, even if it's forced" with scenarios {
   options = each("--delete", "--delete --dry-run", "--delete --force", "--delete --only a")
   with_files([("l/en/de.json", `{"a": ""}`), ("src/a.js", "t('a')")], () => {
-    expect refusal("{options} -c l/en").contains("one file with different namespaces")
+    expect refusal(command("{options} -c l/en")).reason
+      .contains("one file with different namespaces")
     expect run("-c l/en").exit_code == 0
   })
 }
@@ -183,7 +170,7 @@ test "--force still spares" with scenarios {
     """
   stderr = "keysweep: warning: files that weren't searched: 1 .svelte\n"
   with_files(files, () => {
-    expect refusal("--delete").contains("--force")
+    expect refusal(command("--delete")).reason.contains("--force")
     expect run("--delete --force") == CommandResult { exit_code: 1, stdout, stderr }
     expect read_file("l/en.json") == `{"a": "A", "c": "C"}`
   })
@@ -248,7 +235,7 @@ test "it refuses to make a trusted lookup missing, by deleting all that a langua
     ("src/a.js", "key = 'a'; t(key)"),
   ]
   with_files(files, () => {
-    expect refusal("--trust-strings --delete {each("", "--force", "--dry-run")}")
+    expect refusal(command("--trust-strings --delete {each("", "--force", "--dry-run")}")).reason
       .contains("the lookup at src/a.js:1 would then be missing in de.")
     expect run("--trust-strings --delete --fallback en").exit_code == 0
     expect read_file("l/de.json") == `{}`
@@ -414,7 +401,8 @@ test "with --only, it's the narrowed deletion that mustn't make a lookup missing
     ("src/a.js", "key = 'a'; t(key)"),
   ]
   with_files(files, () => {
-    expect refusal("--trust-strings --delete --only old --only sale").contains("missing in de.")
+    expect refusal(command("--trust-strings --delete --only old --only sale")).reason
+      .contains("missing in de.")
     expect run("--trust-strings --delete --only sale").exit_code == 1
     expect read_file("l/de.json") == `{"old": "Alt"}`
   })
@@ -431,7 +419,7 @@ test "a tag with a key doesn't hide a wrong --function" with scenarios {
 
     """
   with_files([("l/en.json", offline), ("src/a.vue", component)], () => {
-    expect refusal("--delete").contains("--function")
+    expect refusal(command("--delete")).reason.contains("--function")
     expect run("--delete").stderr.starts_with("keysweep: warning: nothing calls t\n")
   })
 }
@@ -443,8 +431,8 @@ fn expect_warnings(options: Str, warnings: [Text]) {
   expect plain.stderr == stderr and plain.exit_code is 0 | 1
   if not warnings.is_empty() {
     for deleting in ["--delete", "--delete --dry-run"] {
-      message = refusal("{options} {deleting}")
-      expect run("{options} {deleting}").stderr == "{stderr}{message}\n"
+      message = refusal(command("{options} {deleting}")).reason
+      expect run("{options} {deleting}").stderr == "{stderr}keysweep: {message}\n"
     }
   }
 
@@ -499,7 +487,7 @@ test "a mistyped --keep is warned of once, and stops a deletion" with scenarios 
   warning = "--keep erors.*: no key matches it"
   options = each("--keep erors.*", "--keep erors.* --keep ok --keep erors.*")
   with_files([("l/en.json", offline), ("src/a.js", `t("ok");`)], () => {
-    expect refusal("{options} --delete").contains("each --keep pattern")
+    expect refusal(command("{options} --delete")).reason.contains("each --keep pattern")
     expect run(options)
       == CommandResult { exit_code: 1, stdout, stderr: "keysweep: warning: {warning}\n" }
     expect_warnings(options, [warning])
@@ -521,7 +509,7 @@ test "a namespace's name is no key for --keep" with scenarios {
 
 test "a mistyped --keep is warned of in a run that's refused for more than that" with scenarios {
   with_files([("l/en.json", offline), ("src/a.js", "tr('ok')")], () => {
-    message = refusal("--keep a --keep b --delete")
+    message = refusal(command("--keep a --keep b --delete")).reason
     expect message.count("--function") == 1 and message.count("--keep") == 1
     expect_warnings("--keep a", ["nothing calls t", "--keep a: no key matches it"])
   })
@@ -536,7 +524,7 @@ test "a template in a string is warned of, and keeps no key" with scenarios {
 
     """
   with_files([("l/en.json", offline), ("src/a.js", component)], () => {
-    expect refusal("-f $t --delete").contains("out of its string")
+    expect refusal(command("-f $t --delete")).reason.contains("out of its string")
     expect_warnings("-f $t", ["1 string seems to call a lookup function, at src/a.js:2"])
     expect read_file("l/en.json") == `{"ok": "OK"}`
   })

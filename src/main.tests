@@ -1,29 +1,8 @@
 // These tests run the real main on a simulated machine.
 import json { Json }
 import server/scenarios { CommandResult, main_host, read_file, run_command, write_file }
+import ./commands { Refused, expect_outcome, refusal, with_files, with_shop }
 import ./model { Findings }
-
-const english = `
-  {
-    "title": "$t(brand) shop", "brand": "Acme", "errors": {"404": "Gone"},
-    "old": "$t(older)", "older": "", "coupon_one": "", "coupon_other": ""
-  }
-  `
-
-const app = """
-  show(t('title'))  // t('old')
-  show(t('errors.' + code))
-  show(t('titel'))
-  """
-
-fn with_shop(scene: fn()) {
-  files = [
-    ("locales/en.json", english),
-    ("locales/de.json", `{"title": "Laden", "old": ""}`),
-    ("src/app.js", app),
-  ]
-  scenarios.run(main, autostart: false, files: files.map(x => (x.0, x.1.bytes)), scene)
-}
 
 test "the report lists what's doubtful, unused and missing" with scenarios {
   expected = """
@@ -161,29 +140,27 @@ test "it warns of a catalog that it can't read" with scenarios {
   })
 }
 
-fn refusal(arguments: Str) -> Text {
-  outcome = run_command(arguments)
-  expect outcome.exit_code == 2 and outcome.stdout == ""
-  outcome.stderr.lines()[0].trim_prefix("keysweep: ")
-}
-
 test "there's no report if an input can't be read" with scenarios {
   with_shop(() => {
-    expect refusal("-c locales src") == "name the lookup functions with --function (see --help)"
-    expect refusal("-c locales -f t lib") == "lib: no such file or folder"
-    expect refusal("-c src -f t src") == "src: no .json catalog is there"
-    expect refusal("-c locales -f t locales") == "none of the sources is of a kind that can be read"
+    expect refusal("-c locales src")
+      == Refused { reason: "name the lookup functions with --function (see --help)" }
+    expect refusal("-c locales -f t lib") == Refused { reason: "lib: no such file or folder" }
+    expect refusal("-c src -f t src") == Refused { reason: "src: no .json catalog is there" }
+    expect refusal("-c locales -f t locales")
+      == Refused { reason: "none of the sources is of a kind that can be read" }
     expect refusal("-c locales -f t src --fallback eng")
-      == "--fallback eng: there's no catalog for eng"
+      == Refused { reason: "--fallback eng: there's no catalog for eng" }
     expect refusal("-c locales -f t src --fallback de=")
-      == "--fallback de=: write it like en or gl=es"
+      == Refused { reason: "--fallback de=: write it like en or gl=es" }
     write_file("src/cut.js", "\nt('old")
-    expect refusal("-c locales -f t src") == "src/cut.js:2: this string is never closed"
-    write_file("locales/index.json", `{}`)
     expect refusal("-c locales -f t src")
-      .starts_with("locales/index.json: a catalog has to be named")
+      == Refused { reason: "src/cut.js:2: this string is never closed" }
+    write_file("locales/index.json", `{}`)
+    expect refusal("-c locales -f t src") is Refused { warnings: [], reason }
+      and reason.starts_with("locales/index.json: a catalog has to be named")
     write_file("locales/fr.json", "\{\n,}")
-    expect refusal("-c locales -f t src").starts_with("locales/fr.json:2: ")
+    expect refusal("-c locales -f t src") is Refused { warnings: [], reason }
+      and reason.starts_with("locales/fr.json:2: ")
   })
 }
 
@@ -249,8 +226,7 @@ fn findings_in(stdout: Str) -> Findings {
 
 fn expect_as_modeled(project: model.Project) {
   expected = project.findings()
-  files = project.files()
-  scenarios.run(main, autostart: false, files: files.map(x => (x.0, x.1.bytes)), () => {
+  with_files(project.files().map(x => (x.0[..], x.1[..])), () => {
     shown = json.decode<ShownReport>(run_command("{project.arguments()} --json").stdout)
     expect shown.findings() == expected
     expect shown.possibly_used.all(
@@ -292,7 +268,7 @@ fn expect_deletion_as_modeled(project: model.Project, only: [model.Only]) {
   command =
     "{project.arguments()} --delete --force" + only.map(one => " --only {one.text}").join("")
   files = project.files()
-  scenarios.run(main, autostart: false, files: files.map(x => (x.0, x.1.bytes)), () => {
+  with_files(files.map(x => (x.0[..], x.1[..])), () => {
     if project.without(deleted).findings().missing != before.missing {
       expect project.arguments().contains("--trust-strings")
       expect run_command(command).exit_code == 2
@@ -355,14 +331,15 @@ test "a source that can't be read is never passed over" with scenarios {
     (path, folder) =
       each(("src/deep/more.vue", "src/deep"), ("src/deep", "src"), ("locales/de.json", "locales"))
     main_host().edit_disk(disk => disk.denied.push(path))
-    expect refusal("-c locales -f t src") == "{folder}: access is denied"
+    expect refusal("-c locales -f t src") == Refused { reason: "{folder}: access is denied" }
   })
 }
 
 test "a source that isn't UTF-8 is refused" with scenarios {
   with_shop(() => {
     write_file("src/wide.js", concat([[0xff, 0xfe], "t('old')"]))
-    expect refusal("-c locales -f t src").starts_with("src/wide.js: ")
+    expect refusal("-c locales -f t src") is Refused { warnings: [], reason }
+      and reason.starts_with("src/wide.js: ")
   })
 }
 
@@ -405,13 +382,6 @@ test "a path keeps just its key, however its steps are written" (home: Home, lev
       expect (found.used + found.possibly_used).sorted() == [key, "top"]
         and found.missing.is_empty()
     }
-  })
-}
-
-// Checks the catalogs in l against the sources in src, and compares the whole outcome.
-fn expect_outcome(files: [(Str, Str)], options: Str, expected: CommandResult) {
-  scenarios.run(main, autostart: false, files: files.map(x => (x.0, x.1.bytes)), () => {
-    expect run_command("-c l -f t {options} src") == expected
   })
 }
 

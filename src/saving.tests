@@ -1,7 +1,7 @@
 // These tests run the real main while the disk fails, or something else changes the catalogs.
 import sim
 import server/scenarios { CommandResult, main_host, read_file, run_command, write_file }
-import ./main
+import ./commands { with_files }
 
 const command = "-c l -f t --delete src"
 const before = `{"a": "A", "old": "$t(older)", "older": ""}`
@@ -15,7 +15,7 @@ fn with_catalogs(scene: fn()) {
     ("l/fr.json", after),
     ("src/a.js", "t('a')"),
   ]
-  scenarios.run(main.main, autostart: false, files: files.map(x => (x.0, x.1.bytes)), scene)
+  with_files(files, scene)
 }
 
 fn are_all_new() -> Bool { catalogs.all(path => read_file(path) == after) }

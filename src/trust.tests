@@ -1,6 +1,6 @@
 // These tests run the real main with --trust-strings on a simulated machine.
-import server/scenarios { CommandResult, read_file, run_command }
-import ./main
+import server/scenarios { CommandResult, read_file }
+import ./commands { run, with_files }
 
 // The source has `t("ok")`, a string that keeps errors.offline, and a lookup that could be
 // anything.
@@ -23,8 +23,8 @@ fn expect_kept(file: Str, code: Str, through: Str, lookup_line: Int) {
 
     """
   files = [("l/en.json", `{"ok": "OK", "errors": {"offline": "O"}, "old": "X"}`), (file, code)]
-  scenarios.run(main.main, autostart: false, files: files.map(x => (x.0, x.1.bytes)), () => {
-    expect run_command("-c l -f t --trust-strings --delete src") == CommandResult { stdout }
+  with_files(files, () => {
+    expect run("--trust-strings --delete") == CommandResult { stdout }
     expect read_file("l/en.json") == `{"ok": "OK", "errors": {"offline": "O"}}`
   })
 }
