@@ -1,10 +1,16 @@
 // Helpers for the tests that run the real main on a simulated machine.
 import server/scenarios { CommandResult, main_host, run_command }
 import ./main
+import ./model
 
 // Takes each file's path and text.
 pub fn with_files(files: [(Str, Str)], scene: fn()) {
   scenarios.run(main.main, autostart: false, files: files.map(x => (x.0, x.1.bytes)), scene)
+}
+
+pub fn with_project(project: model.Project, scene: fn()) {
+  files = project.files()
+  with_files(files.map(x => (x.0[..], x.1[..])), scene)
 }
 
 // Checks the catalogs in l against the calls of t in src.
@@ -52,3 +58,11 @@ pub fn with_shop(scene: fn()) {
   ]
   with_files(files, scene)
 }
+
+// A catalog and a source, whose aliases spare all the unused keys but menu.old.
+pub const terms = `{"a": "A", "brand": "Acme", "menu": {"old": "Old"}, "n_one": "One", "n_other": "Many", "terms": "Terms of $t(brand)"}`
+
+pub const aliases =
+  "t('a');\nt.rich('terms');\ntc('n', \{count});\nshow('menu', 'old', 'terms'); // 'menu.old'\n"
+
+pub const one_old = `{"a": "A", "old": "Old"}`

@@ -1,6 +1,26 @@
 // These tests run the real main with --trust-strings on a simulated machine.
-import server/scenarios { CommandResult, read_file }
-import ./commands { run, with_files }
+import server/scenarios { CommandResult, read_file, run_command, write_file }
+import ./commands { run, with_files, with_shop }
+
+test "with --trust-strings, a variable only holds strings from the sources" with scenarios {
+  with_shop(() => {
+    write_file("src/tabs.js", "export const tabs = ['coupon', 'not a key']  // 'old'")
+    expect run_command("-c locales -f t src --trust-strings") == run_command("-c locales -f t src")
+
+    write_file("src/any.js", "t([tabs[0], 'older'])")
+    stdout = run_command("-c locales -f t src --trust-strings").stdout
+    expect stdout.contains("through coupon (src/tabs.js:1)")
+    expect stdout.ends_with("2 used, 4 possibly used, 1 unused. 2 lookups missing.\n")
+  })
+}
+
+test "a trusted string still gets the lookup's context" with scenarios {
+  with_shop(() => {
+    write_file("en.json", `{"friend": "", "friend_female": ""}`)
+    write_file("one.js", `const key = 'friend'; t(key, {context})`)
+    expect run_command("-c en.json -f t one.js --trust-strings").exit_code == 0
+  })
+}
 
 // The source has `t("ok")`, a string that keeps errors.offline, and a lookup that could be
 // anything.
