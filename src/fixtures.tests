@@ -4,6 +4,11 @@ import ./source/calls
 import ./source/placed { PlacedQuery }
 import ./source/tokens { Token }
 
+// Drawn numbers, each of which picks one of some choices.
+pub type Picks = List<u16> where it.size <= 5
+
+pub fn pick(choices: [Text], number: Int) -> Text { choices[number % choices.size] }
+
 // Takes each file's name and contents.
 pub fn entries_of(files: [(Str, Str)]) -> List<catalog.Entry> {
   files.flat_map(((name, contents)) => {

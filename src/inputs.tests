@@ -1,6 +1,7 @@
 // Tests which files the real main reads, and that it refuses those that it can't.
 import server/scenarios { CommandResult, main_host, run_command, write_file }
 import ./commands { Refused, expect_outcome, refusal, with_shop }
+import ./fixtures { Picks, pick }
 import ./shown { keys_under }
 
 test "excluded sources keep no key alive" with scenarios {
@@ -106,14 +107,12 @@ const other_names: List<Text> = [
   "src", "./src/", "src/lib", "src/lib/../a.js", "src/lib/b.vue", "src/c.erb",
 ]
 
-type Picks = List<u8> where it.size <= 3
-
 test "naming sources again changes no report and no warning" (picks: Picks) with scenarios {
   with_shop(() => {
     write_file("src/a.js", `t('gone'); t(key); tc('old'); f("t('a')")`)
     write_file("src/lib/b.vue", `<template>{{ t('lost') }}</template><i18n></i18n>`)
     write_file("src/c.erb", "")
-    again = picks.map(pick => other_names[Int(pick) % other_names.size]).join(" ")
+    again = picks.map(number => pick(other_names, number)).join(" ")
     command =
       "-c locales -f t {each("--used", "--json", "--trust-strings --delete --dry-run --force")} src"
     expect run_command("{command} {again}") == run_command(command)

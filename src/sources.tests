@@ -1,3 +1,4 @@
+import ./fixtures { pick }
 import ./pattern
 
 expect syntax_of("a/b.test.TSX") == :javascript and syntax_of("a.js/README") is none
@@ -63,7 +64,7 @@ const fragments: List<Text> = [
 ]
 
 test "any source is either searched or refused" (syntax: Syntax, picks: List<u8>) {
-  text = picks.map(pick => fragments[Int(pick) % fragments.size]).join("")
+  text = picks.map(number => pick(fragments, number)).join("")
   found = search("file", syntax, text, everything) catch e {
     expect e.message.starts_with("file:")
     return
@@ -78,14 +79,13 @@ fn outcome(syntax: Syntax, text: Str) -> Text {
 }
 
 test "a byte-order mark changes nothing, whatever follows it" (syntax: Syntax, picks: List<u8>) {
-  text = each("", "#!", "#! t('b')\n")
-    + picks.map(pick => fragments[Int(pick) % fragments.size]).join("")
+  text = each("", "#!", "#! t('b')\n") + picks.map(number => pick(fragments, number)).join("")
   expect outcome(syntax, "\u{feff}{text}") == outcome(syntax, text)
 }
 
 test "a comment changes nothing, whatever is in it" (picks: List<u8>) {
   words = picks
-    .map(pick => fragments[Int(pick) % fragments.size])
+    .map(number => pick(fragments, number))
     .filter(word => word != "\n" and not word.has('*'))
     .join("")
   (syntax, text) = each(

@@ -35,23 +35,21 @@ fn py(source: Str) -> Text {
 expect py("def _(key):\n  'Call it as _(\"a\").'\n  # _('b')\nfor _ in (1, 2): pass") == ""
 expect py(`print(f"{_('a')}", _(key="b"), _(count=1, key="c"), map(_, keys))`) == "a, b, *, *"
 
+test "a lookup function that's bound and then mapped could ask for any key" {
+  expect js("keys.map(i18n.t.bind(i18n))") == "*"
+}
+
+test "a block that starts another, or has a label, isn't an object" {
+  expect js("function f() \{ \{ t(key)\n\{ y() } } }") == "*"
+  expect js("found: \{ t(key)\n\{ y() } }") == "*"
+}
+
 test "a context may add a suffix to the key" {
   expect js("t('a', {each(`{context}`, `{n, 'context': g}`, `{...rest}`, "'Default', options")})")
     == "a | a_*"
   expect js(`<Trans i18nKey="a" context={gender} />`) == "a | a_*"
   expect js(`t('a', 'Default', {name: context.name}); t('b', 2)`) == "a, b"
   expect py("_('a', context=g), _('b', **options), _('c', name=n)") == "a | a_*, b | b_*, c"
-}
-
-test "a file's key prefix may come before the key" {
-  setup = each(
-    `useTranslation('app', {keyPrefix: 'form', lng})`,
-    "i18n.getFixedT(null, 'app', 'form')",
-    "useTranslations('form')",
-    `<Translation keyPrefix="form" />`,
-  )
-  expect js("{setup}; t('save')") == "save | form.save"
-  expect js(`useTranslation('app', {keyPrefix}); t('save')`) == "save | *.save"
 }
 
 test "a context may be among the props that are spread" {
@@ -65,12 +63,19 @@ test "arguments that aren't written out may hold a context too" {
   expect py(each("_(*args)", "_(**named)", "_(context=g, key=k)")) == "* | *_*"
 }
 
-test "a key prefix counts though its name is quoted" {
-  expect js(`useTranslation('app', {"keyPrefix": "form"}); t('save')`) == "save | form.save"
+test "a file's key prefix may come before the key" {
+  setup = each(
+    `useTranslation('app', {keyPrefix: 'form', lng})`,
+    "i18n.getFixedT(null, 'app', 'form')",
+    "useTranslations('form')",
+    `<Translation keyPrefix="form" />`,
+  )
+  expect js("{setup}; t('save')") == "save | form.save"
+  expect js(`useTranslation('app', {keyPrefix}); t('save')`) == "save | *.save"
 }
 
-test "a lookup function that's bound and then mapped could ask for any key" {
-  expect js("keys.map(i18n.t.bind(i18n))") == "*"
+test "a key prefix counts though its name is quoted" {
+  expect js(`useTranslation('app', {"keyPrefix": "form"}); t('save')`) == "save | form.save"
 }
 
 test "a <Trans> with no i18nKey still looks up a key" {
@@ -81,11 +86,6 @@ test "a <Trans> with no i18nKey still looks up a key" {
 
 test "a tag may be written as a call" {
   expect js(`React.createElement(Trans, {i18nKey: 'b'});`) == "b"
-}
-
-test "a block that starts another, or has a label, isn't an object" {
-  expect js("function f() \{ \{ t(key)\n\{ y() } } }") == "*"
-  expect js("found: \{ t(key)\n\{ y() } }") == "*"
 }
 
 test "an include that's joined from pieces is only looked for in the whole" {

@@ -1,3 +1,4 @@
+import /src/fixtures { Picks, pick }
 import ./javascript
 import ./python
 
@@ -51,8 +52,6 @@ const javascript_methods: List<Text> = [
 
 const python_methods: List<Text> = [".lower()", `.replace(" ", "_")`, `.split("?")[0]`, "[:99]"]
 
-type Picks = List<u8> where it.size <= 3
-
 fn expect_trusted(code: [Token]) {
   found = trusted(code).flat_map(call => call.query)
   expect found.any(key => key.matches("errors.offline.title"))
@@ -64,7 +63,7 @@ fn with_methods(template: Str, methods: [Text], chains: [Picks]) -> Text {
   var code: Text = template
   for chain in chains {
     (before, some(after)) = code.cut_text("□") else break
-    code = "{before}{chain.map(pick => methods[Int(pick) % methods.size]).join("")}{after}"
+    code = "{before}{chain.map(number => pick(methods, number)).join("")}{after}"
   }
 
   code.replace("□", "")
@@ -127,19 +126,17 @@ const continuations: List<Text> = [
   "/a/.test(b)",
 ]
 
-type Lines = List<u8> where it.size <= 3
-
 // All that's read from the strings in the code.
 fn strings_in(source: Str) -> (List<PlacedQuery>, List<PlacedQuery>) {
   code = javascript.read(source)
   (trusted(code), sparing(code))
 }
 
-test "leaving out semicolons changes no string" (more: Lines, chains: List<Picks>) {
+test "leaving out semicolons changes no string" (more: Picks, chains: List<Picks>) {
   for key in in_javascript {
     first = "k = {with_methods(key, javascript_methods, chains)}"
     for next in statements {
-      lines = [first, next] + more.map(pick => statements[Int(pick) % statements.size])
+      lines = [first, next] + more.map(number => pick(statements, number))
       expect strings_in(lines.join(" \n")) == strings_in(lines.join(";\n"))
     }
   }
