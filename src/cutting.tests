@@ -42,7 +42,7 @@ type Value =
 
 data Member { before: Blank, name: Word, around_colon: Blank, value: Value, after: Blank }
 
-// A text as it's written out, with the bytes that the ticket says to cut.
+// A text as it's written out, with the ranges of bytes that have to be cut from it.
 type Written { text: Text = "", goes: List<Bool> = [], cuts: List<(Int, Int)> = [] }
 
 // Returns whether the value goes whole.

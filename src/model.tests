@@ -257,37 +257,48 @@ fn Project.spelled_out(self, tries: Str) -> List<Line> {
   if Set.of(named.map(line => @message(line))).size == 1 { named } else { [] }
 }
 
-fn has_context(tries: Str) -> Bool { tries.ends_with("_*") }
+// What may keep keys alive. A lookup in a source or a message has the keys that it tries.
+type Keeper = lookup(tries: Text) | keep(pattern: Text) | live_key(id: Text)
 
-fn Project.kept_by(self, tries: Str) -> List<Line> {
-  if tries.strip_prefix("as if live: ") is some(id) {
-    return @lines.filter(line => line.id() == id)
+fn Keeper.has_context(self) -> Bool { self is :lookup(tries) and tries.ends_with("_*") }
+
+fn Project.kept_by(self, keeper: Keeper) -> List<Line> {
+  match keeper {
+    :live_key(id) => @lines.filter(line => line.id() == id)
+    :keep(pattern) => @lines_found(pattern)
+    :lookup(tries) => {
+      found = @lines_found(tries)
+      if not found.is_empty() { return found }
+      hidden = @keys_found(tries.words().map(glob => "*.{glob}").join(" "))
+      @lines.filter(line => hidden.has(line.id()) or tries.words().has(line.namespace.text))
+    }
   }
-
-  found = @keys_found(tries.trim_prefix("--keep "))
-  if not found.is_empty() or tries.starts_with("--keep ") {
-    return @lines.filter(line => found.has(line.id()))
-  }
-
-  hidden = @keys_found(tries.words().map(glob => "*.{glob}").join(" "))
-  @lines.filter(line => hidden.has(line.id()) or tries.words().has(line.namespace.text))
 }
 
-fn Project.reached(self, lookups: [Text], is_sure: Bool) -> Set<Text> {
-  var live = Set<Text>(), running = Set.of(lookups)
+fn Project.lines_found(self, tries: Str) -> List<Line> {
+  found = @keys_found(tries)
+  @lines.filter(line => found.has(line.id()))
+}
+
+fn Project.reached(self, keepers: [Keeper], is_sure: Bool) -> Set<Text> {
+  var live = Set<Text>(), running = Set.of(keepers)
   loop {
     sizes = (live.size, running.size)
-    for tries in running.keys() {
-      found = if is_sure { @spelled_out(tries) } else { @kept_by(tries) }
+    for keeper in running.keys() {
+      found = if is_sure and keeper is :lookup(tries) {
+        @spelled_out(tries)
+      } else {
+        @kept_by(keeper)
+      }
 
       messages = Set.of(found.map(line => @message(line)))
       for line in @lines {
         if not messages.has(@message(line)) { continue }
         live.add(line.id())
         for include in line.includes else [] {
-          running.add(include.tries)
-          if not is_sure and has_context(tries) and found.has(line) {
-            running.add("{include.tries} {include.tries}_*")
+          running.add(:lookup(include.tries))
+          if not is_sure and keeper.has_context() and found.has(line) {
+            running.add(:lookup("{include.tries} {include.tries}_*"))
           }
         }
       }
@@ -300,13 +311,18 @@ fn Project.reached(self, lookups: [Text], is_sure: Bool) -> Set<Text> {
 // A trusted string is one lookup, and so is the part of an opaque lookup that's known.
 fn Project.lookups(self) -> List<Text> {
   var all: List<Text> = @calls.map(call => "{call.tries}")
-  if @keep is some(keep) { all.push("--keep {keep.text}") }
   if not @trusts_strings { return all }
 
   shapes = @calls.flat_map(call => call.tries.words().filter(glob => glob is "*" | "*_*"))
   strings = @calls.flat_map(call => call.strings.words().list())
   all.map(tries => tries.words().filter(glob => glob is not "*" | "*_*").join(" "))
     + strings.map(start => shapes.sorted().map(shape => start + shape[1..]).join(" "))
+}
+
+fn Project.keepers(self) -> List<Keeper> {
+  var all = @lookups().map(tries => Keeper.lookup(tries))
+  if @keep is some(keep) { all.push(:keep(keep.text)) }
+  all
 }
 
 fn visit(tag: Str, rules: [Rule], edit tried: List<Text>) {
@@ -385,10 +401,10 @@ pub data Findings {
 
 pub fn Project.findings(self) -> Findings {
   used = @reached(
-    @calls.filter(call => not call.tries.words().has("*")).map(call => "{call.tries}"),
+    @calls.filter(call => not call.tries.words().has("*")).map(call => Keeper.lookup(call.tries)),
     is_sure: true,
   )
-  live = @reached(@lookups(), is_sure: false)
+  live = @reached(@keepers(), is_sure: false)
   Findings {
     used: used.keys().sorted(),
     possibly_used: live.difference(used).keys().sorted(),
@@ -399,7 +415,7 @@ pub fn Project.findings(self) -> Findings {
 
 // Whether that lookup alone keeps the key alive.
 pub fn Project.explains(self, tries: Text, key: Text) -> Bool {
-  @reached([tries], is_sure: false).has(key)
+  @reached([:lookup(tries)], is_sure: false).has(key)
 }
 
 // Each key that's spared, with the place of the first string that spares it.
@@ -407,7 +423,7 @@ pub fn Project.spared(self) -> Map<Text, Text> {
   unused = @findings().unused
   var spared = Map<Text, Text>()
   for at, call in @calls {
-    named = @named_by(call.strings).map(line => "as if live: {line.id()}")
+    named = @named_by(call.strings).map(line => Keeper.live_key(line.id()))
     for id in @reached(named, is_sure: false) {
       if unused.has(id) and not spared.has(id) { spared[id] = "app.js:{at + 1}" }
     }
@@ -423,7 +439,7 @@ pub fn Project.left(self, only: [Only]) -> List<Text> {
   (matched, spared) = (@matched(only), @spared())
   unspared = @findings().unused.filter(id => not spared.has(id))
   others = unspared.filter(id => not matched.has(id))
-  needed = @reached(others.map(id => "as if live: {id}"), is_sure: false)
+  needed = @reached(others.map(id => Keeper.live_key(id)), is_sure: false)
   unspared.filter(id => needed.has(id))
 }
 
