@@ -29,23 +29,28 @@ awk 'BEGIN {
   }
 }'
 
-# Checks the last line of the report, and passes any further arguments on.
-expect_summary() {
-  expected="100,000 keys in 10 languages: $1. 1 lookup missing."
+# Checks the exit code and the last line of the report, and passes any further arguments on.
+expect_last_line() {
+  expected=$1
   shift
   code=0
-  "$PROGRAM" -c locales -f t src "$@" > out || code=$?
+  timeout 120 "$PROGRAM" -c locales -f t src "$@" > out || code=$?
   if [ "$code" != 1 ] || [ "$(tail -n 1 out)" != "$expected" ]; then
-    echo "expected '$expected', but got exit code $code and: $(tail -n 1 out)"
+    echo "expected '$expected', but got exit code $code (124 is a timeout) and: $(tail -n 1 out)"
     exit 1
   fi
 }
 
-expect_summary '70,000 used, 20,000 possibly used, 10,000 unused'
+# Takes how many keys there are, how many are possibly used, and how many are unused.
+summary() {
+  echo "$1 keys in 10 languages: 70,000 used, $2 possibly used, $3 unused. 1 lookup missing."
+}
+
+expect_last_line "$(summary 100,000 20,000 10,000)"
 
 echo 't(key)' > src/opaque.js
-expect_summary '70,000 used, 30,000 possibly used, 0 unused'
-expect_summary '70,000 used, 20,000 possibly used, 10,000 unused' --trust-strings
+expect_last_line "$(summary 100,000 30,000 0)"
+expect_last_line "$(summary 100,000 20,000 10,000)" --trust-strings
 
 # One string in each of half the pages spares that page's cycle of five keys. The file's prefix isn't
 # written out, so each of its 100,000 other strings could be the end of a key.
@@ -56,30 +61,16 @@ awk 'BEGIN {
   for (i = 0; i < 100000; i++) printf "log(\"%d\", \"\")\n", i
 }' > src/alias.js
 
-# Checks the last line of a deletion, and passes any further arguments on.
-expect_deletion() {
-  expected=$1
-  shift
-  code=0
-  timeout 120 "$PROGRAM" -c locales -f t src --delete "$@" > out || code=$?
-  if [ "$code" != 1 ] || [ "$(tail -n 1 out)" != "$expected" ]; then
-    echo "expected '$expected', but got exit code $code (124 is a timeout) and: $(tail -n 1 out)"
-    exit 1
-  fi
-}
-
 # In the last 400 pages only one key of the cycle matches, and the others need it.
 cp -R locales originals
 set -f
-expect_deletion 'Deleted 3,000 keys from 10 files, spared 5,000, and left 2,000.' $(awk 'BEGIN {
+only=$(awk 'BEGIN {
   for (page = 0; page < 2000; page++) print "--only page" page (page < 1600 ? ".*" : ".old3")
 }')
-"$PROGRAM" -c locales -f t src | tail -n 1 |
-  grep -F '97,000 keys in 10 languages: 70,000 used, 20,000 possibly used, 7,000 unused. 1 lookup'
+expect_last_line 'Deleted 3,000 keys from 10 files, spared 5,000, and left 2,000.' --delete $only
+expect_last_line "$(summary 97,000 20,000 7,000)"
 
 rm -r locales
 mv originals locales
-expect_deletion 'Deleted 5,000 keys from 10 files, and spared 5,000.'
-
-"$PROGRAM" -c locales -f t src | tail -n 1 |
-  grep -F '95,000 keys in 10 languages: 70,000 used, 20,000 possibly used, 5,000 unused. 1 lookup'
+expect_last_line 'Deleted 5,000 keys from 10 files, and spared 5,000.' --delete
+expect_last_line "$(summary 95,000 20,000 5,000)"
