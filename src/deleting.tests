@@ -282,6 +282,30 @@ test "a key that matches is left if deleting it would break one that's left" wit
   })
 }
 
+test "a key that matches is left if an unused key that doesn't match includes it" with scenarios {
+  files = [
+    ("l/en.json", `{"a": "A", "old": "$t(sale.name)", "sale": {"name": "N", "banner": "B"}}`),
+    ("src/a.js", "t('a');\n"),
+  ]
+  stdout = """
+    Unused, so they look safe to delete:
+      old          en
+      sale.banner  en
+      sale.name    en
+
+    Deletions by file:
+      l/en.json  1 key
+
+    4 keys in 1 language: 1 used, 0 possibly used, 3 unused. 0 lookups missing.
+    Deleted 1 key from 1 file, spared 0, and left 2.
+
+    """
+  with_files(files, () => {
+    expect run("--delete --only sale.*") == CommandResult { exit_code: 1, stdout }
+    expect read_file("l/en.json") == `{"a": "A", "old": "$t(sale.name)", "sale": {"name": "N"}}`
+  })
+}
+
 fn expect_deletion_as_modeled(project: model.Project, only: [model.Only]) {
   (before, spared, left) = (project.findings(), project.spared(), project.left(only))
   deleted = before.unused.filter(id => not spared.has(id) and not left.has(id))

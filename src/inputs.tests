@@ -1,6 +1,6 @@
 // Tests which files the real main reads, and that it refuses those that it can't.
 import server/scenarios { CommandResult, main_host, run_command, write_file }
-import ./commands { Refused, expect_outcome, refusal, with_shop }
+import ./commands { Refused, command, expect_outcome, refusal, with_files, with_shop }
 import ./fixtures { Picks, pick }
 import ./shown { keys_under }
 
@@ -49,6 +49,17 @@ test "a source that can't be read is never passed over" with scenarios {
       each(("src/deep/more.vue", "src/deep"), ("src/deep", "src"), ("locales/de.json", "locales"))
     main_host().edit_disk(disk => disk.denied.push(path))
     expect refusal("-c locales -f t src") == Refused { reason: "{folder}: access is denied" }
+  })
+}
+
+test "a source that doesn't balance is refused, though the one before it was read" with scenarios {
+  files = [
+    ("l/en.json", `{"a": "A", "b": "B"}`),
+    ("src/a.js", "t('a');\n"),
+    ("src/b.js", "\nt('b);\n"),
+  ]
+  with_files(files, () => {
+    expect refusal(command("")) == Refused { reason: "src/b.js:2: this string is never closed" }
   })
 }
 

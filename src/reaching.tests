@@ -31,6 +31,27 @@ test "a lookup's context reaches the messages that it includes" with scenarios {
   })
 }
 
+test "a context reaches the includes of a key that has a prefix" with scenarios {
+  files = [
+    (
+      "l/en.json",
+      `{"form": {"met": "You met $t(friend)"}, "friend": "F", "friend_female": "G", "foe_female": "X"}`,
+    ),
+    ("src/a.js", "useTranslation('app', \{keyPrefix: 'form'});\nt('met', \{context: g});\n"),
+  ]
+  stdout = """
+    Possibly used:
+      friend_female  through met | met_* | form.met | form.met_* (src/a.js:2)
+
+    Unused, so they look safe to delete:
+      foe_female  en
+
+    4 keys in 1 language: 2 used, 1 possibly used, 1 unused. 0 lookups missing.
+
+    """
+  expect_outcome(files, "", CommandResult { exit_code: 1, stdout })
+}
+
 test "an array's items may be looked up in brackets" with scenarios {
   with_shop(() => {
     write_file("en.json", `{"days": ["Mo", "Tu"]}`)

@@ -91,6 +91,18 @@ test "it refuses to make a trusted lookup missing, by deleting all that a langua
   })
 }
 
+test "the refusal names the line of that lookup, and not of its string" with scenarios {
+  files = [
+    ("l/en.json", `{"a": "A", "old": "Old"}`),
+    ("l/de.json", `{"old": "Alt"}`),
+    ("src/a.js", "const key = 'a';\nt(key);\n"),
+  ]
+  with_files(files, () => {
+    expect refusal(command("--trust-strings --delete --force")).reason
+      .contains("src/a.js:2 would then be missing in de")
+  })
+}
+
 test "with --only, it's the narrowed deletion that mustn't make a lookup missing" with scenarios {
   files = [
     ("l/de.json", `{"old": "Alt", "sale": "Angebot"}`),
