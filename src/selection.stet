@@ -73,6 +73,16 @@ pub fn select(project: Project, found: Report, request: Request) -> Selection {
         and not result.left_keys().has(id))
   }
 
+  claim every id: Text {
+    result.spared_keys().has(id)
+      == sparing.find(
+        project.index,
+        project.entries,
+        found.unused.flat_map(message => message.keys),
+        request.sparing_strings,
+      ).has(id)
+  }
+
   claim (result.left is none) == request.only.is_empty()
   claim every id: Text {
     if result.left_keys().has(id) {
